@@ -1,16 +1,43 @@
-// open-file-finder SCRIPT
+// open-file-finder PATH...
+//
+// Reads the Python scripts at the paths, and prints each route by which a file is left open.
 import cli
 import io
+import ./report { Finding }
+import ./scripts
 import ./tree
 
-// Checks that a Python script can be parsed.
-data Options { script: cli.File }
+// Shows how files get opened and never closed in Python scripts, without running them.
+// Exits with 0 if all is well, 1 for a leak, and 3 for no leak but something unexamined.
+data Options {
+  paths: Paths,  // scripts, or folders to search for them
+}
 
-Options is cli.Cli { script as "SCRIPT" }
+type Paths = List<cli.File> where it.size > 0
+
+Options is cli.Cli { paths as "PATH" }
+
+fn examine(path: Str, source: [u8]) -> List<Finding> {
+  _ = tree.parse(source) catch e { return [report.unexamined(path, e.line(), e.message())] }
+  []
+}
 
 fn main() -> u8 {
   options = cli.read<Options>("open-file-finder") catch e { return cli.report(e) }
-  source = io.read(options.script.path()) catch e { return io.report(2, "{e}") }
-  _ = tree.parse(source) catch e { return io.report(3, "line {e.line()}: {e.message()}") }
-  0
+  var findings = List<Finding>(), seen = Set<Text>()
+  for file in options.paths {
+    scripts.each_at(file.path(), found => match found {
+      :script(path, source) => if not seen.has(path) {
+        seen.add(path)
+        findings.append(examine(path, source))
+      }
+      :passed_over(path, why) => findings.push(report.unexamined(path, 0, why))
+    })
+  }
+
+  io.write_stdout(report.render(findings, seen.size)) catch e {
+    return io.report(2, "open-file-finder: the report is incomplete: {e}")
+  }
+
+  report.exit_code(findings)
 }

@@ -2,6 +2,35 @@
 # Runs the built program, $PROGRAM, in an empty folder.
 set -eu
 
+# Saves the report in the file out, and checks the exit code.
+expect_exit() {
+  expected=$1
+  shift
+  code=0
+  "$PROGRAM" "$@" > out || code=$?
+  [ "$code" = "$expected" ] || { echo "$*: expected $expected, got $code: $(cat out)"; exit 1; }
+}
+
+expect_line() {
+  grep -qF -- "$1" out || { echo "expected '$1' in: $(cat out)"; exit 1; }
+}
+
+# A script is never run.
 echo 'open("ran", "w").close()' > writes.py
-"$PROGRAM" writes.py
+expect_exit 0 writes.py
 test ! -e ran
+
+# Links and pipes neither hang the search nor vanish from the report.
+mkdir -p jobs/real
+echo pass > jobs/real/a.py
+ln -s real/a.py jobs/inside.py
+ln -s ../writes.py jobs/outside.py
+ln -s gone jobs/broken.py
+ln -s . jobs/loop
+mkfifo jobs/pipe.py
+expect_exit 3 jobs
+expect_line "jobs/outside.py: it can't be read"
+expect_line "jobs/broken.py: it doesn't lead to a file"
+expect_line "jobs/loop: it's a link to a folder"
+expect_line "jobs/pipe.py: it isn't a regular file"
+expect_line 'Read 2 scripts: 0 likely leaks, 0 that need an exception, 4 unexamined.'

@@ -1,0 +1,40 @@
+import system { FakeDisk, FakeEnv, FakeLog, FakeStdout }
+
+with Env = FakeEnv.new(),
+  Fs, Disk, FileInfo, FileControl = FakeDisk.new(),
+  Log = FakeLog.new(),
+  Stdout, Console = FakeStdout.new()
+
+fn run(arguments: Str, files: [(Str, Str)]) -> u8 {
+  for (path, text) in files { Fs.files[path] = copy text.bytes }
+  Env.arguments = arguments.words().map(word => "{word}")
+  main()
+}
+
+test "a clean folder gets one line" {
+  expect run("jobs jobs/a.py", [("jobs/a.py", "pass"), ("jobs/notes.txt", "not Python")]) == 0
+  expect Stdout.out == "Read 1 script: 0 likely leaks, 0 that need an exception, 0 unexamined.\n"
+}
+
+test "what can't be parsed or read is listed" {
+  files = [
+    ("jobs/old/a.py", "pass\nx = = 1"),
+    ("jobs/nightly", "#!/usr/bin/env python3\n)"),
+    ("jobs/backup", "#!/bin/sh\n)"),
+    ("jobs/.git/hook.py", ")"),
+    ("docs/notes.txt", ""),
+  ]
+  expect run("jobs/ docs gone.py", files) == 3
+  expect Stdout.out == """
+    UNEXAMINED
+    docs: there are no Python scripts in it
+    gone.py: it can't be read: no such file or folder
+    jobs/nightly:2: Python 3 can't parse it: unmatched ')'
+    jobs/old/a.py:2: Python 3 can't parse it: invalid syntax
+
+    Read 2 scripts: 0 likely leaks, 0 that need an exception, 4 unexamined.
+
+    """
+}
+
+test "a path is required" { expect run("", []) == 2 }
