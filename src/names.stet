@@ -1,0 +1,201 @@
+// Python's scoping rules: which variable each name refers to, and what gets bound to it.
+import ./tree { Node }
+
+// A body of code that runs as a unit: the script's top level, a def, a lambda or a class body.
+pub type UnitId = index of Names.units
+pub data Unit { node: Node, parent: UnitId? }
+
+// A place that holds a value. A variable's number is its position in `Names.variables`, and the
+// numbers after those are for temporary values.
+pub data Slot { number: Int, owner: UnitId }
+
+pub type Source =
+  | imported(Text)   // a full name, such as "os.path"
+  | defined(UnitId)  // by def or class
+  | assigned(Node)
+  | parameter(Node)
+  | other
+
+pub data Variable {
+  name: Text,
+  slot: Slot,
+  sources: List<Source> = [],
+  is_set_elsewhere: Bool = false,  // through `global` or `nonlocal`
+}
+
+type ScopeId = index of Names.scopes
+
+type Scope {
+  unit: UnitId,
+  parent: ScopeId?,
+  is_comprehension: Bool = false,  // It has its own variables, but runs as part of its unit.
+  variables: Map<Text, Slot> = Map(),
+  globals: Set<Text> = Set(),
+  nonlocals: Set<Text> = Set(),
+}
+
+type Binding { scope: ScopeId, name: Text, source: Source }
+
+pub type Names {
+  pub readonly units: List<Unit> = [],
+  pub readonly variables: List<Variable> = [],
+  pub readonly star_imports: List<Text> = [],
+  scopes: List<Scope> = [],
+  scope_by_node: Map<Int, ScopeId> = Map(),
+  unit_by_node: Map<Int, UnitId> = Map(),
+  nonlocal_bindings: List<Binding> = [],
+}
+
+pub fn Names.new(root: Node) -> Names {
+  var names = Names {}
+  top = names.add_unit(root, none)
+  for child in root.children { names.visit(child, top) }
+
+  // The variable that a `nonlocal` refers to may be bound later in the text.
+  for binding in replace(edit names.nonlocal_bindings, []) {
+    slot = names.look_up(binding.scope, binding.name) else continue
+    names.variables[slot.number].sources.push(binding.source)
+    names.variables[slot.number].is_set_elsewhere = true
+  }
+
+  names
+}
+
+// The variable that `name` means at this node. It's none for a built-in.
+pub fn Names.slot(self, node: Node, name: Str) -> Slot? {
+  @look_up(@scope_by_node.get(node.id) else panic("every node with a name was visited"), name)
+}
+
+pub fn Names.unit_of(self, definition: Node) -> UnitId {
+  @unit_by_node.get(definition.id) else panic("every definition was visited")
+}
+
+pub fn Unit.name(self) -> Text {
+  match @node.kind {
+    :module => "the script"
+    :lambda => "the lambda"
+    :class_def => "class {@node.word()}"
+    else => "{@node.word()}()"
+  }
+}
+
+fn Names.look_up(self, start: ScopeId, name: Str) -> Slot? {
+  var id = start
+  loop {
+    scope = @scopes[id]
+    if scope.globals.has(name) { return @scopes[0].variables.get(name) }
+
+    // The functions in a class don't see its variables.
+    is_hidden =
+      id != start and not scope.is_comprehension and @units[scope.unit].node.kind == :class_def
+    if not is_hidden and scope.variables.get(name) is some(slot) { return slot }
+    id = try scope.parent
+  }
+}
+
+fn Names.add_unit(edit self, node: Node, parent: ScopeId?) -> ScopeId {
+  @units.push(Unit { node, parent: parent.map(id => @scopes[id].unit) })
+  unit = UnitId.at(@units, @units.size - 1)
+  @unit_by_node[node.id] = unit
+  @add_scope(Scope { unit, parent })
+}
+
+fn Names.add_scope(edit self, take scope: Scope) -> ScopeId {
+  @scopes.push(scope)
+  ScopeId.at(@scopes, @scopes.size - 1)
+}
+
+fn Names.bind(edit self, scope: ScopeId, name: Str, take source: Source) {
+  if @scopes[scope].nonlocals.has(name) {
+    return @nonlocal_bindings.push(Binding { scope, name, source })
+  }
+
+  home = if @scopes[scope].globals.has(name) { ScopeId.at(@scopes, 0) } else { scope }
+  fresh = Slot { number: @variables.size, owner: @scopes[home].unit }
+  slot = @scopes[home].variables.get_or_insert(name, fresh)
+  if slot == fresh { @variables.push(Variable { name, slot }) }
+  @variables[slot.number].sources.push(source)
+  if home != scope { @variables[slot.number].is_set_elsewhere = true }
+}
+
+fn Names.visit(edit self, node: Node, scope: ScopeId) {
+  @scope_by_node[node.id] = scope
+  match node.kind {
+    :function_def | :async_function_def | :lambda | :class_def =>
+      return @visit_definition(node, scope)
+    :list_comp | :set_comp | :dict_comp | :generator_exp => return @visit_comprehension(node, scope)
+    :assign | :ann_assign | :named_expr => return @visit_assignment(node, scope)
+    :import_stmt | :import_from => return @visit_import(node, scope)
+    :global => @scopes[scope].globals.extend(node.words)
+    :nonlocal => @scopes[scope].nonlocals.extend(node.words)
+    :parameter => @bind(scope, node.word(), :parameter(node))
+    :identifier => if node.words.last() != "Load" { @bind(scope, node.word(), :other) }
+    :except_handler | :match_as | :match_star | :match_mapping => {
+      for name in node.words { @bind(scope, name, :other) }
+    }
+    else => {}
+  }
+
+  for child in node.children { @visit(child, scope) }
+}
+
+fn Names.visit_definition(edit self, node: Node, outer: ScopeId) {
+  inner = @add_unit(node, outer)
+  if node.kind != :lambda { @bind(outer, node.word(), :defined(@unit_of(node))) }
+
+  for child in node.children {
+    if child.kind == :arguments {
+      // Default values are worked out where the function is defined.
+      for part in child.children {
+        @visit(part, if part.kind == :parameter { inner } else { outer })
+      }
+    } else {
+      @visit(child, if child.field == "body" { inner } else { outer })
+    }
+  }
+}
+
+fn Names.visit_comprehension(edit self, node: Node, outer: ScopeId) {
+  inner = @add_scope(Scope { unit: @scopes[outer].unit, parent: outer, is_comprehension: true })
+  first = node.child("generators")
+  for part in first.children {
+    @visit(part, if part.field == "iter" { outer } else { inner })
+  }
+
+  for child in node.children {
+    if child.id != first.id { @visit(child, inner) }
+  }
+}
+
+fn Names.visit_assignment(edit self, node: Node, scope: ScopeId) {
+  // A `:=` in a comprehension binds outside it.
+  var home = scope
+  while @scopes[home].is_comprehension and @scopes[home].parent is some(parent) { home = parent }
+
+  value = node.optional("value")
+  for child in node.children {
+    if child.kind == :identifier and child.words.last() == "Store" and value is some(assigned) {
+      @scope_by_node[child.id] = home
+      @bind(home, child.word(), :assigned(assigned))
+    } else {
+      @visit(child, scope)
+    }
+  }
+}
+
+fn Names.visit_import(edit self, node: Node, scope: ScopeId) {
+  for alias in node.children {
+    @scope_by_node[alias.id] = scope
+    if alias.word() == "*" {
+      @star_imports.push(node.word())
+    } else if node.kind == :import_from {
+      @bind(scope, bound_name(alias), :imported("{node.word()}.{alias.word()}"))
+    } else {
+      module = if alias.words.size == 2 { alias.word() } else { bound_name(alias) }
+      @bind(scope, bound_name(alias), :imported(module))
+    }
+  }
+}
+
+// `import a.b` binds a, and `import a.b as c` binds c.
+pub fn bound_name(alias: Node) -> Str { (alias.words.last() else "").cut('.').0 }
