@@ -1,0 +1,127 @@
+// What Python's built-ins and well-known libraries do with files. Nothing is assumed of the rest.
+
+pub type Behavior =
+  | opens(Opener)
+  | wraps           // Closing its result closes its first argument.
+  | closes          // It closes its first argument.
+  | borrows         // It neither closes nor keeps a file that it's given.
+  | borrows_safely  // The same, and it's taken never to raise.
+  | computes        // It borrows, changes nothing, and gives the same answer each time.
+  | makes_path
+  | makes_buffer  // It makes a file in memory, which needn't be closed.
+  | exits
+  | halts
+  | runs_hidden_code
+
+pub type Opener =
+  | file     // Given a descriptor, it takes that over.
+  | archive  // Given an open file, it opens nothing, and leaves that one open.
+  | descriptor
+  | descriptor_and_path
+  | two_descriptors
+  | unsure  // It's called `open`, but may not return a file.
+
+const known: List<(Behavior, Text)> = [
+  (
+    :opens(:file),
+    """
+      open file io.open io.FileIO io.open_code os.fdopen os.popen codecs.open tokenize.open
+      tempfile.TemporaryFile tempfile.NamedTemporaryFile logging.FileHandler
+      logging.handlers.RotatingFileHandler logging.handlers.TimedRotatingFileHandler
+      logging.handlers.WatchedFileHandler shelve.open dbm.open pathlib.Path.open
+      """,
+  ),
+  (
+    :opens(:archive),
+    """
+      gzip.open gzip.GzipFile bz2.open bz2.BZ2File lzma.open lzma.LZMAFile zipfile.ZipFile
+      tarfile.open tarfile.TarFile tarfile.TarFile.open wave.open
+      """,
+  ),
+  (:opens(:descriptor), "os.open os.dup"),
+  (:opens(:descriptor_and_path), "tempfile.mkstemp"),
+  (:opens(:two_descriptors), "os.pipe os.pipe2 os.openpty pty.openpty"),
+  (
+    :wraps,
+    """
+      contextlib.closing io.TextIOWrapper io.BufferedReader io.BufferedWriter io.BufferedRandom
+      codecs.EncodedFile
+      """,
+  ),
+  (:closes, "os.close"),
+  (
+    :borrows,
+    """
+      print next list tuple set dict sorted sum any all min max enumerate zip map filter repr format
+      range webbrowser.open time.sleep configparser.ConfigParser mmap.mmap
+      xml.etree.ElementTree.parse xml.dom.minidom.parse collections.Counter
+      """,
+  ),
+  (:borrows_safely, "id time.time time.monotonic time.perf_counter datetime.datetime.now"),
+  (
+    :computes,
+    """
+      len int float str bool abs type isinstance hasattr callable os.getenv os.environ.get
+      os.path.basename os.path.dirname os.path.splitext
+      """,
+  ),
+  (
+    :makes_path,
+    """
+      pathlib.Path pathlib.PosixPath pathlib.WindowsPath pathlib.Path.home pathlib.Path.cwd
+      """,
+  ),
+  (:makes_buffer, "io.StringIO io.BytesIO"),
+  (:exits, "sys.exit exit quit"),
+  (:halts, "os._exit os.abort"),
+  (:runs_hidden_code, "exec eval execfile"),
+]
+
+const by_name: Map<Text, Behavior> = Map.of_pairs(
+  known.flat_map(((behavior, names)) => names.words().map(name => ("{name}", behavior)))
+)
+
+const borrowing_modules = """
+  csv fcntl hashlib itertools json marshal numpy pandas pickle plistlib pprint re shutil subprocess
+  toml tomllib traceback yaml
+  """
+
+// `name` is a full name, such as "gzip.open", or a built-in's.
+pub fn behavior(name: Str) -> Behavior? {
+  plain = name.trim_prefix("builtins.")
+  if by_name.get(plain) is some(behavior) { return behavior }
+
+  (module, some(rest)) = plain.cut('.') else return none
+  if module == "logging" and is_among(rest, "debug info warning error exception critical") {
+    return :borrows_safely
+  }
+
+  if module == "os" and rest != "closerange" or is_among(module, borrowing_modules) {
+    return :borrows
+  }
+
+  if plain.ends_with(".open") { :opens(:unsure) } else { none }
+}
+
+// What a method is taken to do when its object's class isn't known.
+pub fn method_behavior(name: Str) -> Behavior? {
+  if name == "open" { return :opens(:unsure) }
+  if is_among(name, "write writelines writerows join format read_file") { return :borrows }
+  if is_among(name, "startswith endswith lower upper strip isdigit") { :computes } else { none }
+}
+
+pub fn is_path_member(name: Str) -> Bool {
+  is_among(name, "parent joinpath with_name with_suffix with_stem resolve absolute expanduser")
+}
+
+pub fn is_among(word: Str, words: Str) -> Bool { words.words().has(word) }
+
+expect behavior("builtins.open") == :opens(:file)
+expect behavior("PIL.Image.open") == :opens(:unsure)
+expect behavior("webbrowser.open") == :borrows
+expect behavior("json.load") == :borrows
+expect behavior("os.close") == :closes
+expect behavior("os.closerange") is none
+expect behavior("logging.StreamHandler") is none
+expect behavior("json") is none
+expect by_name.size == known.sum(((_, names)) => names.words().count())

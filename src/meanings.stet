@@ -1,0 +1,99 @@
+// What an expression may stand for, whichever route is taken. This is how `gz.open`, or a variable
+// that's only ever `open`, is known to open a file.
+import ./library
+import ./names { Names, Source, UnitId }
+import ./tree { Node }
+
+pub type Meaning =
+  | external(Text)  // a built-in or an import, by its full name
+  | function(UnitId)
+  | class(UnitId)
+  | path
+  | unknown
+
+pub type Meanings { by_variable: List<List<Meaning>> }
+
+pub fn Meanings.new(names: Names) -> Meanings {
+  var meanings = Meanings { by_variable: List.filled(names.variables.size, [Meaning.unknown]) }
+
+  // Imports and definitions go first, since a function can use one that's further down.
+  for is_derived in [false, true] {
+    for number, variable in names.variables {
+      if variable.sources.any(source => source is :assigned(_) | :parameter(_)) != is_derived {
+        continue
+      }
+
+      found = variable.sources.flat_map(source => meanings.of_source(names, source))
+      meanings.by_variable[number] = distinct(found)
+    }
+  }
+
+  meanings
+}
+
+// None is left out, as in `except ImportError: gzip = None`, since it can't be called.
+pub fn Meanings.of(self, names: Names, node: Node) -> List<Meaning> {
+  match node.kind {
+    :identifier => {
+      slot = names.slot(node, node.word()) else return [unbound(names, node.word())]
+      @by_variable[slot.number]
+    }
+    :attribute => distinct(@of(names, node.child("value")).map(base => member(base, node.word())))
+    :if_exp => distinct(@of(names, node.child("body")) + @of(names, node.child("orelse")))
+    :lambda => [:function(names.unit_of(node))]
+    :call => distinct(@of(names, node.child("func")).map(result_of))
+    :bin_op if node.word() == "Div" and @of(names, node.child("left")) == [:path] => [:path]
+    :constant if node.word() == "None" => []
+    else => [:unknown]
+  }
+}
+
+// The full name of the one built-in or import that this can be.
+pub fn Meanings.external_name(self, names: Names, node: Node) -> Text? {
+  if @of(names, node) is [:external(name)] { name } else { none }
+}
+
+fn Meanings.of_source(self, names: Names, source: Source) -> List<Meaning> {
+  match source {
+    :imported(name) => [:external(name)]
+    :defined(unit) if names.units[unit].node.kind == :class_def => [:class(unit)]
+    :defined(unit) => [:function(unit)]
+    :assigned(value) => @of(names, value)
+    :parameter(node) => {
+      annotation = node.optional("annotation") else return [:unknown]
+      @of(names, annotation).map(result_of)
+    }
+    :other => [:unknown]
+  }
+}
+
+// A name that nothing binds is a built-in, unless an `import *` is known to supply it.
+fn unbound(names: Names, name: Str) -> Meaning {
+  for module in reverse names.star_imports {
+    match library.behavior("{module}.{name}") {
+      some(:opens(:unsure)) | some(:borrows) | none => {}
+      else => return :external("{module}.{name}")
+    }
+  }
+
+  :external(name)
+}
+
+fn member(base: Meaning, name: Str) -> Meaning {
+  match base {
+    :external(module) => :external("{module}.{name}")
+    :path if name == "open" => :external("pathlib.Path.open")
+    :path if library.is_path_member(name) => :path
+    else => :unknown
+  }
+}
+
+fn result_of(callee: Meaning) -> Meaning {
+  match callee {
+    :external(name) if library.behavior(name) == :makes_path => :path
+    :path => :path
+    else => :unknown
+  }
+}
+
+fn distinct(meanings: [Meaning]) -> List<Meaning> { Set.of(meanings).keys() }
