@@ -1,0 +1,93 @@
+part of flow
+
+// Adds the edges that work out an expression, and returns the slot that then holds its value.
+fn Builder.value(edit self, node: Node) -> Slot {
+  match node.kind {
+    :identifier => if @names.slot(node, node.word()) is some(slot) { return slot }
+    :named_expr => {
+      value = @value(node.child("value"))
+      @store(node.child("target"), value)
+      return value
+    }
+    :if_exp => return @conditional(node)
+    :bool_op => return @short_circuit(node)
+    :lambda => @definition(node)
+    :list_comp | :set_comp | :dict_comp | :generator_exp => @comprehension(node)
+    :list | :tuple | :set | :dict => {
+      for item in node.children { @escape(item, "it's put in a collection") }
+    }
+    :yield => for item in node.children { @escape(item, "it's yielded") }
+    else => for child in node.children { _ = @value(child) }
+  }
+
+  @unknown(node.line)
+}
+
+fn Builder.escape(edit self, node: Node, why: Str) {
+  value = @value(node)
+  @emit(node.line, :escape(value, why))
+}
+
+// Goes to `yes` or to `no`, by whether the expression is true.
+fn Builder.branch(edit self, node: Node, yes: Point, no: Point) {
+  _ = @value(node)
+  @link(no, node.line, :nothing)
+  @go(yes)
+}
+
+fn Builder.conditional(edit self, node: Node) -> Slot {
+  (yes, no, after, result) = (@point(), @point(), @point(), @temporary())
+  @branch(node.child("test"), yes, no)
+  for (start, field, event) in [
+    (yes, "body", Event.takes_branch),
+    (no, "orelse", Event.skips_branch),
+  ] {
+    @at = start
+    @emit(node.line, :nothing, event)
+    value = @value(node.child(field))
+    @link(after, node.line, :assign(result, value))
+  }
+
+  @at = after
+  result
+}
+
+// `a or b` is a if that's true, and otherwise b. `and` is the other way round.
+fn Builder.short_circuit(edit self, node: Node) -> Slot {
+  (after, result) = (@point(), @temporary())
+  for operand in node.children {
+    value = @value(operand)
+    @emit(node.line, :assign(result, value))
+    @link(after, node.line, :nothing)
+  }
+
+  @at = after
+  result
+}
+
+// A generator expression is treated like the others, as if it ran where it's written.
+fn Builder.comprehension(edit self, node: Node) {
+  after = @point()
+  var enclosing = after
+  for generator in node.all("generators") {
+    _ = @value(generator.child("iter"))
+    head = @point()
+    @join(head)
+    @link(enclosing, node.line, :nothing)
+    @store(generator.child("target"), @unknown(node.line))
+    for condition in generator.all("ifs") {
+      passed = @point()
+      @branch(condition, passed, head)
+      @at = passed
+    }
+
+    enclosing = head
+  }
+
+  for item in node.children {
+    if item.field != "generators" { @escape(item, "it's put in a collection") }
+  }
+
+  @go(enclosing)
+  @at = after
+}

@@ -1,0 +1,121 @@
+// Builds a script's control flow graph from its tree.
+part statements, expressions
+
+import /src/graph { Action, Body, Edge, EdgeId, Event, Gap, Graph, Point }
+import /src/meanings { Meanings }
+import /src/names { Names, Slot, UnitId }
+import /src/tree { Node }
+
+// A statement that a jump has to take into account.
+type Frame = loop_body(next: Point, after: Point)
+
+type Jump = returning | breaking | continuing
+
+type Builder {
+  names: read Names,
+  meanings: Meanings,
+  graph: Graph,
+  next_slot: Int,
+  unit: UnitId,
+  at: Point,  // where the next edge starts
+  exit: Point,
+  frames: List<Frame> = [],
+}
+
+pub fn build(names: Names) -> Graph {
+  graph = Graph { exits: [[]] }
+  nowhere = Point.at(graph.exits, 0)
+  var builder = Builder {
+    names,
+    meanings: Meanings(names),
+    graph,
+    next_slot: names.variables.size,
+    unit: UnitId.at(names.units, 0),
+    at: nowhere,
+    exit: nowhere,
+  }
+
+  for id: UnitId, unit in names.units { builder.add_body(id, unit.node) }
+
+  builder.graph
+}
+
+fn Builder.add_body(edit self, unit: UnitId, node: Node) {
+  @unit = unit
+  @at = @point()
+  @exit = @point()
+  result = @temporary()
+  @graph.bodies.push(Body { entry: @at, result })
+
+  if node.kind == :lambda {
+    value = @value(node.child("body"))
+    @emit(node.line, :assign(result, value), :returns)
+  } else {
+    @block(node, "body")
+    @emit(node.last_line, :fresh(result), :reaches_end)
+  }
+
+  @go(@exit)
+  @at = @exit
+  @emit(node.last_line, :leave)
+}
+
+fn Builder.point(edit self) -> Point {
+  @graph.exits.push([])
+  Point.at(@graph.exits, @graph.exits.size - 1)
+}
+
+fn Builder.temporary(edit self) -> Slot {
+  @next_slot += 1
+  Slot { number: @next_slot - 1, owner: @unit }
+}
+
+// The action that drops every temporary made after this call.
+fn Builder.later_temporaries(self) -> Action {
+  :drop_temporaries(Slot { number: @next_slot, owner: @unit })
+}
+
+// Adds an edge from the current point, and stays there.
+fn Builder.link(edit self, to: Point, line: Int, take action: Action, event: Event? = none) {
+  @graph.edges.push(Edge { from: @at, to, unit: @unit, line, action, event })
+  @graph.exits[@at].push(EdgeId.at(@graph.edges, @graph.edges.size - 1))
+}
+
+// Adds an edge from the current point, and moves along it.
+fn Builder.emit(edit self, line: Int, take action: Action, event: Event? = none) {
+  next = @point()
+  @link(next, line, action, event)
+  @at = next
+}
+
+// Nothing leads to the code that follows, until `at` is set.
+fn Builder.go(edit self, to: Point) {
+  @link(to, 0, :nothing)
+  @at = @point()
+}
+
+// Moves to a point that other edges lead to as well.
+fn Builder.join(edit self, to: Point) {
+  @link(to, 0, :nothing)
+  @at = to
+}
+
+fn Builder.jump(edit self, jump: Jump) {
+  match (jump, @frames.last()) {
+    (:continuing, some(:loop_body(next, _))) => @go(next)
+    (:breaking, some(:loop_body(_, after))) => @go(after)
+    else => @go(@exit)
+  }
+}
+
+fn Builder.gap(edit self, line: Int, why: Str) { @graph.gaps.push(Gap { line, why }) }
+
+fn Builder.variable(self, node: Node, name: Str) -> Slot {
+  @names.slot(node, name) else panic("a name that's stored to is bound")
+}
+
+fn Builder.unknown(edit self, line: Int) -> Slot {
+  slot = @temporary()
+  @emit(line, :fresh(slot))
+  slot
+}

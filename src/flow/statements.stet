@@ -1,0 +1,152 @@
+part of flow
+
+fn Builder.block(edit self, parent: Node, field: Str) {
+  for node in parent.children {
+    if node.field != field { continue }
+    drop = @later_temporaries()
+    @statement(node)
+    @emit(node.line, drop)
+  }
+}
+
+fn Builder.statement(edit self, node: Node) {
+  match node.kind {
+    :assign | :ann_assign => {
+      value = @value(node.optional("value") else return)
+      for target in node.all("targets") + node.all("target") { @store(target, value) }
+    }
+    :aug_assign => {
+      _ = @value(node.child("target"))
+      @escape(node.child("value"), "it's put in a collection")
+      @store(node.child("target"), @unknown(node.line))
+    }
+    :delete => for target in node.children { @store(target, @unknown(node.line)) }
+    :expression => _ = @value(node.child("value"))
+    :if_stmt => @if_statement(node)
+    :while_stmt => @while_loop(node)
+    :for_stmt | :async_for => @for_loop(node)
+    :return_stmt => @return_statement(node)
+    :break_stmt => @loop_jump(node, :breaking, :breaks)
+    :continue_stmt => @loop_jump(node, :continuing, :continues)
+    :function_def | :async_function_def | :class_def => {
+      @definition(node)
+      @emit(node.line, :fresh(@variable(node, node.word())))
+    }
+    :import_stmt | :import_from => for alias in node.children {
+      if alias.word() == "*" { continue }
+      @emit(node.line, :fresh(@variable(alias, names.bound_name(alias))))
+    }
+    :pass | :global | :nonlocal => {}
+    else => @gap(node.line, "a {node.kind.class} statement isn't followed")
+  }
+}
+
+fn Builder.store(edit self, target: Node, value: Slot) {
+  match target.kind {
+    :identifier => @emit(target.line, :assign(@variable(target, target.word()), value))
+    :tuple | :list | :starred => for item in target.children { @store(item, @unknown(item.line)) }
+    else => {
+      _ = @value(target)
+      place = if target.kind == :attribute {
+        "the attribute .{target.word()}"
+      } else {
+        "a collection"
+      }
+
+      @emit(target.line, :escape(value, "it's stored in {place}"))
+    }
+  }
+}
+
+// Runs what a def, a lambda or a class runs where it stands, which isn't its body.
+fn Builder.definition(edit self, node: Node) {
+  for child in node.children {
+    if child.kind == :arguments {
+      for default in child.all("defaults") + child.all("kw_defaults") {
+        @escape(default, "it's a parameter's default value")
+      }
+    } else if child.field != "body" and child.field != "returns" {
+      @escape(child, "it's passed to a decorator or a base class")
+    }
+  }
+}
+
+fn Builder.if_statement(edit self, node: Node) {
+  (yes, no, after) = (@point(), @point(), @point())
+  drop = @later_temporaries()
+  @branch(node.child("test"), yes, no)
+
+  @at = yes
+  @emit(node.line, drop, :takes_branch)
+  @block(node, "body")
+  @go(after)
+
+  @at = no
+  @emit(node.line, drop, :skips_branch)
+  @block(node, "orelse")
+  @join(after)
+}
+
+// A loop's test is built twice, once for the first time round and once for the rest.
+fn Builder.while_loop(edit self, node: Node) {
+  (body, again, done) = (@point(), @point(), @point())
+  drop = @later_temporaries()
+  for is_first in [true, false] {
+    (yes, no) = (@point(), @point())
+    @branch(node.child("test"), yes, no)
+    @at = yes
+    @link(body, node.line, drop, if is_first { :enters_loop } else { :repeats_loop })
+    @at = no
+    @link(done, node.line, drop, if is_first { :skips_loop } else { :ends_loop })
+    @at = again
+  }
+
+  @at = body
+  @loop_body(node, again, done)
+}
+
+fn Builder.for_loop(edit self, node: Node) {
+  (body, again, done) = (@point(), @point(), @point())
+  _ = @value(node.child("iter"))
+  drop = @later_temporaries()
+  @link(done, node.line, :nothing, :skips_loop)
+  @link(body, node.line, :nothing, :enters_loop)
+
+  @at = again
+  @link(done, node.line, drop, :ends_loop)
+  @link(body, node.line, drop, :repeats_loop)
+
+  @at = body
+  @store(node.child("target"), @unknown(node.line))
+  @loop_body(node, again, done)
+}
+
+fn Builder.loop_body(edit self, node: Node, again: Point, done: Point) {
+  after = @point()
+  @frames.push(:loop_body(again, after))
+  @block(node, "body")
+  _ = @frames.pop()
+  @go(again)
+
+  @at = done
+  @block(node, "orelse")
+  @join(after)
+}
+
+fn Builder.loop_jump(edit self, node: Node, jump: Jump, event: Event) {
+  // The ast module accepts this, though Python's compiler doesn't.
+  if not @frames.any(frame => frame is :loop_body(_, _)) {
+    return @gap(node.line, "this {node.kind.class.lower_ascii()} is outside any loop")
+  }
+
+  @emit(node.line, :nothing, event)
+  @jump(jump)
+}
+
+fn Builder.return_statement(edit self, node: Node) {
+  value = if node.optional("value") is some(given) { @value(given) } else { @unknown(node.line) }
+  is_last = node.last_line == @names.units[@unit].node.last_line
+  result = @graph.body(@unit).result
+  @emit(node.line, :assign(result, value), if is_last { :returns } else { :returns_early })
+  @jump(:returning)
+}

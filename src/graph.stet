@@ -1,0 +1,45 @@
+// A script's control flow graph. Its points are moments between two actions, and its edges are the
+// actions, so a route is a list of edges.
+import ./names { Slot, UnitId }
+
+pub type Point = index of Graph.exits
+pub type EdgeId = index of Graph.edges
+
+pub data Graph {
+  exits: List<List<EdgeId>> = [],
+  edges: List<Edge> = [],
+  bodies: List<Body> = [],  // one for each unit, in the same order
+  gaps: List<Gap> = [],
+}
+
+pub data Body { entry: Point, result: Slot }
+
+// Something that the graph leaves out, and that the user has to be told of.
+pub data Gap { line: Int, why: Text }
+
+pub data Edge { from: Point, to: Point, unit: UnitId, line: Int, action: Action, event: Event? }
+
+pub type Action =
+  | nothing
+  | fresh(Slot)  // The slot gets a value that nothing is known of.
+  | assign(to: Slot, from: Slot)
+  | drop_temporaries(first: Slot)
+  | escape(Slot, why: Text)  // The value goes where it can't be followed.
+  | leave                    // The unit ends, and its slots are dropped.
+
+// What a trail says of an edge.
+pub table Event | text: Str {
+  takes_branch  | "takes this branch"
+  skips_branch  | "skips this branch"
+  enters_loop   | "enters the loop"
+  repeats_loop  | "goes round the loop again"
+  skips_loop    | "skips the loop"
+  ends_loop     | "finishes the loop"
+  breaks        | "breaks out of the loop"
+  continues     | "skips the rest of the loop"
+  returns_early | "returns early"
+  returns       | "returns"
+  reaches_end   | "reaches the end"
+}
+
+pub fn Graph.body(self, unit: UnitId) -> read Body { @bodies[Int(unit)] }
