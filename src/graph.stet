@@ -1,5 +1,6 @@
 // A script's control flow graph. Its points are moments between two actions, and its edges are the
 // actions, so a route is a list of edges.
+import ./library { Opener }
 import ./names { Slot, UnitId }
 
 pub type Point = index of Graph.exits
@@ -23,12 +24,17 @@ pub type Action =
   | nothing
   | fresh(Slot)  // The slot gets a value that nothing is known of.
   | assign(to: Slot, from: Slot)
+  | wrap(to: Slot, from: Slot)  // If `from` is a file, then closing `to` closes it.
   | drop_temporaries(first: Slot)
+  | open(Slot, Opener)
+  | close(Slot)
   | escape(Slot, why: Text)  // The value goes where it can't be followed.
+  | doubt(why: Text)         // Any file may be closed here.
   | leave                    // The unit ends, and its slots are dropped.
 
 // What a trail says of an edge.
 pub table Event | text: Str {
+  opens         | "opens the file"
   takes_branch  | "takes this branch"
   skips_branch  | "skips this branch"
   enters_loop   | "enters the loop"

@@ -3,9 +3,9 @@
 // Reads the Python scripts at the paths, and prints each route by which a file is left open.
 import cli
 import io
+import ./analysis
 import ./report { Finding }
 import ./scripts
-import ./tree
 
 // Shows how files get opened and never closed in Python scripts, without running them.
 // Exits with 0 if all is well, 1 for a leak, and 3 for no leak but something unexamined.
@@ -17,11 +17,6 @@ type Paths = List<cli.File> where it.size > 0
 
 Options is cli.Cli { paths as "PATH" }
 
-fn examine(path: Str, source: [u8]) -> List<Finding> {
-  _ = tree.parse(source) catch e { return [report.unexamined(path, e.line(), e.message())] }
-  []
-}
-
 fn main() -> u8 {
   options = cli.read<Options>("open-file-finder") catch e { return cli.report(e) }
   var findings = List<Finding>(), seen = Set<Text>()
@@ -29,7 +24,7 @@ fn main() -> u8 {
     scripts.each_at(file.path(), found => match found {
       :script(path, source) => if not seen.has(path) {
         seen.add(path)
-        findings.append(examine(path, source))
+        findings.append(analysis.examine(path, source))
       }
       :passed_over(path, why) => findings.push(report.unexamined(path, 0, why))
     })

@@ -3,7 +3,12 @@ part of flow
 // Adds the edges that work out an expression, and returns the slot that then holds its value.
 fn Builder.value(edit self, node: Node) -> Slot {
   match node.kind {
-    :identifier => if @names.slot(node, node.word()) is some(slot) { return slot }
+    :identifier => {
+      @check_mention(node)
+      if @names.slot(node, node.word()) is some(slot) { return slot }
+    }
+    :attribute => return @attribute(node)
+    :call => return @call(node)
     :named_expr => {
       value = @value(node.child("value"))
       @store(node.child("target"), value)
@@ -21,6 +26,36 @@ fn Builder.value(edit self, node: Node) -> Slot {
   }
 
   @unknown(node.line)
+}
+
+// Giving a function a second name loses nothing, since calls by that name are recognized.
+fn Builder.check_mention(edit self, node: Node) {
+  for meaning in @meanings.of(@names, node) {
+    if not @aliased.has(meaning) { @check_unfollowed(node, meaning) }
+  }
+}
+
+fn Builder.attribute(edit self, node: Node) -> Slot {
+  @check_mention(node)
+  object = @object_of(node)
+  match node.word() {
+    "buffer" | "raw" | "file" => return @wrapped(node.line, object)
+    "close" | "__exit__" => @emit(node.line, :escape(object, "its close method is passed on"))
+    else => {}
+  }
+
+  @unknown(node.line)
+}
+
+// The value before an attribute's dot. Looking inside a class or a function doesn't call it.
+fn Builder.object_of(edit self, attribute: Node) -> Slot {
+  object = attribute.child("value")
+  if object.kind == :identifier and @names.slot(object, object.word()) is some(slot) { return slot }
+  if @meanings.external_name(@names, object) is none {
+    @value(object)
+  } else {
+    @unknown(object.line)
+  }
 }
 
 fn Builder.escape(edit self, node: Node, why: Str) {

@@ -1,8 +1,9 @@
 // Builds a script's control flow graph from its tree.
-part statements, expressions
+part statements, expressions, calls
 
 import /src/graph { Action, Body, Edge, EdgeId, Event, Gap, Graph, Point }
-import /src/meanings { Meanings }
+import /src/library { Behavior, Opener }
+import /src/meanings { Meaning, Meanings }
 import /src/names { Names, Slot, UnitId }
 import /src/tree { Node }
 
@@ -20,6 +21,7 @@ type Builder {
   at: Point,  // where the next edge starts
   exit: Point,
   frames: List<Frame> = [],
+  aliased: List<Meaning> = [],  // what the variable that's being assigned is known to stand for
 }
 
 pub fn build(names: Names) -> Graph {

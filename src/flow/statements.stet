@@ -11,10 +11,7 @@ fn Builder.block(edit self, parent: Node, field: Str) {
 
 fn Builder.statement(edit self, node: Node) {
   match node.kind {
-    :assign | :ann_assign => {
-      value = @value(node.optional("value") else return)
-      for target in node.all("targets") + node.all("target") { @store(target, value) }
-    }
+    :assign | :ann_assign => @assignment(node)
     :aug_assign => {
       _ = @value(node.child("target"))
       @escape(node.child("value"), "it's put in a collection")
@@ -39,6 +36,22 @@ fn Builder.statement(edit self, node: Node) {
     :pass | :global | :nonlocal => {}
     else => @gap(node.line, "a {node.kind.class} statement isn't followed")
   }
+}
+
+fn Builder.assignment(edit self, node: Node) {
+  source = node.optional("value") else return
+  targets = node.all("targets") + node.all("target")
+
+  // A class's variables are reached as attributes, and those calls aren't recognized.
+  if targets is [only]
+      and only.kind == :identifier
+      and @names.units[@unit].node.kind != :class_def {
+    @aliased = @meanings.of(@names, only)
+  }
+
+  value = @value(source)
+  @aliased = []
+  for target in targets { @store(target, value) }
 }
 
 fn Builder.store(edit self, target: Node, value: Slot) {
@@ -135,7 +148,7 @@ fn Builder.loop_body(edit self, node: Node, again: Point, done: Point) {
 
 fn Builder.loop_jump(edit self, node: Node, jump: Jump, event: Event) {
   // The ast module accepts this, though Python's compiler doesn't.
-  if not @frames.any(frame => frame is :loop_body(_, _)) {
+  if @frames.is_empty() {
     return @gap(node.line, "this {node.kind.class.lower_ascii()} is outside any loop")
   }
 

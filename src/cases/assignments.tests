@@ -1,0 +1,128 @@
+import ./marks { check }
+
+test "a file is followed through branches and loops" {
+  check("""
+    def early(p, skip):
+        f = open(p)  # likely
+        if skip:
+            return
+        f.close()
+
+    def both(p, skip):
+        f = open(p)
+        if skip:
+            f.close()
+            return
+        f.close()
+
+    def only_the_last(paths):
+        f = open("first")
+        f.close()
+        for p in paths:
+            f = open(p)  # likely
+        f.close()
+
+    def skipped(paths):
+        for p in paths:
+            f = open(p)  # likely
+            if p:
+                continue
+            f.close()
+    """)
+}
+
+test "a file is followed through other names" {
+  check("""
+    import io
+    def alias(p):
+        f = g = open(p)
+        h = g
+        f = g = None
+        h.close()
+
+    def wrapped(p):
+        (raw := open(p, "rb"))
+        raw.buffer.close()
+
+    def replaced(p):
+        f = open(p)  # likely
+        f = open(p)
+        f.close()
+
+    def deleted(p):
+        f = open(p)  # likely
+        del f
+
+    def either(a, b):
+        f = open(a) if a else open(b)
+        f.close()
+    """)
+}
+
+test "a file that nothing keeps is lost" {
+  check("""
+    import json
+    text = open("a").read()  # likely
+    data = json.load(open("b"))  # likely
+    lines = [line for line in open("c")]  # likely
+    log = open("d", "w")  # likely
+    print("done", file=log)
+    """)
+}
+
+test "a returned file isn't the function's to close" {
+  check("""
+    def get(p):
+        f = open(p)
+        return f
+    """)
+}
+
+test "a file that goes out of sight is unexamined, unless it's closed anyway" {
+  check("""
+    def stored(self, files, p):
+        self.f = open(p)  # unexamined
+        files[p] = open(p)  # unexamined
+        files.append(open(p))  # unexamined
+        files += [open(p)]  # unexamined
+        register(open(p).close)  # unexamined
+        yield open(p)  # unexamined
+
+    def closed(self, p):
+        self.f = f = open(p)
+        f.close()
+
+    def hidden(code, p):
+        f = open(p)  # unexamined
+        exec(code)  # unexamined
+    """)
+}
+
+test "an opener is known by what it is, and not by how it's spelled" {
+  check("""
+    import gzip as gz, webbrowser, sys
+    from pathlib import Path
+    from tempfile import NamedTemporaryFile as Temporary
+    gz.open("a")  # likely
+    Temporary()  # likely
+    Path("a").open()  # likely
+    webbrowser.open("a")
+    open(sys.stdout.fileno(), "w")
+    door.open()  # unexamined
+    files = map(open, paths)  # unexamined
+
+    def shadowed(open):
+        open("a")
+
+    def annotated(p: Path):
+        p.open()  # likely
+
+    def chosen(p):
+        opener = gz.open if p else open
+        opener(p)  # likely
+
+    def maybe(p, other):
+        opener = open if p else other
+        opener(p)  # unexamined
+    """)
+}

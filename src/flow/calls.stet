@@ -1,0 +1,139 @@
+part of flow
+
+data Argument { keyword: Text?, node: Node, value: Slot }
+
+fn Builder.call(edit self, node: Node) -> Slot {
+  callee = node.child("func")
+  meanings = @meanings.of(@names, callee)
+  if shared_behavior(meanings) is some(behavior) {
+    if callee.kind == :attribute { _ = @object_of(callee) }
+    return @library_call(node, behavior)
+  }
+
+  for meaning in meanings { @check_unfollowed(callee, meaning) }
+  if callee.kind == :attribute { return @method_call(node, callee) }
+
+  _ = @value(callee)
+  @unknown_call(node)
+}
+
+// What the callee does, if it's known and the same for everything that the callee can be.
+fn shared_behavior(meanings: [Meaning]) -> Behavior? {
+  behaviors =
+    meanings.map(meaning => if meaning is :external(name) { library.behavior(name) } else { none })
+  if behaviors.all(behavior => behavior is some(:opens(:file | :archive)))
+      and behaviors.has(:opens(:archive)) {
+    return :opens(:archive)
+  }
+
+  first = try behaviors.first()
+  if behaviors.all(behavior => behavior == first) { first } else { none }
+}
+
+// Call this for each use of a name that isn't a call that's followed.
+fn Builder.check_unfollowed(edit self, node: Node, meaning: Meaning) {
+  if meaning is :external(name) and library.behavior(name) is some(:opens(_)) {
+    @gap(node.line, "{name} is used indirectly here, so the files that it opens aren't followed")
+  }
+}
+
+fn Builder.method_call(edit self, node: Node, callee: Node) -> Slot {
+  object = @object_of(callee)
+  match callee.word() {
+    "close" | "__exit__" => {
+      _ = @arguments(node)
+      @emit(node.line, :close(object))
+      @unknown(node.line)
+    }
+    "detach" | "fileno" | "__enter__" => @wrapped(node.line, object)
+    else => match library.method_behavior(callee.word()) {
+      some(behavior) => @library_call(node, behavior)
+      none => @unknown_call(node)
+    }
+  }
+}
+
+fn Builder.library_call(edit self, node: Node, behavior: Behavior) -> Slot {
+  arguments = @arguments(node)
+  first = arguments.first()?.value else @unknown(node.line)
+  match behavior {
+    :opens(opener) => return @open_call(node, opener, arguments)
+    :wraps => return @wrapped(node.line, first)
+    :closes => @emit(node.line, :close(first))
+    :borrows | :borrows_safely | :computes | :makes_path | :makes_buffer => {}
+    :exits => @jump(:returning)
+    :halts => @at = @point()
+    :runs_hidden_code => {
+      @gap(node.line, "the code that {spelling(node.child("func"))}() runs isn't read")
+      @emit(node.line, :doubt("{spelling(node.child("func"))}() may close it"))
+    }
+  }
+
+  @unknown(node.line)
+}
+
+fn Builder.open_call(edit self, node: Node, opener: Opener, arguments: [Argument]) -> Slot {
+  if opener is :descriptor_and_path | :two_descriptors {
+    @gap(node.line, "the descriptors that {spelling(node.child("func"))}() opens aren't followed")
+  }
+
+  if opener == :unsure { @pass_away(node, arguments) }
+  (result, after) = (@temporary(), @point())
+
+  // A search follows one file at a time. For the others that are opened here, it takes the second
+  // edge.
+  if not is_given_open_file(opener, arguments) {
+    @link(after, node.line, :open(result, opener), :opens)
+  }
+
+  @link(after, node.line, :fresh(result))
+  @at = after
+  result
+}
+
+// Whether the call just puts a new face on a file that somebody else has to close.
+fn is_given_open_file(opener: Opener, arguments: [Argument]) -> Bool {
+  arguments.any(
+    argument => argument.keyword == "fileobj"
+      or (argument.keyword == "closefd" and argument.node.word() == "False")
+  ) or (opener == :file and arguments.first() is some(first) and is_descriptor(first.node))
+}
+
+fn is_descriptor(node: Node) -> Bool {
+  (node.kind == :constant and node.word() == "int")
+    or (node.kind == :call and node.child("func").word() == "fileno")
+}
+
+fn Builder.unknown_call(edit self, node: Node) -> Slot {
+  arguments = @arguments(node)
+  @pass_away(node, arguments)
+  @unknown(node.line)
+}
+
+fn Builder.pass_away(edit self, node: Node, arguments: [Argument]) {
+  why = "it's passed to {spelling(node.child("func"))}(), which may close or keep it"
+  for argument in arguments { @emit(node.line, :escape(argument.value, why)) }
+}
+
+fn Builder.arguments(edit self, call: Node) -> List<Argument> {
+  positional = call.all("args").map(node => Argument { keyword: none, node, value: @value(node) })
+  positional + call.all("keywords").map(keyword => {
+    node = keyword.child("value")
+    Argument { keyword: keyword.word(), node, value: @value(node) }
+  })
+}
+
+fn Builder.wrapped(edit self, line: Int, inner: Slot) -> Slot {
+  outer = @temporary()
+  @emit(line, :wrap(outer, inner))
+  outer
+}
+
+// A callee as it's written, for a message.
+fn spelling(node: Node) -> Text {
+  match node.kind {
+    :identifier => node.word()
+    :attribute => "{spelling(node.child("value"))}.{node.word()}"
+    else => "(...)"
+  }
+}
