@@ -1,0 +1,90 @@
+// Puts a route into words: what happens to the file, the trail of lines, and a fix.
+import ./graph { Edge, Graph }
+import ./names { Names, Slot }
+import ./report { Finding, Step }
+import ./search { Route }
+
+pub data Explainer { path: Str, lines: [Text], names: read Names, graph: read Graph }
+
+// How a route loses its file.
+type Loss = unit_ends | replaced(variable: Text) | never_kept
+
+// `line` is where the file is opened.
+pub fn Explainer.finding(self, line: Int, route: Route) -> Finding {
+  edges = route.edges.map(id => @graph.edges[id])
+  opened = edges.find_where(edge => edge.action is :open(_, _)) else panic("a lost file was opened")
+  if route.doubt is some(id) { return @doubted(line, @graph.edges[id]) }
+
+  last = edges[edges.size - 1]
+  loss = @loss(last)
+  var trail =
+    edges[opened..].filter_map(edge => edge.event.map(event => @step(edge.line, event.text)))
+  match loss {
+    :unit_ends => {}
+    :replaced(variable) => trail.push(@step(last.line, "{variable} lets go of the open file"))
+    :never_kept => trail.push(@step(last.line, "drops the open file"))
+  }
+
+  Finding {
+    rank: :likely,
+    path: @path,
+    line,
+    message: @message(loss, last),
+    trail,
+    fix: fix(loss, edges[opened], last),
+  }
+}
+
+fn Explainer.doubted(self, line: Int, edge: Edge) -> Finding {
+  why = match edge.action {
+    :escape(_, why) | :doubt(why) => why
+    :open(_, _) => "it's called open, but may not return a file"
+    :leave => "it's kept in a variable outside {@names.units[edge.unit].name()}"
+    else => panic("no other action raises a doubt")
+  }
+
+  report.unexamined(@path, line, "can't tell whether this is closed: on line {edge.line}, {why}")
+}
+
+fn Explainer.loss(self, last: Edge) -> Loss {
+  match last.action {
+    :leave => :unit_ends
+    :fresh(slot) | :assign(slot, _) | :wrap(slot, _) => @loss_from(slot)
+    else => :never_kept
+  }
+}
+
+fn Explainer.loss_from(self, slot: Slot) -> Loss {
+  if @names.variables.get(slot.number) is some(variable) {
+    :replaced(variable.name)
+  } else {
+    :never_kept
+  }
+}
+
+fn Explainer.message(self, loss: Loss, last: Edge) -> Text {
+  match loss {
+    :unit_ends => "this file is still open when {@names.units[last.unit].name()} ends"
+    :replaced(variable) => "this file is still open when {variable} is replaced on line {last.line}"
+    :never_kept => "this file is dropped without being closed"
+  }
+}
+
+fn fix(loss: Loss, opening: Edge, last: Edge) -> Text {
+  if opening.action is :open(_, :descriptor) {
+    return "call os.close in a `finally`, or hand the descriptor to `with os.fdopen(...)`."
+  }
+
+  match loss {
+    :unit_ends => "open it in a `with` statement, which closes it on every route."
+    :replaced(variable) =>
+      "close {variable} before line {last.line}, or open it in a `with` statement."
+    :never_kept => "give it a name in a `with` statement, and use it inside that block."
+  }
+}
+
+fn Explainer.step(self, line: Int, text: Str) -> Step {
+  source = (@lines.get(line - 1) else "").trim().replace("\t", " ")
+  shown = source.first_bytes(100)
+  Step { line, text, source: if shown.size < source.size { "{shown}..." } else { source } }
+}

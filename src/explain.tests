@@ -1,0 +1,53 @@
+import ./analysis
+
+// The report on a script, without its heading and summary.
+fn explained(source: Str) -> Text {
+  lines = report.render(analysis.examine("job.py", source), 1).lines()
+  lines[1..lines.size - 2].join("\n").trim()
+}
+
+test "the trail gives each turn between the open and the loss" {
+  source = """
+    def load(path, strict):
+        if not path:
+            return None
+        f = open(path)
+        if strict:
+            f.close()
+        elif not f.readline():
+            return None
+        f.close()
+    """
+  expect explained(source) == """
+    job.py:4: this file is still open when load() ends
+          4  opens the file     | f = open(path)
+          5  skips this branch  | if strict:
+          7  takes this branch  | elif not f.readline():
+          8  returns early      | return None
+        Fix: open it in a `with` statement, which closes it on every route.
+    """
+}
+
+test "a file that's replaced" {
+  expect explained("f = open(a)\nfor name in names:\n\tf = name\nf.close()") == """
+    job.py:1: this file is still open when f is replaced on line 3
+          1  opens the file              | f = open(a)
+          2  enters the loop             | for name in names:
+          3  f lets go of the open file  | f = name
+        Fix: close f before line 3, or open it in a `with` statement.
+    """
+}
+
+test "a file that's never named" {
+  expect explained("text = open(name).read()") == """
+    job.py:1: this file is dropped without being closed
+          1  opens the file       | text = open(name).read()
+          1  drops the open file  | text = open(name).read()
+        Fix: give it a name in a `with` statement, and use it inside that block.
+    """
+}
+
+test "what's unexamined says where it went out of sight" {
+  expect explained("f = open(name)\npool.adopt(f)")
+    == "job.py:1: can't tell whether this is closed: on line 2, it's passed to pool.adopt(), which may close or keep it"
+}
