@@ -7,7 +7,7 @@ import ./search { Route }
 pub data Explainer { path: Str, lines: [Text], names: read Names, graph: read Graph }
 
 // How a route loses its file.
-type Loss = unit_ends | replaced(variable: Text) | never_kept
+type Loss = unit_ends | exception_escapes | replaced(variable: Text) | never_kept
 
 // `line` is where the file is opened.
 pub fn Explainer.finding(self, line: Int, route: Route) -> Finding {
@@ -16,17 +16,21 @@ pub fn Explainer.finding(self, line: Int, route: Route) -> Finding {
   if route.doubt is some(id) { return @doubted(line, @graph.edges[id]) }
 
   last = edges[edges.size - 1]
-  loss = @loss(last)
-  var trail =
-    edges[opened..].filter_map(edge => edge.event.map(event => @step(edge.line, event.text)))
+  loss = @loss(last, route.is_raising)
+
+  // If the exception comes before the open, the trail has to begin there.
+  raised = edges.find_last_where(edge => edge.action is :raise(_))
+  var trail = edges[min(opened, raised else opened)..].filter_map(
+    edge => edge.event.map(event => @step(edge.line, event.text))
+  )
   match loss {
-    :unit_ends => {}
+    :unit_ends | :exception_escapes => {}
     :replaced(variable) => trail.push(@step(last.line, "{variable} lets go of the open file"))
     :never_kept => trail.push(@step(last.line, "drops the open file"))
   }
 
   Finding {
-    rank: :likely,
+    rank: if raised is none { :likely } else { :needs_exception },
     path: @path,
     line,
     message: @message(loss, last),
@@ -39,6 +43,7 @@ fn Explainer.doubted(self, line: Int, edge: Edge) -> Finding {
   why = match edge.action {
     :escape(_, why) | :doubt(why) => why
     :open(_, _) => "it's called open, but may not return a file"
+    :matches(_, _, _) => "the handler may or may not match an exception from another module"
     :leave => "it's kept in a variable outside {@names.units[edge.unit].name()}"
     else => panic("no other action raises a doubt")
   }
@@ -46,9 +51,9 @@ fn Explainer.doubted(self, line: Int, edge: Edge) -> Finding {
   report.unexamined(@path, line, "can't tell whether this is closed: on line {edge.line}, {why}")
 }
 
-fn Explainer.loss(self, last: Edge) -> Loss {
+fn Explainer.loss(self, last: Edge, is_raising: Bool) -> Loss {
   match last.action {
-    :leave => :unit_ends
+    :leave => if is_raising { :exception_escapes } else { :unit_ends }
     :fresh(slot) | :assign(slot, _) | :wrap(slot, _) => @loss_from(slot)
     else => :never_kept
   }
@@ -65,6 +70,8 @@ fn Explainer.loss_from(self, slot: Slot) -> Loss {
 fn Explainer.message(self, loss: Loss, last: Edge) -> Text {
   match loss {
     :unit_ends => "this file is still open when {@names.units[last.unit].name()} ends"
+    :exception_escapes =>
+      "this file is still open when an exception leaves {@names.units[last.unit].name()}"
     :replaced(variable) => "this file is still open when {variable} is replaced on line {last.line}"
     :never_kept => "this file is dropped without being closed"
   }
@@ -77,6 +84,7 @@ fn fix(loss: Loss, opening: Edge, last: Edge) -> Text {
 
   match loss {
     :unit_ends => "open it in a `with` statement, which closes it on every route."
+    :exception_escapes => "open it in a `with` statement. If it has to outlive the function, close it in an `except` that raises again."
     :replaced(variable) =>
       "close {variable} before line {last.line}, or open it in a `with` statement."
     :never_kept => "give it a name in a `with` statement, and use it inside that block."

@@ -51,3 +51,24 @@ test "what's unexamined says where it went out of sight" {
   expect explained("f = open(name)\npool.adopt(f)")
     == "job.py:1: can't tell whether this is closed: on line 2, it's passed to pool.adopt(), which may close or keep it"
 }
+
+test "an exception's trail goes through handlers and cleanups" {
+  source = """
+    f = open(name)
+    try:
+        rows = f.read()
+    except KeyError:
+        f.close()
+    finally:
+        done = True
+    f.close()
+    """
+  expect explained(source) == """
+    job.py:1: this file is still open when an exception leaves the script
+          1  opens the file           | f = open(name)
+          3  fails with an exception  | rows = f.read()
+          4  doesn't catch it         | except KeyError:
+          7  runs the finally block   | done = True
+        Fix: open it in a `with` statement. If it has to outlive the function, close it in an `except` that raises again.
+    """
+}

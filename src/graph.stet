@@ -2,6 +2,7 @@
 // actions, so a route is a list of edges.
 import ./library { Opener }
 import ./names { Slot, UnitId }
+import ./thrown { Class, Thrown }
 
 pub type Point = index of Graph.exits
 pub type EdgeId = index of Graph.edges
@@ -30,22 +31,39 @@ pub type Action =
   | close(Slot)
   | escape(Slot, why: Text)  // The value goes where it can't be followed.
   | doubt(why: Text)         // Any file may be closed here.
-  | leave                    // The unit ends, and its slots are dropped.
+  | raise(Thrown)
+  | hold(Slot)  // The exception stops rising, and waits in the slot.
+  | matches(held: Slot, handled: List<Class>, is_caught: Bool)
+  | pass_up(Slot)  // The unit's last handler hasn't matched.
+  | reraise(Slot)
+  | defer(Slot, Jump)  // The jump waits in the slot while a cleanup runs.
+  | resume(Slot, Jump)
+  | resume_raising(Slot)
+  | leave  // The unit ends, and its slots are dropped.
+
+pub type Jump = going_on | returning | breaking | continuing
 
 // What a trail says of an edge.
-pub table Event | text: Str {
-  opens         | "opens the file"
-  takes_branch  | "takes this branch"
-  skips_branch  | "skips this branch"
-  enters_loop   | "enters the loop"
-  repeats_loop  | "goes round the loop again"
-  skips_loop    | "skips the loop"
-  ends_loop     | "finishes the loop"
-  breaks        | "breaks out of the loop"
-  continues     | "skips the rest of the loop"
-  returns_early | "returns early"
-  returns       | "returns"
-  reaches_end   | "reaches the end"
+pub table Event   | text: Str {
+  opens           | "opens the file"
+  takes_branch    | "takes this branch"
+  skips_branch    | "skips this branch"
+  enters_loop     | "enters the loop"
+  repeats_loop    | "goes round the loop again"
+  skips_loop      | "skips the loop"
+  ends_loop       | "finishes the loop"
+  breaks          | "breaks out of the loop"
+  continues       | "skips the rest of the loop"
+  returns_early   | "returns early"
+  returns         | "returns"
+  reaches_end     | "reaches the end"
+  may_raise       | "fails with an exception"
+  raises          | "raises an exception"
+  fails_assertion | "fails the assertion"
+  exits           | "exits"
+  is_caught       | "catches the exception"
+  misses_handler  | "doesn't catch it"
+  runs_finally    | "runs the finally block"
 }
 
 pub fn Graph.body(self, unit: UnitId) -> read Body { @bodies[Int(unit)] }

@@ -1,6 +1,7 @@
 // Follows one file along one route. `State.step` is the only place that says what an edge does.
-import ./graph { Action, EdgeId, Graph, Point }
+import ./graph { Action, EdgeId, Graph, Jump, Point }
 import ./names { Slot }
+import ./thrown { Thrown }
 
 pub type Outcome =
   | goes_on
@@ -8,18 +9,37 @@ pub type Outcome =
   | lost       // The file is open, and nothing that's followed refers to it.
   | handed_on  // The unit has ended, and its caller has the file.
 
+// What waits while a handler or a cleanup runs.
+pub type Pending = jump(Jump) | exception(Thrown)
+
 pub data State {
   at: Point,
   is_open: Bool = false,
   holders: List<Slot> = [],  // the slots that refer to the file, in order
-  doubt: EdgeId? = none,     // the first edge after which a loss isn't certain
+  rising: Thrown? = none,
+  pending: List<(Slot, Pending)> = [],
+  doubt: EdgeId? = none,  // the first edge after which a loss isn't certain
 }
 
 // States with equal keys have the same future.
-pub data Key { at: Point, is_open: Bool, holders: List<Slot>, is_doubted: Bool }
+pub data Key {
+  at: Point,
+  is_open: Bool,
+  holders: List<Slot>,
+  rising: Thrown?,
+  pending: List<(Slot, Pending)>,
+  is_doubted: Bool,
+}
 
 pub fn State.key(self) -> Key {
-  Key { at: @at, is_open: @is_open, holders: @holders, is_doubted: @doubt is not none }
+  Key {
+    at: @at,
+    is_open: @is_open,
+    holders: @holders,
+    rising: @rising,
+    pending: @pending,
+    is_doubted: @doubt is not none,
+  }
 }
 
 // `site` is the edge that opens the file to follow.
@@ -30,9 +50,8 @@ pub fn State.step(edit self, graph: Graph, site: EdgeId, id: EdgeId) -> Outcome 
     :nothing => {}
     :fresh(slot) => @set_holder(slot, false)
     :assign(to, from) | :wrap(to, from) => @set_holder(to, @holders.has(from))
-    :drop_temporaries(first) => {
-      @holders.retain(slot => slot.owner != first.owner or slot.number < first.number)
-    }
+    :drop_temporaries(first) =>
+      @drop_slots(slot => slot.owner == first.owner and slot.number >= first.number)
     :open(slot, opener) => {
       if @is_open or id != site { return :stops }
       @is_open = true
@@ -42,9 +61,32 @@ pub fn State.step(edit self, graph: Graph, site: EdgeId, id: EdgeId) -> Outcome 
     :close(slot) => if @holders.has(slot) { return :stops }
     :escape(slot, _) => if @holders.has(slot) { @add_doubt(id) }
     :doubt(_) => if @is_open { @add_doubt(id) }
+    :raise(exception) => @rising = exception
+    :hold(slot) => @set_pending(slot, :exception(@rising.take() else :any))
+    :matches(held, handled, is_caught) => match thrown.catch_of(@exception_in(held), handled) {
+      :always => if not is_caught { return :stops }
+      :not_ever => if is_caught { return :stops }
+      :maybe => {}
+      :unsure => if @is_open { @add_doubt(id) }
+    }
+    :pass_up(held) => {
+      if @exception_in(held) == :expected { return :stops }
+      @rising = @exception_in(held)
+    }
+    :reraise(held) => @rising = if @exception_in(held) is :named(class) {
+      :named(class)
+    } else {
+      :any
+    }
+    :defer(slot, jump) => @set_pending(slot, :jump(jump))
+    :resume(slot, jump) => if @pending_in(slot) != :jump(jump) { return :stops }
+    :resume_raising(slot) => {
+      :exception(exception) = @pending_in(slot) else return :stops
+      @rising = exception
+    }
     :leave => {
       if not @is_open { return :stops }
-      if @holders.has(graph.body(edge.unit).result) { return :handed_on }
+      if @rising is none and @holders.has(graph.body(edge.unit).result) { return :handed_on }
       if @holders.any(slot => slot.owner != edge.unit) { @add_doubt(id) }
       return :lost
     }
@@ -62,3 +104,22 @@ fn State.set_holder(edit self, slot: Slot, holds: Bool) {
 }
 
 fn State.add_doubt(edit self, id: EdgeId) { @doubt = @doubt else id }
+
+fn State.drop_slots(edit self, is_dropped: fn(Slot) -> Bool) {
+  @holders.retain(slot => not is_dropped(slot))
+  @pending.retain(((slot, _)) => not is_dropped(slot))
+}
+
+fn State.set_pending(edit self, slot: Slot, take pending: Pending) {
+  @pending.retain(((other, _)) => other != slot)
+  @pending.push((slot, pending))
+}
+
+fn State.pending_in(self, slot: Slot) -> Pending {
+  @pending.first_where(((other, _)) => other == slot)?.1 else panic("every way in sets it")
+}
+
+fn State.exception_in(self, slot: Slot) -> Thrown {
+  :exception(exception) = @pending_in(slot) else panic("only an exception leads to a handler")
+  exception
+}

@@ -1,9 +1,10 @@
-// Looks for the shortest route on which the file from one site is lost.
+// Looks for a route on which the file from one site is lost. It prefers the fewest exceptions, and
+// then the fewest steps.
 import ./graph { EdgeId, Graph }
 import ./route { State }
 
 // With a doubt, the route doesn't show a leak, but only that one can't be ruled out.
-pub data Route { edges: List<EdgeId>, doubt: EdgeId? }
+pub data Route { edges: List<EdgeId>, doubt: EdgeId?, is_raising: Bool }
 
 pub data Verdict { leak: Route? = none, unsure: Route? = none }
 
@@ -12,10 +13,18 @@ type Arrival { edge: EdgeId, previous: Int? }
 
 pub fn examine(graph: Graph, site: EdgeId) -> Verdict {
   var verdict = Verdict {}, seen = Set<route.Key>(), arrivals = List<Arrival>()
-  var waiting = Deque<(State, Int?)>()
+
+  // The states in `later` need one more exception than those in `waiting`.
+  var waiting = Deque<(State, Int?)>(), later = Deque<(State, Int?)>()
   waiting.push_back((State { at: graph.body(graph.edges[site].unit).entry }, none))
 
-  while waiting.pop_front() is some((state, previous)) {
+  loop {
+    if waiting.is_empty() { swap(edit waiting, edit later) }
+    (state, previous) = waiting.pop_front() else return verdict
+    key = state.key()
+    if seen.has(key) { continue }
+    seen.add(key)
+
     for edge in graph.exits[state.at] {
       var next = state
       match next.step(graph, site, edge) {
@@ -23,19 +32,21 @@ pub fn examine(graph: Graph, site: EdgeId) -> Verdict {
         :lost => {
           edit first = if next.doubt is none { verdict.leak } else { verdict.unsure }
           if first is none {
-            first = Route { edges: edges_to(arrivals, previous) + [edge], doubt: next.doubt }
+            first = Route {
+              edges: edges_to(arrivals, previous) + [edge],
+              doubt: next.doubt,
+              is_raising: next.rising is not none,
+            }
           }
         }
-        :goes_on => if not seen.has(next.key()) {
-          seen.add(next.key())
+        :goes_on => {
           arrivals.push(Arrival { edge, previous })
-          waiting.push_back((next, arrivals.size - 1))
+          edit queue = if graph.edges[edge].action is :raise(_) { later } else { waiting }
+          queue.push_back((next, arrivals.size - 1))
         }
       }
     }
   }
-
-  verdict
 }
 
 fn edges_to(arrivals: [Arrival], last: Int?) -> List<EdgeId> {

@@ -60,12 +60,14 @@ fn Builder.library_call(edit self, node: Node, behavior: Behavior) -> Slot {
     :opens(opener) => return @open_call(node, opener, arguments)
     :wraps => return @wrapped(node.line, first)
     :closes => @emit(node.line, :close(first))
-    :borrows | :borrows_safely | :computes | :makes_path | :makes_buffer => {}
-    :exits => @jump(:returning)
+    :borrows | :computes => @may_raise(node.line)
+    :borrows_safely | :makes_path | :makes_buffer => @may_raise_if_expected(node.line)
+    :exits => @throw_builtin(node.line, "SystemExit", :exits)
     :halts => @at = @point()
     :runs_hidden_code => {
       @gap(node.line, "the code that {spelling(node.child("func"))}() runs isn't read")
       @emit(node.line, :doubt("{spelling(node.child("func"))}() may close it"))
+      @may_raise(node.line)
     }
   }
 
@@ -78,6 +80,7 @@ fn Builder.open_call(edit self, node: Node, opener: Opener, arguments: [Argument
   }
 
   if opener == :unsure { @pass_away(node, arguments) }
+  @may_raise(node.line)
   (result, after) = (@temporary(), @point())
 
   // A search follows one file at a time. For the others that are opened here, it takes the second
@@ -107,6 +110,7 @@ fn is_descriptor(node: Node) -> Bool {
 fn Builder.unknown_call(edit self, node: Node) -> Slot {
   arguments = @arguments(node)
   @pass_away(node, arguments)
+  @may_raise(node.line)
   @unknown(node.line)
 }
 

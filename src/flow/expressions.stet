@@ -21,11 +21,30 @@ fn Builder.value(edit self, node: Node) -> Slot {
     :list | :tuple | :set | :dict => {
       for item in node.children { @escape(item, "it's put in a collection") }
     }
-    :yield => for item in node.children { @escape(item, "it's yielded") }
+    :yield => {
+      for item in node.children { @escape(item, "it's yielded") }
+      @may_raise(node.line)  // The generator may be dropped while it waits here.
+    }
+    :subscript | :await | :yield_from => {
+      for child in node.children { _ = @value(child) }
+      @may_raise(node.line)
+    }
+    :bin_op | :compare => {
+      for child in node.children { _ = @value(child) }
+      @arithmetic(node)
+    }
     else => for child in node.children { _ = @value(child) }
   }
 
   @unknown(node.line)
+}
+
+fn Builder.arithmetic(edit self, node: Node) {
+  if node.word() is "Div" | "FloorDiv" {
+    @may_raise(node.line)
+  } else {
+    @may_raise_if_expected(node.line)
+  }
 }
 
 // Giving a function a second name loses nothing, since calls by that name are recognized.
@@ -41,7 +60,7 @@ fn Builder.attribute(edit self, node: Node) -> Slot {
   match node.word() {
     "buffer" | "raw" | "file" => return @wrapped(node.line, object)
     "close" | "__exit__" => @emit(node.line, :escape(object, "its close method is passed on"))
-    else => {}
+    else => @may_raise_if_expected(node.line)
   }
 
   @unknown(node.line)
@@ -108,6 +127,7 @@ fn Builder.comprehension(edit self, node: Node) {
     _ = @value(generator.child("iter"))
     head = @point()
     @join(head)
+    @next_item(generator)
     @link(enclosing, node.line, :nothing)
     @store(generator.child("target"), @unknown(node.line))
     for condition in generator.all("ifs") {

@@ -1,16 +1,23 @@
 // Builds a script's control flow graph from its tree.
-part statements, expressions, calls
+part statements, expressions, calls, exceptions
 
-import /src/graph { Action, Body, Edge, EdgeId, Event, Gap, Graph, Point }
+import /src/graph { Action, Body, Edge, EdgeId, Event, Gap, Graph, Jump, Point }
 import /src/library { Behavior, Opener }
 import /src/meanings { Meaning, Meanings }
 import /src/names { Names, Slot, UnitId }
+import /src/thrown { Class }
 import /src/tree { Node }
 
 // A statement that a jump has to take into account.
-type Frame = loop_body(next: Point, after: Point)
+type Frame = loop_body(next: Point, after: Point) | handlers(landing: Point) | cleanup(Cleanup)
 
-type Jump = returning | breaking | continuing
+data Cleanup {
+  landing: Point,  // for an exception
+  entry: Point,
+  pending: Slot,
+  drop: Action,
+  jumps: Set<Jump> = Set(),  // those that pass through it
+}
 
 type Builder {
   names: read Names,
@@ -20,6 +27,8 @@ type Builder {
   unit: UnitId,
   at: Point,  // where the next edge starts
   exit: Point,
+  unwind: Point,           // where an exception leaves the unit
+  handling: Slot? = none,  // the exception that a bare `raise` means
   frames: List<Frame> = [],
   aliased: List<Meaning> = [],  // what the variable that's being assigned is known to stand for
 }
@@ -35,6 +44,7 @@ pub fn build(names: Names) -> Graph {
     unit: UnitId.at(names.units, 0),
     at: nowhere,
     exit: nowhere,
+    unwind: nowhere,
   }
 
   for id: UnitId, unit in names.units { builder.add_body(id, unit.node) }
@@ -46,6 +56,7 @@ fn Builder.add_body(edit self, unit: UnitId, node: Node) {
   @unit = unit
   @at = @point()
   @exit = @point()
+  @unwind = @point()
   result = @temporary()
   @graph.bodies.push(Body { entry: @at, result })
 
@@ -58,7 +69,8 @@ fn Builder.add_body(edit self, unit: UnitId, node: Node) {
   }
 
   @go(@exit)
-  @at = @exit
+  @at = @unwind
+  @join(@exit)
   @emit(node.last_line, :leave)
 }
 
@@ -103,11 +115,22 @@ fn Builder.join(edit self, to: Point) {
 }
 
 fn Builder.jump(edit self, jump: Jump) {
-  match (jump, @frames.last()) {
-    (:continuing, some(:loop_body(next, _))) => @go(next)
-    (:breaking, some(:loop_body(_, after))) => @go(after)
-    else => @go(@exit)
+  for index in reverse 0..@frames.size {
+    match edit @frames[index] {
+      :loop_body(next, after) => if jump != :returning {
+        return @go(if jump == :continuing { next } else { after })
+      }
+      :handlers(_) => {}
+      :cleanup(cleanup) => {
+        cleanup.jumps.add(jump)
+        (pending, entry) = (cleanup.pending, cleanup.entry)
+        @emit(0, :defer(pending, jump))
+        return @go(entry)
+      }
+    }
   }
+
+  @go(@exit)
 }
 
 fn Builder.gap(edit self, line: Int, why: Str) { @graph.gaps.push(Gap { line, why }) }

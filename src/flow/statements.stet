@@ -15,6 +15,7 @@ fn Builder.statement(edit self, node: Node) {
     :aug_assign => {
       _ = @value(node.child("target"))
       @escape(node.child("value"), "it's put in a collection")
+      @arithmetic(node)
       @store(node.child("target"), @unknown(node.line))
     }
     :delete => for target in node.children { @store(target, @unknown(node.line)) }
@@ -22,6 +23,9 @@ fn Builder.statement(edit self, node: Node) {
     :if_stmt => @if_statement(node)
     :while_stmt => @while_loop(node)
     :for_stmt | :async_for => @for_loop(node)
+    :try_stmt | :try_star => @try_statement(node)
+    :raise => @raise_statement(node)
+    :assert => @assert_statement(node)
     :return_stmt => @return_statement(node)
     :break_stmt => @loop_jump(node, :breaking, :breaks)
     :continue_stmt => @loop_jump(node, :continuing, :continues)
@@ -30,6 +34,7 @@ fn Builder.statement(edit self, node: Node) {
       @emit(node.line, :fresh(@variable(node, node.word())))
     }
     :import_stmt | :import_from => for alias in node.children {
+      @may_raise(node.line)
       if alias.word() == "*" { continue }
       @emit(node.line, :fresh(@variable(alias, names.bound_name(alias))))
     }
@@ -57,9 +62,14 @@ fn Builder.assignment(edit self, node: Node) {
 fn Builder.store(edit self, target: Node, value: Slot) {
   match target.kind {
     :identifier => @emit(target.line, :assign(@variable(target, target.word()), value))
-    :tuple | :list | :starred => for item in target.children { @store(item, @unknown(item.line)) }
+    :starred => @store(target.child("value"), value)
+    :tuple | :list => {
+      @may_raise(target.line)
+      for item in target.children { @store(item, @unknown(item.line)) }
+    }
     else => {
-      _ = @value(target)
+      for part in target.children { _ = @value(part) }
+      @may_raise_if_expected(target.line)
       place = if target.kind == :attribute {
         "the attribute .{target.word()}"
       } else {
@@ -122,16 +132,25 @@ fn Builder.for_loop(edit self, node: Node) {
   (body, again, done) = (@point(), @point(), @point())
   _ = @value(node.child("iter"))
   drop = @later_temporaries()
+  @next_item(node)
   @link(done, node.line, :nothing, :skips_loop)
   @link(body, node.line, :nothing, :enters_loop)
 
   @at = again
+  @next_item(node)
   @link(done, node.line, drop, :ends_loop)
   @link(body, node.line, drop, :repeats_loop)
 
   @at = body
   @store(node.child("target"), @unknown(node.line))
   @loop_body(node, again, done)
+}
+
+// Fetching a loop's next item can fail, unless the items are written out or counted.
+fn Builder.next_item(edit self, loop_node: Node) {
+  items = loop_node.child("iter")
+  is_range = items.kind == :call and @meanings.external_name(@names, items.child("func")) == "range"
+  if not is_range and items.kind is not :list | :tuple | :set | :constant { @may_raise(items.line) }
 }
 
 fn Builder.loop_body(edit self, node: Node, again: Point, done: Point) {
@@ -148,7 +167,7 @@ fn Builder.loop_body(edit self, node: Node, again: Point, done: Point) {
 
 fn Builder.loop_jump(edit self, node: Node, jump: Jump, event: Event) {
   // The ast module accepts this, though Python's compiler doesn't.
-  if @frames.is_empty() {
+  if not @frames.any(frame => frame is :loop_body(_, _)) {
     return @gap(node.line, "this {node.kind.class.lower_ascii()} is outside any loop")
   }
 

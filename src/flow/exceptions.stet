@@ -1,0 +1,160 @@
+part of flow
+
+// Where an exception goes from here.
+fn Builder.landing(self) -> Point {
+  for frame in reverse @frames {
+    if frame is :handlers(landing) | :cleanup(Cleanup { landing, .. }) { return landing }
+  }
+
+  @unwind
+}
+
+fn Builder.may_raise(edit self, line: Int) { @link(@landing(), line, :raise(:any), :may_raise) }
+
+// For a step that fails too seldom to report, unless the script's author has a handler waiting.
+fn Builder.may_raise_if_expected(edit self, line: Int) {
+  if @has_handlers() { @link(@landing(), line, :raise(:expected), :may_raise) }
+}
+
+fn Builder.has_handlers(self) -> Bool { @frames.any(frame => frame is :handlers(_)) }
+
+fn Builder.pass_up(edit self, line: Int, held: Slot) {
+  @throw(line, if @has_handlers() { :resume_raising(held) } else { :pass_up(held) }, none)
+}
+
+fn Builder.throw(edit self, line: Int, take action: Action, event: Event?) {
+  @link(@landing(), line, action, event)
+  @at = @point()
+}
+
+fn Builder.throw_builtin(edit self, line: Int, class: Str, event: Event) {
+  @throw(line, :raise(:named(thrown.external_class(class))), event)
+}
+
+fn Builder.raise_statement(edit self, node: Node) {
+  raised = node.optional("exc") else return @throw(
+    node.line,
+    if @handling is some(held) { :reraise(held) } else { :raise(:any) },
+    :raises,
+  )
+
+  // Making the exception is taken not to fail, or its handler could never be relied on.
+  class = @class_of(if raised.kind == :call { raised.child("func") } else { raised })
+  if raised.kind == :call and not class.lineage.is_empty() {
+    arguments = @arguments(raised)
+    @pass_away(raised, arguments)
+  } else {
+    _ = @value(raised)
+  }
+
+  if node.optional("cause") is some(cause) { _ = @value(cause) }
+  @throw(node.line, :raise(if class.lineage.is_empty() { :any } else { :named(class) }), :raises)
+}
+
+fn Builder.assert_statement(edit self, node: Node) {
+  (holds, fails_here) = (@point(), @point())
+  @branch(node.child("test"), holds, fails_here)
+  @at = fails_here
+  if node.optional("msg") is some(message) { _ = @value(message) }
+  @throw_builtin(node.line, "AssertionError", :fails_assertion)
+  @at = holds
+}
+
+fn Builder.try_statement(edit self, node: Node) {
+  if node.kind == :try_star { @gap(node.line, "an `except*` is read as a plain `except`") }
+  first = node.optional("finalbody") else return @try_except(node)
+
+  @begin_cleanup()
+  @try_except(node)
+  cleanup = @end_cleanup(node.line)
+  @emit(first.line, :nothing, :runs_finally)
+  @block(node, "finalbody")
+  @resume_after(cleanup, node.line)
+}
+
+fn Builder.try_except(edit self, node: Node) {
+  handlers = node.all("handlers")
+  if handlers.is_empty() { return @block(node, "body") }
+
+  (landing, after, held) = (@point(), @point(), @temporary())
+  drop = @later_temporaries()
+  @frames.push(:handlers(landing))
+  @block(node, "body")
+  _ = @frames.pop()
+  @block(node, "orelse")
+  @go(after)
+
+  @at = landing
+  @emit(node.line, :hold(held))
+  @emit(node.line, drop)
+  outer = replace(edit @handling, held)
+  for handler in handlers {
+    classes = handler.optional("type").map(given => @classes_of(given))
+      else [thrown.external_class("BaseException")]
+    next = @point()
+    @link(next, handler.line, :matches(held, classes, false), :misses_handler)
+    @emit(handler.line, :matches(held, classes, true), :is_caught)
+    for name in handler.words { @emit(handler.line, :fresh(@variable(handler, name))) }
+    @block(handler, "body")
+    @go(after)
+    @at = next
+  }
+
+  @handling = outer
+  @pass_up(node.line, held)
+  @at = after
+}
+
+// A cleanup, such as a `finally` block, is built once. Each way into it records what's to happen
+// afterward, and only the matching way out can then be taken.
+fn Builder.begin_cleanup(edit self) {
+  (landing, entry, pending) = (@point(), @point(), @temporary())
+  @frames.push(:cleanup(Cleanup { landing, entry, pending, drop: @later_temporaries() }))
+}
+
+fn Builder.end_cleanup(edit self, line: Int) -> Cleanup {
+  some(:cleanup(cleanup)) = @frames.pop() else panic("frames are pushed and popped in pairs")
+  @link(cleanup.entry, line, :defer(cleanup.pending, :going_on))
+  @at = cleanup.landing
+  @link(cleanup.entry, line, :hold(cleanup.pending))
+  @at = cleanup.entry
+  @emit(line, cleanup.drop)
+  cleanup
+}
+
+fn Builder.resume_after(edit self, cleanup: Cleanup, line: Int) {
+  end = @at
+  @link(@landing(), line, :resume_raising(cleanup.pending))
+  for jump in cleanup.jumps {
+    @emit(line, :resume(cleanup.pending, jump))
+    @jump(jump)
+    @at = end
+  }
+
+  @emit(line, :resume(cleanup.pending, :going_on))
+}
+
+fn Builder.classes_of(self, node: Node) -> List<Class> {
+  if node.kind == :tuple { node.children.map(item => @class_of(item)) } else { [@class_of(node)] }
+}
+
+// The lineage is empty if this isn't known to be a class.
+fn Builder.class_of(self, node: Node) -> Class {
+  var class = Class { lineage: [], is_complete: true }, waiting: List<Node> = [node]
+  while waiting.pop() is some(next) {
+    match @meanings.of(@names, next) {
+      [:external(name)] => {
+        external = thrown.external_class(name)
+        class.lineage.append(external.lineage)
+        if not external.is_complete { class.is_complete = false }
+      }
+      [:class(unit)] => if not class.lineage.has("#{Int(unit)}") {
+        class.lineage.push("#{Int(unit)}")
+        waiting.append(@names.units[unit].node.all("bases"))
+      }
+      else => class.is_complete = false
+    }
+  }
+
+  class
+}
