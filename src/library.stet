@@ -57,7 +57,13 @@ const known: List<(Behavior, Text)> = [
       xml.etree.ElementTree.parse xml.dom.minidom.parse collections.Counter
       """,
   ),
-  (:borrows_safely, "id time.time time.monotonic time.perf_counter datetime.datetime.now"),
+  (
+    :borrows_safely,
+    """
+      id time.time time.monotonic time.perf_counter datetime.datetime.now contextlib.suppress
+      contextlib.ExitStack contextlib.AsyncExitStack
+      """,
+  ),
   (
     :computes,
     """

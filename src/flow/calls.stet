@@ -45,6 +45,7 @@ fn Builder.method_call(edit self, node: Node, callee: Node) -> Slot {
       @emit(node.line, :close(object))
       @unknown(node.line)
     }
+    "enter_context" if @exit_stacks.has(object) => @enter_context(node)
     "detach" | "fileno" | "__enter__" => @wrapped(node.line, object)
     else => match library.method_behavior(callee.word()) {
       some(behavior) => @library_call(node, behavior)

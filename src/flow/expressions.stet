@@ -22,7 +22,10 @@ fn Builder.value(edit self, node: Node) -> Slot {
       for item in node.children { @escape(item, "it's put in a collection") }
     }
     :yield => {
-      for item in node.children { @escape(item, "it's yielded") }
+      for item in node.children {
+        if @is_context_manager() { _ = @value(item) } else { @escape(item, "it's yielded") }
+      }
+
       @may_raise(node.line)  // The generator may be dropped while it waits here.
     }
     :subscript | :await | :yield_from => {

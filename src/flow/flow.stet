@@ -1,5 +1,5 @@
 // Builds a script's control flow graph from its tree.
-part statements, expressions, calls, exceptions
+part statements, expressions, calls, exceptions, managers
 
 import /src/graph { Action, Body, Edge, EdgeId, Event, Gap, Graph, Jump, Point }
 import /src/library { Behavior, Opener }
@@ -30,7 +30,8 @@ type Builder {
   unwind: Point,           // where an exception leaves the unit
   handling: Slot? = none,  // the exception that a bare `raise` means
   frames: List<Frame> = [],
-  aliased: List<Meaning> = [],  // what the variable that's being assigned is known to stand for
+  exit_stacks: List<Slot> = [],  // those of the enclosing `with` statements
+  aliased: List<Meaning> = [],   // what the variable that's being assigned is known to stand for
 }
 
 pub fn build(names: Names) -> Graph {

@@ -24,6 +24,7 @@ fn Builder.statement(edit self, node: Node) {
     :while_stmt => @while_loop(node)
     :for_stmt | :async_for => @for_loop(node)
     :try_stmt | :try_star => @try_statement(node)
+    :with_stmt | :async_with => @with_statement(node)
     :raise => @raise_statement(node)
     :assert => @assert_statement(node)
     :return_stmt => @return_statement(node)

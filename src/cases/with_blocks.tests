@@ -1,0 +1,96 @@
+import ./marks { check }
+
+test "a with block closes its files on every way out" {
+  check("""
+    import io
+    from contextlib import closing
+    def several(paths):
+        for p in paths:
+            with open(p) as f, open(p + ".out", "w") as out:
+                if f.read(): continue
+                if work(): break
+                f = None
+                return out.write("")
+
+    def opened_first(p):
+        f = open(p)
+        with f:
+            work()
+
+    def wrapped(p):
+        with closing(io.TextIOWrapper(open(p, "rb"))):
+            work()
+
+    def too_late(p):
+        f = open(p)  # needs_exception
+        work()
+        with f:
+            pass
+
+    def another(p, lock):
+        with lock:
+            f = open(p)  # likely
+    """)
+}
+
+test "an ExitStack closes what it's given, unless it's emptied" {
+  check("""
+    from contextlib import ExitStack
+    def all_of(paths):
+        with ExitStack() as stack:
+            files = [stack.enter_context(open(p)) for p in paths]
+
+    def emptied(p):
+        with ExitStack() as stack:
+            stack.enter_context(open(p))  # unexamined
+            stack.pop_all()
+
+    def borrowed(stack, p):
+        stack.enter_context(open(p))  # unexamined
+    """)
+}
+
+test "a manager can swallow an exception" {
+  check("""
+    from contextlib import suppress
+    class Quiet:
+        def __exit__(self, *details): return True
+
+    def safe(p):
+        f = open(p)
+        with suppress(Exception):
+            work()
+        f.close()
+
+    def skips_the_close(p):
+        f = open(p)  # needs_exception
+        with suppress(Exception):
+            work()
+            f.close()
+
+    def own(p):
+        with Quiet():
+            f = open(p)  # unexamined
+            work()
+            f.close()
+    """)
+}
+
+test "a context manager only lends what it yields" {
+  check("""
+    from contextlib import contextmanager
+    @contextmanager
+    def careful(p):
+        f = open(p)
+        try:
+            yield f
+        finally:
+            f.close()
+
+    @contextmanager
+    def careless(p):
+        f = open(p)  # needs_exception
+        yield f
+        f.close()
+    """)
+}

@@ -1,0 +1,113 @@
+part of flow
+
+// What a context manager does with an exception from its block.
+type Swallows = nothing | these(List<Class>) | perhaps
+
+// Each item of a `with` is like a `try` whose `finally` closes the manager.
+fn Builder.with_statement(edit self, node: Node) {
+  stack_count = @exit_stacks.size
+  var entered = List<(Slot, Swallows)>()
+  for item in node.all("items") {
+    expression = item.child("context_expr")
+    (value, manager) = (@value(expression), @temporary())
+    @emit(expression.line, :assign(manager, value))
+
+    swallows = @swallowed_by(expression)
+    if swallows is not :nothing { @frames.push(:handlers(@point())) }
+    @begin_cleanup()
+    entered.push((manager, swallows))
+
+    target = item.optional("optional_vars") else continue
+    @store(target, @wrapped(expression.line, manager))
+    if @is_exit_stack(expression) and target.kind == :identifier and not has_word(node, "pop_all") {
+      @exit_stacks.push(@variable(target, target.word()))
+    }
+  }
+
+  @block(node, "body")
+  @exit_stacks.truncate(stack_count)
+
+  for (manager, swallows) in reverse entered {
+    cleanup = @end_cleanup(node.line)
+    @emit(node.line, :close(manager))
+    @resume_after(cleanup, node.line)
+    if swallows is not :nothing { @swallow(node.line, swallows) }
+  }
+}
+
+fn Builder.swallow(edit self, line: Int, swallows: Swallows) {
+  some(:handlers(landing)) = @frames.pop() else panic("frames are pushed and popped in pairs")
+  (after, held) = (@point(), @temporary())
+  @go(after)
+
+  @at = landing
+  @emit(line, :hold(held))
+  if swallows is :these(classes) {
+    @link(after, line, :matches(held, classes, true), :is_caught)
+    @emit(line, :matches(held, classes, false), :misses_handler)
+  } else {
+    @emit(line, :doubt("the context manager may swallow an exception"))
+    @link(after, line, :nothing, :is_caught)
+  }
+
+  @pass_up(line, held)
+  @at = after
+}
+
+// An imported manager other than `suppress` is taken to let exceptions through.
+fn Builder.swallowed_by(self, manager: Node) -> Swallows {
+  if manager.kind != :call { return :nothing }
+  callee = manager.child("func")
+  if callee.word().starts_with("assertRaises") { return :perhaps }
+
+  match @meanings.of(@names, callee) {
+    [:external("contextlib.suppress")] => :these(manager.all("args").map(class => @class_of(class)))
+    [:external("pytest.raises")] => :perhaps
+    [:function(unit)] if has_node(@names.units[unit].node, node => node.kind == :except_handler) =>
+      :perhaps
+    [:class(unit)] if @names.units[unit].node.children.any(is_swallowing_exit) => :perhaps
+    else => :nothing
+  }
+}
+
+fn is_swallowing_exit(method: Node) -> Bool {
+  method.word() is "__exit__" | "__aexit__"
+    and has_node(
+      method,
+      node => node.kind == :return_stmt
+        and node.children.any(value => value.word() is not "False" | "None"),
+    )
+}
+
+fn Builder.is_exit_stack(self, manager: Node) -> Bool {
+  manager.kind == :call
+    and @meanings.external_name(@names, manager.child("func"))
+      is some("contextlib.ExitStack" | "contextlib.AsyncExitStack")
+}
+
+// The enclosing `with` is sure to close what its stack is given, so that counts as closing it.
+fn Builder.enter_context(edit self, node: Node) -> Slot {
+  for argument in @arguments(node) { @emit(node.line, :close(argument.value)) }
+  @may_raise(node.line)
+  @unknown(node.line)
+}
+
+// What such a function yields is only lent to a `with` block, and is still its own to close.
+fn Builder.is_context_manager(self) -> Bool {
+  @names.units[@unit].node.all("decorator_list").any(decorator => {
+    @meanings.external_name(@names, decorator)
+      is some("contextlib.contextmanager" | "contextlib.asynccontextmanager")
+  })
+}
+
+fn has_word(root: Node, word: Str) -> Bool { has_node(root, node => node.word() == word) }
+
+fn has_node(root: Node, is_wanted: fn(Node) -> Bool) -> Bool {
+  var waiting: List<Node> = [root]
+  while waiting.pop() is some(node) {
+    if is_wanted(node) { return true }
+    waiting.extend(node.children)
+  }
+
+  false
+}
