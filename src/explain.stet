@@ -54,7 +54,7 @@ fn Explainer.doubted(self, line: Int, edge: Edge) -> Finding {
 fn Explainer.loss(self, last: Edge, is_raising: Bool) -> Loss {
   match last.action {
     :leave => if is_raising { :exception_escapes } else { :unit_ends }
-    :fresh(slot) | :assign(slot, _) | :wrap(slot, _) => @loss_from(slot)
+    :fresh(slot) | :constant(slot, _) | :assign(slot, _) | :wrap(slot, _) => @loss_from(slot)
     else => :never_kept
   }
 }

@@ -1,5 +1,6 @@
 // A script's control flow graph. Its points are moments between two actions, and its edges are the
 // actions, so a route is a list of edges.
+import ./facts { Constant, Fact }
 import ./library { Opener }
 import ./names { Slot, UnitId }
 import ./thrown { Class, Thrown }
@@ -24,6 +25,7 @@ pub data Edge { from: Point, to: Point, unit: UnitId, line: Int, action: Action,
 pub type Action =
   | nothing
   | fresh(Slot)  // The slot gets a value that nothing is known of.
+  | constant(Slot, Constant)
   | assign(to: Slot, from: Slot)
   | wrap(to: Slot, from: Slot)  // If `from` is a file, then closing `to` closes it.
   | drop_temporaries(first: Slot)
@@ -31,6 +33,9 @@ pub type Action =
   | close(Slot)
   | escape(Slot, why: Text)  // The value goes where it can't be followed.
   | doubt(why: Text)         // Any file may be closed here.
+  | assume(Slot, Fact)
+  | compare(Slot, Slot, is_same: Bool)
+  | is_other_than_file(Slot)  // The edge can't be taken if the slot holds an open file.
   | raise(Thrown)
   | hold(Slot)  // The exception stops rising, and waits in the slot.
   | matches(held: Slot, handled: List<Class>, is_caught: Bool)

@@ -1,4 +1,5 @@
 // Follows one file along one route. `State.step` is the only place that says what an edge does.
+import ./facts
 import ./graph { Action, EdgeId, Graph, Jump, Point }
 import ./names { Slot }
 import ./thrown { Thrown }
@@ -48,7 +49,7 @@ pub fn State.step(edit self, graph: Graph, site: EdgeId, id: EdgeId) -> Outcome 
   @at = edge.to
   match edge.action {
     :nothing => {}
-    :fresh(slot) => @set_holder(slot, false)
+    :fresh(slot) | :constant(slot, _) => @set_holder(slot, false)
     :assign(to, from) | :wrap(to, from) => @set_holder(to, @holders.has(from))
     :drop_temporaries(first) =>
       @drop_slots(slot => slot.owner == first.owner and slot.number >= first.number)
@@ -61,6 +62,16 @@ pub fn State.step(edit self, graph: Graph, site: EdgeId, id: EdgeId) -> Outcome 
     :close(slot) => if @holders.has(slot) { return :stops }
     :escape(slot, _) => if @holders.has(slot) { @add_doubt(id) }
     :doubt(_) => if @is_open { @add_doubt(id) }
+    :assume(slot, fact) => if @holders.has(slot) and not facts.fits_open_file(fact) {
+      return :stops
+    }
+    :compare(left, right, is_same) => match (@holders.has(left), @holders.has(right)) {
+      (true, true) => if not is_same { return :stops }
+      (false, false) => {}
+      // A file that has been out of sight may have come back under the other name.
+      else => if is_same and @doubt is none { return :stops }
+    }
+    :is_other_than_file(slot) => if @holders.has(slot) { return :stops }
     :raise(exception) => @rising = exception
     :hold(slot) => @set_pending(slot, :exception(@rising.take() else :any))
     :matches(held, handled, is_caught) => match thrown.catch_of(@exception_in(held), handled) {

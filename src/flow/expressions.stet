@@ -2,6 +2,9 @@ part of flow
 
 // Adds the edges that work out an expression, and returns the slot that then holds its value.
 fn Builder.value(edit self, node: Node) -> Slot {
+  if @constant_of(node) is some(constant) { return @constant(node.line, constant) }
+  if @is_condition(node) { return @truth(node) }
+
   match node.kind {
     :identifier => {
       @check_mention(node)
@@ -32,7 +35,7 @@ fn Builder.value(edit self, node: Node) -> Slot {
       for child in node.children { _ = @value(child) }
       @may_raise(node.line)
     }
-    :bin_op | :compare => {
+    :bin_op => {
       for child in node.children { _ = @value(child) }
       @arithmetic(node)
     }
@@ -85,13 +88,6 @@ fn Builder.escape(edit self, node: Node, why: Str) {
   @emit(node.line, :escape(value, why))
 }
 
-// Goes to `yes` or to `no`, by whether the expression is true.
-fn Builder.branch(edit self, node: Node, yes: Point, no: Point) {
-  _ = @value(node)
-  @link(no, node.line, :nothing)
-  @go(yes)
-}
-
 fn Builder.conditional(edit self, node: Node) -> Slot {
   (yes, no, after, result) = (@point(), @point(), @point(), @temporary())
   @branch(node.child("test"), yes, no)
@@ -112,13 +108,18 @@ fn Builder.conditional(edit self, node: Node) -> Slot {
 // `a or b` is a if that's true, and otherwise b. `and` is the other way round.
 fn Builder.short_circuit(edit self, node: Node) -> Slot {
   (after, result) = (@point(), @temporary())
-  for operand in node.children {
+  for index, operand in node.children {
     value = @value(operand)
     @emit(node.line, :assign(result, value))
-    @link(after, node.line, :nothing)
+    if index == node.children.size - 1 { break }
+
+    next = @point()
+    (yes, no) = if node.word() == "And" { (next, after) } else { (after, next) }
+    @fork(node.line, result, :is_true, yes, no)
+    @at = next
   }
 
-  @at = after
+  @join(after)
   result
 }
 

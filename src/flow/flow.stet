@@ -1,6 +1,7 @@
 // Builds a script's control flow graph from its tree.
-part statements, expressions, calls, exceptions, managers
+part statements, expressions, conditions, calls, exceptions, managers
 
+import /src/facts { Bound, Constant, Fact, Test }
 import /src/graph { Action, Body, Edge, EdgeId, Event, Gap, Graph, Jump, Point }
 import /src/library { Behavior, Opener }
 import /src/meanings { Meaning, Meanings }

@@ -1,0 +1,230 @@
+part of flow
+
+// Goes to `yes` or to `no`, by whether the expression is true. Each edge says what it assumes.
+fn Builder.branch(edit self, node: Node, yes: Point, no: Point) {
+  match node.kind {
+    :unary_op if node.word() == "Not" => @branch(node.child("operand"), no, yes)
+    :bool_op => {
+      for operand in node.children {
+        next = @point()
+        if node.word() == "And" { @branch(operand, next, no) } else { @branch(operand, yes, next) }
+        @at = next
+      }
+
+      @go(if node.word() == "And" { yes } else { no })
+    }
+    :compare => @comparisons(node, yes, no)
+    :attribute if node.word() == "closed" => {
+      object = @object_of(node)
+      @link(yes, node.line, :is_other_than_file(object))
+      @go(no)
+    }
+    :call if @is_type_test(node) => @type_test(node, yes, no)
+    else => @fork(node.line, @value(node), :is_true, yes, no)
+  }
+}
+
+fn Builder.fork(edit self, line: Int, slot: Slot, test: Test, yes: Point, no: Point) {
+  @link(yes, line, :assume(slot, Fact { test, holds: true }))
+  @link(no, line, :assume(slot, Fact { test, holds: false }))
+  @at = @point()
+}
+
+fn Builder.is_condition(self, node: Node) -> Bool {
+  match node.kind {
+    :compare => true
+    :unary_op => node.word() == "Not"
+    :attribute => node.word() == "closed"
+    :call => @is_type_test(node)
+    else => false
+  }
+}
+
+// A condition that's stored, as in `is_mine = f is not sys.stdin`, is a branch too. That ties the
+// variable to what was tested.
+fn Builder.truth(edit self, node: Node) -> Slot {
+  (yes, no, after, result) = (@point(), @point(), @point(), @temporary())
+  @branch(node, yes, no)
+  for (start, is_true) in [(yes, true), (no, false)] {
+    @at = start
+    @link(after, node.line, :constant(result, :boolean(is_true)))
+  }
+
+  @at = after
+  result
+}
+
+data Operand { node: Node, value: Slot }
+
+fn Builder.comparisons(edit self, node: Node, yes: Point, no: Point) {
+  var left = Operand { node: node.child("left"), value: @value(node.child("left")) }
+  for index, other in node.all("comparators") {
+    operator = node.words[index]
+    next = @point()
+    (holds, fails_here) = if operator is "NotEq" | "IsNot" | "NotIn" {
+      (no, next)
+    } else {
+      (next, no)
+    }
+
+    if operator is "In" | "NotIn" and @constants_in(other) is some(constants) {
+      @is_one_of(node.line, left.value, constants, holds, fails_here)
+    } else {
+      right = Operand { node: other, value: @value(other) }
+      @comparison(operator, left, right, holds, fails_here)
+      left = right
+    }
+
+    @at = next
+  }
+
+  @go(yes)
+}
+
+fn Builder.is_one_of(
+  edit self,
+  line: Int,
+  slot: Slot,
+  constants: [Constant],
+  yes: Point,
+  no: Point,
+) {
+  for constant in constants {
+    next = @point()
+    @fork(line, slot, :equals(constant), yes, next)
+    @at = next
+  }
+
+  @go(no)
+}
+
+// A negative operator is treated as its positive, since the caller has swapped `yes` and `no`.
+fn Builder.comparison(
+  edit self,
+  operator: Str,
+  left: Operand,
+  right: Operand,
+  yes: Point,
+  no: Point,
+) {
+  line = left.node.line
+  for (subject, other, is_mirrored) in [(left, right, false), (right, left, true)] {
+    constant = @constant_of(other.node) else continue
+    (test, holds) = test_for(operator, constant, is_mirrored) else continue
+    return @fork(
+      line,
+      subject.value,
+      test,
+      if holds { yes } else { no },
+      if holds { no } else { yes },
+    )
+  }
+
+  if operator is "In" | "NotIn" { @emit(line, :escape(left.value, untold_test)) }
+  if operator is not "Is" | "IsNot" | "Eq" | "NotEq" {
+    @may_raise_if_expected(line)
+    return @fork(line, @unknown(line), :is_true, yes, no)
+  }
+
+  (same, different) = (@point(), @point())
+  @fork(line, @unknown(line), :is_true, same, different)
+  for (start, is_same, end) in [(same, true, yes), (different, false, no)] {
+    @at = start
+    @link(end, line, :compare(left.value, right.value, is_same))
+  }
+
+  @at = @point()
+}
+
+const untold_test = "it's tested in a way that isn't followed"
+
+// The test that `value OPERATOR constant` makes, and the answer with which the comparison is true.
+fn test_for(operator: Str, constant: Constant, is_mirrored: Bool) -> (Test, Bool)? {
+  if operator is "Is" | "IsNot" { return (:same(constant), true) }
+  if operator is "Eq" | "NotEq" { return (:equals(constant), true) }
+
+  :number(bound) = constant else return none
+  (less, more) = if is_mirrored {
+    (Test.above(bound), Test.below(bound))
+  } else {
+    (Test.below(bound), Test.above(bound))
+  }
+
+  match operator {
+    "Lt" => (less, true)
+    "Gt" => (more, true)
+    "LtE" => (more, false)
+    "GtE" => (less, false)
+    else => none
+  }
+}
+
+fn Builder.is_type_test(self, call: Node) -> Bool {
+  call.all("args").size == 2
+    and @meanings.external_name(@names, call.child("func")) is some("isinstance" | "hasattr")
+}
+
+// A file has a `close`, and isn't a str. Any other such test of it raises a doubt.
+fn Builder.type_test(edit self, call: Node, yes: Point, no: Point) {
+  [subject, wanted] = call.all("args") else panic("is_type_test counts them")
+  value = @value(subject)
+  (passes, fails_here) = (@point(), @point())
+  has_method = @constant_of(wanted) is some(:text("close" | "read" | "write"))
+  is_text = has_word(wanted, "str") and wanted.kind != :constant
+  if not has_method and not is_text { @emit(call.line, :escape(value, untold_test)) }
+
+  @fork(call.line, @unknown(call.line), :is_true, passes, fails_here)
+  for (start, rules_out_file, end) in [(passes, is_text, yes), (fails_here, has_method, no)] {
+    @at = start
+    @link(end, call.line, if rules_out_file { :is_other_than_file(value) } else { :nothing })
+  }
+
+  @at = @point()
+}
+
+fn Builder.constant_of(self, node: Node) -> Constant? {
+  match node.kind {
+    :constant | :match_singleton => match node.words {
+      ["None"] => :null
+      ["True"] => :boolean(true)
+      ["False"] => :boolean(false)
+      ["int", digits] => :number(try Bound.of(try digits.to_int()))
+      ["str", text] => :text(text)
+      else => none
+    }
+    :unary_op if node.word() == "USub" => {
+      if @constant_of(node.child("operand")) is some(:number(number)) {
+        :number(-number)
+      } else {
+        none
+      }
+    }
+    :identifier | :attribute => {
+      if node.kind == :identifier and @names.slot(node, node.word()) is some(slot) {
+        // A variable may not have been given its value yet.
+        if @names.variables[slot.number].sources is not [:imported(_)] { return none }
+      }
+
+      name = try @meanings.external_name(@names, node)
+      if name == "__name__" { return :text("__main__") }
+      if name.trim_suffix(".buffer") is "sys.stdin" | "sys.stdout" | "sys.stderr" {
+        :standard(name)
+      } else {
+        none
+      }
+    }
+    else => none
+  }
+}
+
+fn Builder.constants_in(self, node: Node) -> List<Constant>? {
+  if node.kind is not :tuple | :list | :set { return none }
+  constants = node.children.filter_map(item => @constant_of(item))
+  if constants.size == node.children.size { constants } else { none }
+}
+
+fn Builder.constant(edit self, line: Int, take constant: Constant) -> Slot {
+  slot = @temporary()
+  @emit(line, :constant(slot, constant))
+  slot
+}
