@@ -43,6 +43,7 @@ fn Explainer.doubted(self, line: Int, edge: Edge) -> Finding {
   why = match edge.action {
     :escape(_, why) | :doubt(why) => why
     :open(_, _) => "it's called open, but may not return a file"
+    :assume(_, _) => "it's not known whether the route can go this way, given an earlier test"
     :matches(_, _, _) => "the handler may or may not match an exception from another module"
     :leave => "it's kept in a variable outside {@names.units[edge.unit].name()}"
     else => panic("no other action raises a doubt")

@@ -26,6 +26,7 @@ pub type Action =
   | nothing
   | fresh(Slot)  // The slot gets a value that nothing is known of.
   | constant(Slot, Constant)
+  | increase(Slot)  // A positive number is added to it.
   | assign(to: Slot, from: Slot)
   | wrap(to: Slot, from: Slot)  // If `from` is a file, then closing `to` closes it.
   | drop_temporaries(first: Slot)

@@ -1,6 +1,7 @@
 // Follows one file along one route. `State.step` is the only place that says what an edge does.
 import ./facts
 import ./graph { Action, EdgeId, Graph, Jump, Point }
+import ./knowledge { Knowledge }
 import ./names { Slot }
 import ./thrown { Thrown }
 
@@ -13,12 +14,17 @@ pub type Outcome =
 // What waits while a handler or a cleanup runs.
 pub type Pending = jump(Jump) | exception(Thrown)
 
+// Which file a route is about, and which slots' values it keeps track of.
+pub data Focus { site: EdgeId, remembered: Remembered }
+pub type Remembered = everything | only(Set<Slot>)
+
 pub data State {
   at: Point,
   is_open: Bool = false,
   holders: List<Slot> = [],  // the slots that refer to the file, in order
   rising: Thrown? = none,
   pending: List<(Slot, Pending)> = [],
+  known: Knowledge = Knowledge(),
   doubt: EdgeId? = none,  // the first edge after which a loss isn't certain
 }
 
@@ -29,6 +35,7 @@ pub data Key {
   holders: List<Slot>,
   rising: Thrown?,
   pending: List<(Slot, Pending)>,
+  known: knowledge.Key,
   is_doubted: Bool,
 }
 
@@ -39,22 +46,32 @@ pub fn State.key(self) -> Key {
     holders: @holders,
     rising: @rising,
     pending: @pending,
+    known: @known.key(),
     is_doubted: @doubt is not none,
   }
 }
 
-// `site` is the edge that opens the file to follow.
-pub fn State.step(edit self, graph: Graph, site: EdgeId, id: EdgeId) -> Outcome {
+pub fn State.at_start(graph: Graph, site: EdgeId) -> State {
+  State { at: graph.body(graph.edges[site].unit).entry }
+}
+
+pub fn State.step(edit self, graph: Graph, focus: Focus, id: EdgeId) -> Outcome {
   edge = graph.edges[id]
   @at = edge.to
+  match @learn(edge.action, focus) {
+    :fits => {}
+    :doubtful => @add_doubt(id)
+    :contradicts => return :stops
+  }
+
   match edge.action {
-    :nothing => {}
+    :nothing | :increase(_) => {}
     :fresh(slot) | :constant(slot, _) => @set_holder(slot, false)
     :assign(to, from) | :wrap(to, from) => @set_holder(to, @holders.has(from))
     :drop_temporaries(first) =>
-      @drop_slots(slot => slot.owner == first.owner and slot.number >= first.number)
+      @drop_slots(focus, slot => slot.owner == first.owner and slot.number >= first.number)
     :open(slot, opener) => {
-      if @is_open or id != site { return :stops }
+      if @is_open or id != focus.site { return :stops }
       @is_open = true
       @set_holder(slot, true)
       if opener == :unsure { @add_doubt(id) }
@@ -106,6 +123,34 @@ pub fn State.step(edit self, graph: Graph, site: EdgeId, id: EdgeId) -> Outcome 
   if @is_open and @holders.is_empty() { :lost } else { :goes_on }
 }
 
+// Updates what's known of values other than the file.
+fn State.learn(edit self, action: Action, focus: Focus) -> knowledge.Fit {
+  match action {
+    :fresh(slot) | :wrap(slot, _) => @known.forget(slot)
+    :constant(slot, constant) => if focus.remembers(slot) { @known.set_constant(slot, constant) }
+    :open(slot, _) => if focus.remembers(slot) { @known.set_constant(slot, :stream) }
+    :increase(slot) => if focus.remembers(slot) { @known.increase(slot) }
+    :assign(to, from) => if focus.remembers(to) and focus.remembers(from) {
+      @known.assign(to, from)
+    } else {
+      @known.forget(to)
+    }
+    :assume(slot, fact) => if focus.remembers(slot) and not @holders.has(slot) {
+      return @known.assume(slot, fact)
+    }
+    else => {}
+  }
+
+  :fits
+}
+
+fn Focus.remembers(self, slot: Slot) -> Bool {
+  match @remembered {
+    :everything => true
+    :only(slots) => slots.has(slot)
+  }
+}
+
 fn State.set_holder(edit self, slot: Slot, holds: Bool) {
   @holders.retain(holder => holder != slot)
   if holds {
@@ -116,9 +161,12 @@ fn State.set_holder(edit self, slot: Slot, holds: Bool) {
 
 fn State.add_doubt(edit self, id: EdgeId) { @doubt = @doubt else id }
 
-fn State.drop_slots(edit self, is_dropped: fn(Slot) -> Bool) {
+fn State.drop_slots(edit self, focus: Focus, is_dropped: fn(Slot) -> Bool) {
   @holders.retain(slot => not is_dropped(slot))
   @pending.retain(((slot, _)) => not is_dropped(slot))
+
+  // A dropped slot is written before it's next read, so this only helps a search's routes to merge.
+  if focus.remembered is :only(_) { @known.keep(slot => not is_dropped(slot)) }
 }
 
 fn State.set_pending(edit self, slot: Slot, take pending: Pending) {

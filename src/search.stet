@@ -1,22 +1,24 @@
 // Looks for a route on which the file from one site is lost. It prefers the fewest exceptions, and
 // then the fewest steps.
-import ./graph { EdgeId, Graph }
-import ./route { State }
+import ./graph { EdgeId, Graph, Point }
+import ./route { Focus, State }
 
 // With a doubt, the route doesn't show a leak, but only that one can't be ruled out.
 pub data Route { edges: List<EdgeId>, doubt: EdgeId?, is_raising: Bool }
 
-pub data Verdict { leak: Route? = none, unsure: Route? = none }
+pub data Verdict { leak: Route? = none, unsure: Route? = none, is_complete: Bool = true }
 
 // How the search first came to a state.
 type Arrival { edge: EdgeId, previous: Int? }
 
-pub fn examine(graph: Graph, site: EdgeId) -> Verdict {
+// It gives up once it has been at one point in more than `limit` different states.
+pub fn run(graph: Graph, focus: Focus, limit: Int) -> Verdict {
   var verdict = Verdict {}, seen = Set<route.Key>(), arrivals = List<Arrival>()
+  var visits = Map<Point, Int>()
 
   // The states in `later` need one more exception than those in `waiting`.
   var waiting = Deque<(State, Int?)>(), later = Deque<(State, Int?)>()
-  waiting.push_back((State { at: graph.body(graph.edges[site].unit).entry }, none))
+  waiting.push_back((State.at_start(graph, focus.site), none))
 
   loop {
     if waiting.is_empty() { swap(edit waiting, edit later) }
@@ -24,10 +26,14 @@ pub fn examine(graph: Graph, site: EdgeId) -> Verdict {
     key = state.key()
     if seen.has(key) { continue }
     seen.add(key)
+    visits.increment(state.at)
+    if visits.get(state.at) is some(count) and count > limit {
+      return Verdict { ..verdict, is_complete: false }
+    }
 
     for edge in graph.exits[state.at] {
       var next = state
-      match next.step(graph, site, edge) {
+      match next.step(graph, focus, edge) {
         :stops | :handed_on => {}
         :lost => {
           edit first = if next.doubt is none { verdict.leak } else { verdict.unsure }

@@ -1,3 +1,4 @@
+import /src/analysis
 import ./marks { check }
 
 test "a test of the file itself has one answer while it's open" {
@@ -37,4 +38,104 @@ test "a test of the file itself has one answer while it's open" {
         if isinstance(f, kind):
             f.close()
     """)
+}
+
+test "a route never takes one condition both ways" {
+  check("""
+    import sys
+    def twice(p):
+        if p != "-":
+            f = open(p)
+        if not p == "-":
+            f.close()
+
+    def flag(p):
+        is_mine = False
+        if p:
+            f = open(p)
+            is_mine = True
+        if is_mine:
+            f.close()
+
+    def stored(p):
+        f = open(p) if p else sys.stdin
+        is_mine = f is not sys.stdin
+        is_mine and f.close()
+
+    def copied(p, size):
+        same = size
+        if 10 <= size:
+            f = open(p)
+        if same > 5:
+            f.close()
+
+    def wider(p, size):
+        if size > 5:
+            f = open(p)  # likely
+        if size > 10:
+            f.close()
+
+    def only_a_fraction(p, size):
+        if size > 0:
+            f = open(p)  # unexamined
+        if size >= 1:
+            f.close()
+
+    def changed(p, wanted):
+        if wanted:
+            f = open(p)  # likely
+        wanted = other
+        if wanted:
+            f.close()
+
+    def forever(p):
+        f = open(p)
+        while True:
+            if p:
+                f.close()
+                break
+    """)
+}
+
+test "the first and last times round a loop are known from the rest" {
+  check("""
+    def counted(p):
+        f = None
+        count = 0
+        for _ in range(9):
+            if count == 0:
+                f = open(p)
+            count += 1
+        f.close()
+
+    def numbered(p):
+        for i in range(9):
+            if i == 0:
+                f = open(p)
+        f.close()
+
+    def last(p):
+        f = open(p)
+        for i in range(3):
+            if i >= 2:
+                f.close()
+
+    def at_least_once(p):
+        f = open(p)
+        for _ in [1, 2]:
+            f.close()
+    """)
+}
+
+test "unrelated conditions don't multiply" {
+  tests = List.filled_by(40, n => "if flag{n}: x = {n}\n").join("")
+  flags = List.filled_by(40, n => "flag{n}").join(", ")
+  check("from options import {flags}\nif flag7: f = open(p)\n{tests}{tests}if flag7: f.close()")
+}
+
+test "a search that gets too large is unexamined" {
+  tests = List.filled_by(12, n => "if flag{n}: g{n} = f\n").join("")
+  findings = analysis.examine("case.py", "f = open(p)\n{tests}f.close()", limit: 100)
+  expect findings.map(finding => finding.message)
+    == ["there are too many routes from here to follow them all"]
 }

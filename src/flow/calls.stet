@@ -61,7 +61,9 @@ fn Builder.library_call(edit self, node: Node, behavior: Behavior) -> Slot {
     :opens(opener) => return @open_call(node, opener, arguments)
     :wraps => return @wrapped(node.line, first)
     :closes => @emit(node.line, :close(first))
-    :borrows | :computes => @may_raise(node.line)
+    :borrows | :computes => {
+      if @range_bounds(node) is none { @may_raise(node.line) }
+    }
     :borrows_safely | :makes_path | :makes_buffer => @may_raise_if_expected(node.line)
     :exits => @throw_builtin(node.line, "SystemExit", :exits)
     :halts => @at = @point()
@@ -90,7 +92,11 @@ fn Builder.open_call(edit self, node: Node, opener: Opener, arguments: [Argument
     @link(after, node.line, :open(result, opener), :opens)
   }
 
-  @link(after, node.line, :fresh(result))
+  @link(
+    after,
+    node.line,
+    if opener == :unsure { :fresh(result) } else { :constant(result, :stream) },
+  )
   @at = after
   result
 }

@@ -16,7 +16,7 @@ fn Builder.statement(edit self, node: Node) {
       _ = @value(node.child("target"))
       @escape(node.child("value"), "it's put in a collection")
       @arithmetic(node)
-      @store(node.child("target"), @unknown(node.line))
+      @update(node)
     }
     :delete => for target in node.children { @store(target, @unknown(node.line)) }
     :expression => _ = @value(node.child("value"))
@@ -58,6 +58,17 @@ fn Builder.assignment(edit self, node: Node) {
   value = @value(source)
   @aliased = []
   for target in targets { @store(target, value) }
+}
+
+fn Builder.update(edit self, node: Node) {
+  target = node.child("target")
+  is_growing =
+    node.word() == "Add" and @constant_of(node.child("value")) is some(:number(step)) and step > 0
+  if is_growing and target.kind == :identifier {
+    @emit(node.line, :increase(@variable(target, target.word())))
+  } else {
+    @store(target, @unknown(node.line))
+  }
 }
 
 fn Builder.store(edit self, target: Node, value: Slot) {
@@ -131,27 +142,86 @@ fn Builder.while_loop(edit self, node: Node) {
 
 fn Builder.for_loop(edit self, node: Node) {
   (body, again, done) = (@point(), @point(), @point())
-  _ = @value(node.child("iter"))
+  (items, target) = (node.child("iter"), node.child("target"))
+  _ = @value(items)
+  (counter, count) = (@counter_of(items, target), @temporary())
+  last = @range_bounds(items).map(((_, end)) => end - 1)
   drop = @later_temporaries()
-  @next_item(node)
-  @link(done, node.line, :nothing, :skips_loop)
-  @link(body, node.line, :nothing, :enters_loop)
+  for is_first in [true, false] {
+    @next_item(node)
+    (more, no_more) = (@point(), @point())
+    if not is_first
+        and counter is not none
+        and last is some(number)
+        and Bound.of(number) is some(bound) {
+      @fork(node.line, count, :below(bound), more, no_more)
+    } else {
+      if not is_first or not @has_items(items) { @link(no_more, node.line, :nothing) }
+      @go(more)
+    }
 
-  @at = again
-  @next_item(node)
-  @link(done, node.line, drop, :ends_loop)
-  @link(body, node.line, drop, :repeats_loop)
+    @at = no_more
+    @link(done, node.line, drop, if is_first { :skips_loop } else { :ends_loop })
+    @at = more
+    @emit(node.line, drop, if is_first { :enters_loop } else { :repeats_loop })
+    @store(target, @unknown(node.line))
+    if counter is some((slot, start)) {
+      @emit(node.line, :constant(count, :number(start)))
+      if not is_first { @emit(node.line, :increase(count)) }
+      @emit(node.line, :assign(slot, count))
+    }
+
+    @go(body)
+    @at = again
+  }
 
   @at = body
-  @store(node.child("target"), @unknown(node.line))
   @loop_body(node, again, done)
+}
+
+// The variable that counts the rounds of a loop over `range` or `enumerate`, and its first value.
+fn Builder.counter_of(self, items: Node, target: Node) -> (Slot, Bound)? {
+  if items.kind != :call { return none }
+  given = items.all("args") + items.all("keywords").map(keyword => keyword.child("value"))
+  (counter, start) = match (@meanings.external_name(@names, items.child("func")), given) {
+    (some("range"), [_]) => (target, Constant.number(0))
+    (some("range"), [first, _]) => (target, try @constant_of(first))
+    (some("enumerate"), [_]) => (try target.optional("elts"), Constant.number(0))
+    (some("enumerate"), [_, first]) => (try target.optional("elts"), try @constant_of(first))
+    else => return none
+  }
+
+  :number(first) = start else return none
+  if counter.kind == :identifier { (@variable(counter, counter.word()), first) } else { none }
+}
+
+fn Builder.has_items(self, items: Node) -> Bool {
+  if items.kind is :list | :tuple | :set {
+    return items.children.any(item => item.kind != :starred)
+  }
+
+  @range_bounds(items) is some((start, end)) and start < end
+}
+
+fn Builder.range_bounds(self, items: Node) -> (Int, Int)? {
+  if not @is_range(items) { return none }
+  match items.all("args").map(bound => @constant_of(bound)) {
+    [some(:number(end))] => (0, end)
+    [some(:number(start)), some(:number(end))] => (start, end)
+    else => none
+  }
+}
+
+fn Builder.is_range(self, items: Node) -> Bool {
+  items.kind == :call and @meanings.external_name(@names, items.child("func")) == "range"
 }
 
 // Fetching a loop's next item can fail, unless the items are written out or counted.
 fn Builder.next_item(edit self, loop_node: Node) {
   items = loop_node.child("iter")
-  is_range = items.kind == :call and @meanings.external_name(@names, items.child("func")) == "range"
-  if not is_range and items.kind is not :list | :tuple | :set | :constant { @may_raise(items.line) }
+  if not @is_range(items) and items.kind is not :list | :tuple | :set | :constant {
+    @may_raise(items.line)
+  }
 }
 
 fn Builder.loop_body(edit self, node: Node, again: Point, done: Point) {
