@@ -15,7 +15,7 @@ pub data Graph {
   gaps: List<Gap> = [],
 }
 
-pub data Body { entry: Point, result: Slot }
+pub data Body { entry: Point, result: Slot, first_edge: Int }
 
 // Something that the graph leaves out, and that the user has to be told of.
 pub data Gap { line: Int, why: Text }
@@ -27,6 +27,9 @@ pub type Action =
   | fresh(Slot)  // The slot gets a value that nothing is known of.
   | constant(Slot, Constant)
   | increase(Slot)  // A positive number is added to it.
+  | recall(Slot, Formula, is_volatile: Bool)
+  | record(Formula, Slot)  // The formula now has the slot's value.
+  | disturb(Slot, Change)
   | assign(to: Slot, from: Slot)
   | wrap(to: Slot, from: Slot)  // If `from` is a file, then closing `to` closes it.
   | drop_temporaries(first: Slot)
@@ -46,6 +49,17 @@ pub type Action =
   | resume(Slot, Jump)
   | resume_raising(Slot)
   | leave  // The unit ends, and its slots are dropped.
+
+// An expression, written with `any_input` in the place of each variable.
+pub data Formula { shape: Text, inputs: List<Slot> }
+
+pub const any_input = "$"
+
+// What may have changed about a value.
+pub type Change =
+  | part(shape: Text)  // the formulas that contain this one
+  | contents           // all of its formulas, and whether it's empty
+  | anything
 
 pub type Jump = going_on | returning | breaking | continuing
 
@@ -73,3 +87,7 @@ pub table Event   | text: Str {
 }
 
 pub fn Graph.body(self, unit: UnitId) -> read Body { @bodies[Int(unit)] }
+
+pub fn Graph.edges_of(self, unit: UnitId) -> [Edge] {
+  @edges[@body(unit).first_edge..@bodies.get(Int(unit) + 1)?.first_edge else @edges.size]
+}

@@ -1,23 +1,43 @@
 // What a route has established about values other than its file. Slots that were assigned from one
 // another share a symbol, so a test of one is a test of all.
 import ./facts { Constant, Fact }
+import ./graph { Change, Formula }
 import ./names { Slot }
 
 type SymbolId = index of Knowledge.symbols
 
-data Symbol { facts: List<Fact> = [] }
+data Symbol {
+  facts: List<Fact> = [],
+  former: List<Fact> = [],  // These held before the value was disturbed, and probably still do.
+}
 
-pub type Knowledge { by_slot: Map<Slot, SymbolId> = Map(), symbols: List<Symbol> = [] }
+// A formula, with the values that its variables had.
+data Applied { shape: Text, inputs: List<SymbolId> }
+data Answer { symbol: SymbolId, is_stale: Bool }
+
+pub type Knowledge {
+  by_slot: Map<Slot, SymbolId> = Map(),
+  symbols: List<Symbol> = [],
+  answers: Map<Applied, Answer> = Map(),
+}
 
 pub type Fit = fits | doubtful | contradicts
 
 // Equal knowledge has equal keys, once it has been through `keep`.
-pub type Key { slots: List<(Slot, SymbolId)>, symbols: List<Symbol> }
+pub type Key {
+  slots: List<(Slot, SymbolId)>,
+  symbols: List<Symbol>,
+  answers: List<(Applied, Answer)>,
+}
 
 pub fn Knowledge.new() -> Knowledge { Knowledge {} }
 
 pub fn Knowledge.key(self) -> Key {
-  Key { slots: @by_slot.map((slot, symbol) => (slot, symbol)), symbols: @symbols }
+  Key {
+    slots: @by_slot.map((slot, symbol) => (slot, symbol)),
+    symbols: @symbols,
+    answers: @answers.map((applied, answer) => (applied, answer)),
+  }
 }
 
 pub fn Knowledge.forget(edit self, slot: Slot) { _ = @by_slot.swap_remove(slot) }
@@ -48,7 +68,55 @@ pub fn Knowledge.assume(edit self, slot: Slot, fact: Fact) -> Fit {
 
   is_new = facts.possibility(symbol.facts + [Fact { ..fact, holds: not fact.holds }]) != :impossible
   if is_new { symbol.facts.push(fact) }
-  if possibility == :possible { :fits } else { :doubtful }
+  if possibility != :possible { return :doubtful }
+  if symbol.former.is_empty() or facts.possibility(symbol.facts + symbol.former) == :possible {
+    return :fits
+  }
+
+  symbol.former.clear()
+  :doubtful
+}
+
+// A volatile formula's answer is stale at once.
+pub fn Knowledge.recall(edit self, slot: Slot, formula: Formula, is_volatile: Bool) {
+  applied = @applied(formula)
+  symbol = match @answers.get(applied) {
+    none => @add(Symbol {})
+    some(answer) if answer.is_stale => @add(Symbol { former: @symbols[answer.symbol].latest() })
+    some(answer) => answer.symbol
+  }
+
+  @answers[applied] = Answer { symbol, is_stale: is_volatile }
+  @by_slot[slot] = symbol
+}
+
+pub fn Knowledge.record(edit self, formula: Formula, slot: Slot) {
+  (applied, symbol) = (@applied(formula), @symbol_in(slot))
+  @answers[applied] = Answer { symbol, is_stale: false }
+}
+
+pub fn Knowledge.disturb(edit self, slot: Slot, change: Change) {
+  id = @by_slot.get(slot) else return
+  for applied, edit answer in @answers {
+    if applied.inputs.has(id) and (change is not :part(shape) or applied.shape.contains(shape)) {
+      answer.is_stale = true
+    }
+  }
+
+  edit symbol = @symbols[id]
+  if change is :part(_) { return }
+  shaken = symbol.facts.filter(fact => change == :anything or fact.test == :is_true)
+  if shaken.is_empty() { return }
+  symbol.facts.retain(fact => not shaken.has(fact))
+  symbol.former = shaken
+}
+
+fn Symbol.latest(self) -> List<Fact> {
+  if @facts.is_empty() { @former } else { @facts }
+}
+
+fn Knowledge.applied(edit self, formula: Formula) -> Applied {
+  Applied { shape: formula.shape, inputs: formula.inputs.map(slot => @symbol_in(slot)) }
 }
 
 // Forgets the other slots, and numbers the symbols in a standard order.
@@ -59,6 +127,24 @@ pub fn Knowledge.keep(edit self, is_kept: fn(Slot) -> Bool) {
   for slot in @by_slot.keys().filter(is_kept).sorted_by(slot => slot.number) {
     id = @symbol_in(slot)
     kept.by_slot[slot] = renumbered.get_or_insert_by(id, () => kept.add(@symbols[id]))
+  }
+
+  // An answer is kept if it can be asked for again. Those whose
+  // inputs are only other answers are dropped, or a loop over `x = x.next` would learn without end.
+  askable = @answers.filter_map((applied, answer) => {
+    inputs = applied.inputs.filter_map(id => renumbered.get(id))
+    if inputs.size == applied.inputs.size {
+      (Applied { shape: applied.shape, inputs }, answer)
+    } else {
+      none
+    }
+  })
+
+  for (applied, answer) in askable.sorted_by(
+    ((applied, _)) => (applied.shape[..], applied.inputs.map(id => Int(id)))
+  ) {
+    symbol = renumbered.get_or_insert_by(answer.symbol, () => kept.add(@symbols[answer.symbol]))
+    kept.answers[applied] = Answer { ..answer, symbol }
   }
 
   self = kept

@@ -6,7 +6,8 @@ pub type Behavior =
   | closes          // It closes its first argument.
   | borrows         // It neither closes nor keeps a file that it's given.
   | borrows_safely  // The same, and it's taken never to raise.
-  | computes        // It borrows, changes nothing, and gives the same answer each time.
+  | computes        // It borrows safely, changes nothing, and gives the same answer each time.
+  | converts        // The same, but it raises if its input is bad.
   | makes_path
   | makes_buffer  // It makes a file in memory, which needn't be closed.
   | exits
@@ -48,6 +49,7 @@ const known: List<(Behavior, Text)> = [
       codecs.EncodedFile
       """,
   ),
+  (:converts, "int float"),
   (:closes, "os.close"),
   (
     :borrows,
@@ -67,7 +69,7 @@ const known: List<(Behavior, Text)> = [
   (
     :computes,
     """
-      len int float str bool abs type isinstance hasattr callable os.getenv os.environ.get
+      len str bool abs type isinstance hasattr callable os.getenv os.environ.get
       os.path.basename os.path.dirname os.path.splitext
       """,
   ),
@@ -92,6 +94,11 @@ const borrowing_modules = """
   toml tomllib traceback yaml
   """
 
+const computing_methods = """
+  startswith endswith lower upper strip lstrip rstrip split rsplit splitlines replace
+  isdigit find count keys values items
+  """
+
 // `name` is a full name, such as "gzip.open", or a built-in's.
 pub fn behavior(name: Str) -> Behavior? {
   plain = name.trim_prefix("builtins.")
@@ -113,7 +120,17 @@ pub fn behavior(name: Str) -> Behavior? {
 pub fn method_behavior(name: Str) -> Behavior? {
   if name == "open" { return :opens(:unsure) }
   if is_among(name, "write writelines writerows join format read_file") { return :borrows }
-  if is_among(name, "startswith endswith lower upper strip isdigit") { :computes } else { none }
+  if is_among(name, "encode decode") { return :converts }
+  if is_among(name, computing_methods) { :computes } else { none }
+}
+
+// Whether a function or method of this name can be expected to give a new answer each time.
+pub fn takes_input(name: Str) -> Bool {
+  name.starts_with("read") and name != "ready" or is_among(name, "next input recv pop popleft")
+}
+
+pub fn is_mutator(method: Str) -> Bool {
+  is_among(method, "append extend insert add update setdefault pop popleft remove discard clear")
 }
 
 pub fn is_path_member(name: Str) -> Bool {

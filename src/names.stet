@@ -1,4 +1,5 @@
 // Python's scoping rules: which variable each name refers to, and what gets bound to it.
+import ./library
 import ./tree { Node }
 
 // A body of code that runs as a unit: the script's top level, a def, a lambda or a class body.
@@ -20,7 +21,8 @@ pub data Variable {
   name: Text,
   slot: Slot,
   sources: List<Source> = [],
-  is_set_elsewhere: Bool = false,  // through `global` or `nonlocal`
+  // by another unit, in place or through `global` or `nonlocal`
+  is_changed_elsewhere: Bool = false,
 }
 
 type ScopeId = index of Names.scopes
@@ -44,6 +46,7 @@ pub type Names {
   scope_by_node: Map<Int, ScopeId> = Map(),
   unit_by_node: Map<Int, UnitId> = Map(),
   nonlocal_bindings: List<Binding> = [],
+  changed_in_place: List<(ScopeId, Text)> = [],
 }
 
 pub fn Names.new(root: Node) -> Names {
@@ -55,7 +58,14 @@ pub fn Names.new(root: Node) -> Names {
   for binding in replace(edit names.nonlocal_bindings, []) {
     slot = names.look_up(binding.scope, binding.name) else continue
     names.variables[slot.number].sources.push(binding.source)
-    names.variables[slot.number].is_set_elsewhere = true
+    names.variables[slot.number].is_changed_elsewhere = true
+  }
+
+  for (scope, name) in replace(edit names.changed_in_place, []) {
+    slot = names.look_up(scope, name) else continue
+    if slot.owner != names.scopes[scope].unit {
+      names.variables[slot.number].is_changed_elsewhere = true
+    }
   }
 
   names
@@ -115,7 +125,7 @@ fn Names.bind(edit self, scope: ScopeId, name: Str, take source: Source) {
   slot = @scopes[home].variables.get_or_insert(name, fresh)
   if slot == fresh { @variables.push(Variable { name, slot }) }
   @variables[slot.number].sources.push(source)
-  if home != scope { @variables[slot.number].is_set_elsewhere = true }
+  if home != scope { @variables[slot.number].is_changed_elsewhere = true }
 }
 
 fn Names.visit(edit self, node: Node, scope: ScopeId) {
@@ -130,6 +140,11 @@ fn Names.visit(edit self, node: Node, scope: ScopeId) {
     :nonlocal => @scopes[scope].nonlocals.extend(node.words)
     :parameter => @bind(scope, node.word(), :parameter(node))
     :identifier => if node.words.last() != "Load" { @bind(scope, node.word(), :other) }
+    :attribute | :subscript => if node.words.last() != "Load" or library.is_mutator(node.word()) {
+      var root = node
+      while root.kind is :attribute | :subscript { root = root.child("value") }
+      if root.kind == :identifier { @changed_in_place.push((scope, root.word())) }
+    }
     :except_handler | :match_as | :match_star | :match_mapping => {
       for name in node.words { @bind(scope, name, :other) }
     }

@@ -31,7 +31,8 @@ test "an import binds its full name" {
   expect names.star_imports == ["m"]
 }
 
-test "a variable knows if another unit sets it" {
-  names = Names(tree.parse("x = y = 1\ndef f():\n global x\n x = y").root)
-  expect names.variables.map(variable => variable.is_set_elsewhere) == [true, false, false]
+test "a variable knows if another unit changes it" {
+  names = Names(tree.parse("x = y = z = 1\ndef f():\n global x\n x = y\n z.rows.append(y)").root)
+  expect names.variables.map(variable => variable.is_changed_elsewhere)
+    == [true, false, true, false]
 }

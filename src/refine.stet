@@ -2,7 +2,7 @@
 // exponential time, so it starts by remembering none. Each route that it proposes is then replayed
 // with all of them. If that shows a contradiction, the search runs again, remembering the slots
 // that were to blame.
-import ./graph { EdgeId, Graph }
+import ./graph { Action, EdgeId, Graph }
 import ./names { Slot }
 import ./route { Focus, State }
 import ./search { Route, Verdict }
@@ -51,18 +51,35 @@ fn replay(graph: Graph, site: EdgeId, edges: [EdgeId]) -> Replay {
   panic("a route ends where its file is lost")
 }
 
-// The slots through which a value reaches the failed test, anywhere on the route.
+// The slots through which a value may reach the failed test, in the units that the route visits.
+// Other routes count too, since one of them may change the value under another name.
 fn blamed(graph: Graph, edges: [EdgeId], failed: EdgeId) -> Set<Slot> {
   :assume(tested, _) = graph.edges[failed].action else return Set()
-  var slots = Set.of([tested])
+  units = Set.of(edges.map(id => graph.edges[id].unit))
+  var slots = Set.of([tested]), shapes = Set<Text>()
   loop {
-    count = slots.size
-    for id in reverse edges {
-      if graph.edges[id].action is :assign(to, from) and (slots.has(to) or slots.has(from)) {
-        slots.extend([to, from])
+    count = slots.size + shapes.size
+    for unit in units {
+      for edge in reverse graph.edges_of(unit) {
+        spread_blame(edge.action, edit slots, edit shapes)
       }
     }
 
-    if slots.size == count { return slots }
+    if slots.size + shapes.size == count { return slots }
+  }
+}
+
+fn spread_blame(action: Action, edit slots: Set<Slot>, edit shapes: Set<Text>) {
+  match action {
+    :assign(to, from) => if slots.has(to) or slots.has(from) { slots.extend([to, from]) }
+    :recall(slot, formula, _) | :record(formula, slot) => {
+      if slots.has(slot) {
+        slots.extend(formula.inputs)
+        shapes.add(formula.shape)
+      } else if shapes.has(formula.shape) and formula.inputs.all(input => slots.has(input)) {
+        slots.add(slot)
+      }
+    }
+    else => {}
   }
 }

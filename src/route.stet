@@ -65,8 +65,8 @@ pub fn State.step(edit self, graph: Graph, focus: Focus, id: EdgeId) -> Outcome 
   }
 
   match edge.action {
-    :nothing | :increase(_) => {}
-    :fresh(slot) | :constant(slot, _) => @set_holder(slot, false)
+    :nothing | :increase(_) | :record(_, _) | :disturb(_, _) => {}
+    :fresh(slot) | :constant(slot, _) | :recall(slot, _, _) => @set_holder(slot, false)
     :assign(to, from) | :wrap(to, from) => @set_holder(to, @holders.has(from))
     :drop_temporaries(first) =>
       @drop_slots(focus, slot => slot.owner == first.owner and slot.number >= first.number)
@@ -129,6 +129,16 @@ fn State.learn(edit self, action: Action, focus: Focus) -> knowledge.Fit {
     :fresh(slot) | :wrap(slot, _) => @known.forget(slot)
     :constant(slot, constant) => if focus.remembers(slot) { @known.set_constant(slot, constant) }
     :open(slot, _) => if focus.remembers(slot) { @known.set_constant(slot, :stream) }
+    :recall(slot, formula, is_volatile) => if focus.remembers(slot)
+        and focus.remembers_all(formula.inputs) {
+      @known.recall(slot, formula, is_volatile)
+    } else {
+      @known.forget(slot)
+    }
+    :record(formula, slot) => if focus.remembers(slot) and focus.remembers_all(formula.inputs) {
+      @known.record(formula, slot)
+    }
+    :disturb(slot, change) => @known.disturb(slot, change)
     :increase(slot) => if focus.remembers(slot) { @known.increase(slot) }
     :assign(to, from) => if focus.remembers(to) and focus.remembers(from) {
       @known.assign(to, from)
@@ -150,6 +160,8 @@ fn Focus.remembers(self, slot: Slot) -> Bool {
     :only(slots) => slots.has(slot)
   }
 }
+
+fn Focus.remembers_all(self, slots: [Slot]) -> Bool { slots.all(slot => @remembers(slot)) }
 
 fn State.set_holder(edit self, slot: Slot, holds: Bool) {
   @holders.retain(holder => holder != slot)

@@ -139,3 +139,82 @@ test "a search that gets too large is unexamined" {
   expect findings.map(finding => finding.message)
     == ["there are too many routes from here to follow them all"]
 }
+
+test "an expression that's tested twice has one value" {
+  check("""
+    import sys
+    def option(args):
+        out = args.output
+        if args.output and len(sys.argv) > 1:
+            f = open(out)
+        if out and len(sys.argv) >= 1:
+            if len(sys.argv) > 1: f.close()
+
+    def two_variables(a, b):
+        if a != b:
+            f = open(a)
+        if a == b:
+            return
+        f.close()
+
+    def remembered(self, p):
+        self.is_mine = p.endswith(".txt")
+        if p.endswith(".txt"):
+            f = open(p)
+        if self.is_mine:
+            f.close()
+
+    def different(args):
+        if args.output:
+            f = open(args.output)  # likely
+        if args.verbose:
+            f.close()
+
+    def another_object(args, other):
+        if args.output:
+            f = open(args.output)  # likely
+        args = other
+        if args.output:
+            f.close()
+    """)
+}
+
+test "a condition that may have changed is a doubt" {
+  check("""
+    import os
+    def on_disk(p):
+        if os.path.exists(p):
+            f = open(p)  # unexamined
+        try:
+            if os.path.exists(p): f.close()
+        except Exception:
+            f.close()
+
+    def filled(rows, p):
+        if rows: return
+        same = rows
+        same.append(1)
+        f = open(p)  # unexamined
+        if not rows: f.close()
+
+    def method(self, p):
+        if self.is_done: return
+        self.run()
+        f = open(p)  # unexamined
+        if not self.is_done: f.close()
+
+    stop = False
+    def on_signal():
+        global stop
+        stop = True
+
+    log = open("log")  # unexamined
+    if not stop: log.close()
+
+    def reads(p):
+        f = open(p)  # likely
+        if not f.readline(): return f
+        if not f.readline(): return
+        f.close()
+    """)
+}

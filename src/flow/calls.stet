@@ -49,7 +49,10 @@ fn Builder.method_call(edit self, node: Node, callee: Node) -> Slot {
     "detach" | "fileno" | "__enter__" => @wrapped(node.line, object)
     else => match library.method_behavior(callee.word()) {
       some(behavior) => @library_call(node, behavior)
-      none => @unknown_call(node)
+      none => {
+        @disturb(callee.child("value"), object, :contents)
+        @unknown_call(node)
+      }
     }
   }
 }
@@ -61,10 +64,10 @@ fn Builder.library_call(edit self, node: Node, behavior: Behavior) -> Slot {
     :opens(opener) => return @open_call(node, opener, arguments)
     :wraps => return @wrapped(node.line, first)
     :closes => @emit(node.line, :close(first))
-    :borrows | :computes => {
+    :borrows | :converts => {
       if @range_bounds(node) is none { @may_raise(node.line) }
     }
-    :borrows_safely | :makes_path | :makes_buffer => @may_raise_if_expected(node.line)
+    :borrows_safely | :computes | :makes_path | :makes_buffer => @may_raise_if_expected(node.line)
     :exits => @throw_builtin(node.line, "SystemExit", :exits)
     :halts => @at = @point()
     :runs_hidden_code => {
@@ -74,7 +77,7 @@ fn Builder.library_call(edit self, node: Node, behavior: Behavior) -> Slot {
     }
   }
 
-  @unknown(node.line)
+  @recalled(node)
 }
 
 fn Builder.open_call(edit self, node: Node, opener: Opener, arguments: [Argument]) -> Slot {
@@ -123,7 +126,10 @@ fn Builder.unknown_call(edit self, node: Node) -> Slot {
 
 fn Builder.pass_away(edit self, node: Node, arguments: [Argument]) {
   why = "it's passed to {spelling(node.child("func"))}(), which may close or keep it"
-  for argument in arguments { @emit(node.line, :escape(argument.value, why)) }
+  for argument in arguments {
+    @emit(node.line, :escape(argument.value, why))
+    @disturb_argument(argument)
+  }
 }
 
 fn Builder.arguments(edit self, call: Node) -> List<Argument> {

@@ -20,6 +20,7 @@ fn Builder.branch(edit self, node: Node, yes: Point, no: Point) {
       @go(no)
     }
     :call if @is_type_test(node) => @type_test(node, yes, no)
+    :call => @test_call(node, yes, no)
     else => @fork(node.line, @value(node), :is_true, yes, no)
   }
 }
@@ -123,11 +124,11 @@ fn Builder.comparison(
   if operator is "In" | "NotIn" { @emit(line, :escape(left.value, untold_test)) }
   if operator is not "Is" | "IsNot" | "Eq" | "NotEq" {
     @may_raise_if_expected(line)
-    return @fork(line, @unknown(line), :is_true, yes, no)
+    return @fork(line, @compared(operator, left, right), :is_true, yes, no)
   }
 
   (same, different) = (@point(), @point())
-  @fork(line, @unknown(line), :is_true, same, different)
+  @fork(line, @compared(operator, left, right), :is_true, same, different)
   for (start, is_same, end) in [(same, true, yes), (different, false, no)] {
     @at = start
     @link(end, line, :compare(left.value, right.value, is_same))
@@ -173,7 +174,7 @@ fn Builder.type_test(edit self, call: Node, yes: Point, no: Point) {
   is_text = has_word(wanted, "str") and wanted.kind != :constant
   if not has_method and not is_text { @emit(call.line, :escape(value, untold_test)) }
 
-  @fork(call.line, @unknown(call.line), :is_true, passes, fails_here)
+  @fork(call.line, @recalled(call), :is_true, passes, fails_here)
   for (start, rules_out_file, end) in [(passes, is_text, yes), (fails_here, has_method, no)] {
     @at = start
     @link(end, call.line, if rules_out_file { :is_other_than_file(value) } else { :nothing })

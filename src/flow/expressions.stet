@@ -8,7 +8,7 @@ fn Builder.value(edit self, node: Node) -> Slot {
   match node.kind {
     :identifier => {
       @check_mention(node)
-      if @names.slot(node, node.word()) is some(slot) { return slot }
+      if @read_variable(node) is some(slot) { return slot }
     }
     :attribute => return @attribute(node)
     :call => return @call(node)
@@ -42,7 +42,16 @@ fn Builder.value(edit self, node: Node) -> Slot {
     else => for child in node.children { _ = @value(child) }
   }
 
-  @unknown(node.line)
+  @recalled(node)
+}
+
+fn Builder.read_variable(edit self, identifier: Node) -> Slot? {
+  slot = try @names.slot(identifier, identifier.word())
+  if @names.variables[slot.number].is_changed_elsewhere {
+    @emit(identifier.line, :disturb(slot, :anything))
+  }
+
+  slot
 }
 
 fn Builder.arithmetic(edit self, node: Node) {
@@ -69,18 +78,14 @@ fn Builder.attribute(edit self, node: Node) -> Slot {
     else => @may_raise_if_expected(node.line)
   }
 
-  @unknown(node.line)
+  @recalled(node)
 }
 
 // The value before an attribute's dot. Looking inside a class or a function doesn't call it.
 fn Builder.object_of(edit self, attribute: Node) -> Slot {
   object = attribute.child("value")
-  if object.kind == :identifier and @names.slot(object, object.word()) is some(slot) { return slot }
-  if @meanings.external_name(@names, object) is none {
-    @value(object)
-  } else {
-    @unknown(object.line)
-  }
+  if object.kind == :identifier and @read_variable(object) is some(slot) { return slot }
+  if @meanings.external_name(@names, object) is none { @value(object) } else { @recalled(object) }
 }
 
 fn Builder.escape(edit self, node: Node, why: Str) {

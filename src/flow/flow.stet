@@ -1,8 +1,8 @@
 // Builds a script's control flow graph from its tree.
-part statements, expressions, conditions, calls, exceptions, managers
+part statements, expressions, conditions, formulas, calls, exceptions, managers
 
 import /src/facts { Bound, Constant, Fact, Test }
-import /src/graph { Action, Body, Edge, EdgeId, Event, Gap, Graph, Jump, Point }
+import /src/graph { Action, Body, Change, Edge, EdgeId, Event, Formula, Gap, Graph, Jump, Point }
 import /src/library { Behavior, Opener }
 import /src/meanings { Meaning, Meanings }
 import /src/names { Names, Slot, UnitId }
@@ -31,6 +31,7 @@ type Builder {
   unwind: Point,           // where an exception leaves the unit
   handling: Slot? = none,  // the exception that a bare `raise` means
   frames: List<Frame> = [],
+  is_in_loop_test: Bool = false,
   exit_stacks: List<Slot> = [],  // those of the enclosing `with` statements
   aliased: List<Meaning> = [],   // what the variable that's being assigned is known to stand for
 }
@@ -60,7 +61,7 @@ fn Builder.add_body(edit self, unit: UnitId, node: Node) {
   @exit = @point()
   @unwind = @point()
   result = @temporary()
-  @graph.bodies.push(Body { entry: @at, result })
+  @graph.bodies.push(Body { entry: @at, result, first_edge: @graph.edges.size })
 
   if node.kind == :lambda {
     value = @value(node.child("body"))

@@ -79,17 +79,8 @@ fn Builder.store(edit self, target: Node, value: Slot) {
       @may_raise(target.line)
       for item in target.children { @store(item, @unknown(item.line)) }
     }
-    else => {
-      for part in target.children { _ = @value(part) }
-      @may_raise_if_expected(target.line)
-      place = if target.kind == :attribute {
-        "the attribute .{target.word()}"
-      } else {
-        "a collection"
-      }
-
-      @emit(target.line, :escape(value, "it's stored in {place}"))
-    }
+    :attribute | :subscript => @store_inside(target, value)
+    else => @gap(target.line, "an assignment to a {target.kind.class} isn't followed")
   }
 }
 
@@ -128,7 +119,9 @@ fn Builder.while_loop(edit self, node: Node) {
   drop = @later_temporaries()
   for is_first in [true, false] {
     (yes, no) = (@point(), @point())
+    @is_in_loop_test = true
     @branch(node.child("test"), yes, no)
+    @is_in_loop_test = false
     @at = yes
     @link(body, node.line, drop, if is_first { :enters_loop } else { :repeats_loop })
     @at = no
