@@ -44,6 +44,7 @@ fn Explainer.doubted(self, line: Int, edge: Edge) -> Finding {
     :escape(_, why) | :doubt(why) => why
     :open(_, _) => "it's called open, but may not return a file"
     :assume(_, _) => "it's not known whether the route can go this way, given an earlier test"
+    :pack(_, _) | :spill(_) => "it's in a tuple that's used as a collection"
     :matches(_, _, _) => "the handler may or may not match an exception from another module"
     :leave => "it's kept in a variable outside {@names.units[edge.unit].name()}"
     else => panic("no other action raises a doubt")
@@ -79,7 +80,7 @@ fn Explainer.message(self, loss: Loss, last: Edge) -> Text {
 }
 
 fn fix(loss: Loss, opening: Edge, last: Edge) -> Text {
-  if opening.action is :open(_, :descriptor) {
+  if opening.action is :open(_, :descriptor | :descriptor_and_path | :two_descriptors) {
     return "call os.close in a `finally`, or hand the descriptor to `with os.fdopen(...)`."
   }
 

@@ -32,6 +32,9 @@ pub type Action =
   | disturb(Slot, Change)
   | assign(to: Slot, from: Slot)
   | wrap(to: Slot, from: Slot)  // If `from` is a file, then closing `to` closes it.
+  | pack(tuple: Slot, items: List<Slot>)
+  | take_item(to: Slot, tuple: Slot, index: Int)
+  | spill(Slot)  // If this is a tuple, its items go where they can't be followed.
   | drop_temporaries(first: Slot)
   | open(Slot, Opener)
   | close(Slot)
@@ -39,7 +42,8 @@ pub type Action =
   | doubt(why: Text)         // Any file may be closed here.
   | assume(Slot, Fact)
   | compare(Slot, Slot, is_same: Bool)
-  | is_other_than_file(Slot)  // The edge can't be taken if the slot holds an open file.
+  | is_other_than_file(Slot)   // The edge can't be taken if the slot holds an open file.
+  | is_other_than_tuple(Slot)  // Nor can this, if it holds a tuple with an open file in it.
   | raise(Thrown)
   | hold(Slot)  // The exception stops rising, and waits in the slot.
   | matches(held: Slot, handled: List<Class>, is_caught: Bool)

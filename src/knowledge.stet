@@ -48,6 +48,13 @@ pub fn Knowledge.set_constant(edit self, slot: Slot, take constant: Constant) {
 
 pub fn Knowledge.assign(edit self, to: Slot, from: Slot) { @by_slot[to] = @symbol_in(from) }
 
+// A wrapper of a stream is that stream. Nothing is known of any other.
+pub fn Knowledge.wrap(edit self, to: Slot, from: Slot) {
+  known = @symbols[@symbol_in(from)].facts
+  is_stream = facts.possibility(known + [Fact { test: :is_stream, holds: false }]) == :impossible
+  if is_stream { @assign(to, from) } else { @forget(to) }
+}
+
 // The slot's number has grown, so only its lower bounds still hold.
 pub fn Knowledge.increase(edit self, slot: Slot) {
   bounds = @symbols[@symbol_in(slot)].facts.filter_map(fact => match (fact.test, fact.holds) {

@@ -71,7 +71,9 @@ fn blamed(graph: Graph, edges: [EdgeId], failed: EdgeId) -> Set<Slot> {
 
 fn spread_blame(action: Action, edit slots: Set<Slot>, edit shapes: Set<Text>) {
   match action {
-    :assign(to, from) => if slots.has(to) or slots.has(from) { slots.extend([to, from]) }
+    :assign(to, from) | :wrap(to, from) => if slots.has(to) or slots.has(from) {
+      slots.extend([to, from])
+    }
     :recall(slot, formula, _) | :record(formula, slot) => {
       if slots.has(slot) {
         slots.extend(formula.inputs)

@@ -18,10 +18,13 @@ pub type Pending = jump(Jump) | exception(Thrown)
 pub data Focus { site: EdgeId, remembered: Remembered }
 pub type Remembered = everything | only(Set<Slot>)
 
+// A slot that refers to the file, or to a tuple that has the file at this position.
+pub data Holder { slot: Slot, item: Int? }
+
 pub data State {
   at: Point,
   is_open: Bool = false,
-  holders: List<Slot> = [],  // the slots that refer to the file, in order
+  holders: List<Holder> = [],  // in order
   rising: Thrown? = none,
   pending: List<(Slot, Pending)> = [],
   known: Knowledge = Knowledge(),
@@ -32,7 +35,7 @@ pub data State {
 pub data Key {
   at: Point,
   is_open: Bool,
-  holders: List<Slot>,
+  holders: List<Holder>,
   rising: Thrown?,
   pending: List<(Slot, Pending)>,
   known: knowledge.Key,
@@ -66,29 +69,39 @@ pub fn State.step(edit self, graph: Graph, focus: Focus, id: EdgeId) -> Outcome 
 
   match edge.action {
     :nothing | :increase(_) | :record(_, _) | :disturb(_, _) => {}
-    :fresh(slot) | :constant(slot, _) | :recall(slot, _, _) => @set_holder(slot, false)
-    :assign(to, from) | :wrap(to, from) => @set_holder(to, @holders.has(from))
+    :fresh(slot) | :constant(slot, _) | :recall(slot, _, _) => @set_holder(slot, [])
+    :assign(to, from) | :wrap(to, from) => @set_holder(to, @places_in(from))
+    :pack(tuple, items) => {
+      if items.any(item => @is_tuple(item)) { @add_doubt(id) }
+      var places = List<Int?>()
+      for index, item in items {
+        if @is_file(item) { places.push(index) }
+      }
+
+      @set_holder(tuple, places)
+    }
+    :take_item(to, tuple, index) => if @places_in(tuple).has(index) { @set_holder(to, [none]) }
+    :spill(slot) => if @is_tuple(slot) { @add_doubt(id) }
+    :is_other_than_tuple(slot) => if @is_tuple(slot) { return :stops }
     :drop_temporaries(first) =>
       @drop_slots(focus, slot => slot.owner == first.owner and slot.number >= first.number)
     :open(slot, opener) => {
       if @is_open or id != focus.site { return :stops }
       @is_open = true
-      @set_holder(slot, true)
+      @set_holder(slot, [none])
       if opener == :unsure { @add_doubt(id) }
     }
-    :close(slot) => if @holders.has(slot) { return :stops }
-    :escape(slot, _) => if @holders.has(slot) { @add_doubt(id) }
+    :close(slot) => if @is_file(slot) { return :stops }
+    :escape(slot, _) => if @holds(slot) { @add_doubt(id) }
     :doubt(_) => if @is_open { @add_doubt(id) }
-    :assume(slot, fact) => if @holders.has(slot) and not facts.fits_open_file(fact) {
-      return :stops
-    }
-    :compare(left, right, is_same) => match (@holders.has(left), @holders.has(right)) {
+    :assume(slot, fact) => if @is_file(slot) and not facts.fits_open_file(fact) { return :stops }
+    :compare(left, right, is_same) => match (@is_file(left), @is_file(right)) {
       (true, true) => if not is_same { return :stops }
       (false, false) => {}
       // A file that has been out of sight may have come back under the other name.
       else => if is_same and @doubt is none { return :stops }
     }
-    :is_other_than_file(slot) => if @holders.has(slot) { return :stops }
+    :is_other_than_file(slot) => if @is_file(slot) { return :stops }
     :raise(exception) => @rising = exception
     :hold(slot) => @set_pending(slot, :exception(@rising.take() else :any))
     :matches(held, handled, is_caught) => match thrown.catch_of(@exception_in(held), handled) {
@@ -114,8 +127,8 @@ pub fn State.step(edit self, graph: Graph, focus: Focus, id: EdgeId) -> Outcome 
     }
     :leave => {
       if not @is_open { return :stops }
-      if @rising is none and @holders.has(graph.body(edge.unit).result) { return :handed_on }
-      if @holders.any(slot => slot.owner != edge.unit) { @add_doubt(id) }
+      if @rising is none and @holds(graph.body(edge.unit).result) { return :handed_on }
+      if @holders.any(holder => holder.slot.owner != edge.unit) { @add_doubt(id) }
       return :lost
     }
   }
@@ -126,7 +139,12 @@ pub fn State.step(edit self, graph: Graph, focus: Focus, id: EdgeId) -> Outcome 
 // Updates what's known of values other than the file.
 fn State.learn(edit self, action: Action, focus: Focus) -> knowledge.Fit {
   match action {
-    :fresh(slot) | :wrap(slot, _) => @known.forget(slot)
+    :fresh(slot) | :pack(slot, _) => @known.forget(slot)
+    :wrap(to, from) => if focus.remembers_all([to, from]) {
+      @known.wrap(to, from)
+    } else {
+      @known.forget(to)
+    }
     :constant(slot, constant) => if focus.remembers(slot) { @known.set_constant(slot, constant) }
     :open(slot, _) => if focus.remembers(slot) { @known.set_constant(slot, :stream) }
     :recall(slot, formula, is_volatile) => if focus.remembers(slot)
@@ -140,12 +158,12 @@ fn State.learn(edit self, action: Action, focus: Focus) -> knowledge.Fit {
     }
     :disturb(slot, change) => @known.disturb(slot, change)
     :increase(slot) => if focus.remembers(slot) { @known.increase(slot) }
-    :assign(to, from) => if focus.remembers(to) and focus.remembers(from) {
+    :assign(to, from) => if focus.remembers_all([to, from]) {
       @known.assign(to, from)
     } else {
       @known.forget(to)
     }
-    :assume(slot, fact) => if focus.remembers(slot) and not @holders.has(slot) {
+    :assume(slot, fact) => if focus.remembers(slot) and not @is_file(slot) {
       return @known.assume(slot, fact)
     }
     else => {}
@@ -163,18 +181,27 @@ fn Focus.remembers(self, slot: Slot) -> Bool {
 
 fn Focus.remembers_all(self, slots: [Slot]) -> Bool { slots.all(slot => @remembers(slot)) }
 
-fn State.set_holder(edit self, slot: Slot, holds: Bool) {
-  @holders.retain(holder => holder != slot)
-  if holds {
-    @holders.push(slot)
-    @holders.sort_by(holder => holder.number)
-  }
+fn State.holds(self, slot: Slot) -> Bool { @holders.any(holder => holder.slot == slot) }
+
+fn State.is_file(self, slot: Slot) -> Bool { @holders.has(Holder { slot, item: none }) }
+
+fn State.is_tuple(self, slot: Slot) -> Bool { @holds(slot) and not @is_file(slot) }
+
+// Where the file is in the slot's value. It's at none if it's the value itself.
+fn State.places_in(self, slot: Slot) -> List<Int?> {
+  @holders.filter(holder => holder.slot == slot).map(holder => holder.item)
+}
+
+fn State.set_holder(edit self, slot: Slot, places: [Int?]) {
+  @holders.retain(holder => holder.slot != slot)
+  for item in places { @holders.push(Holder { slot, item }) }
+  @holders.sort_by(holder => holder.slot.number)
 }
 
 fn State.add_doubt(edit self, id: EdgeId) { @doubt = @doubt else id }
 
 fn State.drop_slots(edit self, focus: Focus, is_dropped: fn(Slot) -> Bool) {
-  @holders.retain(slot => not is_dropped(slot))
+  @holders.retain(holder => not is_dropped(holder.slot))
   @pending.retain(((slot, _)) => not is_dropped(slot))
 
   // A dropped slot is written before it's next read, so this only helps a search's routes to merge.

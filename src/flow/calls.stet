@@ -59,15 +59,17 @@ fn Builder.method_call(edit self, node: Node, callee: Node) -> Slot {
 
 fn Builder.library_call(edit self, node: Node, behavior: Behavior) -> Slot {
   arguments = @arguments(node)
+  for argument in arguments { @spill(node.line, argument.value) }
   first = arguments.first()?.value else @unknown(node.line)
   match behavior {
-    :opens(opener) => return @open_call(node, opener, arguments)
+    :opens(opener) => return @open_call(node, opener, arguments, first)
     :wraps => return @wrapped(node.line, first)
     :closes => @emit(node.line, :close(first))
     :borrows | :converts => {
       if @range_bounds(node) is none { @may_raise(node.line) }
     }
-    :borrows_safely | :computes | :makes_path | :makes_buffer => @may_raise_if_expected(node.line)
+    :borrows_safely | :computes | :makes_path => @may_raise_if_expected(node.line)
+    :makes_buffer => return @constant(node.line, :stream)
     :exits => @throw_builtin(node.line, "SystemExit", :exits)
     :halts => @at = @point()
     :runs_hidden_code => {
@@ -80,28 +82,54 @@ fn Builder.library_call(edit self, node: Node, behavior: Behavior) -> Slot {
   @recalled(node)
 }
 
-fn Builder.open_call(edit self, node: Node, opener: Opener, arguments: [Argument]) -> Slot {
-  if opener is :descriptor_and_path | :two_descriptors {
-    @gap(node.line, "the descriptors that {spelling(node.child("func"))}() opens aren't followed")
-  }
-
+fn Builder.open_call(
+  edit self,
+  node: Node,
+  opener: Opener,
+  arguments: [Argument],
+  first: Slot,
+) -> Slot {
+  line = node.line
   if opener == :unsure { @pass_away(node, arguments) }
-  @may_raise(node.line)
-  (result, after) = (@temporary(), @point())
-
-  // A search follows one file at a time. For the others that are opened here, it takes the second
-  // edge.
-  if not is_given_open_file(opener, arguments) {
-    @link(after, node.line, :open(result, opener), :opens)
+  if is_given_open_file(opener, arguments) {
+    @may_raise(line)
+    return @constant(line, :stream)
   }
 
-  @link(
-    after,
-    node.line,
-    if opener == :unsure { :fresh(result) } else { :constant(result, :stream) },
-  )
-  @at = after
+  (result, after) = (@temporary(), @point())
+  if opener is :file | :archive {
+    (given_stream, given_path) = (@point(), @point())
+    @fork(line, first, :is_stream, given_stream, given_path)
+    @at = given_stream
+    if opener == :archive { @may_raise(line) }
+    @link(
+      after,
+      line,
+      if opener == :file { :assign(result, first) } else { :constant(result, :stream) },
+    )
+    @at = given_path
+  }
+
+  @may_raise(line)
+  opened = match opener {
+    :descriptor_and_path => @pack(line, [@open(line, opener), @unknown(line)])
+    :two_descriptors => @pack(line, [@open(line, opener), @open(line, opener)])
+    else => @open(line, opener)
+  }
+
+  @emit(line, :assign(result, opened))
+  @join(after)
   result
+}
+
+// A search follows one file at a time. For the others that are opened here, it takes the second
+// edge.
+fn Builder.open(edit self, line: Int, opener: Opener) -> Slot {
+  (slot, after) = (@temporary(), @point())
+  @link(after, line, :open(slot, opener), :opens)
+  @link(after, line, if opener == :unsure { :fresh(slot) } else { :constant(slot, :stream) })
+  @at = after
+  slot
 }
 
 // Whether the call just puts a new face on a file that somebody else has to close.

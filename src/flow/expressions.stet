@@ -21,8 +21,10 @@ fn Builder.value(edit self, node: Node) -> Slot {
     :bool_op => return @short_circuit(node)
     :lambda => @definition(node)
     :list_comp | :set_comp | :dict_comp | :generator_exp => @comprehension(node)
-    :list | :tuple | :set | :dict => {
-      for item in node.children { @escape(item, "it's put in a collection") }
+    :tuple => return @tuple(node)
+    :subscript => return @subscript(node)
+    :list | :set | :dict => {
+      for item in node.children { @escape(item, in_collection) }
     }
     :yield => {
       for item in node.children {
@@ -31,15 +33,15 @@ fn Builder.value(edit self, node: Node) -> Slot {
 
       @may_raise(node.line)  // The generator may be dropped while it waits here.
     }
-    :subscript | :await | :yield_from => {
-      for child in node.children { _ = @value(child) }
+    :await | :yield_from => {
+      for child in node.children { @use(child) }
       @may_raise(node.line)
     }
     :bin_op => {
-      for child in node.children { _ = @value(child) }
+      for child in node.children { @use(child) }
       @arithmetic(node)
     }
-    else => for child in node.children { _ = @value(child) }
+    else => for child in node.children { @use(child) }
   }
 
   @recalled(node)
@@ -133,7 +135,7 @@ fn Builder.comprehension(edit self, node: Node) {
   after = @point()
   var enclosing = after
   for generator in node.all("generators") {
-    _ = @value(generator.child("iter"))
+    @use(generator.child("iter"))
     head = @point()
     @join(head)
     @next_item(generator)
@@ -149,7 +151,7 @@ fn Builder.comprehension(edit self, node: Node) {
   }
 
   for item in node.children {
-    if item.field != "generators" { @escape(item, "it's put in a collection") }
+    if item.field != "generators" { @escape(item, in_collection) }
   }
 
   @go(enclosing)

@@ -1,5 +1,5 @@
 // Builds a script's control flow graph from its tree.
-part statements, expressions, conditions, formulas, calls, exceptions, managers
+part statements, expressions, conditions, formulas, tuples, calls, exceptions, managers
 
 import /src/facts { Bound, Constant, Fact, Test }
 import /src/graph { Action, Body, Change, Edge, EdgeId, Event, Formula, Gap, Graph, Jump, Point }

@@ -26,6 +26,10 @@ fn Builder.add_to_formula(self, edit formula: Formula, node: Node, allows_any_ca
       formula.inputs.push(slot)
       return true
     }
+    :subscript if @index_of(node) is some(index) => {
+      formula.shape.add(item_prefix(index))
+      return @add_to_formula(edit formula, node.child("value"), allows_any_call)
+    }
     :call => if not allows_any_call and not @is_computation(node) { return false }
     :constant | :attribute | :subscript | :slice | :bin_op | :unary_op | :compare | :tuple
       | :keyword => {}

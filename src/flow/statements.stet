@@ -13,8 +13,8 @@ fn Builder.statement(edit self, node: Node) {
   match node.kind {
     :assign | :ann_assign => @assignment(node)
     :aug_assign => {
-      _ = @value(node.child("target"))
-      @escape(node.child("value"), "it's put in a collection")
+      @use(node.child("target"))
+      @escape(node.child("value"), in_collection)
       @arithmetic(node)
       @update(node)
     }
@@ -57,7 +57,13 @@ fn Builder.assignment(edit self, node: Node) {
 
   value = @value(source)
   @aliased = []
-  for target in targets { @store(target, value) }
+  for target in targets {
+    if target.kind == :tuple and source.kind == :tuple {
+      @unpack(target, value, may_fail: false)
+    } else {
+      @store(target, value)
+    }
+  }
 }
 
 fn Builder.update(edit self, node: Node) {
@@ -75,10 +81,7 @@ fn Builder.store(edit self, target: Node, value: Slot) {
   match target.kind {
     :identifier => @emit(target.line, :assign(@variable(target, target.word()), value))
     :starred => @store(target.child("value"), value)
-    :tuple | :list => {
-      @may_raise(target.line)
-      for item in target.children { @store(item, @unknown(item.line)) }
-    }
+    :tuple | :list => @unpack(target, value, may_fail: true)
     :attribute | :subscript => @store_inside(target, value)
     else => @gap(target.line, "an assignment to a {target.kind.class} isn't followed")
   }
@@ -136,7 +139,7 @@ fn Builder.while_loop(edit self, node: Node) {
 fn Builder.for_loop(edit self, node: Node) {
   (body, again, done) = (@point(), @point(), @point())
   (items, target) = (node.child("iter"), node.child("target"))
-  _ = @value(items)
+  @use(items)
   (counter, count) = (@counter_of(items, target), @temporary())
   last = @range_bounds(items).map(((_, end)) => end - 1)
   drop = @later_temporaries()
