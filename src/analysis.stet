@@ -5,7 +5,7 @@ import ./graph { EdgeId }
 import ./names { Names }
 import ./refine
 import ./report { Finding }
-
+import ./summaries
 import ./tree
 
 // The most states in which a search may come to one point. Routes can multiply without end.
@@ -14,7 +14,8 @@ const state_limit = 2000
 pub fn examine(path: Str, source: [u8], limit: Int = state_limit) -> List<Finding> {
   script = tree.parse(source) catch e { return [report.unexamined(path, e.line(), e.message())] }
   names = Names(script.root)
-  graph = flow.build(names)
+  var graph = flow.build(names)
+  summaries.connect_calls(edit graph, limit)
   explainer = Explainer { path, lines: script.lines, names, graph }
 
   var findings = Set.of(graph.gaps).map(gap => report.unexamined(path, gap.line, gap.why))

@@ -45,6 +45,7 @@ fn Explainer.doubted(self, line: Int, edge: Edge) -> Finding {
     :open(_, _) => "it's called open, but may not return a file"
     :assume(_, _) => "it's not known whether the route can go this way, given an earlier test"
     :pack(_, _) | :spill(_) => "it's in a tuple that's used as a collection"
+    :pass_over(_) => "it goes into a recursive call"
     :matches(_, _, _) => "the handler may or may not match an exception from another module"
     :leave => "it's kept in a variable outside {@names.units[edge.unit].name()}"
     else => panic("no other action raises a doubt")

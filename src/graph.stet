@@ -12,10 +12,25 @@ pub data Graph {
   exits: List<List<EdgeId>> = [],
   edges: List<Edge> = [],
   bodies: List<Body> = [],  // one for each unit, in the same order
+  passed_calls: List<PassedCall> = [],
   gaps: List<Gap> = [],
 }
 
 pub data Body { entry: Point, result: Slot, first_edge: Int }
+
+// A call of one of the script's own functions. It goes on at `after`, or at `landing` if it raises.
+pub data Call {
+  callee: UnitId,
+  bindings: List<Binding>,
+  result: Slot,
+  after: Point,
+  landing: Point,
+}
+
+pub data Binding { parameter: Slot, argument: Slot }
+
+// Where a route stands that has passed over a call.
+pub data PassedCall { call: Call, at: Point, unit: UnitId, line: Int }
 
 // Something that the graph leaves out, and that the user has to be told of.
 pub data Gap { line: Int, why: Text }
@@ -52,6 +67,8 @@ pub type Action =
   | defer(Slot, Jump)  // The jump waits in the slot while a cleanup runs.
   | resume(Slot, Jump)
   | resume_raising(Slot)
+  | enter(Call)
+  | pass_over(entering: EdgeId)
   | leave  // The unit ends, and its slots are dropped.
 
 // An expression, written with `any_input` in the place of each variable.
@@ -70,6 +87,7 @@ pub type Jump = going_on | returning | breaking | continuing
 // What a trail says of an edge.
 pub table Event   | text: Str {
   opens           | "opens the file"
+  calls           | "calls a helper"
   takes_branch    | "takes this branch"
   skips_branch    | "skips this branch"
   enters_loop     | "enters the loop"
@@ -94,4 +112,17 @@ pub fn Graph.body(self, unit: UnitId) -> read Body { @bodies[Int(unit)] }
 
 pub fn Graph.edges_of(self, unit: UnitId) -> [Edge] {
   @edges[@body(unit).first_edge..@bodies.get(Int(unit) + 1)?.first_edge else @edges.size]
+}
+
+pub fn Graph.add(edit self, take edge: Edge) -> EdgeId {
+  from = edge.from
+  @edges.push(edge)
+  id = EdgeId.at(@edges, @edges.size - 1)
+  @exits[from].push(id)
+  id
+}
+
+pub fn Graph.call_at(self, entering: EdgeId) -> read Call {
+  :enter(call) = @edges[entering].action else panic("this edge enters a call")
+  call
 }

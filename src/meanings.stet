@@ -1,13 +1,15 @@
 // What an expression may stand for, whichever route is taken. This is how `gz.open`, or a variable
 // that's only ever `open`, is known to open a file.
 import ./library
-import ./names { Names, Source, UnitId }
+import ./names { Names, Source, UnitId, is_decorated_as }
 import ./tree { Node }
 
 pub type Meaning =
   | external(Text)  // a built-in or an import, by its full name
   | function(UnitId)
+  | method(UnitId)  // It has been given its first argument.
   | class(UnitId)
+  | instance(class: UnitId)
   | path
   | unknown
 
@@ -38,7 +40,8 @@ pub fn Meanings.of(self, names: Names, node: Node) -> List<Meaning> {
       slot = names.slot(node, node.word()) else return [unbound(names, node.word())]
       @by_variable[slot.number]
     }
-    :attribute => distinct(@of(names, node.child("value")).map(base => member(base, node.word())))
+    :attribute =>
+      distinct(@of(names, node.child("value")).map(base => @member(names, base, node.word())))
     :if_exp => distinct(@of(names, node.child("body")) + @of(names, node.child("orelse")))
     :lambda => [:function(names.unit_of(node))]
     :call => distinct(@of(names, node.child("func")).map(result_of))
@@ -63,6 +66,7 @@ fn Meanings.of_source(self, names: Names, source: Source) -> List<Meaning> {
       annotation = node.optional("annotation") else return [:unknown]
       @of(names, annotation).map(result_of)
     }
+    :receiver(class) => [:instance(class)]
     :other => [:unknown]
   }
 }
@@ -79,8 +83,20 @@ fn unbound(names: Names, name: Str) -> Meaning {
   :external(name)
 }
 
-fn member(base: Meaning, name: Str) -> Meaning {
+fn Meanings.member(self, names: Names, base: Meaning, name: Str) -> Meaning {
   match base {
+    :class(class) | :instance(class) => {
+      slot = names.member(class, name) else return :unknown
+      [:function(unit)] = @by_variable[slot.number] else return :unknown
+      method = names.units[unit].node
+      is_bound = if base is :class(_) {
+        is_decorated_as(method, "classmethod")
+      } else {
+        not is_decorated_as(method, "staticmethod")
+      }
+
+      if is_bound { :method(unit) } else { :function(unit) }
+    }
     :external(module) => :external("{module}.{name}")
     :path if name == "open" => :external("pathlib.Path.open")
     :path if library.is_path_member(name) => :path
@@ -92,6 +108,7 @@ fn result_of(callee: Meaning) -> Meaning {
   match callee {
     :external(name) if library.behavior(name) == :makes_path => :path
     :path => :path
+    :class(class) => :instance(class)
     else => :unknown
   }
 }

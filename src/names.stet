@@ -4,7 +4,7 @@ import ./tree { Node }
 
 // A body of code that runs as a unit: the script's top level, a def, a lambda or a class body.
 pub type UnitId = index of Names.units
-pub data Unit { node: Node, parent: UnitId? }
+pub data Unit { node: Node, parent: UnitId?, is_generator: Bool = false }
 
 // A place that holds a value. A variable's number is its position in `Names.variables`, and the
 // numbers after those are for temporary values.
@@ -15,6 +15,7 @@ pub type Source =
   | defined(UnitId)  // by def or class
   | assigned(Node)
   | parameter(Node)
+  | receiver(class: UnitId)  // a method's self
   | other
 
 pub data Variable {
@@ -45,6 +46,7 @@ pub type Names {
   scopes: List<Scope> = [],
   scope_by_node: Map<Int, ScopeId> = Map(),
   unit_by_node: Map<Int, UnitId> = Map(),
+  members: Map<Text, List<Slot>> = Map(),  // every class's variables, by name
   nonlocal_bindings: List<Binding> = [],
   changed_in_place: List<(ScopeId, Text)> = [],
 }
@@ -78,6 +80,15 @@ pub fn Names.slot(self, node: Node, name: Str) -> Slot? {
 
 pub fn Names.unit_of(self, definition: Node) -> UnitId {
   @unit_by_node.get(definition.id) else panic("every definition was visited")
+}
+
+// The variable that a class's body gives this name, unless a class that has a base, and so may be
+// its subclass, has one too.
+pub fn Names.member(self, class: UnitId, name: Str) -> Slot? {
+  slots = try @members.get(name)
+  is_overridden =
+    slots.any(slot => slot.owner != class and @units[slot.owner].node.optional("bases") is not none)
+  if is_overridden { none } else { slots.first_where(slot => slot.owner == class) }
 }
 
 pub fn Unit.name(self) -> Text {
@@ -123,7 +134,11 @@ fn Names.bind(edit self, scope: ScopeId, name: Str, take source: Source) {
   home = if @scopes[scope].globals.has(name) { ScopeId.at(@scopes, 0) } else { scope }
   fresh = Slot { number: @variables.size, owner: @scopes[home].unit }
   slot = @scopes[home].variables.get_or_insert(name, fresh)
-  if slot == fresh { @variables.push(Variable { name, slot }) }
+  if slot == fresh {
+    @variables.push(Variable { name, slot })
+    if @units[slot.owner].node.kind == :class_def { @members.get_or_insert(name, []).push(slot) }
+  }
+
   @variables[slot.number].sources.push(source)
   if home != scope { @variables[slot.number].is_changed_elsewhere = true }
 }
@@ -136,6 +151,7 @@ fn Names.visit(edit self, node: Node, scope: ScopeId) {
     :list_comp | :set_comp | :dict_comp | :generator_exp => return @visit_comprehension(node, scope)
     :assign | :ann_assign | :named_expr => return @visit_assignment(node, scope)
     :import_stmt | :import_from => return @visit_import(node, scope)
+    :yield | :yield_from => @units[@scopes[scope].unit].is_generator = true
     :global => @scopes[scope].globals.extend(node.words)
     :nonlocal => @scopes[scope].nonlocals.extend(node.words)
     :parameter => @bind(scope, node.word(), :parameter(node))
@@ -168,6 +184,27 @@ fn Names.visit_definition(edit self, node: Node, outer: ScopeId) {
       @visit(child, if child.field == "body" { inner } else { outer })
     }
   }
+
+  class = @scopes[outer].unit
+  if @units[class].node.kind == :class_def and receiver_of(node) is some(first) {
+    edit sources =
+      @variables[(@slot(first, first.word()) else panic("it's a parameter")).number].sources
+    sources.retain(source => source is not :parameter(_))
+    sources.push(:receiver(class))
+  }
+}
+
+fn receiver_of(method: Node) -> Node? {
+  if method.kind is not :function_def | :async_function_def
+      or is_decorated_as(method, "staticmethod") {
+    return none
+  }
+
+  method.child("args").optional("posonlyargs") else method.child("args").optional("args")
+}
+
+pub fn is_decorated_as(definition: Node, name: Str) -> Bool {
+  definition.all("decorator_list").any(decorator => decorator.word() == name)
 }
 
 fn Names.visit_comprehension(edit self, node: Node, outer: ScopeId) {

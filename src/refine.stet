@@ -12,7 +12,11 @@ pub fn examine(graph: Graph, site: EdgeId, limit: Int) -> Verdict {
 
   var remembered = Set<Slot>()
   loop {
-    var verdict = search.run(graph, Focus { site, remembered: :only(copy remembered) }, limit)
+    var verdict = search.run(
+      graph,
+      Focus { unit: graph.edges[site].unit, site, remembered: :only(copy remembered) },
+      limit,
+    )
     count = remembered.size
     if verdict.unsure is some(unsure) and replay(graph, site, unsure.edges) is :blocked(edge) {
       remembered.add_all(blamed(graph, unsure.edges, edge))
@@ -37,8 +41,8 @@ type Replay = loses(doubt: EdgeId?) | blocked(EdgeId)
 
 // Walks a route from the start of its unit, remembering everything.
 fn replay(graph: Graph, site: EdgeId, edges: [EdgeId]) -> Replay {
-  focus = Focus { site, remembered: :everything }
-  var state = State.at_start(graph, site)
+  focus = Focus { unit: graph.edges[site].unit, site, remembered: :everything }
+  var state = State.at_start(graph, focus)
   for id in edges {
     if graph.edges[id].from != state.at { return :blocked(id) }
     match state.step(graph, focus, id) {
@@ -62,6 +66,14 @@ fn blamed(graph: Graph, edges: [EdgeId], failed: EdgeId) -> Set<Slot> {
     for unit in units {
       for edge in reverse graph.edges_of(unit) {
         spread_blame(edge.action, edit slots, edit shapes)
+      }
+    }
+
+    for id in edges {
+      :enter(call) = graph.edges[id].action else continue
+      spread_blame(:assign(call.result, graph.body(call.callee).result), edit slots, edit shapes)
+      for binding in call.bindings {
+        spread_blame(:assign(binding.parameter, binding.argument), edit slots, edit shapes)
       }
     }
 

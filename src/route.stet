@@ -1,8 +1,8 @@
 // Follows one file along one route. `State.step` is the only place that says what an edge does.
 import ./facts
-import ./graph { Action, EdgeId, Graph, Jump, Point }
+import ./graph { Action, Call, EdgeId, Graph, Jump, Point }
 import ./knowledge { Knowledge }
-import ./names { Slot }
+import ./names { Slot, UnitId }
 import ./thrown { Thrown }
 
 pub type Outcome =
@@ -15,7 +15,7 @@ pub type Outcome =
 pub type Pending = jump(Jump) | exception(Thrown)
 
 // Which file a route is about, and which slots' values it keeps track of.
-pub data Focus { site: EdgeId, remembered: Remembered }
+pub data Focus { unit: UnitId, site: EdgeId?, remembered: Remembered }
 pub type Remembered = everything | only(Set<Slot>)
 
 // A slot that refers to the file, or to a tuple that has the file at this position.
@@ -23,6 +23,7 @@ pub data Holder { slot: Slot, item: Int? }
 
 pub data State {
   at: Point,
+  calls: List<EdgeId> = [],  // those that have been entered, outermost first
   is_open: Bool = false,
   holders: List<Holder> = [],  // in order
   rising: Thrown? = none,
@@ -34,6 +35,7 @@ pub data State {
 // States with equal keys have the same future.
 pub data Key {
   at: Point,
+  calls: List<EdgeId>,
   is_open: Bool,
   holders: List<Holder>,
   rising: Thrown?,
@@ -45,6 +47,7 @@ pub data Key {
 pub fn State.key(self) -> Key {
   Key {
     at: @at,
+    calls: @calls,
     is_open: @is_open,
     holders: @holders,
     rising: @rising,
@@ -54,8 +57,8 @@ pub fn State.key(self) -> Key {
   }
 }
 
-pub fn State.at_start(graph: Graph, site: EdgeId) -> State {
-  State { at: graph.body(graph.edges[site].unit).entry }
+pub fn State.at_start(graph: Graph, focus: Focus) -> State {
+  State { at: graph.body(focus.unit).entry }
 }
 
 pub fn State.step(edit self, graph: Graph, focus: Focus, id: EdgeId) -> Outcome {
@@ -70,7 +73,8 @@ pub fn State.step(edit self, graph: Graph, focus: Focus, id: EdgeId) -> Outcome 
   match edge.action {
     :nothing | :increase(_) | :record(_, _) | :disturb(_, _) => {}
     :fresh(slot) | :constant(slot, _) | :recall(slot, _, _) => @set_holder(slot, [])
-    :assign(to, from) | :wrap(to, from) => @set_holder(to, @places_in(from))
+    :assign(to, from) => @assign(focus, to, from)
+    :wrap(to, from) => @set_holder(to, @places_in(from))
     :pack(tuple, items) => {
       if items.any(item => @is_tuple(item)) { @add_doubt(id) }
       var places = List<Int?>()
@@ -86,7 +90,7 @@ pub fn State.step(edit self, graph: Graph, focus: Focus, id: EdgeId) -> Outcome 
     :drop_temporaries(first) =>
       @drop_slots(focus, slot => slot.owner == first.owner and slot.number >= first.number)
     :open(slot, opener) => {
-      if @is_open or id != focus.site { return :stops }
+      if @is_open or focus.site != id { return :stops }
       @is_open = true
       @set_holder(slot, [none])
       if opener == :unsure { @add_doubt(id) }
@@ -125,6 +129,21 @@ pub fn State.step(edit self, graph: Graph, focus: Focus, id: EdgeId) -> Outcome 
       :exception(exception) = @pending_in(slot) else return :stops
       @rising = exception
     }
+    :enter(call) => {
+      if not @wants_to_enter(call) or @is_running(graph, focus, call.callee) { return :stops }
+      @calls.push(id)
+      for binding in call.bindings { @assign(focus, binding.parameter, binding.argument) }
+    }
+    :pass_over(entering) => if @wants_to_enter(graph.call_at(entering)) {
+      if not @is_running(graph, focus, graph.call_at(entering).callee) { return :stops }
+      @add_doubt(id)
+    }
+    :leave if @calls.pop() is some(entering) => {
+      call = graph.call_at(entering)
+      if @rising is none { @assign(focus, call.result, graph.body(edge.unit).result) }
+      @drop_slots(focus, slot => slot.owner == edge.unit)
+      @at = if @rising is none { call.after } else { call.landing }
+    }
     :leave => {
       if not @is_open { return :stops }
       if @rising is none and @holds(graph.body(edge.unit).result) { return :handed_on }
@@ -134,6 +153,20 @@ pub fn State.step(edit self, graph: Graph, focus: Focus, id: EdgeId) -> Outcome 
   }
 
   if @is_open and @holders.is_empty() { :lost } else { :goes_on }
+}
+
+fn State.wants_to_enter(self, call: Call) -> Bool {
+  call.bindings.any(binding => @holds(binding.argument))
+}
+
+// A unit has one set of slots, so a recursive call can't be entered.
+fn State.is_running(self, graph: Graph, focus: Focus, unit: UnitId) -> Bool {
+  unit == focus.unit or @calls.any(entering => graph.call_at(entering).callee == unit)
+}
+
+fn State.assign(edit self, focus: Focus, to: Slot, from: Slot) {
+  @set_holder(to, @places_in(from))
+  if focus.remembers_all([to, from]) { @known.assign(to, from) } else { @known.forget(to) }
 }
 
 // Updates what's known of values other than the file.
@@ -158,11 +191,6 @@ fn State.learn(edit self, action: Action, focus: Focus) -> knowledge.Fit {
     }
     :disturb(slot, change) => @known.disturb(slot, change)
     :increase(slot) => if focus.remembers(slot) { @known.increase(slot) }
-    :assign(to, from) => if focus.remembers_all([to, from]) {
-      @known.assign(to, from)
-    } else {
-      @known.forget(to)
-    }
     :assume(slot, fact) => if focus.remembers(slot) and not @is_file(slot) {
       return @known.assume(slot, fact)
     }

@@ -18,7 +18,7 @@ pub fn run(graph: Graph, focus: Focus, limit: Int) -> Verdict {
 
   // The states in `later` need one more exception than those in `waiting`.
   var waiting = Deque<(State, Int?)>(), later = Deque<(State, Int?)>()
-  waiting.push_back((State.at_start(graph, focus.site), none))
+  waiting.push_back((State.at_start(graph, focus), none))
 
   loop {
     if waiting.is_empty() { swap(edit waiting, edit later) }

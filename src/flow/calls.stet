@@ -3,6 +3,7 @@ part of flow
 data Argument { keyword: Text?, node: Node, value: Slot }
 
 fn Builder.call(edit self, node: Node) -> Slot {
+  if @helper_of(node) is some(helper) { return @helper_call(node, helper) }
   callee = node.child("func")
   meanings = @meanings.of(@names, callee)
   if shared_behavior(meanings) is some(behavior) {

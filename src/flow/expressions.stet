@@ -33,6 +33,13 @@ fn Builder.value(edit self, node: Node) -> Slot {
 
       @may_raise(node.line)  // The generator may be dropped while it waits here.
     }
+    :await if node.child("value").kind == :call => {
+      @awaited = node.child("value").id
+      is_followed = @helper_of(node.child("value")) is not none
+      value = @value(node.child("value"))
+      if not is_followed { @may_raise(node.line) }
+      return value
+    }
     :await | :yield_from => {
       for child in node.children { @use(child) }
       @may_raise(node.line)

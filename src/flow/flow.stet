@@ -1,8 +1,11 @@
 // Builds a script's control flow graph from its tree.
-part statements, expressions, conditions, formulas, tuples, calls, exceptions, managers
+part statements, expressions, conditions, formulas, tuples, calls, helpers, exceptions, managers
 
 import /src/facts { Bound, Constant, Fact, Test }
-import /src/graph { Action, Body, Change, Edge, EdgeId, Event, Formula, Gap, Graph, Jump, Point }
+import /src/graph {
+  Action, Binding, Body, Call, Change, Edge, EdgeId, Event, Formula, Gap, Graph, Jump, PassedCall,
+  Point,
+}
 import /src/library { Behavior, Opener }
 import /src/meanings { Meaning, Meanings }
 import /src/names { Names, Slot, UnitId }
@@ -24,6 +27,7 @@ type Builder {
   names: read Names,
   meanings: Meanings,
   graph: Graph,
+  entries: List<Point> = [],  // for each unit
   next_slot: Int,
   unit: UnitId,
   at: Point,  // where the next edge starts
@@ -32,6 +36,7 @@ type Builder {
   handling: Slot? = none,  // the exception that a bare `raise` means
   frames: List<Frame> = [],
   is_in_loop_test: Bool = false,
+  awaited: Int? = none,          // the node after the latest `await`
   exit_stacks: List<Slot> = [],  // those of the enclosing `with` statements
   aliased: List<Meaning> = [],   // what the variable that's being assigned is known to stand for
 }
@@ -50,6 +55,7 @@ pub fn build(names: Names) -> Graph {
     unwind: nowhere,
   }
 
+  for _ in names.units { builder.entries.push(builder.point()) }
   for id: UnitId, unit in names.units { builder.add_body(id, unit.node) }
 
   builder.graph
@@ -57,7 +63,7 @@ pub fn build(names: Names) -> Graph {
 
 fn Builder.add_body(edit self, unit: UnitId, node: Node) {
   @unit = unit
-  @at = @point()
+  @at = @entries[Int(unit)]
   @exit = @point()
   @unwind = @point()
   result = @temporary()
@@ -94,8 +100,7 @@ fn Builder.later_temporaries(self) -> Action {
 
 // Adds an edge from the current point, and stays there.
 fn Builder.link(edit self, to: Point, line: Int, take action: Action, event: Event? = none) {
-  @graph.edges.push(Edge { from: @at, to, unit: @unit, line, action, event })
-  @graph.exits[@at].push(EdgeId.at(@graph.edges, @graph.edges.size - 1))
+  _ = @graph.add(Edge { from: @at, to, unit: @unit, line, action, event })
 }
 
 // Adds an edge from the current point, and moves along it.

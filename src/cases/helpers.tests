@@ -1,0 +1,127 @@
+import ./marks { check }
+
+test "a helper that's given a file may close it, or not" {
+  check("""
+    def finish(f, really=True, *others):
+        if really:
+            f.close()
+
+    def ignore(f):
+        return 1
+
+    def closed(p):
+        finish(open(p))
+        finish(really=1, f=open(p))
+
+    def told_not_to(p):
+        finish(open(p), False)  # likely
+
+    def ignored(p):
+        f = open(p)  # likely
+        ignore(f)
+
+    def among_others(p):
+        finish(None, False, open(p))  # unexamined
+
+    def spread(p):
+        finish(*[], open(p))  # unexamined
+    """)
+}
+
+test "a helper's conditions are tied to its caller's" {
+  check("""
+    def close_output(f, options):
+        if options.output:
+            f.close()
+
+    def try_close(f, p):
+        if p: return False
+        f.close()
+        return True
+
+    def main(args):
+        f = open(args.output) if args.output else None
+        close_output(f, args)
+
+    def asks(p):
+        f = open(p)
+        if not try_close(f, p):
+            f.close()
+    """)
+}
+
+test "a helper can only end in the ways that its body can" {
+  check("""
+    import sys
+    def quiet(): return 1
+    def die(): sys.exit(1)
+    def refuse(): relay()
+    def relay(): raise KeyError()
+    def reads(f):
+        f.read()
+        f.close()
+
+    def safe(p):
+        f = open(p)
+        quiet()
+        try:
+            refuse()
+        except LookupError:
+            f.close()
+
+    def dies(p):
+        f = open(p)  # needs_exception
+        if p: die()
+        else: f.close()
+
+    def fails_inside(p):
+        reads(open(p))  # needs_exception
+    """)
+}
+
+test "a call whose body doesn't simply run isn't followed" {
+  check("""
+    def rows(f):
+        yield 1
+        f.close()
+
+    @cached
+    def wrapped(f): f.close()
+
+    async def later(f): f.close()
+
+    def again(f, n):
+        if n: again(f, n - 1)
+        else: f.close()
+
+    async def main(p):
+        rows(open(p))  # unexamined
+        wrapped(open(p))  # unexamined
+        later(open(p))  # unexamined
+        await later(open(p))
+        again(open(p), 3)  # unexamined
+    """)
+}
+
+test "a method is followed if there's no doubt which it is" {
+  check("""
+    class Job:
+        def finish(self, f): f.close()
+        def skip(self, f): pass
+        def hook(self, f): pass
+
+        @staticmethod
+        def shut(f): f.close()
+
+        def run(self, p):
+            self.finish(open(p))
+            self.shut(open(p))
+            Job.shut(open(p))
+            Job().finish(open(p))
+            self.skip(open(p))  # likely
+            self.hook(open(p))  # unexamined
+
+    class Special(Job):
+        def hook(self, f): f.close()
+    """)
+}

@@ -1,0 +1,95 @@
+part of flow
+
+// A function of this script, about to be called.
+data Helper { unit: UnitId, is_bound: Bool }
+
+// The one function that this call can reach, if its body runs when it's called.
+fn Builder.helper_of(self, call: Node) -> Helper? {
+  helper = match @meanings.of(@names, call.child("func")) {
+    [:function(unit)] => Helper { unit, is_bound: false }
+    [:method(unit)] => Helper { unit, is_bound: true }
+    else => return none
+  }
+
+  unit = @names.units[helper.unit]
+  is_spread = call.children.any(
+    given => given.kind == :starred or (given.kind == :keyword and given.words.is_empty())
+  )
+  is_started = unit.node.kind != :async_function_def or @awaited == call.id
+  if is_spread or unit.is_generator or is_decorated(unit.node) or not is_started {
+    none
+  } else {
+    helper
+  }
+}
+
+// A decorator can replace a function with anything.
+fn is_decorated(definition: Node) -> Bool {
+  definition.all("decorator_list")
+    .any(decorator => decorator.word() is not "staticmethod" | "classmethod")
+}
+
+// A route goes into the helper if its file is involved, and otherwise passes over it. The edges
+// that lead on from there are added once it's known how the helper can end.
+fn Builder.helper_call(edit self, node: Node, helper: Helper) -> Slot {
+  callee = node.child("func")
+  var given = List<Argument>()
+  if callee.kind == :attribute {
+    receiver = Argument { keyword: none, node: callee.child("value"), value: @object_of(callee) }
+    if helper.is_bound { given.push(receiver) }
+  } else if helper.is_bound {
+    given.push(Argument { keyword: none, node: callee, value: @unknown(node.line) })
+  }
+
+  given.append(@arguments(node))
+  bindings = @bind(node, helper.unit, given)
+  call = Call {
+    callee: helper.unit,
+    bindings,
+    result: @temporary(),
+    after: @point(),
+    landing: @landing(),
+  }
+
+  entry = @entries[Int(helper.unit)]
+  @link(entry, node.line, :enter(call), :calls)
+  @emit(node.line, :pass_over(EdgeId.at(@graph.edges, @graph.edges.size - 1)))
+  for argument in given { @disturb_argument(argument) }
+  @graph.passed_calls.push(PassedCall { call, at: @at, unit: @unit, line: node.line })
+  @at = call.after
+  call.result
+}
+
+// Gives every parameter a value. An argument that goes to *args or **options isn't followed.
+fn Builder.bind(edit self, call: Node, unit: UnitId, given: [Argument]) -> List<Binding> {
+  signature = @names.units[unit].node.child("args")
+  positional = signature.all("posonlyargs") + signature.all("args")
+  named = signature.all("args") + signature.all("kwonlyargs")
+
+  var values = Map<Int, Slot>()  // by the parameter's node
+  for index, argument in given {
+    parameter = match argument.keyword {
+      none => positional.get(index)
+      some(keyword) => named.first_where(candidate => candidate.word() == keyword)
+    }
+
+    if parameter is some(found) {
+      values[found.id] = argument.value
+    } else {
+      @pass_away(call, [argument])
+    }
+  }
+
+  defaults = signature.all("defaults")
+  defaulted = positional.last_items(defaults.size) + signature.all("kwonlyargs")
+  for index, default in defaults + signature.all("kw_defaults") {
+    if not values.has(defaulted[index].id) and @constant_of(default) is some(constant) {
+      values[defaulted[index].id] = @constant(call.line, constant)
+    }
+  }
+
+  signature.children.filter(child => child.kind == :parameter).map(parameter => Binding {
+    parameter: @variable(parameter, parameter.word()),
+    argument: values.get(parameter.id) else @unknown(call.line),
+  })
+}

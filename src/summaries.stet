@@ -1,0 +1,66 @@
+// Works out how each helper can end, so that a route can pass over a call of it.
+import ./graph { Edge, Event, Graph, PassedCall, Point }
+import ./names { UnitId }
+import ./route { Focus, State }
+import ./thrown { Thrown }
+
+type Ending = returns | raises(Thrown)
+
+// Adds an edge for each ending to each call. That can give the caller new endings in turn.
+pub fn connect_calls(edit graph: Graph, limit: Int) {
+  var calls = Map<UnitId, List<PassedCall>>(), connected = Set<(UnitId, Ending)>()
+  for passed in graph.passed_calls { calls.get_or_insert(passed.call.callee, []).push(passed) }
+
+  var waiting = Set.of(calls.keys())
+  while not waiting.is_empty() {
+    for unit in replace(edit waiting, Set()) {
+      for ending in endings(graph, unit, limit) {
+        if connected.has((unit, ending)) { continue }
+        connected.add((unit, ending))
+        for passed in calls.get(unit) else panic("only a unit that's called waits") {
+          _ = graph.add(edge_for(passed, ending))
+          if calls.has(passed.unit) { waiting.add(passed.unit) }
+        }
+      }
+    }
+  }
+}
+
+fn edge_for(passed: PassedCall, ending: Ending) -> Edge {
+  returning = Edge {
+    from: passed.at,
+    to: passed.call.after,
+    unit: passed.unit,
+    line: passed.line,
+    action: :fresh(passed.call.result),
+    event: none,
+  }
+
+  :raises(exception) = ending else return returning
+  Edge { ..returning, to: passed.call.landing, action: :raise(exception), event: Event.may_raise }
+}
+
+fn endings(graph: Graph, unit: UnitId, limit: Int) -> Set<Ending> {
+  focus = Focus { unit, site: none, remembered: :only(Set()) }
+  var found = Set<Ending>(), seen = Set<route.Key>(), visits = Map<Point, Int>()
+  var waiting: List<State> = [State.at_start(graph, focus)]
+  while waiting.pop() is some(state) {
+    for id in graph.exits[state.at] {
+      if graph.edges[id].action is :leave {
+        found.add(if state.rising is some(exception) { :raises(copy exception) } else { :returns })
+      }
+
+      var next = state
+      if next.step(graph, focus, id) != :goes_on or seen.has(next.key()) { continue }
+      seen.add(next.key())
+      visits.increment(next.at)
+      if visits.get(next.at) is some(count) and count > limit {
+        return Set.of([Ending.returns, :raises(:any)])
+      }
+
+      waiting.push(next)
+    }
+  }
+
+  found
+}
