@@ -1,10 +1,10 @@
 // Examines one script, from its bytes to its findings.
 import ./explain { Explainer }
 import ./flow/flow
-import ./graph { EdgeId }
+import ./graph { Gap, Graph }
 import ./names { Names }
-import ./refine
 import ./report { Finding }
+import ./sites
 import ./summaries
 import ./tree
 
@@ -16,22 +16,20 @@ pub fn examine(path: Str, source: [u8], limit: Int = state_limit) -> List<Findin
   names = Names(script.root)
   var graph = flow.build(names)
   summaries.connect_calls(edit graph, limit)
+  verdicts = sites.examine_all(edit graph, limit)
+
   explainer = Explainer { path, lines: script.lines, names, graph }
+  var findings = gaps(names, graph).map(gap => report.unexamined(path, gap.line, gap.why))
+  for site, verdict in verdicts { findings.append(explainer.findings(site, verdict)) }
 
-  var findings = Set.of(graph.gaps).map(gap => report.unexamined(path, gap.line, gap.why))
-  for site: EdgeId, edge in graph.edges {
-    if edge.action is not :open(_, _) { continue }
-    verdict = refine.examine(graph, site, limit)
-    if not verdict.is_complete {
-      findings.push(
-        report.unexamined(path, edge.line, "there are too many routes from here to follow them all")
-      )
-    }
+  // Some code, such as a loop's test, is in the graph twice.
+  Set.of(findings).keys()
+}
 
-    for found in [verdict.leak, verdict.unsure] {
-      findings.push(explainer.finding(edge.line, found else continue))
-    }
-  }
-
-  findings
+fn gaps(names: Names, graph: Graph) -> List<Gap> {
+  handing = Set.of(graph.handing_sites.map(site => graph.edges[site].unit))
+  graph.gaps + graph.indirect_uses.filter(use => handing.has(use.unit)).map(use => Gap {
+    line: use.line,
+    why: "{names.units[use.unit].name()} can return an open file, to a caller that isn't followed",
+  })
 }

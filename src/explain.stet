@@ -1,18 +1,43 @@
 // Puts a route into words: what happens to the file, the trail of lines, and a fix.
-import ./graph { Edge, Graph }
-import ./names { Names, Slot }
+import ./graph { Edge, EdgeId, Graph }
+import ./names { Names, Slot, UnitId }
 import ./report { Finding, Step }
-import ./search { Route }
+import ./search { Route, Verdict }
 
 pub data Explainer { path: Str, lines: [Text], names: read Names, graph: read Graph }
 
 // How a route loses its file.
 type Loss = unit_ends | exception_escapes | replaced(variable: Text) | never_kept
 
-// `line` is where the file is opened.
-pub fn Explainer.finding(self, line: Int, route: Route) -> Finding {
+pub fn Explainer.findings(self, site: EdgeId, verdict: Verdict) -> List<Finding> {
+  line = @graph.edges[site].line
+  var findings =
+    [verdict.leak, verdict.unsure].filter_map(found => found.map(route => @finding(site, route)))
+  if not verdict.is_complete {
+    findings.push(
+      report.unexamined(@path, line, "there are too many routes from here to follow them all")
+    )
+  }
+
+  if verdict.is_recursive {
+    findings.push(
+      report.unexamined(
+        @path,
+        line,
+        "a file may come out of a recursive call, which isn't followed",
+      )
+    )
+  }
+
+  findings
+}
+
+fn Explainer.finding(self, site: EdgeId, route: Route) -> Finding {
+  line = @graph.edges[site].line
   edges = route.edges.map(id => @graph.edges[id])
   opened = edges.find_where(edge => edge.action is :open(_, _)) else panic("a lost file was opened")
+  start =
+    route.edges[..=opened].find_last_where(id => id == site) else panic("it was opened at its site")
   if route.doubt is some(id) { return @doubted(line, @graph.edges[id]) }
 
   last = edges[edges.size - 1]
@@ -20,7 +45,7 @@ pub fn Explainer.finding(self, line: Int, route: Route) -> Finding {
 
   // If the exception comes before the open, the trail has to begin there.
   raised = edges.find_last_where(edge => edge.action is :raise(_))
-  var trail = edges[min(opened, raised else opened)..].filter_map(
+  var trail = edges[min(start, raised else start)..].filter_map(
     edge => edge.event.map(event => @step(edge.line, event.text))
   )
   match loss {
@@ -33,9 +58,9 @@ pub fn Explainer.finding(self, line: Int, route: Route) -> Finding {
     rank: if raised is none { :likely } else { :needs_exception },
     path: @path,
     line,
-    message: @message(loss, last),
+    message: "{@subject(edges[start])} {@fate(loss, last)}",
     trail,
-    fix: fix(loss, edges[opened], last),
+    fix: @fix(loss, edges[start], edges[opened], last),
   }
 }
 
@@ -47,7 +72,7 @@ fn Explainer.doubted(self, line: Int, edge: Edge) -> Finding {
     :pack(_, _) | :spill(_) => "it's in a tuple that's used as a collection"
     :pass_over(_) => "it goes into a recursive call"
     :matches(_, _, _) => "the handler may or may not match an exception from another module"
-    :leave => "it's kept in a variable outside {@names.units[edge.unit].name()}"
+    :leave => "it's kept in a variable outside {@name(edge.unit)}"
     else => panic("no other action raises a doubt")
   }
 
@@ -70,28 +95,44 @@ fn Explainer.loss_from(self, slot: Slot) -> Loss {
   }
 }
 
-fn Explainer.message(self, loss: Loss, last: Edge) -> Text {
+fn Explainer.subject(self, site: Edge) -> Text {
+  if site.action is :enter(call) { "the file from {@name(call.callee)}" } else { "this file" }
+}
+
+fn Explainer.fate(self, loss: Loss, last: Edge) -> Text {
   match loss {
-    :unit_ends => "this file is still open when {@names.units[last.unit].name()} ends"
-    :exception_escapes =>
-      "this file is still open when an exception leaves {@names.units[last.unit].name()}"
-    :replaced(variable) => "this file is still open when {variable} is replaced on line {last.line}"
-    :never_kept => "this file is dropped without being closed"
+    :unit_ends => "is still open when {@name(last.unit)} ends"
+    :exception_escapes => "is still open when an exception leaves {@name(last.unit)}"
+    :replaced(variable) => "is still open when {variable} is replaced on line {last.line}"
+    :never_kept => "is dropped without being closed"
   }
 }
 
-fn fix(loss: Loss, opening: Edge, last: Edge) -> Text {
+fn Explainer.name(self, unit: UnitId) -> Text { @names.units[unit].name() }
+
+fn Explainer.fix(self, loss: Loss, site: Edge, opening: Edge, last: Edge) -> Text {
   if opening.action is :open(_, :descriptor | :descriptor_and_path | :two_descriptors) {
     return "call os.close in a `finally`, or hand the descriptor to `with os.fdopen(...)`."
   }
 
+  if site.action is :enter(call) {
+    return "{@name(call.callee)} leaves the closing to its caller, so use a `with` or a `finally` here."
+  }
+
   match loss {
-    :unit_ends => "open it in a `with` statement, which closes it on every route."
-    :exception_escapes => "open it in a `with` statement. If it has to outlive the function, close it in an `except` that raises again."
+    :exception_escapes if @hands_on(site.unit) =>
+      "close it in an `except` that raises again, since the caller never gets it."
+    :unit_ends if @hands_on(site.unit) => "close it on this route, since the caller never gets it."
+    :unit_ends | :exception_escapes =>
+      "open it in a `with` statement, which closes it on every route."
     :replaced(variable) =>
       "close {variable} before line {last.line}, or open it in a `with` statement."
     :never_kept => "give it a name in a `with` statement, and use it inside that block."
   }
+}
+
+fn Explainer.hands_on(self, unit: UnitId) -> Bool {
+  @graph.handing_sites.any(site => @graph.edges[site].unit == unit)
 }
 
 fn Explainer.step(self, line: Int, text: Str) -> Step {

@@ -69,6 +69,31 @@ test "an exception's trail goes through handlers and cleanups" {
           3  fails with an exception  | rows = f.read()
           4  doesn't catch it         | except KeyError:
           7  runs the finally block   | done = True
-        Fix: open it in a `with` statement. If it has to outlive the function, close it in an `except` that raises again.
+        Fix: open it in a `with` statement, which closes it on every route.
+    """
+}
+
+test "a trail goes into the helper that opens the file" {
+  source = """
+    def get(name):
+        f = open(name)
+        f.readline()
+        return f
+    log = get(name)
+    """
+  expect explained(source) == """
+    job.py:5: the file from get() is still open when the script ends
+          5  calls a helper   | log = get(name)
+          2  opens the file   | f = open(name)
+          4  returns          | return f
+          5  reaches the end  | log = get(name)
+        Fix: get() leaves the closing to its caller, so use a `with` or a `finally` here.
+
+    LEAKS THAT NEED AN EXCEPTION
+
+    job.py:2: this file is still open when an exception leaves get()
+          2  opens the file           | f = open(name)
+          3  fails with an exception  | f.readline()
+        Fix: close it in an `except` that raises again, since the caller never gets it.
     """
 }

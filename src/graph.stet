@@ -13,7 +13,9 @@ pub data Graph {
   edges: List<Edge> = [],
   bodies: List<Body> = [],  // one for each unit, in the same order
   passed_calls: List<PassedCall> = [],
+  indirect_uses: List<IndirectUse> = [],
   gaps: List<Gap> = [],
+  handing_sites: Set<EdgeId> = Set(),  // those whose file can outlive their unit, found so far
 }
 
 pub data Body { entry: Point, result: Slot, first_edge: Int }
@@ -31,6 +33,9 @@ pub data Binding { parameter: Slot, argument: Slot }
 
 // Where a route stands that has passed over a call.
 pub data PassedCall { call: Call, at: Point, unit: UnitId, line: Int }
+
+// A place from which a function may be called without being followed, as a callback is.
+pub data IndirectUse { unit: UnitId, line: Int }
 
 // Something that the graph leaves out, and that the user has to be told of.
 pub data Gap { line: Int, why: Text }

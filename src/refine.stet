@@ -48,7 +48,7 @@ fn replay(graph: Graph, site: EdgeId, edges: [EdgeId]) -> Replay {
     match state.step(graph, focus, id) {
       :goes_on => {}
       :lost => return :loses(state.doubt)
-      :stops | :handed_on => return :blocked(id)
+      :stops | :handed_on | :recurses => return :blocked(id)
     }
   }
 

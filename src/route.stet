@@ -9,6 +9,7 @@ pub type Outcome =
   | goes_on
   | stops      // The edge can't be taken, or there's nothing more to learn after it.
   | lost       // The file is open, and nothing that's followed refers to it.
+  | recurses   // A file may come out of this call, which can't be entered.
   | handed_on  // The unit has ended, and its caller has the file.
 
 // What waits while a handler or a cleanup runs.
@@ -25,6 +26,7 @@ pub data State {
   at: Point,
   calls: List<EdgeId> = [],  // those that have been entered, outermost first
   is_open: Bool = false,
+  is_in_site: Bool = false,    // The route hasn't yet come back from the call that's its site.
   holders: List<Holder> = [],  // in order
   rising: Thrown? = none,
   pending: List<(Slot, Pending)> = [],
@@ -37,6 +39,7 @@ pub data Key {
   at: Point,
   calls: List<EdgeId>,
   is_open: Bool,
+  is_in_site: Bool,
   holders: List<Holder>,
   rising: Thrown?,
   pending: List<(Slot, Pending)>,
@@ -49,6 +52,7 @@ pub fn State.key(self) -> Key {
     at: @at,
     calls: @calls,
     is_open: @is_open,
+    is_in_site: @is_in_site,
     holders: @holders,
     rising: @rising,
     pending: @pending,
@@ -90,7 +94,7 @@ pub fn State.step(edit self, graph: Graph, focus: Focus, id: EdgeId) -> Outcome 
     :drop_temporaries(first) =>
       @drop_slots(focus, slot => slot.owner == first.owner and slot.number >= first.number)
     :open(slot, opener) => {
-      if @is_open or focus.site != id { return :stops }
+      if not @may_open(graph, focus, id) { return :stops }
       @is_open = true
       @set_holder(slot, [none])
       if opener == :unsure { @add_doubt(id) }
@@ -130,13 +134,18 @@ pub fn State.step(edit self, graph: Graph, focus: Focus, id: EdgeId) -> Outcome 
       @rising = exception
     }
     :enter(call) => {
-      if not @wants_to_enter(call) or @is_running(graph, focus, call.callee) { return :stops }
+      if not @wants_to_enter(graph, focus, id) { return :stops }
+      if @is_running(graph, focus, call.callee) {
+        return if @is_open { :stops } else { :recurses }
+      }
+
+      if not @is_open { @is_in_site = true }
       @calls.push(id)
       for binding in call.bindings { @assign(focus, binding.parameter, binding.argument) }
     }
-    :pass_over(entering) => if @wants_to_enter(graph.call_at(entering)) {
+    :pass_over(entering) => if @wants_to_enter(graph, focus, entering) {
       if not @is_running(graph, focus, graph.call_at(entering).callee) { return :stops }
-      @add_doubt(id)
+      if @is_open { @add_doubt(id) }
     }
     :leave if @calls.pop() is some(entering) => {
       call = graph.call_at(entering)
@@ -152,11 +161,22 @@ pub fn State.step(edit self, graph: Graph, focus: Focus, id: EdgeId) -> Outcome 
     }
   }
 
-  if @is_open and @holders.is_empty() { :lost } else { :goes_on }
+  // A file that a helper both opens and loses is reported with the helper's own site.
+  if @is_open and @holders.is_empty() {
+    return if @is_in_site { :stops } else { :lost }
+  }
+
+  if @calls.is_empty() { @is_in_site = false }
+  :goes_on
 }
 
-fn State.wants_to_enter(self, call: Call) -> Bool {
-  call.bindings.any(binding => @holds(binding.argument))
+fn State.may_open(self, graph: Graph, focus: Focus, id: EdgeId) -> Bool {
+  not @is_open and if @is_in_site { graph.handing_sites.has(id) } else { focus.site == id }
+}
+
+fn State.wants_to_enter(self, graph: Graph, focus: Focus, entering: EdgeId) -> Bool {
+  @may_open(graph, focus, entering)
+    or graph.call_at(entering).bindings.any(binding => @holds(binding.argument))
 }
 
 // A unit has one set of slots, so a recursive call can't be entered.

@@ -6,7 +6,13 @@ import ./route { Focus, State }
 // With a doubt, the route doesn't show a leak, but only that one can't be ruled out.
 pub data Route { edges: List<EdgeId>, doubt: EdgeId?, is_raising: Bool }
 
-pub data Verdict { leak: Route? = none, unsure: Route? = none, is_complete: Bool = true }
+pub data Verdict {
+  leak: Route? = none,
+  unsure: Route? = none,
+  is_handed_on: Bool = false,
+  is_recursive: Bool = false,
+  is_complete: Bool = true,
+}
 
 // How the search first came to a state.
 type Arrival { edge: EdgeId, previous: Int? }
@@ -34,7 +40,9 @@ pub fn run(graph: Graph, focus: Focus, limit: Int) -> Verdict {
     for edge in graph.exits[state.at] {
       var next = state
       match next.step(graph, focus, edge) {
-        :stops | :handed_on => {}
+        :stops => {}
+        :handed_on => verdict.is_handed_on = true
+        :recurses => verdict.is_recursive = true
         :lost => {
           edit first = if next.doubt is none { verdict.leak } else { verdict.unsure }
           if first is none {

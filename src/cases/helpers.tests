@@ -125,3 +125,88 @@ test "a method is followed if there's no doubt which it is" {
         def hook(self, f): f.close()
     """)
 }
+
+test "a returned file is the caller's to close" {
+  check("""
+    import sys
+    def get(p):
+        return open(p)
+
+    def relay(p):
+        f = get(p)
+        return f
+
+    def same(f): return f
+    quick = lambda p: open(p)
+
+    def careful(p):
+        with relay(p) as f:
+            f.read()
+        same(get(p)).close()
+
+    def careless(p):
+        f = relay(p)  # likely
+        quick(p)  # likely
+
+    def unlucky(p):
+        f = get(p)  # needs_exception
+        f.read()
+        f.close()
+    """)
+}
+
+test "a helper is only blamed for the routes that don't return its file" {
+  check("""
+    def checked(p):
+        f = open(p)  # needs_exception
+        f.readline()
+        return f
+
+    def sometimes(p):
+        f = open(p)  # likely
+        if p: return None
+        return f
+
+    def main(p):
+        checked(p).close()
+        f = sometimes(p)
+        if f: f.close()
+    """)
+}
+
+test "what a helper returns with its file is known to the caller" {
+  check("""
+    import sys
+    def output(p):
+        if p == "-":
+            return sys.stdout, False
+        return open(p, "w"), True
+
+    def by_flag(p):
+        f, is_mine = output(p)
+        if is_mine: f.close()
+
+    def by_name(p):
+        f = output(p)[0]
+        if p != "-": f.close()
+
+    def backwards(p):
+        f, is_mine = output(p)  # likely
+        if not is_mine: f.close()
+    """)
+}
+
+test "a file that's returned to a caller that isn't followed is unexamined" {
+  check("""
+    def get(p): return open(p)
+    files = map(get, paths)  # unexamined
+    files = map(lambda p: open(p), paths)  # unexamined
+
+    @route
+    def download(p): return open(p)  # unexamined
+
+    def retry(p, n):
+        if n: return retry(p, n - 1)  # unexamined
+        return open(p)
+    """)
+}

@@ -14,7 +14,7 @@ fn Builder.call(edit self, node: Node) -> Slot {
   for meaning in meanings { @check_unfollowed(callee, meaning) }
   if callee.kind == :attribute { return @method_call(node, callee) }
 
-  _ = @value(callee)
+  if callee.kind != :identifier { _ = @value(callee) }
   @unknown_call(node)
 }
 
@@ -35,6 +35,10 @@ fn shared_behavior(meanings: [Meaning]) -> Behavior? {
 fn Builder.check_unfollowed(edit self, node: Node, meaning: Meaning) {
   if meaning is :external(name) and library.behavior(name) is some(:opens(_)) {
     @gap(node.line, "{name} is used indirectly here, so the files that it opens aren't followed")
+  }
+
+  if meaning is :function(unit) | :method(unit) {
+    @graph.indirect_uses.push(IndirectUse { unit, line: node.line })
   }
 }
 

@@ -19,7 +19,10 @@ fn Builder.value(edit self, node: Node) -> Slot {
     }
     :if_exp => return @conditional(node)
     :bool_op => return @short_circuit(node)
-    :lambda => @definition(node)
+    :lambda => {
+      @check_mention(node)
+      @definition(node)
+    }
     :list_comp | :set_comp | :dict_comp | :generator_exp => @comprehension(node)
     :tuple => return @tuple(node)
     :subscript => return @subscript(node)

@@ -3,8 +3,8 @@ part statements, expressions, conditions, formulas, tuples, calls, helpers, exce
 
 import /src/facts { Bound, Constant, Fact, Test }
 import /src/graph {
-  Action, Binding, Body, Call, Change, Edge, EdgeId, Event, Formula, Gap, Graph, Jump, PassedCall,
-  Point,
+  Action, Binding, Body, Call, Change, Edge, EdgeId, Event, Formula, Gap, Graph, IndirectUse, Jump,
+  PassedCall, Point,
 }
 import /src/library { Behavior, Opener }
 import /src/meanings { Meaning, Meanings }
