@@ -72,11 +72,21 @@ fn Explainer.doubted(self, line: Int, edge: Edge) -> Finding {
     :pack(_, _) | :spill(_) => "it's in a tuple that's used as a collection"
     :pass_over(_) => "it goes into a recursive call"
     :matches(_, _, _) => "the handler may or may not match an exception from another module"
-    :leave => "it's kept in a variable outside {@name(edge.unit)}"
+    :assign(to, _) => @exposure([to])
+    :enter(call) => @exposure(call.bindings.map(binding => binding.parameter))
     else => panic("no other action raises a doubt")
   }
 
   report.unexamined(@path, line, "can't tell whether this is closed: on line {edge.line}, {why}")
+}
+
+fn Explainer.exposure(self, slots: [Slot]) -> Text {
+  slot =
+    slots.first_where(each => @graph.exposed.has(each)) else panic("that's why it raised a doubt")
+  unit = @graph.exposed.get(slot) else panic("it was just found")
+  name = @names.variables[slot.number].name
+  if unit == slot.owner { return "it's stored in the attribute .{name}" }
+  "it's kept in {name}, which {@name(unit)} can reach, and not every call of that is followed"
 }
 
 fn Explainer.loss(self, last: Edge, is_raising: Bool) -> Loss {

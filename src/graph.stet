@@ -14,11 +14,18 @@ pub data Graph {
   bodies: List<Body> = [],  // one for each unit, in the same order
   passed_calls: List<PassedCall> = [],
   indirect_uses: List<IndirectUse> = [],
+  exposed: Map<Slot, UnitId> = Map(),  // variables that a unit with unseen callers touches
   gaps: List<Gap> = [],
   handing_sites: Set<EdgeId> = Set(),  // those whose file can outlive their unit, found so far
 }
 
-pub data Body { entry: Point, result: Slot, first_edge: Int }
+pub data Body {
+  entry: Point,
+  result: Slot,
+  first_edge: Int,
+  touches: Set<Slot> = Set(),  // outer variables whose file it may close, pass on or replace
+  has_unseen_callers: Bool = false,
+}
 
 // A call of one of the script's own functions. It goes on at `after`, or at `landing` if it raises.
 pub data Call {

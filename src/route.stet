@@ -156,8 +156,12 @@ pub fn State.step(edit self, graph: Graph, focus: Focus, id: EdgeId) -> Outcome 
     :leave => {
       if not @is_open { return :stops }
       if @rising is none and @holds(graph.body(edge.unit).result) { return :handed_on }
-      if @holders.any(holder => holder.slot.owner != edge.unit) { @add_doubt(id) }
-      return :lost
+      is_kept = @holders.any(holder => holder.slot.owner != edge.unit)
+      return if is_kept and not graph.body(edge.unit).has_unseen_callers {
+        :handed_on
+      } else {
+        :lost
+      }
     }
   }
 
@@ -167,6 +171,7 @@ pub fn State.step(edit self, graph: Graph, focus: Focus, id: EdgeId) -> Outcome 
   }
 
   if @calls.is_empty() { @is_in_site = false }
+  if @holders.any(holder => graph.exposed.has(holder.slot)) { @add_doubt(id) }
   :goes_on
 }
 
@@ -175,8 +180,10 @@ fn State.may_open(self, graph: Graph, focus: Focus, id: EdgeId) -> Bool {
 }
 
 fn State.wants_to_enter(self, graph: Graph, focus: Focus, entering: EdgeId) -> Bool {
+  call = graph.call_at(entering)
   @may_open(graph, focus, entering)
-    or graph.call_at(entering).bindings.any(binding => @holds(binding.argument))
+    or @holders.any(holder => graph.body(call.callee).touches.has(holder.slot))
+    or call.bindings.any(binding => @holds(binding.argument))
 }
 
 // A unit has one set of slots, so a recursive call can't be entered.

@@ -1,0 +1,73 @@
+import ./marks { check }
+
+test "a global is followed into the functions that close it" {
+  check("""
+    log = open("a")  # needs_exception
+    other = open("b")  # likely
+    def close_log(): log.close()
+    def stop(): close_log()
+    def write(): other.write("x")
+    stop()
+    """)
+}
+
+test "a file that a helper leaves in a global is its caller's" {
+  check("""
+    def start():
+        global log
+        log = open("a")
+
+    start()  # likely
+    try:
+        start()
+    finally:
+        log.close()
+    """)
+}
+
+test "a file that's opened when it's first needed is reported once" {
+  check("""
+    log = None
+    def write(text):
+        global log
+        if log is None:
+            log = open("a")
+        log.write(text)
+
+    write("a")  # likely
+    write("b")
+    """)
+}
+
+test "a closure is followed if it's called" {
+  check("""
+    def main(p):
+        def finish(): f.close()
+        f = open(p)
+        finish()
+    """)
+}
+
+test "a file that a callback can reach is unexamined" {
+  check("""
+    import atexit
+    log = open("a")  # unexamined
+    atexit.register(lambda: log.close())
+
+    def maker(p):
+        f = open(p)  # unexamined
+        def finish(): f.close()
+        return finish
+
+    def only_writes(p):
+        f = open(p)  # likely
+        return lambda text: f.write(text)
+
+    def never_called_here():
+        global out
+        out = open("b")  # unexamined
+
+    class Config:
+        source = open("c")  # unexamined
+    """)
+}

@@ -1,0 +1,50 @@
+// Works out which variables a function can reach outside itself: globals, and those of the
+// functions around it.
+import ./graph { Action, Graph }
+import ./names { Names, Slot, UnitId }
+
+pub fn mark(edit graph: Graph, names: Names) {
+  var callers = Map<UnitId, Set<UnitId>>(), waiting = List<(UnitId, Slot)>()
+  for edge in graph.edges {
+    if edge.action is :enter(call) { callers.get_or_insert(call.callee, Set()).add(edge.unit) }
+    for slot in touched(edge.action) {
+      if slot.owner != edge.unit { waiting.push((edge.unit, slot)) }
+    }
+  }
+
+  // What a function touches, its callers touch too.
+  while waiting.pop() is some((unit, slot)) {
+    edit touches = graph.bodies[Int(unit)].touches
+    if slot.owner == unit or touches.has(slot) { continue }
+    touches.add(slot)
+    for caller in callers.get(unit) else continue { waiting.push((caller, slot)) }
+  }
+
+  used_indirectly = Set.of(graph.indirect_uses.map(use => use.unit))
+  for id: UnitId, unit in names.units {
+    parent = unit.parent else continue
+    is_method = names.units[parent].node.kind == :class_def
+    if callers.has(id) and not used_indirectly.has(id) and not is_method { continue }
+
+    graph.bodies[Int(id)].has_unseen_callers = true
+    for slot in graph.bodies[Int(id)].touches { graph.exposed[slot] = id }
+  }
+
+  // A class's variables outlive its body, as attributes.
+  for variable in names.variables {
+    owner = variable.slot.owner
+    if names.units[owner].node.kind == :class_def { graph.exposed[variable.slot] = owner }
+  }
+}
+
+// The slots whose file the action may close, pass on or replace. Reading or writing to it isn't
+// that.
+fn touched(action: Action) -> List<Slot> {
+  match action {
+    :close(slot) | :escape(slot, _) | :fresh(slot) | :take_item(_, slot, _) => [slot]
+    :assign(to, from) | :wrap(to, from) => [to, from]
+    :pack(_, items) => items
+    :enter(call) => call.bindings.map(binding => binding.argument)
+    else => []
+  }
+}
