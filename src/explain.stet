@@ -19,6 +19,10 @@ pub fn Explainer.findings(self, site: EdgeId, verdict: Verdict) -> List<Finding>
     )
   }
 
+  if verdict.is_complete and not verdict.is_reached {
+    findings.push(report.unexamined(@path, line, "no route to this line was found"))
+  }
+
   if verdict.is_recursive {
     findings.push(
       report.unexamined(

@@ -18,6 +18,9 @@ pub fn examine(graph: Graph, site: EdgeId, limit: Int) -> Verdict {
       limit,
     )
     count = remembered.size
+
+    // A site that the conditions rule out is safe. Only one that's cut off in the graph is suspect.
+    if count > 0 { verdict.is_reached = true }
     if verdict.unsure is some(unsure) and replay(graph, site, unsure.edges) is :blocked(edge) {
       remembered.add_all(blamed(graph, unsure.edges, edge))
       verdict = Verdict { ..verdict, unsure: none, is_complete: false }

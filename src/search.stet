@@ -9,6 +9,7 @@ pub data Route { edges: List<EdgeId>, doubt: EdgeId?, is_raising: Bool }
 pub data Verdict {
   leak: Route? = none,
   unsure: Route? = none,
+  is_reached: Bool = false,
   is_handed_on: Bool = false,
   is_recursive: Bool = false,
   is_complete: Bool = true,
@@ -38,6 +39,7 @@ pub fn run(graph: Graph, focus: Focus, limit: Int) -> Verdict {
     }
 
     for edge in graph.exits[state.at] {
+      if focus.site == edge { verdict.is_reached = true }
       var next = state
       match next.step(graph, focus, edge) {
         :stops => {}

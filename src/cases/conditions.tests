@@ -218,3 +218,28 @@ test "a condition that may have changed is a doubt" {
         f.close()
     """)
 }
+
+test "a match takes one case, and may take none" {
+  check("""
+    def covered(p, mode):
+        f = open(p)
+        match mode:
+            case 1 | None if p: f.close()
+            case [first, *rest]: f.close()
+            case _: f.close()
+
+    def uncovered(p, mode):
+        f = open(p)  # likely
+        match mode:
+            case 1: f.close()
+
+    def tied(p, mode):
+        match mode:
+            case "a" | "b" as chosen: f = open(p)
+        if mode in ("a", "b"): f.close()
+
+    def captured(p):
+        match open(p):
+            case f: f.close()
+    """)
+}

@@ -139,3 +139,21 @@ test "a handler shows that its author expects even a lookup to fail" {
             pass
     """)
 }
+
+test "a file that's opened where no route was found isn't passed in silence" {
+  check("""
+    def interrupted(p):
+        try:
+            pass
+        except KeyboardInterrupt:
+            f = open(p)  # unexamined
+
+    def old_python(p):
+        f = open(p)  # needs_exception
+        try:
+            unicode
+        except NameError:
+            return
+        f.close()
+    """)
+}

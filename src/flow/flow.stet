@@ -1,5 +1,14 @@
 // Builds a script's control flow graph from its tree.
-part statements, expressions, conditions, formulas, tuples, calls, helpers, exceptions, managers
+part statements
+part expressions
+part conditions
+part formulas
+part tuples
+part calls
+part helpers
+part exceptions
+part managers
+part patterns
 
 import /src/facts { Bound, Constant, Fact, Test }
 import /src/graph {

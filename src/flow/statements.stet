@@ -21,6 +21,7 @@ fn Builder.statement(edit self, node: Node) {
     :delete => for target in node.children { @store(target, @unknown(node.line)) }
     :expression => _ = @value(node.child("value"))
     :if_stmt => @if_statement(node)
+    :match_stmt => @match_statement(node)
     :while_stmt => @while_loop(node)
     :for_stmt | :async_for => @for_loop(node)
     :try_stmt | :try_star => @try_statement(node)
