@@ -1,4 +1,5 @@
 // Examines one script, from its bytes to its findings.
+import ./borders { Border, Supplier }
 import ./explain { Explainer }
 import ./flow/flow
 import ./graph { EdgeId, Gap, Graph }
@@ -13,8 +14,21 @@ import ./tree
 // The most states in which a search may come to one point. Routes can multiply without end.
 const state_limit = 2000
 
-pub fn examine(path: Str, source: [u8], limit: Int = state_limit) -> List<Finding> {
-  script = tree.parse(source) catch e { return [report.unexamined(path, e.line(), e.message())] }
+// Collects what's found in each script, since some findings depend on several.
+pub type Survey { findings: List<Finding> = [], borders: List<Border> = [] }
+
+pub fn Survey.new() -> Survey { Survey {} }
+
+pub fn Survey.findings_so_far(self) -> List<Finding> {
+  @findings + borders.unfollowed_callers(@borders)
+}
+
+pub fn Survey.pass_over(edit self, path: Str, line: Int, why: Str) {
+  @findings.push(report.unexamined(path, line, why))
+}
+
+pub fn Survey.examine(edit self, path: Str, source: [u8], limit: Int = state_limit) {
+  script = tree.parse(source) catch e { return @pass_over(path, e.line(), e.message()) }
   names = Names(script.root)
   var graph = flow.build(names)
   sharing.mark(edit graph, names)
@@ -37,11 +51,38 @@ pub fn examine(path: Str, source: [u8], limit: Int = state_limit) -> List<Findin
   }
 
   // Some code, such as a loop's test, is in the graph twice.
-  Set.of(findings).keys()
+  @findings.append(Set.of(findings).keys())
+  @borders.push(border(path, names, graph))
+}
+
+fn border(path: Str, names: Names, graph: Graph) -> Border {
+  var imported = names.star_imports
+  for variable in names.variables {
+    for source in variable.sources {
+      if source is :imported(name) { imported.push(name) }
+    }
+  }
+
+  suppliers = graph.handing_units().filter_map(id => {
+    unit = names.units[id]
+    parent = names.units[try unit.parent].node.kind
+    if parent is :module | :class_def {
+      Supplier { name: unit.node.word(), is_method: parent == :class_def }
+    } else {
+      none
+    }
+  })
+
+  Border {
+    path,
+    suppliers,
+    mentions: graph.mentions,
+    imported: Set.of(imported.flat_map(name => name.split('.').map(part => "{part}"))),
+  }
 }
 
 fn gaps(names: Names, graph: Graph) -> List<Gap> {
-  handing = Set.of(graph.handing_sites.map(site => graph.edges[site].unit))
+  handing = graph.handing_units()
   graph.gaps + graph.indirect_uses.filter(use => handing.has(use.unit)).map(use => Gap {
     line: use.line,
     why: "{names.units[use.unit].name()} can return an open file, to a caller that isn't followed",

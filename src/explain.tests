@@ -1,8 +1,8 @@
-import ./analysis
+import ./cases/marks { findings_in }
 
 // The report on a script, without its heading and summary.
 fn explained(source: Str) -> Text {
-  lines = report.render(analysis.examine("job.py", source), 1).lines()
+  lines = report.render(findings_in(source), 1).lines()
   lines[1..lines.size - 2].join("\n").trim()
 }
 

@@ -1,5 +1,6 @@
 // A script's control flow graph. Its points are moments between two actions, and its edges are the
 // actions, so a route is a list of edges.
+import ./borders { Mention }
 import ./facts { Constant, Fact }
 import ./library { Opener }
 import ./names { Slot, UnitId }
@@ -15,6 +16,7 @@ pub data Graph {
   passed_calls: List<PassedCall> = [],
   indirect_uses: List<IndirectUse> = [],
   exposed: Map<Slot, UnitId> = Map(),  // variables that a unit with unseen callers touches
+  mentions: List<Mention> = [],
   gaps: List<Gap> = [],
   handing_sites: Set<EdgeId> = Set(),  // those whose file can outlive their unit, found so far
 }
@@ -137,4 +139,8 @@ pub fn Graph.add(edit self, take edge: Edge) -> EdgeId {
 pub fn Graph.call_at(self, entering: EdgeId) -> read Call {
   :enter(call) = @edges[entering].action else panic("this edge enters a call")
   call
+}
+
+pub fn Graph.handing_units(self) -> Set<UnitId> {
+  Set.of(@handing_sites.map(site => @edges[site].unit))
 }

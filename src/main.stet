@@ -3,8 +3,8 @@
 // Reads the Python scripts at the paths, and prints each route by which a file is left open.
 import cli
 import io
-import ./analysis
-import ./report { Finding }
+import ./analysis { Survey }
+import ./report
 import ./scripts
 
 // Shows how files get opened and never closed in Python scripts, without running them.
@@ -19,17 +19,18 @@ Options is cli.Cli { paths as "PATH" }
 
 fn main() -> u8 {
   options = cli.read<Options>("open-file-finder") catch e { return cli.report(e) }
-  var findings = List<Finding>(), seen = Set<Text>()
+  var survey = Survey(), seen = Set<Text>()
   for file in options.paths {
     scripts.each_at(file.path(), found => match found {
       :script(path, source) => if not seen.has(path) {
         seen.add(path)
-        findings.append(analysis.examine(path, source))
+        survey.examine(path, source)
       }
-      :passed_over(path, why) => findings.push(report.unexamined(path, 0, why))
+      :passed_over(path, why) => survey.pass_over(path, 0, why)
     })
   }
 
+  findings = survey.findings_so_far()
   io.write_stdout(report.render(findings, seen.size)) catch e {
     return io.report(2, "open-file-finder: the report is incomplete: {e}")
   }

@@ -1,5 +1,4 @@
-import /src/analysis
-import ./marks { check }
+import ./marks { check, findings_in }
 
 test "a test of the file itself has one answer while it's open" {
   check("""
@@ -135,7 +134,7 @@ test "unrelated conditions don't multiply" {
 
 test "a search that gets too large is unexamined" {
   tests = List.filled_by(12, n => "if flag{n}: g{n} = f\n").join("")
-  findings = analysis.examine("case.py", "f = open(p)\n{tests}f.close()", limit: 100)
+  findings = findings_in("f = open(p)\n{tests}f.close()", limit: 100)
   expect findings.map(finding => finding.message)
     == ["there are too many routes from here to follow them all"]
 }

@@ -210,3 +210,14 @@ test "a file that's returned to a caller that isn't followed is unexamined" {
         return open(p)
     """)
 }
+
+test "so is one that's returned by a method whose caller isn't known" {
+  check("""
+    class Store:
+        def fetch(self): return open(self.p)
+        def __enter__(self): return open(self.p)  # unexamined
+
+    def main(store):
+        store.fetch()  # unexamined
+    """)
+}

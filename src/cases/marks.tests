@@ -1,8 +1,14 @@
 // A case is a script whose comments say what has to be found. A line with a finding ends with
 // `# likely`, `# needs_exception` or `# unexamined`, or with several, and no other line may have
 // one.
-import /src/analysis
-import /src/report { Rank }
+import /src/analysis { Survey }
+import /src/report { Finding, Rank }
+
+pub fn findings_in(source: Str, limit: Int = 2000) -> List<Finding> {
+  var survey = Survey()
+  survey.examine("job.py", source, limit)
+  survey.findings_so_far()
+}
 
 pub fn check(source: Str) {
   var expected = List<Text>()
@@ -13,6 +19,6 @@ pub fn check(source: Str) {
     }
   }
 
-  found = analysis.examine("case.py", source).map(finding => "{finding.line}: {finding.rank.name}")
+  found = findings_in(source).map(finding => "{finding.line}: {finding.rank.name}")
   expect found.sorted() == expected.sorted()
 }

@@ -33,12 +33,25 @@ fn shared_behavior(meanings: [Meaning]) -> Behavior? {
 
 // Call this for each use of a name that isn't a call that's followed.
 fn Builder.check_unfollowed(edit self, node: Node, meaning: Meaning) {
-  if meaning is :external(name) and library.behavior(name) is some(:opens(_)) {
-    @gap(node.line, "{name} is used indirectly here, so the files that it opens aren't followed")
+  line = node.line
+  match meaning {
+    :function(unit) | :method(unit) => @graph.indirect_uses.push(IndirectUse { unit, line })
+    :external(name) => match library.behavior(name) {
+      some(:opens(_)) =>
+        @gap(line, "{name} is used indirectly here, so the files that it opens aren't followed")
+      some(_) => {}
+      none => @graph.mentions.push(Mention {
+        name: name.cut_last('.').1 else name,
+        is_imported: true,
+        line,
+      })
+    }
+    else => {}
   }
 
-  if meaning is :function(unit) | :method(unit) {
-    @graph.indirect_uses.push(IndirectUse { unit, line: node.line })
+  // A call of any `.open` is followed, as one that may return a file.
+  if node.kind == :attribute and meaning is :unknown | :external(_) and node.word() != "open" {
+    @graph.mentions.push(Mention { name: node.word(), is_imported: false, line })
   }
 }
 

@@ -10,6 +10,7 @@ part exceptions
 part managers
 part patterns
 
+import /src/borders { Mention }
 import /src/facts { Bound, Constant, Fact, Test }
 import /src/graph {
   Action, Binding, Body, Call, Change, Edge, EdgeId, Event, Formula, Gap, Graph, IndirectUse, Jump,

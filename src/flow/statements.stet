@@ -33,7 +33,12 @@ fn Builder.statement(edit self, node: Node) {
     :continue_stmt => @loop_jump(node, :continuing, :continues)
     :function_def | :async_function_def | :class_def => {
       @definition(node)
-      if is_decorated(node) { @check_unfollowed(node, :function(@names.unit_of(node))) }
+
+      // A decorator can call the function, and Python itself calls a method such as __enter__.
+      if is_decorated(node) or node.word().ends_with("__") {
+        @check_unfollowed(node, :function(@names.unit_of(node)))
+      }
+
       @emit(node.line, :fresh(@variable(node, node.word())))
     }
     :import_stmt | :import_from => for alias in node.children {
