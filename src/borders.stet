@@ -16,22 +16,36 @@ pub data Border {
 }
 
 pub fn unfollowed_callers(borders: [Border]) -> List<Finding> {
-  var homes = Map<Supplier, List<Text>>(), findings = Set<Finding>()
+  var homes = Map<Supplier, List<Text>>()
   for border in borders {
     for supplier in border.suppliers { homes.get_or_insert(supplier, []).push(border.path) }
   }
 
-  for border in borders {
-    for mention in border.mentions {
-      paths =
-        homes.get(Supplier { name: mention.name, is_method: not mention.is_imported }) else continue
-      home = paths.first_where(path => border.can_reach(path)) else continue
-      why = "this may be {mention.name}() of {home}, which can return an open file, but the call isn't followed"
-      findings.add(report.unexamined(border.path, mention.line, why))
-    }
+  borders.flat_map(border => border.suspects(homes))
+}
+
+// There's one finding for each name, since a common one such as `get` may match many lines.
+fn Border.suspects(self, homes: Map<Supplier, List<Text>>) -> List<Finding> {
+  var lines_by_supplier = Map<(Text, Text), Set<Int>>()
+  for mention in @mentions {
+    paths =
+      homes.get(Supplier { name: mention.name, is_method: not mention.is_imported }) else continue
+    home = paths.first_where(path => @can_reach(path)) else continue
+    lines_by_supplier.get_or_insert((mention.name, home), Set()).add(mention.line)
   }
 
-  findings.keys()
+  lines_by_supplier.map(((name, home), found) => {
+    lines = found.keys().sorted()
+    others = if lines.size == 1 {
+      ""
+    } else {
+      " (also on {lines[1..].map(line => "{line}").join(", ")})"
+    }
+
+    why =
+      "this may be {name}() of {home}, which can return an open file, but the call isn't followed"
+    report.unexamined(@path, lines[0], why + others)
+  })
 }
 
 // Importing a folder counts, since a package may pass on its modules' names.

@@ -136,22 +136,28 @@ pub fn Knowledge.keep(edit self, is_kept: fn(Slot) -> Bool) {
     kept.by_slot[slot] = renumbered.get_or_insert_by(id, () => kept.add(@symbols[id]))
   }
 
-  // An answer is kept if it can be asked for again. Those whose
-  // inputs are only other answers are dropped, or a loop over `x = x.next` would learn without end.
-  askable = @answers.filter_map((applied, answer) => {
-    inputs = applied.inputs.filter_map(id => renumbered.get(id))
-    if inputs.size == applied.inputs.size {
-      (Applied { shape: applied.shape, inputs }, answer)
-    } else {
-      none
-    }
-  })
+  // An answer is kept if it can be asked for again, from the slots or from other answers. The depth
+  // is limited, or a loop over `x = x.next` would learn without end.
+  for _ in 0..3 {
+    askable = @answers.filter_map((applied, answer) => {
+      again = Applied {
+        shape: applied.shape,
+        inputs: applied.inputs.filter_map(id => renumbered.get(id)),
+      }
 
-  for (applied, answer) in askable.sorted_by(
-    ((applied, _)) => (applied.shape[..], applied.inputs.map(id => Int(id)))
-  ) {
-    symbol = renumbered.get_or_insert_by(answer.symbol, () => kept.add(@symbols[answer.symbol]))
-    kept.answers[applied] = Answer { ..answer, symbol }
+      if again.inputs.size == applied.inputs.size and not kept.answers.has(again) {
+        (again, answer)
+      } else {
+        none
+      }
+    })
+
+    for (applied, answer) in askable.sorted_by(
+      ((applied, _)) => (applied.shape[..], applied.inputs.map(id => Int(id)))
+    ) {
+      symbol = renumbered.get_or_insert_by(answer.symbol, () => kept.add(@symbols[answer.symbol]))
+      kept.answers[applied] = Answer { ..answer, symbol }
+    }
   }
 
   self = kept

@@ -63,14 +63,14 @@ const known: List<(Behavior, Text)> = [
     :borrows_safely,
     """
       id time.time time.monotonic time.perf_counter datetime.datetime.now contextlib.suppress
-      contextlib.ExitStack contextlib.AsyncExitStack
+      contextlib.ExitStack contextlib.AsyncExitStack os.path.exists os.path.isfile os.path.isdir
       """,
   ),
   (
     :computes,
     """
       len str bool abs type isinstance hasattr callable os.getenv os.environ.get
-      os.path.basename os.path.dirname os.path.splitext
+      os.path.join os.path.basename os.path.dirname os.path.splitext
       """,
   ),
   (

@@ -42,13 +42,13 @@ test "a path is required" { expect run("", []) == 2 }
 test "a call of another script's function that returns a file is listed" {
   files = [
     ("util.py", "def get(p): return open(p)\nclass Store:\n def fetch(self): return open(self.p)"),
-    ("user.py", "import util\nutil.get('a')\nutil.store.fetch()\n\{}.get('a')"),
+    ("user.py", "import util\nutil.get('a')\nutil.store.fetch()\n\{}.get('a')\nutil.get('b')"),
     ("stranger.py", "import requests\nrequests.get('a')\nstore.fetch()"),
   ]
   expect run("util.py user.py stranger.py", files) == 3
   expect Stdout.out == """
     UNEXAMINED
-    user.py:2: this may be get() of util.py, which can return an open file, but the call isn't followed
+    user.py:2: this may be get() of util.py, which can return an open file, but the call isn't followed (also on 5)
     user.py:3: this may be fetch() of util.py, which can return an open file, but the call isn't followed
 
     Read 3 scripts: 0 likely leaks, 0 that need an exception, 2 unexamined.

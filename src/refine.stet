@@ -21,9 +21,15 @@ pub fn examine(graph: Graph, site: EdgeId, limit: Int) -> Verdict {
 
     // A site that the conditions rule out is safe. Only one that's cut off in the graph is suspect.
     if count > 0 { verdict.is_reached = true }
-    if verdict.unsure is some(unsure) and replay(graph, site, unsure.edges) is :blocked(edge) {
-      remembered.add_all(blamed(graph, unsure.edges, edge))
-      verdict = Verdict { ..verdict, unsure: none, is_complete: false }
+    if verdict.unsure is some(unsure) and unsure.doubt is some(doubt) {
+      match replay(graph, site, unsure.edges) {
+        :loses(some(_)) => {}
+        :loses(none) => remembered.add_all(blamed(graph, unsure.edges, doubt))
+        :blocked(edge) => {
+          remembered.add_all(blamed(graph, unsure.edges, edge))
+          verdict = Verdict { ..verdict, unsure: none, is_complete: false }
+        }
+      }
     }
 
     if verdict.leak is some(leak) {

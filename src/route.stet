@@ -193,7 +193,11 @@ fn State.is_running(self, graph: Graph, focus: Focus, unit: UnitId) -> Bool {
 
 fn State.assign(edit self, focus: Focus, to: Slot, from: Slot) {
   @set_holder(to, @places_in(from))
-  if focus.remembers_all([to, from]) { @known.assign(to, from) } else { @known.forget(to) }
+  if focus.remembers_all([to, from]) { return @known.assign(to, from) }
+
+  // The value may now be changed through a slot that isn't watched.
+  @known.disturb(from, :contents)
+  @known.forget(to)
 }
 
 // Updates what's known of values other than the file.

@@ -16,6 +16,10 @@ pub type Catch = always | not_ever | maybe | unsure
 pub fn catch_of(thrown: Thrown, handled: [Class]) -> Catch {
   if handled.any(class => class.is_named("BaseException")) { return :always }
   catches_errors = handled.any(class => class.is_named("Exception"))
+  if thrown == :expected and not catches_errors and not handled.any(is_for_a_slip) {
+    return :not_ever
+  }
+
   :named(raised) = thrown else return if catches_errors { :always } else { :maybe }
 
   if handled.any(class => class.lineage.first() is some(name) and raised.lineage.has(name)) {
@@ -27,6 +31,13 @@ pub fn catch_of(thrown: Thrown, handled: [Class]) -> Catch {
   }
 
   if handled.all(class => class.is_complete) { :not_ever } else { :unsure }
+}
+
+// Whether a lookup, a comparison or some arithmetic can raise this.
+fn is_for_a_slip(class: Class) -> Bool {
+  class.lineage.any(
+    name => name is "AttributeError" | "NameError" | "TypeError" | "LookupError" | "ArithmeticError"
+  )
 }
 
 fn Class.is_named(self, name: Str) -> Bool { @lineage.first() == name }

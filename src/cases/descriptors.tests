@@ -72,3 +72,13 @@ test "an archive that's given an open file opens nothing, and doesn't close it" 
         pass
     """)
 }
+
+test "a descriptor's number isn't known" {
+  check("""
+    import os
+    def unless_standard(p, highest):
+        fd = os.open(p, 0)  # unexamined
+        if fd > highest:
+            os.close(fd)
+    """)
+}

@@ -157,3 +157,28 @@ test "a file that's opened where no route was found isn't passed in silence" {
         f.close()
     """)
 }
+
+test "a step that seldom fails doesn't fail with just anything" {
+  check("""
+    import os
+    def counts(self, p):
+        try:
+            f = open(p)
+            self.count = self.count + 1
+            f.close()
+        except OSError:
+            pass
+
+    def stores(self, p):
+        try:
+            self.f = open(p)  # unexamined
+        except Exception:
+            pass
+
+    def bookkeeping(names, p):
+        f = open(p)
+        names.append(os.path.join("logs", p))
+        seen = set()
+        f.close()
+    """)
+}

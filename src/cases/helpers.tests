@@ -221,3 +221,31 @@ test "so is one that's returned by a method whose caller isn't known" {
         store.fetch()  # unexamined
     """)
 }
+
+test "what's known of a tuple's item survives the return" {
+  check("""
+    WANTED = pick()
+    def get(p):
+        kind = guess()
+        if kind == WANTED:
+            return kind, open(p)
+        return kind, None
+
+    def main(p):
+        kind, f = get(p)
+        if kind == WANTED: f.close()
+    """)
+}
+
+test "a helper that's entered may change what its caller has tested" {
+  check("""
+    def finish(f, job):
+        job.is_done = compute
+    def main(p, job, other):
+        if job.is_done: return
+        f = open(p)  # likely
+        if other:
+            finish(f, job)
+        if not job.is_done: f.close()
+    """)
+}

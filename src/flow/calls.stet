@@ -69,7 +69,7 @@ fn Builder.method_call(edit self, node: Node, callee: Node) -> Slot {
       some(behavior) => @library_call(node, behavior)
       none => {
         @disturb(callee.child("value"), object, :contents)
-        @unknown_call(node)
+        @unknown_call(node, seldom_fails: callee.word() is "append" | "add")
       }
     }
   }
@@ -84,7 +84,8 @@ fn Builder.library_call(edit self, node: Node, behavior: Behavior) -> Slot {
     :wraps => return @wrapped(node.line, first)
     :closes => @emit(node.line, :close(first))
     :borrows | :converts => {
-      if @range_bounds(node) is none { @may_raise(node.line) }
+      makes_empty = arguments.is_empty() and makes_collection(node)
+      if not makes_empty and @range_bounds(node) is none { @may_raise(node.line) }
     }
     :borrows_safely | :computes | :makes_path => @may_raise_if_expected(node.line)
     :makes_buffer => return @constant(node.line, :stream)
@@ -163,10 +164,10 @@ fn is_descriptor(node: Node) -> Bool {
     or (node.kind == :call and node.child("func").word() == "fileno")
 }
 
-fn Builder.unknown_call(edit self, node: Node) -> Slot {
+fn Builder.unknown_call(edit self, node: Node, seldom_fails: Bool = false) -> Slot {
   arguments = @arguments(node)
   @pass_away(node, arguments)
-  @may_raise(node.line)
+  if seldom_fails { @may_raise_if_expected(node.line) } else { @may_raise(node.line) }
   @unknown(node.line)
 }
 

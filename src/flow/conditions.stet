@@ -121,8 +121,9 @@ fn Builder.comparison(
     )
   }
 
-  if operator is "In" | "NotIn" { @emit(line, :escape(left.value, untold_test)) }
   if operator is not "Is" | "IsNot" | "Eq" | "NotEq" {
+    @emit(line, :escape(left.value, untold_test))
+    if operator is not "In" | "NotIn" { @emit(line, :escape(right.value, untold_test)) }
     @may_raise_if_expected(line)
     return @fork(line, @compared(operator, left, right), :is_true, yes, no)
   }

@@ -130,9 +130,9 @@ fn Builder.store_inside(edit self, target: Node, value: Slot) {
     @disturb(object, holder, :contents)
   }
 
-  @may_raise_if_expected(target.line)
   place = if target.kind == :attribute { "the attribute .{target.word()}" } else { "a collection" }
   @emit(target.line, :escape(value, "it's stored in {place}"))
+  @may_raise_if_expected(target.line)
 
   formula = @formula_of(target) else return
   if formula.inputs.first() is some(root) {
