@@ -8,21 +8,24 @@ import ./route { Focus, State }
 import ./search { Route, Verdict }
 
 pub fn examine(graph: Graph, site: EdgeId, limit: Int) -> Verdict {
-  claim if result.leak is some(leak) { replay(graph, site, leak.edges) == :loses(doubt: none) }
+  claim if result.leak is some(leak) { replay(graph, site, leak) == :loses(doubt: none) }
 
-  var remembered = Set<Slot>()
+  var remembered = Set<Slot>(), entered = List<EdgeId>()
   loop {
-    var verdict = search.run(
-      graph,
-      Focus { unit: graph.edges[site].unit, site, remembered: :only(copy remembered) },
-      limit,
-    )
-    count = remembered.size
+    focus = Focus {
+      unit: graph.edges[site].unit,
+      site,
+      remembered: :only(copy remembered),
+      entered: copy entered,
+    }
+
+    var verdict = search.run(graph, focus, limit)
+    count = remembered.size + entered.size
 
     // A site that the conditions rule out is safe. Only one that's cut off in the graph is suspect.
     if count > 0 { verdict.is_reached = true }
     if verdict.unsure is some(unsure) and unsure.doubt is some(doubt) {
-      match replay(graph, site, unsure.edges) {
+      match replay(graph, site, unsure) {
         :loses(some(_)) => {}
         :loses(none) => remembered.add_all(blamed(graph, unsure.edges, doubt))
         :blocked(edge) => {
@@ -33,8 +36,8 @@ pub fn examine(graph: Graph, site: EdgeId, limit: Int) -> Verdict {
     }
 
     if verdict.leak is some(leak) {
-      match replay(graph, site, leak.edges) {
-        :loses(none) => {}
+      match replay(graph, site, leak) {
+        :loses(none) => for call in raising_calls(graph, leak.edges) { entered.push_unique(call) }
         :loses(some(edge)) | :blocked(edge) => {
           remembered.add_all(blamed(graph, leak.edges, edge))
           verdict = Verdict { ..verdict, leak: none, is_complete: false }
@@ -42,17 +45,39 @@ pub fn examine(graph: Graph, site: EdgeId, limit: Int) -> Verdict {
       }
     }
 
-    if remembered.size == count { return verdict }
+    if remembered.size + entered.size == count { return verdict }
   }
+}
+
+// The calls that a route passes over, and takes to raise. The next search goes into them, to see
+// whether they can with these arguments, and where.
+fn raising_calls(graph: Graph, edges: [EdgeId]) -> List<EdgeId> {
+  var calls = List<EdgeId>(), current: EdgeId? = none
+  for id in edges {
+    match graph.edges[id].action {
+      :pass_over(entering) => current = entering
+      :disturb(_, _) => {}
+      :raise(_) => if current.take() is some(entering) { calls.push(entering) }
+      else => current = none
+    }
+  }
+
+  calls
 }
 
 type Replay = loses(doubt: EdgeId?) | blocked(EdgeId)
 
 // Walks a route from the start of its unit, remembering everything.
-fn replay(graph: Graph, site: EdgeId, edges: [EdgeId]) -> Replay {
-  focus = Focus { unit: graph.edges[site].unit, site, remembered: :everything }
+fn replay(graph: Graph, site: EdgeId, proposed: Route) -> Replay {
+  focus = Focus {
+    unit: graph.edges[site].unit,
+    site,
+    remembered: :everything,
+    entered: proposed.entered,
+  }
+
   var state = State.at_start(graph, focus)
-  for id in edges {
+  for id in proposed.edges {
     if graph.edges[id].from != state.at { return :blocked(id) }
     match state.step(graph, focus, id) {
       :goes_on => {}

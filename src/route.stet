@@ -16,7 +16,13 @@ pub type Outcome =
 pub type Pending = jump(Jump) | exception(Thrown)
 
 // Which file a route is about, and which slots' values it keeps track of.
-pub data Focus { unit: UnitId, site: EdgeId?, remembered: Remembered }
+pub data Focus {
+  unit: UnitId,
+  site: EdgeId?,
+  remembered: Remembered,
+  entered: List<EdgeId> = [],  // calls to go into, though the file isn't involved
+}
+
 pub type Remembered = everything | only(Set<Slot>)
 
 // A slot that refers to the file, or to a tuple that has the file at this position.
@@ -134,18 +140,18 @@ pub fn State.step(edit self, graph: Graph, focus: Focus, id: EdgeId) -> Outcome 
       @rising = exception
     }
     :enter(call) => {
-      if not @wants_to_enter(graph, focus, id) { return :stops }
-      if @is_running(graph, focus, call.callee) {
-        return if @is_open { :stops } else { :recurses }
+      is_site = @may_open(graph, focus, id)
+      if not @enters(graph, focus, id) {
+        return if is_site { :recurses } else { :stops }
       }
 
-      if not @is_open { @is_in_site = true }
+      if is_site { @is_in_site = true }
       @calls.push(id)
       for binding in call.bindings { @assign(focus, binding.parameter, binding.argument) }
     }
-    :pass_over(entering) => if @wants_to_enter(graph, focus, entering) {
-      if not @is_running(graph, focus, graph.call_at(entering).callee) { return :stops }
-      if @is_open { @add_doubt(id) }
+    :pass_over(entering) => {
+      if @enters(graph, focus, entering) { return :stops }
+      if @is_involved_in(graph, graph.call_at(entering)) { @add_doubt(id) }
     }
     :leave if @calls.pop() is some(entering) => {
       call = graph.call_at(entering)
@@ -179,10 +185,14 @@ fn State.may_open(self, graph: Graph, focus: Focus, id: EdgeId) -> Bool {
   not @is_open and if @is_in_site { graph.handing_sites.has(id) } else { focus.site == id }
 }
 
-fn State.wants_to_enter(self, graph: Graph, focus: Focus, entering: EdgeId) -> Bool {
+fn State.enters(self, graph: Graph, focus: Focus, entering: EdgeId) -> Bool {
   call = graph.call_at(entering)
-  @may_open(graph, focus, entering)
-    or @holders.any(holder => graph.body(call.callee).touches.has(holder.slot))
+  (@may_open(graph, focus, entering) or @is_involved_in(graph, call) or focus.entered.has(entering))
+    and not @is_running(graph, focus, call.callee)
+}
+
+fn State.is_involved_in(self, graph: Graph, call: Call) -> Bool {
+  @holders.any(holder => graph.body(call.callee).touches.has(holder.slot))
     or call.bindings.any(binding => @holds(binding.argument))
 }
 

@@ -4,7 +4,7 @@ import ./graph { EdgeId, Graph, Point }
 import ./route { Focus, State }
 
 // With a doubt, the route doesn't show a leak, but only that one can't be ruled out.
-pub data Route { edges: List<EdgeId>, doubt: EdgeId?, is_raising: Bool }
+pub data Route { edges: List<EdgeId>, doubt: EdgeId?, is_raising: Bool, entered: List<EdgeId> }
 
 pub data Verdict {
   leak: Route? = none,
@@ -52,6 +52,7 @@ pub fn run(graph: Graph, focus: Focus, limit: Int) -> Verdict {
               edges: edges_to(arrivals, previous) + [edge],
               doubt: next.doubt,
               is_raising: next.rising is not none,
+              entered: focus.entered,
             }
           }
         }

@@ -249,3 +249,21 @@ test "a helper that's entered may change what its caller has tested" {
         if not job.is_done: f.close()
     """)
 }
+
+test "a helper isn't said to raise if it can't with these arguments" {
+  check("""
+    def validate(row, strict=False):
+        if strict: complain(row)
+    def complain(row): raise ValueError(row)
+
+    def lenient(p):
+        f = open(p)
+        validate(p)
+        f.close()
+
+    def strict(p):
+        f = open(p)  # needs_exception
+        validate(p, strict=True)
+        f.close()
+    """)
+}
