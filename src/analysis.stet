@@ -37,12 +37,17 @@ pub fn Survey.examine(edit self, path: Str, source: [u8], limit: Int = state_lim
 
   explainer = Explainer { path, lines: script.lines, names, graph }
   var findings = gaps(names, graph).map(gap => report.unexamined(path, gap.line, gap.why))
+
+  // A global that's opened on first use is reported once, and not at every call that may be first.
   var reported = Set<(EdgeId, EdgeId)>()
   for site, edit verdict in verdicts {
-    // A global that's opened on first use would otherwise be reported at every call that could be
-    // first.
-    if verdict.leak is some(leak) and opening_of_shared(graph, leak) is some(opening) {
-      ends = (opening, leak.edges[leak.edges.size - 1])
+    if verdict.unsure is some(unsure)
+        and shared_ends(graph, unsure) is some(ends)
+        and reported.has(ends) {
+      verdict.unsure = none
+    }
+
+    if verdict.leak is some(leak) and shared_ends(graph, leak) is some(ends) {
       if reported.has(ends) { verdict.leak = none }
       reported.add(ends)
     }
@@ -89,13 +94,15 @@ fn gaps(names: Names, graph: Graph) -> List<Gap> {
   })
 }
 
-// The edge that opens the route's file, if the same statement assigns it to an outer variable.
-fn opening_of_shared(graph: Graph, route: Route) -> EdgeId? {
+// The edges that open and lose the route's file, if it's opened straight into an outer variable.
+fn shared_ends(graph: Graph, route: Route) -> (EdgeId, EdgeId)? {
   at = try route.edges.find_where(id => graph.edges[id].action is :open(_, _))
   for id in route.edges[at..] {
     edge = graph.edges[id]
     if edge.action is :drop_temporaries(_) { break }
-    if edge.action is :assign(to, _) and to.owner != edge.unit { return route.edges[at] }
+    if edge.action is :assign(to, _) and to.owner != edge.unit {
+      return (route.edges[at], route.edges[route.edges.size - 1])
+    }
   }
 
   none

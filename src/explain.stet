@@ -38,10 +38,10 @@ pub fn Explainer.findings(self, site: EdgeId, verdict: Verdict) -> List<Finding>
 
 fn Explainer.finding(self, site: EdgeId, route: Route) -> Finding {
   line = @graph.edges[site].line
-  edges = route.edges.map(id => @graph.edges[id])
+  ids = @without_asides(route)
+  edges = ids.map(id => @graph.edges[id])
   opened = edges.find_where(edge => edge.action is :open(_, _)) else panic("a lost file was opened")
-  start =
-    route.edges[..=opened].find_last_where(id => id == site) else panic("it was opened at its site")
+  start = ids[..=opened].find_last_where(id => id == site) else panic("it was opened at its site")
   if route.doubt is some(id) { return @doubted(line, @graph.edges[id]) }
 
   last = edges[edges.size - 1]
@@ -66,6 +66,27 @@ fn Explainer.finding(self, site: EdgeId, route: Route) -> Finding {
     trail,
     fix: @fix(loss, edges[start], edges[opened], last),
   }
+}
+
+// Leaves out each call that was only entered to check it, unless something happened there.
+fn Explainer.without_asides(self, route: Route) -> List<EdgeId> {
+  var kept = List<EdgeId>(), starts = List<Int>(), latest_news = -1
+  for id in route.edges {
+    kept.push(id)
+    match @graph.edges[id].action {
+      :enter(_) => starts.push(kept.size - 1)
+      :open(_, _) | :raise(_) => latest_news = kept.size - 1
+      :leave => if starts.pop() is some(start)
+          and start > latest_news
+          and route.entered.has(kept[start]) {
+        kept.truncate(start)
+        kept.push(id)
+      }
+      else => {}
+    }
+  }
+
+  kept
 }
 
 fn Explainer.doubted(self, line: Int, edge: Edge) -> Finding {

@@ -97,3 +97,12 @@ test "a trail goes into the helper that opens the file" {
         Fix: close it in an `except` that raises again, since the caller never gets it.
     """
 }
+
+test "a trail leaves out a helper that has nothing to do with the leak" {
+  expect explained("def pause(n):\n if n: return\nf = open(name)\npause(1)\nx = 1") == """
+    job.py:3: this file is still open when the script ends
+          3  opens the file   | f = open(name)
+          5  reaches the end  | x = 1
+        Fix: open it in a `with` statement, which closes it on every route.
+    """
+}

@@ -7,6 +7,9 @@ import ./names { Slot }
 import ./route { Focus, State }
 import ./search { Route, Verdict }
 
+// Past this many, a call that the file isn't involved in may end in any way that its helper can.
+const max_entered = 32
+
 pub fn examine(graph: Graph, site: EdgeId, limit: Int) -> Verdict {
   claim if result.leak is some(leak) { replay(graph, site, leak) == :loses(doubt: none) }
 
@@ -37,7 +40,7 @@ pub fn examine(graph: Graph, site: EdgeId, limit: Int) -> Verdict {
 
     if verdict.leak is some(leak) {
       match replay(graph, site, leak) {
-        :loses(none) => for call in raising_calls(graph, leak.edges) { entered.push_unique(call) }
+        :loses(none) => enter_passed_calls(graph, leak, edit entered)
         :loses(some(edge)) | :blocked(edge) => {
           remembered.add_all(blamed(graph, leak.edges, edge))
           verdict = Verdict { ..verdict, leak: none, is_complete: false }
@@ -49,20 +52,13 @@ pub fn examine(graph: Graph, site: EdgeId, limit: Int) -> Verdict {
   }
 }
 
-// The calls that a route passes over, and takes to raise. The next search goes into them, to see
-// whether they can with these arguments, and where.
-fn raising_calls(graph: Graph, edges: [EdgeId]) -> List<EdgeId> {
-  var calls = List<EdgeId>(), current: EdgeId? = none
-  for id in edges {
-    match graph.edges[id].action {
-      :pass_over(entering) => current = entering
-      :disturb(_, _) => {}
-      :raise(_) => if current.take() is some(entering) { calls.push(entering) }
-      else => current = none
-    }
+// A route may pass over a call in a way that the helper can't go with these arguments, so the next
+// search goes into it. The latest calls matter most.
+fn enter_passed_calls(graph: Graph, proposed: Route, edit entered: List<EdgeId>) {
+  for id in reverse proposed.edges {
+    if entered.size == max_entered { return }
+    if graph.edges[id].action is :pass_over(entering) { entered.push_unique(entering) }
   }
-
-  calls
 }
 
 type Replay = loses(doubt: EdgeId?) | blocked(EdgeId)

@@ -267,3 +267,22 @@ test "a helper isn't said to raise if it can't with these arguments" {
         f.close()
     """)
 }
+
+test "nor to return, or to give an answer, that it can't" {
+  check("""
+    def is_dash(p): return p == "-"
+    def complain(fatal):
+        if fatal: exit(1)
+
+    def asks(p):
+        if not is_dash(p):
+            f = open(p)
+        if p != "-":
+            f.close()
+
+    def gives_up(p):
+        f = open(p)  # needs_exception
+        if p: complain(fatal=True)
+        else: f.close()
+    """)
+}
