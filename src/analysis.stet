@@ -11,8 +11,8 @@ import ./sites
 import ./summaries
 import ./tree
 
-// The most states in which a search may come to one point. Routes can multiply without end.
-const state_limit = 2000
+// The states that a search may use beyond its allowance. That's under a second's work.
+const state_limit = 200_000
 
 // Collects what's found in each script, since some findings depend on several.
 pub type Survey { findings: List<Finding> = [], borders: List<Border> = [] }

@@ -70,10 +70,12 @@ pub fn Knowledge.increase(edit self, slot: Slot) {
 pub fn Knowledge.assume(edit self, slot: Slot, fact: Fact) -> Fit {
   id = @symbol_in(slot)
   edit symbol = @symbols[id]
-  possibility = facts.possibility(symbol.facts + [fact])
+
+  // The new fact goes first, since its constant is the likeliest witness.
+  possibility = facts.possibility([fact] + symbol.facts)
   if possibility == :impossible { return :contradicts }
 
-  is_new = facts.possibility(symbol.facts + [Fact { ..fact, holds: not fact.holds }]) != :impossible
+  is_new = facts.possibility([Fact { ..fact, holds: not fact.holds }] + symbol.facts) != :impossible
   if is_new { symbol.facts.push(fact) }
   if possibility != :possible { return :doubtful }
   if symbol.former.is_empty() or facts.possibility(symbol.facts + symbol.former) == :possible {

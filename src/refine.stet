@@ -13,6 +13,8 @@ const max_entered = 32
 pub fn examine(graph: Graph, site: EdgeId, limit: Int) -> Verdict {
   claim if result.leak is some(leak) { replay(graph, site, leak) == :loses(doubt: none) }
 
+  if search.is_surely_closed(graph, site, limit) { return Verdict { is_reached: true } }
+
   var remembered = Set<Slot>(), entered = List<EdgeId>()
   loop {
     focus = Focus {

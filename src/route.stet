@@ -282,6 +282,13 @@ fn State.set_pending(edit self, slot: Slot, take pending: Pending) {
   @pending.push((slot, pending))
 }
 
+// Whether the action needs to know how a handler or a cleanup was entered, and the route began in
+// it.
+pub fn State.lacks_history(self, action: Action) -> Bool {
+  action is :reraise(slot) | :resume(slot, _) | :resume_raising(slot)
+    and not @pending.any(((other, _)) => other == slot)
+}
+
 fn State.pending_in(self, slot: Slot) -> Pending {
   @pending.first_where(((other, _)) => other == slot)?.1 else panic("every way in sets it")
 }

@@ -1,7 +1,8 @@
 // Works out how each helper can end, so that a route can pass over a call of it.
-import ./graph { Edge, Event, Graph, PassedCall, Point }
+import ./graph { Edge, Event, Graph, PassedCall }
 import ./names { UnitId }
 import ./route { Focus, State }
+import ./search
 import ./thrown { Thrown }
 
 type Ending = returns | raises(Thrown)
@@ -42,25 +43,14 @@ fn edge_for(passed: PassedCall, ending: Ending) -> Edge {
 
 fn endings(graph: Graph, unit: UnitId, limit: Int) -> Set<Ending> {
   focus = Focus { unit, site: none, remembered: :only(Set()) }
-  var found = Set<Ending>(), seen = Set<route.Key>(), visits = Map<Point, Int>()
-  var waiting: List<State> = [State.at_start(graph, focus)]
-  while waiting.pop() is some(state) {
-    for id in graph.exits[state.at] {
-      if graph.edges[id].action is :leave {
-        found.add(if state.rising is some(exception) { :raises(copy exception) } else { :returns })
-      }
-
-      var next = state
-      if next.step(graph, focus, id) != :goes_on or seen.has(next.key()) { continue }
-      seen.add(next.key())
-      visits.increment(next.at)
-      if visits.get(next.at) is some(count) and count > limit {
-        return Set.of([Ending.returns, :raises(:any)])
-      }
-
-      waiting.push(next)
+  var found = Set<Ending>()
+  is_complete = search.explore(graph, focus, State.at_start(graph, focus), limit, (state, id) => {
+    if graph.edges[id].action is :leave {
+      found.add(if state.rising is some(exception) { :raises(copy exception) } else { :returns })
     }
-  }
 
-  found
+    true
+  })
+
+  if is_complete { found } else { Set.of([Ending.returns, :raises(:any)]) }
 }

@@ -4,7 +4,7 @@
 import /src/analysis { Survey }
 import /src/report { Finding, Rank }
 
-pub fn findings_in(source: Str, limit: Int = 2000) -> List<Finding> {
+pub fn findings_in(source: Str, limit: Int = 200_000) -> List<Finding> {
   var survey = Survey()
   survey.examine("job.py", source, limit)
   survey.findings_so_far()

@@ -110,7 +110,8 @@ fn Builder.open_call(
 ) -> Slot {
   line = node.line
   if opener == :unsure { @pass_away(node, arguments) }
-  if is_given_open_file(opener, arguments) {
+  is_stream = opener == :archive and @constants.get(first) is some(:stream | :standard(_))
+  if is_stream or is_given_open_file(opener, arguments) {
     @may_raise(line)
     return @constant(line, :stream)
   }

@@ -26,8 +26,13 @@ fn Builder.branch(edit self, node: Node, yes: Point, no: Point) {
 }
 
 fn Builder.fork(edit self, line: Int, slot: Slot, test: Test, yes: Point, no: Point) {
-  @link(yes, line, :assume(slot, Fact { test, holds: true }))
-  @link(no, line, :assume(slot, Fact { test, holds: false }))
+  for (holds, to) in [(true, yes), (false, no)] {
+    fact = Fact { test, holds }
+    is_ruled_out = @constants.get(slot) is some(constant)
+      and facts.possibility([Fact { test: :same(constant), holds: true }, fact]) == :impossible
+    if not is_ruled_out { @link(to, line, :assume(slot, fact)) }
+  }
+
   @at = @point()
 }
 
@@ -227,6 +232,7 @@ fn Builder.constants_in(self, node: Node) -> List<Constant>? {
 
 fn Builder.constant(edit self, line: Int, take constant: Constant) -> Slot {
   slot = @temporary()
+  @constants[slot] = constant
   @emit(line, :constant(slot, constant))
   slot
 }

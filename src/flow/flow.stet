@@ -45,6 +45,7 @@ type Builder {
   unwind: Point,           // where an exception leaves the unit
   handling: Slot? = none,  // the exception that a bare `raise` means
   frames: List<Frame> = [],
+  constants: Map<Slot, Constant> = Map(),  // the temporaries that only ever hold one
   is_in_loop_test: Bool = false,
   awaited: Int? = none,          // the node after the latest `await`
   exit_stacks: List<Slot> = [],  // those of the enclosing `with` statements

@@ -1,0 +1,33 @@
+#!/bin/sh
+# Runs the built program, $PROGRAM, on scripts that are large or deep in each way that costs it most.
+set -eu
+
+python3 - <<'PYTHON'
+def write(name, *parts):
+    with open(name + ".py", "w") as file:
+        file.write("".join(parts))
+
+write("closed", *(f"with open('a') as f:\n    x{i} = f.read()\n    if x{i}: print(f)\n" for i in range(3000)))
+write("functions", *(f"def f{i}(p):\n    f = open(p)\n    if p.x: return\n    f.close()\n" for i in range(3000)))
+write("top_level", *(f"f{i} = open('a')\nif x{i}: print(f{i}.read())\n" for i in range(200)))
+write("relayed", "def g0(): return open('a')\n", *(f"def g{i + 1}(): return g{i}()\n" for i in range(200)), "g200()\n")
+write("elifs", "f = open('a')\nif x == 0: f.close()\n", *(f"elif x == {i}: f.close()\n" for i in range(1, 900)))
+write("deep", "f = open('a')\nf", ".a()" * 495, "\n", "b + " * 990, "b\n", "1 if a else " * 990, "2\n")
+write("too_deep", "b + " * 1000, "b\n")
+write("doubling", "def g0(f): f.read()\n", *(f"def g{i + 1}(f): g{i}(f); g{i}(f)\n" for i in range(40)), "with open('a') as f: g40(f)\n")
+PYTHON
+
+# The counts are of likely leaks, leaks that need an exception, and what's unexamined.
+expect_counts() {
+  found=$("$PROGRAM" "$1.py" | tail -n 1 | sed 's/.*: //; s/[^0-9 ]//g' | xargs)
+  [ "$found" = "$2" ] || { echo "$1: expected $2, got $found"; exit 1; }
+}
+
+expect_counts closed "0 0 0"
+expect_counts functions "3000 0 0"
+expect_counts top_level "200 0 0"
+expect_counts relayed "1 0 0"
+expect_counts elifs "1 0 0"
+expect_counts deep "1 0 0"
+expect_counts too_deep "0 0 1"
+expect_counts doubling "0 0 1"
