@@ -5,6 +5,7 @@ pub type Behavior =
   | wraps           // Closing its result closes its first argument.
   | closes          // It closes its first argument.
   | borrows         // It neither closes nor keeps a file that it's given.
+  | borrows_first   // The same, but it may return or keep its other arguments.
   | borrows_safely  // The same, and it's taken never to raise.
   | computes        // It borrows safely, changes nothing, and gives the same answer each time.
   | converts        // The same, but it raises if its input is bad.
@@ -13,6 +14,7 @@ pub type Behavior =
   | exits
   | halts
   | runs_hidden_code
+  | lists_variables
 
 pub type Opener =
   | file     // Given a descriptor, it takes that over.
@@ -20,7 +22,7 @@ pub type Opener =
   | descriptor
   | descriptor_and_path
   | two_descriptors
-  | unsure  // It's called `open`, but may not return a file.
+  | unsure  // It may or may not hold a file open, as anything that's called `open` may.
 
 const known: List<(Behavior, Text)> = [
   (
@@ -39,6 +41,13 @@ const known: List<(Behavior, Text)> = [
       tarfile.open tarfile.TarFile tarfile.TarFile.open wave.open
       """,
   ),
+  (
+    :opens(:unsure),
+    """
+      socket.socket socket.create_connection urllib.request.urlopen tempfile.SpooledTemporaryFile
+      h5py.File pandas.ExcelFile pandas.ExcelWriter pandas.HDFStore
+      """,
+  ),
   (:opens(:descriptor), "os.open os.dup"),
   (:opens(:descriptor_and_path), "tempfile.mkstemp"),
   (:opens(:two_descriptors), "os.pipe os.pipe2 os.openpty pty.openpty"),
@@ -50,13 +59,16 @@ const known: List<(Behavior, Text)> = [
       """,
   ),
   (:converts, "int float"),
+  (:borrows_first, "next dict sum min max"),
   (:closes, "os.close"),
   (
     :borrows,
     """
-      print next list tuple set dict sorted sum any all min max enumerate zip map filter repr format
+      print list tuple set sorted any all enumerate zip map filter repr format
       range webbrowser.open time.sleep configparser.ConfigParser mmap.mmap
       xml.etree.ElementTree.parse xml.dom.minidom.parse collections.Counter
+      itertools.islice itertools.chain itertools.groupby itertools.zip_longest itertools.takewhile
+      itertools.dropwhile
       """,
   ),
   (
@@ -83,6 +95,7 @@ const known: List<(Behavior, Text)> = [
   (:exits, "sys.exit exit quit"),
   (:halts, "os._exit os.abort"),
   (:runs_hidden_code, "exec eval execfile"),
+  (:lists_variables, "locals globals vars"),
 ]
 
 const by_name: Map<Text, Behavior> = Map.of_pairs(
@@ -90,7 +103,7 @@ const by_name: Map<Text, Behavior> = Map.of_pairs(
 )
 
 const borrowing_modules = """
-  csv fcntl hashlib itertools json marshal numpy pandas pickle plistlib pprint re shutil subprocess
+  csv fcntl hashlib json marshal numpy pandas pickle plistlib pprint re shutil subprocess
   toml tomllib traceback yaml
   """
 

@@ -126,3 +126,21 @@ test "an opener is known by what it is, and not by how it's spelled" {
         opener(p)  # unexamined
     """)
 }
+
+test "a close without parentheses closes nothing" { check("f = open(p)  # likely\nf.close") }
+
+test "a built-in that may hand a file back, or find it by name, is a doubt" {
+  check("""
+    import gzip, io, socket
+    def roundabout(p, name):
+        dict(f=open(p))["f"].close()  # unexamined
+        next(rows, open(p)).close()  # unexamined
+        io.IOBase.close(open(p))  # unexamined
+        getattr(gzip, name)(p)  # unexamined
+        socket.create_connection(p)  # unexamined
+
+    def by_name(p):
+        f = open(p)  # unexamined
+        if "f" in locals(): f.close()
+    """)
+}

@@ -242,3 +242,25 @@ test "a match takes one case, and may take none" {
             case f: f.close()
     """)
 }
+
+test "a condition is known however it's put" {
+  check("""
+    def mirrored(p, a, b):
+        if a > b: f = open(p)
+        if a <= b: return
+        if b < a: f.close()
+
+    def reversed_sides(p, a, b):
+        if a == b: f = open(p)
+        if b == a: f.close()
+
+    def setting(p, config):
+        if config.get("out"): f = open(p)
+        if config.get("out"): f.close()
+
+    def literal(p):
+        rows = []
+        f = open(p)
+        if rows is not None: f.close()
+    """)
+}

@@ -12,6 +12,7 @@ fn Builder.call(edit self, node: Node) -> Slot {
   }
 
   for meaning in meanings { @check_unfollowed(callee, meaning) }
+  if meanings == [:external("getattr")] { @check_getattr(node) }
   if callee.kind == :attribute { return @method_call(node, callee) }
 
   if callee.kind != :identifier { _ = @value(callee) }
@@ -55,17 +56,27 @@ fn Builder.check_unfollowed(edit self, node: Node, meaning: Meaning) {
   }
 }
 
+fn Builder.check_getattr(edit self, call: Node) {
+  [object, name, ..] = call.all("args") else return
+  module = @meanings.external_name(@names, object) else return
+  member = if @constant_of(name) is some(:text(text)) { text } else { "open" }
+  if library.behavior("{module}.{member}") is some(:opens(opener)) and opener != :unsure {
+    @gap(call.line, "{module}.{member} may be fetched by getattr(), which isn't followed")
+  }
+}
+
 fn Builder.method_call(edit self, node: Node, callee: Node) -> Slot {
   object = @object_of(callee)
   match callee.word() {
     "close" | "__exit__" => {
-      _ = @arguments(node)
+      arguments = @arguments(node)
+      @pass_away(node, arguments)
       @emit(node.line, :close(object))
       @unknown(node.line)
     }
     "enter_context" if @exit_stacks.has(object) => @enter_context(node)
     "detach" | "fileno" | "__enter__" => @wrapped(node.line, object)
-    else => match library.method_behavior(callee.word()) {
+    else => match @method_behavior(node) {
       some(behavior) => @library_call(node, behavior)
       none => {
         @disturb(callee.child("value"), object, :contents)
@@ -73,6 +84,19 @@ fn Builder.method_call(edit self, node: Node, callee: Node) -> Slot {
       }
     }
   }
+}
+
+fn Builder.method_behavior(self, call: Node) -> Behavior? {
+  name = call.child("func").word()
+  given = call.all("args").map(argument => @constant_of(argument))
+
+  // A `get` with a plain key is taken to be a dictionary's, and not a queue's or a web client's.
+  is_lookup = name == "get"
+    and given.first() is some(some(:text(key)))
+    and not key.contains("/")
+    and given.all(constant => constant is not none)
+    and call.all("keywords").is_empty()
+  if is_lookup { :computes } else { library.method_behavior(name) }
 }
 
 fn Builder.library_call(edit self, node: Node, behavior: Behavior) -> Slot {
@@ -83,13 +107,24 @@ fn Builder.library_call(edit self, node: Node, behavior: Behavior) -> Slot {
     :opens(opener) => return @open_call(node, opener, arguments, first)
     :wraps => return @wrapped(node.line, first)
     :closes => @emit(node.line, :close(first))
-    :borrows | :converts => {
+    :borrows | :borrows_first | :converts => {
+      if behavior == :borrows_first {
+        // `min(a, b)` returns one of them, where `min(a)` only reads it.
+        is_choice = node.child("func").word() is "min" | "max" and node.all("args").size > 1
+        for index, argument in arguments {
+          if index > 0 or argument.keyword is not none or is_choice { @pass_away(node, [argument]) }
+        }
+      }
+
       makes_empty = arguments.is_empty() and makes_collection(node)
       if not makes_empty and @range_bounds(node) is none { @may_raise(node.line) }
     }
     :borrows_safely | :computes | :makes_path => @may_raise_if_expected(node.line)
     :makes_buffer => return @constant(node.line, :stream)
     :exits => @throw_builtin(node.line, "SystemExit", :exits)
+    :lists_variables => if arguments.is_empty() {
+      @emit(node.line, :doubt("{spelling(node.child("func"))}() may be used to find it"))
+    }
     :halts => @at = @point()
     :runs_hidden_code => {
       @gap(node.line, "the code that {spelling(node.child("func"))}() runs isn't read")

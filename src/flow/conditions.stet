@@ -130,7 +130,8 @@ fn Builder.comparison(
     @emit(line, :escape(left.value, untold_test))
     if operator is not "In" | "NotIn" { @emit(line, :escape(right.value, untold_test)) }
     @may_raise_if_expected(line)
-    return @fork(line, @compared(operator, left, right), :is_true, yes, no)
+    (if_true, if_false) = if operator is "LtE" | "GtE" { (no, yes) } else { (yes, no) }
+    return @fork(line, @compared(operator, left, right), :is_true, if_true, if_false)
   }
 
   (same, different) = (@point(), @point())

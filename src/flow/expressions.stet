@@ -55,7 +55,12 @@ fn Builder.value(edit self, node: Node) -> Slot {
     else => for child in node.children { @use(child) }
   }
 
-  @recalled(node)
+  value = @recalled(node)
+  if makes_collection(node) or node.kind == :joined_str {
+    @emit(node.line, :assume(value, Fact { test: :same(:null), holds: false }))
+  }
+
+  value
 }
 
 fn Builder.read_variable(edit self, identifier: Node) -> Slot? {

@@ -59,19 +59,27 @@ fn Builder.is_computation(self, call: Node) -> Bool {
     return behavior is :computes | :converts
   }
 
-  callee.kind == :attribute
-    and library.method_behavior(callee.word()) is some(:computes | :converts)
+  callee.kind == :attribute and @method_behavior(call) is some(:computes | :converts)
 }
 
-// The result of comparing two values. `a != b` shares `a == b`'s.
+// The result of comparing two values, in one standard form. `b != a` gives that of `a == b`, and
+// `a >= b` that of `a < b`, so the caller has to negate those.
 fn Builder.compared(edit self, operator: Str, left: Operand, right: Operand) -> Slot {
-  var formula = Formula { shape: "{operator.replace("Not", "")}", inputs: [] }
-  for operand in [left, right] {
-    formula.shape.add(" ")
-    if not @add_to_formula(edit formula, operand.node, false) { return @unknown(left.node.line) }
-  }
+  (some(first), some(second)) =
+    (@formula_of(left.node), @formula_of(right.node)) else return @unknown(left.node.line)
 
-  @recall(left.node.line, formula)
+  is_swapped = operator is "Gt" | "LtE"
+    or (operator is "Eq" | "NotEq" | "Is" | "IsNot" and sort_key(second) < sort_key(first))
+  (a, b) = if is_swapped { (second, first) } else { (first, second) }
+  name = if operator is "Lt" | "Gt" | "LtE" | "GtE" { "Lt" } else { operator.replace("Not", "") }
+  @recall(left.node.line, Formula {
+    shape: "{name} {a.shape} {b.shape}",
+    inputs: a.inputs + b.inputs,
+  })
+}
+
+fn sort_key(formula: Formula) -> (Text, List<Int>) {
+  (formula.shape, formula.inputs.map(slot => slot.number))
 }
 
 // A call that's tested twice, as `os.path.exists(p)` may be, will probably agree with itself. So

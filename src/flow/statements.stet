@@ -19,7 +19,15 @@ fn Builder.statement(edit self, node: Node) {
       @update(node)
     }
     :delete => for target in node.children { @store(target, @unknown(node.line)) }
-    :expression => _ = @value(node.child("value"))
+    :expression => {
+      // A `f.close` that lacks its parentheses passes nothing on.
+      value = node.child("value")
+      _ = if value.kind == :attribute and value.word() == "close" {
+        @object_of(value)
+      } else {
+        @value(value)
+      }
+    }
     :if_stmt => @if_statement(node)
     :match_stmt => @match_statement(node)
     :while_stmt => @while_loop(node)
