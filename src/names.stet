@@ -187,8 +187,7 @@ fn Names.visit_definition(edit self, node: Node, outer: ScopeId) {
 
   class = @scopes[outer].unit
   if @units[class].node.kind == :class_def and receiver_of(node) is some(first) {
-    edit sources =
-      @variables[(@slot(first, first.word()) else panic("it's a parameter")).number].sources
+    edit sources = @variables[(@slot(first, first.word()) else return).number].sources
     sources.retain(source => source is not :parameter(_))
     sources.push(:receiver(class))
   }

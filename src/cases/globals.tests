@@ -71,3 +71,16 @@ test "a file that a callback can reach is unexamined" {
         source = open("c")  # unexamined
     """)
 }
+
+test "a declaration that the ast module accepts but Python wouldn't is unexamined" {
+  check("""
+    def lost():
+        nonlocal x
+        for x in range(3): pass  # unexamined
+
+    class Late:
+        def method(self):
+            y = 1  # unexamined
+            global self, y
+    """)
+}

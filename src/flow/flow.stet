@@ -154,8 +154,12 @@ fn Builder.jump(edit self, jump: Jump) {
 
 fn Builder.gap(edit self, line: Int, why: Str) { @graph.gaps.push(Gap { line, why }) }
 
-fn Builder.variable(self, node: Node, name: Str) -> Slot {
-  @names.slot(node, name) else panic("a name that's stored to is bound")
+fn Builder.variable(edit self, node: Node, name: Str) -> Slot {
+  if @names.slot(node, name) is some(slot) { return slot }
+
+  // The ast module accepts this, though Python's compiler doesn't.
+  @gap(node.line, "{name} has a misplaced `global` or `nonlocal`")
+  @temporary()
 }
 
 fn Builder.unknown(edit self, line: Int) -> Slot {

@@ -203,7 +203,7 @@ fn Builder.counter_of(self, items: Node, target: Node) -> (Slot, Bound)? {
   }
 
   :number(first) = start else return none
-  if counter.kind == :identifier { (@variable(counter, counter.word()), first) } else { none }
+  if counter.kind == :identifier { (try @names.slot(counter, counter.word()), first) } else { none }
 }
 
 fn Builder.has_items(self, items: Node) -> Bool {
