@@ -264,3 +264,13 @@ test "a condition is known however it's put" {
         if rows is not None: f.close()
     """)
 }
+
+test "what's learned in a comprehension doesn't pile up" {
+  check("""
+    def main(p, rows):
+        is_mine = True
+        kept = [row for row in rows if (is_mine := is_mine and True)]
+        f = open(p)
+        if is_mine: f.close()
+    """)
+}

@@ -154,6 +154,9 @@ fn Builder.comprehension(edit self, node: Node) {
     @use(generator.child("iter"))
     head = @point()
     @join(head)
+
+    // Every loop has to drop its temporaries, or a search would never see the same state twice.
+    @emit(node.line, @later_temporaries())
     @next_item(generator)
     @link(enclosing, node.line, :nothing)
     @store(generator.child("target"), @unknown(node.line))
