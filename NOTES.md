@@ -11,3 +11,14 @@
 4. A trail is a route that the script can take, from the open to where the file is lost.
 5. Likely leaks come before those that need an exception.
 6. My scripts are never run or changed, and a tree from the parser isn't used until its node kinds and depth are checked.
+
+## Other rules
+- Each place that opens a file, or gets one from a helper, is reported as a leak at most once, by its shortest route with the fewest exceptions. It may be listed as unexamined as well, for another route.
+- A leak needs an exception if its route has one anywhere, even before the open or caught in a helper.
+- A global that's opened on first use is reported once, and not at every call that could be the first.
+- Each function is examined as if it could be called with any arguments. `__name__` is taken to be `"__main__"`.
+- A function is taken not to empty or fill an argument, unless the caller made that as a list, a dict or a set. If a condition may have changed between two tests in some other way, a route that relies on that is unexamined.
+- A helper's call is checked against its arguments if the file is involved, and for up to 32 other calls on the way to each leak. Any others may end in any way that the helper can.
+- Calls of generators, decorated functions and overridden or inherited methods aren't followed, and nor are recursive calls or those with `*` or `**`.
+- In a folder, a script is a file that ends in .py or .pyw, or whose #! line mentions python. .git, .hg, .svn and __pycache__ are skipped. A link to a folder, a link that leads outside, and a folder with no scripts are unexamined.
+- Python 2, and syntax that's newer than 3.11, are unexamined.

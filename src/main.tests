@@ -55,3 +55,11 @@ test "a call of another script's function that returns a file is listed" {
 
     """
 }
+
+const nightly: [u8] = embed "../examples/nightly.py"
+const readme: [u8] = embed "../README.md"
+
+test "the example prints what the README shows" {
+  expect run("examples", [("examples/nightly.py", nightly.utf8_lossy())]) == 1
+  expect readme.contains(Stdout.out)
+}
