@@ -168,7 +168,6 @@ proof fn has_whole_stand_in(facts: [Fact], number: Int) {
   if satisfies(:whole(number), facts)
       and not -1 <= number <= 2
       and not facts.any(fact => is_beside(fact.test, number)) {
-    prove satisfies(:whole(number - number.sign()), facts)
     has_whole_stand_in(facts, number - number.sign())
   }
 }
@@ -181,7 +180,6 @@ proof fn has_fraction_stand_in(facts: [Fact], floor: Int) {
   if satisfies(:fraction(floor), facts)
       and not -1 <= floor <= 1
       and not facts.any(fact => is_beside(fact.test, floor) and is_beside(fact.test, floor + 1)) {
-    prove satisfies(:fraction(floor - floor.sign()), facts)
     has_fraction_stand_in(facts, floor - floor.sign())
   }
 }
