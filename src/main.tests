@@ -63,3 +63,73 @@ test "the example prints what the README shows" {
   expect run("examples", [("examples/nightly.py", nightly.utf8_lossy())]) == 1
   expect readme.contains(Stdout.out)
 }
+
+test "a connection's own with doesn't close it" {
+  source = """
+    import sqlite3
+    def save(path, row):
+        with sqlite3.connect(path) as db:
+            db.execute("insert into t values (?)", row)
+        return True
+    """
+  expect run("save.py", [("save.py", source)]) == 1
+  expect Stdout.out == """
+    LIKELY LEAKS
+
+    save.py:3: this file is still open when save() ends
+          3  opens the file  | with sqlite3.connect(path) as db:
+          5  returns         | return True
+        Fix: wrap it in `with contextlib.closing(...)`, since a connection's own `with` doesn't close it.
+
+    Read 1 script: 1 likely leak, 0 that need an exception, 0 unexamined.
+
+    """
+}
+
+test "a connection that's closed, or in memory, gets the all-clear" {
+  source = """
+    import sqlite3
+    from contextlib import closing
+    def one(path):
+        with closing(sqlite3.connect(path)) as db:
+            db.execute("vacuum")
+    def two(path):
+        db = sqlite3.connect(path)
+        try:
+            with db:
+                db.execute("delete from t")
+        finally:
+            db.close()
+    def three():
+        db = sqlite3.connect(":memory:")
+        db.execute("select 1")
+    """
+  expect run("safe.py", [("safe.py", source)]) == 0
+  expect Stdout.out == "Read 1 script: 0 likely leaks, 0 that need an exception, 0 unexamined.\n"
+}
+
+test "a connection that a helper returns is its caller's to close" {
+  source = """
+    from sqlite3 import connect
+    def get_db(path):
+        return connect(path)
+    def purge(path):
+        db = get_db(path)
+        db.execute("delete from t")
+        db.close()
+    """
+  expect run("purge.py", [("purge.py", source)]) == 1
+  expect Stdout.out == """
+    LEAKS THAT NEED AN EXCEPTION
+
+    purge.py:5: the file from get_db() is still open when an exception leaves purge()
+          5  calls a helper           | db = get_db(path)
+          3  opens the file           | return connect(path)
+          3  returns                  | return connect(path)
+          6  fails with an exception  | db.execute("delete from t")
+        Fix: wrap it in `with contextlib.closing(...)`, since a connection's own `with` doesn't close it.
+
+    Read 1 script: 0 likely leaks, 1 that needs an exception, 0 unexamined.
+
+    """
+}
