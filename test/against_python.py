@@ -3,7 +3,8 @@
 
 It makes up scripts, and runs each of their functions in every way that it can go, with files that
 notice when they're lost. The program has to report exactly the leaks that happened, at the right
-rank, each with a trail that one of those runs took. Usage: against_python.py [COUNT [FIRST_SEED]]
+rank, each with a trail that one of those runs took. Each script is tried again with some of its
+files turned into sqlite3 connections. Usage: against_python.py [COUNT [FIRST_SEED]]
 """
 import itertools
 import os
@@ -11,6 +12,7 @@ import random
 import re
 import subprocess
 import sys
+import types
 
 MAX_RUNS = 3000  # A script with more ways to go is replaced by the next.
 
@@ -99,6 +101,21 @@ class Writer:
                     nested("finally:")
 
 
+def with_connections(source, seed):
+    pick = random.Random(seed).choice
+    managers = ["open('p')", "connect('p')", "connect('p')", "closing(connect('p'))"]
+    source = re.sub(r"(?<=with )open\('p'\)", lambda _: pick(managers), source)
+    source = re.sub(r"(?<== )open\('p'\)", lambda _: pick(managers[:3]), source)
+
+    def ending(found):
+        indent, name = found.groups()
+        block = f"{indent}if {name}:\n{indent}    with {pick([name, f'closing({name})'])}: work()"
+        return pick([found[0], block])
+
+    source = re.sub(r"( +)if (\w): \w\.close\(\)", ending, source)
+    return "from contextlib import closing\nfrom sqlite3 import connect\n" + source
+
+
 class Run:
     """One run of one function. It follows `choices`, and then takes the first option each time."""
 
@@ -172,6 +189,11 @@ class File:
             self.run.leaks.append((self.site, "exception" if self.run.has_raised else "likely"))
 
 
+class Connection(File):
+    def __exit__(self, *_):
+        pass
+
+
 class Items:
     def __init__(self, run):
         self.run = run
@@ -192,6 +214,7 @@ def execute(code, name, arguments, choices):
         "read_choice": run.read_choice,
         "Items": lambda: Items(run),
     }
+    sys.modules["sqlite3"] = types.SimpleNamespace(connect=lambda _: run.work() or Connection(run))
     exec(code, scope)
     sys.settrace(run.trace)
     try:
@@ -247,17 +270,23 @@ def is_within(trail, lines):
     return all(line in rest for line in trail)
 
 
-def main(count=400, first_seed=0):
-    os.mkdir("made")
+def make_scripts(kind, write, count, first_seed):
+    """Maps each script that it saves to its real leaks."""
     expected = {}
     for seed in itertools.count(first_seed):
-        source, path = Writer(seed).script(), f"made/{seed}.py"
+        source, path = write(seed), f"made/{kind}_{seed}.py"
         if (leaks := real_leaks(source)) is not None:
             expected[path] = leaks
             with open(path, "w") as file:
                 file.write(source)
         if len(expected) == count:
-            break
+            return expected
+
+
+def main(count=400, first_seed=0):
+    os.mkdir("made")
+    expected = make_scripts("files", lambda seed: Writer(seed).script(), count, first_seed)
+    expected |= make_scripts("mixed", lambda seed: with_connections(Writer(seed).script(), seed), count, first_seed)
 
     reported, failures = reported_leaks("made"), 0
     for path, real in expected.items():
