@@ -150,6 +150,10 @@ fn Explainer.fix(self, loss: Loss, site: Edge, opening: Edge, last: Edge) -> Tex
     return "call os.close in a `finally`, or hand the descriptor to `with os.fdopen(...)`."
   }
 
+  if opening.action is :open(_, :connection) {
+    return "wrap it in `with contextlib.closing(...)`, since a connection's own `with` doesn't close it."
+  }
+
   if site.action is :enter(call) {
     return "{@name(call.callee)} leaves the closing to its caller, so use a `with` or a `finally` here."
   }

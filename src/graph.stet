@@ -61,18 +61,20 @@ pub type Action =
   | disturb(Slot, Change)
   | assign(to: Slot, from: Slot)
   | wrap(to: Slot, from: Slot)  // If `from` is a file, then closing `to` closes it.
+  | manage(Slot)                // The slot's value is now inside a contextlib.closing.
   | pack(tuple: Slot, items: List<Slot>)
   | take_item(to: Slot, tuple: Slot, index: Int)
   | spill(Slot)  // If this is a tuple, its items go where they can't be followed.
   | drop_temporaries(first: Slot)
   | open(Slot, Opener)
-  | close(Slot)
-  | escape(Slot, why: Text)  // The value goes where it can't be followed.
-  | doubt(why: Text)         // Any file may be closed here.
+  | close(Slot, method: Text)  // Whether the method does close it depends on its opener.
+  | escape(Slot, why: Text)    // The value goes where it can't be followed.
+  | doubt(why: Text)           // Any file may be closed here.
   | assume(Slot, Fact)
   | compare(Slot, Slot, is_same: Bool)
-  | is_other_than_file(Slot)   // The edge can't be taken if the slot holds an open file.
-  | is_other_than_tuple(Slot)  // Nor can this, if it holds a tuple with an open file in it.
+  | is_other_than_file(Slot)          // The edge can't be taken if the slot holds an open file.
+  | is_other_than_tuple(Slot)         // Nor can this, if it holds a tuple with an open file in it.
+  | outlasts_with(Slot, holds: Bool)  // whether it holds a file that a `with` would leave open
   | raise(Thrown)
   | hold(Slot)  // The exception stops rising, and waits in the slot.
   | matches(held: Slot, handled: List<Class>, is_caught: Bool)

@@ -3,6 +3,7 @@
 pub type Behavior =
   | opens(Opener)
   | wraps           // Closing its result closes its first argument.
+  | manages         // The same, and a `with` on its result calls that argument's close().
   | closes          // It closes its first argument.
   | borrows         // It neither closes nor keeps a file that it's given.
   | borrows_first   // The same, but it may return or keep its other arguments.
@@ -22,7 +23,18 @@ pub type Opener =
   | descriptor
   | descriptor_and_path
   | two_descriptors
+  | connection
   | unsure  // It may or may not hold a file open, as anything that's called `open` may.
+
+// The end of a `with` block calls this.
+pub const with_exit = "__exit__"
+
+table closing_methods(opener: Opener) -> Str {
+  :connection => "close"
+  else        => "close __exit__"
+}
+
+pub fn Opener.is_closed_by(self, method: Str) -> Bool { is_among(method, closing_methods(self)) }
 
 const known: List<(Behavior, Text)> = [
   (
@@ -48,16 +60,18 @@ const known: List<(Behavior, Text)> = [
       h5py.File pandas.ExcelFile pandas.ExcelWriter pandas.HDFStore
       """,
   ),
+  (
+    :opens(:connection),
+    "sqlite3.connect sqlite3.Connection sqlite3.dbapi2.connect sqlite3.dbapi2.Connection",
+  ),
   (:opens(:descriptor), "os.open os.dup"),
   (:opens(:descriptor_and_path), "tempfile.mkstemp"),
   (:opens(:two_descriptors), "os.pipe os.pipe2 os.openpty pty.openpty"),
   (
     :wraps,
-    """
-      contextlib.closing io.TextIOWrapper io.BufferedReader io.BufferedWriter io.BufferedRandom
-      codecs.EncodedFile
-      """,
+    "io.TextIOWrapper io.BufferedReader io.BufferedWriter io.BufferedRandom codecs.EncodedFile",
   ),
+  (:manages, "contextlib.closing"),
   (:converts, "int float"),
   (:borrows_first, "next dict sum min max"),
   (:closes, "os.close"),

@@ -2,6 +2,7 @@
 import ./facts
 import ./graph { Action, Call, EdgeId, Graph, Jump, Point }
 import ./knowledge { Knowledge }
+import ./library { Opener }
 import ./names { Slot, UnitId }
 import ./thrown { Thrown }
 
@@ -25,13 +26,19 @@ pub data Focus {
 
 pub type Remembered = everything | only(Set<Slot>)
 
-// A slot that refers to the file, or to a tuple that has the file at this position.
-pub data Holder { slot: Slot, item: Int? }
+// A slot that refers to the file.
+pub data Holder { slot: Slot, place: Place }
+
+// Where the file is in a slot's value.
+pub data Place {
+  item: Int? = none,         // its position, if the value is a tuple
+  is_managed: Bool = false,  // It's inside a contextlib.closing.
+}
 
 pub data State {
   at: Point,
   calls: List<EdgeId> = [],  // those that have been entered, outermost first
-  is_open: Bool = false,
+  opened: Opener? = none,
   is_in_site: Bool = false,    // The route hasn't yet come back from the call that's its site.
   holders: List<Holder> = [],  // in order
   rising: Thrown? = none,
@@ -44,7 +51,7 @@ pub data State {
 pub data Key {
   at: Point,
   calls: List<EdgeId>,
-  is_open: Bool,
+  opened: Opener?,
   is_in_site: Bool,
   holders: List<Holder>,
   rising: Thrown?,
@@ -57,7 +64,7 @@ pub fn State.key(self) -> Key {
   Key {
     at: @at,
     calls: @calls,
-    is_open: @is_open,
+    opened: @opened,
     is_in_site: @is_in_site,
     holders: @holders,
     rising: @rising,
@@ -85,29 +92,32 @@ pub fn State.step(edit self, graph: Graph, focus: Focus, id: EdgeId) -> Outcome 
     :fresh(slot) | :constant(slot, _) | :recall(slot, _, _) => @set_holder(slot, [])
     :assign(to, from) => @assign(focus, to, from)
     :wrap(to, from) => @set_holder(to, @places_in(from))
+    :manage(slot) => if @is_file(slot) { @set_holder(slot, [Place { is_managed: true }]) }
     :pack(tuple, items) => {
       if items.any(item => @is_tuple(item)) { @add_doubt(id) }
-      var places = List<Int?>()
+      var places = List<Place>()
       for index, item in items {
-        if @is_file(item) { places.push(index) }
+        if @place_at(item, none) is some(place) { places.push(Place { ..place, item: index }) }
       }
 
       @set_holder(tuple, places)
     }
-    :take_item(to, tuple, index) => if @places_in(tuple).has(index) { @set_holder(to, [none]) }
+    :take_item(to, tuple, index) => if @place_at(tuple, index) is some(place) {
+      @set_holder(to, [Place { ..place, item: none }])
+    }
     :spill(slot) => if @is_tuple(slot) { @add_doubt(id) }
     :is_other_than_tuple(slot) => if @is_tuple(slot) { return :stops }
     :drop_temporaries(first) =>
       @drop_slots(focus, slot => slot.owner == first.owner and slot.number >= first.number)
     :open(slot, opener) => {
       if not @may_open(graph, focus, id) { return :stops }
-      @is_open = true
-      @set_holder(slot, [none])
+      @opened = opener
+      @set_holder(slot, [Place {}])
       if opener == :unsure { @add_doubt(id) }
     }
-    :close(slot) => if @is_file(slot) { return :stops }
+    :close(slot, method) => if @is_closed_by(slot, method) { return :stops }
     :escape(slot, _) => if @holds(slot) { @add_doubt(id) }
-    :doubt(_) => if @is_open { @add_doubt(id) }
+    :doubt(_) => if @is_open() { @add_doubt(id) }
     :assume(slot, fact) => if @is_file(slot) and not facts.fits_open_file(fact) { return :stops }
     :compare(left, right, is_same) => match (@is_file(left), @is_file(right)) {
       (true, true) => if not is_same { return :stops }
@@ -116,13 +126,17 @@ pub fn State.step(edit self, graph: Graph, focus: Focus, id: EdgeId) -> Outcome 
       else => if is_same and @doubt is none { return :stops }
     }
     :is_other_than_file(slot) => if @is_file(slot) { return :stops }
+    :outlasts_with(slot, holds) => {
+      outlasts = @is_file(slot) and not @is_closed_by(slot, library.with_exit)
+      if outlasts != holds { return :stops }
+    }
     :raise(exception) => @rising = exception
     :hold(slot) => @set_pending(slot, :exception(@rising.take() else :any))
     :matches(held, handled, is_caught) => match thrown.catch_of(@exception_in(held), handled) {
       :always => if not is_caught { return :stops }
       :not_ever => if is_caught { return :stops }
       :maybe => {}
-      :unsure => if @is_open { @add_doubt(id) }
+      :unsure => if @is_open() { @add_doubt(id) }
     }
     :pass_up(held) => {
       if @exception_in(held) == :expected { return :stops }
@@ -160,7 +174,7 @@ pub fn State.step(edit self, graph: Graph, focus: Focus, id: EdgeId) -> Outcome 
       @at = if @rising is none { call.after } else { call.landing }
     }
     :leave => {
-      if not @is_open { return :stops }
+      if not @is_open() { return :stops }
       if @rising is none and @holds(graph.body(edge.unit).result) { return :handed_on }
       is_kept = @holders.any(holder => holder.slot.owner != edge.unit)
       return if is_kept and not graph.body(edge.unit).has_unseen_callers {
@@ -172,7 +186,7 @@ pub fn State.step(edit self, graph: Graph, focus: Focus, id: EdgeId) -> Outcome 
   }
 
   // A file that a helper both opens and loses is reported with the helper's own site.
-  if @is_open and @holders.is_empty() {
+  if @is_open() and @holders.is_empty() {
     return if @is_in_site { :stops } else { :lost }
   }
 
@@ -181,8 +195,10 @@ pub fn State.step(edit self, graph: Graph, focus: Focus, id: EdgeId) -> Outcome 
   :goes_on
 }
 
+fn State.is_open(self) -> Bool { @opened is not none }
+
 fn State.may_open(self, graph: Graph, focus: Focus, id: EdgeId) -> Bool {
-  not @is_open and if @is_in_site { graph.handing_sites.has(id) } else { focus.site == id }
+  not @is_open() and if @is_in_site { graph.handing_sites.has(id) } else { focus.site == id }
 }
 
 fn State.enters(self, graph: Graph, focus: Focus, entering: EdgeId) -> Bool {
@@ -252,18 +268,29 @@ fn Focus.remembers_all(self, slots: [Slot]) -> Bool { slots.all(slot => @remembe
 
 fn State.holds(self, slot: Slot) -> Bool { @holders.any(holder => holder.slot == slot) }
 
-fn State.is_file(self, slot: Slot) -> Bool { @holders.has(Holder { slot, item: none }) }
+fn State.is_file(self, slot: Slot) -> Bool { @place_at(slot, none) is not none }
+
+fn State.is_closed_by(self, slot: Slot, method: Str) -> Bool {
+  place = @place_at(slot, none) else return false
+  opener = @opened else panic("a file is opened before it's held")
+  opener.is_closed_by(
+    if place.is_managed and method == library.with_exit { "close" } else { method }
+  )
+}
 
 fn State.is_tuple(self, slot: Slot) -> Bool { @holds(slot) and not @is_file(slot) }
 
-// Where the file is in the slot's value. It's at none if it's the value itself.
-fn State.places_in(self, slot: Slot) -> List<Int?> {
-  @holders.filter(holder => holder.slot == slot).map(holder => holder.item)
+fn State.place_at(self, slot: Slot, item: Int?) -> Place? {
+  @holders.first_where(holder => holder.slot == slot and holder.place.item == item)?.place
 }
 
-fn State.set_holder(edit self, slot: Slot, places: [Int?]) {
+fn State.places_in(self, slot: Slot) -> List<Place> {
+  @holders.filter(holder => holder.slot == slot).map(holder => holder.place)
+}
+
+fn State.set_holder(edit self, slot: Slot, places: [Place]) {
   @holders.retain(holder => holder.slot != slot)
-  for item in places { @holders.push(Holder { slot, item }) }
+  for place in places { @holders.push(Holder { slot, place }) }
   @holders.sort_by(holder => holder.slot.number)
 }
 

@@ -41,7 +41,7 @@ pub fn mark(edit graph: Graph, names: Names) {
 // that.
 fn touched(action: Action) -> List<Slot> {
   match action {
-    :close(slot) | :escape(slot, _) | :fresh(slot) | :take_item(_, slot, _) => [slot]
+    :close(slot, _) | :escape(slot, _) | :fresh(slot) | :take_item(_, slot, _) => [slot]
     :assign(to, from) | :wrap(to, from) => [to, from]
     :pack(_, items) => items
     :enter(call) => call.bindings.map(binding => binding.argument)

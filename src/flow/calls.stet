@@ -71,10 +71,10 @@ fn Builder.method_call(edit self, node: Node, callee: Node) -> Slot {
     "close" | "__exit__" => {
       arguments = @arguments(node)
       @pass_away(node, arguments)
-      @emit(node.line, :close(object))
+      @emit(node.line, :close(object, callee.word()))
       @unknown(node.line)
     }
-    "enter_context" if @exit_stacks.has(object) => @enter_context(node)
+    "enter_context" => @enter_context(node, object)
     "detach" | "fileno" | "__enter__" => @wrapped(node.line, object)
     else => match @method_behavior(node) {
       some(behavior) => @library_call(node, behavior)
@@ -106,7 +106,12 @@ fn Builder.library_call(edit self, node: Node, behavior: Behavior) -> Slot {
   match behavior {
     :opens(opener) => return @open_call(node, opener, arguments, first)
     :wraps => return @wrapped(node.line, first)
-    :closes => @emit(node.line, :close(first))
+    :manages => {
+      manager = @wrapped(node.line, first)
+      @emit(node.line, :manage(manager))
+      return manager
+    }
+    :closes => @emit(node.line, :close(first, "close"))
     :borrows | :borrows_first | :converts => {
       if behavior == :borrows_first {
         // `min(a, b)` returns one of them, where `min(a)` only reads it.
@@ -146,7 +151,7 @@ fn Builder.open_call(
   line = node.line
   if opener == :unsure { @pass_away(node, arguments) }
   is_stream = opener == :archive and @constants.get(first) is some(:stream | :standard(_))
-  if is_stream or is_given_open_file(opener, arguments) {
+  if is_stream or is_given_open_file(opener, arguments) or @is_in_memory(opener, arguments) {
     @may_raise(line)
     return @constant(line, :stream)
   }
@@ -193,6 +198,17 @@ fn is_given_open_file(opener: Opener, arguments: [Argument]) -> Bool {
     argument => argument.keyword == "fileobj"
       or (argument.keyword == "closefd" and argument.node.word() == "False")
   ) or (opener == :file and arguments.first() is some(first) and is_descriptor(first.node))
+}
+
+fn Builder.is_in_memory(self, opener: Opener, arguments: [Argument]) -> Bool {
+  opener == :connection
+    and argument_for(arguments, 0, "database") is some(database)
+    and @constant_of(database.node) == :text(":memory:")
+}
+
+fn argument_for(arguments: [Argument], position: Int, keyword: Str) -> Argument? {
+  if arguments.get(position) is some(argument) and argument.keyword is none { return argument }
+  arguments.first_where(argument => argument.keyword == keyword)
 }
 
 fn is_descriptor(node: Node) -> Bool {

@@ -3,7 +3,7 @@ part of flow
 // What a context manager does with an exception from its block.
 type Swallows = nothing | these(List<Class>) | perhaps
 
-// Each item of a `with` is like a `try` whose `finally` closes the manager.
+// Each item of a `with` is like a `try` whose `finally` calls the manager's __exit__.
 fn Builder.with_statement(edit self, node: Node) {
   stack_count = @exit_stacks.size
   var entered = List<(Slot, Swallows)>()
@@ -29,7 +29,7 @@ fn Builder.with_statement(edit self, node: Node) {
 
   for (manager, swallows) in reverse entered {
     cleanup = @end_cleanup(node.line)
-    @emit(node.line, :close(manager))
+    @emit(node.line, :close(manager, library.with_exit))
     @resume_after(cleanup, node.line)
     if swallows is not :nothing { @swallow(node.line, swallows) }
   }
@@ -85,11 +85,29 @@ fn Builder.is_exit_stack(self, manager: Node) -> Bool {
       is some("contextlib.ExitStack" | "contextlib.AsyncExitStack")
 }
 
-// The enclosing `with` is sure to close what its stack is given, so that counts as closing it.
-fn Builder.enter_context(edit self, node: Node) -> Slot {
-  for argument in @arguments(node) { @emit(node.line, :close(argument.value)) }
-  @may_raise(node.line)
-  @unknown(node.line)
+fn Builder.enter_context(edit self, node: Node, stack: Slot) -> Slot {
+  (line, arguments) = (node.line, @arguments(node))
+  manager = arguments.first()?.value else @unknown(line)
+  (start, result, after) = (@at, @temporary(), @point())
+
+  // No stack closes what a `with` wouldn't, such as a connection. That just comes back.
+  @emit(line, :outlasts_with(manager, true))
+  @link(after, line, :assign(result, manager))
+  @at = start
+  @emit(line, :outlasts_with(manager, false))
+
+  // An enclosing `with` is sure to close what its stack is given, so that counts as closing it.
+  if @exit_stacks.has(stack) {
+    @emit(line, :close(manager, library.with_exit))
+  } else {
+    @disturb(node.child("func").child("value"), stack, :contents)
+    @pass_away(node, arguments)
+  }
+
+  @may_raise(line)
+  @emit(line, :fresh(result))
+  @join(after)
+  result
 }
 
 // What such a function yields is only lent to a `with` block, and is still its own to close.
