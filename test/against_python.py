@@ -14,7 +14,7 @@ import subprocess
 import sys
 import types
 
-MAX_RUNS = 3000  # A script with more ways to go is replaced by the next.
+MAX_RUNS = 6000  # A script with more ways to go is replaced by the next.
 
 
 class Writer:
@@ -216,9 +216,11 @@ def execute(code, name, arguments, choices):
     }
     sys.modules["sqlite3"] = types.SimpleNamespace(connect=lambda _: run.work() or Connection(run))
     exec(code, scope)
+    is_given_file, a, b = arguments
+    given = File(run) if is_given_file else None  # Its depth is 0, so it's not the function's to close.
     sys.settrace(run.trace)
     try:
-        scope[name](None, *arguments)
+        scope[name](given, a, b)
     except (ValueError, KeyError):
         pass
     finally:
@@ -230,7 +232,7 @@ def real_leaks(source):
     """Maps each (line, rank) that leaked to the lines of its runs. It's None if there are too many."""
     code, leaks, count = compile(source, "script", "exec"), {}, 0
     for name in re.findall(r"def (\w+)", source):
-        for arguments in itertools.product([False, True], repeat=2):
+        for arguments in itertools.product([False, True], repeat=3):
             choices = []
             while True:
                 run = execute(code, name, arguments, choices)
