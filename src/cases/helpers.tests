@@ -286,3 +286,15 @@ test "nor to return, or to give an answer, that it can't" {
         else: f.close()
     """)
 }
+
+test "a helper that returns nothing returns None" {
+  ending = each("return", "pass", "return None")
+  check("""
+    from sqlite3 import connect
+    def nothing(): {ending}
+    def closed(p):
+        f = {each("open", "connect")}(p)
+        if nothing(): work()
+        f.close()
+    """)
+}
