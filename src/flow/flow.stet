@@ -85,7 +85,7 @@ fn Builder.add_body(edit self, unit: UnitId, node: Node) {
     @emit(node.line, :assign(result, value), :returns)
   } else {
     @block(node, "body")
-    @emit(node.last_line, :fresh(result), :reaches_end)
+    @emit(node.last_line, :constant(result, :null), :reaches_end)
   }
 
   @go(@exit)

@@ -258,7 +258,12 @@ fn Builder.loop_jump(edit self, node: Node, jump: Jump, event: Event) {
 }
 
 fn Builder.return_statement(edit self, node: Node) {
-  value = if node.optional("value") is some(given) { @value(given) } else { @unknown(node.line) }
+  value = if node.optional("value") is some(given) {
+    @value(given)
+  } else {
+    @constant(node.line, :null)
+  }
+
   is_last = node.last_line == @names.units[@unit].node.last_line
   result = @graph.body(@unit).result
   @emit(node.line, :assign(result, value), if is_last { :returns } else { :returns_early })
