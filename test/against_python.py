@@ -7,6 +7,7 @@ rank, each with a trail that one of those runs took. Each script is tried again 
 files turned into sqlite3 connections. Usage: against_python.py [COUNT [FIRST_SEED]]
 """
 import itertools
+import multiprocessing
 import os
 import random
 import re
@@ -274,15 +275,16 @@ def is_within(trail, lines):
 
 def make_scripts(kind, write, count, first_seed):
     """Maps each script that it saves to its real leaks."""
-    expected = {}
-    for seed in itertools.count(first_seed):
-        source, path = write(seed), f"made/{kind}_{seed}.py"
-        if (leaks := real_leaks(source)) is not None:
-            expected[path] = leaks
-            with open(path, "w") as file:
-                file.write(source)
-        if len(expected) == count:
-            return expected
+    expected, seeds = {}, itertools.count(first_seed)
+    with multiprocessing.get_context("fork").Pool(4) as pool:
+        while missing := count - len(expected):
+            sources = {f"made/{kind}_{seed}.py": write(seed) for seed in itertools.islice(seeds, missing)}
+            for path, leaks in zip(sources, pool.map(real_leaks, sources.values(), 1)):
+                if leaks is not None:
+                    expected[path] = leaks
+                    with open(path, "w") as file:
+                        file.write(sources[path])
+    return expected
 
 
 def main(count=400, first_seed=0):
