@@ -99,3 +99,28 @@ test "a connection has one fix, however it's lost" {
       "wrap it in `with contextlib.closing(...)`, since a connection's own `with` doesn't close it.",
     ]
 }
+
+test "a connection that may be closed through its cursor isn't called a leak" {
+  ending =
+    each("rows.connection.close()", "db = rows.connection", "with closing(rows.connection): pass")
+  check("""
+    import sqlite3
+    from contextlib import closing
+    rows = sqlite3.connect(p).{each("cursor()", "execute(query)")}  # unexamined
+    {ending}
+    """)
+}
+
+test "otherwise a cursor hides no leak" {
+  check("""
+    import sqlite3
+    class Job:
+        def stop(self): self.connection.close()
+
+    def query(args):
+        rows = sqlite3.connect(args.connection).cursor()  # likely
+        rows.connection.commit()
+        rows.close()
+        return rows
+    """)
+}

@@ -79,6 +79,7 @@ fn Builder.method_call(edit self, node: Node, callee: Node) -> Slot {
     else => match @method_behavior(node) {
       some(behavior) => @library_call(node, behavior)
       none => {
+        @check_cursor(callee, object)
         @disturb(callee.child("value"), object, :contents)
         @unknown_call(node, seldom_fails: callee.word() is "append" | "add")
       }
@@ -198,12 +199,6 @@ fn is_given_open_file(opener: Opener, arguments: [Argument]) -> Bool {
     argument => argument.keyword == "fileobj"
       or (argument.keyword == "closefd" and argument.node.word() == "False")
   ) or (opener == :file and arguments.first() is some(first) and is_descriptor(first.node))
-}
-
-fn Builder.is_in_memory(self, opener: Opener, arguments: [Argument]) -> Bool {
-  opener == :connection
-    and argument_for(arguments, 0, "database") is some(database)
-    and @constant_of(database.node) == :text(":memory:")
 }
 
 fn argument_for(arguments: [Argument], position: Int, keyword: Str) -> Argument? {

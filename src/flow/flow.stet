@@ -5,6 +5,7 @@ part conditions
 part formulas
 part tuples
 part calls
+part connections
 part helpers
 part exceptions
 part managers
@@ -46,6 +47,7 @@ type Builder {
   handling: Slot? = none,  // the exception that a bare `raise` means
   frames: List<Frame> = [],
   constants: Map<Slot, Constant> = Map(),  // the temporaries that only ever hold one
+  closes_through_cursors: Bool = false,
   is_in_loop_test: Bool = false,
   awaited: Int? = none,          // the node after the latest `await`
   exit_stacks: List<Slot> = [],  // those of the enclosing `with` statements
@@ -65,6 +67,9 @@ pub fn build(names: Names) -> Graph {
     exit: nowhere,
     unwind: nowhere,
   }
+
+  root = names.units[0].node
+  builder.closes_through_cursors = has_node(root, node => builder.may_close_through_cursor(node))
 
   for _ in names.units { builder.entries.push(builder.point()) }
   for id: UnitId, unit in names.units { builder.add_body(id, unit.node) }

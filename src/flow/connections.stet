@@ -1,0 +1,32 @@
+part of flow
+
+fn Builder.is_in_memory(self, opener: Opener, arguments: [Argument]) -> Bool {
+  opener == :connection
+    and argument_for(arguments, 0, "database") is some(database)
+    and @constant_of(database.node) == :text(":memory:")
+}
+
+// Cursors aren't followed, so making one raises a doubt if the script may close what's behind it.
+fn Builder.check_cursor(edit self, callee: Node, object: Slot) {
+  if @closes_through_cursors
+      and callee.word() is "cursor" | "execute" | "executemany" | "executescript" {
+    @emit(callee.line, :escape(object, "it gets a cursor, whose .connection may be closed"))
+  }
+}
+
+// Whether this closes some `x.connection`, or gives it a name to be closed by.
+fn Builder.may_close_through_cursor(self, node: Node) -> Bool {
+  is_taken = match node.kind {
+    :attribute => node.word() == "close"
+    :call => @meanings.external_name(@names, node.child("func")) == "contextlib.closing"
+    :assign | :ann_assign | :named_expr => true
+    else => false
+  }
+
+  is_taken
+    and node.children.any(
+      child => child.kind == :attribute
+        and child.words is ["connection", "Load"]
+        and @meanings.of(@names, child.child("value")).has(:unknown)
+    )
+}
