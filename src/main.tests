@@ -133,3 +133,30 @@ test "a connection that a helper returns is its caller's to close" {
 
     """
 }
+
+test "a process's pipes are unexamined, short of a with or communicate()" {
+  source = """
+    import subprocess
+    def waits(cmd):
+        p = subprocess.Popen(cmd, stdout=subprocess.PIPE)
+        text = p.stdout.read()
+        p.wait()
+        return text
+    def talks(cmd):
+        p = subprocess.Popen(cmd, stdout=subprocess.PIPE)
+        return p.communicate()
+    def managed(cmd):
+        with subprocess.Popen(cmd, stdout=subprocess.PIPE) as p:
+            return p.stdout.read()
+    def plain(cmd):
+        subprocess.Popen(cmd).wait()
+    """
+  expect run("pipes.py", [("pipes.py", source)]) == 3
+  expect Stdout.out == """
+    UNEXAMINED
+    pipes.py:3: can't tell whether this process's pipes are closed
+
+    Read 1 script: 0 likely leaks, 0 that need an exception, 1 unexamined.
+
+    """
+}
