@@ -42,6 +42,10 @@ fn Explainer.finding(self, site: EdgeId, route: Route) -> Finding {
   edges = ids.map(id => @graph.edges[id])
   opened = edges.find_where(edge => edge.action is :open(_, _)) else panic("a lost file was opened")
   start = ids[..=opened].find_last_where(id => id == site) else panic("it was opened at its site")
+  if edges[opened].action is :open(_, :process) {
+    return report.unexamined(@path, line, "can't tell whether this process's pipes are closed")
+  }
+
   if route.doubt is some(id) { return @doubted(line, @graph.edges[id]) }
 
   last = edges[edges.size - 1]

@@ -19,6 +19,9 @@ pub data Graph {
   mentions: List<Mention> = [],
   gaps: List<Gap> = [],
   handing_sites: Set<EdgeId> = Set(),  // those whose file can outlive their unit, found so far
+
+  // A PIPE is loose if it isn't given straight to subprocess, and so may turn up in any value.
+  has_loose_pipe: Bool = false,
 }
 
 pub data Body {

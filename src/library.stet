@@ -1,4 +1,5 @@
 // What Python's built-ins and well-known libraries do with files. Nothing is assumed of the rest.
+import ./facts { Bound }
 
 pub type Behavior =
   | opens(Opener)
@@ -24,17 +25,24 @@ pub type Opener =
   | descriptor_and_path
   | two_descriptors
   | connection
-  | unsure  // It may or may not hold a file open, as anything that's called `open` may.
+  | process  // It opens nothing unless it's given a pipe.
+  | unsure   // It may or may not hold a file open, as anything that's called `open` may.
 
 // The end of a `with` block calls this.
 pub const with_exit = "__exit__"
 
 table closing_methods(opener: Opener) -> Str {
   :connection => "close"
+  :process    => "communicate __exit__"
   else        => "close __exit__"
 }
 
+// Whether losing what it opens is a leak. If not, it's only listed as unexamined.
+pub fn Opener.is_sure(self) -> Bool { self is not :process | :unsure }
+
 pub fn Opener.is_closed_by(self, method: Str) -> Bool { is_among(method, closing_methods(self)) }
+
+pub fn is_closing_method(name: Str) -> Bool { Opener.all.any(opener => opener.is_closed_by(name)) }
 
 const known: List<(Behavior, Text)> = [
   (
@@ -64,6 +72,7 @@ const known: List<(Behavior, Text)> = [
     :opens(:connection),
     "sqlite3.connect sqlite3.Connection sqlite3.dbapi2.connect sqlite3.dbapi2.Connection",
   ),
+  (:opens(:process), "subprocess.Popen"),
   (:opens(:descriptor), "os.open os.dup"),
   (:opens(:descriptor_and_path), "tempfile.mkstemp"),
   (:opens(:two_descriptors), "os.pipe os.pipe2 os.openpty pty.openpty"),
@@ -141,6 +150,16 @@ pub fn behavior(name: Str) -> Behavior? {
   }
 
   if plain.ends_with(".open") { :opens(:unsure) } else { none }
+}
+
+// The value of subprocess.PIPE.
+pub const pipe = -1
+
+pub table number_named(name: Str) -> Bound? {
+  "subprocess.PIPE" or "asyncio.subprocess.PIPE" => pipe
+  "subprocess.STDOUT" or "asyncio.subprocess.STDOUT" => -2
+  "subprocess.DEVNULL" or "asyncio.subprocess.DEVNULL" => -3
+  else => none
 }
 
 // What a method is taken to do when its object's class isn't known.

@@ -74,10 +74,9 @@ fn Meanings.of_source(self, names: Names, source: Source) -> List<Meaning> {
 // A name that nothing binds is a built-in, unless an `import *` is known to supply it.
 fn unbound(names: Names, name: Str) -> Meaning {
   for module in reverse names.star_imports {
-    match library.behavior("{module}.{name}") {
-      some(:opens(:unsure)) | some(:borrows) | none => {}
-      else => return :external("{module}.{name}")
-    }
+    full_name = "{module}.{name}"
+    is_supplied = library.behavior(full_name) is not some(:opens(:unsure)) | some(:borrows) | none
+    if is_supplied or library.number_named(full_name) is not none { return :external(full_name) }
   }
 
   :external(name)

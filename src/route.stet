@@ -113,7 +113,7 @@ pub fn State.step(edit self, graph: Graph, focus: Focus, id: EdgeId) -> Outcome 
       if not @may_open(graph, focus, id) { return :stops }
       @opened = opener
       @set_holder(slot, [Place {}])
-      if opener == :unsure { @add_doubt(id) }
+      if not opener.is_sure() { @add_doubt(id) }
     }
     :close(slot, method) => if @is_closed_by(slot, method) { return :stops }
     :escape(slot, _) => if @holds(slot) { @add_doubt(id) }

@@ -55,6 +55,9 @@ const runner = """
 
 test "a stream that isn't known may be a pipe, once a PIPE is on the loose" {
   expect findings_in(runner + "import subprocess as s\ns.run(cmd, stdout=s.PIPE)").is_empty()
+  expect findings_in(
+    runner + "import subprocess as s\ndef f():\n out = s.PIPE\n Popen(cmd, stdout=out)"
+  ).map(finding => finding.line) == [10]
   expect findings_in(runner + "from subprocess import PIPE as P\nby_options(cmd, stdout=P)")
       .map(finding => finding.line)
     == [2, 3, 4]

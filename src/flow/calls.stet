@@ -16,7 +16,8 @@ fn Builder.call(edit self, node: Node) -> Slot {
   if callee.kind == :attribute { return @method_call(node, callee) }
 
   if callee.kind != :identifier { _ = @value(callee) }
-  @unknown_call(node)
+  arguments = @arguments(node)
+  @unknown_call(node, arguments)
 }
 
 // What the callee does, if it's known and the same for everything that the callee can be.
@@ -81,7 +82,12 @@ fn Builder.method_call(edit self, node: Node, callee: Node) -> Slot {
       none => {
         @check_cursor(callee, object)
         @disturb(callee.child("value"), object, :contents)
-        @unknown_call(node, seldom_fails: callee.word() is "append" | "add")
+        arguments = @arguments(node)
+        if library.is_closing_method(callee.word()) {
+          @emit(node.line, :close(object, callee.word()))
+        }
+
+        @unknown_call(node, arguments, seldom_fails: callee.word() is "append" | "add")
       }
     }
   }
@@ -172,6 +178,14 @@ fn Builder.open_call(
   }
 
   @may_raise(line)
+  if opener == :process {
+    @emit(line, :fresh(result))
+    if not @split_by_pipes(line, arguments, after) {
+      @at = after
+      return result
+    }
+  }
+
   opened = match opener {
     :descriptor_and_path => @pack(line, [@open(line, opener), @unknown(line)])
     :two_descriptors => @pack(line, [@open(line, opener), @open(line, opener)])
@@ -188,7 +202,7 @@ fn Builder.open_call(
 fn Builder.open(edit self, line: Int, opener: Opener) -> Slot {
   (slot, after) = (@temporary(), @point())
   @link(after, line, :open(slot, opener), :opens)
-  @link(after, line, if opener == :unsure { :fresh(slot) } else { :constant(slot, :stream) })
+  @link(after, line, if opener.is_sure() { :constant(slot, :stream) } else { :fresh(slot) })
   @at = after
   slot
 }
@@ -211,8 +225,12 @@ fn is_descriptor(node: Node) -> Bool {
     or (node.kind == :call and node.child("func").word() == "fileno")
 }
 
-fn Builder.unknown_call(edit self, node: Node, seldom_fails: Bool = false) -> Slot {
-  arguments = @arguments(node)
+fn Builder.unknown_call(
+  edit self,
+  node: Node,
+  arguments: [Argument],
+  seldom_fails: Bool = false,
+) -> Slot {
   @pass_away(node, arguments)
   if seldom_fails { @may_raise_if_expected(node.line) } else { @may_raise(node.line) }
   @unknown(node.line)

@@ -6,6 +6,7 @@ part formulas
 part tuples
 part calls
 part connections
+part processes
 part helpers
 part exceptions
 part managers
@@ -70,6 +71,7 @@ pub fn build(names: Names) -> Graph {
 
   root = names.units[0].node
   builder.closes_through_cursors = has_node(root, node => builder.may_close_through_cursor(node))
+  builder.graph.has_loose_pipe = builder.has_loose_pipe(root)
 
   for _ in names.units { builder.entries.push(builder.point()) }
   for id: UnitId, unit in names.units { builder.add_body(id, unit.node) }

@@ -1,0 +1,65 @@
+part of flow
+
+// Leads the routes on which this call gives its process no pipe to `unpiped`, and goes on with the
+// rest. Returns false if there can't be any.
+fn Builder.split_by_pipes(edit self, line: Int, arguments: [Argument], unpiped: Point) -> Bool {
+  streams = [(3, "stdin"), (4, "stdout"), (5, "stderr")].filter_map(
+    ((position, keyword)) => argument_for(arguments, position, keyword)
+  )
+  spread = arguments.filter(argument => argument.keyword == "" or argument.node.kind == :starred)
+
+  piped = @point()
+  var may_be_piped = false
+  for argument in streams + spread {
+    if not @may_be_pipe(argument.node) { continue }
+    may_be_piped = true
+
+    // What a `**` holds isn't known, whatever is known of the dictionary.
+    value = if argument.keyword == "" { @unknown(line) } else { argument.value }
+    next = @point()
+    @fork(line, value, :equals(:number(library.pipe)), piped, next)
+    @at = next
+  }
+
+  @go(unpiped)
+  @at = piped
+  may_be_piped
+}
+
+fn Builder.may_be_pipe(self, node: Node) -> Bool {
+  if @constant_of(node) is some(constant) { return constant == :number(library.pipe) }
+  @is_pipe(node) or @graph.has_loose_pipe
+}
+
+// Anything that's called PIPE counts, since a module may pass on subprocess's.
+fn Builder.is_pipe(self, node: Node) -> Bool {
+  match node.kind {
+    :attribute => node.word() == "PIPE"
+    :identifier | :if_exp => @meanings.of(@names, node)
+      .any(meaning => meaning is :external(name) and name.split('.').last() == "PIPE")
+    else => false
+  }
+}
+
+fn Builder.has_loose_pipe(self, node: Node) -> Bool {
+  if @is_pipe(node) { return true }
+
+  // A function's own name for PIPE is recognized wherever it's used.
+  if node.kind == :assign
+      and node.children is [target, source]
+      and target.kind == :identifier
+      and @is_pipe(source)
+      and @is_pipe(target)
+      and @names.slot(target, target.word()) is some(slot)
+      and @names.units[slot.owner].node.kind is not :module | :class_def {
+    return false
+  }
+
+  takes_pipes = node.kind == :call
+    and @meanings.external_name(@names, node.child("func")) is some(name)
+    and name.cut('.').0 is "subprocess" | "asyncio"
+  node.children.any(child => {
+    value = if child.kind == :keyword { child.child("value") } else { child }
+    not (takes_pipes and @is_pipe(value)) and @has_loose_pipe(value)
+  })
+}
