@@ -15,7 +15,7 @@
 ## Other rules
 - A sqlite3 connection counts as a file in all of these rules. Only `":memory:"` written in the call itself opens nothing, and not a variable that holds it, or a `file:` URI.
 - Cursors aren't followed. In a script that closes some `x.connection`, or assigns it to a name, a connection that isn't seen to be closed after it gets a cursor is unexamined.
-- A `Popen`'s stream that isn't known, such as a parameter or `**options`, may be a pipe only if the script has a `PIPE` that isn't given straight to subprocess. Closing its pipes one by one leaves it unexamined. One that a helper returns is its caller's.
+- A `Popen`'s stream that isn't known, such as a parameter or `**options`, may be a pipe only if one of the given scripts has a `PIPE` that isn't given straight to subprocess. Closing its pipes one by one leaves it unexamined. One that a helper returns is its caller's.
 - Each place that opens a file, or gets one from a helper, is reported as a leak at most once, by its shortest route with the fewest exceptions. It may be listed as unexamined as well, for another route.
 - A leak needs an exception if its route has one anywhere, even before the open or caught in a helper.
 - A global that's opened on first use is reported once, and not at every call that could be the first.

@@ -15,12 +15,33 @@ import ./tree
 const state_limit = 200_000
 
 // Collects what's found in each script, since some findings depend on several.
-pub type Survey { findings: List<Finding> = [], borders: List<Border> = [] }
+pub type Survey { findings: List<Finding> = [], scripts: List<Examined> = [] }
+
+data Examined {
+  alone: Reading,
+  if_sent_pipe: Reading?,  // It's none if a PIPE from another script would change nothing.
+}
+
+data Reading {
+  findings: List<Finding>,
+  border: Frozen<Border>,
+  has_loose_pipe: Bool,
+  needs_no_loose_pipe: Bool,
+}
 
 pub fn Survey.new() -> Survey { Survey {} }
 
 pub fn Survey.findings_so_far(self) -> List<Finding> {
-  @findings + borders.unfollowed_callers(@borders)
+  is_pipe_loose = @scripts.any(script => script.alone.has_loose_pipe)
+  readings = @scripts.map(script => if is_pipe_loose and script.if_sent_pipe is some(reading) {
+    reading
+  } else {
+    script.alone
+  })
+
+  @findings
+    + readings.flat_map(reading => reading.findings)
+    + borders.unfollowed_callers(readings.map(reading => reading.border))
 }
 
 pub fn Survey.pass_over(edit self, path: Str, line: Int, why: Str) {
@@ -30,12 +51,23 @@ pub fn Survey.pass_over(edit self, path: Str, line: Int, why: Str) {
 pub fn Survey.examine(edit self, path: Str, source: [u8], limit: Int = state_limit) {
   script = tree.parse(source) catch e { return @pass_over(path, e.line(), e.message()) }
   names = Names(script.root)
-  var graph = flow.build(names)
+  alone = reading_of(path, script.lines, names, flow.build(names), limit)
+  if_sent_pipe: Reading? = if alone.needs_no_loose_pipe {
+    reading_of(path, script.lines, names, flow.build(names, is_sent_pipe: true), limit)
+  } else {
+    none
+  }
+
+  @scripts.push(Examined { alone, if_sent_pipe })
+}
+
+fn reading_of(path: Str, lines: [Text], names: Names, take built: Graph, limit: Int) -> Reading {
+  var graph = built
   sharing.mark(edit graph, names)
   summaries.connect_calls(edit graph, limit)
   var verdicts = sites.examine_all(edit graph, limit)
 
-  explainer = Explainer { path, lines: script.lines, names, graph }
+  explainer = Explainer { path, lines, names, graph }
   var findings = gaps(names, graph).map(gap => report.unexamined(path, gap.line, gap.why))
 
   // A global that's opened on first use is reported once, and not at every call that may be first.
@@ -55,9 +87,12 @@ pub fn Survey.examine(edit self, path: Str, source: [u8], limit: Int = state_lim
     findings.append(explainer.findings(site, verdict))
   }
 
-  // Some code, such as a loop's test, is in the graph twice.
-  @findings.append(Set.of(findings).keys())
-  @borders.push(border(path, names, graph))
+  Reading {
+    findings: Set.of(findings).keys(),  // Some code, such as a loop's test, is in the graph twice.
+    border: Frozen.of(border(path, names, graph)),
+    has_loose_pipe: graph.has_loose_pipe,
+    needs_no_loose_pipe: graph.needs_no_loose_pipe,
+  }
 }
 
 fn border(path: Str, names: Names, graph: Graph) -> Border {

@@ -15,7 +15,7 @@ pub data Border {
   imported: Set<Text> = Set(),  // each part of each imported name
 }
 
-pub fn unfollowed_callers(borders: [Border]) -> List<Finding> {
+pub fn unfollowed_callers(borders: [Frozen<Border>]) -> List<Finding> {
   var homes = Map<Supplier, List<Text>>()
   for border in borders {
     for supplier in border.suppliers { homes.get_or_insert(supplier, []).push(border.path) }

@@ -22,6 +22,7 @@ pub data Graph {
 
   // A PIPE is loose if it isn't given straight to subprocess, and so may turn up in any value.
   has_loose_pipe: Bool = false,
+  needs_no_loose_pipe: Bool = false,  // A process is taken to have no pipe only for want of one.
 }
 
 pub data Body {

@@ -160,3 +160,12 @@ test "a process's pipes are unexamined, short of a with or communicate()" {
 
     """
 }
+
+test "a PIPE may come from another of the scripts" {
+  files = [
+    ("util.py", "from subprocess import Popen\ndef run(cmd, **how): Popen(cmd, **how).wait()"),
+    ("user.py", "import subprocess, util\nutil.run('ls', stdout=subprocess.PIPE)"),
+  ]
+  expect run(each("util.py user.py", "user.py util.py"), files) == 3
+  expect Stdout.out.contains("util.py:2: can't tell whether this process's pipes are closed")
+}

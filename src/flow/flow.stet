@@ -55,7 +55,7 @@ type Builder {
   aliased: List<Meaning> = [],   // what the variable that's being assigned is known to stand for
 }
 
-pub fn build(names: Names) -> Graph {
+pub fn build(names: Names, is_sent_pipe: Bool = false) -> Graph {
   graph = Graph { exits: [[]] }
   nowhere = Point.at(graph.exits, 0)
   var builder = Builder {
@@ -71,7 +71,7 @@ pub fn build(names: Names) -> Graph {
 
   root = names.units[0].node
   builder.closes_through_cursors = has_node(root, node => builder.may_close_through_cursor(node))
-  builder.graph.has_loose_pipe = builder.has_loose_pipe(root)
+  builder.graph.has_loose_pipe = is_sent_pipe or builder.has_loose_pipe(root)
 
   for _ in names.units { builder.entries.push(builder.point()) }
   for id: UnitId, unit in names.units { builder.add_body(id, unit.node) }

@@ -26,9 +26,12 @@ fn Builder.split_by_pipes(edit self, line: Int, arguments: [Argument], unpiped: 
   may_be_piped
 }
 
-fn Builder.may_be_pipe(self, node: Node) -> Bool {
+fn Builder.may_be_pipe(edit self, node: Node) -> Bool {
   if @constant_of(node) is some(constant) { return constant == :number(library.pipe) }
-  @is_pipe(node) or @graph.has_loose_pipe
+  if @is_pipe(node) or @graph.has_loose_pipe { return true }
+
+  @graph.needs_no_loose_pipe = true
+  false
 }
 
 // Anything that's called PIPE counts, since a module may pass on subprocess's.
