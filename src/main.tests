@@ -169,3 +169,20 @@ test "a PIPE may come from another of the scripts" {
   expect run(each("util.py user.py", "user.py util.py"), files) == 3
   expect Stdout.out.contains("util.py:2: can't tell whether this process's pipes are closed")
 }
+
+test "argparse.FileType is unexamined" {
+  source = """
+    import argparse
+    parser = argparse.ArgumentParser()
+    parser.add_argument("source", type=argparse.FileType("r"))
+    print(parser.parse_args().source.read())
+    """
+  expect run("args.py", [("args.py", source)]) == 3
+  expect Stdout.out == """
+    UNEXAMINED
+    args.py:3: the files that argparse.FileType opens aren't followed
+
+    Read 1 script: 0 likely leaks, 0 that need an exception, 1 unexamined.
+
+    """
+}
