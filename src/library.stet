@@ -11,6 +11,7 @@ pub type Behavior =
   | borrows_safely  // The same, and it's taken never to raise.
   | computes        // It borrows safely, changes nothing, and gives the same answer each time.
   | converts        // The same, but it raises if its input is bad.
+  | makes_opener    // Its result opens files when the library calls it.
   | makes_path
   | makes_buffer  // It makes a file in memory, which needn't be closed.
   | exits
@@ -114,6 +115,7 @@ const known: List<(Behavior, Text)> = [
       pathlib.Path pathlib.PosixPath pathlib.WindowsPath pathlib.Path.home pathlib.Path.cwd
       """,
   ),
+  (:makes_opener, "argparse.FileType"),
   (:makes_buffer, "io.StringIO io.BytesIO"),
   (:exits, "sys.exit exit quit"),
   (:halts, "os._exit os.abort"),
@@ -150,6 +152,11 @@ pub fn behavior(name: Str) -> Behavior? {
   }
 
   if plain.ends_with(".open") { :opens(:unsure) } else { none }
+}
+
+// Whether it's known to open something, and isn't just called `open`.
+pub fn is_listed_opener(name: Str) -> Bool {
+  by_name.get(name.trim_prefix("builtins.")) is some(:opens(_) | :makes_opener)
 }
 
 // The value of subprocess.PIPE.

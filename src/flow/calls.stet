@@ -39,7 +39,7 @@ fn Builder.check_unfollowed(edit self, node: Node, meaning: Meaning) {
   match meaning {
     :function(unit) | :method(unit) => @graph.indirect_uses.push(IndirectUse { unit, line })
     :external(name) => match library.behavior(name) {
-      some(:opens(_)) =>
+      some(:opens(_) | :makes_opener) =>
         @gap(line, "{name} is used indirectly here, so the files that it opens aren't followed")
       some(_) => {}
       none => @graph.mentions.push(Mention {
@@ -61,7 +61,7 @@ fn Builder.check_getattr(edit self, call: Node) {
   [object, name, ..] = call.all("args") else return
   module = @meanings.external_name(@names, object) else return
   member = if @constant_of(name) is some(:text(text)) { text } else { "open" }
-  if library.behavior("{module}.{member}") is some(:opens(opener)) and opener != :unsure {
+  if library.is_listed_opener("{module}.{member}") {
     @gap(call.line, "{module}.{member} may be fetched by getattr(), which isn't followed")
   }
 }
@@ -132,6 +132,10 @@ fn Builder.library_call(edit self, node: Node, behavior: Behavior) -> Slot {
       if not makes_empty and @range_bounds(node) is none { @may_raise(node.line) }
     }
     :borrows_safely | :computes | :makes_path => @may_raise_if_expected(node.line)
+    :makes_opener => {
+      @gap(node.line, "the files that argparse.FileType opens aren't followed")
+      return @unknown_call(node, arguments)
+    }
     :makes_buffer => return @constant(node.line, :stream)
     :exits => @throw_builtin(node.line, "SystemExit", :exits)
     :lists_variables => if arguments.is_empty() {
