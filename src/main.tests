@@ -186,3 +186,31 @@ test "argparse.FileType is unexamined" {
 
     """
 }
+
+test "scandir, fileinput and mbox are unexamined, unless they're closed" {
+  source = """
+    import fileinput, mailbox, os
+    def first(folder):
+        entries = os.scandir(folder)
+        print(next(entries))
+    def safe(folder):
+        with os.scandir(folder) as entries:
+            print(next(entries))
+    def size(path):
+        box = mailbox.mbox(path)
+        print(len(box))
+    def head(path):
+        lines = fileinput.input(path)
+        print(next(lines))
+    """
+  expect run("others.py", [("others.py", source)]) == 3
+  expect Stdout.out == """
+    UNEXAMINED
+    others.py:3: can't tell whether this is closed: on line 3, it isn't known whether what's opened is a file
+    others.py:9: can't tell whether this is closed: on line 9, it isn't known whether what's opened is a file
+    others.py:12: can't tell whether this is closed: on line 12, it isn't known whether what's opened is a file
+
+    Read 1 script: 0 likely leaks, 0 that need an exception, 3 unexamined.
+
+    """
+}
