@@ -12,6 +12,7 @@ pub type Behavior =
   | computes        // It borrows safely, changes nothing, and gives the same answer each time.
   | converts        // The same, but it raises if its input is bad.
   | makes_opener    // Its result opens files when the library calls it.
+  | closes_current_input
   | makes_path
   | makes_buffer  // It makes a file in memory, which needn't be closed.
   | exits
@@ -19,29 +20,32 @@ pub type Behavior =
   | runs_hidden_code
   | lists_variables
 
-pub type Opener =
-  | file     // Given a descriptor, it takes that over.
-  | archive  // Given an open file, it opens nothing, and leaves that one open.
-  | descriptor
-  | descriptor_and_path
-  | two_descriptors
-  | connection
-  | process  // It opens nothing unless it's given a pipe.
-  | unsure   // It may or may not hold a file open, as anything that's called `open` may.
+// The kinds of call that open something. Losing it is a leak if the kind `is_sure`, and otherwise
+// is only listed as unexamined. One that `may_keep` a file that it's given raises a doubt.
+pub table Opener      | is_sure: Bool | may_keep: Bool | closers: Str {
+  // Given a descriptor, it takes that over.
+  file                | true          | false          | "close __exit__"
+  // Given an open file, it opens nothing, and leaves that one open.
+  archive             | true          | false          | "close __exit__"
+  descriptor          | true          | false          | "close __exit__"
+  descriptor_and_path | true          | false          | "close __exit__"
+  two_descriptors     | true          | false          | "close __exit__"
+  connection          | true          | false          | "close"
+  // It opens nothing unless it's given a pipe.
+  process             | false         | false          | "communicate __exit__"
+  // It may or may not hold a file open, as anything that's called `open` may.
+  unsure              | false         | true           | "close __exit__"
+  borrower            | false         | false          | "close __exit__"
+  // fileinput.close() closes it too.
+  current_input       | false         | true           | "close __exit__"
+  // It's false while it's empty.
+  collection          | false         | true           | "close __exit__"
+}
 
 // The end of a `with` block calls this.
 pub const with_exit = "__exit__"
 
-table closing_methods(opener: Opener) -> Str {
-  :connection => "close"
-  :process    => "communicate __exit__"
-  else        => "close __exit__"
-}
-
-// Whether losing what it opens is a leak. If not, it's only listed as unexamined.
-pub fn Opener.is_sure(self) -> Bool { self is not :process | :unsure }
-
-pub fn Opener.is_closed_by(self, method: Str) -> Bool { is_among(method, closing_methods(self)) }
+pub fn Opener.is_closed_by(self, method: Str) -> Bool { is_among(method, @closers) }
 
 pub fn is_closing_method(name: Str) -> Bool { Opener.all.any(opener => opener.is_closed_by(name)) }
 
@@ -66,13 +70,16 @@ const known: List<(Behavior, Text)> = [
     :opens(:unsure),
     """
       socket.socket socket.create_connection urllib.request.urlopen tempfile.SpooledTemporaryFile
-      h5py.File pandas.ExcelFile pandas.ExcelWriter pandas.HDFStore
+      h5py.File pandas.ExcelFile pandas.ExcelWriter pandas.HDFStore fileinput.FileInput
       """,
   ),
   (
     :opens(:connection),
     "sqlite3.connect sqlite3.Connection sqlite3.dbapi2.connect sqlite3.dbapi2.Connection",
   ),
+  (:opens(:borrower), "os.scandir"),
+  (:opens(:current_input), "fileinput.input"),
+  (:opens(:collection), "mailbox.mbox"),
   (:opens(:process), "subprocess.Popen"),
   (:opens(:descriptor), "os.open os.dup"),
   (:opens(:descriptor_and_path), "tempfile.mkstemp"),
@@ -85,6 +92,7 @@ const known: List<(Behavior, Text)> = [
   (:converts, "int float"),
   (:borrows_first, "next dict sum min max"),
   (:closes, "os.close"),
+  (:closes_current_input, "fileinput.close"),
   (
     :borrows,
     """

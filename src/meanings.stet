@@ -75,8 +75,10 @@ fn Meanings.of_source(self, names: Names, source: Source) -> List<Meaning> {
 fn unbound(names: Names, name: Str) -> Meaning {
   for module in reverse names.star_imports {
     full_name = "{module}.{name}"
-    is_supplied = library.behavior(full_name) is not some(:opens(:unsure)) | some(:borrows) | none
-    if is_supplied or library.number_named(full_name) is not none { return :external(full_name) }
+    is_supplied = library.is_listed_opener(full_name)
+      or library.number_named(full_name) is not none
+      or library.behavior(full_name) is not some(:opens(:unsure)) | some(:borrows) | none
+    if is_supplied { return :external(full_name) }
   }
 
   :external(name)

@@ -113,12 +113,12 @@ pub fn State.step(edit self, graph: Graph, focus: Focus, id: EdgeId) -> Outcome 
       if not @may_open(graph, focus, id) { return :stops }
       @opened = opener
       @set_holder(slot, [Place {}])
-      if not opener.is_sure() { @add_doubt(id) }
+      if not opener.is_sure { @add_doubt(id) }
     }
     :close(slot, method) => if @is_closed_by(slot, method) { return :stops }
     :escape(slot, _) => if @holds(slot) { @add_doubt(id) }
     :doubt(_) => if @is_open() { @add_doubt(id) }
-    :assume(slot, fact) => if @is_file(slot) and not facts.fits_open_file(fact) { return :stops }
+    :assume(slot, fact) => if @is_file(slot) and not @fits_file(fact) { return :stops }
     :compare(left, right, is_same) => match (@is_file(left), @is_file(right)) {
       (true, true) => if not is_same { return :stops }
       (false, false) => {}
@@ -269,6 +269,10 @@ fn Focus.remembers_all(self, slots: [Slot]) -> Bool { slots.all(slot => @remembe
 fn State.holds(self, slot: Slot) -> Bool { @holders.any(holder => holder.slot == slot) }
 
 fn State.is_file(self, slot: Slot) -> Bool { @place_at(slot, none) is not none }
+
+fn State.fits_file(self, fact: facts.Fact) -> Bool {
+  facts.fits_open_file(fact) or (@opened == :collection and fact.test == :is_true)
+}
 
 fn State.is_closed_by(self, slot: Slot, method: Str) -> Bool {
   place = @place_at(slot, none) else return false

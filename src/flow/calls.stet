@@ -119,6 +119,7 @@ fn Builder.library_call(edit self, node: Node, behavior: Behavior) -> Slot {
       return manager
     }
     :closes => @emit(node.line, :close(first, "close"))
+    :closes_current_input => @emit(node.line, :close(@current_input, "close"))
     :borrows | :borrows_first | :converts => {
       if behavior == :borrows_first {
         // `min(a, b)` returns one of them, where `min(a)` only reads it.
@@ -160,7 +161,7 @@ fn Builder.open_call(
   first: Slot,
 ) -> Slot {
   line = node.line
-  if opener == :unsure { @pass_away(node, arguments) }
+  if opener.may_keep { @pass_away(node, arguments) }
   is_stream = opener == :archive and @constants.get(first) is some(:stream | :standard(_))
   if is_stream or is_given_open_file(opener, arguments) or @is_in_memory(opener, arguments) {
     @may_raise(line)
@@ -196,6 +197,7 @@ fn Builder.open_call(
     else => @open(line, opener)
   }
 
+  if opener == :current_input { @emit(line, :assign(@current_input, opened)) }
   @emit(line, :assign(result, opened))
   @join(after)
   result
@@ -206,7 +208,7 @@ fn Builder.open_call(
 fn Builder.open(edit self, line: Int, opener: Opener) -> Slot {
   (slot, after) = (@temporary(), @point())
   @link(after, line, :open(slot, opener), :opens)
-  @link(after, line, if opener.is_sure() { :constant(slot, :stream) } else { :fresh(slot) })
+  @link(after, line, if opener.is_sure { :constant(slot, :stream) } else { :fresh(slot) })
   @at = after
   slot
 }

@@ -42,7 +42,8 @@ type Builder {
   entries: List<Point> = [],  // for each unit
   next_slot: Int,
   unit: UnitId,
-  at: Point,  // where the next edge starts
+  at: Point,            // where the next edge starts
+  current_input: Slot,  // what the unit's latest fileinput.input() returned
   exit: Point,
   unwind: Point,           // where an exception leaves the unit
   handling: Slot? = none,  // the exception that a bare `raise` means
@@ -58,18 +59,20 @@ type Builder {
 pub fn build(names: Names, is_sent_pipe: Bool = false) -> Graph {
   graph = Graph { exits: [[]] }
   nowhere = Point.at(graph.exits, 0)
+  top = UnitId.at(names.units, 0)
   var builder = Builder {
     names,
     meanings: Meanings(names),
     graph,
     next_slot: names.variables.size,
-    unit: UnitId.at(names.units, 0),
+    unit: top,
+    current_input: Slot { number: 0, owner: top },
     at: nowhere,
     exit: nowhere,
     unwind: nowhere,
   }
 
-  root = names.units[0].node
+  root = names.units[top].node
   builder.closes_through_cursors = has_node(root, node => builder.may_close_through_cursor(node))
   builder.graph.has_loose_pipe = is_sent_pipe or builder.has_loose_pipe(root)
 
@@ -84,6 +87,7 @@ fn Builder.add_body(edit self, unit: UnitId, node: Node) {
   @at = @entries[Int(unit)]
   @exit = @point()
   @unwind = @point()
+  @current_input = @temporary()
   result = @temporary()
   @graph.bodies.push(Body { entry: @at, result, first_edge: @graph.edges.size })
 
