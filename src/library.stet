@@ -40,6 +40,17 @@ pub table Opener      | is_sure: Bool | may_keep: Bool | closers: Str {
   current_input       | false         | true           | "close __exit__"
   // It's false while it's empty.
   collection          | false         | true           | "close __exit__"
+  memory_map          | false         | false          | "close __exit__"
+  // Given an open file, it opens nothing.
+  reader              | false         | true           | "close __exit__"
+  client              | false         | true           | "close quit __exit__"
+  // Its close() only closes a folder of mail.
+  imap_client         | false         | true           | "logout shutdown __exit__"
+  server              | false         | true           | "server_close __exit__"
+  pool                | false         | true           | "close terminate shutdown __exit__"
+  registry_key        | false         | true           | "close Close __exit__"
+  pair                | false         | true           | "close __exit__"
+  second_of_pair      | false         | true           | "close __exit__"
 }
 
 // The end of a `with` block calls this.
@@ -67,23 +78,99 @@ const known: List<(Behavior, Text)> = [
       """,
   ),
   (
-    :opens(:unsure),
-    """
-      socket.socket socket.create_connection urllib.request.urlopen tempfile.SpooledTemporaryFile
-      h5py.File pandas.ExcelFile pandas.ExcelWriter pandas.HDFStore fileinput.FileInput
-      """,
-  ),
-  (
     :opens(:connection),
     "sqlite3.connect sqlite3.Connection sqlite3.dbapi2.connect sqlite3.dbapi2.Connection",
   ),
-  (:opens(:borrower), "os.scandir"),
-  (:opens(:current_input), "fileinput.input"),
-  (:opens(:collection), "mailbox.mbox"),
-  (:opens(:process), "subprocess.Popen"),
   (:opens(:descriptor), "os.open os.dup"),
   (:opens(:descriptor_and_path), "tempfile.mkstemp"),
   (:opens(:two_descriptors), "os.pipe os.pipe2 os.openpty pty.openpty"),
+  (
+    :opens(:process),
+    """
+      subprocess.Popen asyncio.create_subprocess_exec asyncio.create_subprocess_shell
+      asyncio.subprocess.create_subprocess_exec asyncio.subprocess.create_subprocess_shell
+      """,
+  ),
+  (
+    :opens(:unsure),
+    """
+      asyncio.new_event_loop asyncio.Runner asyncio.SelectorEventLoop asyncio.ProactorEventLoop
+      asyncio.start_server asyncio.start_unix_server asyncore.file_dispatcher
+      asyncore.file_wrapper distutils.text_file.TextFile fileinput.FileInput
+      http.client.HTTPConnection http.client.HTTPSConnection importlib.resources.open_binary
+      importlib.resources.open_text logging.handlers.BaseRotatingHandler
+      logging.handlers.DatagramHandler logging.handlers.SocketHandler
+      logging.handlers.SysLogHandler msvcrt.open_osfhandle multiprocessing.Queue
+      multiprocessing.JoinableQueue multiprocessing.SimpleQueue multiprocessing.connection.Client
+      multiprocessing.connection.Listener multiprocessing.shared_memory.SharedMemory
+      ossaudiodev.openmixer pty.slave_open select.devpoll select.epoll select.kqueue
+      selectors.DefaultSelector selectors.DevpollSelector selectors.EpollSelector
+      selectors.KqueueSelector smtpd.SMTPServer smtpd.DebuggingServer smtpd.PureProxy
+      socket.socket socket.SocketType socket.create_connection socket.create_server socket.dup
+      socket.fromfd socket.fromshare ssl.wrap_socket telnetlib.Telnet
+      tempfile.SpooledTemporaryFile urllib.request.urlopen xmlrpc.client.Server
+      xmlrpc.client.ServerProxy h5py.File pandas.ExcelFile pandas.ExcelWriter pandas.HDFStore
+      """,
+  ),
+  (:opens(:borrower), "os.scandir posix.scandir os.eventfd os.memfd_create os.pidfd_open"),
+  (:opens(:memory_map), "mmap.mmap"),
+  (
+    :opens(:reader),
+    """
+      aifc.Aifc_read aifc.Aifc_write sunau.Au_read sunau.Au_write wave.Wave_read wave.Wave_write
+      tarfile.TarFile.taropen tarfile.TarFile.gzopen tarfile.TarFile.bz2open
+      tarfile.TarFile.xzopen xml.dom.pulldom.parse xml.etree.ElementTree.iterparse
+      xml.etree.cElementTree.iterparse zipfile.Path zipfile.PyZipFile
+      """,
+  ),
+  (:opens(:current_input), "fileinput.input"),
+  (:opens(:collection), "mailbox.mbox mailbox.MMDF mailbox.Babyl shelve.DbfilenameShelf"),
+  (
+    :opens(:client),
+    """
+      ftplib.FTP ftplib.FTP_TLS nntplib.NNTP nntplib.NNTP_SSL poplib.POP3 poplib.POP3_SSL
+      smtplib.SMTP smtplib.SMTP_SSL smtplib.LMTP
+      """,
+  ),
+  (:opens(:imap_client), "imaplib.IMAP4 imaplib.IMAP4_SSL imaplib.IMAP4_stream"),
+  (
+    :opens(:server),
+    """
+      http.server.HTTPServer http.server.ThreadingHTTPServer socketserver.TCPServer
+      socketserver.UDPServer socketserver.UnixStreamServer socketserver.UnixDatagramServer
+      socketserver.ForkingTCPServer socketserver.ForkingUDPServer socketserver.ThreadingTCPServer
+      socketserver.ThreadingUDPServer socketserver.ThreadingUnixStreamServer
+      socketserver.ThreadingUnixDatagramServer wsgiref.simple_server.WSGIServer
+      wsgiref.simple_server.make_server xmlrpc.server.SimpleXMLRPCServer
+      xmlrpc.server.MultiPathXMLRPCServer xmlrpc.server.DocXMLRPCServer
+      """,
+  ),
+  (
+    :opens(:pool),
+    """
+      concurrent.futures.ProcessPoolExecutor concurrent.futures.process.ProcessPoolExecutor
+      multiprocessing.Manager multiprocessing.Pool multiprocessing.dummy.Pool
+      multiprocessing.pool.Pool multiprocessing.pool.ThreadPool
+      """,
+  ),
+  (
+    :opens(:registry_key),
+    """
+      winreg.ConnectRegistry winreg.CreateKey winreg.CreateKeyEx winreg.OpenKey winreg.OpenKeyEx
+      """,
+  ),
+  (
+    :opens(:pair),
+    """
+      multiprocessing.Pipe multiprocessing.connection.Pipe socket.socketpair
+      """,
+  ),
+  (
+    :opens(:second_of_pair),
+    """
+      asyncio.open_connection asyncio.open_unix_connection os.forkpty pty.fork
+      """,
+  ),
   (
     :wraps,
     "io.TextIOWrapper io.BufferedReader io.BufferedWriter io.BufferedRandom codecs.EncodedFile",
@@ -91,13 +178,13 @@ const known: List<(Behavior, Text)> = [
   (:manages, "contextlib.closing"),
   (:converts, "int float"),
   (:borrows_first, "next dict sum min max"),
-  (:closes, "os.close"),
+  (:closes, "os.close socket.close winreg.CloseKey"),
   (:closes_current_input, "fileinput.close"),
   (
     :borrows,
     """
       print list tuple set sorted any all enumerate zip map filter repr format
-      range webbrowser.open time.sleep configparser.ConfigParser mmap.mmap
+      range webbrowser.open time.sleep configparser.ConfigParser
       xml.etree.ElementTree.parse xml.dom.minidom.parse collections.Counter
       itertools.islice itertools.chain itertools.groupby itertools.zip_longest itertools.takewhile
       itertools.dropwhile

@@ -57,3 +57,61 @@ test "an empty mailbox is false, though it's open" {
 test "scandir only borrows a descriptor" {
   check("import os\nfd = os.open(p, 0)  # likely\nwith os.scandir(fd): pass")
 }
+
+test "each kind of handle is closed in its own way" {
+  (call, closer, other) = each(
+    ("smtplib.SMTP", "quit", "noop"),
+    ("imaplib.IMAP4", "logout", "close"),
+    ("http.server.HTTPServer", "server_close", "shutdown"),
+    ("socket.create_server", "close", "shutdown"),
+    ("multiprocessing.Pool", "terminate", "join"),
+    ("concurrent.futures.ProcessPoolExecutor", "shutdown", "submit"),
+    ("winreg.OpenKey", "Close", "Detach"),
+  )
+  check("""
+    import {call.cut('.').0}
+    {call}(p).{closer}()
+    {call}(p).{other}()  # unexamined
+    with {call}(p): work()
+    """)
+}
+
+test "a handle may come in a pair, or be a descriptor" {
+  check("""
+    import os, pty, socket
+    a, b = socket.socketpair()
+    with a, b: work()
+    c, d = socket.socketpair()  # unexamined
+    c.close()
+    pid, fd = pty.fork()
+    os.close(fd)
+    os.close(os.memfd_create(p))
+    os.memfd_create(p)  # unexamined
+    """)
+}
+
+test "a handle may be awaited" {
+  check("""
+    import asyncio
+    async def careful(p):
+        reader, writer = await asyncio.open_connection(p)
+        writer.close()
+        child = await asyncio.create_subprocess_exec(p, stdout=asyncio.subprocess.PIPE)
+        await child.communicate()
+        await asyncio.create_subprocess_exec(p)
+
+    async def careless(p):
+        reader, writer = await asyncio.open_connection(p)  # unexamined
+        await asyncio.create_subprocess_shell(p, asyncio.subprocess.PIPE)  # unexamined
+    """)
+}
+
+test "a reader that's given an open file opens nothing, and a map doesn't close its file" {
+  check("""
+    import mmap
+    from xml.etree.ElementTree import iterparse
+    next(iterparse(p))  # unexamined
+    with open(p) as f: next(iterparse(f))
+    with mmap.mmap(open(p).fileno(), 0): pass  # likely
+    """)
+}

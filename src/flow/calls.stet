@@ -162,18 +162,18 @@ fn Builder.open_call(
 ) -> Slot {
   line = node.line
   if opener.may_keep { @pass_away(node, arguments) }
-  is_stream = opener == :archive and @constants.get(first) is some(:stream | :standard(_))
+  is_stream = opener is :archive | :reader and @constants.get(first) is some(:stream | :standard(_))
   if is_stream or is_given_open_file(opener, arguments) or @is_in_memory(opener, arguments) {
     @may_raise(line)
     return @constant(line, :stream)
   }
 
   (result, after) = (@temporary(), @point())
-  if opener is :file | :archive {
+  if opener is :file | :archive | :reader {
     (given_stream, given_path) = (@point(), @point())
     @fork(line, first, :is_stream, given_stream, given_path)
     @at = given_stream
-    if opener == :archive { @may_raise(line) }
+    if opener != :file { @may_raise(line) }
     @link(
       after,
       line,
@@ -193,7 +193,8 @@ fn Builder.open_call(
 
   opened = match opener {
     :descriptor_and_path => @pack(line, [@open(line, opener), @unknown(line)])
-    :two_descriptors => @pack(line, [@open(line, opener), @open(line, opener)])
+    :second_of_pair => @pack(line, [@unknown(line), @open(line, opener)])
+    :two_descriptors | :pair => @pack(line, [@open(line, opener), @open(line, opener)])
     else => @open(line, opener)
   }
 
@@ -219,6 +220,16 @@ fn is_given_open_file(opener: Opener, arguments: [Argument]) -> Bool {
     argument => argument.keyword == "fileobj"
       or (argument.keyword == "closefd" and argument.node.word() == "False")
   ) or (opener == :file and arguments.first() is some(first) and is_descriptor(first.node))
+}
+
+fn Builder.is_in_memory(self, opener: Opener, arguments: [Argument]) -> Bool {
+  (keyword, memory) = match opener {
+    :connection => ("database", Constant.text(":memory:"))
+    :memory_map => ("fileno", Constant.number(-1))
+    else => return false
+  }
+
+  argument_for(arguments, 0, keyword) is some(given) and @constant_of(given.node) == memory
 }
 
 fn argument_for(arguments: [Argument], position: Int, keyword: Str) -> Argument? {

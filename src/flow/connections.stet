@@ -1,11 +1,5 @@
 part of flow
 
-fn Builder.is_in_memory(self, opener: Opener, arguments: [Argument]) -> Bool {
-  opener == :connection
-    and argument_for(arguments, 0, "database") is some(database)
-    and @constant_of(database.node) == :text(":memory:")
-}
-
 // Cursors aren't followed, so making one raises a doubt if the script may close what's behind it.
 fn Builder.check_cursor(edit self, callee: Node, object: Slot) {
   if @closes_through_cursors

@@ -40,6 +40,8 @@ fn Builder.value(edit self, node: Node) -> Slot {
     :await if node.child("value").kind == :call => {
       @awaited = node.child("value").id
       is_followed = @helper_of(node.child("value")) is not none
+        or (@meanings.external_name(@names, node.child("value").child("func")) is some(name)
+          and library.is_listed_opener(name))
       value = @value(node.child("value"))
       if not is_followed { @may_raise(node.line) }
       return value

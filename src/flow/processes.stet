@@ -6,11 +6,17 @@ fn Builder.split_by_pipes(edit self, line: Int, arguments: [Argument], unpiped: 
   streams = [(3, "stdin"), (4, "stdout"), (5, "stderr")].filter_map(
     ((position, keyword)) => argument_for(arguments, position, keyword)
   )
-  spread = arguments.filter(argument => argument.keyword == "" or argument.node.kind == :starred)
+
+  // asyncio's calls have their streams at other positions.
+  others = arguments.filter(
+    argument => argument.keyword == ""
+      or argument.node.kind == :starred
+      or (argument.keyword is none and @is_pipe(argument.node))
+  )
 
   piped = @point()
   var may_be_piped = false
-  for argument in streams + spread {
+  for argument in streams + others {
     if not @may_be_pipe(argument.node) { continue }
     may_be_piped = true
 
