@@ -96,13 +96,6 @@ fn reading_of(path: Str, lines: [Text], names: Names, take built: Graph, limit: 
 }
 
 fn border(path: Str, names: Names, graph: Graph) -> Border {
-  var imported = names.star_imports
-  for variable in names.variables {
-    for source in variable.sources {
-      if source is :imported(name) { imported.push(name) }
-    }
-  }
-
   suppliers = graph.handing_units().filter_map(id => {
     unit = names.units[id]
     parent = names.units[try unit.parent].node.kind
@@ -113,12 +106,7 @@ fn border(path: Str, names: Names, graph: Graph) -> Border {
     }
   })
 
-  Border {
-    path,
-    suppliers,
-    mentions: graph.mentions,
-    imported: Set.of(imported.flat_map(name => name.split('.').map(part => "{part}"))),
-  }
+  Border { path, suppliers, mentions: graph.mentions, imported: names.imported_words() }
 }
 
 fn gaps(names: Names, graph: Graph) -> List<Gap> {

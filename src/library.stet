@@ -50,6 +50,7 @@ pub table Opener      | is_sure: Bool | may_keep: Bool | closers: Str {
   pool                | false         | true           | "close terminate shutdown __exit__"
   registry_key        | false         | true           | "close Close __exit__"
   pair                | false         | true           | "close __exit__"
+  first_of_pair       | false         | true           | "close __exit__"
   second_of_pair      | false         | true           | "close __exit__"
 }
 
@@ -165,6 +166,7 @@ const known: List<(Behavior, Text)> = [
       multiprocessing.Pipe multiprocessing.connection.Pipe socket.socketpair
       """,
   ),
+  (:opens(:first_of_pair), "pty.master_open"),
   (
     :opens(:second_of_pair),
     """
@@ -270,6 +272,18 @@ pub fn method_behavior(name: Str) -> Behavior? {
   if is_among(name, "write writelines writerows join format read_file") { return :borrows }
   if is_among(name, "encode decode") { return :converts }
   if is_among(name, computing_methods) { :computes } else { none }
+}
+
+// These names are too common to go by, unless the script imports the module that they belong to.
+pub fn method_opener(name: Str, argument_count: Int, imported: Set<Text>) -> Opener? {
+  match (name, argument_count) {
+    ("accept", 0) if imported.has("socket") => :first_of_pair
+    ("dup", 0) | ("makefile", _) if imported.has("socket") => :unsure
+    ("wrap_socket", _) if imported.has("ssl") => :unsure
+    ("accept", 0) if imported.has("multiprocessing") => :unsure
+    ("Pool", _) if imported.has("multiprocessing") => :pool
+    else => none
+  }
 }
 
 // Whether a function or method of this name can be expected to give a new answer each time.

@@ -91,6 +91,18 @@ pub fn Names.member(self, class: UnitId, name: Str) -> Slot? {
   if is_overridden { none } else { slots.first_where(slot => slot.owner == class) }
 }
 
+// Each part of each name that's imported.
+pub fn Names.imported_words(self) -> Set<Text> {
+  var imported = @star_imports
+  for variable in @variables {
+    for source in variable.sources {
+      if source is :imported(name) { imported.push(name) }
+    }
+  }
+
+  Set.of(imported.flat_map(name => name.split('.').map(part => "{part}")))
+}
+
 pub fn Unit.name(self) -> Text {
   match @node.kind {
     :module => "the script"

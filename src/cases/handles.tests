@@ -115,3 +115,16 @@ test "a reader that's given an open file opens nothing, and a map doesn't close 
     with mmap.mmap(open(p).fileno(), 0): pass  # likely
     """)
 }
+
+test "a method gives a handle, in a script that imports its module" {
+  check("def on_close(event): event.accept()")
+  check("""
+    import multiprocessing, socket
+    def serve(server, visitor):
+        client, address = server.accept()
+        with client: client.makefile().read()  # unexamined
+        server.accept()  # unexamined
+        tree.accept(visitor)
+        multiprocessing.get_context("spawn").Pool()  # unexamined
+    """)
+}

@@ -103,7 +103,9 @@ fn Builder.method_behavior(self, call: Node) -> Behavior? {
     and not key.contains("/")
     and given.all(constant => constant is not none)
     and call.all("keywords").is_empty()
-  if is_lookup { :computes } else { library.method_behavior(name) }
+  if is_lookup { return :computes }
+  if library.method_opener(name, given.size, @imported) is some(opener) { return :opens(opener) }
+  library.method_behavior(name)
 }
 
 fn Builder.library_call(edit self, node: Node, behavior: Behavior) -> Slot {
@@ -192,7 +194,7 @@ fn Builder.open_call(
   }
 
   opened = match opener {
-    :descriptor_and_path => @pack(line, [@open(line, opener), @unknown(line)])
+    :descriptor_and_path | :first_of_pair => @pack(line, [@open(line, opener), @unknown(line)])
     :second_of_pair => @pack(line, [@unknown(line), @open(line, opener)])
     :two_descriptors | :pair => @pack(line, [@open(line, opener), @open(line, opener)])
     else => @open(line, opener)

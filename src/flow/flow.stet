@@ -38,6 +38,7 @@ data Cleanup {
 type Builder {
   names: read Names,
   meanings: Meanings,
+  imported: Set<Text>,
   graph: Graph,
   entries: List<Point> = [],  // for each unit
   next_slot: Int,
@@ -63,6 +64,7 @@ pub fn build(names: Names, is_sent_pipe: Bool = false) -> Graph {
   var builder = Builder {
     names,
     meanings: Meanings(names),
+    imported: names.imported_words(),
     graph,
     next_slot: names.variables.size,
     unit: top,
