@@ -256,6 +256,11 @@ pub fn is_listed_opener(name: Str) -> Bool {
   by_name.get(name.trim_prefix("builtins.")) is some(:opens(_) | :makes_opener)
 }
 
+// Whether the module is still recognized when a call imports it, as `__import__("os")` does.
+pub fn is_known_by_call(module: Str) -> Bool {
+  is_among(module, "argparse fileinput mailbox os sqlite3 subprocess")
+}
+
 // The value of subprocess.PIPE.
 pub const pipe = -1
 

@@ -44,7 +44,9 @@ pub fn Meanings.of(self, names: Names, node: Node) -> List<Meaning> {
       distinct(@of(names, node.child("value")).map(base => @member(names, base, node.word())))
     :if_exp => distinct(@of(names, node.child("body")) + @of(names, node.child("orelse")))
     :lambda => [:function(names.unit_of(node))]
-    :call => distinct(@of(names, node.child("func")).map(result_of))
+    :call => distinct(
+      @of(names, node.child("func")).map(callee => imported_by(node, callee) else result_of(callee))
+    )
     :bin_op if node.word() == "Div" and @of(names, node.child("left")) == [:path] => [:path]
     :constant if node.word() == "None" => []
     else => [:unknown]
@@ -102,6 +104,18 @@ fn Meanings.member(self, names: Names, base: Meaning, name: Str) -> Meaning {
     :path if name == "open" => :external("pathlib.Path.open")
     :path if library.is_path_member(name) => :path
     else => :unknown
+  }
+}
+
+fn imported_by(call: Node, callee: Meaning) -> Meaning? {
+  if callee is not :external("__import__" | "importlib.import_module") { return none }
+  given = try call.optional("args")
+  if given.kind == :constant
+      and given.words is ["str", module]
+      and library.is_known_by_call(module) {
+    :external(module)
+  } else {
+    none
   }
 }
 

@@ -128,3 +128,18 @@ test "a method gives a handle, in a script that imports its module" {
         multiprocessing.get_context("spawn").Pool()  # unexamined
     """)
 }
+
+test "a module may be imported by a call, or passed on as a database driver" {
+  check("""
+    import importlib, sqlite3
+    lite = importlib.import_module("sqlite3")
+    same = sqlite3
+    lite.connect(p)  # likely
+    same.connect(p).close()
+    __import__("os").scandir(p)  # unexamined
+    def load(driver=sqlite3): driver.connect(p)  # unexamined
+    load(sqlite3)  # unexamined
+    job.driver = sqlite3  # unexamined
+    if sqlite3 is not None and sqlite3: print(sqlite3.version)
+    """)
+}

@@ -1,5 +1,12 @@
 part of flow
 
+// Database modules stand in for one another, so a script may pass one on, for its connect().
+fn Builder.check_driver(edit self, passed_on: Node) {
+  if passed_on.kind == :identifier and @meanings.of(@names, passed_on).has(:external("sqlite3")) {
+    @check_unfollowed(passed_on, :external("sqlite3.connect"))
+  }
+}
+
 // Cursors aren't followed, so making one raises a doubt if the script may close what's behind it.
 fn Builder.check_cursor(edit self, callee: Node, object: Slot) {
   if @closes_through_cursors

@@ -109,6 +109,7 @@ fn Builder.object_of(edit self, attribute: Node) -> Slot {
 }
 
 fn Builder.escape(edit self, node: Node, why: Str) {
+  @check_driver(node)
   value = @value(node)
   @emit(node.line, :escape(value, why))
 }

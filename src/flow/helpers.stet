@@ -42,6 +42,7 @@ fn Builder.helper_call(edit self, node: Node, helper: Helper) -> Slot {
   }
 
   given.append(@arguments(node))
+  for argument in given { @check_driver(argument.node) }
   bindings = @bind(node, helper.unit, given)
   call = Call {
     callee: helper.unit,

@@ -70,6 +70,7 @@ fn Builder.assignment(edit self, node: Node) {
     @aliased = @meanings.of(@names, only)
   }
 
+  if not @aliased.has(:external("sqlite3")) { @check_driver(source) }
   value = @value(source)
   @aliased = []
   for target in targets {
