@@ -9,6 +9,9 @@ def write(name, *parts):
 
 write("closed", *(f"with open('a') as f:\n    x{i} = f.read()\n    if x{i}: print(f)\n" for i in range(3000)))
 write("functions", *(f"def f{i}(p):\n    f = open(p)\n    if p.x: return\n    f.close()\n" for i in range(3000)))
+write("handles", "import sqlite3, subprocess as s\n", *(
+    f"def f{i}(p, out=s.PIPE):\n    with sqlite3.connect(p) as db: s.Popen(p, stdout=out).wait()\n" for i in range(3000)
+))
 write("top_level", *(f"f{i} = open('a')\nif x{i}: print(f{i}.read())\n" for i in range(200)))
 write("relayed", "def g0(): return open('a')\n", *(f"def g{i + 1}(): return g{i}()\n" for i in range(200)), "g200()\n")
 write("elifs", "f = open('a')\nif x == 0: f.close()\n", *(f"elif x == {i}: f.close()\n" for i in range(1, 900)))
@@ -25,6 +28,7 @@ expect_counts() {
 
 expect_counts closed "0 0 0"
 expect_counts functions "3000 0 0"
+expect_counts handles "3000 0 3000"
 expect_counts top_level "200 0 0"
 expect_counts relayed "1 0 0"
 expect_counts elifs "1 0 0"
