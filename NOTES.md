@@ -1,8 +1,8 @@
 # Notes
 
 ## Open questions about the spec
-- CPython usually closes a file once nothing refers to it, so is `open(p).read()` a leak? It's reported as one, since the script never closes it. So is a file that's still open when the script ends.
-- Does a `raise` or a `sys.exit()` in the script "need an exception to happen"? It's taken to, so those routes come after the likely leaks.
+- Is `Popen(cmd, stdout=out)` or `Popen(cmd, **options)` "given `PIPE`", when the value isn't known? It's taken to be only if one of the given scripts has a `PIPE` that doesn't go straight to subprocess. Otherwise it's silent.
+- `communicate(timeout=...)` leaves the pipes open when it times out. Should that be unexamined? Any call of `communicate()` is taken to settle them.
 
 ## Rules that must always hold
 1. A file that's closed on every route is never reported as a leak.
@@ -11,11 +11,18 @@
 4. A trail is a route that the script can take, from the open to where the file is lost.
 5. Likely leaks come before those that need an exception.
 6. My scripts are never run or changed, and a tree from the parser isn't used until its node kinds and depth are checked.
+7. A file that the script never closes is a leak, though CPython may close it. That includes `open(p).read()`, and a file that's still open when the script ends.
+8. A route through a `raise` or a `sys.exit()` needs an exception.
+9. A script never gets the all-clear if it may leave open a sqlite3 connection, a process's pipe, a file from `argparse.FileType` or another of the standard library's handles. README.md says what an all-clear doesn't cover.
+10. A connection that's closed on every route is never reported as a leak, and one that a helper returns is its caller's to close.
 
 ## Other rules
 - A sqlite3 connection counts as a file in all of these rules. Only `":memory:"` written in the call itself opens nothing, and not a variable that holds it, or a `file:` URI.
 - Cursors aren't followed. In a script that closes some `x.connection`, or assigns it to a name, a connection that isn't seen to be closed after it gets a cursor is unexamined.
-- A `Popen`'s stream that isn't known, such as a parameter or `**options`, may be a pipe only if one of the given scripts has a `PIPE` that isn't given straight to subprocess. Closing its pipes one by one leaves it unexamined. One that a helper returns is its caller's.
+- Passing on the sqlite3 module itself, to a helper, an attribute or a collection, is unexamined.
+- Closing a `Popen`'s pipes one by one leaves it unexamined, and so does a route that can raise before `communicate()`. One that a helper returns is its caller's. asyncio's subprocesses have the same rules.
+- A handle that's treated as a socket is closed by its own methods, such as an SMTP client's `quit()`, an IMAP client's `logout()` but not its `close()`, or a `fileinput.close()` in the same function. Reading it to the end doesn't count. Nor does `if box: box.close()`, since an empty mailbox is false.
+- A method named `accept`, `makefile`, `dup`, `wrap_socket` or `Pool` is taken to give a handle if the script imports socket, ssl or multiprocessing, whichever has it.
 - Each place that opens a file, or gets one from a helper, is reported as a leak at most once, by its shortest route with the fewest exceptions. It may be listed as unexamined as well, for another route.
 - A leak needs an exception if its route has one anywhere, even before the open or caught in a helper.
 - A global that's opened on first use is reported once, and not at every call that could be the first.
