@@ -1,0 +1,126 @@
+"""Makes up scripts for against_python.py. A subclass of Writer adds statements of its own kind."""
+import random
+import re
+
+
+class Writer:
+    """Writes a script in which f and g are always None or a file, and a and b are Bools."""
+
+    def __init__(self, seed):
+        self.random = random.Random(seed)
+        self.pick = self.random.choice
+        self.lines = []
+        self.helpers = []
+        self.depth = 0
+        self.in_loop = False
+        self.has_narrow_handler = False
+
+    def script(self):
+        for name in ["one", "two", "main"][self.random.randrange(3):]:
+            self.function(name)
+            self.helpers.append(name)
+        return "\n".join(self.lines) + "\n"
+
+    def function(self, name):
+        self.budget = self.random.randint(2, 9)
+        self.nested(f"def {name}(f, a, b):", self.first_lines(), self.random.randint(2, 4))
+
+    def first_lines(self):
+        return ["g = None", "done = False"]
+
+    def line(self, text):
+        self.lines.append("    " * self.depth + text)
+
+    def nested(self, header, first_lines=(), size=None, **context):
+        """`context` has the attributes that are different inside the block."""
+        self.line(header)
+        context["depth"] = self.depth + 1
+        outer = {name: getattr(self, name) for name in context}
+        vars(self).update(context)
+        for text in first_lines:
+            self.line(text)
+        for _ in range(size or self.random.randint(1, 2)):
+            x, y = self.pick(["fg", "gf", "gf"])
+            self.budget -= 1
+            statement = self.pick(self.simple() + self.compound() * (self.budget > 0))
+            statement(x, y)
+            if statement == self.jump:
+                break
+        vars(self).update(outer)
+
+    def simple(self):
+        usual = [self.open] * 3 + [self.close] * 4 + [self.plain] * 2
+        return usual + [self.jump] * (self.depth > 1) + [self.call] * 3 * bool(self.helpers)
+
+    def compound(self):
+        return [self.branch] * 2 + [self.loop] + [self.attempt] * 2 + [self.manage] + [self.careful] * 2
+
+    def conditions(self):
+        return ["a", "b", "not a", "a and b", "a or not b", "done", "not done", "read_choice()"]
+
+    def condition(self):
+        return self.pick(self.conditions())
+
+    def open(self, x, y):
+        self.line(self.pick([f"{x} = open('p')", f"{x} = open('p') if {self.condition()} else None"]))
+
+    def close(self, x, y):
+        self.line(self.pick([f"if {x}: {x}.close()", f"{x} is None or {x}.close()"]))
+
+    def plain(self, x, y):
+        self.line(self.pick(["work()", "done = True", f"{x} = {y}", "f, g = g, f", f"{x} = None", "a = b"]))
+
+    def call(self, x, y):
+        call = f"{self.pick(self.helpers)}({self.pick([x, 'None'])}, {self.pick(['a', 'b', 'True'])}, b)"
+        self.line(self.pick([call, f"{y} = {call}"]))
+
+    def jumps(self, x):
+        jumps = ["return", f"return {x}", f"return {x}", "raise ValueError()", "raise KeyError()"]
+        return jumps + ["break", "continue"] * 2 * self.in_loop
+
+    def jump(self, x, y):
+        self.line(self.pick(self.jumps(x)))
+
+    def branch(self, x, y):
+        self.nested(f"if {self.condition()}:")
+        if self.random.random() < 0.4:
+            self.nested("else:")
+
+    def loop(self, x, y):
+        self.nested(self.pick(["for _ in Items():", "while read_choice():"]), in_loop=True)
+        if self.random.random() < 0.2:
+            self.nested("else:")
+
+    def manage(self, x, y):
+        self.nested(f"with open('p') as {x}:")
+
+    def careful(self, x, y):
+        self.line(f"{x} = open('p')")
+        self.nested("try:")
+        self.line("finally:")
+        self.line(f"    if {x}: {x}.close()")
+
+    def attempt(self, x, y):
+        self.nested("try:")
+        has_handler = self.random.random() < 0.7
+        if has_handler:
+            # The program doesn't relate one narrow handler to another.
+            self.nested("except Exception:" if self.has_narrow_handler else "except ValueError:")
+            self.has_narrow_handler = True
+        if not has_handler or self.random.random() < 0.3:
+            self.nested("finally:")
+
+
+def with_connections(source, seed):
+    pick = random.Random(seed).choice
+    managers = ["open('p')", "connect('p')", "connect('p')", "closing(connect('p'))"]
+    source = re.sub(r"(?<=with )open\('p'\)", lambda _: pick(managers), source)
+    source = re.sub(r"(?<== )open\('p'\)", lambda _: pick(managers[:3]), source)
+
+    def ending(found):
+        indent, name = found.groups()
+        block = f"{indent}if {name}:\n{indent}    with {pick([name, f'closing({name})'])}: work()"
+        return pick([found[0], block])
+
+    source = re.sub(r"( +)if (\w): \w\.close\(\)", ending, source)
+    return "from contextlib import closing\nfrom sqlite3 import connect\n" + source
