@@ -25,6 +25,7 @@
 - A method named `accept`, `makefile`, `dup`, `wrap_socket` or `Pool` is taken to give a handle if the script imports socket, ssl or multiprocessing, whichever has it.
 - Each place that opens a file, or gets one from a helper, is reported as a leak at most once, by its shortest route with the fewest exceptions. It may be listed as unexamined as well, for another route.
 - A leak needs an exception if its route has one anywhere, even before the open or caught in a helper.
+- An exception gives every handler the same answer, also after a bare `raise` or a `raise` of the handler's own variable. A route that needs it to be of two unrelated classes at once is unexamined.
 - A global that's opened on first use is reported once, and not at every call that could be the first.
 - Each function is examined as if it could be called with any arguments. `__name__` is taken to be `"__main__"`.
 - A function is taken not to empty or fill an argument, unless the caller made that as a list, a dict or a set. If a condition may have changed between two tests in some other way, a route that relies on that is unexamined.

@@ -100,7 +100,7 @@ fn Explainer.doubted(self, line: Int, edge: Edge) -> Finding {
     :assume(_, _) => "it's not known whether the route can go this way, given an earlier test"
     :pack(_, _) | :spill(_) => "it's in a tuple that's used as a collection"
     :pass_over(_) => "it goes into a recursive call"
-    :matches(_, _, _) => "the handler may or may not match an exception from another module"
+    :matches(_, _, _) => "the handler may or may not match the exception"
     :assign(to, _) => @exposure([to])
     :enter(call) => @exposure(call.bindings.map(binding => binding.parameter))
     else => panic("no other action raises a doubt")

@@ -90,6 +90,8 @@ fn replay(graph: Graph, site: EdgeId, proposed: Route) -> Replay {
 // The slots through which a value may reach the failed test, in the units that the route visits.
 // Other routes count too, since one of them may change the value under another name.
 fn blamed(graph: Graph, edges: [EdgeId], failed: EdgeId) -> Set<Slot> {
+  if graph.edges[failed].action is :matches(_, _, _) { return held_exceptions(graph, edges) }
+
   :assume(tested, _) = graph.edges[failed].action else return Set()
   units = Set.of(edges.map(id => graph.edges[id].unit))
   var slots = Set.of([tested]), shapes = Set<Text>()
@@ -111,6 +113,15 @@ fn blamed(graph: Graph, edges: [EdgeId], failed: EdgeId) -> Set<Slot> {
 
     if slots.size + shapes.size == count { return slots }
   }
+}
+
+// The slots in which an exception waits while the route offers it to a handler.
+fn held_exceptions(graph: Graph, edges: [EdgeId]) -> Set<Slot> {
+  Set.of(edges.filter_map(id => if graph.edges[id].action is :matches(held, _, _) {
+    held
+  } else {
+    none
+  }))
 }
 
 fn spread_blame(action: Action, edit slots: Set<Slot>, edit shapes: Set<Text>) {

@@ -4,7 +4,7 @@ import ./graph { Action, Call, EdgeId, Graph, Jump, Point }
 import ./knowledge { Knowledge }
 import ./library { Opener }
 import ./names { Slot, UnitId }
-import ./thrown { Thrown }
+import ./thrown { Answer, Raised }
 
 pub type Outcome =
   | goes_on
@@ -14,7 +14,7 @@ pub type Outcome =
   | handed_on  // The unit has ended, and its caller has the file.
 
 // What waits while a handler or a cleanup runs.
-pub type Pending = jump(Jump) | exception(Thrown)
+pub type Pending = jump(Jump) | exception(Raised)
 
 // Which file a route is about, and which slots' values it keeps track of.
 pub data Focus {
@@ -41,7 +41,7 @@ pub data State {
   opened: Opener? = none,
   is_in_site: Bool = false,    // The route hasn't yet come back from the call that's its site.
   holders: List<Holder> = [],  // in order
-  rising: Thrown? = none,
+  rising: Raised? = none,
   pending: List<(Slot, Pending)> = [],
   known: Knowledge = Knowledge(),
   doubt: EdgeId? = none,  // the first edge after which a loss isn't certain
@@ -54,7 +54,7 @@ pub data Key {
   opened: Opener?,
   is_in_site: Bool,
   holders: List<Holder>,
-  rising: Thrown?,
+  rising: Raised?,
   pending: List<(Slot, Pending)>,
   known: knowledge.Key,
   is_doubted: Bool,
@@ -130,22 +130,24 @@ pub fn State.step(edit self, graph: Graph, focus: Focus, id: EdgeId) -> Outcome 
       outlasts = @is_file(slot) and not @is_closed_by(slot, library.with_exit)
       if outlasts != holds { return :stops }
     }
-    :raise(exception) => @rising = exception
-    :hold(slot) => @set_pending(slot, :exception(@rising.take() else :any))
-    :matches(held, handled, is_caught) => match thrown.catch_of(@exception_in(held), handled) {
-      :always => if not is_caught { return :stops }
-      :not_ever => if is_caught { return :stops }
-      :maybe => {}
-      :unsure => if @is_open() { @add_doubt(id) }
+    :raise(exception) => @rising = Raised { thrown: exception }
+    :hold(slot) => @set_pending(slot, :exception(@rising.take() else Raised { thrown: :any }))
+    :matches(held, handled, is_caught) => {
+      answer = Answer { handled, is_caught }
+      match @meet_handler(focus, held, answer) {
+        :fits => {}
+        :doubtful => @add_doubt(id)
+        :contradicts => return :stops
+      }
     }
     :pass_up(held) => {
-      if @exception_in(held) == :expected { return :stops }
+      if @exception_in(held).thrown == :expected { return :stops }
       @rising = @exception_in(held)
     }
-    :reraise(held) => @rising = if @exception_in(held) is :named(class) {
-      :named(class)
-    } else {
-      :any
+    :reraise(held) => {
+      var raised = @exception_in(held)
+      if raised.thrown == :expected { raised.thrown = :any }
+      @rising = raised
     }
     :defer(slot, jump) => @set_pending(slot, :jump(jump))
     :resume(slot, jump) => if @pending_in(slot) != :jump(jump) { return :stops }
@@ -257,6 +259,22 @@ fn State.learn(edit self, action: Action, focus: Focus) -> knowledge.Fit {
   :fits
 }
 
+fn State.meet_handler(edit self, focus: Focus, held: Slot, take answer: Answer) -> knowledge.Fit {
+  var raised = @exception_in(held)
+  match thrown.catch_of(raised.thrown, answer.handled) {
+    :always => if answer.is_caught { :fits } else { :contradicts }
+    :not_ever => if answer.is_caught { :contradicts } else { :fits }
+    :unsure => if @is_open() { :doubtful } else { :fits }
+    :maybe => {
+      if not focus.remembers(held) { return :fits }
+      raised.answers.push_unique(answer)
+      fit = thrown.fit_of(raised.answers)
+      @set_pending(held, :exception(raised))
+      fit
+    }
+  }
+}
+
 fn Focus.remembers(self, slot: Slot) -> Bool {
   match @remembered {
     :everything => true
@@ -324,7 +342,7 @@ fn State.pending_in(self, slot: Slot) -> Pending {
   @pending.first_where(((other, _)) => other == slot)?.1 else panic("every way in sets it")
 }
 
-fn State.exception_in(self, slot: Slot) -> Thrown {
+fn State.exception_in(self, slot: Slot) -> Raised {
   :exception(exception) = @pending_in(slot) else panic("only an exception leads to a handler")
   exception
 }

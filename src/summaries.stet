@@ -46,7 +46,7 @@ fn endings(graph: Graph, unit: UnitId, limit: Int) -> Set<Ending> {
   var found = Set<Ending>()
   is_complete = search.explore(graph, focus, State.at_start(graph, focus), limit, (state, id) => {
     if graph.edges[id].action is :leave {
-      found.add(if state.rising is some(exception) { :raises(copy exception) } else { :returns })
+      found.add(if state.rising is some(raised) { :raises(copy raised.thrown) } else { :returns })
     }
 
     true

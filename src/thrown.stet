@@ -1,4 +1,5 @@
 // What's known of an exception, and whether a handler catches it.
+import ./knowledge { Fit }
 import ./library
 
 pub type Thrown =
@@ -9,6 +10,11 @@ pub type Thrown =
 // `lineage` has the class's own name and those of its ancestors. It's incomplete if one of them is
 // imported or computed.
 pub data Class { lineage: List<Text>, is_complete: Bool }
+
+// An exception on its way up, with what it has shown of itself to the handlers so far.
+pub data Raised { thrown: Thrown, answers: List<Answer> = [] }
+
+pub data Answer { handled: List<Class>, is_caught: Bool }
 
 // With `maybe`, both outcomes can really happen. With `unsure`, only one can.
 pub type Catch = always | not_ever | maybe | unsure
@@ -22,15 +28,47 @@ pub fn catch_of(thrown: Thrown, handled: [Class]) -> Catch {
 
   :named(raised) = thrown else return if catches_errors { :always } else { :maybe }
 
-  if handled.any(class => class.lineage.first() is some(name) and raised.lineage.has(name)) {
-    return :always
-  }
-
+  if raised.is_among(handled) { return :always }
   if not raised.is_complete {
     return if catches_errors { :always } else { :unsure }
   }
 
   if handled.all(class => class.is_complete) { :not_ever } else { :unsure }
+}
+
+// Whether one exception could give all of these answers. It's doubtful if its class would need two
+// unrelated parents, as io.UnsupportedOperation has, or if that depends on an imported class.
+pub fn fit_of(answers: [Answer]) -> Fit {
+  missed = answers.filter(answer => not answer.is_caught).flat_map(answer => answer.handled)
+  choices = answers
+    .filter(answer => answer.is_caught)
+    .map(answer => answer.handled.filter(class => not class.is_among(missed)))
+  if choices.any(classes => classes.is_empty()) { return :contradicts }
+
+  is_plain =
+    choices.is_empty() or choices.any(classes => classes.any(class => could_give(class, answers)))
+  if is_plain { :fits } else { :doubtful }
+}
+
+// The handlers before the first catch are taken not to cover an imported class, or the author
+// wouldn't have written one for it. But two classes that are computed may well be the same.
+fn could_give(class: Class, answers: [Answer]) -> Bool {
+  if class.is_computed() {
+    return answers.last()?.is_caught == true
+      and answers.count(answer => answer.is_caught or answer.handled.any(Class.is_computed)) == 1
+  }
+
+  first_catch = answers.find_where(answer => answer.is_caught) else panic("a catch named the class")
+  answers[first_catch..].all(answer => if answer.is_caught {
+    class.is_among(answer.handled)
+  } else {
+    catch_of(:named(copy class), answer.handled) == :not_ever
+  })
+}
+
+// Whether it's known to be one of these, or to inherit from one.
+fn Class.is_among(self, classes: [Class]) -> Bool {
+  classes.any(class => class.lineage.first() is some(name) and @lineage.has(name))
 }
 
 // Whether a lookup, a comparison or some arithmetic can raise this.
@@ -39,6 +77,8 @@ fn is_for_a_slip(class: Class) -> Bool {
     name => name is "AttributeError" | "NameError" | "TypeError" | "LookupError" | "ArithmeticError"
   )
 }
+
+fn Class.is_computed(self) -> Bool { @lineage.is_empty() }
 
 fn Class.is_named(self, name: Str) -> Bool { @lineage.first() == name }
 

@@ -182,3 +182,136 @@ test "a step that seldom fails doesn't fail with just anything" {
         f.close()
     """)
 }
+
+test "an exception gives every handler the same answer" {
+  check("""
+    def missed_then_caught(p):
+        f = open(p)
+        try:
+            try:
+                work()
+            except ValueError:
+                pass
+        except ValueError:
+            return
+        except Exception:
+            pass
+        f.close()
+
+    def by_ancestor(p):
+        f = open(p)
+        try: work()
+        except LookupError: pass
+        except KeyError: return
+        except Exception: pass
+        f.close()
+
+    def by_descendant(p):
+        f = open(p)  # needs_exception
+        try: work()
+        except KeyError: pass
+        except LookupError: return
+        except Exception: pass
+        f.close()
+
+    def skips_bad_values():
+        try: work()
+        except ValueError: pass
+
+    def through_a_helper(p):
+        f = open(p)
+        try: skips_bad_values()
+        except ValueError: return
+        except Exception: pass
+        f.close()
+    """)
+}
+
+test "an exception that's raised again is still of the kind that was caught" {
+  again = each("raise", "raise error", "raise error from None")
+  check("""
+    def caught_again(p):
+        f = open(p)
+        try:
+            try: work()
+            except KeyError as error: {again}
+            except Exception: pass
+        except LookupError:
+            pass
+        f.close()
+
+    def wider(p):
+        f = open(p)  # needs_exception
+        try:
+            try: work()
+            except LookupError as error: {again}
+            except Exception: pass
+        except KeyError:
+            pass
+        f.close()
+
+    def only_if_both(p):
+        f = open(p)  # unexamined
+        try:
+            try: work()
+            except OSError as error: {again}
+            except Exception: pass
+        except ValueError:
+            return
+        except OSError:
+            pass
+        f.close()
+    """)
+}
+
+test "a handler's variable may be given another exception" {
+  check("""
+    def replaced(p, other):
+        f = open(p)  # needs_exception
+        try:
+            try: work()
+            except KeyError as error:
+                error = other
+                raise error
+            except Exception: pass
+        except KeyError:
+            pass
+        f.close()
+    """)
+}
+
+test "classes from elsewhere are told apart by name, and those in variables aren't" {
+  check("""
+    import requests
+    def same(p):
+        f = open(p)
+        try: work()
+        except requests.Timeout: pass
+        except requests.Timeout: return
+        except Exception: pass
+        f.close()
+
+    def different(p):
+        f = open(p)  # needs_exception
+        try: work()
+        except requests.Timeout: pass
+        except requests.HTTPError: return
+        except Exception: pass
+        f.close()
+
+    def given(p, errors):
+        f = open(p)  # needs_exception
+        try: work()
+        except errors: return
+        except Exception: pass
+        f.close()
+
+    def given_twice(p, errors):
+        f = open(p)  # unexamined
+        try: work()
+        except errors: pass
+        except errors: return
+        except Exception: pass
+        f.close()
+    """)
+}

@@ -38,6 +38,11 @@ fn Builder.raise_statement(edit self, node: Node) {
     :raises,
   )
 
+  if @caught_as(raised) is some(held) {
+    if node.optional("cause") is some(cause) { _ = @value(cause) }
+    return @throw(node.line, :reraise(held), :raises)
+  }
+
   // Making the exception is taken not to fail, or its handler could never be relied on.
   class = @class_of(if raised.kind == :call { raised.child("func") } else { raised })
   if raised.kind == :call and not class.lineage.is_empty() {
@@ -49,6 +54,13 @@ fn Builder.raise_statement(edit self, node: Node) {
 
   if node.optional("cause") is some(cause) { _ = @value(cause) }
   @throw(node.line, :raise(if class.lineage.is_empty() { :any } else { :named(class) }), :raises)
+}
+
+// Where the exception waits that an enclosing handler has given this name.
+fn Builder.caught_as(self, node: Node) -> Slot? {
+  if node.kind != :identifier { return none }
+  variable = try @names.slot(node, node.word())
+  @caught.last_where(((named, _)) => named == variable)?.1
 }
 
 fn Builder.assert_statement(edit self, node: Node) {
@@ -94,8 +106,7 @@ fn Builder.try_except(edit self, node: Node) {
     next = @point()
     @link(next, handler.line, :matches(held, classes, false), :misses_handler)
     @emit(handler.line, :matches(held, classes, true), :is_caught)
-    for name in handler.words { @emit(handler.line, :fresh(@variable(handler, name))) }
-    @block(handler, "body")
+    @handler_body(handler, held)
     @go(after)
     @at = next
   }
@@ -103,6 +114,20 @@ fn Builder.try_except(edit self, node: Node) {
   @handling = outer
   @pass_up(node.line, held)
   @at = after
+}
+
+fn Builder.handler_body(edit self, handler: Node, held: Slot) {
+  outer_count = @caught.size
+  for name in handler.words {
+    variable = @variable(handler, name)
+    @emit(handler.line, :fresh(variable))
+    is_replaced =
+      has_node(handler, node => node.kind == :identifier and node.words == [name, "Store"])
+    if not is_replaced { @caught.push((variable, held)) }
+  }
+
+  @block(handler, "body")
+  @caught.truncate(outer_count)
 }
 
 // A cleanup, such as a `finally` block, is built once. Each way into it records what's to happen

@@ -46,8 +46,9 @@ type Builder {
   at: Point,            // where the next edge starts
   current_input: Slot,  // what the unit's latest fileinput.input() returned
   exit: Point,
-  unwind: Point,           // where an exception leaves the unit
-  handling: Slot? = none,  // the exception that a bare `raise` means
+  unwind: Point,                    // where an exception leaves the unit
+  handling: Slot? = none,           // the exception that a bare `raise` means
+  caught: List<(Slot, Slot)> = [],  // each enclosing handler's variable, and its exception
   frames: List<Frame> = [],
   constants: Map<Slot, Constant> = Map(),  // the temporaries that only ever hold one
   closes_through_cursors: Bool = false,

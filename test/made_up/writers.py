@@ -13,7 +13,6 @@ class Writer:
         self.helpers = []
         self.depth = 0
         self.in_loop = False
-        self.has_narrow_handler = False
 
     def script(self):
         for name in ["one", "two", "main"][self.random.randrange(3):]:
@@ -104,9 +103,7 @@ class Writer:
         self.nested("try:")
         has_handler = self.random.random() < 0.7
         if has_handler:
-            # The program doesn't relate one narrow handler to another.
-            self.nested("except Exception:" if self.has_narrow_handler else "except ValueError:")
-            self.has_narrow_handler = True
+            self.nested(self.pick(["except Exception:", "except ValueError:", "except ValueError:"]))
         if not has_handler or self.random.random() < 0.3:
             self.nested("finally:")
 
