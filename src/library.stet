@@ -14,7 +14,8 @@ pub type Behavior =
   | makes_opener    // Its result opens files when the library calls it.
   | closes_current_input
   | makes_path
-  | makes_buffer  // It makes a file in memory, which needn't be closed.
+  | makes_manager  // It can't fail.
+  | makes_buffer   // It makes a file in memory, which needn't be closed.
   | exits
   | halts
   | runs_hidden_code
@@ -195,8 +196,8 @@ const known: List<(Behavior, Text)> = [
   (
     :borrows_safely,
     """
-      id time.time time.monotonic time.perf_counter datetime.datetime.now contextlib.suppress
-      contextlib.ExitStack contextlib.AsyncExitStack os.path.exists os.path.isfile os.path.isdir
+      id time.time time.monotonic time.perf_counter datetime.datetime.now os.path.exists
+      os.path.isfile os.path.isdir
       """,
   ),
   (
@@ -212,6 +213,7 @@ const known: List<(Behavior, Text)> = [
       pathlib.Path pathlib.PosixPath pathlib.WindowsPath pathlib.Path.home pathlib.Path.cwd
       """,
   ),
+  (:makes_manager, "contextlib.suppress contextlib.ExitStack contextlib.AsyncExitStack"),
   (:makes_opener, "argparse.FileType"),
   (:makes_buffer, "io.StringIO io.BytesIO"),
   (:exits, "sys.exit exit quit"),

@@ -112,6 +112,8 @@ const subclasses: List<(Text, Text)> = [
   ("UnicodeError", "UnicodeDecodeError UnicodeEncodeError"),
 ]
 
+pub fn is_built_in(name: Str) -> Bool { external_class(name).is_complete }
+
 // The class of a built-in or imported exception.
 pub fn external_class(name: Str) -> Class {
   if name is "IOError" | "EnvironmentError" { return external_class("OSError") }

@@ -94,3 +94,16 @@ test "a context manager only lends what it yields" {
         f.close()
     """)
 }
+
+test "making a suppress or an ExitStack can't fail, and nor can naming a built-in exception" {
+  check("""
+    from contextlib import ExitStack, suppress
+    def closed(p):
+        f = open(p)
+        try:
+            with {each("suppress(KeyError)", "ExitStack()")}:
+                f.close()
+        except Exception:
+            pass
+    """)
+}

@@ -135,6 +135,7 @@ fn Builder.library_call(edit self, node: Node, behavior: Behavior) -> Slot {
       if not makes_empty and @range_bounds(node) is none { @may_raise(node.line) }
     }
     :borrows_safely | :computes | :makes_path => @may_raise_if_expected(node.line)
+    :makes_manager => {}
     :makes_opener => {
       @gap(node.line, "the files that argparse.FileType opens aren't followed")
       return @unknown_call(node, arguments)

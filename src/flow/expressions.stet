@@ -9,7 +9,7 @@ fn Builder.value(edit self, node: Node) -> Slot {
     :identifier => {
       @check_mention(node)
       if @read_variable(node) is some(slot) { return slot }
-      @may_raise_if_expected(node.line)
+      if not thrown.is_built_in(node.word()) { @may_raise_if_expected(node.line) }
     }
     :attribute => return @attribute(node)
     :call => return @call(node)
