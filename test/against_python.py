@@ -3,9 +3,10 @@
 
 It makes up scripts, and runs each of their functions in every way that it can go, with files that
 notice when they're lost. The program has to report exactly the leaks that happened, at the right
-rank, each with a trail that one of those runs took. Each script is tried again with some of its
-files turned into sqlite3 connections. Usage: against_python.py [COUNT [FIRST_SEED]]
+rank, each with a trail that one of those runs took. It may only leave a file unexamined if a run
+gave it cause. Usage: against_python.py [TIMES [FIRST_SEED [KIND...]]]
 """
+import collections
 import itertools
 import multiprocessing
 import os
@@ -14,22 +15,29 @@ import subprocess
 import sys
 
 from made_up.runs import real_leaks
-from made_up.writers import Writer, with_connections
+from made_up.writers import Handlers, Writer, with_connections
+
+# How many scripts of each kind to make, and how.
+KINDS = {
+    "files": (400, lambda seed: Writer(seed).script()),
+    "connections": (400, lambda seed: with_connections(Writer(seed).script(), seed)),
+    "handlers": (150, lambda seed: Handlers(seed).script()),
+}
 
 
-def reported_leaks(folder):
-    """Maps each script to its leaks, and each of those to the lines of its trail that are executed."""
+def findings_in(folder):
+    """Maps each script to its findings, and each of those to the lines of its trail that are executed."""
     output = subprocess.run([os.environ["PROGRAM"], folder], capture_output=True, text=True)
     assert output.returncode == 1, output.stderr
-    ranks = {"LIKELY LEAKS": "likely", "LEAKS THAT NEED AN EXCEPTION": "exception", "UNEXAMINED": None}
+    ranks = {"LIKELY LEAKS": "likely", "LEAKS THAT NEED AN EXCEPTION": "exception", "UNEXAMINED": "unexamined"}
     leaks = {}
     for line in output.stdout.splitlines():
         if line in ranks:
             rank = ranks[line]
         elif found := re.match(r"(\S+\.py):(\d+): ", line):
             trail = []
-            if rank or "no route to this line" not in line:
-                leaks.setdefault(found[1], {})[int(found[2]), rank or line] = trail
+            if rank != "unexamined" or "no route to this line" not in line:
+                leaks.setdefault(found[1], {})[int(found[2]), rank] = trail
         elif (step := re.match(r" +(\d+)  (?!reaches the end|drops)", line)) and trail[-1:] != [int(step[1])]:
             trail.append(int(step[1]))
     return leaks
@@ -40,12 +48,30 @@ def is_within(trail, lines):
     return all(line in rest for line in trail)
 
 
-def make_scripts(kind, write, count, first_seed):
+def problem_with(found, real):
+    """Compares one script's findings with its real leaks. Each is a (line, rank)."""
+    leaks = {(line, rank) for line, rank in found if rank != "unexamined"}
+    expected = {
+        (line, rank) for line, rank in real if rank == "likely" or (rank == "exception" and (line, "likely") not in real)
+    }
+    if leaks != expected:
+        return f"missed {expected - leaks}, made up {leaks - expected}"
+    if wrong := [leak for leak in leaks if not any(is_within(found[leak], run) for run in real[leak])]:
+        return f"no run took the trail of {wrong}"
+    if silent := {line for line, _ in real} - {line for line, _ in found}:
+        return f"said nothing of {silent}"
+    if needless := [line for line, rank in found if rank == "unexamined" and (line, "doubtful") not in real]:
+        return f"had no cause to leave {needless} unexamined"
+
+
+def make_scripts(kind, times, first_seed):
     """Maps each script that it saves to its real leaks."""
+    count, write = KINDS[kind]
     expected, seeds = {}, itertools.count(first_seed)
+    os.mkdir(kind)
     with multiprocessing.get_context("fork").Pool(4) as pool:
-        while missing := count - len(expected):
-            sources = {f"made/{kind}_{seed}.py": write(seed) for seed in itertools.islice(seeds, missing)}
+        while missing := count * times - len(expected):
+            sources = {f"{kind}/{seed}.py": write(seed) for seed in itertools.islice(seeds, missing)}
             for path, leaks in zip(sources, pool.map(real_leaks, sources.values(), 1)):
                 if leaks is not None:
                     expected[path] = leaks
@@ -54,28 +80,23 @@ def make_scripts(kind, write, count, first_seed):
     return expected
 
 
-def main(count=400, first_seed=0):
-    os.mkdir("made")
-    expected = make_scripts("files", lambda seed: Writer(seed).script(), count, first_seed)
-    expected |= make_scripts("mixed", lambda seed: with_connections(Writer(seed).script(), seed), count, first_seed)
-
-    reported, failures = reported_leaks("made"), 0
+def is_right_about(kind, times, first_seed):
+    expected, failures = make_scripts(kind, times, first_seed), 0
+    reported = findings_in(kind)
     for path, real in expected.items():
-        found = reported.get(path, {})
-        if found.keys() != real.keys():
-            problem = f"missed {real.keys() - found.keys()}, made up {found.keys() - real.keys()}"
-        elif wrong := [leak for leak in found if not any(is_within(found[leak], run) for run in real[leak])]:
-            problem = f"no run took the trail of {wrong}"
-        else:
-            continue
-        failures += 1
-        with open(path) as file:
-            print(f"{path}: {problem}", "".join(f"{n:3} {text}" for n, text in enumerate(file, 1)), sep="\n")
+        if problem := problem_with(reported.get(path, {}), real):
+            failures += 1
+            with open(path) as file:
+                print(f"{path}: {problem}", "".join(f"{n:3} {text}" for n, text in enumerate(file, 1)), sep="\n")
 
-    ranks = [rank for leaks in expected.values() for _, rank in leaks]
-    clean = sum(not leaks for leaks in expected.values())
-    print(f"{ranks.count('likely')} likely, {ranks.count('exception')} by exception, {clean} clean scripts, {failures} wrong")
-    return 1 if failures or not clean or len(set(ranks)) < 2 else 0
+    ranks = collections.Counter(rank for found in reported.values() for _, rank in found)
+    clean = len(expected) - len(reported)
+    print(f"{kind}: {dict(ranks)}, {clean} clean scripts, {failures} wrong")
+    return not failures and clean and ranks["likely"] and ranks["exception"]
 
 
-sys.exit(main(*map(int, sys.argv[1:])))
+def main(times=1, first_seed=0, *kinds):
+    return 0 if all([is_right_about(kind, int(times), int(first_seed)) for kind in kinds or KINDS]) else 1
+
+
+sys.exit(main(*sys.argv[1:]))

@@ -1,16 +1,34 @@
 """Runs a made-up script in every way that it can go, with files that notice when they're lost."""
+import ast
 import itertools
 import re
 import sys
 import types
 
 MAX_RUNS = 6000  # A script with more ways to go is replaced by the next.
+VALUES = {"f": [None, "file"], "a": [False, True], "b": [False, True]}
+
+
+class Hybrid(ValueError):
+    """Has two unrelated parents. What only happens with one of these may be left unexamined."""
+
+
+HYBRIDS = [type("Hybrid", (Hybrid, parent), {}) for parent in [KeyError, IndexError]]
+
+
+def errors_for(source):
+    """Enough classes of exception to go through the script's handlers in every way."""
+    if "as error" not in source and "suppress(" not in source:
+        return [ValueError, KeyError]
+    is_raised_again = re.search(r"raise( error\d+)?$", source, re.MULTILINE)
+    return [ValueError, KeyError, IndexError, OSError] + HYBRIDS * bool(is_raised_again)
 
 
 class Run:
     """One run of one function. It follows `choices`, and then takes the first option each time."""
 
-    def __init__(self, choices):
+    def __init__(self, choices, errors):
+        self.errors = errors
         self.choices = choices
         self.options = []
         self.lines = []
@@ -18,6 +36,7 @@ class Run:
         self.site = None
         self.depth = 0
         self.has_raised = False
+        self.is_doubtful = False
         self.leaks = []
 
     def choose(self, options):
@@ -26,16 +45,17 @@ class Run:
         choice = options[self.choices[len(self.options)]]
         self.options.append(len(options))
         if isinstance(choice, type):
+            self.is_doubtful |= choice in HYBRIDS
             raise choice()
         return choice
 
     def work(self):
-        return self.choose([None, ValueError, KeyError])
+        return self.choose([None, *self.errors])
 
     def read_choice(self):
         """Says yes at most three times for each line in each call, so that loops end."""
         place = (self.depth, self.lines[-1])
-        answer = self.choose([False, ValueError, KeyError] + [True] * (self.rounds.get(place, 0) < 3))
+        answer = self.choose([False, *self.errors] + [True] * (self.rounds.get(place, 0) < 3))
         self.rounds[place] = self.rounds.get(place, 0) + answer
         return answer
 
@@ -77,7 +97,8 @@ class File:
 
     def __del__(self):
         if self.is_open and self.depth == 1:
-            self.run.leaks.append((self.site, "exception" if self.run.has_raised else "likely"))
+            rank = "exception" if self.run.has_raised else "likely"
+            self.run.leaks.append((self.site, "doubtful" if self.run.is_doubtful else rank))
 
 
 class Connection(File):
@@ -97,8 +118,7 @@ class Items:
             raise StopIteration
 
 
-def execute(code, name, arguments, choices):
-    run = Run(choices)
+def execute(code, name, arguments, run):
     scope = {
         "open": lambda _: run.work() or File(run),
         "work": run.work,
@@ -107,34 +127,43 @@ def execute(code, name, arguments, choices):
     }
     sys.modules["sqlite3"] = types.SimpleNamespace(connect=lambda _: run.work() or Connection(run))
     exec(code, scope)
-    is_given_file, a, b = arguments
-    given = File(run) if is_given_file else None  # Its depth is 0, so it's not the function's to close.
+    # A file that's given has depth 0, so it's not the function's to close.
+    given = [File(run) if value == "file" else value for value in arguments]
     sys.settrace(run.trace)
     try:
-        scope[name](given, a, b)
-    except (ValueError, KeyError):
+        scope[name](*given)
+    except tuple(run.errors):
         pass
     finally:
         sys.settrace(None)
-    return run
+
+
+def calls_of(source):
+    """Each function's name, with each choice of the arguments that it uses."""
+    for function in ast.parse(source).body:
+        if isinstance(function, ast.FunctionDef):
+            used = {node.id for node in ast.walk(function) if isinstance(node, ast.Name)}
+            choices = [VALUES[each.arg][: None if each.arg in used else 1] for each in function.args.args]
+            yield from ((function.name, arguments) for arguments in itertools.product(*choices))
 
 
 def real_leaks(source):
     """Maps each (line, rank) that leaked to the lines of its runs. It's None if there are too many."""
     code, leaks, count = compile(source, "script", "exec"), {}, 0
-    for name in re.findall(r"def (\w+)", source):
-        for arguments in itertools.product([False, True], repeat=3):
-            choices = []
-            while True:
-                run = execute(code, name, arguments, choices)
-                for leak in run.leaks:
-                    leaks.setdefault(leak, []).append(run.lines)
-                count += 1
-                if count > MAX_RUNS:
-                    return None
-                while choices and choices[-1] + 1 == run.options[len(choices) - 1]:
-                    choices.pop()
-                if not choices:
-                    break
-                choices[-1] += 1
-    return {leak: runs for leak, runs in leaks.items() if leak[1] == "likely" or (leak[0], "likely") not in leaks}
+    errors = errors_for(source)
+    for name, arguments in calls_of(source):
+        choices = []
+        while True:
+            run = Run(choices, errors)
+            execute(code, name, arguments, run)
+            for leak in run.leaks:
+                leaks.setdefault(leak, []).append(run.lines)
+            count += 1
+            if count > MAX_RUNS:
+                return None
+            while choices and choices[-1] + 1 == run.options[len(choices) - 1]:
+                choices.pop()
+            if not choices:
+                break
+            choices[-1] += 1
+    return leaks

@@ -108,6 +108,48 @@ class Writer:
             self.nested("finally:")
 
 
+class Handlers(Writer):
+    """Nests handlers for related and unrelated classes, which may raise their exception again."""
+
+    caught = []  # the variables of the enclosing handlers
+
+    def simple(self):
+        return [self.work] * 6 + [self.jump] * 3 * (self.depth > 1) + super().simple()[::2]
+
+    def compound(self):
+        return [self.attempt] * 12 + [self.suppress] * 2 + super().compound()[::3]
+
+    def jumps(self, x):
+        return super().jumps(x) + [text for name in self.caught for text in ["raise", f"raise {name}"] * 4]
+
+    def work(self, x, y):
+        self.line("work()")
+
+    def classes(self):
+        return self.pick(["ValueError", "KeyError", "LookupError", "KeyError, ValueError", "Exception"])
+
+    def suppress(self, x, y):
+        self.nested(f"with suppress({self.classes()}):")
+
+    def attempt(self, x, y):
+        self.nested("try:", size=1)
+        for _ in range(self.random.randint(1, 3)):
+            name = f"error{self.depth}"
+            self.nested(f"except ({self.classes()}) as {name}:", size=1, caught=self.caught + [name])
+        if self.random.random() < 0.2:
+            self.nested("else:", size=1)
+
+    def first_lines(self):
+        return super().first_lines() + ["g = open('p')"]
+
+    def function(self, name):
+        super().function(name)
+        self.line("    if g: g.close()")
+
+    def script(self):
+        return "from contextlib import suppress\n" + super().script()
+
+
 def with_connections(source, seed):
     pick = random.Random(seed).choice
     managers = ["open('p')", "connect('p')", "connect('p')", "closing(connect('p'))"]
