@@ -51,6 +51,21 @@ pub fn possibility(facts: [Fact]) -> Possibility {
   if has_witness(facts, true) { :only_as_fraction } else { :impossible }
 }
 
+// Whether the fact adds nothing to what's known. Ruling out its opposite isn't enough, since a
+// value such as None is neither above a bound nor not above it.
+pub fn follows(fact: Fact, known: [Fact]) -> Bool {
+  claim if result {
+    every value: Value {
+      if satisfies(value, known) { answer(fact.test, value) == fact.holds }
+    }
+  }
+
+  possibility([Fact { ..fact, holds: not fact.holds }] + known) == :impossible
+    and (not is_ordering(fact.test) or known.any(other => is_ordering(other.test)))
+}
+
+fn is_ordering(test: Test) -> Bool { test is :above(_) | :below(_) }
+
 // Whether an open file could give this answer. It may be a descriptor, which is a number above 2.
 pub fn fits_open_file(fact: Fact) -> Bool {
   match fact.test {

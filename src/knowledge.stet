@@ -75,8 +75,7 @@ pub fn Knowledge.assume(edit self, slot: Slot, fact: Fact) -> Fit {
   possibility = facts.possibility([fact] + symbol.facts)
   if possibility == :impossible { return :contradicts }
 
-  is_new = facts.possibility([Fact { ..fact, holds: not fact.holds }] + symbol.facts) != :impossible
-  if is_new { symbol.facts.push(fact) }
+  if not facts.follows(fact, symbol.facts) { symbol.facts.push(fact) }
   if possibility != :possible { return :doubtful }
   if symbol.former.is_empty() or facts.possibility(symbol.facts + symbol.former) == :possible {
     return :fits

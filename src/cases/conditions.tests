@@ -274,3 +274,12 @@ test "what's learned in a comprehension doesn't pile up" {
         if is_mine: f.close()
     """)
 }
+
+test "a value that has been compared with a number is a number" {
+  check("""
+    def zero(p, size):
+        if size: return
+        f = open(p)
+        if size > 0 or size == 0: f.close()
+    """)
+}
