@@ -15,13 +15,14 @@ import subprocess
 import sys
 
 from made_up.runs import real_leaks
-from made_up.writers import Handlers, Writer, with_connections
+from made_up.writers import Comparisons, Handlers, Writer, with_connections
 
 # How many scripts of each kind to make, and how.
 KINDS = {
     "files": (400, lambda seed: Writer(seed).script()),
     "connections": (400, lambda seed: with_connections(Writer(seed).script(), seed)),
     "handlers": (150, lambda seed: Handlers(seed).script()),
+    "comparisons": (150, lambda seed: Comparisons(seed).script()),
 }
 
 

@@ -6,7 +6,7 @@ import sys
 import types
 
 MAX_RUNS = 6000  # A script with more ways to go is replaced by the next.
-VALUES = {"f": [None, "file"], "a": [False, True], "b": [False, True]}
+VALUES = {"f": [None, "file"], "a": [False, True], "b": [False, True], "n": [-1, 0, 1, 2, 3, "blank"]}
 
 
 class Hybrid(ValueError):
@@ -37,6 +37,7 @@ class Run:
         self.depth = 0
         self.has_raised = False
         self.is_doubtful = False
+        self.counts = True
         self.leaks = []
 
     def choose(self, options):
@@ -96,7 +97,7 @@ class File:
         self.close()
 
     def __del__(self):
-        if self.is_open and self.depth == 1:
+        if self.is_open and self.depth == 1 and self.run.counts:
             rank = "exception" if self.run.has_raised else "likely"
             self.run.leaks.append((self.site, "doubtful" if self.run.is_doubtful else rank))
 
@@ -104,6 +105,22 @@ class File:
 class Connection(File):
     def __exit__(self, *_):
         pass
+
+
+class Blank:
+    """False, but not a number, as None is. A run stops counting once it asks how large this is."""
+
+    def __init__(self, run):
+        self.run = run
+
+    def __bool__(self):
+        return False
+
+    def __lt__(self, _):
+        self.run.counts = False
+        return False
+
+    __le__ = __gt__ = __ge__ = __lt__
 
 
 class Items:
@@ -128,7 +145,7 @@ def execute(code, name, arguments, run):
     sys.modules["sqlite3"] = types.SimpleNamespace(connect=lambda _: run.work() or Connection(run))
     exec(code, scope)
     # A file that's given has depth 0, so it's not the function's to close.
-    given = [File(run) if value == "file" else value for value in arguments]
+    given = [{"file": File, "blank": Blank}[each](run) if isinstance(each, str) else each for each in arguments]
     sys.settrace(run.trace)
     try:
         scope[name](*given)

@@ -6,10 +6,13 @@ import re
 class Writer:
     """Writes a script in which f and g are always None or a file, and a and b are Bools."""
 
+    imports = []
+    parameters = "f, a, b"
+
     def __init__(self, seed):
         self.random = random.Random(seed)
         self.pick = self.random.choice
-        self.lines = []
+        self.lines = list(self.imports)
         self.helpers = []
         self.depth = 0
         self.in_loop = False
@@ -22,7 +25,7 @@ class Writer:
 
     def function(self, name):
         self.budget = self.random.randint(2, 9)
-        self.nested(f"def {name}(f, a, b):", self.first_lines(), self.random.randint(2, 4))
+        self.nested(f"def {name}({self.parameters}):", self.first_lines(), self.random.randint(2, 4))
 
     def first_lines(self):
         return ["g = None", "done = False"]
@@ -69,8 +72,14 @@ class Writer:
     def plain(self, x, y):
         self.line(self.pick(["work()", "done = True", f"{x} = {y}", "f, g = g, f", f"{x} = None", "a = b"]))
 
+    def helper_call(self, x):
+        return f"{self.pick(self.helpers)}({', '.join(self.arguments(x))})"
+
+    def arguments(self, x):
+        return [self.pick([x, "None"]), self.pick(["a", "b", "True"]), "b"]
+
     def call(self, x, y):
-        call = f"{self.pick(self.helpers)}({self.pick([x, 'None'])}, {self.pick(['a', 'b', 'True'])}, b)"
+        call = self.helper_call(x)
         self.line(self.pick([call, f"{y} = {call}"]))
 
     def jumps(self, x):
@@ -111,6 +120,7 @@ class Writer:
 class Handlers(Writer):
     """Nests handlers for related and unrelated classes, which may raise their exception again."""
 
+    imports = ["from contextlib import suppress"]
     caught = []  # the variables of the enclosing handlers
 
     def simple(self):
@@ -146,8 +156,45 @@ class Handlers(Writer):
         super().function(name)
         self.line("    if g: g.close()")
 
-    def script(self):
-        return "from contextlib import suppress\n" + super().script()
+
+class Comparisons(Writer):
+    """Opens and closes files by tests of a number, n, and by how f and g compare."""
+
+    parameters = "f, a, b, n"
+
+    def simple(self):
+        return super().simple() + [self.count, self.close_other] + [self.bracket] * 4
+
+    def compound(self):
+        return super().compound()[::2] + [self.branch] + [self.match] * 3
+
+    def conditions(self):
+        bound, operator = self.pick("02"), self.pick(["<", "<=", ">", ">=", "==", "!="])
+        simple = [f"n {operator} {bound}", f"{bound} {operator} n", f"not n {operator} {bound}"]
+        others = ["n", "0 < n < 2", "0 <= n <= 2", "n in (0, 2)", "n not in [2]", "done", "a"]
+        return simple * 3 + others + [f"a and {simple[0]}", f"b or {simple[1]}"]
+
+    def arguments(self, x):
+        return super().arguments(x) + [self.pick(["n", "n", "0", "2"])]
+
+    def count(self, x, y):
+        self.line(self.pick(["n = 0", "n = 2", "done = n > 0", "done = n == 2"]))
+
+    def close_other(self, x, y):
+        self.line(f"if {x} and {x} {self.pick(['is not', '!='])} {y}: {x}.close()")
+
+    def bracket(self, x, y):
+        self.line(f"if {self.condition()}: {x} = open('p')")
+        self.line(f"if ({self.condition()}) and {x}: {x}.close()")
+
+    def match(self, x, y):
+        numbers = ("n", ["0", "2", "0 | 2", "0 | 2 as n", "2 if a", "n if n > 0"])
+        subject, patterns = self.pick([numbers, numbers, ("done", ["True", "False if b"]), (x, ["None", f"{y} if a"])])
+        self.line(f"match {subject}:")
+        self.depth += 1
+        for pattern in self.random.sample(patterns, self.random.randint(1, 2)) + self.pick([[], ["_"]]):
+            self.nested(f"case {pattern}:")
+        self.depth -= 1
 
 
 def with_connections(source, seed):
