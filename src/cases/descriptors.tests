@@ -82,3 +82,24 @@ test "a descriptor's number isn't known" {
             os.close(fd)
     """)
 }
+
+test "taking a tuple apart can't fail if it's known to have the right size" {
+  check("""
+    def bounds(): return 1, 2
+    def fits(p):
+        f = open(p)
+        low, high = bounds()
+        high = bounds()[1]
+        f.close()
+
+    def too_short(p):
+        f = open(p)  # needs_exception
+        {each("low, middle, high = bounds()", "high = bounds()[2]")}
+        f.close()
+
+    def not_known(p, pair):
+        f = open(p)  # needs_exception
+        low, high = pair
+        f.close()
+    """)
+}

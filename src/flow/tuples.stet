@@ -15,11 +15,16 @@ fn Builder.pack(edit self, line: Int, items: [Slot]) -> Slot {
   @emit(line, :pack(tuple, copy items))
   @emit(line, :assume(tuple, Fact { test: :is_true, holds: not items.is_empty() }))
   for index, item in items { @emit(line, :record(item_formula(tuple, index), item)) }
+  size = @constant(line, :number(items.size))
+  @emit(line, :record(size_formula(tuple), size))
   tuple
 }
 
 fn Builder.unpack(edit self, target: Node, value: Slot, may_fail: Bool) {
-  if may_fail { @may_raise_unless_tuple(target.line, value) }
+  if may_fail {
+    @may_raise_unless_tuple(target.line, value, :equals(:number(target.children.size)))
+  }
+
   is_starred = target.children.any(item => item.kind == :starred)
   if is_starred { @spill(target.line, value) }
 
@@ -43,13 +48,13 @@ fn Builder.subscript(edit self, node: Node) -> Slot {
     return @recalled(node)
   }
 
-  @may_raise_unless_tuple(node.line, object)
+  @may_raise_unless_tuple(node.line, object, :above(index))
   item = @recalled(node)
   @emit(node.line, :take_item(item, object, index))
   item
 }
 
-fn Builder.index_of(self, subscript: Node) -> Int? {
+fn Builder.index_of(self, subscript: Node) -> Bound? {
   if @constant_of(subscript.child("slice")) is some(:number(index)) and index >= 0 {
     index
   } else {
@@ -63,9 +68,16 @@ fn item_formula(tuple: Slot, index: Int) -> Formula {
 
 fn item_prefix(index: Int) -> Text { "item {index} of " }
 
-fn Builder.may_raise_unless_tuple(edit self, line: Int, value: Slot) {
+fn size_formula(tuple: Slot) -> Formula {
+  Formula { shape: "size of {graph.any_input}", inputs: [tuple] }
+}
+
+// `fits` is the test that the tuple's size has to pass.
+fn Builder.may_raise_unless_tuple(edit self, line: Int, value: Slot, take fits: Test) {
   start = @at
   @emit(line, :is_other_than_tuple(value))
+  size = @recall(line, size_formula(value))
+  @emit(line, :assume(size, Fact { test: fits, holds: false }))
   @may_raise(line)
   @at = start
 }
