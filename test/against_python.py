@@ -15,7 +15,7 @@ import subprocess
 import sys
 
 from made_up.runs import real_leaks
-from made_up.writers import Comparisons, Handlers, Writer, with_connections
+from made_up.writers import Comparisons, Handlers, Tuples, Writer, with_connections
 
 # How many scripts of each kind to make, and how.
 KINDS = {
@@ -23,6 +23,7 @@ KINDS = {
     "connections": (400, lambda seed: with_connections(Writer(seed).script(), seed)),
     "handlers": (150, lambda seed: Handlers(seed).script()),
     "comparisons": (150, lambda seed: Comparisons(seed).script()),
+    "tuples": (150, lambda seed: Tuples(seed).script()),
 }
 
 

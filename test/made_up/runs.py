@@ -76,8 +76,9 @@ class Run:
             self.depth -= 1
             if self.depth:
                 self.lines.append(frame.f_back.f_lineno)
-            if isinstance(value, File):
-                value.depth = min(value.depth, self.depth)
+            for item in value if isinstance(value, tuple) else [value]:
+                if isinstance(item, File):
+                    item.depth = min(item.depth, self.depth)
         return self.trace
 
 

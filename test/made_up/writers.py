@@ -197,6 +197,37 @@ class Comparisons(Writer):
         self.depth -= 1
 
 
+class Tuples(Writer):
+    """Every function returns a file or None, and then a Bool."""
+
+    def function(self, name):
+        super().function(name)
+        self.line(f"    {self.ending('g')}")
+
+    def ending(self, x):
+        return self.pick([f"return {x}, True", f"return {x}, done", f"return {x}, {x} is not None", "return None, a"])
+
+    def first_lines(self):
+        return super().first_lines() + ["pair = None, False"]
+
+    def simple(self):
+        return super().simple() + [self.pack] * 2 + [self.unpack] * 2
+
+    def jumps(self, x):
+        others = [text for text in super().jumps(x) if not text.startswith("return")]
+        return others + [self.ending(x), self.ending(x), "return pair"]
+
+    def call(self, x, y):
+        call = self.helper_call(x)
+        self.line(self.pick([call, f"{y}, done = {call}", f"pair = {call}", f"{y} = {call}[0]", f"_, a = {call}"]))
+
+    def pack(self, x, y):
+        self.line(self.pick([f"pair = {x}, a", "pair = open('p'), True", f"pair = {x}, done; {x} = None"]))
+
+    def unpack(self, x, y):
+        self.line(self.pick([f"{x}, done = pair", f"{x} = pair[0]", "if pair[1] and pair[0]: pair[0].close()"]))
+
+
 def with_connections(source, seed):
     pick = random.Random(seed).choice
     managers = ["open('p')", "connect('p')", "connect('p')", "closing(connect('p'))"]
