@@ -103,3 +103,17 @@ test "taking a tuple apart can't fail if it's known to have the right size" {
         f.close()
     """)
 }
+
+test "what's known of an item isn't lost when it's taken straight from a call" {
+  check("""
+    import os, tempfile
+    def reported_once():
+        fd = tempfile.mkstemp()[0]  # likely
+        f = os.fdopen(fd)
+
+    def settings(): return "out", True
+    def closed(p):
+        f = open(p)
+        if settings()[1]: f.close()
+    """)
+}

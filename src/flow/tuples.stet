@@ -49,7 +49,7 @@ fn Builder.subscript(edit self, node: Node) -> Slot {
   }
 
   @may_raise_unless_tuple(node.line, object, :above(index))
-  item = @recalled(node)
+  item = @recall(node.line, @formula_of(node) else item_formula(object, index))
   @emit(node.line, :take_item(item, object, index))
   item
 }
