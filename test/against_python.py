@@ -7,6 +7,7 @@ rank, each with a trail that one of those runs took. It may only leave a file un
 gave it cause. Usage: against_python.py [TIMES [FIRST_SEED [KIND...]]]
 """
 import collections
+import functools
 import itertools
 import multiprocessing
 import os
@@ -15,15 +16,17 @@ import subprocess
 import sys
 
 from made_up.runs import real_leaks
-from made_up.writers import Comparisons, Handlers, Tuples, Writer, with_connections
+from made_up.writers import Comparisons, Descriptors, Handlers, Stacks, Tuples, Writer, with_connections
 
-# How many scripts of each kind to make, and how.
+# How many scripts of each kind to make, the most runs that one may need, and how to write one.
 KINDS = {
-    "files": (400, lambda seed: Writer(seed).script()),
-    "connections": (400, lambda seed: with_connections(Writer(seed).script(), seed)),
-    "handlers": (150, lambda seed: Handlers(seed).script()),
-    "comparisons": (150, lambda seed: Comparisons(seed).script()),
-    "tuples": (150, lambda seed: Tuples(seed).script()),
+    "files": (400, 6000, lambda seed: Writer(seed).script()),
+    "connections": (400, 6000, lambda seed: with_connections(Writer(seed).script(), seed)),
+    "handlers": (200, 1000, lambda seed: Handlers(seed).script()),
+    "comparisons": (200, 1000, lambda seed: Comparisons(seed).script()),
+    "tuples": (200, 1000, lambda seed: Tuples(seed).script()),
+    "descriptors": (200, 1000, lambda seed: Descriptors(seed).script()),
+    "stacks": (200, 1000, lambda seed: Stacks(seed).script()),
 }
 
 
@@ -53,9 +56,7 @@ def is_within(trail, lines):
 def problem_with(found, real):
     """Compares one script's findings with its real leaks. Each is a (line, rank)."""
     leaks = {(line, rank) for line, rank in found if rank != "unexamined"}
-    expected = {
-        (line, rank) for line, rank in real if rank == "likely" or (rank == "exception" and (line, "likely") not in real)
-    }
+    expected = {(line, rank) for line, rank in real if rank != "doubtful"}
     if leaks != expected:
         return f"missed {expected - leaks}, made up {leaks - expected}"
     if wrong := [leak for leak in leaks if not any(is_within(found[leak], run) for run in real[leak])]:
@@ -68,13 +69,13 @@ def problem_with(found, real):
 
 def make_scripts(kind, times, first_seed):
     """Maps each script that it saves to its real leaks."""
-    count, write = KINDS[kind]
+    count, max_runs, write = KINDS[kind]
     expected, seeds = {}, itertools.count(first_seed)
     os.mkdir(kind)
     with multiprocessing.get_context("fork").Pool(4) as pool:
         while missing := count * times - len(expected):
             sources = {f"{kind}/{seed}.py": write(seed) for seed in itertools.islice(seeds, missing)}
-            for path, leaks in zip(sources, pool.map(real_leaks, sources.values(), 1)):
+            for path, leaks in zip(sources, pool.map(functools.partial(real_leaks, max_runs=max_runs), sources.values(), 1)):
                 if leaks is not None:
                     expected[path] = leaks
                     with open(path, "w") as file:

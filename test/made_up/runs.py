@@ -1,11 +1,14 @@
 """Runs a made-up script in every way that it can go, with files that notice when they're lost."""
 import ast
+import builtins
+import contextlib
+import io
 import itertools
 import re
 import sys
 import types
 
-MAX_RUNS = 6000  # A script with more ways to go is replaced by the next.
+BUILTINS = {name: value for name, value in vars(builtins).items() if name.endswith(("Error", "Exception"))}
 VALUES = {"f": [None, "file"], "a": [False, True], "b": [False, True], "n": [-1, 0, 1, 2, 3, "blank"]}
 
 
@@ -85,8 +88,9 @@ class Run:
 class File:
     """`depth` is that of the outermost call that it has reached, and 1 for the function under test."""
 
-    def __init__(self, run):
+    def __init__(self, run, part=0):
         self.run, self.site, self.depth, self.is_open = run, run.site, run.depth, True
+        self.part = part  # This tells apart two files from one call.
 
     def close(self):
         self.is_open = False
@@ -100,12 +104,31 @@ class File:
     def __del__(self):
         if self.is_open and self.depth == 1 and self.run.counts:
             rank = "exception" if self.run.has_raised else "likely"
-            self.run.leaks.append((self.site, "doubtful" if self.run.is_doubtful else rank))
+            self.run.leaks.append((self.site, self.part, "doubtful" if self.run.is_doubtful else rank))
 
 
 class Connection(File):
     def __exit__(self, *_):
         pass
+
+
+class Descriptor(File):
+    """A file that takes it over is the same object, since the two are closed or lost together."""
+
+    def __ge__(self, _):
+        return True
+
+
+class Stack(contextlib.ExitStack):
+    """Entering something is a call like any other, and so it can fail."""
+
+    def __init__(self, run):
+        super().__init__()
+        self.run = run
+
+    def enter_context(self, manager):
+        entered = super().enter_context(manager)
+        return self.run.work() or entered
 
 
 class Blank:
@@ -137,13 +160,33 @@ class Items:
 
 
 def execute(code, name, arguments, run):
+    def open_file(source, closefd=True):
+        if closefd and isinstance(source, Descriptor):
+            return source
+        return run.work() or (File(run) if closefd else io.StringIO())
+
+    modules = {
+        "contextlib": {"ExitStack": lambda: Stack(run), "closing": contextlib.closing, "suppress": contextlib.suppress},
+        "sqlite3": {"connect": lambda _: run.work() or Connection(run)},
+        "tempfile": {"mkstemp": lambda: run.work() or (Descriptor(run), "p")},
+        "os": {
+            "open": lambda *_: run.work() or Descriptor(run),
+            "pipe": lambda: run.work() or (Descriptor(run), Descriptor(run, 1)),
+            "fdopen": open_file,
+            "close": Descriptor.close,
+        },
+    }
+
+    def load(module, *_):
+        return types.SimpleNamespace(**modules[module])
+
     scope = {
-        "open": lambda _: run.work() or File(run),
+        "__builtins__": BUILTINS | {"__import__": load},
+        "open": open_file,
         "work": run.work,
         "read_choice": run.read_choice,
         "Items": lambda: Items(run),
     }
-    sys.modules["sqlite3"] = types.SimpleNamespace(connect=lambda _: run.work() or Connection(run))
     exec(code, scope)
     # A file that's given has depth 0, so it's not the function's to close.
     given = [{"file": File, "blank": Blank}[each](run) if isinstance(each, str) else each for each in arguments]
@@ -165,7 +208,7 @@ def calls_of(source):
             yield from ((function.name, arguments) for arguments in itertools.product(*choices))
 
 
-def real_leaks(source):
+def real_leaks(source, max_runs):
     """Maps each (line, rank) that leaked to the lines of its runs. It's None if there are too many."""
     code, leaks, count = compile(source, "script", "exec"), {}, 0
     errors = errors_for(source)
@@ -177,11 +220,19 @@ def real_leaks(source):
             for leak in run.leaks:
                 leaks.setdefault(leak, []).append(run.lines)
             count += 1
-            if count > MAX_RUNS:
+            if count > max_runs:
                 return None
             while choices and choices[-1] + 1 == run.options[len(choices) - 1]:
                 choices.pop()
             if not choices:
                 break
             choices[-1] += 1
-    return leaks
+    return at_best_ranks(leaks)
+
+
+def at_best_ranks(leaks):
+    best = {}
+    for (line, part, rank), runs in leaks.items():
+        if rank != "exception" or (line, part, "likely") not in leaks:
+            best.setdefault((line, rank), []).extend(runs)
+    return best

@@ -228,6 +228,56 @@ class Tuples(Writer):
         self.line(self.pick([f"{x}, done = pair", f"{x} = pair[0]", "if pair[1] and pair[0]: pair[0].close()"]))
 
 
+class Descriptors(Writer):
+    """Adds c and d, which are always None or a descriptor."""
+
+    imports = ["import os, tempfile"]
+
+    def first_lines(self):
+        return super().first_lines() + ["c = d = None"]
+
+    def simple(self):
+        return super().simple()[::2] + [self.open_descriptor] * 3 + [self.use_descriptor] * 5
+
+    def compound(self):
+        return super().compound() + [self.take_over] * 2
+
+    def open_descriptor(self, x, y):
+        calls = ["d = os.open('p', 0)", "d, _ = tempfile.mkstemp()", "c = tempfile.mkstemp()[0]", "c, d = os.pipe()"]
+        self.line(self.pick(calls + [f"{x} = os.fdopen(os.open('p', 0))"]))
+
+    def use_descriptor(self, x, y):
+        z = self.pick("cdd")
+        uses = [f"os.close({z})"] * 3 + [f"{x} = os.fdopen({z})", f"{x} = open({z})", f"open({z}, closefd=False).close()"]
+        self.line(f"if {z} is not None{self.pick(['', f' and {z} >= 0'])}: {self.pick(uses + ['c, d = d, c'])}")
+
+    def take_over(self, x, y):
+        self.line("d = os.open('p', 0)")
+        self.nested(f"with os.fdopen(d) as {x}:")
+
+
+class Stacks(Writer):
+    """Gives files to an ExitStack, which may be that of an outer `with`."""
+
+    imports = ["from contextlib import ExitStack, closing"]
+    stacks = []
+
+    def simple(self):
+        return super().simple() + [self.enter] * 8 * bool(self.stacks)
+
+    def compound(self):
+        return super().compound() + [self.stack] * 8
+
+    def stack(self, x, y):
+        name = f"stack{self.depth}"
+        self.nested(f"with ExitStack() as {name}:", size=self.random.randint(2, 3), stacks=self.stacks + [name])
+
+    def enter(self, x, y):
+        enter = f"{self.pick(self.stacks)}.enter_context"
+        given = [f"{x} = {enter}(open('p'))", f"if {x}: {enter}({x})", f"if {x}: {y} = {enter}(closing({x}))"]
+        self.line(self.pick(given + [f"{enter}(closing(open('p')))"]))
+
+
 def with_connections(source, seed):
     pick = random.Random(seed).choice
     managers = ["open('p')", "connect('p')", "connect('p')", "closing(connect('p'))"]
