@@ -283,3 +283,15 @@ test "a value that has been compared with a number is a number" {
         if size > 0 or size == 0: f.close()
     """)
 }
+
+test "a comprehension goes round at least once if its items are written out" {
+  check("""
+    def closed(p):
+        f = open(p)
+        [f.close() for _ in [1]]
+
+    def may_be_empty(p, count):
+        f = open(p)  # likely
+        [f.close() for _ in range(count)]
+    """)
+}

@@ -155,13 +155,15 @@ fn Builder.comprehension(edit self, node: Node) {
   var enclosing = after
   for generator in node.all("generators") {
     @use(generator.child("iter"))
-    head = @point()
-    @join(head)
+    (head, body) = (@point(), @point())
+    @go(if @has_items(generator.child("iter")) { body } else { head })
+    @at = head
 
     // Every loop has to drop its temporaries, or a search would never see the same state twice.
     @emit(node.line, @later_temporaries())
     @next_item(generator)
     @link(enclosing, node.line, :nothing)
+    @join(body)
     @store(generator.child("target"), @unknown(node.line))
     for condition in generator.all("ifs") {
       passed = @point()
