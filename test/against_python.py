@@ -15,8 +15,8 @@ import re
 import subprocess
 import sys
 
-from made_up.runs import real_leaks
-from made_up.writers import Comparisons, Descriptors, Handlers, Stacks, Tuples, Writer, with_connections
+from made_up.runs import truth_about
+from made_up.writers import Comparisons, Descriptors, Escapes, Handlers, Stacks, Tuples, Writer, with_connections
 
 # How many scripts of each kind to make, the most runs that one may need, and how to write one.
 KINDS = {
@@ -27,6 +27,7 @@ KINDS = {
     "tuples": (200, 1000, lambda seed: Tuples(seed).script()),
     "descriptors": (200, 1000, lambda seed: Descriptors(seed).script()),
     "stacks": (200, 1000, lambda seed: Stacks(seed).script()),
+    "escapes": (200, 1000, lambda seed: Escapes(seed).script()),
 }
 
 
@@ -53,31 +54,40 @@ def is_within(trail, lines):
     return all(line in rest for line in trail)
 
 
-def problem_with(found, real):
-    """Compares one script's findings with its real leaks. Each is a (line, rank)."""
-    leaks = {(line, rank) for line, rank in found if rank != "unexamined"}
-    expected = {(line, rank) for line, rank in real if rank != "doubtful"}
-    if leaks != expected:
-        return f"missed {expected - leaks}, made up {leaks - expected}"
-    if wrong := [leak for leak in leaks if not any(is_within(found[leak], run) for run in real[leak])]:
-        return f"no run took the trail of {wrong}"
-    if silent := {line for line, _ in real} - {line for line, _ in found}:
-        return f"said nothing of {silent}"
-    if needless := [line for line, rank in found if rank == "unexamined" and (line, "doubtful") not in real]:
-        return f"had no cause to leave {needless} unexamined"
+def problems_with(found, truth):
+    """Compares one script's findings, each a (line, rank), with what its runs did."""
+    likely = {(leak.sites[0], leak.part) for leak in truth.leaks if leak.rank == "likely"}
+    runs = collections.defaultdict(list)  # those that a report of each (line, rank) could be about
+    for (sites, part, rank), lines in truth.leaks.items():
+        if rank == "hidden":
+            if not any(line in sites for line, _ in found):
+                yield f"said nothing of {sites}, which stayed open out of sight"
+        elif rank == "likely" or (sites[0], part) not in likely:
+            runs[sites[0], "likely" if rank == "likely" else "exception"] += lines
+            if rank != "optional" and (sites[0], rank) not in found:
+                yield f"missed {sites[0], rank}"
+
+    for (line, rank), trail in found.items():
+        if rank == "unexamined":
+            if line not in truth.hidden_sites:
+                yield f"had no cause to leave {line} unexamined"
+        elif not runs[line, rank]:
+            yield f"made up {line, rank}"
+        elif not any(is_within(trail, run) for run in runs[line, rank]):
+            yield f"no run took the trail of {line, rank}"
 
 
 def make_scripts(kind, times, first_seed):
-    """Maps each script that it saves to its real leaks."""
+    """Maps each script that it saves to the truth about it."""
     count, max_runs, write = KINDS[kind]
     expected, seeds = {}, itertools.count(first_seed)
     os.mkdir(kind)
     with multiprocessing.get_context("fork").Pool(4) as pool:
         while missing := count * times - len(expected):
             sources = {f"{kind}/{seed}.py": write(seed) for seed in itertools.islice(seeds, missing)}
-            for path, leaks in zip(sources, pool.map(functools.partial(real_leaks, max_runs=max_runs), sources.values(), 1)):
-                if leaks is not None:
-                    expected[path] = leaks
+            for path, truth in zip(sources, pool.map(functools.partial(truth_about, max_runs=max_runs), sources.values(), 1)):
+                if truth is not None:
+                    expected[path] = truth
                     with open(path, "w") as file:
                         file.write(sources[path])
     return expected
@@ -86,8 +96,8 @@ def make_scripts(kind, times, first_seed):
 def is_right_about(kind, times, first_seed):
     expected, failures = make_scripts(kind, times, first_seed), 0
     reported = findings_in(kind)
-    for path, real in expected.items():
-        if problem := problem_with(reported.get(path, {}), real):
+    for path, truth in expected.items():
+        if problem := ", ".join(problems_with(reported.get(path, {}), truth)):
             failures += 1
             with open(path) as file:
                 print(f"{path}: {problem}", "".join(f"{n:3} {text}" for n, text in enumerate(file, 1)), sep="\n")

@@ -1,7 +1,9 @@
 """Runs a made-up script in every way that it can go, with files that notice when they're lost."""
 import ast
 import builtins
+import collections
 import contextlib
+import functools
 import io
 import itertools
 import re
@@ -11,12 +13,27 @@ import types
 BUILTINS = {name: value for name, value in vars(builtins).items() if name.endswith(("Error", "Exception"))}
 VALUES = {"f": [None, "file"], "a": [False, True], "b": [False, True], "n": [-1, 0, 1, 2, 3, "blank"]}
 
+# `sites` has the line of each call that led to the open. The rank is "hidden" if the file was out of
+# sight, and "optional" if the run needed a slip.
+Leak = collections.namedtuple("Leak", "sites part rank")
+
+# `leaks` maps each Leak to the lines of its runs.
+Truth = collections.namedtuple("Truth", "leaks hidden_sites")
+
 
 class Hybrid(ValueError):
     """Has two unrelated parents. What only happens with one of these may be left unexamined."""
 
 
 HYBRIDS = [type("Hybrid", (Hybrid, parent), {}) for parent in [KeyError, IndexError]]
+
+
+def instrumented(source):
+    """Carries out what the comments say, just before their lines. See Run.hide and Run.slip."""
+    source = re.sub(r"(\S.*#.*seldom fails)", r"slip(); \1", source)
+    # A call that isn't followed is taken to be able to fail or return, whatever its helper does.
+    source = re.sub(r"(\w) = (.*#.*unseen)", r"\1 = work() if choose([False, True]) else \2", source)
+    return re.sub(r"(\S.*# hides (\w))", r"hide(\2); \1", source)
 
 
 def errors_for(source):
@@ -30,18 +47,24 @@ def errors_for(source):
 class Run:
     """One run of one function. It follows `choices`, and then takes the first option each time."""
 
-    def __init__(self, choices, errors):
+    def __init__(self, choices, errors, unseen_lines):
         self.errors = errors
+        self.unseen_lines = unseen_lines
         self.choices = choices
         self.options = []
         self.lines = []
         self.rounds = {}
-        self.site = None
-        self.depth = 0
+        self.stack = []  # the line that each call has reached
         self.has_raised = False
         self.is_doubtful = False
+        self.has_slipped = False
         self.counts = True
         self.leaks = []
+        self.hidden_sites = set()
+
+    @property
+    def depth(self):
+        return len(self.stack)
 
     def choose(self, options):
         if len(self.options) == len(self.choices):
@@ -56,6 +79,18 @@ class Run:
     def work(self):
         return self.choose([None, *self.errors])
 
+    def slip(self):
+        """A failure such as a missing attribute's, which the program needn't consider."""
+        if self.choose([False, True]):
+            self.has_slipped = True
+            raise AttributeError()
+
+    def hide(self, file):
+        """The file goes out of the program's sight, which gives it cause to leave that unexamined."""
+        if isinstance(file, File):
+            file.is_hidden = True
+            self.hidden_sites.update(file.sites)
+
     def read_choice(self):
         """Says yes at most three times for each line in each call, so that loops end."""
         place = (self.depth, self.lines[-1])
@@ -67,16 +102,15 @@ class Run:
         if frame.f_code.co_filename != "script":
             return None
         if event == "call":
-            self.depth += 1
+            self.stack.append(frame.f_lineno)
             self.rounds = {place: n for place, n in self.rounds.items() if place[0] < self.depth}
         elif event == "line":
             self.lines.append(frame.f_lineno)
-            if self.depth == 1:
-                self.site = frame.f_lineno
+            self.stack[-1] = frame.f_lineno
         elif event == "exception" and value[0] is not StopIteration:
             self.has_raised = True
         elif event == "return":
-            self.depth -= 1
+            self.stack.pop()
             if self.depth:
                 self.lines.append(frame.f_back.f_lineno)
             for item in value if isinstance(value, tuple) else [value]:
@@ -89,8 +123,11 @@ class File:
     """`depth` is that of the outermost call that it has reached, and 1 for the function under test."""
 
     def __init__(self, run, part=0):
-        self.run, self.site, self.depth, self.is_open = run, run.site, run.depth, True
+        self.run, self.sites, self.depth, self.is_open = run, tuple(run.stack), run.depth, True
         self.part = part  # This tells apart two files from one call.
+        self.is_hidden = False
+        if run.unseen_lines.intersection(self.sites):
+            run.hide(self)
 
     def close(self):
         self.is_open = False
@@ -102,9 +139,13 @@ class File:
         self.close()
 
     def __del__(self):
-        if self.is_open and self.depth == 1 and self.run.counts:
-            rank = "exception" if self.run.has_raised else "likely"
-            self.run.leaks.append((self.site, self.part, "doubtful" if self.run.is_doubtful else rank))
+        run = self.run
+        if not self.is_open or self.depth != 1 or not run.counts:
+            return
+        if run.is_doubtful:
+            run.hide(self)
+        rank = "hidden" if self.is_hidden else "exception" if run.has_raised else "likely"
+        run.leaks.append(Leak(self.sites, self.part, "optional" if run.has_slipped else rank))
 
 
 class Connection(File):
@@ -129,6 +170,18 @@ class Stack(contextlib.ExitStack):
     def enter_context(self, manager):
         entered = super().enter_context(manager)
         return self.run.work() or entered
+
+
+class Box(dict):
+    def __init__(self, run):
+        self.run, self.item = run, None
+
+    def append(self, item):
+        self.item = item
+
+    def swap(self, item):
+        item, self.item = self.item, item
+        return self.run.work() or item
 
 
 class Blank:
@@ -166,6 +219,13 @@ def execute(code, name, arguments, run):
         return run.work() or (File(run) if closefd else io.StringIO())
 
     modules = {
+        "elsewhere": {
+            "Box": lambda: run.work() or Box(run),
+            "door": types.SimpleNamespace(open=open_file),
+            "keep": lambda item: run.work(),
+            "partial": functools.partial,
+        },
+        "io": {"open": open_file},
         "contextlib": {"ExitStack": lambda: Stack(run), "closing": contextlib.closing, "suppress": contextlib.suppress},
         "sqlite3": {"connect": lambda _: run.work() or Connection(run)},
         "tempfile": {"mkstemp": lambda: run.work() or (Descriptor(run), "p")},
@@ -183,7 +243,11 @@ def execute(code, name, arguments, run):
     scope = {
         "__builtins__": BUILTINS | {"__import__": load},
         "open": open_file,
+        "getattr": getattr,
         "work": run.work,
+        "choose": run.choose,
+        "slip": run.slip,
+        "hide": run.hide,
         "read_choice": run.read_choice,
         "Items": lambda: Items(run),
     }
@@ -193,7 +257,7 @@ def execute(code, name, arguments, run):
     sys.settrace(run.trace)
     try:
         scope[name](*given)
-    except tuple(run.errors):
+    except (*run.errors, AttributeError):
         pass
     finally:
         sys.settrace(None)
@@ -208,17 +272,19 @@ def calls_of(source):
             yield from ((function.name, arguments) for arguments in itertools.product(*choices))
 
 
-def real_leaks(source, max_runs):
-    """Maps each (line, rank) that leaked to the lines of its runs. It's None if there are too many."""
-    code, leaks, count = compile(source, "script", "exec"), {}, 0
-    errors = errors_for(source)
+def truth_about(source, max_runs):
+    """Returns None if the script has too many ways to go."""
+    code, errors, count = compile(instrumented(source), "script", "exec"), errors_for(source), 0
+    unseen_lines = {number for number, line in enumerate(source.splitlines(), 1) if "unseen" in line}
+    truth = Truth({}, set(unseen_lines))
     for name, arguments in calls_of(source):
         choices = []
         while True:
-            run = Run(choices, errors)
+            run = Run(choices, errors, unseen_lines)
             execute(code, name, arguments, run)
             for leak in run.leaks:
-                leaks.setdefault(leak, []).append(run.lines)
+                truth.leaks.setdefault(leak, []).append(run.lines)
+            truth.hidden_sites.update(run.hidden_sites)
             count += 1
             if count > max_runs:
                 return None
@@ -227,12 +293,4 @@ def real_leaks(source, max_runs):
             if not choices:
                 break
             choices[-1] += 1
-    return at_best_ranks(leaks)
-
-
-def at_best_ranks(leaks):
-    best = {}
-    for (line, part, rank), runs in leaks.items():
-        if rank != "exception" or (line, part, "likely") not in leaks:
-            best.setdefault((line, rank), []).extend(runs)
-    return best
+    return truth

@@ -278,6 +278,39 @@ class Stacks(Writer):
         self.line(self.pick(given + [f"{enter}(closing(open('p')))"]))
 
 
+class Escapes(Writer):
+    """Stores files, passes them on and opens them indirectly. A comment tells runs.py what's out of sight."""
+
+    imports = ["import io", "from elsewhere import Box, door, keep, partial"]
+
+    def first_lines(self):
+        return super().first_lines() + ["box = Box()"]
+
+    def simple(self):
+        unseen_calls = [self.call_unseen] * 2 * bool(self.helpers)
+        return super().simple() + [self.store] * 2 + [self.pass_on] * 2 + [self.open_unseen, self.fetch] + unseen_calls
+
+    def store(self, x, y):
+        shapes = [f"[{x}]", f"{{{x}}}", f"{{'p': {x}}}", f"(({x}, a), b)", f"[{x} for _ in [1]]", f"lambda c={x}: c"]
+        stores = [f"box.item = {x}", f"box['p'] = {x}", f"box.append({x})"]
+        self.line(self.pick([f"kept = {self.pick(shapes)}  # hides {x}", f"{self.pick(stores)}  # hides {x}, seldom fails"]))
+
+    def pass_on(self, x, y):
+        calls = [f"keep({x})", f"keep(item={x})", f"keep(*[{x}])", f"{y} = box.swap({x})", f"keep({x} and {x}.close)"]
+        self.line(f"{self.pick(calls)}  # hides {x}")
+
+    def fetch(self, x, y):
+        self.line(f"{x} = box.swap(None)")
+
+    def open_unseen(self, x, y):
+        openers = ["partial(open)", "[open][0]", "getattr(io, 'open')", "door.open", "partial(lambda p: open(p))"]
+        self.line(f"{x} = {self.pick(openers)}('p')  # unseen")
+
+    def call_unseen(self, x, y):
+        helper = self.pick(self.helpers)
+        self.line(f"{y} = {self.pick([f'{helper}(*[{x}], a, b)', f'partial({helper}, {x}, a, b)()'])}  # hides {x}, unseen")
+
+
 def with_connections(source, seed):
     pick = random.Random(seed).choice
     managers = ["open('p')", "connect('p')", "connect('p')", "closing(connect('p'))"]
