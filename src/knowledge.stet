@@ -116,12 +116,10 @@ pub fn Knowledge.disturb(edit self, slot: Slot, change: Change) {
   shaken = symbol.facts.filter(fact => change == :anything or fact.test == :is_true)
   if shaken.is_empty() { return }
   symbol.facts.retain(fact => not shaken.has(fact))
-  symbol.former = shaken
+  for fact in shaken { symbol.former.push_unique(fact) }
 }
 
-fn Symbol.latest(self) -> List<Fact> {
-  if @facts.is_empty() { @former } else { @facts }
-}
+fn Symbol.latest(self) -> List<Fact> { @former + @facts.filter(fact => not @former.has(fact)) }
 
 fn Knowledge.applied(edit self, formula: Formula) -> Applied {
   Applied { shape: formula.shape, inputs: formula.inputs.map(slot => @symbol_in(slot)) }

@@ -84,3 +84,17 @@ test "a declaration that the ast module accepts but Python wouldn't is unexamine
             global self, y
     """)
 }
+
+test "a later test of a global doesn't wipe out what an earlier one showed" {
+  check("""
+    def stop():
+        global log
+        log = None
+
+    stop()
+    log = "none"
+    if log is None: pass
+    f = open("a")  # unexamined
+    if log: f.close()
+    """)
+}
