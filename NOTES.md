@@ -26,7 +26,7 @@
 - Each place that opens a file, or gets one from a helper, is reported as a leak at most once, by its shortest route with the fewest exceptions. It may be listed as unexamined as well, for another route.
 - A leak needs an exception if its route has one anywhere, even before the open or caught in a helper.
 - An exception gives every handler the same answer, also after a bare `raise` or a `raise` of the handler's own variable. A route that needs it to be of two unrelated classes at once is unexamined.
-- A global that's opened on first use is reported once, and not at every call that could be the first.
+- A global that's opened on first use is reported once, and not at every call that could be the first. That goes for any calls whose leak is a global's file that's opened at the same place and lost at the same place. A call from which it's a likely leak is preferred.
 - Each function is examined as if it could be called with any arguments. `__name__` is taken to be `"__main__"`.
 - A function is taken not to empty or fill an argument, unless the caller made that as a list, a dict or a set. If a condition may have changed between two tests in some other way, a route that relies on that is unexamined.
 - A helper's call is checked against its arguments if the file is involved, and for up to 32 other calls on the way to each leak. Any others may end in any way that the helper can.

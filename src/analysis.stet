@@ -5,7 +5,7 @@ import ./flow/flow
 import ./graph { EdgeId, Gap, Graph }
 import ./names { Names }
 import ./report { Finding }
-import ./search { Route }
+import ./search { Route, Verdict }
 import ./sharing
 import ./sites
 import ./summaries
@@ -66,26 +66,12 @@ fn reading_of(path: Str, lines: [Text], names: Names, take built: Graph, limit: 
   sharing.mark(edit graph, names)
   summaries.connect_calls(edit graph, limit)
   var verdicts = sites.examine_all(edit graph, limit)
+  drop_repeats(graph, edit verdicts)
 
   explainer = Explainer { path, lines, names, graph }
   var findings = gaps(names, graph).map(gap => report.unexamined(path, gap.line, gap.why))
 
-  // A global that's opened on first use is reported once, and not at every call that may be first.
-  var reported = Set<(EdgeId, EdgeId)>()
-  for site, edit verdict in verdicts {
-    if verdict.unsure is some(unsure)
-        and shared_ends(graph, unsure) is some(ends)
-        and reported.has(ends) {
-      verdict.unsure = none
-    }
-
-    if verdict.leak is some(leak) and shared_ends(graph, leak) is some(ends) {
-      if reported.has(ends) { verdict.leak = none }
-      reported.add(ends)
-    }
-
-    findings.append(explainer.findings(site, verdict))
-  }
+  for site, verdict in verdicts { findings.append(explainer.findings(site, verdict)) }
 
   Reading {
     findings: Set.of(findings).keys(),  // Some code, such as a loop's test, is in the graph twice.
@@ -115,6 +101,33 @@ fn gaps(names: Names, graph: Graph) -> List<Gap> {
     line: use.line,
     why: "{names.units[use.unit].name()} can return an open file, to a caller that isn't followed",
   })
+}
+
+// A global that's opened on first use is reported once, and not at every call that may be first. A
+// call from which it's a likely leak is preferred.
+fn drop_repeats(graph: Graph, edit verdicts: Map<EdgeId, Verdict>) {
+  var chosen = Map<(EdgeId, EdgeId), (EdgeId, Bool)>()
+  for site, edit verdict in verdicts {
+    if verdict.unsure is some(unsure)
+        and shared_ends(graph, unsure) is some(ends)
+        and chosen.has(ends) {
+      verdict.unsure = none
+    }
+
+    leak = verdict.leak else continue
+    ends = shared_ends(graph, leak) else continue
+    is_likely = not leak.edges.any(id => graph.edges[id].action is :raise(_))
+    edit best = chosen.get_or_insert(ends, (site, is_likely))
+    if is_likely and not best.1 { best = (site, true) }
+  }
+
+  for site, edit verdict in verdicts {
+    if verdict.leak is some(leak)
+        and shared_ends(graph, leak) is some(ends)
+        and chosen.get(ends)?.0 != site {
+      verdict.leak = none
+    }
+  }
 }
 
 // The edges that open and lose the route's file, if it's opened straight into an outer variable.

@@ -39,6 +39,22 @@ test "a file that's opened when it's first needed is reported once" {
     """)
 }
 
+test "and as a likely leak, if it's one from any of the calls" {
+  check("""
+    log = None
+    def write(text):
+        global log
+        if log is None:
+            log = open("a")
+
+    try:
+        work()
+    except ValueError:
+        write("failed")
+    write("done")  # likely
+    """)
+}
+
 test "a closure is followed if it's called" {
   check("""
     def main(p):
