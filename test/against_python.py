@@ -16,7 +16,7 @@ import subprocess
 import sys
 
 from made_up.runs import truth_about
-from made_up.writers import Comparisons, Descriptors, Escapes, Handlers, Stacks, Tuples, Writer, with_connections
+from made_up.writers import Comparisons, Descriptors, Escapes, Globals, Handlers, Stacks, Tuples, Writer, with_connections
 
 # How many scripts of each kind to make, the most runs that one may need, and how to write one.
 KINDS = {
@@ -28,6 +28,7 @@ KINDS = {
     "descriptors": (200, 1000, lambda seed: Descriptors(seed).script()),
     "stacks": (200, 1000, lambda seed: Stacks(seed).script()),
     "escapes": (200, 1000, lambda seed: Escapes(seed).script()),
+    "globals": (120, 1000, lambda seed: Globals(seed).script()),
 }
 
 
@@ -54,6 +55,16 @@ def is_within(trail, lines):
     return all(line in rest for line in trail)
 
 
+def is_excused(sites, rank, found, truth):
+    """A test of a global may be a doubt, and a file that a helper opens into one is only reported once."""
+    lines = {sites[0]}
+    if truth.has_global and len(sites) > 1:
+        opens = {other.sites[-1] for other in truth.leaks if other.sites[0] == sites[0]}
+        lines |= {other.sites[0] for other in truth.leaks if other.sites[-1] in opens}
+    ranks = {rank, "likely", "unexamined"}
+    return truth.has_global and any(line in lines and found_rank in ranks for line, found_rank in found)
+
+
 def problems_with(found, truth):
     """Compares one script's findings, each a (line, rank), with what its runs did."""
     likely = {(leak.sites[0], leak.part) for leak in truth.leaks if leak.rank == "likely"}
@@ -64,12 +75,12 @@ def problems_with(found, truth):
                 yield f"said nothing of {sites}, which stayed open out of sight"
         elif rank == "likely" or (sites[0], part) not in likely:
             runs[sites[0], "likely" if rank == "likely" else "exception"] += lines
-            if rank != "optional" and (sites[0], rank) not in found:
+            if rank != "optional" and (sites[0], rank) not in found and not is_excused(sites, rank, found, truth):
                 yield f"missed {sites[0], rank}"
 
     for (line, rank), trail in found.items():
         if rank == "unexamined":
-            if line not in truth.hidden_sites:
+            if line not in truth.hidden_sites and not truth.has_global:
                 yield f"had no cause to leave {line} unexamined"
         elif not runs[line, rank]:
             yield f"made up {line, rank}"

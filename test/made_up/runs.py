@@ -11,14 +11,14 @@ import sys
 import types
 
 BUILTINS = {name: value for name, value in vars(builtins).items() if name.endswith(("Error", "Exception"))}
-VALUES = {"f": [None, "file"], "a": [False, True], "b": [False, True], "n": [-1, 0, 1, 2, 3, "blank"]}
+VALUES = {"f": [None, "file"], "g": [None, "file"], "a": [False, True], "b": [False, True], "n": [-1, 0, 1, 2, 3, "blank"]}
 
 # `sites` has the line of each call that led to the open. The rank is "hidden" if the file was out of
 # sight, and "optional" if the run needed a slip.
 Leak = collections.namedtuple("Leak", "sites part rank")
 
 # `leaks` maps each Leak to the lines of its runs.
-Truth = collections.namedtuple("Truth", "leaks hidden_sites")
+Truth = collections.namedtuple("Truth", "leaks hidden_sites has_global")
 
 
 class Hybrid(ValueError):
@@ -113,7 +113,10 @@ class Run:
             self.stack.pop()
             if self.depth:
                 self.lines.append(frame.f_back.f_lineno)
-            for item in value if isinstance(value, tuple) else [value]:
+            handed_on = list(value) if isinstance(value, tuple) else [value]
+            if frame.f_code.co_name != "<module>":
+                handed_on.append(frame.f_globals.get("g"))
+            for item in handed_on:
                 if isinstance(item, File):
                     item.depth = min(item.depth, self.depth)
         return self.trace
@@ -212,7 +215,9 @@ class Items:
             raise StopIteration
 
 
-def execute(code, name, arguments, run):
+def scope_for(run, values):
+    """Stand-ins for all that a script can import or call."""
+
     def open_file(source, closefd=True):
         if closefd and isinstance(source, Descriptor):
             return source
@@ -225,6 +230,7 @@ def execute(code, name, arguments, run):
             "keep": lambda item: run.work(),
             "partial": functools.partial,
         },
+        "options": values,
         "io": {"open": open_file},
         "contextlib": {"ExitStack": lambda: Stack(run), "closing": contextlib.closing, "suppress": contextlib.suppress},
         "sqlite3": {"connect": lambda _: run.work() or Connection(run)},
@@ -240,7 +246,7 @@ def execute(code, name, arguments, run):
     def load(module, *_):
         return types.SimpleNamespace(**modules[module])
 
-    scope = {
+    return {
         "__builtins__": BUILTINS | {"__import__": load},
         "open": open_file,
         "getattr": getattr,
@@ -251,37 +257,54 @@ def execute(code, name, arguments, run):
         "read_choice": run.read_choice,
         "Items": lambda: Items(run),
     }
-    exec(code, scope)
+
+
+def execute(code, name, values, run):
+    """Calls the function. With no name, it runs the script's top level."""
     # A file that's given has depth 0, so it's not the function's to close.
-    given = [{"file": File, "blank": Blank}[each](run) if isinstance(each, str) else each for each in arguments]
+    makers = {"file": File, "blank": Blank}
+    given = {key: makers[value](run) if value in makers else value for key, value in values.items()}
+    scope = scope_for(run, given)
+    if name:
+        exec(code, scope)
+        scope["g"] = given.pop("g", None)
     sys.settrace(run.trace)
     try:
-        scope[name](*given)
+        scope[name](**given) if name else exec(code, scope)
     except (*run.errors, AttributeError):
         pass
     finally:
         sys.settrace(None)
+    scope.clear()
 
 
-def calls_of(source):
-    """Each function's name, with each choice of the arguments that it uses."""
-    for function in ast.parse(source).body:
+def calls_of(script):
+    """The code and name of each function and of the top level, with each choice of the values that it uses."""
+    definitions = [node for node in script.body if isinstance(node, (ast.FunctionDef, ast.Import, ast.ImportFrom))]
+    code = compile(ast.Module(definitions, []), "script", "exec")
+    has_top_level = definitions != script.body
+    units = [(compile(script, "script", "exec"), None, ["a", "b"], {"a", "b"})] * has_top_level
+    for function in definitions:
         if isinstance(function, ast.FunctionDef):
             used = {node.id for node in ast.walk(function) if isinstance(node, ast.Name)}
-            choices = [VALUES[each.arg][: None if each.arg in used else 1] for each in function.args.args]
-            yield from ((function.name, arguments) for arguments in itertools.product(*choices))
+            inputs = [each.arg for each in function.args.args] + ["g"] * has_top_level
+            units.append((code, function.name, inputs, used | {"g"}))
+
+    for code, name, inputs, used in units:
+        for values in itertools.product(*(VALUES[each][: None if each in used else 1] for each in inputs)):
+            yield code, name, dict(zip(inputs, values))
 
 
 def truth_about(source, max_runs):
     """Returns None if the script has too many ways to go."""
-    code, errors, count = compile(instrumented(source), "script", "exec"), errors_for(source), 0
+    errors, count = errors_for(source), 0
     unseen_lines = {number for number, line in enumerate(source.splitlines(), 1) if "unseen" in line}
-    truth = Truth({}, set(unseen_lines))
-    for name, arguments in calls_of(source):
+    truth = Truth({}, set(unseen_lines), "global g" in source)
+    for code, name, values in calls_of(ast.parse(instrumented(source))):
         choices = []
         while True:
             run = Run(choices, errors, unseen_lines)
-            execute(code, name, arguments, run)
+            execute(code, name, values, run)
             for leak in run.leaks:
                 truth.leaks.setdefault(leak, []).append(run.lines)
             truth.hidden_sites.update(run.hidden_sites)

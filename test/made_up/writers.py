@@ -72,8 +72,8 @@ class Writer:
     def plain(self, x, y):
         self.line(self.pick(["work()", "done = True", f"{x} = {y}", "f, g = g, f", f"{x} = None", "a = b"]))
 
-    def helper_call(self, x):
-        return f"{self.pick(self.helpers)}({', '.join(self.arguments(x))})"
+    def helper_call(self, x, name=None):
+        return f"{name or self.pick(self.helpers)}({', '.join(self.arguments(x))})"
 
     def arguments(self, x):
         return [self.pick([x, "None"]), self.pick(["a", "b", "True"]), "b"]
@@ -309,6 +309,31 @@ class Escapes(Writer):
     def call_unseen(self, x, y):
         helper = self.pick(self.helpers)
         self.line(f"{y} = {self.pick([f'{helper}(*[{x}], a, b)', f'partial({helper}, {x}, a, b)()'])}  # hides {x}, unseen")
+
+
+class Globals(Writer):
+    """Makes g a global, and ends with code at the top level that calls each function."""
+
+    imports = ["from options import a, b", "f = g = None", "done = False"]
+
+    def first_lines(self):
+        return ["global g", "done = False"]
+
+    def simple(self):
+        return super().simple() + [self.open_once] * 2
+
+    def open_once(self, x, y):
+        self.line("if g is None: g = open('p')")
+
+    def script(self):
+        super().script()
+        self.budget = 0
+        calls = [self.helper_call("f", name) for name in self.helpers]
+        self.nested("try:", self.random.sample(calls, len(calls)), size=1)
+        self.line(self.pick(["finally:", "except ValueError:"]))
+        self.line(f"    {self.pick(['if g: g.close()', self.helper_call('g')])}")
+        self.line(self.pick(["if g: g.close()", "done = True", self.helper_call("None")]))
+        return "\n".join(self.lines) + "\n"
 
 
 def with_connections(source, seed):
