@@ -4,7 +4,7 @@
 import cli
 import io
 import ./analysis { Survey }
-import ./report
+import ./report { Finding }
 import ./scripts
 
 // Shows how files get opened and never closed in Python scripts, without running them.
@@ -30,8 +30,16 @@ fn main() -> u8 {
     })
   }
 
-  findings = survey.findings_so_far()
-  io.write_stdout(report.render(findings, seen.size)) catch e {
+  publish(survey.findings_so_far(), seen.size)
+}
+
+fn publish(findings: [Finding], script_count: Int) -> u8 {
+  // Any exit code but 2 is that of the findings, and means that their whole report was printed.
+  claim result == 2
+    or (result == report.exit_code(findings)
+      and io.printed() == report.render(findings, script_count).bytes)
+
+  io.write_stdout(report.render(findings, script_count)) catch e {
     return io.report(2, "open-file-finder: the report is incomplete: {e}")
   }
 

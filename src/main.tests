@@ -37,6 +37,11 @@ test "what can't be parsed or read is listed" {
     """
 }
 
+test "a report that can't be printed gives no all-clear" {
+  Stdout.write_unbuffered.answer_next(:torn(1))
+  expect run("a.py", [("a.py", "pass")]) == 2
+}
+
 test "a path is required" { expect run("", []) == 2 }
 
 test "a call of another script's function that returns a file is listed" {

@@ -26,38 +26,75 @@ pub fn unexamined(path: Str, line: Int, message: Str) -> Finding {
 pub fn exit_code(findings: [Finding]) -> u8 {
   claim (result == 0) == findings.is_empty()
   claim (result == 1) == any finding in findings { finding.rank != :unexamined }
+  claim (result == 3)
+    == (not findings.is_empty() and every finding in findings { finding.rank == :unexamined })
 
   if findings.is_empty() { return 0 }
   if findings.all(finding => finding.rank == :unexamined) { 3 } else { 1 }
 }
 
-fn in_order(findings: [Finding]) -> List<Finding> {
-  claim is_permutation(result, findings)
-  claim every later in 0..result.size {
-    every earlier in 0..later {
-      (if result[later].rank == :likely { result[earlier].rank == :likely })
-        and (if result[earlier].rank == :unexamined { result[later].rank == :unexamined })
-    }
-  }
+pub fn render(findings: [Finding], script_count: Int) -> Text {
+  // Likely leaks come first, and what's unexamined last. The last line counts what's above it.
+  claim result.bytes
+    == listing("LIKELY LEAKS", of_rank(findings, :likely))
+      + listing("LEAKS THAT NEED AN EXCEPTION", of_rank(findings, :needs_exception))
+      + listing("UNEXAMINED", of_rank(findings, :unexamined))
+      + last_line(
+        script_count,
+        findings.count(finding => finding.rank == :likely),
+        findings.count(finding => finding.rank == :needs_exception),
+        findings.count(finding => finding.rank == :unexamined),
+      )
 
-  by_place = findings.sorted_by(finding => (finding.path[..], finding.line))
-  by_place.sorted_by(finding => Int(finding.rank))
+  // A rank that's added later can't be left out.
+  claim every finding in findings { finding.rank is :likely | :needs_exception | :unexamined }
+
+  likely = of_rank(findings, :likely)
+  rare = of_rank(findings, :needs_exception)
+  unexamined = of_rank(findings, :unexamined)
+  section(:likely, likely)
+    + section(:needs_exception, rare)
+    + section(:unexamined, unexamined)
+    + summary(script_count, likely.size, rare.size, unexamined.size)
 }
 
-pub fn render(findings: [Finding], script_count: Int) -> Text {
-  var output = "", section: Rank? = none
-  for finding in in_order(findings) {
-    if section != finding.rank {
-      if section is not none { output.add("\n") }
-      output.add("{finding.rank.heading}\n")
-      section = finding.rank
-    }
+spec fn last_line(scripts: Int, likely: Int, rare: Int, unexamined: Int) -> [u8] {
+  "Read ".bytes
+    + counted(scripts, "script", "scripts")
+    + ": ".bytes
+    + counted(likely, "likely leak", "likely leaks")
+    + ", ".bytes
+    + counted(rare, "that needs", "that need")
+    + " an exception, ".bytes
+    + signed_decimal(unexamined)
+    + " unexamined.\n".bytes
+}
 
-    output.add(finding.rendered())
-  }
+spec fn counted(count: Int, one: Str, many: Str) -> [u8] {
+  decimal_with_commas(count) + [' '] + if count == 1 { one.bytes } else { many.bytes }
+}
 
-  if section is not none { output.add("\n") }
-  output + summary(findings, script_count)
+spec fn listing(heading: Str, findings: [Finding]) -> [u8] {
+  if findings.is_empty() { return [] }
+  heading.bytes + ['\n'] + findings.flat_map(finding => finding.rendered().bytes) + ['\n']
+}
+
+fn of_rank(findings: [Finding], rank: Rank) -> List<Finding> {
+  // No finding is lost, or listed twice.
+  claim is_permutation(result, findings.filter(finding => finding.rank == rank))
+
+  findings
+    .filter(finding => finding.rank == rank)
+    .sorted_by(finding => (finding.path[..], finding.line))
+}
+
+fn section(rank: Rank, findings: [Finding]) -> Text {
+  claim result.bytes == listing(rank.heading, findings)
+
+  if findings.is_empty() { return "" }
+  var output = "{rank.heading}\n"
+  for finding in findings { output.add(finding.rendered()) }
+  output + "\n"
 }
 
 fn Finding.rendered(self) -> Text {
@@ -76,10 +113,9 @@ fn Finding.rendered(self) -> Text {
   lines.map(line => printf.replace_control_chars(line) + "\n").join("")
 }
 
-fn summary(findings: [Finding], script_count: Int) -> Text {
-  likely = findings.count(finding => finding.rank == :likely)
-  rare = findings.count(finding => finding.rank == :needs_exception)
-  unexamined = findings.count(finding => finding.rank == :unexamined)
+fn summary(script_count: Int, likely: Int, rare: Int, unexamined: Int) -> Text {
+  claim result.bytes == last_line(script_count, likely, rare, unexamined)
+
   scripts = script_count.with_noun("script", "scripts")
   leaks = likely.with_noun("likely leak", "likely leaks")
   rare_leaks = rare.with_noun("that needs", "that need")

@@ -43,3 +43,28 @@ test "a name can't forge a line or color the terminal" {
   output = render([unexamined("a\n\u{1b}[0m.py", 0, "odd")], 1)
   expect output.lines().size == 4 and not output.contains("\u{1b}")
 }
+
+// The claims take each finding's own text on trust, so this reads a whole report back.
+test "each finding has one line under its heading, and each step one more" (
+  findings: List<Finding>,
+) {
+  marked = List.filled_by(findings.size, index => Finding {
+    ..findings[index],
+    path: "job{index}.py",
+    line: index + 1,
+  })
+
+  var rank: Rank? = none, printed = List<(Text, Rank?)>(), step_count = 0
+  for line in render(marked, 1).lines() {
+    if Rank.all.first_where(each => each.heading == line) is some(headed) { rank = headed }
+    if line.starts_with("job") { printed.push((line, rank)) }
+    if line.trim_start().cut(' ').0.to_int() is not none { step_count += 1 }
+  }
+
+  expect printed.size == marked.size
+  expect step_count == marked.sum(finding => finding.trail.size)
+  for finding in marked {
+    message = printf.replace_control_chars(finding.message)
+    expect printed.has(("{finding.path}:{finding.line}: {message}", finding.rank))
+  }
+}
