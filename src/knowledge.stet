@@ -32,12 +32,16 @@ pub type Key {
 
 pub fn Knowledge.new() -> Knowledge { Knowledge {} }
 
-pub fn Knowledge.key(self) -> Key {
+pub fn Knowledge.key(take self) -> Key {
   Key {
     slots: @by_slot.map((slot, symbol) => (slot, symbol)),
     symbols: @symbols,
     answers: @answers.map((applied, answer) => (applied, answer)),
   }
+}
+
+pub fn Key.knowledge(self) -> Knowledge {
+  Knowledge { by_slot: Map.of_pairs(@slots), symbols: @symbols, answers: Map.of_pairs(@answers) }
 }
 
 pub fn Knowledge.forget(edit self, slot: Slot) { _ = @by_slot.swap_remove(slot) }

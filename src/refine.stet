@@ -74,12 +74,14 @@ fn replay(graph: Graph, site: EdgeId, proposed: Route) -> Replay {
     entered: proposed.entered,
   }
 
-  var state = State.at_start(graph, focus)
+  var state = State.at_start(graph, focus), doubt: EdgeId? = none
   for id in proposed.edges {
     if graph.edges[id].from != state.at { return :blocked(id) }
-    match state.step(graph, focus, id) {
+    outcome = state.step(graph, focus, id)
+    if state.is_doubted { doubt = doubt else id }
+    match outcome {
       :goes_on => {}
-      :lost => return :loses(state.doubt)
+      :lost => return :loses(doubt)
       :stops | :handed_on | :recurses => return :blocked(id)
     }
   }

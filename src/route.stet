@@ -44,10 +44,10 @@ pub data State {
   rising: Raised? = none,
   pending: List<(Slot, Pending)> = [],
   known: Knowledge = Knowledge(),
-  doubt: EdgeId? = none,  // the first edge after which a loss isn't certain
+  is_doubted: Bool = false,  // Something has happened after which a loss isn't certain.
 }
 
-// States with equal keys have the same future.
+// A state in a form that can be kept in a set.
 pub data Key {
   at: Point,
   calls: List<EdgeId>,
@@ -60,7 +60,7 @@ pub data Key {
   is_doubted: Bool,
 }
 
-pub fn State.key(self) -> Key {
+pub fn State.key(take self) -> Key {
   Key {
     at: @at,
     calls: @calls,
@@ -70,7 +70,44 @@ pub fn State.key(self) -> Key {
     rising: @rising,
     pending: @pending,
     known: @known.key(),
-    is_doubted: @doubt is not none,
+    is_doubted: @is_doubted,
+  }
+}
+
+fn Key.state(self) -> State {
+  State {
+    at: @at,
+    calls: @calls,
+    opened: @opened,
+    is_in_site: @is_in_site,
+    holders: @holders,
+    rising: @rising,
+    pending: @pending,
+    known: @known.knowledge(),
+    is_doubted: @is_doubted,
+  }
+}
+
+// An edge's Outcome, with what a search needs to know of the state after it.
+pub type Move =
+  | goes_on(Key)
+  | stops
+  | lost(is_doubted: Bool, is_raising: Bool)
+  | recurses
+  | handed_on
+  | needs_history  // The route began in a handler or a cleanup, and how it got there matters.
+
+// A search goes from key to key, so whatever it has learned of a key holds for every route to it.
+pub fn Key.after(self, graph: Graph, focus: Focus, id: EdgeId) -> Move {
+  var state = @state()
+  if state.lacks_history(graph.edges[id].action) { return :needs_history }
+
+  match state.step(graph, focus, id) {
+    :goes_on => :goes_on(state.key())
+    :stops => :stops
+    :lost => :lost(state.is_doubted, state.rising is not none)
+    :recurses => :recurses
+    :handed_on => :handed_on
   }
 }
 
@@ -83,7 +120,7 @@ pub fn State.step(edit self, graph: Graph, focus: Focus, id: EdgeId) -> Outcome 
   @at = edge.to
   match @learn(edge.action, focus) {
     :fits => {}
-    :doubtful => @add_doubt(id)
+    :doubtful => @is_doubted = true
     :contradicts => return :stops
   }
 
@@ -94,7 +131,7 @@ pub fn State.step(edit self, graph: Graph, focus: Focus, id: EdgeId) -> Outcome 
     :wrap(to, from) => @set_holder(to, @places_in(from))
     :manage(slot) => if @is_file(slot) { @set_holder(slot, [Place { is_managed: true }]) }
     :pack(tuple, items) => {
-      if items.any(item => @is_tuple(item)) { @add_doubt(id) }
+      if items.any(item => @is_tuple(item)) { @is_doubted = true }
       var places = List<Place>()
       for index, item in items {
         if @place_at(item, none) is some(place) { places.push(Place { ..place, item: index }) }
@@ -105,7 +142,7 @@ pub fn State.step(edit self, graph: Graph, focus: Focus, id: EdgeId) -> Outcome 
     :take_item(to, tuple, index) => if @place_at(tuple, index) is some(place) {
       @set_holder(to, [Place { ..place, item: none }])
     }
-    :spill(slot) => if @is_tuple(slot) { @add_doubt(id) }
+    :spill(slot) => if @is_tuple(slot) { @is_doubted = true }
     :is_other_than_tuple(slot) => if @is_tuple(slot) { return :stops }
     :drop_temporaries(first) =>
       @drop_slots(focus, slot => slot.owner == first.owner and slot.number >= first.number)
@@ -113,17 +150,17 @@ pub fn State.step(edit self, graph: Graph, focus: Focus, id: EdgeId) -> Outcome 
       if not @may_open(graph, focus, id) { return :stops }
       @opened = opener
       @set_holder(slot, [Place {}])
-      if not opener.is_sure { @add_doubt(id) }
+      if not opener.is_sure { @is_doubted = true }
     }
     :close(slot, method) => if @is_closed_by(slot, method) { return :stops }
-    :escape(slot, _) => if @holds(slot) { @add_doubt(id) }
-    :doubt(_) => if @is_open() { @add_doubt(id) }
+    :escape(slot, _) => if @holds(slot) { @is_doubted = true }
+    :doubt(_) => if @is_open() { @is_doubted = true }
     :assume(slot, fact) => if @is_file(slot) and not @fits_file(fact) { return :stops }
     :compare(left, right, is_same) => match (@is_file(left), @is_file(right)) {
       (true, true) => if not is_same { return :stops }
       (false, false) => {}
       // A file that has been out of sight may have come back under the other name.
-      else => if is_same and @doubt is none { return :stops }
+      else => if is_same and not @is_doubted { return :stops }
     }
     :is_other_than_file(slot) => if @is_file(slot) { return :stops }
     :outlasts_with(slot, holds) => {
@@ -136,7 +173,7 @@ pub fn State.step(edit self, graph: Graph, focus: Focus, id: EdgeId) -> Outcome 
       answer = Answer { handled, is_caught }
       match @meet_handler(focus, held, answer) {
         :fits => {}
-        :doubtful => @add_doubt(id)
+        :doubtful => @is_doubted = true
         :contradicts => return :stops
       }
     }
@@ -167,7 +204,7 @@ pub fn State.step(edit self, graph: Graph, focus: Focus, id: EdgeId) -> Outcome 
     }
     :pass_over(entering) => {
       if @enters(graph, focus, entering) { return :stops }
-      if @is_involved_in(graph, graph.call_at(entering)) { @add_doubt(id) }
+      if @is_involved_in(graph, graph.call_at(entering)) { @is_doubted = true }
     }
     :leave if @calls.pop() is some(entering) => {
       call = graph.call_at(entering)
@@ -193,7 +230,7 @@ pub fn State.step(edit self, graph: Graph, focus: Focus, id: EdgeId) -> Outcome 
   }
 
   if @calls.is_empty() { @is_in_site = false }
-  if @holders.any(holder => graph.exposed.has(holder.slot)) { @add_doubt(id) }
+  if @holders.any(holder => graph.exposed.has(holder.slot)) { @is_doubted = true }
   :goes_on
 }
 
@@ -316,8 +353,6 @@ fn State.set_holder(edit self, slot: Slot, places: [Place]) {
   @holders.sort_by(holder => holder.slot.number)
 }
 
-fn State.add_doubt(edit self, id: EdgeId) { @doubt = @doubt else id }
-
 fn State.drop_slots(edit self, focus: Focus, is_dropped: fn(Slot) -> Bool) {
   @holders.retain(holder => not is_dropped(holder.slot))
   @pending.retain(((slot, _)) => not is_dropped(slot))
@@ -333,7 +368,7 @@ fn State.set_pending(edit self, slot: Slot, take pending: Pending) {
 
 // Whether the action needs to know how a handler or a cleanup was entered, and the route began in
 // it.
-pub fn State.lacks_history(self, action: Action) -> Bool {
+fn State.lacks_history(self, action: Action) -> Bool {
   action is :reraise(slot) | :resume(slot, _) | :resume_raising(slot)
     and not @pending.any(((other, _)) => other == slot)
 }

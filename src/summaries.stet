@@ -1,7 +1,7 @@
 // Works out how each helper can end, so that a route can pass over a call of it.
 import ./graph { Edge, Event, Graph, PassedCall }
 import ./names { UnitId }
-import ./route { Focus, State }
+import ./route { Focus }
 import ./search
 import ./thrown { Thrown }
 
@@ -43,14 +43,15 @@ fn edge_for(passed: PassedCall, ending: Ending) -> Edge {
 
 fn endings(graph: Graph, unit: UnitId, limit: Int) -> Set<Ending> {
   focus = Focus { unit, site: none, remembered: :only(Set()) }
+  states = search.explore(graph, focus, search.start_of(graph, focus), limit)
+    else return Set.of([Ending.returns, :raises(:any)])
+
   var found = Set<Ending>()
-  is_complete = search.explore(graph, focus, State.at_start(graph, focus), limit, (state, id) => {
-    if graph.edges[id].action is :leave {
+  for state in states {
+    if graph.exits[state.at].any(id => graph.edges[id].action is :leave) {
       found.add(if state.rising is some(raised) { :raises(copy raised.thrown) } else { :returns })
     }
+  }
 
-    true
-  })
-
-  if is_complete { found } else { Set.of([Ending.returns, :raises(:any)]) }
+  found
 }
