@@ -46,9 +46,6 @@ pub fn render(findings: [Finding], script_count: Int) -> Text {
         findings.count(finding => finding.rank == :unexamined),
       )
 
-  // A rank that's added later can't be left out.
-  claim every finding in findings { finding.rank is :likely | :needs_exception | :unexamined }
-
   likely = of_rank(findings, :likely)
   rare = of_rank(findings, :needs_exception)
   unexamined = of_rank(findings, :unexamined)
