@@ -13,6 +13,15 @@ const max_entered = 32
 pub fn examine(graph: Graph, site: EdgeId, limit: Int) -> Verdict {
   claim if result.leak is some(leak) { replay(graph, site, leak) == :loses(doubt: none) }
 
+  // Unless it gives up, it keeps quiet about no route on which the file is lost or handed on.
+  claim if result.is_complete {
+    search.is_closed_onward(graph, site) or any focus: Focus {
+      focus.site == site
+        and focus.unit == graph.edges[site].unit
+        and result.covers(graph, focus, search.start_of(graph, focus))
+    }
+  }
+
   if search.is_surely_closed(graph, site, limit) { return Verdict { is_reached: true } }
 
   var remembered = Set<Slot>(), entered = List<EdgeId>()

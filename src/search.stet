@@ -1,7 +1,9 @@
 // Looks for a route on which the file from one site is lost. It prefers the fewest exceptions, and
 // then the fewest steps.
+part proofs/search
+
 import ./graph { EdgeId, Graph }
-import ./route { Focus, Key, State }
+import ./route { Focus, Key, Move, State }
 
 // With a doubt, the route doesn't show a leak, but only that one can't be ruled out.
 pub data Route { edges: List<EdgeId>, doubt: EdgeId?, is_raising: Bool, entered: List<EdgeId> }
@@ -22,21 +24,86 @@ type Arrival { edge: EdgeId, is_doubted: Bool, previous: Int? }
 // may use beyond an allowance for the script's size.
 fn max_states(graph: Graph, limit: Int) -> Int { limit + 10 * graph.edges.size }
 
+// Whether the verdict owns up to how every route from this state ends, however long it is.
+pub spec fn Verdict.covers(self, graph: Graph, focus: Focus, start: Key) -> Bool {
+  every edges: List<EdgeId> { @admits(walk(graph, focus, start, edges)) }
+}
+
+pub spec fn Verdict.admits(self, move: Move) -> Bool {
+  match move {
+    :goes_on(_) | :stops => true
+    :lost(is_doubted, _) => if is_doubted { @unsure is not none } else { @leak is not none }
+    :handed_on => @is_handed_on
+    :recurses => @is_recursive
+    :needs_history => false
+  }
+}
+
+// What the last of these edges does. It stops if they aren't a route from the start.
+pub spec fn walk(graph: Graph, focus: Focus, start: Key, edges: [EdgeId]) -> Move {
+  last = edges.last() else return :goes_on(start)
+  :goes_on(state) = walk(graph, focus, start, edges[..edges.size - 1]) else return :stops
+  if exits_of(graph, state).has(last) { move_of(graph, focus, state, last) } else { :stops }
+}
+
+spec fn exits_of(graph: Graph, state: Key) -> [EdgeId] {
+  if Int(state.at) < graph.exits.size { graph.exits[Int(state.at)] } else { [] }
+}
+
+spec fn move_of(graph: Graph, focus: Focus, state: Key, id: EdgeId) -> Move {
+  opaque
+  move_if_any(graph, focus, state, id) else :stops
+}
+
+// To a proof, this is none if the step would panic. A search that reached it would panic too.
+fn move_if_any(graph: Graph, focus: Focus, state: Key, id: EdgeId) -> Move? {
+  state.after(graph, focus, id)
+}
+
 pub fn run(graph: Graph, focus: Focus, limit: Int) -> Verdict {
+  // A search that finishes has missed no route.
+  claim if result.is_complete { result.covers(graph, focus, start_of(graph, focus)) }
+
   var verdict = Verdict {}, seen = Set<Key>(), arrivals = List<Arrival>()
 
   // The states in `later` need one more exception than those in `waiting`.
   var waiting = Deque<(Key, Int?)>(), later = Deque<(Key, Int?)>()
   waiting.push_back((start_of(graph, focus), none))
+  spec start = start_of(graph, focus)
+  spec var found: [Key] = [start]
 
   loop {
+    invariant found.has(start)
+    invariant every key in found {
+      seen.has(key) or is_queued(key, waiting) or is_queued(key, later)
+    }
+
+    invariant every key in seen {
+      is_explored(graph, focus, key, exits_of(graph, key), found, verdict)
+    }
+
     if waiting.is_empty() { swap(edit waiting, edit later) }
-    (state, previous) = waiting.pop_front() else return verdict
+    (state, previous) = waiting.pop_front() else {
+      proof covers_all(graph, focus, start, found, verdict)
+      return verdict
+    }
+
     if seen.has(state) { continue }
     seen.add(state)
     if seen.size > max_states(graph, limit) { return Verdict { ..verdict, is_complete: false } }
 
-    for edge in graph.exits[state.at] {
+    for index, edge in graph.exits[state.at] {
+      invariant found.has(start)
+      invariant every key in found {
+        seen.has(key) or is_queued(key, waiting) or is_queued(key, later)
+      }
+
+      invariant every key in seen {
+        key == state or is_explored(graph, focus, key, exits_of(graph, key), found, verdict)
+      }
+
+      invariant is_explored(graph, focus, state, exits_of(graph, state)[..index], found, verdict)
+
       if focus.site == edge { verdict.is_reached = true }
       match state.after(graph, focus, edge) {
         :stops => {}
@@ -56,6 +123,7 @@ pub fn run(graph: Graph, focus: Focus, limit: Int) -> Verdict {
           }
         }
         :goes_on(next) => {
+          spec found = found + [next]
           arrivals.push(Arrival { edge, is_doubted: next.is_doubted, previous })
           edit queue = if graph.edges[edge].action is :raise(_) { later } else { waiting }
           queue.push_back((next, arrivals.size - 1))
@@ -80,18 +148,56 @@ fn arrivals_to(arrivals: [Arrival], last: Int?) -> List<Arrival> {
 // Whether the file is closed on every route onward from its site, whatever came before. Most are,
 // and this spares a search of everything that leads there.
 pub fn is_surely_closed(graph: Graph, site: EdgeId, limit: Int) -> Bool {
-  edge = graph.edges[site]
-  focus = Focus { unit: edge.unit, site, remembered: :only(Set()) }
-  State { at: edge.from }.key().after(graph, focus, site) is :goes_on(opened)
+  claim if result { is_closed_onward(graph, site) }
+
+  focus = blank_focus(graph, site)
+  blank_state(graph, site).after(graph, focus, site) is :goes_on(opened)
     and explore(graph, focus, opened, limit) is not none
 }
 
+// No route on from the site loses its file or hands it on, when nothing is known of the way there.
+pub spec fn is_closed_onward(graph: Graph, site: EdgeId) -> Bool {
+  focus = blank_focus(graph, site)
+  move_of(graph, focus, blank_state(graph, site), site) is :goes_on(opened)
+    and Verdict {}.covers(graph, focus, opened)
+}
+
+fn blank_focus(graph: Graph, site: EdgeId) -> Focus {
+  Focus { unit: graph.edges[site].unit, site, remembered: :only(Set()) }
+}
+
+fn blank_state(graph: Graph, site: EdgeId) -> Key { State { at: graph.edges[site].from }.key() }
+
 // Each state that can be reached. It's none if a route may end with the file open, or if there are
 // too many.
-pub fn explore(graph: Graph, focus: Focus, take start: Key, limit: Int) -> Set<Key>? {
+pub fn explore(graph: Graph, focus: Focus, start: Key, limit: Int) -> Set<Key>? {
+  claim if result is not none { Verdict {}.covers(graph, focus, start) }
+
   var seen = Set.of([start]), waiting: List<Key> = [start]
   while waiting.pop() is some(state) {
-    for id in graph.exits[state.at] {
+    invariant seen.has(start)
+    invariant every key in seen {
+      waiting.has(key)
+        or is_explored(graph, focus, key, exits_of(graph, key), seen.keys(), Verdict {})
+    }
+
+    for index, id in graph.exits[state.at] {
+      invariant seen.has(start)
+      invariant every key in seen {
+        key == state
+          or waiting.has(key)
+          or is_explored(graph, focus, key, exits_of(graph, key), seen.keys(), Verdict {})
+      }
+
+      invariant is_explored(
+        graph,
+        focus,
+        state,
+        exits_of(graph, state)[..index],
+        seen.keys(),
+        Verdict {},
+      )
+
       match state.after(graph, focus, id) {
         :stops => {}
         :goes_on(next) => if not seen.has(next) {
@@ -105,5 +211,6 @@ pub fn explore(graph: Graph, focus: Focus, take start: Key, limit: Int) -> Set<K
     if seen.size > max_states(graph, limit) { return none }
   }
 
+  proof covers_all(graph, focus, start, seen.keys(), Verdict {})
   seen
 }
