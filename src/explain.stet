@@ -10,6 +10,14 @@ pub data Explainer { path: Str, lines: [Text], names: read Names, graph: read Gr
 type Loss = unit_ends | exception_escapes | replaced(variable: Text) | never_kept
 
 pub fn Explainer.findings(self, site: EdgeId, verdict: Verdict) -> List<Finding> {
+  // Nothing is said of a site only if all is well there.
+  claim result.is_empty()
+    == (verdict.leak is none
+      and verdict.unsure is none
+      and verdict.is_complete
+      and verdict.is_reached
+      and not verdict.is_recursive)
+
   line = @graph.edges[site].line
   var findings =
     [verdict.leak, verdict.unsure].filter_map(found => found.map(route => @finding(site, route)))
