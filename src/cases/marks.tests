@@ -3,6 +3,7 @@
 // one.
 import /src/analysis { Survey }
 import /src/report { Finding, Rank }
+import ./shortcuts { check_shortcuts }
 
 pub fn findings_in(source: Str, limit: Int = 200_000) -> List<Finding> {
   var survey = Survey()
@@ -21,4 +22,5 @@ pub fn check(source: Str) {
 
   found = findings_in(source).map(finding => "{finding.line}: {finding.rank.name}")
   expect found.sorted() == expected.sorted()
+  check_shortcuts(source)
 }
