@@ -107,3 +107,14 @@ test "making a suppress or an ExitStack can't fail, and nor can naming a built-i
             pass
     """)
 }
+
+test "a file that an ExitStack gives back is still known to be a file" {
+  check("""
+    from contextlib import ExitStack
+    def closed(p):
+        with ExitStack() as stack:
+            first = stack.enter_context(open(p))
+            if first is None:
+                first = open(p)
+    """)
+}

@@ -105,7 +105,7 @@ fn Builder.enter_context(edit self, node: Node, stack: Slot) -> Slot {
   }
 
   @may_raise(line)
-  @emit(line, :fresh(result))
+  @emit(line, if @exit_stacks.has(stack) { :wrap(result, manager) } else { :fresh(result) })
   @join(after)
   result
 }

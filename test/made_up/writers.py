@@ -275,7 +275,7 @@ class Stacks(Writer):
     def enter(self, x, y):
         enter = f"{self.pick(self.stacks)}.enter_context"
         given = [f"{x} = {enter}(open('p'))", f"if {x}: {enter}({x})", f"if {x}: {y} = {enter}(closing({x}))"]
-        self.line(self.pick(given + [f"{enter}(closing(open('p')))"]))
+        self.line(self.pick(given + [f"{enter}(closing(open('p')))", f"{given[0]}; {x} = {x} or open('p')"]))
 
 
 class Escapes(Writer):
