@@ -118,3 +118,18 @@ test "a file that an ExitStack gives back is still known to be a file" {
                 first = open(p)
     """)
 }
+
+test "a helper may empty the ExitStack that it's given" {
+  check("""
+    from contextlib import ExitStack
+    def detach(stack): return stack.pop_all()
+    def emptied(p):
+        with ExitStack() as stack:
+            stack.enter_context(open(p))  # unexamined
+            detach({each("stack", "stack=stack")})
+
+    def kept(p):
+        with ExitStack() as stack:
+            stack.enter_context(open(p))
+    """)
+}

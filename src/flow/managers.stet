@@ -19,7 +19,9 @@ fn Builder.with_statement(edit self, node: Node) {
 
     target = item.optional("optional_vars") else continue
     @store(target, @wrapped(expression.line, manager))
-    if @is_exit_stack(expression) and target.kind == :identifier and not has_word(node, "pop_all") {
+    if @is_exit_stack(expression)
+        and target.kind == :identifier
+        and not @may_be_emptied(node, target) {
       @exit_stacks.push(@variable(target, target.word()))
     }
   }
@@ -83,6 +85,17 @@ fn Builder.is_exit_stack(self, manager: Node) -> Bool {
   manager.kind == :call
     and @meanings.external_name(@names, manager.child("func"))
       is some("contextlib.ExitStack" | "contextlib.AsyncExitStack")
+}
+
+// A stack can be emptied in its own `with`, or by a function of the script that it's passed to.
+fn Builder.may_be_emptied(self, statement: Node, stack: Node) -> Bool {
+  is_passed_on = has_node(
+    statement,
+    node => node.kind is :call | :keyword
+      and node.children.any(child => child.kind == :identifier and child.word() == stack.word()),
+  )
+
+  has_word(if is_passed_on { @names.units[0].node } else { statement }, "pop_all")
 }
 
 fn Builder.enter_context(edit self, node: Node, stack: Slot) -> Slot {
