@@ -11,7 +11,7 @@ expect last_line("import gzip as gz\ngz.open") == [:external("gzip.open")]
 expect last_line("from os import *\nopen") == [:external("os.open")]
 expect last_line("from tkinter import *\nopen") == [:external("open")]
 expect last_line("def open(p): pass\nopen") is [:function(_)]
-expect last_line("for open in x: pass\nopen") == [:unknown]
+expect last_line("for open in x: pass\nopen") == [:unknown, :external("open")]
 expect last_line("a = b\nb = a\nb") == [:unknown]
 expect last_line("try: import bz2\nexcept ImportError: bz2 = None\nbz2") == [:external("bz2")]
 

@@ -144,3 +144,22 @@ test "a built-in that may hand a file back, or find it by name, is a doubt" {
         if "f" in locals(): f.close()
     """)
 }
+
+test "open is still the built-in until the script has bound that name" {
+  check("""
+    f = open("prices.csv")  # unexamined
+    for day, open, close in f:
+        print(day, open)
+    """)
+  check("""
+    plain = open
+    def open(p): return plain(p, encoding="utf8")  # unexamined
+    open("a").read()
+    """)
+  check("""
+    class Door:
+        sign = open("a").read()  # unexamined
+        def open(self): pass
+        push = open
+    """)
+}
