@@ -1,0 +1,80 @@
+#!/usr/bin/env python3
+"""Checks the built program, $PROGRAM, against real runs of the scripts in made_up/idioms.py.
+
+Each is run with each of its inputs, and the system is asked whether a descriptor was left open. If
+one ever was, the program mustn't give the all-clear. If none was, it mustn't report a leak.
+Usage: real_idioms.py [KIND...]
+"""
+import builtins
+import collections
+import os
+import pathlib
+import re
+import subprocess
+import sys
+import types
+
+from made_up.idioms import KINDS
+
+PRELUDE = "from inputs import x\n"
+
+
+def leaves_one_open(folder, x):
+    """Runs job.py. Its files and its globals are kept, so that Python can't collect them."""
+    source = (folder / "job.py").read_text()
+    os.chdir(folder)
+    sys.path[:0] = [os.getcwd(), os.path.dirname(os.getcwd())]
+    sys.modules["inputs"] = types.SimpleNamespace(x=x)
+    kept, real_open = [], open
+
+    def keeping_open(*arguments, **options):
+        kept.append(real_open(*arguments, **options))
+        return kept[-1]
+
+    builtins.open = keeping_open
+    scope, before = {"__name__": "__main__", "__package__": folder.name}, len(os.listdir("/dev/fd"))
+    try:
+        exec(source, scope)
+    except BaseException:  # A script may end in any way.
+        pass
+    return len(os.listdir("/dev/fd")) > before
+
+
+def leaks(folder, x):
+    """Each run has a process of its own."""
+    if child := os.fork():
+        return {10: False, 11: True}[os.waitstatus_to_exitcode(os.waitpid(child, 0)[1])]
+    os._exit(10 + leaves_one_open(folder, x))
+
+
+def verdicts_in(folder):
+    """Maps the folder of each script that has a finding to the worst of them."""
+    output = subprocess.run([os.environ["PROGRAM"], folder], capture_output=True, text=True)
+    assert output.returncode in (0, 1, 3) and "can't parse" not in output.stdout, output
+    reported, _, unexamined = output.stdout.partition("UNEXAMINED\n")
+    sections = [("unexamined", unexamined), ("leak", reported)]
+    return {place: verdict for verdict, text in sections for place in re.findall(r"^(\S+)/\w+\.py", text, re.MULTILINE)}
+
+
+def is_right_about(kind):
+    cases = {pathlib.Path("idioms", kind, f"case{number}"): case for number, case in enumerate(KINDS[kind]())}
+    for folder, case in cases.items():
+        folder.mkdir(parents=True)
+        for name, text in {"data": "", "job.py": PRELUDE + case.source, **case.others}.items():
+            (folder / name).write_text(text)
+
+    together, counts = verdicts_in(f"idioms/{kind}"), collections.Counter(wrong=0)
+    for folder, case in cases.items():
+        # Scripts that import one another are matched by name, so other cases have to be left out.
+        verdict = (verdicts_in(folder) if case.others else together).get(str(folder), "clear")
+        truth = "leak" if any(leaks(folder, x) for x in case.inputs) else "clear"
+        is_right = verdict == truth or (verdict == "unexamined" and case.may_be_unexamined)
+        counts[verdict if is_right else "wrong"] += 1
+        if not is_right:
+            print(f"{folder} is {truth}, but got {verdict}:", case.source, *case.others.items(), sep="\n")
+
+    print(f"{kind}: {len(cases)} cases, {dict(counts)}")
+    return not counts["wrong"] and counts["clear"]
+
+
+sys.exit(0 if all([is_right_about(kind) for kind in sys.argv[1:] or KINDS]) else 1)
