@@ -1,7 +1,7 @@
 // What an expression may stand for, whichever route is taken. This is how `gz.open`, or a variable
 // that's only ever `open`, is known to open a file.
 import ./library
-import ./names { Names, Source, UnitId, is_decorated_as }
+import ./names { Names, Slot, Source, UnitId, is_decorated_as }
 import ./tree { Node }
 
 pub type Meaning =
@@ -38,7 +38,12 @@ pub fn Meanings.of(self, names: Names, node: Node) -> List<Meaning> {
   match node.kind {
     :identifier => {
       slot = names.slot(node, node.word()) else return [unbound(names, node.word())]
-      @by_variable[slot.number]
+      bound = @by_variable[slot.number]
+      if hidden_opener(names, node, slot) is some(opener) {
+        distinct(bound + [opener])
+      } else {
+        bound
+      }
     }
     :attribute =>
       distinct(@of(names, node.child("value")).map(base => @member(names, base, node.word())))
@@ -69,7 +74,7 @@ fn Meanings.of_source(self, names: Names, source: Source) -> List<Meaning> {
       @of(names, annotation).map(result_of)
     }
     :receiver(class) => [:instance(class)]
-    :other => [:unknown]
+    :deleted | :other => [:unknown]
   }
 }
 
@@ -84,6 +89,15 @@ fn unbound(names: Names, name: Str) -> Meaning {
   }
 
   :external(name)
+}
+
+// Until a script or a class has bound a name such as `open`, it means what it did before. Python 3
+// has no `file`.
+fn hidden_opener(names: Names, identifier: Node, slot: Slot) -> Meaning? {
+  if names.units[slot.owner].node.kind is not :module | :class_def { return none }
+  earlier = unbound(names, identifier.word())
+  is_opener = earlier is :external(name) and name != "file" and library.is_listed_opener(name)
+  if is_opener and not names.is_surely_bound(identifier, slot) { earlier } else { none }
 }
 
 fn Meanings.member(self, names: Names, base: Meaning, name: Str) -> Meaning {

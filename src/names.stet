@@ -16,6 +16,7 @@ pub type Source =
   | assigned(Node)
   | parameter(Node)
   | receiver(class: UnitId)  // a method's self
+  | deleted                  // by `del`, or at the end of a handler
   | other
 
 pub data Variable {
@@ -76,6 +77,36 @@ pub fn Names.new(root: Node) -> Names {
 // The variable that `name` means at this node. It's none for a built-in.
 pub fn Names.slot(self, node: Node, name: Str) -> Slot? {
   @look_up(@scope_by_node.get(node.id) else panic("every node with a name was visited"), name)
+}
+
+// Whether the variable plainly has a value at this use: an earlier statement of an enclosing block
+// gives it one, or an enclosing `for` does.
+pub fn Names.is_surely_bound(self, use: Node, slot: Slot) -> Bool {
+  if @variables[slot.number].sources.any(source => source is :deleted) { return false }
+
+  var parent = @units[slot.owner].node
+  while parent.children.find_last_where(child => child.id <= use.id) is some(index) {
+    field = parent.children[index].field
+    is_bound = parent.children[..index].any(earlier => {
+      (earlier.field == field or (earlier.field == "target" and field == "body"))
+        and binds(earlier, use.word())
+    })
+
+    if is_bound { return true }
+    parent = parent.children[index]
+  }
+
+  false
+}
+
+fn binds(node: Node, name: Str) -> Bool {
+  match node.kind {
+    :identifier => node.words == [name, "Store"]
+    :function_def | :async_function_def | :class_def => node.word() == name
+    :import_stmt | :import_from => node.children.any(alias => bound_name(alias) == name)
+    :assign | :tuple | :list => node.children.any(child => binds(child, name))
+    else => false
+  }
 }
 
 pub fn Names.unit_of(self, definition: Node) -> UnitId {
@@ -167,13 +198,15 @@ fn Names.visit(edit self, node: Node, scope: ScopeId) {
     :global => @scopes[scope].globals.extend(node.words)
     :nonlocal => @scopes[scope].nonlocals.extend(node.words)
     :parameter => @bind(scope, node.word(), :parameter(node))
+    :identifier if node.words.last() == "Del" => @bind(scope, node.word(), :deleted)
     :identifier => if node.words.last() != "Load" { @bind(scope, node.word(), :other) }
     :attribute | :subscript => if node.words.last() != "Load" or library.is_mutator(node.word()) {
       var root = node
       while root.kind is :attribute | :subscript { root = root.child("value") }
       if root.kind == :identifier { @changed_in_place.push((scope, root.word())) }
     }
-    :except_handler | :match_as | :match_star | :match_mapping => {
+    :except_handler => for name in node.words { @bind(scope, name, :deleted) }
+    :match_as | :match_star | :match_mapping => {
       for name in node.words { @bind(scope, name, :other) }
     }
     else => {}

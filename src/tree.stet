@@ -8,7 +8,7 @@ pub const max_height = 1000
 pub type Node = Frozen<Syntax>
 
 pub type Syntax {
-  pub readonly id: Size,  // unique within its script
+  pub readonly id: Size,  // its position in the script, counting parents before their children
   pub readonly kind: Kind,
   pub readonly field: Text,
   pub readonly line: Int,
