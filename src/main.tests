@@ -219,3 +219,28 @@ test "scandir, fileinput and mbox are unexamined, unless they're closed" {
 
     """
 }
+
+test "a call of an opener that another script passes on is listed, under any name" {
+  (util, name) = each(
+    ("from base import get", "get"),
+    ("from base import *", "get"),
+    ("from base import get as fetch", "fetch"),
+    ("fetch = lambda p: open(p)", "fetch"),
+    ("def inner(p): return open(p)\nfetch = inner", "fetch"),
+    ("from sqlite3 import connect", "connect"),
+    ("import sqlite3", "sqlite3.connect"),
+  )
+  files = [
+    ("base.py", "def get(p): return open(p)"),
+    ("util.py", util),
+    ("user.py", "import util\nutil.{name}('a')"),
+  ]
+  expect run("base.py util.py user.py", files) == 3
+  expect Stdout.out.starts_with("UNEXAMINED\nuser.py:2: ")
+}
+
+test "a relative import is of the scripts beside it, and not of the standard library" {
+  (home, module) = each(("__init__.py", "."), ("csv.py", ".csv"))
+  files = [(home, "def get(p): return open(p)"), ("user.py", "from {module} import get\nget('a')")]
+  expect run("{home} user.py", files) == 3
+}
