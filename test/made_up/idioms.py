@@ -41,3 +41,38 @@ def rebound_open():
     for binding, place, use in product(bindings, places, ["open('data')", "open('data').close()"]):
         source = place.format(binding=binding, indented=binding.replace("\n", "\n "), use=use)
         yield Case(source, [0, 1], may_be_unexamined=binding != "pass")
+
+
+@kind
+def passed_between_scripts():
+    """One script has something that opens a file, another passes that on, and job.py calls it."""
+    suppliers = [
+        "def get(p): return open(p)",
+        "get = lambda p: open(p)",
+        "def inner(p): return open(p)\nget = inner",
+        "def start():\n global get\n def get(p): return open(p)\nstart()",
+        "class Store:\n def read(self, p): return open(p)\nget = Store().read",
+        "get = open",
+        "import gzip\nget = gzip.open",
+        "from sqlite3 import connect as get",
+        "def get(p): return p",
+    ]
+    relays = [
+        ("from base import get", "get"),
+        ("from base import *", "get"),
+        ("from base import get as fetch", "fetch"),
+        ("import base\nfetch = base.get", "fetch"),
+        ("import base as other", "other.get"),
+        ("import sqlite3", "sqlite3.connect"),
+    ]
+    users = [
+        ("util.py", "import util\nh = util.{name}('data')"),
+        ("util.py", "from util import *\nh = {name}('data')"),
+        ("util.py", "from util import {first}\nh = {name}('data')"),
+        ("csv.py", "from .csv import {first}\nh = {name}('data')"),
+        ("__init__.py", "from . import {first}\nh = {name}('data')"),
+    ]
+    for supplier, (relay, name), (home, user) in product(suppliers, relays, users):
+        source = user.format(name=name, first=name.split(".")[0])
+        is_harmless = supplier == suppliers[-1] and "sqlite3" not in relay
+        yield Case(source, may_be_unexamined=not is_harmless, others={"base.py": supplier, home: relay})
