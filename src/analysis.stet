@@ -1,8 +1,10 @@
 // Examines one script, from its bytes to its findings.
-import ./borders { Border, Supplier }
+import ./borders { Border, Relay, Supplier }
 import ./explain { Explainer }
 import ./flow/flow
 import ./graph { EdgeId, Gap, Graph }
+import ./library
+import ./meanings { Meanings }
 import ./names { Names }
 import ./report { Finding }
 import ./search { Route, Verdict }
@@ -82,17 +84,26 @@ fn reading_of(path: Str, lines: [Text], names: Names, take built: Graph, limit: 
 }
 
 fn border(path: Str, names: Names, graph: Graph) -> Border {
-  suppliers = graph.handing_units().filter_map(id => {
-    unit = names.units[id]
-    parent = names.units[try unit.parent].node.kind
-    if parent is :module | :class_def {
-      Supplier { name: unit.node.word(), is_method: parent == :class_def }
-    } else {
-      none
-    }
-  })
+  (handing, meanings) = (graph.handing_units(), Meanings(names))
+  var suppliers = List<Supplier>(), relays = List<Relay>()
+  if not names.star_imports.is_empty() { relays.push(Relay { name: "*", original: "*" }) }
+  for variable in names.variables {
+    owner = names.units[variable.slot.owner].node.kind
+    if owner is not :module | :class_def { continue }
 
-  Border { path, suppliers, mentions: graph.mentions, imported: names.imported_words() }
+    supplier = Supplier { name: variable.name, is_method: owner == :class_def }
+    for meaning in meanings.of_variable(variable.slot) {
+      match meaning {
+        :function(unit) | :method(unit) => if handing.has(unit) { suppliers.push(supplier) }
+        :external(name) if library.is_listed_opener(name) => suppliers.push(supplier)
+        :external(name) if owner == :module =>
+          relays.push(Relay { name: variable.name, original: name.cut_last('.').1 else name })
+        else => {}
+      }
+    }
+  }
+
+  Border { path, suppliers, relays, mentions: graph.mentions, imported: names.imported_words() }
 }
 
 fn gaps(names: Names, graph: Graph) -> List<Gap> {

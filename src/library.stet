@@ -239,7 +239,7 @@ const computing_methods = """
 // `name` is a full name, such as "gzip.open", or a built-in's.
 pub fn behavior(name: Str) -> Behavior? {
   plain = name.trim_prefix("builtins.")
-  if by_name.get(plain) is some(behavior) { return behavior }
+  if by_name.get(plain) is some(listed) { return listed }
 
   (module, some(rest)) = plain.cut('.') else return none
   if module == "logging" and is_among(rest, "debug info warning error exception critical") {
@@ -250,7 +250,12 @@ pub fn behavior(name: Str) -> Behavior? {
     return :borrows
   }
 
-  if plain.ends_with(".open") { :opens(:unsure) } else { none }
+  if plain.ends_with(".open") or ends_with_opener(rest) { :opens(:unsure) } else { none }
+}
+
+// A module may be reached through a script that imports it, as in `util.sqlite3.connect`.
+fn ends_with_opener(name: Str) -> Bool {
+  name.cut('.').1 is some(rest) and (is_listed_opener(name) or ends_with_opener(rest))
 }
 
 // Whether it's known to open something, and isn't just called `open`.

@@ -58,6 +58,8 @@ pub fn Meanings.of(self, names: Names, node: Node) -> List<Meaning> {
   }
 }
 
+pub fn Meanings.of_variable(self, slot: Slot) -> [Meaning] { @by_variable[slot.number] }
+
 // The full name of the one built-in or import that this can be.
 pub fn Meanings.external_name(self, names: Names, node: Node) -> Text? {
   if @of(names, node) is [:external(name)] { name } else { none }

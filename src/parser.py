@@ -40,6 +40,9 @@ def split(node):
     if isinstance(node, (ast.Constant, ast.MatchSingleton)):
         return constant_words(node.value), []
 
+    if isinstance(node, ast.ImportFrom):
+        return ["." * node.level + (node.module or "")], [("names", alias) for alias in node.names]
+
     words, children = [], []
     for field, value in ast.iter_fields(node):
         if isinstance(value, list):

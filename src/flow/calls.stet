@@ -42,18 +42,18 @@ fn Builder.check_unfollowed(edit self, node: Node, meaning: Meaning) {
       some(:opens(_) | :makes_opener) =>
         @gap(line, "{name} is used indirectly here, so the files that it opens aren't followed")
       some(_) => {}
-      none => @graph.mentions.push(Mention {
-        name: name.cut_last('.').1 else name,
-        is_imported: true,
-        line,
-      })
+      none => {
+        parts = name.split('.').list()
+        endings = [1, 2].map(count => parts.last_items(count).join("."))
+        @graph.mentions.push(Mention { names: endings, is_imported: true, line })
+      }
     }
     else => {}
   }
 
   // A call of any `.open` is followed, as one that may return a file.
   if node.kind == :attribute and meaning is :unknown | :external(_) and node.word() != "open" {
-    @graph.mentions.push(Mention { name: node.word(), is_imported: false, line })
+    @graph.mentions.push(Mention { names: [node.word()], is_imported: false, line })
   }
 }
 
