@@ -295,3 +295,34 @@ test "a comprehension goes round at least once if its items are written out" {
         [f.close() for _ in range(count)]
     """)
 }
+
+test "a test of the file is only answered if every such file would agree" {
+  check("""
+    import io, os, shelve
+    def either_class(p):
+        f = open(p)  # unexamined
+        if isinstance(f, (str, io.IOBase)): return
+        f.close()
+
+    def by_type(p):
+        f = open(p)  # unexamined
+        if type(f) != str: f.close()
+
+    def by_truth(p):
+        f = open(p)
+        if bool(f): f.close()
+
+    def descriptor(p):
+        fd = os.open(p, 0)  # unexamined
+        if hasattr(fd, "close"): fd.close()
+
+    def empty_shelf(p):
+        db = shelve.open(p)  # likely
+        if db: db.close()
+
+    def wrapper(p):
+        raw = open(p, "rb")  # unexamined
+        text = io.TextIOWrapper(raw)
+        if text is not raw: text.close()
+    """)
+}
