@@ -7,6 +7,7 @@ Usage: real_idioms.py [KIND...]
 """
 import builtins
 import collections
+import dbm
 import os
 import pathlib
 import re
@@ -17,6 +18,14 @@ import types
 from made_up.idioms import KINDS
 
 PRELUDE = "from inputs import x\n"
+
+
+class Database(dict):
+    """Holds its file open, as the databases do that only some builds of Python have. It has x entries."""
+
+    def __init__(self, path, *_):
+        super().__init__(dict.fromkeys(range(sys.modules["inputs"].x)))
+        self.close = open(path, "w").close
 
 
 def leaves_one_open(folder, x):
@@ -31,7 +40,7 @@ def leaves_one_open(folder, x):
         kept.append(real_open(*arguments, **options))
         return kept[-1]
 
-    builtins.open = keeping_open
+    builtins.open, dbm.open = keeping_open, Database
     scope, before = {"__name__": "__main__", "__package__": folder.name}, len(os.listdir("/dev/fd"))
     try:
         exec(source, scope)

@@ -76,3 +76,25 @@ def passed_between_scripts():
         source = user.format(name=name, first=name.split(".")[0])
         is_harmless = supplier == suppliers[-1] and "sqlite3" not in relay
         yield Case(source, may_be_unexamined=not is_harmless, others={"base.py": supplier, home: relay})
+
+
+@kind
+def tests_of_the_file():
+    """Closes each kind of handle by a test of the handle itself."""
+    handles = [
+        ("h = raw = open('data')", "h.close()"),
+        ("raw = open('data', 'rb'); h = io.TextIOWrapper(raw)", "h.close()"),
+        ("raw = open('data'); h = contextlib.closing(raw)", "raw.close()"),
+        ("h = raw = os.open('data', 0)", "os.close(h)"),
+        ("h = raw = sqlite3.connect('data')", "h.close()"),
+        ("h = raw = shelve.open('shelf')", "h.close()"),
+        ("h = raw = dbm.open('table', 'c')", "h.close()"),
+        ("h = raw = tarfile.open('tar', 'w')", "h.close()"),
+        ("h = raw = logging.FileHandler('data')", "h.close()"),
+    ]
+    plain = ["h", "bool(h)", "h is None", "h == sys.stdin", "isinstance(h, str)", "isinstance(h, (str, os.PathLike))"]
+    others = ["h is raw", "type(h) is str", "callable(h)", "isinstance(h, (str, int))", "isinstance(h, str | io.IOBase)"]
+    others += [f"hasattr(h, '{name}')" for name in ["close", "read", "write", "name"]]
+    for (opening, close), test, sense in product(handles, plain + others, ["", "not"]):
+        source = f"import contextlib, dbm, io, logging, os, shelve, sqlite3, sys, tarfile\n{opening}\nif {sense} {test}: {close}"
+        yield Case(source, [0, 1], may_be_unexamined=test in others)
