@@ -1,5 +1,5 @@
 // Puts a route into words: what happens to the file, the trail of lines, and a fix.
-import ./graph { Edge, EdgeId, Graph }
+import ./graph { Edge, EdgeId, Graph, untold_test }
 import ./names { Names, Slot, UnitId }
 import ./report { Finding, Step }
 import ./search { Route, Verdict }
@@ -107,6 +107,7 @@ fn Explainer.doubted(self, line: Int, edge: Edge) -> Finding {
     :open(_, _) => "it isn't known whether what's opened is a file"
     :assume(_, _) => "it's not known whether the route can go this way, given an earlier test"
     :pack(_, _) | :spill(_) => "it's in a tuple that's used as a collection"
+    :compare(_, _, _) | :has_attribute(_, _, _) => untold_test
     :pass_over(_) => "it goes into a recursive call"
     :matches(_, _, _) => "the handler may or may not match the exception"
     :assign(to, _) => @exposure([to])

@@ -76,6 +76,7 @@ pub type Action =
   | doubt(why: Text)           // Any file may be closed here.
   | assume(Slot, Fact)
   | compare(Slot, Slot, is_same: Bool)
+  | has_attribute(Slot, name: Text, holds: Bool)
   | is_other_than_file(Slot)          // The edge can't be taken if the slot holds an open file.
   | is_other_than_tuple(Slot)         // Nor can this, if it holds a tuple with an open file in it.
   | outlasts_with(Slot, holds: Bool)  // whether it holds a file that a `with` would leave open
@@ -90,6 +91,8 @@ pub type Action =
   | enter(Call)
   | pass_over(entering: EdgeId)
   | leave  // The unit ends, and its slots are dropped.
+
+pub const untold_test = "it's tested in a way that isn't followed"
 
 // An expression, written with `any_input` in the place of each variable.
 pub data Formula { shape: Text, inputs: List<Slot> }

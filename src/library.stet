@@ -32,6 +32,9 @@ pub table Opener      | is_sure: Bool | may_keep: Bool | closers: Str {
   descriptor_and_path | true          | false          | "close __exit__"
   two_descriptors     | true          | false          | "close __exit__"
   connection          | true          | false          | "close"
+  log_handler         | true          | false          | "close __exit__"
+  // It's false while it's empty.
+  shelf               | true          | false          | "close __exit__"
   // It opens nothing unless it's given a pipe.
   process             | false         | false          | "communicate __exit__"
   // It may or may not hold a file open, as anything that's called `open` may.
@@ -60,6 +63,18 @@ pub const with_exit = "__exit__"
 
 pub fn Opener.is_closed_by(self, method: Str) -> Bool { is_among(method, @closers) }
 
+pub fn Opener.surely_has(self, attribute: Str) -> Bool {
+  match self {
+    :file => attribute is "close" | "read" | "write"
+    :archive | :connection | :log_handler | :shelf => attribute == "close"
+    else => false
+  }
+}
+
+pub fn is_path_class(name: Str) -> Bool {
+  is_among(name, "str bytes os.PathLike pathlib.Path pathlib.PurePath")
+}
+
 pub fn is_closing_method(name: Str) -> Bool { Opener.all.any(opener => opener.is_closed_by(name)) }
 
 const known: List<(Behavior, Text)> = [
@@ -67,11 +82,17 @@ const known: List<(Behavior, Text)> = [
     :opens(:file),
     """
       open file io.open io.FileIO io.open_code os.fdopen os.popen codecs.open tokenize.open
-      tempfile.TemporaryFile tempfile.NamedTemporaryFile logging.FileHandler
-      logging.handlers.RotatingFileHandler logging.handlers.TimedRotatingFileHandler
-      logging.handlers.WatchedFileHandler shelve.open dbm.open pathlib.Path.open
+      tempfile.TemporaryFile tempfile.NamedTemporaryFile pathlib.Path.open
       """,
   ),
+  (
+    :opens(:log_handler),
+    """
+      logging.FileHandler logging.handlers.RotatingFileHandler
+      logging.handlers.TimedRotatingFileHandler logging.handlers.WatchedFileHandler
+      """,
+  ),
+  (:opens(:shelf), "shelve.open dbm.open"),
   (
     :opens(:archive),
     """

@@ -33,6 +33,7 @@ pub data Holder { slot: Slot, place: Place }
 pub data Place {
   item: Int? = none,         // its position, if the value is a tuple
   is_managed: Bool = false,  // It's inside a contextlib.closing.
+  wrapper: EdgeId? = none,   // the latest step that may have put another object in front of it
 }
 
 pub data State {
@@ -128,8 +129,11 @@ pub fn State.step(edit self, graph: Graph, focus: Focus, id: EdgeId) -> Outcome 
     :nothing | :increase(_) | :record(_, _) | :disturb(_, _) => {}
     :fresh(slot) | :constant(slot, _) | :recall(slot, _, _) => @set_holder(slot, [])
     :assign(to, from) => @assign(focus, to, from)
-    :wrap(to, from) => @set_holder(to, @places_in(from))
-    :manage(slot) => if @is_file(slot) { @set_holder(slot, [Place { is_managed: true }]) }
+    :wrap(to, from) =>
+      @set_holder(to, @places_in(from).map(place => Place { ..place, wrapper: id }))
+    :manage(slot) => if @is_file(slot) {
+      @set_holder(slot, [Place { is_managed: true, wrapper: id }])
+    }
     :pack(tuple, items) => {
       if items.any(item => @is_tuple(item)) { @is_doubted = true }
       var places = List<Place>()
@@ -157,10 +161,18 @@ pub fn State.step(edit self, graph: Graph, focus: Focus, id: EdgeId) -> Outcome 
     :doubt(_) => if @is_open() { @is_doubted = true }
     :assume(slot, fact) => if @is_file(slot) and not @fits_file(fact) { return :stops }
     :compare(left, right, is_same) => match (@is_file(left), @is_file(right)) {
+      (true, true) if @places_in(left) != @places_in(right) => @is_doubted = true
       (true, true) => if not is_same { return :stops }
       (false, false) => {}
       // A file that has been out of sight may have come back under the other name.
       else => if is_same and not @is_doubted { return :stops }
+    }
+    :has_attribute(slot, name, holds) => if @place_at(slot, none) is some(place) {
+      if place.is_managed or not @opener().surely_has(name) {
+        @is_doubted = true
+      } else if not holds {
+        return :stops
+      }
     }
     :is_other_than_file(slot) => if @is_file(slot) { return :stops }
     :outlasts_with(slot, holds) => {
@@ -235,6 +247,8 @@ pub fn State.step(edit self, graph: Graph, focus: Focus, id: EdgeId) -> Outcome 
 }
 
 fn State.is_open(self) -> Bool { @opened is not none }
+
+fn State.opener(self) -> Opener { @opened else panic("a file is opened before it's held") }
 
 fn State.may_open(self, graph: Graph, focus: Focus, id: EdgeId) -> Bool {
   not @is_open() and if @is_in_site { graph.handing_sites.has(id) } else { focus.site == id }
@@ -326,15 +340,13 @@ fn State.holds(self, slot: Slot) -> Bool { @holders.any(holder => holder.slot ==
 fn State.is_file(self, slot: Slot) -> Bool { @place_at(slot, none) is not none }
 
 fn State.fits_file(self, fact: facts.Fact) -> Bool {
-  facts.fits_open_file(fact) or (@opened == :collection and fact.test == :is_true)
+  facts.fits_open_file(fact) or (@opener() is :collection | :shelf and fact.test == :is_true)
 }
 
 fn State.is_closed_by(self, slot: Slot, method: Str) -> Bool {
   place = @place_at(slot, none) else return false
-  opener = @opened else panic("a file is opened before it's held")
-  opener.is_closed_by(
-    if place.is_managed and method == library.with_exit { "close" } else { method }
-  )
+  @opener()
+    .is_closed_by(if place.is_managed and method == library.with_exit { "close" } else { method })
 }
 
 fn State.is_tuple(self, slot: Slot) -> Bool { @holds(slot) and not @is_file(slot) }

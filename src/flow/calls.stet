@@ -134,7 +134,13 @@ fn Builder.library_call(edit self, node: Node, behavior: Behavior) -> Slot {
       makes_empty = arguments.is_empty() and makes_collection(node)
       if not makes_empty and @range_bounds(node) is none { @may_raise(node.line) }
     }
-    :borrows_safely | :computes | :makes_path => @may_raise_if_expected(node.line)
+    :borrows_safely | :computes | :makes_path => {
+      if node.child("func").word() is "type" | "callable" {
+        @emit(node.line, :escape(first, untold_test))
+      }
+
+      @may_raise_if_expected(node.line)
+    }
     :makes_manager => {}
     :makes_opener => {
       @gap(node.line, "the files that argparse.FileType opens aren't followed")

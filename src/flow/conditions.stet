@@ -20,6 +20,7 @@ fn Builder.branch(edit self, node: Node, yes: Point, no: Point) {
       @go(no)
     }
     :call if @is_type_test(node) => @type_test(node, yes, no)
+    :call if @given_to_bool(node) is some(given) => @branch(given, yes, no)
     :call => @test_call(node, yes, no)
     else => @fork(node.line, @value(node), :is_true, yes, no)
   }
@@ -41,7 +42,7 @@ fn Builder.is_condition(self, node: Node) -> Bool {
     :compare => true
     :unary_op => node.word() == "Not"
     :attribute => node.word() == "closed"
-    :call => @is_type_test(node)
+    :call => @is_type_test(node) or @given_to_bool(node) is not none
     else => false
   }
 }
@@ -144,8 +145,6 @@ fn Builder.comparison(
   @at = @point()
 }
 
-const untold_test = "it's tested in a way that isn't followed"
-
 // The test that `value OPERATOR constant` makes, and the answer with which the comparison is true.
 fn test_for(operator: Str, constant: Constant, is_mirrored: Bool) -> (Test, Bool)? {
   if operator is "Is" | "IsNot" { return (:same(constant), true) }
@@ -172,22 +171,37 @@ fn Builder.is_type_test(self, call: Node) -> Bool {
     and @meanings.external_name(@names, call.child("func")) is some("isinstance" | "hasattr")
 }
 
-// A file has a `close`, and isn't a str. Any other such test of it raises a doubt.
+// A file isn't a path, and may be known to have a method. Any other such test of it raises a doubt.
 fn Builder.type_test(edit self, call: Node, yes: Point, no: Point) {
   [subject, wanted] = call.all("args") else panic("is_type_test counts them")
   value = @value(subject)
-  (passes, fails_here) = (@point(), @point())
-  has_method = @constant_of(wanted) is some(:text("close" | "read" | "write"))
-  is_text = has_word(wanted, "str") and wanted.kind != :constant
-  if not has_method and not is_text { @emit(call.line, :escape(value, untold_test)) }
+  (if_passed, if_failed) = if @constant_of(wanted) is some(:text(name)) {
+    (Action.has_attribute(value, name, true), Action.has_attribute(value, name, false))
+  } else if @names_path_classes(wanted) {
+    (Action.is_other_than_file(value), Action.nothing)
+  } else {
+    (Action.escape(value, untold_test), Action.escape(value, untold_test))
+  }
 
+  (passes, fails_here) = (@point(), @point())
   @fork(call.line, @recalled(call), :is_true, passes, fails_here)
-  for (start, rules_out_file, end) in [(passes, is_text, yes), (fails_here, has_method, no)] {
+  for (start, action, end) in [(passes, if_passed, yes), (fails_here, if_failed, no)] {
     @at = start
-    @link(end, call.line, if rules_out_file { :is_other_than_file(value) } else { :nothing })
+    @link(end, call.line, action)
   }
 
   @at = @point()
+}
+
+fn Builder.names_path_classes(self, node: Node) -> Bool {
+  if node.kind is :tuple | :bin_op { return node.children.all(item => @names_path_classes(item)) }
+  @meanings.external_name(@names, node) is some(name) and library.is_path_class(name)
+}
+
+// The x in `bool(x)`.
+fn Builder.given_to_bool(self, call: Node) -> Node? {
+  [given] = call.all("args") else return none
+  if @meanings.external_name(@names, call.child("func")) == "bool" { given } else { none }
 }
 
 fn Builder.constant_of(self, node: Node) -> Constant? {

@@ -16,7 +16,7 @@ import /src/borders { Mention }
 import /src/facts { Bound, Constant, Fact, Test }
 import /src/graph {
   Action, Binding, Body, Call, Change, Edge, EdgeId, Event, Formula, Gap, Graph, IndirectUse, Jump,
-  PassedCall, Point,
+  PassedCall, Point, untold_test,
 }
 import /src/library { Behavior, Opener }
 import /src/meanings { Meaning, Meanings }
