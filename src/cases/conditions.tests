@@ -326,3 +326,39 @@ test "a test of the file is only answered if every such file would agree" {
         if text is not raw: text.close()
     """)
 }
+
+test "a test that's written twice isn't taken both ways, whatever is in it" {
+  test_of = each(
+    "options.get(key) is not None",
+    "options.get(key) in (1, 2)",
+    "options.get(key) == p",
+    "options.get(key).is_wanted",
+    "key in [p, options]",
+    "any(each for each in options)",
+  )
+  check("""
+    def twice(p, options, key):
+        if {test_of}:
+            f = open(p)  # unexamined
+        try:
+            if {test_of}: f.close()
+        except Exception:
+            f.close()
+    """)
+}
+
+test "nor is a pattern" {
+  check("""
+    from settings import Mode
+    def by_value(p, mode):
+        match mode:
+            case Mode.FILE: f = open(p)
+        if mode == Mode.FILE: f.close()
+
+    def by_class(p):
+        match p:
+            case str(): f = open(p)  # unexamined
+        match p:
+            case str(): f.close()
+    """)
+}
