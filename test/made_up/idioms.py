@@ -98,3 +98,22 @@ def tests_of_the_file():
     for (opening, close), test, sense in product(handles, plain + others, ["", "not"]):
         source = f"import contextlib, dbm, io, logging, os, shelve, sqlite3, sys, tarfile\n{opening}\nif {sense} {test}: {close}"
         yield Case(source, [0, 1], may_be_unexamined=test in others)
+
+
+@kind
+def repeated_tests():
+    """Opens a file under one test, and closes it under the same one or its opposite."""
+    values = ["x", "x.real", "abs(x)", "round(x)", "round(x).real", "divmod(x, 5)[1]", "sum([x])", "sum(n for n in [x])", "(x or 0)"]
+    tests = ["{}", "{} == 1", "1 > {}", "{} in (1, 5)", "{} == box.one", "{} < box.one", "{} in [box.one, 5]", "{} in {{box.one}}"]
+    headers = [f"if {test.format(value)}:" for value, test in product(values, tests)]
+    choices = [(header, "else:") for header in headers]
+    patterns = [("x", "box.one"), ("x", "box.one | 5"), ("x", "int(1)"), ("x", "int(real=1)"), ("row", "[1]"), ("row", "[1, *rest]")]
+    choices += [(f"match {subject}:\n  case {pattern}:", " case _:") for subject, pattern in patterns]
+    for (header, otherwise), (first, second) in product(choices, [("f.close()", "pass"), ("pass", "f.close()")]):
+        lines = [
+            "import io, types\nbox, row, f = types.SimpleNamespace(one=1), [x], io.StringIO()\ntry:",
+            f" {header} f = open('data')",
+            f" {header} {first}\n {otherwise} {second}",
+            "except Exception: f.close()",
+        ]
+        yield Case("\n".join(lines), [0, 1, 2], may_be_unexamined=second == "pass")
