@@ -21,8 +21,7 @@ fn Builder.branch(edit self, node: Node, yes: Point, no: Point) {
     }
     :call if @is_type_test(node) => @type_test(node, yes, no)
     :call if @given_to_bool(node) is some(given) => @branch(given, yes, no)
-    :call => @test_call(node, yes, no)
-    else => @fork(node.line, @value(node), :is_true, yes, no)
+    else => @test_value(@operand(node), :is_true, yes, no)
   }
 }
 
@@ -63,8 +62,10 @@ fn Builder.truth(edit self, node: Node) -> Slot {
 
 data Operand { node: Node, value: Slot }
 
+fn Builder.operand(edit self, node: Node) -> Operand { Operand { node, value: @value(node) } }
+
 fn Builder.comparisons(edit self, node: Node, yes: Point, no: Point) {
-  var left = Operand { node: node.child("left"), value: @value(node.child("left")) }
+  var left = @operand(node.child("left"))
   for index, other in node.all("comparators") {
     operator = node.words[index]
     next = @point()
@@ -75,9 +76,9 @@ fn Builder.comparisons(edit self, node: Node, yes: Point, no: Point) {
     }
 
     if operator is "In" | "NotIn" and @constants_in(other) is some(constants) {
-      @is_one_of(node.line, left.value, constants, holds, fails_here)
+      @is_one_of(left, constants, holds, fails_here)
     } else {
-      right = Operand { node: other, value: @value(other) }
+      right = @operand(other)
       @comparison(operator, left, right, holds, fails_here)
       left = right
     }
@@ -88,17 +89,10 @@ fn Builder.comparisons(edit self, node: Node, yes: Point, no: Point) {
   @go(yes)
 }
 
-fn Builder.is_one_of(
-  edit self,
-  line: Int,
-  slot: Slot,
-  constants: [Constant],
-  yes: Point,
-  no: Point,
-) {
+fn Builder.is_one_of(edit self, operand: Operand, constants: [Constant], yes: Point, no: Point) {
   for constant in constants {
     next = @point()
-    @fork(line, slot, :equals(constant), yes, next)
+    @test_value(operand, :equals(constant), yes, next)
     @at = next
   }
 
@@ -118,13 +112,7 @@ fn Builder.comparison(
   for (subject, other, is_mirrored) in [(left, right, false), (right, left, true)] {
     constant = @constant_of(other.node) else continue
     (test, holds) = test_for(operator, constant, is_mirrored) else continue
-    return @fork(
-      line,
-      subject.value,
-      test,
-      if holds { yes } else { no },
-      if holds { no } else { yes },
-    )
+    return @test_value(subject, test, if holds { yes } else { no }, if holds { no } else { yes })
   }
 
   if operator is not "Is" | "IsNot" | "Eq" | "NotEq" {
@@ -132,11 +120,11 @@ fn Builder.comparison(
     if operator is not "In" | "NotIn" { @emit(line, :escape(right.value, untold_test)) }
     @may_raise_if_expected(line)
     (if_true, if_false) = if operator is "LtE" | "GtE" { (no, yes) } else { (yes, no) }
-    return @fork(line, @compared(operator, left, right), :is_true, if_true, if_false)
+    return @fork(line, @compared(operator, left.node, right.node), :is_true, if_true, if_false)
   }
 
   (same, different) = (@point(), @point())
-  @fork(line, @compared(operator, left, right), :is_true, same, different)
+  @fork(line, @compared(operator, left.node, right.node), :is_true, same, different)
   for (start, is_same, end) in [(same, true, yes), (different, false, no)] {
     @at = start
     @link(end, line, :compare(left.value, right.value, is_same))

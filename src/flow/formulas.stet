@@ -2,9 +2,9 @@ part of flow
 
 // The value of an expression whose parts have been worked out. If the same expression was worked
 // out earlier from the same variables, as `args.output` often is, it has the same value.
-fn Builder.recalled(edit self, node: Node, is_volatile: Bool = false) -> Slot {
-  formula = @formula_of(node, is_volatile) else return @unknown(node.line)
-  @recall(node.line, formula, is_volatile)
+fn Builder.recalled(edit self, node: Node) -> Slot {
+  formula = @formula_of(node) else return @unknown(node.line)
+  @recall(node.line, formula)
 }
 
 fn Builder.recall(edit self, line: Int, take formula: Formula, is_volatile: Bool = false) -> Slot {
@@ -13,13 +13,15 @@ fn Builder.recall(edit self, line: Int, take formula: Formula, is_volatile: Bool
   slot
 }
 
-fn Builder.formula_of(self, node: Node, allows_any_call: Bool = false) -> Formula? {
+fn Builder.formula_of(self, node: Node, is_volatile: Bool = false) -> Formula? {
   var formula = Formula { shape: "", inputs: [] }
-  if @add_to_formula(edit formula, node, allows_any_call) { formula } else { none }
+  if @add_to_formula(edit formula, node, is_volatile) { formula } else { none }
 }
 
-// Returns false if the expression can't be expected to give the same value twice.
-fn Builder.add_to_formula(self, edit formula: Formula, node: Node, allows_any_call: Bool) -> Bool {
+// Returns false if the expression can't be expected to give the same value twice. A volatile
+// formula will only probably do so, as `os.path.exists(p)` will. That's not so of a loop's test, or
+// a read.
+fn Builder.add_to_formula(self, edit formula: Formula, node: Node, is_volatile: Bool) -> Bool {
   match node.kind {
     :identifier => if @names.slot(node, node.word()) is some(slot) {
       formula.shape.add(graph.any_input)
@@ -28,12 +30,21 @@ fn Builder.add_to_formula(self, edit formula: Formula, node: Node, allows_any_ca
     }
     :subscript if @index_of(node) is some(index) => {
       formula.shape.add(item_prefix(index))
-      return @add_to_formula(edit formula, node.child("value"), allows_any_call)
+      return @add_to_formula(edit formula, node.child("value"), is_volatile)
     }
-    :call => if not allows_any_call and not @is_computation(node) { return false }
+    :call => if not @is_computation(node) {
+      is_fresh = @is_in_loop_test or library.takes_input(node.child("func").word())
+      if is_fresh or not is_volatile { return false }
+    }
+    // Each has variables of its own, so it's known by what it goes through.
+    :list_comp | :set_comp | :dict_comp | :generator_exp if is_volatile => {
+      formula.shape.add("each of ")
+      return @add_to_formula(edit formula, node.child("generators").child("iter"), is_volatile)
+    }
     :constant | :attribute | :subscript | :slice | :bin_op | :unary_op | :compare | :tuple
       | :keyword => {}
-    else => return false
+    :named_expr | :lambda | :await | :yield | :yield_from => return false
+    else => if not is_volatile { return false }
   }
 
   words = if node.kind == :constant {
@@ -45,7 +56,7 @@ fn Builder.add_to_formula(self, edit formula: Formula, node: Node, allows_any_ca
   formula.shape.add("{node.kind.class} {words.join(" ")}(")
   for child in node.children {
     formula.shape.add(" {child.field}=")
-    if not @add_to_formula(edit formula, child, allows_any_call) { return false }
+    if not @add_to_formula(edit formula, child, is_volatile) { return false }
   }
 
   formula.shape.add(")")
@@ -64,39 +75,36 @@ fn Builder.is_computation(self, call: Node) -> Bool {
 
 // The result of comparing two values, in one standard form. `b != a` gives that of `a == b`, and
 // `a >= b` that of `a < b`, so the caller has to negate those.
-fn Builder.compared(edit self, operator: Str, left: Operand, right: Operand) -> Slot {
-  (some(first), some(second)) =
-    (@formula_of(left.node), @formula_of(right.node)) else return @unknown(left.node.line)
+fn Builder.compared(edit self, operator: Str, left: Node, right: Node) -> Slot {
+  is_volatile = @formula_of(left) is none or @formula_of(right) is none
+  first = @formula_of(left, is_volatile) else return @unknown(left.line)
+  second = @formula_of(right, is_volatile) else return @unknown(left.line)
 
   is_swapped = operator is "Gt" | "LtE"
     or (operator is "Eq" | "NotEq" | "Is" | "IsNot" and sort_key(second) < sort_key(first))
   (a, b) = if is_swapped { (second, first) } else { (first, second) }
   name = if operator is "Lt" | "Gt" | "LtE" | "GtE" { "Lt" } else { operator.replace("Not", "") }
-  @recall(left.node.line, Formula {
-    shape: "{name} {a.shape} {b.shape}",
-    inputs: a.inputs + b.inputs,
-  })
+  formula = Formula { shape: "{name} {a.shape} {b.shape}", inputs: a.inputs + b.inputs }
+  @recall(left.line, formula, is_volatile)
 }
 
 fn sort_key(formula: Formula) -> (Text, List<Int>) {
   (formula.shape, formula.inputs.map(slot => slot.number))
 }
 
-// A call that's tested twice, as `os.path.exists(p)` may be, will probably agree with itself. So
-// a route on which it doesn't is only a doubt. That's not so of a loop's test, or of a read.
-fn Builder.test_call(edit self, call: Node, yes: Point, no: Point) {
-  value = @value(call)
-  name = call.child("func").word()
-  if @is_in_loop_test or @is_computation(call) or library.takes_input(name) {
-    return @fork(call.line, value, :is_true, yes, no)
-  }
+// Forks by a test of an expression's value. A route on which a volatile one disagrees with itself
+// is only a doubt.
+fn Builder.test_value(edit self, operand: Operand, test: Test, yes: Point, no: Point) {
+  line = operand.node.line
+  volatile = if @formula_of(operand.node) is none { @formula_of(operand.node, true) } else { none }
+  formula = volatile else return @fork(line, operand.value, test, yes, no)
 
-  earlier = @recalled(call, is_volatile: true)
+  earlier = @recall(line, formula, is_volatile: true)
   start = @at
   for (holds, end) in [(true, yes), (false, no)] {
     @at = start
-    @emit(call.line, :assume(value, Fact { test: :is_true, holds }))
-    @link(end, call.line, :assume(earlier, Fact { test: :is_true, holds }))
+    @emit(line, :assume(operand.value, Fact { test, holds }))
+    @link(end, line, :assume(earlier, Fact { test, holds }))
   }
 
   @at = @point()

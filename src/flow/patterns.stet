@@ -6,7 +6,7 @@ fn Builder.match_statement(edit self, node: Node) {
   for case in node.all("cases") {
     pattern = case.child("pattern")
     (yes, no) = (@point(), @point())
-    @pattern(pattern, subject, yes, no)
+    @pattern(pattern, Operand { node: node.child("subject"), value: subject }, yes, no)
     @at = yes
     if case.optional("guard") is some(guard) {
       passed = @point()
@@ -24,14 +24,15 @@ fn Builder.match_statement(edit self, node: Node) {
   @join(after)
 }
 
-fn Builder.pattern(edit self, node: Node, subject: Slot, yes: Point, no: Point) {
+fn Builder.pattern(edit self, node: Node, subject: Operand, yes: Point, no: Point) {
   if @constant_of(if node.kind == :match_value { node.child("value") } else { node })
       is some(constant) {
     test = if node.kind == :match_value { Test.equals(constant) } else { Test.same(constant) }
-    return @fork(node.line, subject, test, yes, no)
+    return @test_value(subject, test, yes, no)
   }
 
   match node.kind {
+    :match_value => @comparison("Eq", subject, @operand(node.child("value")), yes, no)
     :match_or => {
       for choice in node.children {
         next = @point()
@@ -48,12 +49,17 @@ fn Builder.pattern(edit self, node: Node, subject: Slot, yes: Point, no: Point) 
         @at = matched
       }
 
-      for name in node.words { @emit(node.line, :assign(@variable(node, name), subject)) }
+      for name in node.words {
+        @emit(node.line, :assign(@variable(node, name), subject.value))
+      }
+
       @go(yes)
     }
     else => {
-      @emit(node.line, :escape(subject, "it's matched against a pattern"))
-      @link(no, node.line, :nothing)
+      @emit(node.line, :escape(subject.value, "it's matched against a pattern"))
+      matched = @point()
+      @fork(node.line, @compared("Matches", subject.node, node), :is_true, matched, no)
+      @at = matched
       @forget_captures(node)
       @go(yes)
     }
