@@ -315,3 +315,36 @@ test "classes from elsewhere are told apart by name, and those in variables aren
         f.close()
     """)
 }
+
+test "a bare raise in a finally raises what's passing through it" {
+  check("""
+    def caught(p):
+        f = open(p)
+        try:
+            try: raise KeyError()
+            finally: raise
+        except KeyError:
+            f.close()
+
+    def missed(p):
+        f = open(p)  # needs_exception
+        try:
+            try: raise KeyError()
+            except KeyError:
+                try: raise ValueError()
+                finally: raise
+        except KeyError:
+            f.close()
+    """)
+}
+
+test "except Exception doesn't catch the end of a generator or a task" {
+  check("""
+    import asyncio
+    def rows(p):
+        f = open(p)  # needs_exception
+        try: {each("yield 1", "yield from p", "raise asyncio.CancelledError()")}
+        except Exception: pass
+        f.close()
+    """)
+}
