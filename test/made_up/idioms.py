@@ -117,3 +117,23 @@ def repeated_tests():
             "except Exception: f.close()",
         ]
         yield Case("\n".join(lines), [0, 1, 2], may_be_unexamined=second == "pass")
+
+
+@kind
+def kinds_of_exception():
+    """Raises each exception, passes it on in each way, and then offers it to a handler."""
+    sources = [f"raise {name}()" for name in ["KeyError", "ValueError", "SystemExit", "asyncio.CancelledError"]]
+    relays = [
+        "{}",
+        "try: {}\nfinally: raise",
+        "try: {}\nexcept: raise",
+        "try: {}\nfinally:\n try: pass\n finally: raise",
+        "try: {}\nexcept:\n try: pass\n finally: raise",
+        "try: {}\nexcept:\n try: return\n finally: raise",
+        "try: raise KeyError()\nexcept KeyError:\n try: {}\n finally: raise",
+    ]
+    handlers = ["KeyError", "Exception", "BaseException", "(Exception, GeneratorExit)"]
+    for source, relay, handler in product(sources + ["yield", "yield from [1]"], relays, handlers):
+        body = relay.format(source).replace("\n", "\n  ")
+        job = f"def job():\n f = open('data')\n try:\n  {body}\n except {handler}: pass\n f.close()"
+        yield Case(f"import asyncio\n{job}\nfor _ in job() or []: break")
