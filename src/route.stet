@@ -194,9 +194,8 @@ pub fn State.step(edit self, graph: Graph, focus: Focus, id: EdgeId) -> Outcome 
       @rising = @exception_in(held)
     }
     :reraise(held) => {
-      var raised = @exception_in(held)
-      if raised.thrown == :expected { raised.thrown = :any }
-      @rising = raised
+      :exception(raised) = @pending_in(held) else return :stops
+      @rising = if raised.thrown == :expected { Raised { ..raised, thrown: :any } } else { raised }
     }
     :defer(slot, jump) => @set_pending(slot, :jump(jump))
     :resume(slot, jump) => if @pending_in(slot) != :jump(jump) { return :stops }

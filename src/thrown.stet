@@ -83,7 +83,7 @@ fn Class.is_computed(self) -> Bool { @lineage.is_empty() }
 fn Class.is_named(self, name: Str) -> Bool { @lineage.first() == name }
 
 const subclasses: List<(Text, Text)> = [
-  ("BaseException", "Exception SystemExit KeyboardInterrupt GeneratorExit"),
+  ("BaseException", "Exception SystemExit KeyboardInterrupt GeneratorExit asyncio.CancelledError"),
   (
     "Exception",
     """

@@ -16,6 +16,13 @@ fn Builder.may_raise_if_expected(edit self, line: Int) {
   if @has_handlers() { @link(@landing(), line, :raise(:expected), :may_raise) }
 }
 
+// A generator may be dropped while it waits, or have an exception thrown into it.
+fn Builder.may_raise_at_yield(edit self, line: Int) {
+  @may_raise(line)
+  if @is_context_manager() { return }
+  @link(@landing(), line, :raise(:named(thrown.external_class("GeneratorExit"))), :may_raise)
+}
+
 fn Builder.has_handlers(self) -> Bool { @frames.any(frame => frame is :handlers(_)) }
 
 fn Builder.pass_up(edit self, line: Int, held: Slot) {
@@ -32,12 +39,7 @@ fn Builder.throw_builtin(edit self, line: Int, class: Str, event: Event) {
 }
 
 fn Builder.raise_statement(edit self, node: Node) {
-  raised = node.optional("exc") else return @throw(
-    node.line,
-    if @handling is some(held) { :reraise(held) } else { :raise(:any) },
-    :raises,
-  )
-
+  raised = node.optional("exc") else return @bare_raise(node.line)
   if @caught_as(raised) is some(held) {
     if node.optional("cause") is some(cause) { _ = @value(cause) }
     return @throw(node.line, :reraise(held), :raises)
@@ -54,6 +56,18 @@ fn Builder.raise_statement(edit self, node: Node) {
 
   if node.optional("cause") is some(cause) { _ = @value(cause) }
   @throw(node.line, :raise(if class.lineage.is_empty() { :any } else { :named(class) }), :raises)
+}
+
+// It raises the innermost exception that's waiting. A `finally` has none if a jump led into it.
+fn Builder.bare_raise(edit self, line: Int) {
+  for held in @handling.reversed() {
+    @link(@landing(), line, :reraise(held), :raises)
+    has_none = @point()
+    for jump in Jump.all { @link(has_none, line, :resume(held, jump)) }
+    @at = has_none
+  }
+
+  @throw(line, :raise(:any), :raises)
 }
 
 // Where the exception waits that an enclosing handler has given this name.
@@ -80,7 +94,9 @@ fn Builder.try_statement(edit self, node: Node) {
   @try_except(node)
   cleanup = @end_cleanup(node.line)
   @emit(first.line, :nothing, :runs_finally)
+  @handling.push(cleanup.pending)
   @block(node, "finalbody")
+  _ = @handling.pop()
   @resume_after(cleanup, node.line)
 }
 
@@ -99,7 +115,7 @@ fn Builder.try_except(edit self, node: Node) {
   @at = landing
   @emit(node.line, :hold(held))
   @emit(node.line, drop)
-  outer = replace(edit @handling, held)
+  @handling.push(held)
   for handler in handlers {
     classes = handler.optional("type").map(given => @classes_of(given))
       else [thrown.external_class("BaseException")]
@@ -111,7 +127,7 @@ fn Builder.try_except(edit self, node: Node) {
     @at = next
   }
 
-  @handling = outer
+  _ = @handling.pop()
   @pass_up(node.line, held)
   @at = after
 }

@@ -35,7 +35,7 @@ fn Builder.value(edit self, node: Node) -> Slot {
         if @is_context_manager() { _ = @value(item) } else { @escape(item, "it's yielded") }
       }
 
-      @may_raise(node.line)  // The generator may be dropped while it waits here.
+      @may_raise_at_yield(node.line)
     }
     :await if node.child("value").kind == :call => {
       @awaited = node.child("value").id
@@ -48,7 +48,7 @@ fn Builder.value(edit self, node: Node) -> Slot {
     }
     :await | :yield_from => {
       for child in node.children { @use(child) }
-      @may_raise(node.line)
+      if node.kind == :await { @may_raise(node.line) } else { @may_raise_at_yield(node.line) }
     }
     :bin_op => {
       for child in node.children { @use(child) }

@@ -47,7 +47,7 @@ type Builder {
   current_input: Slot,  // what the unit's latest fileinput.input() returned
   exit: Point,
   unwind: Point,                    // where an exception leaves the unit
-  handling: Slot? = none,           // the exception that a bare `raise` means
+  handling: List<Slot> = [],        // what waits for each enclosing handler and `finally`
   caught: List<(Slot, Slot)> = [],  // each enclosing handler's variable, and its exception
   frames: List<Frame> = [],
   constants: Map<Slot, Constant> = Map(),  // the temporaries that only ever hold one
