@@ -348,3 +348,31 @@ test "except Exception doesn't catch the end of a generator or a task" {
         f.close()
     """)
 }
+
+test "a step can fail in the way that its handler is waiting for" {
+  (step, class) = each(
+    ("x > 0", "TypeError"),
+    ("x.replace(p)", "OSError"),
+    ("str(x, 'utf8')", "UnicodeDecodeError"),
+  )
+  check("""
+    def gives_up(p, x):
+        f = open(p)  # needs_exception
+        try: {step}
+        except {class}: return
+        f.close()
+    """)
+}
+
+test "a finally stops at the close of something that was never opened" {
+  check("""
+    def both(a, b):
+        {each("pass", "first = second = None")}
+        try:
+            first = open(a)  # needs_exception
+            second = open(b)
+        finally:
+            second.close()
+            first.close()
+    """)
+}
