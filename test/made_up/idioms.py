@@ -137,3 +137,31 @@ def kinds_of_exception():
         body = relay.format(source).replace("\n", "\n  ")
         job = f"def job():\n f = open('data')\n try:\n  {body}\n except {handler}: pass\n f.close()"
         yield Case(f"import asyncio\n{job}\nfor _ in job() or []: break")
+
+
+@kind
+def failing_steps():
+    """Takes a step that fails for some inputs, under a handler that does or doesn't close the file."""
+    steps = {
+        "TypeError": ["x > 0", "0 <= x < 9", "x < x", "x + 1", "-x", "len(x)", "1 in x", "[*x]", "{**x}", "f'{x:d}'"],
+        "AttributeError": ["x.real", "x.real = 1", "x.strip()"],
+        "ValueError": ["int(x or 0)", "str(b'\\xff' * bool(x), 'utf8')", "f'{x or 0:d}'"],
+        "OSError": ["missing.replace('other')", "missing.rename('other')"],
+        "KeyError": ["table[x]", "del table[x]"],
+        "ZeroDivisionError": ["1 / bool(x)", "1 % bool(x)"],
+    }
+    for name in steps:
+        for step, handler, ending in product(steps[name], [name, "Exception"], ["return", "pass"]):
+            job = f"f = open('data')\n try: {step}\n except {handler}: {ending}\n except Exception: pass\n f.close()"
+            source = f"import pathlib\ndef job(missing, table):\n {job}\njob(pathlib.Path('missing'), {{}})"
+            yield Case(source, [None, 1, "a"])
+
+
+@kind
+def unfinished_setup():
+    """Closes two things in a `finally`, though a failure may have come before either was made."""
+    starts = ["pass", "f = g = None", "f = g = io.StringIO()"]
+    closes = ["{0}.close()", "if {0}: {0}.close()", "try: {0}.close()\n except Exception: pass"]
+    for start, other, order, close in product(starts, ["open('data')", "io.BytesIO(bytes(1))"], ["fg", "gf"], closes):
+        cleanup = "".join(f"\n {close.format(name)}" for name in order)
+        yield Case(f"import io\n{start}\ntry:\n f = open('data')\n 1 / x\n g = {other}\nfinally:{cleanup}", [0, 1])

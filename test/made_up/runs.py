@@ -58,7 +58,6 @@ class Run:
         self.has_raised = False
         self.is_doubtful = False
         self.has_slipped = False
-        self.counts = True
         self.leaks = []
         self.hidden_sites = set()
 
@@ -143,7 +142,7 @@ class File:
 
     def __del__(self):
         run = self.run
-        if not self.is_open or self.depth != 1 or not run.counts:
+        if not self.is_open or self.depth != 1:
             return
         if run.is_doubtful:
             run.hide(self)
@@ -188,7 +187,7 @@ class Box(dict):
 
 
 class Blank:
-    """False, but not a number, as None is. A run stops counting once it asks how large this is."""
+    """False, but not a number, as None is. Asking how large it is counts as a slip."""
 
     def __init__(self, run):
         self.run = run
@@ -197,8 +196,8 @@ class Blank:
         return False
 
     def __lt__(self, _):
-        self.run.counts = False
-        return False
+        self.run.has_slipped = True
+        raise TypeError()
 
     __le__ = __gt__ = __ge__ = __lt__
 
@@ -271,7 +270,7 @@ def execute(code, name, values, run):
     sys.settrace(run.trace)
     try:
         scope[name](**given) if name else exec(code, scope)
-    except (*run.errors, AttributeError):
+    except (*run.errors, AttributeError, TypeError):
         pass
     finally:
         sys.settrace(None)
