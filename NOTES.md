@@ -3,7 +3,6 @@
 ## Open questions about the spec
 - Is `Popen(cmd, stdout=out)` or `Popen(cmd, **options)` "given `PIPE`", when the value isn't known? It's taken to be only if one of the given scripts has a `PIPE` that doesn't go straight to subprocess. Otherwise it's silent.
 - `communicate(timeout=...)` leaves the pipes open when it times out. Should that be unexamined? Any call of `communicate()` is taken to settle them.
-- `if limit > 0` raises a TypeError when limit is None. Should a leak that needs that be reported, if a handler is waiting? A comparison with a constant is taken not to raise, so it's silent.
 
 ## Rules that must always hold
 1. A file that's closed on every route is never reported as a leak.

@@ -94,6 +94,7 @@ const subclasses: List<(Text, Text)> = [
   ),
   ("ArithmeticError", "FloatingPointError OverflowError ZeroDivisionError"),
   ("ImportError", "ModuleNotFoundError"),
+  ("NameError", "UnboundLocalError"),
   ("LookupError", "IndexError KeyError"),
   (
     "OSError",

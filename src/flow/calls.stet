@@ -104,6 +104,7 @@ fn Builder.method_behavior(self, call: Node) -> Behavior? {
     and given.all(constant => constant is not none)
     and call.all("keywords").is_empty()
   if is_lookup { return :computes }
+  if name == "replace" and given.size == 1 { return none }  // It's a path's, and not a str's.
   if library.method_opener(name, given.size, @imported) is some(opener) { return :opens(opener) }
   library.method_behavior(name)
 }
@@ -139,7 +140,8 @@ fn Builder.library_call(edit self, node: Node, behavior: Behavior) -> Slot {
         @emit(node.line, :escape(first, untold_test))
       }
 
-      @may_raise_if_expected(node.line)
+      is_decoding = node.child("func").word() == "str" and arguments.size > 1
+      if is_decoding { @may_raise(node.line) } else { @may_raise_if_expected(node.line) }
     }
     :makes_manager => {}
     :makes_opener => {

@@ -112,6 +112,7 @@ fn Builder.comparison(
   for (subject, other, is_mirrored) in [(left, right, false), (right, left, true)] {
     constant = @constant_of(other.node) else continue
     (test, holds) = test_for(operator, constant, is_mirrored) else continue
+    if test is :above(_) | :below(_) { @may_raise_if_none(line, subject.value) }
     return @test_value(subject, test, if holds { yes } else { no }, if holds { no } else { yes })
   }
 

@@ -16,6 +16,15 @@ fn Builder.may_raise_if_expected(edit self, line: Int) {
   if @has_handlers() { @link(@landing(), line, :raise(:expected), :may_raise) }
 }
 
+// None can't be compared with a number.
+fn Builder.may_raise_if_none(edit self, line: Int, value: Slot) {
+  if not @has_handlers() { return }
+  start = @at
+  @emit(line, :assume(value, Fact { test: :same(:null), holds: true }))
+  @may_raise_if_expected(line)
+  @at = start
+}
+
 // A generator may be dropped while it waits, or have an exception thrown into it.
 fn Builder.may_raise_at_yield(edit self, line: Int) {
   @may_raise(line)

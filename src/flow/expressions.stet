@@ -29,6 +29,9 @@ fn Builder.value(edit self, node: Node) -> Slot {
     :subscript => return @subscript(node)
     :list | :set | :dict => {
       for item in node.children { @escape(item, in_collection) }
+
+      // A dictionary's `**other` has no key.
+      if node.children.any(item => item.kind == :missing) { @may_raise_if_expected(node.line) }
     }
     :yield => {
       for item in node.children {
@@ -50,7 +53,12 @@ fn Builder.value(edit self, node: Node) -> Slot {
       for child in node.children { @use(child) }
       if node.kind == :await { @may_raise(node.line) } else { @may_raise_at_yield(node.line) }
     }
-    :bin_op => {
+    // Formatting can fail with a ValueError, as a call can.
+    :formatted_value if node.optional("format_spec") is not none and @has_handlers() => {
+      for child in node.children { @use(child) }
+      @may_raise(node.line)
+    }
+    :bin_op | :unary_op | :starred => {
       for child in node.children { @use(child) }
       @arithmetic(node)
     }

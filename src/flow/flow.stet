@@ -9,6 +9,7 @@ part connections
 part processes
 part helpers
 part exceptions
+part unset
 part managers
 part patterns
 
@@ -51,6 +52,7 @@ type Builder {
   caught: List<(Slot, Slot)> = [],  // each enclosing handler's variable, and its exception
   frames: List<Frame> = [],
   constants: Map<Slot, Constant> = Map(),  // the temporaries that only ever hold one
+  close_errors: Map<Slot, Slot> = Map(),   // for each variable that a `finally` closes
   closes_through_cursors: Bool = false,
   is_in_loop_test: Bool = false,
   awaited: Int? = none,          // the node after the latest `await`
@@ -98,6 +100,7 @@ fn Builder.add_body(edit self, unit: UnitId, node: Node) {
     value = @value(node.child("body"))
     @emit(node.line, :assign(result, value), :returns)
   } else {
+    @watch_closed_variables(node)
     @block(node, "body")
     @emit(node.last_line, :constant(result, :null), :reaches_end)
   }

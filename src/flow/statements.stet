@@ -4,6 +4,7 @@ fn Builder.block(edit self, parent: Node, field: Str) {
   for node in parent.children {
     if node.field != field { continue }
     drop = @later_temporaries()
+    @raise_if_unset(node)
     @statement(node)
     @emit(node.line, drop)
   }
@@ -95,7 +96,11 @@ fn Builder.update(edit self, node: Node) {
 
 fn Builder.store(edit self, target: Node, value: Slot) {
   match target.kind {
-    :identifier => @emit(target.line, :assign(@variable(target, target.word()), value))
+    :identifier => {
+      variable = @variable(target, target.word())
+      @note_assignment(target.line, variable, value)
+      @emit(target.line, :assign(variable, value))
+    }
     :starred => @store(target.child("value"), value)
     :tuple | :list => @unpack(target, value, may_fail: true)
     :attribute | :subscript => @store_inside(target, value)
