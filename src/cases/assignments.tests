@@ -163,3 +163,48 @@ test "open is still the built-in until the script has bound that name" {
         push = open
     """)
 }
+
+test "a file that may be closed out of sight is no leak" {
+  check("""
+    class Sink:
+        def write(self, f): f.close()
+
+    def as_key(names, p):
+        names[open(p)] = p  # unexamined
+
+    def by_method(sink, p):
+        sink.write(open(p))  # unexamined
+
+    def by_closure(p):
+        def finish():
+            for each in pair: each.close()
+        pair = (open(p),)  # unexamined
+        return finish
+
+    def only_lent(p):
+        f = open(p)  # likely
+        return lambda text: print(text, file=f)
+
+    class Job:
+        def hook(self, f): pass
+        def run(self, p): self.hook(open(p))  # unexamined
+    class Closer:
+        def hook(self, f): f.close()
+    class Mixed(Closer, Job): pass
+    """)
+}
+
+test "a variable that's given a new value no longer stands for its old one" {
+  check("""
+    from contextlib import ExitStack
+    def in_passing(p):
+        f = open(p)
+        kept, _ = f, (f := None)
+        kept.close()
+
+    def another_stack(p):
+        with ExitStack() as stack:
+            stack = ExitStack()
+            stack.enter_context(open(p))  # unexamined
+    """)
+}

@@ -117,3 +117,14 @@ test "what's known of an item isn't lost when it's taken straight from a call" {
         if settings()[1]: f.close()
     """)
 }
+
+test "an argument is known by its keyword and its value, and not by where it's written" {
+  check("""
+    import io, tarfile
+    io.TextIOWrapper(encoding="utf8", buffer=open("a", "rb")).close()
+    tarfile.open("a", fileobj=None)  # likely
+    def either(p, given):
+        tarfile.open(p, fileobj=given)  # unexamined
+        tarfile.open(fileobj=given)
+    """)
+}

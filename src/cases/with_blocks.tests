@@ -133,3 +133,16 @@ test "a helper may empty the ExitStack that it's given" {
             stack.enter_context(open(p))
     """)
 }
+
+test "closing() gives back what it was given" {
+  check("""
+    from contextlib import ExitStack, closing
+    def stacked(p, given):
+        with ExitStack() as stack:
+            if given and stack.enter_context(closing(given)) is None: open(p)
+
+    def plain(p, given):
+        with closing(given) as same:
+            if given and same is None: open(p)
+    """)
+}
