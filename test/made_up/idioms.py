@@ -165,3 +165,34 @@ def unfinished_setup():
     for start, other, order, close in product(starts, ["open('data')", "io.BytesIO(bytes(1))"], ["fg", "gf"], closes):
         cleanup = "".join(f"\n {close.format(name)}" for name in order)
         yield Case(f"import io\n{start}\ntry:\n f = open('data')\n 1 / x\n g = {other}\nfinally:{cleanup}", [0, 1])
+
+
+@kind
+def roundabout_closes():
+    """Takes a file by a roundabout way to {end}, which does or doesn't close it."""
+    ways = [
+        "names = {}; names[f] = 1\nfor g in names: g.{end}",
+        "names = {}; names[f, 1] = 1\nfor g, _ in names: g.{end}",
+        "names = collections.Counter(); names[f] += 1\nfor g in names: g.{end}",
+        "names = {f: 1}\nfor g in names: g.{end}",
+        "pair = (f,)\ndef finish():\n for g in pair: g.{end}\n[finish][0]()",
+        "class A:\n def hook(self, g): pass\n def run(self): self.hook(open('data'))\n"
+        "class B:\n def hook(self, g): g.{end}\nclass C(B, A): pass\nf.close(); C().run()",
+        "g, _ = f, (f := None)\ng.{end}",
+        "def finish(g, _): g.{end}\nfinish(f, f := None)",
+        "h = io.TextIOWrapper(f, encoding='utf8'); h.{end}",
+        "h = io.TextIOWrapper(encoding='utf8', buffer=f); h.{end}",
+        "h = io.BufferedReader(buffer_size=9, raw=f); h.{end}",
+        "f.close(); h = open(mode='r', file=os.open('data', 0)); h.{end}",
+        "f.close(); h = gzip.GzipFile('data', fileobj=None); h.{end}",
+        "f.close(); h = gzip.GzipFile(filename='data', fileobj=x); h.{end}",
+        "with ExitStack() as stack:\n stack = ExitStack(); stack.enter_context(f); stack.{end}",
+        "if other:\n with closing(other) as g:\n  if g: f.{end}\nelse: f.close()",
+        "if other:\n with ExitStack() as stack:\n  if stack.enter_context(closing(other)): f.{end}\nelse: f.close()",
+    ]
+    for method in ["take", "write", "format", "find", "decode"]:
+        ways.append(f"class Sink:\n def {method}(self, g): g.{{end}}\nfor sink in [Sink()]: sink.{method}(f)")
+    start = "import collections, gzip, io, os\nfrom contextlib import ExitStack, closing\nother = (_ for _ in [])"
+    for way, end in product(ways, ["close()", "__doc__"]):
+        body = way.replace("{end}", end).replace("\n", "\n ")
+        yield Case(f"{start}\nf = open('data', 'rb')\ntry:\n {body}\nexcept Exception: f and f.close()", may_be_unexamined=True)
