@@ -18,11 +18,13 @@
 
 ## Other rules
 - A sqlite3 connection counts as a file in all of these rules. Only `":memory:"` written in the call itself opens nothing, and not a variable that holds it, or a `file:` URI.
-- What an `ExitStack` is given is unexamined if its `with` calls `pop_all()`, or passes the stack on in a script that has a `pop_all()` anywhere.
+- What an `ExitStack` is given is unexamined if its `with` calls `pop_all()`, replaces the stack's variable, or passes the stack on in a script that has a `pop_all()` anywhere.
 - In a script or a class that has its own `open`, a use of that name is unexamined unless it has plainly been bound by then.
 - Calls between scripts are matched by name, also through a script that imports or renames an opener. They're unexamined, and not followed.
 - An open file is true, apart from an empty shelf or dbm, and isn't a path. A route that rests on any other test of its class, on a method that it may lack, or on whether it's its own wrapper is unexamined.
 - A test with a call, a collection or a pattern in it will probably agree with itself, so a route that needs two answers from it is unexamined. That's not so of a read, or of a call in a loop's test.
+- An archive that's given both a path and a `fileobj` that may be None is unexamined, unless it's closed.
+- A method such as `write` or `format` only borrows a file that it's given, unless one of the script's classes has a method of that name.
 - Cursors aren't followed. In a script that closes some `x.connection`, or assigns it to a name, a connection that isn't seen to be closed after it gets a cursor is unexamined.
 - Passing on the sqlite3 module itself, to a helper, an attribute or a collection, is unexamined.
 - Closing a `Popen`'s pipes one by one leaves it unexamined, and so does a route that can raise before `communicate()`. One that a helper returns is its caller's. asyncio's subprocesses have the same rules.

@@ -324,6 +324,10 @@ pub fn takes_input(name: Str) -> Bool {
   name.starts_with("read") and name != "ready" or is_among(name, "next input recv pop popleft")
 }
 
+pub fn names_first_parameter(keyword: Str) -> Bool {
+  is_among(keyword, "buffer f fd file filename name raw source thing")
+}
+
 pub fn is_mutator(method: Str) -> Bool {
   is_among(method, "append extend insert add update setdefault pop popleft remove discard clear")
 }

@@ -25,6 +25,7 @@ pub data Variable {
   sources: List<Source> = [],
   // by another unit, in place or through `global` or `nonlocal`
   is_changed_elsewhere: Bool = false,
+  is_assigned_in_passing: Bool = false,  // by a `:=`
 }
 
 type ScopeId = index of Names.scopes
@@ -48,6 +49,7 @@ pub type Names {
   scope_by_node: Map<Int, ScopeId> = Map(),
   unit_by_node: Map<Int, UnitId> = Map(),
   members: Map<Text, List<Slot>> = Map(),  // every class's variables, by name
+  mixins: Set<Text> = Set(),               // the names of bases that come before another
   nonlocal_bindings: List<Binding> = [],
   changed_in_place: List<(ScopeId, Text)> = [],
 }
@@ -113,14 +115,19 @@ pub fn Names.unit_of(self, definition: Node) -> UnitId {
   @unit_by_node.get(definition.id) else panic("every definition was visited")
 }
 
-// The variable that a class's body gives this name, unless a class that has a base, and so may be
-// its subclass, has one too.
+// The variable that a class's body gives this name, unless another class may override it: one that
+// has a base, and so may be its subclass, or one that's mixed in before another.
 pub fn Names.member(self, class: UnitId, name: Str) -> Slot? {
   slots = try @members.get(name)
-  is_overridden =
-    slots.any(slot => slot.owner != class and @units[slot.owner].node.optional("bases") is not none)
+  is_overridden = slots.any(slot => {
+    other = @units[slot.owner].node
+    slot.owner != class and (other.optional("bases") is not none or @mixins.has(other.word()))
+  })
+
   if is_overridden { none } else { slots.first_where(slot => slot.owner == class) }
 }
+
+pub fn Names.has_member(self, name: Str) -> Bool { @members.has(name) }
 
 // Each part of each name that's imported.
 pub fn Names.imported_words(self) -> Set<Text> {
@@ -218,6 +225,8 @@ fn Names.visit(edit self, node: Node, scope: ScopeId) {
 fn Names.visit_definition(edit self, node: Node, outer: ScopeId) {
   inner = @add_unit(node, outer)
   if node.kind != :lambda { @bind(outer, node.word(), :defined(@unit_of(node))) }
+  bases = node.all("bases")
+  for index in 1..bases.size { @mixins.add(bases[index - 1].word()) }
 
   for child in node.children {
     if child.kind == :arguments {
@@ -273,6 +282,9 @@ fn Names.visit_assignment(edit self, node: Node, scope: ScopeId) {
     if child.kind == :identifier and child.words.last() == "Store" and value is some(assigned) {
       @scope_by_node[child.id] = home
       @bind(home, child.word(), :assigned(assigned))
+      if node.kind == :named_expr and @look_up(home, child.word()) is some(slot) {
+        @variables[slot.number].is_assigned_in_passing = true
+      }
     } else {
       @visit(child, scope)
     }

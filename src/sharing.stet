@@ -5,9 +5,10 @@ import ./names { Names, Slot, UnitId }
 
 pub fn mark(edit graph: Graph, names: Names) {
   var callers = Map<UnitId, Set<UnitId>>(), waiting = List<(UnitId, Slot)>()
+  tuples = may_hold_tuples(graph)
   for edge in graph.edges {
     if edge.action is :enter(call) { callers.get_or_insert(call.callee, Set()).add(edge.unit) }
-    for slot in touched(edge.action) {
+    for slot in touched(edge.action, tuples) {
       if slot.owner != edge.unit { waiting.push((edge.unit, slot)) }
     }
   }
@@ -39,12 +40,37 @@ pub fn mark(edit graph: Graph, names: Names) {
 
 // The slots whose file the action may close, pass on or replace. Reading or writing to it isn't
 // that.
-fn touched(action: Action) -> List<Slot> {
+fn touched(action: Action, tuples: Set<Slot>) -> List<Slot> {
   match action {
     :close(slot, _) | :escape(slot, _) | :fresh(slot) | :take_item(_, slot, _) => [slot]
     :assign(to, from) | :wrap(to, from) => [to, from]
+    :spill(slot) if tuples.has(slot) => [slot]
     :pack(_, items) => items
     :enter(call) => call.bindings.map(binding => binding.argument)
     else => []
   }
+}
+
+fn may_hold_tuples(graph: Graph) -> Set<Slot> {
+  var copies = Map<Slot, List<Slot>>(), waiting = List<Slot>(), found = Set<Slot>()
+  for edge in graph.edges {
+    match edge.action {
+      :pack(tuple, _) => waiting.push(tuple)
+      :assign(to, from) => copies.get_or_insert(from, []).push(to)
+      :enter(call) => {
+        copies.get_or_insert(graph.body(call.callee).result, []).push(call.result)
+        for given in call.bindings {
+          copies.get_or_insert(given.argument, []).push(given.parameter)
+        }
+      }
+      else => {}
+    }
+  }
+
+  while waiting.pop() is some(slot) {
+    found.add(slot)
+    waiting.append(copies.swap_remove(slot) else [])
+  }
+
+  found
 }

@@ -78,7 +78,7 @@ fn Builder.method_call(edit self, node: Node, callee: Node) -> Slot {
     "enter_context" => @enter_context(node, object)
     "detach" | "fileno" | "__enter__" => @wrapped(node.line, object)
     else => match @method_behavior(node) {
-      some(behavior) => @library_call(node, behavior)
+      some(behavior) => @library_call(node, behavior, may_be_own: @names.has_member(callee.word()))
       none => {
         @check_cursor(callee, object)
         @disturb(callee.child("value"), object, :contents)
@@ -109,15 +109,23 @@ fn Builder.method_behavior(self, call: Node) -> Behavior? {
   library.method_behavior(name)
 }
 
-fn Builder.library_call(edit self, node: Node, behavior: Behavior) -> Slot {
+// A method that's only known by its name `may_be_own`, if one of the script's classes has it too.
+fn Builder.library_call(
+  edit self,
+  node: Node,
+  behavior: Behavior,
+  may_be_own: Bool = false,
+) -> Slot {
   arguments = @arguments(node)
   for argument in arguments { @spill(node.line, argument.value) }
-  first = arguments.first()?.value else @unknown(node.line)
+  if may_be_own { @pass_away(node, arguments) }
+  first = first_of(arguments)?.value else @unknown(node.line)
   match behavior {
     :opens(opener) => return @open_call(node, opener, arguments, first)
     :wraps => return @wrapped(node.line, first)
     :manages => {
-      manager = @wrapped(node.line, first)
+      manager = @temporary()
+      @emit(node.line, :assign(manager, first))
       @emit(node.line, :manage(manager))
       return manager
     }
@@ -180,6 +188,16 @@ fn Builder.open_call(
   }
 
   (result, after) = (@temporary(), @point())
+  fileobj = arguments.first_where(argument => argument.keyword == "fileobj")?.value
+  if fileobj is some(given) {
+    (missing, present) = (@point(), @point())
+    @fork(line, given, :same(:null), missing, present)
+    @at = present
+    @may_raise(line)
+    @link(after, line, :constant(result, :stream))
+    @at = missing
+  }
+
   if opener is :file | :archive | :reader {
     (given_stream, given_path) = (@point(), @point())
     @fork(line, first, :is_stream, given_stream, given_path)
@@ -209,6 +227,10 @@ fn Builder.open_call(
     else => @open(line, opener)
   }
 
+  if fileobj is some(given) and not @constants.has(given) {
+    @emit(line, :escape(opened, "it only opens a file if its fileobj is None"))
+  }
+
   if opener == :current_input { @emit(line, :assign(@current_input, opened)) }
   @emit(line, :assign(result, opened))
   @join(after)
@@ -227,10 +249,12 @@ fn Builder.open(edit self, line: Int, opener: Opener) -> Slot {
 
 // Whether the call just puts a new face on a file that somebody else has to close.
 fn is_given_open_file(opener: Opener, arguments: [Argument]) -> Bool {
+  first = first_of(arguments)?.node
+  has_path = first is some(path) and path.word() != "None"
   arguments.any(
-    argument => argument.keyword == "fileobj"
+    argument => (argument.keyword == "fileobj" and not has_path)
       or (argument.keyword == "closefd" and argument.node.word() == "False")
-  ) or (opener == :file and arguments.first() is some(first) and is_descriptor(first.node))
+  ) or (opener == :file and first is some(given) and is_descriptor(given))
 }
 
 fn Builder.is_in_memory(self, opener: Opener, arguments: [Argument]) -> Bool {
@@ -241,6 +265,13 @@ fn Builder.is_in_memory(self, opener: Opener, arguments: [Argument]) -> Bool {
   }
 
   argument_for(arguments, 0, keyword) is some(given) and @constant_of(given.node) == memory
+}
+
+// The file, descriptor or path that a library's call is about.
+fn first_of(arguments: [Argument]) -> Argument? {
+  arguments.first_where(
+    argument => argument.keyword is not some(keyword) or library.names_first_parameter(keyword)
+  )
 }
 
 fn argument_for(arguments: [Argument], position: Int, keyword: Str) -> Argument? {
@@ -273,10 +304,11 @@ fn Builder.pass_away(edit self, node: Node, arguments: [Argument]) {
 }
 
 fn Builder.arguments(edit self, call: Node) -> List<Argument> {
-  positional = call.all("args").map(node => Argument { keyword: none, node, value: @value(node) })
+  positional =
+    call.all("args").map(node => Argument { keyword: none, node, value: @lasting_value(node) })
   positional + call.all("keywords").map(keyword => {
     node = keyword.child("value")
-    Argument { keyword: keyword.word(), node, value: @value(node) }
+    Argument { keyword: keyword.word(), node, value: @lasting_value(node) }
   })
 }
 

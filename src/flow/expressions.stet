@@ -73,6 +73,16 @@ fn Builder.value(edit self, node: Node) -> Slot {
   value
 }
 
+// For a value that's used after others have been worked out, one of which may replace its variable.
+fn Builder.lasting_value(edit self, node: Node) -> Slot {
+  value = @value(node)
+  if @names.variables.get(value.number)?.is_assigned_in_passing != true { return value }
+
+  kept = @temporary()
+  @emit(node.line, :assign(kept, value))
+  kept
+}
+
 fn Builder.read_variable(edit self, identifier: Node) -> Slot? {
   slot = try @names.slot(identifier, identifier.word())
   if @names.variables[slot.number].is_changed_elsewhere {

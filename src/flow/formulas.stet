@@ -142,7 +142,7 @@ fn Builder.store_inside(edit self, target: Node, value: Slot) {
   object = target.child("value")
   holder = @value(object)
   if target.kind == :subscript {
-    _ = @value(target.child("slice"))
+    @escape(target.child("slice"), in_collection)
     @disturb(object, holder, :contents)
   }
 

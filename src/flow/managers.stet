@@ -18,9 +18,12 @@ fn Builder.with_statement(edit self, node: Node) {
     entered.push((manager, swallows))
 
     target = item.optional("optional_vars") else continue
-    @store(target, @wrapped(expression.line, manager))
+    given = @temporary()
+    @emit(expression.line, @entering(expression, given, manager))
+    @store(target, given)
     if @is_exit_stack(expression)
         and target.kind == :identifier
+        and not is_replaced_in(node, target)
         and not @may_be_emptied(node, target) {
       @exit_stacks.push(@variable(target, target.word()))
     }
@@ -35,6 +38,13 @@ fn Builder.with_statement(edit self, node: Node) {
     @resume_after(cleanup, node.line)
     if swallows is not :nothing { @swallow(node.line, swallows) }
   }
+}
+
+// What entering a manager returns. For a closing(), that's just what it was given.
+fn Builder.entering(self, manager: Node?, to: Slot, from: Slot) -> Action {
+  is_closing = manager?.optional("func") is some(callee)
+    and @meanings.external_name(@names, callee) == "contextlib.closing"
+  if is_closing { :assign(to, from) } else { :wrap(to, from) }
 }
 
 fn Builder.swallow(edit self, line: Int, swallows: Swallows) {
@@ -87,6 +97,13 @@ fn Builder.is_exit_stack(self, manager: Node) -> Bool {
       is some("contextlib.ExitStack" | "contextlib.AsyncExitStack")
 }
 
+fn is_replaced_in(statement: Node, target: Node) -> Bool {
+  has_node(
+    statement,
+    node => node.kind == :identifier and node.words == target.words and node.id != target.id,
+  )
+}
+
 // A stack can be emptied in its own `with`, or by a function of the script that it's passed to.
 fn Builder.may_be_emptied(self, statement: Node, stack: Node) -> Bool {
   is_passed_on = has_node(
@@ -118,7 +135,8 @@ fn Builder.enter_context(edit self, node: Node, stack: Slot) -> Slot {
   }
 
   @may_raise(line)
-  @emit(line, if @exit_stacks.has(stack) { :wrap(result, manager) } else { :fresh(result) })
+  entering = @entering(arguments.first()?.node, result, manager)
+  @emit(line, if @exit_stacks.has(stack) { entering } else { :fresh(result) })
   @join(after)
   result
 }

@@ -3,7 +3,7 @@ part of flow
 // A file is followed into a tuple and out again, since that's how a function returns several
 // values.
 fn Builder.tuple(edit self, node: Node) -> Slot {
-  items = node.children.map(item => @value(item))
+  items = node.children.map(item => @lasting_value(item))
   if not node.children.any(item => item.kind == :starred) { return @pack(node.line, items) }
 
   for item in items { @emit(node.line, :escape(item, in_collection)) }
