@@ -1,4 +1,4 @@
-import ./marks { check }
+import ./marks { check, findings_in }
 
 test "a step that can fail between the open and the close is a leak" {
   check("""
@@ -375,4 +375,12 @@ test "a finally stops at the close of something that was never opened" {
             second.close()
             first.close()
     """)
+}
+
+test "optional files that a finally closes don't multiply" {
+  names = List.filled_by(16, n => "f{n}")
+  opens = names.map(name => " if wanted.{name}: {name} = open(p)\n").join("")
+  closes = names.map(name => " if {name}: {name}.close()\n").join("")
+  source = "{names.join(" = ")} = None\ntry:\n{opens}finally:\n{closes}"
+  expect findings_in(source, limit: 100).is_empty()
 }
