@@ -18,6 +18,18 @@ write("elifs", "f = open('a')\nif x == 0: f.close()\n", *(f"elif x == {i}: f.clo
 write("deep", "f = open('a')\nf", ".a()" * 495, "\n", "b + " * 990, "b\n", "1 if a else " * 990, "2\n")
 write("too_deep", "b + " * 1000, "b\n")
 write("doubling", "def g0(f): f.read()\n", *(f"def g{i + 1}(f): g{i}(f); g{i}(f)\n" for i in range(40)), "with open('a') as f: g40(f)\n")
+
+# Each is a right way to close many files in one `finally`.
+write("cleanups", *(
+    "def job(a):\n" + "".join(line.format(i) for line in lines for i in range(20 if "{0}" in line else 1))
+    for start, opening, close in [
+        ("f{0} = None", "if a.x{0}: f{0} = open('a')", "if f{0}: f{0}.close()"),
+        ("f{0} = a.blank", "if a.x{0}: f{0} = open('a')", "f{0}.close()"),
+        ("f{0} = None", "f{0} = open('a')", "f{0}.close()"),
+        ("pass", "f{0} = open('a') if a.x{0} else a.blank", "f{0}.close()"),
+    ]
+    for lines in [[f" {start}\n", " try:\n", f"  {opening}\n", " finally:\n", f"  {close}\n"]]
+))
 PYTHON
 
 # The counts are of likely leaks, leaks that need an exception, and what's unexamined.
@@ -35,3 +47,4 @@ expect_counts elifs "1 0 0"
 expect_counts deep "1 0 0"
 expect_counts too_deep "0 0 1"
 expect_counts doubling "0 0 1"
+expect_counts cleanups "0 0 0"
