@@ -91,7 +91,7 @@ pub fn Names.is_surely_bound(self, use: Node, slot: Slot) -> Bool {
     field = parent.children[index].field
     is_bound = parent.children[..index].any(earlier => {
       (earlier.field == field or (earlier.field == "target" and field == "body"))
-        and binds(earlier, use.word())
+        and binds(earlier, @variables[slot.number].name)
     })
 
     if is_bound { return true }

@@ -51,8 +51,16 @@ fn Builder.note_assignment(edit self, line: Int, variable: Slot, value: Slot) {
 fn Builder.raise_if_unset(edit self, statement: Node) {
   variable = @closed_in_finally(statement) else return
   error = @close_errors.get(variable) else panic("it has been watched since its unit began")
-  for class in [if_unbound, if_none] {
-    if class == if_none and statement.kind == :if_stmt { continue }
+
+  // Each way to raise may give a search another slot to remember, so those that can't be are left
+  // out.
+  may_be_unbound = not @names.is_surely_bound(statement, variable)
+  may_be_none = statement.kind != :if_stmt
+    and @names.variables[variable.number].sources.any(
+      source => source is :assigned(value) and @constant_of(value) == :null
+    )
+  for (class, is_possible) in [(if_unbound, may_be_unbound), (if_none, may_be_none)] {
+    if not is_possible { continue }
     (unset, set) = (@point(), @point())
     @fork(statement.line, error, :same(:text(class)), unset, set)
     @at = unset
