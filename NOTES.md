@@ -2,12 +2,6 @@
 
 ## Open questions about the spec
 - Is `Popen(cmd, stdout=out)` or `Popen(cmd, **options)` "given `PIPE`", when the value isn't known? It's taken to be only if one of the given scripts has a `PIPE` that doesn't go straight to subprocess. Otherwise it's silent.
-- `communicate(timeout=...)` leaves the pipes open when it times out. Should that be unexamined? Any call of `communicate()` is taken to settle them.
-- Should a route be unexamined if it rests on a value that isn't worked out? It's reported as a leak, against rule 1, when the open is under `if len(p) > 0` and the close under `if p`, when the close depends on a global that's never changed or a list that's never filled, and when it needs a second round of `for p in [one]` or a third of `range(2)`. The same goes for `except ERRORS`, a bare `raise` in a helper, and a helper's call beyond the 32 that are checked. Doubting all such routes would move real leaks to unexamined.
-- Should `close()`, `del d[k]`, `%` and entering or leaving a `with` be able to raise anywhere? A full disk fails `out.close()`, and skips a close after it. They're silent now, against rule 2, since most `finally` blocks with two closes would be reported.
-- Should a call be taken to fill or empty any argument? `if rows: return`, an open, `fill(rows)` and then `if rows: return` is silent when rows is a parameter. The alternative leaves most files that are opened and closed under `if path` unexamined.
-- Is a file handed on if a `@contextmanager` yields it, or another script imports the global that holds it? It's a leak where it's opened, even if that other code closes it. It could be unexamined instead.
-- Is a file that's open at `os._exit()` or `os.abort()` a leak? It's silent, though one that's open at the script's end is reported.
 
 ## Rules that must always hold
 1. A file that's closed on every route is never reported as a leak.
@@ -39,6 +33,10 @@
 - A leak needs an exception if its route has one anywhere, even before the open or caught in a helper.
 - An exception gives every handler the same answer, also after a bare `raise` or a `raise` of the handler's own variable. A route that needs it to be of two unrelated classes at once is unexamined.
 - A global that's opened on first use is reported once, and not at every call that could be the first. That goes for any calls whose leak is a global's file that's opened at the same place and lost at the same place. A call from which it's a likely leak is preferred.
+- Inside a function, a global may have any value, since settings get changed. The size of a list and the length of a fixed loop aren't worked out.
+- `del` and `%` only raise where a handler is waiting. Entering or leaving a `with` doesn't raise. A `close()` in a `finally` only does if its variable is unbound or None.
+- A `@contextmanager` must close the file that it yields.
+- A file that's open at `os._exit()` or `os.abort()` is no leak.
 - Each function is examined as if it could be called with any arguments. `__name__` is taken to be `"__main__"`.
 - A function is taken not to empty or fill an argument, unless the caller made that as a list, a dict or a set. If a condition may have changed between two tests in some other way, a route that relies on that is unexamined.
 - A helper's call is checked against its arguments if the file is involved, and for up to 32 other calls on the way to each leak. Any others may end in any way that the helper can.
