@@ -7,6 +7,7 @@ Usage: real_idioms.py [KIND...]
 """
 import builtins
 import collections
+import concurrent.futures
 import dbm
 import os
 import pathlib
@@ -73,9 +74,13 @@ def is_right_about(kind):
             (folder / name).write_text(text)
 
     together, counts = verdicts_in(f"idioms/{kind}"), collections.Counter(wrong=0)
-    for folder, case in cases.items():
-        # Scripts that import one another are matched by name, so other cases have to be left out.
-        verdict = (verdicts_in(folder) if case.others else together).get(str(folder), "clear")
+
+    # Scripts that import one another are matched by name, so other cases have to be left out.
+    with concurrent.futures.ThreadPoolExecutor(4) as pool:
+        found = pool.map(lambda folder: verdicts_in(folder) if cases[folder].others else together, cases)
+
+    for (folder, case), verdicts in zip(cases.items(), found):
+        verdict = verdicts.get(str(folder), "clear")
         truth = "leak" if any(leaks(folder, x) for x in case.inputs) else "clear"
         is_right = verdict == truth or (verdict == "unexamined" and case.may_be_unexamined)
         counts[verdict if is_right else "wrong"] += 1
