@@ -244,3 +244,36 @@ test "a relative import is of the scripts beside it, and not of the standard lib
   files = [(home, "def get(p): return open(p)"), ("user.py", "from {module} import get\nget('a')")]
   expect run("{home} user.py", files) == 3
 }
+
+test "a communicate() that times out leaves the pipes open" {
+  source = """
+    import subprocess
+    def gives_up(cmd):
+        p = subprocess.Popen(cmd, stdout=subprocess.PIPE)
+        try:
+            return p.communicate(timeout=5)
+        except subprocess.TimeoutExpired:
+            return None
+    def kills(cmd):
+        p = subprocess.Popen(cmd, stdout=subprocess.PIPE)
+        try:
+            return p.communicate(timeout=5)
+        except subprocess.TimeoutExpired:
+            p.kill()
+            return p.communicate()
+    def managed(cmd):
+        with subprocess.Popen(cmd, stdout=subprocess.PIPE) as p:
+            return p.communicate(timeout=5)
+    def patient(cmd):
+        p = subprocess.Popen(cmd, stdout=subprocess.PIPE)
+        return p.communicate(timeout=None)
+    """
+  expect run("slow.py", [("slow.py", source)]) == 3
+  expect Stdout.out == """
+    UNEXAMINED
+    slow.py:3: can't tell whether this process's pipes are closed
+
+    Read 1 script: 0 likely leaks, 0 that need an exception, 1 unexamined.
+
+    """
+}
