@@ -3,6 +3,7 @@ import collections
 from itertools import product
 
 # The script is run with x as each of the inputs. `others` has the scripts beside it.
+# `may_be_unexamined` is True, False or "if it leaks".
 Case = collections.namedtuple("Case", "source inputs may_be_unexamined others", defaults=[[None], False, {}])
 
 KINDS = {}
@@ -196,3 +197,29 @@ def roundabout_closes():
     for way, end in product(ways, ["close()", "__doc__"]):
         body = way.replace("{end}", end).replace("\n", "\n ")
         yield Case(f"{start}\nf = open('data', 'rb')\ntry:\n {body}\nexcept Exception: f and f.close()", may_be_unexamined=True)
+
+
+@kind
+def timeouts():
+    """Waits for a process, with or without a timeout of x, and then deals with it in each way."""
+    calls = ["", "timeout=None", "None, None", "timeout=0", "None, 0", "timeout=x", "*given", "**options"]
+    endings = [
+        "finally: pass",
+        "except TimeoutExpired: pass",
+        "except TimeoutExpired: p.kill()",
+        "except TimeoutExpired: p.kill(); p.wait()",
+        "except TimeoutExpired: p.kill(); p.communicate(timeout=0)",
+        "except TimeoutError: p.kill(); p.communicate()",
+        "except TimeoutExpired: p.kill(); p.communicate()",
+        "except TimeoutExpired: p.kill()\np.communicate()",
+        "except subprocess.TimeoutExpired: p.terminate(); p.communicate(); raise",
+        "except subprocess.SubprocessError: p.communicate()",
+        "except OSError: pass\nexcept Exception: p.kill(); p.communicate()",
+        "except TimeoutExpired: stop(p)",
+        "finally: p.kill(); p.communicate()",
+    ]
+    start = "import subprocess\nfrom subprocess import *\ndef stop(q): q.kill(); q.communicate()"
+    start += "\ngiven, options = [None, x], {'timeout': x}\np = Popen('true', stdout=PIPE)"
+    for call, ending in product(calls, endings):
+        source = f"{start}\ntry: p.communicate({call})\n{ending}"
+        yield Case(source, [None, 0], may_be_unexamined="if it leaks")
