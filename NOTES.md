@@ -27,6 +27,7 @@
 - Cursors aren't followed. In a script that closes some `x.connection`, or assigns it to a name, a connection that isn't seen to be closed after it gets a cursor is unexamined.
 - Passing on the sqlite3 module itself, to a helper, an attribute or a collection, is unexamined.
 - Closing a `Popen`'s pipes one by one leaves it unexamined, and so does a route that can raise before `communicate()`. One that a helper returns is its caller's. asyncio's subprocesses have the same rules.
+- A `communicate()` can time out unless its timeout is missing or known to be None, so one with `*` or `**` can. That leaves the process unexamined, unless a `with` or a later `communicate()` without a timeout covers the route. After a timeout, the process's `kill()` and `terminate()` are taken not to fail, but any other call still can.
 - A handle that's treated as a socket is closed by its own methods, such as an SMTP client's `quit()`, an IMAP client's `logout()` but not its `close()`, or a `fileinput.close()` in the same function. Reading it to the end doesn't count. Nor does `if box: box.close()`, since an empty mailbox is false.
 - A method named `accept`, `makefile`, `dup`, `wrap_socket` or `Pool` is taken to give a handle if the script imports socket, ssl or multiprocessing, whichever has it.
 - Each place that opens a file, or gets one from a helper, is reported as a leak at most once, by its shortest route with the fewest exceptions. It may be listed as unexamined as well, for another route.

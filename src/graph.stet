@@ -72,13 +72,15 @@ pub type Action =
   | drop_temporaries(first: Slot)
   | open(Slot, Opener)
   | close(Slot, method: Text)  // Whether the method does close it depends on its opener.
-  | escape(Slot, why: Text)    // The value goes where it can't be followed.
-  | doubt(why: Text)           // Any file may be closed here.
+  | time_out(Slot)  // The edge can only be taken if the slot holds the process that's followed.
+  | escape(Slot, why: Text)  // The value goes where it can't be followed.
+  | doubt(why: Text)  // Any file may be closed here.
   | assume(Slot, Fact)
   | compare(Slot, Slot, is_same: Bool)
   | has_attribute(Slot, name: Text, holds: Bool)
   | is_other_than_file(Slot)          // The edge can't be taken if the slot holds an open file.
   | is_other_than_tuple(Slot)         // Nor can this, if it holds a tuple with an open file in it.
+  | is_other_than_overdue(Slot)       // Nor this, if it holds a process that has timed out.
   | outlasts_with(Slot, holds: Bool)  // whether it holds a file that a `with` would leave open
   | raise(Thrown)
   | hold(Slot)  // The exception stops rising, and waits in the slot.

@@ -2,6 +2,7 @@
 // that's only ever `open`, is known to open a file.
 import ./library
 import ./names { Names, Slot, Source, UnitId, is_decorated_as }
+import ./thrown
 import ./tree { Node }
 
 pub type Meaning =
@@ -86,6 +87,7 @@ fn unbound(names: Names, name: Str) -> Meaning {
     full_name = "{module}.{name}"
     is_supplied = library.is_listed_opener(full_name)
       or library.number_named(full_name) is not none
+      or thrown.timeout.lineage.has(full_name)
       or library.behavior(full_name) is not some(:opens(:unsure)) | some(:borrows) | none
     if is_supplied { return :external(full_name) }
   }

@@ -40,6 +40,7 @@ pub data State {
   at: Point,
   calls: List<EdgeId> = [],  // those that have been entered, outermost first
   opened: Opener? = none,
+  is_overdue: Bool = false,    // What was opened is a process, and it has timed out.
   is_in_site: Bool = false,    // The route hasn't yet come back from the call that's its site.
   holders: List<Holder> = [],  // in order
   rising: Raised? = none,
@@ -53,6 +54,7 @@ pub data Key {
   at: Point,
   calls: List<EdgeId>,
   opened: Opener?,
+  is_overdue: Bool,
   is_in_site: Bool,
   holders: List<Holder>,
   rising: Raised?,
@@ -66,6 +68,7 @@ pub fn State.key(take self) -> Key {
     at: @at,
     calls: @calls,
     opened: @opened,
+    is_overdue: @is_overdue,
     is_in_site: @is_in_site,
     holders: @holders,
     rising: @rising,
@@ -80,6 +83,7 @@ fn Key.state(self) -> State {
     at: @at,
     calls: @calls,
     opened: @opened,
+    is_overdue: @is_overdue,
     is_in_site: @is_in_site,
     holders: @holders,
     rising: @rising,
@@ -157,6 +161,11 @@ pub fn State.step(edit self, graph: Graph, focus: Focus, id: EdgeId) -> Outcome 
       if not opener.is_sure { @is_doubted = true }
     }
     :close(slot, method) => if @is_closed_by(slot, method) { return :stops }
+    :time_out(slot) => {
+      if not @is_file(slot) or @opener() != :process { return :stops }
+      @is_overdue = true
+    }
+    :is_other_than_overdue(slot) => if @is_overdue and @is_file(slot) { return :stops }
     :escape(slot, _) => if @holds(slot) { @is_doubted = true }
     :doubt(_) => if @is_open() { @is_doubted = true }
     :assume(slot, fact) => if @is_file(slot) and not @fits_file(fact) { return :stops }

@@ -29,6 +29,7 @@ pub fn catch_of(thrown: Thrown, handled: [Class]) -> Catch {
   :named(raised) = thrown else return if catches_errors { :always } else { :maybe }
 
   if raised.is_among(handled) { return :always }
+  if raised == timeout and not handled.any(Class.is_computed) { return :not_ever }
   if not raised.is_complete {
     return if catches_errors { :always } else { :unsure }
   }
@@ -112,6 +113,14 @@ const subclasses: List<(Text, Text)> = [
   ("ValueError", "UnicodeError"),
   ("UnicodeError", "UnicodeDecodeError UnicodeEncodeError"),
 ]
+
+// What communicate() raises when its time is up.
+pub const timeout = Class {
+  lineage: [
+    "subprocess.TimeoutExpired", "subprocess.SubprocessError", "Exception", "BaseException",
+  ],
+  is_complete: true,
+}
 
 pub fn is_built_in(name: Str) -> Bool { external_class(name).is_complete }
 

@@ -25,7 +25,31 @@ test "only a with or communicate(), on every route, settles a process's pipes" {
 
     def optional(cmd, is_wanted):
         p = Popen(cmd, stdout=PIPE if is_wanted else DEVNULL, stderr=STDOUT)
+        if is_wanted: p.communicate()
+
+    def impatient(cmd, is_wanted):
+        p = Popen(cmd, stdout=PIPE if is_wanted else DEVNULL, stderr=STDOUT)  # unexamined
         if is_wanted: p.communicate(timeout=5)
+    """)
+}
+
+test "kill() is only taken not to fail for the process that timed out" {
+  check("""
+    from subprocess import PIPE, Popen, TimeoutExpired
+    def early(cmd):
+        p = Popen(cmd, stdout=PIPE)  # unexamined
+        p.kill()
+        p.communicate()
+
+    def beside_a_file(p, path):
+        f = open(path)  # needs_exception
+        try: p.communicate(timeout=5)
+        except Exception: p.kill()
+        f.close()
+
+    def no_limit(cmd):
+        limit = None
+        Popen(cmd, stdout=PIPE).communicate(timeout=limit)
     """)
 }
 

@@ -83,10 +83,12 @@ fn Builder.method_call(edit self, node: Node, callee: Node) -> Slot {
         @check_cursor(callee, object)
         @disturb(callee.child("value"), object, :contents)
         arguments = @arguments(node)
+        if callee.word() == "communicate" { @may_time_out(node.line, object, arguments) }
         if library.is_closing_method(callee.word()) {
           @emit(node.line, :close(object, callee.word()))
         }
 
+        if callee.word() is "kill" | "terminate" { return @kill_call(node, object, arguments) }
         @unknown_call(node, arguments, seldom_fails: callee.word() is "append" | "add")
       }
     }

@@ -32,6 +32,32 @@ fn Builder.split_by_pipes(edit self, line: Int, arguments: [Argument], unpiped: 
   may_be_piped
 }
 
+// A communicate() that times out raises before it has closed the pipes.
+fn Builder.may_time_out(edit self, line: Int, process: Slot, arguments: [Argument]) {
+  is_spread = arguments.any(argument => argument.keyword == "" or argument.node.kind == :starred)
+  timeout = argument_for(arguments, 1, "timeout")?.value
+  if timeout is none and not is_spread { return }
+
+  start = @at
+  @emit(line, :time_out(process))
+  if timeout is some(seconds) {
+    @emit(line, :assume(seconds, Fact { test: :same(:null), holds: false }))
+  }
+
+  @throw(line, :raise(:named(thrown.timeout)), :may_raise)
+  @at = start
+}
+
+// Killing a process that has timed out is taken not to fail, since that's how it's cleaned up.
+fn Builder.kill_call(edit self, node: Node, process: Slot, arguments: [Argument]) -> Slot {
+  @pass_away(node, arguments)
+  start = @at
+  @emit(node.line, :is_other_than_overdue(process))
+  @may_raise(node.line)
+  @at = start
+  @unknown(node.line)
+}
+
 fn Builder.may_be_pipe(edit self, node: Node) -> Bool {
   if @constant_of(node) is some(constant) { return constant == :number(library.pipe) }
   if @is_pipe(node) or @graph.has_loose_pipe { return true }

@@ -215,11 +215,12 @@ def timeouts():
         "except subprocess.TimeoutExpired: p.terminate(); p.communicate(); raise",
         "except subprocess.SubprocessError: p.communicate()",
         "except OSError: pass\nexcept Exception: p.kill(); p.communicate()",
-        "except TimeoutExpired: stop(p)",
+        "except CalledProcessError: pass\nexcept TimeoutExpired: stop(p)",
         "finally: p.kill(); p.communicate()",
     ]
     start = "import subprocess\nfrom subprocess import *\ndef stop(q): q.kill(); q.communicate()"
     start += "\ngiven, options = [None, x], {'timeout': x}\np = Popen('true', stdout=PIPE)"
     for call, ending in product(calls, endings):
         source = f"{start}\ntry: p.communicate({call})\n{ending}"
-        yield Case(source, [None, 0], may_be_unexamined="if it leaks")
+        may_fail_first = call == "*given" and "except Exception" in ending
+        yield Case(source, [None, 0], may_be_unexamined=may_fail_first or "if it leaks")
