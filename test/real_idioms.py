@@ -19,6 +19,7 @@ import types
 from made_up.idioms import KINDS
 
 PRELUDE = "from inputs import x\n"
+SPARE = 99  # a descriptor that a script may close, or not
 
 
 class Database(dict):
@@ -29,12 +30,16 @@ class Database(dict):
         self.close = open(path, "w").close
 
 
+def descriptor_count():
+    return len(set(os.listdir("/dev/fd")) - {str(SPARE)})
+
+
 def leaves_one_open(folder, x):
     """Runs job.py. Its files and its globals are kept, so that Python can't collect them."""
     source = (folder / "job.py").read_text()
     os.chdir(folder)
     sys.path[:0] = [os.getcwd(), os.path.dirname(os.getcwd())]
-    sys.modules["inputs"] = types.SimpleNamespace(x=x)
+    sys.modules["inputs"] = types.SimpleNamespace(x=x, spare=os.dup2(1, SPARE))
     kept, real_open = [], open
 
     def keeping_open(*arguments, **options):
@@ -42,12 +47,12 @@ def leaves_one_open(folder, x):
         return kept[-1]
 
     builtins.open, dbm.open = keeping_open, Database
-    scope, before = {"__name__": "__main__", "__package__": folder.name}, len(os.listdir("/dev/fd"))
+    scope, before = {"__name__": "__main__", "__package__": folder.name}, descriptor_count()
     try:
         exec(source, scope)
     except BaseException:  # A script may end in any way.
         pass
-    return len(os.listdir("/dev/fd")) > before
+    return descriptor_count() > before
 
 
 def leaks(folder, x):

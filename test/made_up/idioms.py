@@ -224,3 +224,24 @@ def timeouts():
         source = f"{start}\ntry: p.communicate({call})\n{ending}"
         may_fail_first = call == "*given" and "except Exception" in ending
         yield Case(source, [None, 0], may_be_unexamined=may_fail_first or "if it leaks")
+
+
+@kind
+def failing_closes():
+    """Closes something that fails if x is true, before or after f, under a handler that may skip f."""
+    closes = ["out.close()", "box.out.close()", "os.close(fd)", "shut(out)", "relay(out)", "relay(out, f)"]
+    bodies = ["{}", "{}; f.close(); return", "f.close(); {}"]
+    handlers = ["OSError", "IOError", "BrokenPipeError", "(KeyError, OSError)", "os.error", "Exception", ""]
+    blocks = [f"try: {{}}\n except {handler}: {ending}" for handler, ending in product(handlers, ["return", "pass"])]
+    blocks += ["try: {}\n except OSError: raise", "with contextlib.suppress(OSError): {}; f.close()\n return"]
+    start = [
+        "import contextlib, os, types\nfrom inputs import spare",
+        "class Pipe:\n def close(self):\n  if x: raise BrokenPipeError()",
+        "def shut(g): g.close()\ndef relay(g, other=None): shut(g)",
+        "def job(out, box, fd):\n f = open('data')",
+    ]
+    for close, body, block in product(closes, bodies, blocks):
+        if "os.close" in close and "BrokenPipeError" in block:
+            continue  # A bad descriptor gives another error.
+        end = " f.close()\njob(Pipe(), types.SimpleNamespace(out=Pipe()), -1 if x else spare)"
+        yield Case("\n".join([*start, " " + block.format(body.format(close)), end]), [0, 1])
