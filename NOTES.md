@@ -35,6 +35,7 @@
 - An exception gives every handler the same answer, also after a bare `raise` or a `raise` of the handler's own variable. A route that needs it to be of two unrelated classes at once is unexamined.
 - A global that's opened on first use is reported once, and not at every call that could be the first. That goes for any calls whose leak is a global's file that's opened at the same place and lost at the same place. A call from which it's a likely leak is preferred.
 - Inside a function, a global may have any value, since settings get changed. The size of a list and the length of a fixed loop aren't worked out.
+- Outside a `finally`, a `close()` or `os.close()` can fail when a handler is waiting, in the function that has the file or a helper that it calls. What it was closing still counts as closed. A handler is waiting if it can catch an OSError, ValueError, RuntimeError, BufferError, AttributeError, NameError or a class that isn't built in.
 - `del` and `%` only raise where a handler is waiting. Entering or leaving a `with` doesn't raise. A `close()` in a `finally` only does if its variable is unbound or None.
 - A `@contextmanager` must close the file that it yields.
 - A file that's open at `os._exit()` or `os.abort()` is no leak.

@@ -4,7 +4,7 @@ import ./borders { Mention }
 import ./facts { Constant, Fact }
 import ./library { Opener }
 import ./names { Slot, UnitId }
-import ./thrown { Class, Thrown }
+import ./thrown { Class, Setting, Thrown }
 
 pub type Point = index of Graph.exits
 pub type EdgeId = index of Graph.edges
@@ -40,6 +40,7 @@ pub data Call {
   result: Slot,
   after: Point,
   landing: Point,
+  setting: Setting,
 }
 
 pub data Binding { parameter: Slot, argument: Slot }

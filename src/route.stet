@@ -4,7 +4,7 @@ import ./graph { Action, Call, EdgeId, Graph, Jump, Point }
 import ./knowledge { Knowledge }
 import ./library { Opener }
 import ./names { Slot, UnitId }
-import ./thrown { Answer, Raised }
+import ./thrown { Answer, Raised, Setting }
 
 pub type Outcome =
   | goes_on
@@ -188,6 +188,8 @@ pub fn State.step(edit self, graph: Graph, focus: Focus, id: EdgeId) -> Outcome 
       outlasts = @is_file(slot) and not @is_closed_by(slot, library.with_exit)
       if outlasts != holds { return :stops }
     }
+    :raise(:failed_close(setting)) if not @is_handler_waiting(graph, focus, setting) =>
+      return :stops
     :raise(exception) => @rising = Raised { thrown: exception }
     :hold(slot) => @set_pending(slot, :exception(@rising.take() else Raised { thrown: :any }))
     :matches(held, handled, is_caught) => {
@@ -199,12 +201,19 @@ pub fn State.step(edit self, graph: Graph, focus: Focus, id: EdgeId) -> Outcome 
       }
     }
     :pass_up(held) => {
-      if @exception_in(held).thrown == :expected { return :stops }
-      @rising = @exception_in(held)
+      match @exception_in(held).thrown {
+        :expected => return :stops
+        :failed_close(_) if not @is_handler_waiting(graph, focus, :plain) => return :stops
+        else => @rising = @exception_in(held)
+      }
     }
     :reraise(held) => {
       :exception(raised) = @pending_in(held) else return :stops
-      @rising = if raised.thrown == :expected { Raised { ..raised, thrown: :any } } else { raised }
+      @rising = if raised.thrown is :expected | :failed_close(_) {
+        Raised { ..raised, thrown: :any }
+      } else {
+        raised
+      }
     }
     :defer(slot, jump) => @set_pending(slot, :jump(jump))
     :resume(slot, jump) => if @pending_in(slot) != :jump(jump) { return :stops }
@@ -271,6 +280,14 @@ fn State.enters(self, graph: Graph, focus: Focus, entering: EdgeId) -> Bool {
 fn State.is_involved_in(self, graph: Graph, call: Call) -> Bool {
   @holders.any(holder => graph.body(call.callee).touches.has(holder.slot))
     or call.bindings.any(binding => @holds(binding.argument))
+}
+
+// Whether one waits for a failed close(), here or around a call that the route is in. A summary has
+// no site, and leaves that to each of its calls.
+fn State.is_handler_waiting(self, graph: Graph, focus: Focus, here: Setting) -> Bool {
+  settings = @calls.map(entering => graph.call_at(entering).setting) + [here]
+  nearest = settings.last_where(setting => setting != :plain) else return focus.site is none
+  nearest == :under_handler
 }
 
 // A unit has one set of slots, so a recursive call can't be entered.

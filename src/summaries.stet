@@ -37,7 +37,13 @@ fn edge_for(passed: PassedCall, ending: Ending) -> Edge {
     event: none,
   }
 
-  :raises(exception) = ending else return returning
+  :raises(raised) = ending else return returning
+  exception = if raised is :failed_close(_) {
+    Thrown.failed_close(passed.call.setting)
+  } else {
+    raised
+  }
+
   Edge { ..returning, to: passed.call.landing, action: :raise(exception), event: Event.may_raise }
 }
 

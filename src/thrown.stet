@@ -3,9 +3,13 @@ import ./knowledge { Fit }
 import ./library
 
 pub type Thrown =
-  | any       // from a call, say. It's taken to be an Exception, and not a KeyboardInterrupt.
+  | any  // from a call, say. It's taken to be an Exception, and not a KeyboardInterrupt.
   | expected  // from a step that seldom fails, such as `a.b`, inside a `try` that's ready for it
+  | failed_close(Setting)  // from a close(), which only fails if a handler is waiting
   | named(Class)
+
+// Where a step stands in its own unit. Inside a `finally`, handlers don't count.
+pub type Setting = plain | under_handler | in_finally
 
 // `lineage` has the class's own name and those of its ancestors. It's incomplete if one of them is
 // imported or computed.
@@ -23,6 +27,10 @@ pub fn catch_of(thrown: Thrown, handled: [Class]) -> Catch {
   if handled.any(class => class.is_named("BaseException")) { return :always }
   catches_errors = handled.any(class => class.is_named("Exception"))
   if thrown == :expected and not catches_errors and not handled.any(is_for_a_slip) {
+    return :not_ever
+  }
+
+  if thrown is :failed_close(_) and not catches_errors and not handled.any(is_for_a_close) {
     return :not_ever
   }
 
@@ -77,6 +85,17 @@ fn is_for_a_slip(class: Class) -> Bool {
   class.lineage.any(
     name => name is "AttributeError" | "NameError" | "TypeError" | "LookupError" | "ArithmeticError"
   )
+}
+
+// Whether a close() can raise this, or a call of one on a variable that isn't set.
+fn is_for_a_close(class: Class) -> Bool {
+  not class.is_complete or class.lineage.any(name => {
+    not is_built_in(name)
+      or library.is_among(
+        name,
+        "OSError ValueError RuntimeError BufferError AttributeError NameError",
+      )
+  })
 }
 
 fn Class.is_computed(self) -> Bool { @lineage.is_empty() }

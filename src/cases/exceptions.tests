@@ -384,3 +384,45 @@ test "optional files that a finally closes don't multiply" {
   source = "{names.join(" = ")} = None\ntry:\n{opens}finally:\n{closes}"
   expect findings_in(source, limit: 100).is_empty()
 }
+
+test "a close() doesn't fail in a finally, or with no handler that's waiting for it" {
+  close = each("out.close()", "shut(out)", "shut(out, f)")
+  check("""
+    def shut(out, other=None): out.close()
+    def no_handler(p, out):
+        f = open(p)
+        {close}
+        f.close()
+
+    def other_handler(p, out):
+        f = open(p)
+        try: {close}
+        except (KeyError, KeyboardInterrupt): return
+        f.close()
+
+    def in_finally(p, out):
+        f = open(p)
+        try:
+            try: work()
+            finally:
+                {close}
+                f.close()
+        except OSError:
+            pass
+
+    def after_finally(p, out):
+        try: work()
+        finally: pass
+        f = open(p)  # needs_exception
+        try: {close}
+        except OSError: return
+        f.close()
+
+    def by_with(p, out):
+        f = open(p)
+        try:
+            with out: pass
+        except OSError: return
+        f.close()
+    """)
+}

@@ -72,7 +72,12 @@ fn Builder.method_call(edit self, node: Node, callee: Node) -> Slot {
     "close" | "__exit__" => {
       arguments = @arguments(node)
       @pass_away(node, arguments)
-      @emit(node.line, :close(object, callee.word()))
+      if callee.word() == "close" {
+        @close(node.line, object)
+      } else {
+        @emit(node.line, :close(object, library.with_exit))
+      }
+
       @unknown(node.line)
     }
     "enter_context" => @enter_context(node, object)
@@ -131,8 +136,8 @@ fn Builder.library_call(
       @emit(node.line, :manage(manager))
       return manager
     }
-    :closes => @emit(node.line, :close(first, "close"))
-    :closes_current_input => @emit(node.line, :close(@current_input, "close"))
+    :closes => @close(node.line, first)
+    :closes_current_input => @close(node.line, @current_input)
     :borrows | :borrows_first | :converts => {
       if behavior == :borrows_first {
         // `min(a, b)` returns one of them, where `min(a)` only reads it.

@@ -16,6 +16,17 @@ fn Builder.may_raise_if_expected(edit self, line: Int) {
   if @has_handlers() { @link(@landing(), line, :raise(:expected), :may_raise) }
 }
 
+// A file counts as closed even if its close() fails.
+fn Builder.close(edit self, line: Int, file: Slot) {
+  @emit(line, :close(file, "close"))
+  @link(@landing(), line, :raise(:failed_close(@setting())), :may_raise)
+}
+
+fn Builder.setting(self) -> Setting {
+  if @finally_depth > 0 { return :in_finally }
+  if @has_handlers() { :under_handler } else { :plain }
+}
+
 // None can't be compared with a number.
 fn Builder.may_raise_if_none(edit self, line: Int, value: Slot) {
   if not @has_handlers() { return }
@@ -104,7 +115,9 @@ fn Builder.try_statement(edit self, node: Node) {
   cleanup = @end_cleanup(node.line)
   @emit(first.line, :nothing, :runs_finally)
   @handling.push(cleanup.pending)
+  @finally_depth += 1
   @block(node, "finalbody")
+  @finally_depth -= 1
   _ = @handling.pop()
   @resume_after(cleanup, node.line)
 }

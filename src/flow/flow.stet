@@ -22,7 +22,7 @@ import /src/graph {
 import /src/library { Behavior, Opener }
 import /src/meanings { Meaning, Meanings }
 import /src/names { Names, Slot, UnitId }
-import /src/thrown { Class }
+import /src/thrown { Class, Setting }
 import /src/tree { Node }
 
 // A statement that a jump has to take into account.
@@ -51,6 +51,7 @@ type Builder {
   handling: List<Slot> = [],        // what waits for each enclosing handler and `finally`
   caught: List<(Slot, Slot)> = [],  // each enclosing handler's variable, and its exception
   frames: List<Frame> = [],
+  finally_depth: Int = 0,
   constants: Map<Slot, Constant> = Map(),  // the temporaries that only ever hold one
   close_errors: Map<Slot, Slot> = Map(),   // for each variable that a `finally` closes
   closes_through_cursors: Bool = false,

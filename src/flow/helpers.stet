@@ -50,6 +50,7 @@ fn Builder.helper_call(edit self, node: Node, helper: Helper) -> Slot {
     result: @temporary(),
     after: @point(),
     landing: @landing(),
+    setting: @setting(),
   }
 
   entry = @entries[Int(helper.unit)]

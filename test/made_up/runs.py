@@ -4,7 +4,6 @@ import builtins
 import collections
 import contextlib
 import functools
-import io
 import itertools
 import re
 import sys
@@ -44,12 +43,25 @@ def errors_for(source):
     return [ValueError, KeyError, IndexError, OSError] + HYBRIDS * bool(is_raised_again)
 
 
+def handlers_by_line(node, around=()):
+    """Pairs each line with the text of its enclosing handlers' classes, or with None in a `finally`."""
+    if isinstance(node, ast.stmt):
+        yield node.lineno, around
+    own = [ast.unparse(handler.type) for handler in getattr(node, "handlers", [])]
+    own += [text for item in getattr(node, "items", []) if "suppress(" in (text := ast.unparse(item))]
+    for field in ["body", "handlers", "orelse", "finalbody", "cases"]:
+        inside = None if around is None or field == "finalbody" else (*around, *own * (field == "body"))
+        for child in getattr(node, field, []):
+            yield from handlers_by_line(child, inside)
+
+
 class Run:
     """One run of one function. It follows `choices`, and then takes the first option each time."""
 
-    def __init__(self, choices, errors, unseen_lines):
+    def __init__(self, choices, errors, unseen_lines, handlers):
         self.errors = errors
         self.unseen_lines = unseen_lines
+        self.handlers = handlers
         self.choices = choices
         self.options = []
         self.lines = []
@@ -83,6 +95,17 @@ class Run:
         if self.choose([False, True]):
             self.has_slipped = True
             raise AttributeError()
+
+    def finish_close(self):
+        """Outside a `finally`, a close() can raise ValueError for a handler. Any other failure is a slip."""
+        around = itertools.takewhile(lambda found: found is not None, map(self.handlers.get, reversed(self.stack)))
+        waiting = " ".join(itertools.chain(*around))
+        if waiting:
+            try:
+                self.work()
+            except Exception as error:
+                self.has_slipped |= not (type(error) is ValueError and re.search("ValueError|Exception", waiting))
+                raise
 
     def hide(self, file):
         """The file goes out of the program's sight, which gives it cause to leave that unexamined."""
@@ -133,6 +156,8 @@ class File:
 
     def close(self):
         self.is_open = False
+        if sys._getframe(1).f_code.co_filename == "script":  # Leaving a `with` doesn't fail.
+            self.run.finish_close()
 
     def __enter__(self):
         return self
@@ -160,6 +185,13 @@ class Descriptor(File):
 
     def __ge__(self, _):
         return True
+
+
+class Borrower(File):
+    """A file for a descriptor that it doesn't own."""
+
+    def __del__(self):
+        pass
 
 
 class Stack(contextlib.ExitStack):
@@ -220,7 +252,7 @@ def scope_for(run, values):
     def open_file(source, closefd=True):
         if closefd and isinstance(source, Descriptor):
             return source
-        return run.work() or (File(run) if closefd else io.StringIO())
+        return run.work() or (File(run) if closefd else Borrower(run))
 
     modules = {
         "elsewhere": {
@@ -298,11 +330,12 @@ def truth_about(source, max_runs):
     """Returns None if the script has too many ways to go."""
     errors, count = errors_for(source), 0
     unseen_lines = {number for number, line in enumerate(source.splitlines(), 1) if "unseen" in line}
+    handlers = dict(handlers_by_line(ast.parse(source)))
     truth = Truth({}, set(unseen_lines), "global g" in source)
     for code, name, values in calls_of(ast.parse(instrumented(source))):
         choices = []
         while True:
-            run = Run(choices, errors, unseen_lines)
+            run = Run(choices, errors, unseen_lines, handlers)
             execute(code, name, values, run)
             for leak in run.leaks:
                 truth.leaks.setdefault(leak, []).append(run.lines)
