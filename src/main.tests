@@ -311,3 +311,30 @@ test "a close() can fail if a handler is waiting, and its own file counts as clo
 
     """
 }
+
+test "a helper that fills its parameter may change a test of it" {
+  source = """
+    def fill(rows):
+        rows.append(1)
+    def load(path, rows):
+        if rows:
+            return
+        f = open(path)
+        try:
+            fill(rows)
+        except Exception:
+            f.close()
+            raise
+        if rows:
+            return
+        f.close()
+    """
+  expect run("fill.py", [("fill.py", source)]) == 3
+  expect Stdout.out == """
+    UNEXAMINED
+    fill.py:6: can't tell whether this is closed: on line 12, it's not known whether the route can go this way, given an earlier test
+
+    Read 1 script: 0 likely leaks, 0 that need an exception, 1 unexamined.
+
+    """
+}
