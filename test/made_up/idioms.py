@@ -245,3 +245,28 @@ def failing_closes():
             continue  # A bad descriptor gives another error.
         end = " f.close()\njob(Pipe(), types.SimpleNamespace(out=Pipe()), -1 if x else spare)"
         yield Case("\n".join([*start, " " + block.format(body.format(close)), end]), [0, 1])
+
+
+@kind
+def changed_arguments():
+    """Tests a collection before and after a helper has had it, and loses the file if the answers differ."""
+    steps = {
+        "[1]": "append(1) extend([1]) insert(0,1) pop() remove(1) clear() __setitem__(slice(9),[]) sort() count(1) copy()",
+        "{1: 1}": "update(a=1) setdefault(2) pop(1) popitem() clear() __delitem__(1) get(1) keys()",
+        "{1}": "add(1) discard(1) difference_update({1}) intersection_update({2}) symmetric_difference_update({1}) union({2})",
+    }
+    bodies = [(made, f"c.{call}") for made in steps for call in steps[made].split()]
+    bodies += [("{1: 1}", body) for body in ["c[1] = 1", "del c[1]", "c[1], n = 1, 1", "c |= {1: 1}", "n = c[1]"]]
+    others = ["c[:] = []", "del c[:]", "c += [1]", "d = c; d.clear()", "c = c or []; c.clear()", "add = c.append; add(1)"]
+    others += ["[c.append(n) for n in [1]]", "c = list(c); c.clear()", "d = []; d.append(c)", "other.append(1)"]
+    bodies += [("[1]", body) for body in others]
+    calls = ["change(rows, [])", "change(other=[], c=rows)", "Job.change(rows, [])", "change(rows, [], f)"]
+    for (made, body), call in product(bodies, calls):
+        lines = [
+            f"def change(c, other, g=None): {body}\nclass Job:\n @classmethod\n def change(cls, c, other): {body}",
+            "def job(rows):\n was_empty = not rows\n f = open('data')",
+            f" try: {call}\n except Exception: pass",
+            " if rows and was_empty or not (rows or was_empty): return\n f.close()",
+            f"job({made} if x else type({made})())",
+        ]
+        yield Case("\n".join(lines), [0, 1], may_be_unexamined="if it leaks")
