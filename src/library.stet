@@ -328,9 +328,12 @@ pub fn names_first_parameter(keyword: Str) -> Bool {
   is_among(keyword, "buffer f fd file filename name raw source thing")
 }
 
-pub fn is_mutator(method: Str) -> Bool {
-  is_among(method, "append extend insert add update setdefault pop popleft remove discard clear")
-}
+const mutators = """
+  append extend insert add update setdefault pop popitem popleft remove discard clear
+  difference_update intersection_update symmetric_difference_update __setitem__ __delitem__
+  """
+
+pub fn is_mutator(method: Str) -> Bool { is_among(method, mutators) }
 
 pub fn is_path_member(name: Str) -> Bool {
   is_among(name, "parent joinpath with_name with_suffix with_stem resolve absolute expanduser")

@@ -1,4 +1,4 @@
-import ./marks { check }
+import ./marks { check, findings_in }
 
 test "a helper that's given a file may close it, or not" {
   check("""
@@ -297,4 +297,20 @@ test "a helper that returns nothing returns None" {
         if nothing(): work()
         f.close()
     """)
+}
+
+test "a call that isn't seen to fill its argument is still taken not to" {
+  findings = findings_in("""
+    def fill(rows): rows.append(1)
+    def relay(rows): fill(rows)
+    def inside(rows): rows[0].append(1)
+    def load(p, rows):
+        if rows: return
+        f = open(p)
+        try: {each("elsewhere", "relay", "inside")}(rows)
+        except Exception: pass
+        if rows: return
+        f.close()
+    """)
+  expect findings.is_empty()
 }

@@ -8,6 +8,7 @@ part calls
 part connections
 part processes
 part helpers
+part fills
 part exceptions
 part unset
 part managers
@@ -54,6 +55,7 @@ type Builder {
   finally_depth: Int = 0,
   constants: Map<Slot, Constant> = Map(),  // the temporaries that only ever hold one
   close_errors: Map<Slot, Slot> = Map(),   // for each variable that a `finally` closes
+  filled: Set<Slot> = Set(),               // the parameters that their function may fill or empty
   closes_through_cursors: Bool = false,
   is_in_loop_test: Bool = false,
   awaited: Int? = none,          // the node after the latest `await`
@@ -81,6 +83,7 @@ pub fn build(names: Names, is_sent_pipe: Bool = false) -> Graph {
   root = names.units[top].node
   builder.closes_through_cursors = has_node(root, node => builder.may_close_through_cursor(node))
   builder.graph.has_loose_pipe = is_sent_pipe or builder.has_loose_pipe(root)
+  builder.find_filled_parameters(root)
 
   for _ in names.units { builder.entries.push(builder.point()) }
   for id: UnitId, unit in names.units { builder.add_body(id, unit.node) }

@@ -120,7 +120,7 @@ fn Builder.disturb(edit self, object: Node, value: Slot, change: Change) {
   }
 }
 
-// A function is taken not to empty or fill an argument, unless that was made as a collection.
+// Any function may empty or fill an argument that was made as a collection.
 fn Builder.disturb_argument(edit self, argument: Argument) {
   node = argument.node
   is_collection = node.kind == :identifier

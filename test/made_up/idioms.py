@@ -269,4 +269,6 @@ def changed_arguments():
             " if rows and was_empty or not (rows or was_empty): return\n f.close()",
             f"job({made} if x else type({made})())",
         ]
-        yield Case("\n".join(lines), [0, 1], may_be_unexamined="if it leaks")
+        # On the file's own route, any method that isn't known raises a doubt.
+        is_doubtful = call.endswith("f)") and body.startswith(("c.sort", "c.copy", "c.get", "c.union"))
+        yield Case("\n".join(lines), [0, 1], may_be_unexamined=is_doubtful or "if it leaks")
