@@ -338,3 +338,35 @@ test "a helper that fills its parameter may change a test of it" {
 
     """
 }
+
+test "a test of whether len(x) is 0 agrees with a test of x" {
+  source = """
+    def right(rows):
+        if len(rows) > 0:
+            f = open("out.txt", "w")
+        if rows:
+            f.close()
+    def wrong(rows):
+        if len(rows) > 0:
+            f = open("out.txt", "w")
+            if rows:
+                return
+            f.close()
+    """
+  expect run("rows.py", [("rows.py", source)]) == 1
+  expect Stdout.out == """
+    LIKELY LEAKS
+
+    rows.py:8: this file is still open when wrong() ends
+          8  opens the file     | f = open("out.txt", "w")
+          9  takes this branch  | if rows:
+         10  returns early      | return
+        Fix: open it in a `with` statement, which closes it on every route.
+
+    UNEXAMINED
+    rows.py:3: can't tell whether this is closed: on line 4, it's not known whether the route can go this way, given an earlier test
+
+    Read 1 script: 1 likely leak, 0 that need an exception, 1 unexamined.
+
+    """
+}
