@@ -87,7 +87,7 @@ def is_right_about(kind):
     for (folder, case), verdicts in zip(cases.items(), found):
         verdict = verdicts.get(str(folder), "clear")
         truth = "leak" if any(leaks(folder, x) for x in case.inputs) else "clear"
-        is_excused = truth == "leak" if case.may_be_unexamined == "if it leaks" else case.may_be_unexamined
+        is_excused = case.may_be_unexamined in (True, "if it leaks" if truth == "leak" else "if it's closed")
         is_right = verdict == truth or (verdict == "unexamined" and is_excused)
         counts[verdict if is_right else "wrong"] += 1
         if not is_right:

@@ -3,7 +3,7 @@ import collections
 from itertools import product
 
 # The script is run with x as each of the inputs. `others` has the scripts beside it.
-# `may_be_unexamined` is True, False or "if it leaks".
+# `may_be_unexamined` is True, False, "if it leaks" or "if it's closed".
 Case = collections.namedtuple("Case", "source inputs may_be_unexamined others", defaults=[[None], False, {}])
 
 KINDS = {}
@@ -272,3 +272,20 @@ def changed_arguments():
         # On the file's own route, any method that isn't known raises a doubt.
         is_doubtful = call.endswith("f)") and body.startswith(("c.sort", "c.copy", "c.get", "c.union"))
         yield Case("\n".join(lines), [0, 1], may_be_unexamined=is_doubtful or "if it leaks")
+
+
+@kind
+def tests_of_emptiness():
+    """Opens a file under one way to ask whether a list is empty, and closes it under another."""
+    tests = ["{}", "not {}", "len({})", "not len({})", "len({}) > 0", "len({}) == 0", "0 != len({})", "len({}) >= 1"]
+    tests += ["1 > len({})", "len({}) <= 0", "size > 0"]
+    for value, first, second in product(["rows", "box.rows", "table.get(key)"], tests, tests):
+        lines = [
+            "import io, types\ndef job(rows, box, table, key, f):\n try:",
+            f"  size = len({value})" if "size" in first + second else "",
+            f"  if {first.format(value)}: f = open('data')",
+            f"  if {second.format(value)}: f.close()",
+            " except Exception: f.close()",
+            "job(x, types.SimpleNamespace(rows=x), {1: x}, 1, io.StringIO())",
+        ]
+        yield Case("\n".join(lines), [[], [1], [1, 2]], may_be_unexamined="if it's closed")
