@@ -1,6 +1,7 @@
 # Notes
 
 ## Open questions about the spec
+- Should a call's stored result agree with a later call's? After `v = d.get(k)`, an open under `if d.get(k)` and a close under `if v` is reported as a leak, and so is the same with `len()`. It could be unexamined.
 - Is `Popen(cmd, stdout=out)` or `Popen(cmd, **options)` "given `PIPE`", when the value isn't known? It's taken to be only if one of the given scripts has a `PIPE` that doesn't go straight to subprocess. Otherwise it's silent.
 
 ## Rules that must always hold
@@ -22,6 +23,7 @@
 - Calls between scripts are matched by name, also through a script that imports or renames an opener. They're unexamined, and not followed.
 - An open file is true, apart from an empty shelf or dbm, and isn't a path. A route that rests on any other test of its class, on a method that it may lack, or on whether it's its own wrapper is unexamined.
 - A test with a call, a collection or a pattern in it will probably agree with itself, so a route that needs two answers from it is unexamined. That's not so of a read, or of a call in a loop's test.
+- A test of `len(x)` that only asks whether x is empty will probably agree with a test of x, in either order. A route that needs them to disagree is unexamined.
 - An archive that's given both a path and a `fileobj` that may be None is unexamined, unless it's closed.
 - A method such as `write` or `format` only borrows a file that it's given, unless one of the script's classes has a method of that name.
 - Cursors aren't followed. In a script that closes some `x.connection`, or assigns it to a name, a connection that isn't seen to be closed after it gets a cursor is unexamined.

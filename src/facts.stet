@@ -76,6 +76,25 @@ pub fn fits_open_file(fact: Fact) -> Bool {
   }
 }
 
+// What a fact about len(x) says of x, if it's only about whether x is empty.
+pub fn of_measured(fact: Fact) -> Fact? {
+  // A value that has a length is true exactly if that isn't 0.
+  claim if result is some(truth) {
+    truth.test == :is_true and every length: Size {
+      (answer(fact.test, :whole(length)) == fact.holds) == ((length != 0) == truth.holds)
+    }
+  }
+
+  match fact.test {
+    :is_true | :above(0) => Fact { test: :is_true, holds: fact.holds }
+    :equals(:number(0)) | :same(:number(0)) | :below(1) => Fact {
+      test: :is_true,
+      holds: not fact.holds,
+    }
+    else => none
+  }
+}
+
 fn satisfies(value: Value, facts: [Fact]) -> Bool {
   facts.all(fact => answer(fact.test, value) == fact.holds)
 }

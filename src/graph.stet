@@ -102,6 +102,9 @@ pub data Formula { shape: Text, inputs: List<Slot> }
 
 pub const any_input = "$"
 
+// The shape of the formula that ties what len() returned to the value that it measured.
+pub const length_shape = "length of $"
+
 // What may have changed about a value.
 pub type Change =
   | part(shape: Text)  // the formulas that contain this one

@@ -8,7 +8,7 @@ type SymbolId = index of Knowledge.symbols
 
 data Symbol {
   facts: List<Fact> = [],
-  former: List<Fact> = [],  // These held before the value was disturbed, and probably still do.
+  former: List<Fact> = [],  // These probably hold, going by its length or an earlier test.
 }
 
 // A formula, with the values that its variables had.
@@ -54,9 +54,11 @@ pub fn Knowledge.assign(edit self, to: Slot, from: Slot) { @by_slot[to] = @symbo
 
 // A wrapper of a stream is that stream. Nothing is known of any other.
 pub fn Knowledge.wrap(edit self, to: Slot, from: Slot) {
-  known = @symbols[@symbol_in(from)].facts
-  is_stream = facts.possibility(known + [Fact { test: :is_stream, holds: false }]) == :impossible
-  if is_stream { @assign(to, from) } else { @forget(to) }
+  if @symbols[@symbol_in(from)].is_stream() { @assign(to, from) } else { @forget(to) }
+}
+
+fn Symbol.is_stream(self) -> Bool {
+  facts.possibility(@facts + [Fact { test: :is_stream, holds: false }]) == :impossible
 }
 
 // The slot's number has grown, so only its lower bounds still hold.
@@ -81,12 +83,30 @@ pub fn Knowledge.assume(edit self, slot: Slot, fact: Fact) -> Fit {
 
   if not facts.follows(fact, symbol.facts) { symbol.facts.push(fact) }
   if possibility != :possible { return :doubtful }
-  if symbol.former.is_empty() or facts.possibility(symbol.facts + symbol.former) == :possible {
-    return :fits
+  if symbol.reconcile() == :doubtful { :doubtful } else { @infer_from_length(id, fact) }
+}
+
+// Gives up what was only probable, if it can't be so.
+fn Symbol.reconcile(edit self) -> Fit {
+  if @former.is_empty() or facts.possibility(@facts + @former) == :possible { return :fits }
+
+  @former.clear()
+  :doubtful
+}
+
+// If the symbol is some len(x), a test of x will probably agree with it. A stream is left out,
+// since it counts as true here even if it's an empty shelf.
+fn Knowledge.infer_from_length(edit self, id: SymbolId, fact: Fact) -> Fit {
+  truth = facts.of_measured(fact) else return :fits
+  for applied, answer in @answers {
+    if answer.symbol != id or applied.shape != graph.length_shape { continue }
+    edit measured = @symbols[applied.inputs[0]]
+    if Symbol { facts: measured.latest() }.is_stream() { continue }
+    measured.former.push_unique(truth)
+    if measured.reconcile() == :doubtful { return :doubtful }
   }
 
-  symbol.former.clear()
-  :doubtful
+  :fits
 }
 
 // A volatile formula's answer is stale at once.

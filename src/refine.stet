@@ -2,7 +2,7 @@
 // exponential time, so it starts by remembering none. Each route that it proposes is then replayed
 // with all of them. If that shows a contradiction, the search runs again, remembering the slots
 // that were to blame.
-import ./graph { Action, EdgeId, Graph }
+import ./graph { Action, EdgeId, Graph, length_shape }
 import ./names { Slot }
 import ./route { Focus, State }
 import ./search { Route, Verdict }
@@ -106,6 +106,7 @@ fn blamed(graph: Graph, edges: [EdgeId], failed: EdgeId) -> Set<Slot> {
   :assume(tested, _) = graph.edges[failed].action else return Set()
   units = Set.of(edges.map(id => graph.edges[id].unit))
   var slots = Set.of([tested]), shapes = Set<Text>()
+  shapes.add(length_shape)  // A test of a value's length is one of the value too.
   loop {
     count = slots.size + shapes.size
     for unit in units {

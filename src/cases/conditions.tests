@@ -362,3 +362,35 @@ test "nor is a pattern" {
             case str(): f.close()
     """)
 }
+
+test "len(x) says nothing more of x than whether it's empty" {
+  check("""
+    import shelve
+    def several(p, rows):
+        if rows: f = open(p)  # likely
+        if len(rows) > 1: f.close()
+
+    def another(p, rows, others):
+        if len(rows) > 0: f = open(p)  # likely
+        if others: f.close()
+
+    def replaced(p, rows, others):
+        if len(rows) > 0: f = open(p)  # likely
+        rows = others
+        if rows: f.close()
+
+    def emptied(p, rows):
+        if len(rows) == 0: return
+        rows.clear()
+        f = open(p)  # unexamined
+        if rows: f.close()
+
+    def same_test(p, rows):
+        if len(rows) > 0: f = open(p)
+        if len(rows) > 0: f.close()
+
+    def empty_shelf(p):
+        db = shelve.open(p)  # likely
+        if len(db) > 0: db.close()
+    """)
+}

@@ -96,10 +96,8 @@ fn sort_key(formula: Formula) -> (Text, List<Int>) {
 // is only a doubt.
 fn Builder.test_value(edit self, operand: Operand, test: Test, yes: Point, no: Point) {
   line = operand.node.line
-  volatile = if @formula_of(operand.node) is none { @formula_of(operand.node, true) } else { none }
-  formula = volatile else return @fork(line, operand.value, test, yes, no)
-
-  earlier = @recall(line, formula, is_volatile: true)
+  earlier =
+    @recalled_if_volatile(operand.node) else return @fork(line, operand.value, test, yes, no)
   start = @at
   for (holds, end) in [(true, yes), (false, no)] {
     @at = start
@@ -108,6 +106,19 @@ fn Builder.test_value(edit self, operand: Operand, test: Test, yes: Point, no: P
   }
 
   @at = @point()
+}
+
+fn Builder.recalled_if_volatile(edit self, node: Node) -> Slot? {
+  if @formula_of(node) is not none { return none }
+  @recall(node.line, try @formula_of(node, true), is_volatile: true)
+}
+
+// The value of `len(x)`, a test of which may say something of x.
+fn Builder.length(edit self, call: Node, measured: Argument) -> Slot {
+  subject = @recalled_if_volatile(measured.node) else measured.value
+  length = @recalled(call)
+  @emit(call.line, :record(Formula { shape: graph.length_shape, inputs: [subject] }, length))
+  length
 }
 
 // Records that an object may have been changed in place.

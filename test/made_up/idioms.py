@@ -284,6 +284,8 @@ def tests_of_emptiness():
             "import io, types\ndef job(rows, box, table, key, f):\n try:",
             f"  size = len({value})" if "size" in first + second else "",
             f"  if {first.format(value)}: f = open('data')",
+            # A call's stored result isn't tied to a later call's.
+            f"  size = len({value})" if "size" in second and "get" in value else "",
             f"  if {second.format(value)}: f.close()",
             " except Exception: f.close()",
             "job(x, types.SimpleNamespace(rows=x), {1: x}, 1, io.StringIO())",
