@@ -370,3 +370,30 @@ test "a test of whether len(x) is 0 agrees with a test of x" {
 
     """
 }
+
+test "a handler may name its classes by a constant" {
+  source = """
+    ERRORS = (Exception,)
+    BAD_INPUT = (KeyError, ValueError)
+    def read(path):
+        f = open(path)
+        try:
+            f.read()
+        except ERRORS:
+            pass
+        f.close()
+    def check(path, bad):
+        f = open(path)
+        try:
+            if bad:
+                raise ValueError
+        except BAD_INPUT:
+            pass
+        f.close()
+    """
+  expect run("errors.py", [("errors.py", source)]) == 0
+  expect Stdout.out == """
+    Read 1 script: 0 likely leaks, 0 that need an exception, 0 unexamined.
+
+    """
+}
