@@ -291,3 +291,16 @@ def tests_of_emptiness():
             "job(x, types.SimpleNamespace(rows=x), {1: x}, 1, io.StringIO())",
         ]
         yield Case("\n".join(lines), [[], [1], [1, 2]], may_be_unexamined="if it's closed")
+
+
+@kind
+def named_handlers():
+    """Gives a name to some classes of exception, in each way, and then catches by that name."""
+    values = ["KeyError", "(KeyError,)", "(LookupError, OSError)", "(Exception,)", "(Own, ValueError)", "()"]
+    values += ["BASE", "BASE + (KeyError,)", "(*BASE, Own)"]
+    places = [("ERRORS = {}", "pass", ""), ("ERRORS: tuple = {}", "pass", ""), ("", "ERRORS = {}", ""), ("", "pass", "ERRORS = {}")]
+    blocks = ["try: raise {}()\n except ERRORS: pass", "with suppress(ERRORS): raise {}()"]
+    for value, place, block, raised in product(values, places, blocks, ["KeyError", "ValueError", "Own"]):
+        before, inside, after = (text.format(value) for text in place)
+        job = f"def job():\n {inside}\n f = open('data')\n {block.format(raised)}\n f.close()"
+        yield Case(f"from contextlib import suppress\nclass Own(KeyError): pass\nBASE = (ValueError,)\n{before}\n{job}\n{after}\njob()")
