@@ -426,3 +426,24 @@ test "a close() doesn't fail in a finally, or with no handler that's waiting for
         f.close()
     """)
 }
+
+test "a name isn't taken for its classes unless it's bound just once, to what a handler takes" {
+  binding = each(
+    "ERRORS = (Exception,); ERRORS = (KeyError,)",
+    "ERRORS = (Exception,); del ERRORS",
+    "ERRORS = (Exception,)\ndef relax():\n global ERRORS\n ERRORS = ()",
+    "ERRORS = [Exception]",
+    "INNER = (Exception,); ERRORS = (INNER,)",
+    "ERRORS = OTHER; OTHER = ERRORS",
+    "ERRORS = (*ERRORS, KeyError)",
+    "from settings import ERRORS",
+  )
+  check("""
+    {binding}
+    def read(p):
+        f = open(p)  # needs_exception
+        try: f.read()
+        except ERRORS: pass
+        f.close()
+    """)
+}

@@ -197,8 +197,39 @@ fn Builder.resume_after(edit self, cleanup: Cleanup, line: Int) {
   @emit(line, :resume(cleanup.pending, :going_on))
 }
 
-fn Builder.classes_of(self, node: Node) -> List<Class> {
-  if node.kind == :tuple { node.children.map(item => @class_of(item)) } else { [@class_of(node)] }
+// What a handler for this catches. Python doesn't let its tuple hold another, except by a `*`.
+fn Builder.classes_of(self, handled: Node) -> List<Class> {
+  var classes = List<Class>(), seen = Set<Int>(), waiting: List<Node> = [handled]
+  while waiting.pop() is some(next) {
+    node = @written_out(next)
+    if not seen.add(node.id) { continue }
+    match node.kind {
+      :starred => waiting.extend(node.children)
+      :bin_op if node.word() == "Add" => waiting.extend(node.children)
+      :tuple => for item in node.children {
+        if item.kind == :starred {
+          waiting.push(item)
+        } else {
+          classes.push(@class_of(@written_out(item)))
+        }
+      }
+      else => classes.push(@class_of(node))
+    }
+  }
+
+  classes
+}
+
+// A name that the script binds just once stands for what it was given.
+fn Builder.written_out(self, expression: Node) -> Node {
+  var node = expression, seen = Set<Slot>()
+  while node.kind == :identifier and @names.slot(node, node.word()) is some(slot) {
+    [:assigned(value)] = @names.variables[slot.number].sources else break
+    if not seen.add(slot) { break }
+    node = value
+  }
+
+  node
 }
 
 // The lineage is empty if this isn't known to be a class.

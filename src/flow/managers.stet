@@ -73,7 +73,8 @@ fn Builder.swallowed_by(self, manager: Node) -> Swallows {
   if callee.word().starts_with("assertRaises") { return :perhaps }
 
   match @meanings.of(@names, callee) {
-    [:external("contextlib.suppress")] => :these(manager.all("args").map(class => @class_of(class)))
+    [:external("contextlib.suppress")] =>
+      :these(manager.all("args").flat_map(given => @classes_of(given)))
     [:external("pytest.raises")] => :perhaps
     [:function(unit)] if has_node(@names.units[unit].node, node => node.kind == :except_handler) =>
       :perhaps

@@ -302,5 +302,6 @@ def named_handlers():
     blocks = ["try: raise {}()\n except ERRORS: pass", "with suppress(ERRORS): raise {}()"]
     for value, place, block, raised in product(values, places, blocks, ["KeyError", "ValueError", "Own"]):
         before, inside, after = (text.format(value) for text in place)
+        block = block.replace("(ERRORS)", "(*ERRORS)") if inside and value != "KeyError" else block
         job = f"def job():\n {inside}\n f = open('data')\n {block.format(raised)}\n f.close()"
         yield Case(f"from contextlib import suppress\nclass Own(KeyError): pass\nBASE = (ValueError,)\n{before}\n{job}\n{after}\njob()")
