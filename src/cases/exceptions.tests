@@ -447,3 +447,30 @@ test "a name isn't taken for its classes unless it's bound just once, to what a 
         f.close()
     """)
 }
+
+test "a helper's bare raise raises what its caller is handling" {
+  check("""
+    def again(): raise
+    def caught(p):
+        f = open(p)
+        try:
+            try: work()
+            except KeyError: again()
+            except Exception: pass
+        except KeyError:
+            pass
+        f.close()
+
+    def missed(p):
+        f = open(p)  # needs_exception
+        try: work()
+        except KeyError: again()
+        except Exception: pass
+        f.close()
+
+    def for_any_caller(p):
+        f = open(p)  # needs_exception
+        try: raise
+        except KeyError: f.close()
+    """)
+}
