@@ -305,3 +305,20 @@ def named_handlers():
         block = block.replace("(ERRORS)", "(*ERRORS)") if inside and value != "KeyError" else block
         job = f"def job():\n {inside}\n f = open('data')\n {block.format(raised)}\n f.close()"
         yield Case(f"from contextlib import suppress\nclass Own(KeyError): pass\nBASE = (ValueError,)\n{before}\n{job}\n{after}\njob()")
+
+
+@kind
+def raised_by_helpers():
+    """Has a helper raise an exception again, from each kind of place, and then offers that to a handler."""
+    helpers = "def again(g=None): raise\ndef relay(): again()\ndef tidy():\n try: pass\n finally: raise"
+    places = [
+        "try: raise {name}()\nexcept {name}: {call}",
+        "try: raise {name}()\nfinally: {call}",
+        "try: raise OSError()\nexcept OSError:\n try: raise {name}()\n except {name}: {call}",
+        "try: raise {name}()\nexcept {name}:\n try: raise OSError()\n except OSError: pass\n {call}",
+        "try: raise {name}()\nexcept {name}:\n for _ in [1]:\n  try: raise OSError()\n  except OSError: break\n {call}",
+    ]
+    calls, names = ["again()", "again(f)", "relay()", "tidy()"], ["KeyError", "ValueError", "SystemExit"]
+    for place, call, name, handler in product(places, calls, names, ["LookupError", "OSError", "Exception"]):
+        body = place.format(name=name, call=call).replace("\n", "\n  ")
+        yield Case(f"{helpers}\ndef job():\n f = open('data')\n try:\n  {body}\n except {handler}: pass\n f.close()\njob()")
