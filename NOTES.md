@@ -34,7 +34,7 @@
 - A method named `accept`, `makefile`, `dup`, `wrap_socket` or `Pool` is taken to give a handle if the script imports socket, ssl or multiprocessing, whichever has it.
 - Each place that opens a file, or gets one from a helper, is reported as a leak at most once, by its shortest route with the fewest exceptions. It may be listed as unexamined as well, for another route.
 - A leak needs an exception if its route has one anywhere, even before the open or caught in a helper.
-- An exception gives every handler the same answer, also after a bare `raise` or a `raise` of the handler's own variable. A route that needs it to be of two unrelated classes at once is unexamined.
+- An exception gives every handler the same answer, also after a bare `raise`, in the handler or a helper that it calls, or a `raise` of the handler's own variable. A route that needs it to be of two unrelated classes at once is unexamined.
 - A name that the script binds just once, by assigning it a class or a tuple of classes, counts as if that were written in the handler, or in `suppress()`.
 - A global that's opened on first use is reported once, and not at every call that could be the first. That goes for any calls whose leak is a global's file that's opened at the same place and lost at the same place. A call from which it's a likely leak is preferred.
 - Inside a function, a global may have any value, since settings get changed. The size of a list and the length of a fixed loop aren't worked out.

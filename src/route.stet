@@ -190,6 +190,7 @@ pub fn State.step(edit self, graph: Graph, focus: Focus, id: EdgeId) -> Outcome 
     }
     :raise(:failed_close(setting)) if not @is_handler_waiting(graph, focus, setting) =>
       return :stops
+    :raise(:current) if @being_handled() is some(raised) => @rising = raised.again()
     :raise(exception) => @rising = Raised { thrown: exception }
     :hold(slot) => @set_pending(slot, :exception(@rising.take() else Raised { thrown: :any }))
     :matches(held, handled, is_caught) => {
@@ -209,11 +210,7 @@ pub fn State.step(edit self, graph: Graph, focus: Focus, id: EdgeId) -> Outcome 
     }
     :reraise(held) => {
       :exception(raised) = @pending_in(held) else return :stops
-      @rising = if raised.thrown is :expected | :failed_close(_) {
-        Raised { ..raised, thrown: :any }
-      } else {
-        raised
-      }
+      @rising = raised.again()
     }
     :defer(slot, jump) => @set_pending(slot, :jump(jump))
     :resume(slot, jump) => if @pending_in(slot) != :jump(jump) { return :stops }
@@ -417,4 +414,13 @@ fn State.pending_in(self, slot: Slot) -> Pending {
 fn State.exception_in(self, slot: Slot) -> Raised {
   :exception(exception) = @pending_in(slot) else panic("only an exception leads to a handler")
   exception
+}
+
+// The innermost exception that's waiting, in any of the calls that the route is in.
+fn State.being_handled(self) -> Raised? {
+  for (_, pending) in reverse @pending {
+    if pending is :exception(raised) { return raised }
+  }
+
+  none
 }

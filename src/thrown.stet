@@ -6,6 +6,7 @@ pub type Thrown =
   | any  // from a call, say. It's taken to be an Exception, and not a KeyboardInterrupt.
   | expected  // from a step that seldom fails, such as `a.b`, inside a `try` that's ready for it
   | failed_close(Setting)  // from a close(), which only fails if a handler is waiting
+  | current  // what a caller is handling. If the route doesn't show that, it's like `any`.
   | named(Class)
 
 // Where a step stands in its own unit. Inside a `finally`, handlers don't count.
@@ -17,6 +18,11 @@ pub data Class { lineage: List<Text>, is_complete: Bool }
 
 // An exception on its way up, with what it has shown of itself to the handlers so far.
 pub data Raised { thrown: Thrown, answers: List<Answer> = [] }
+
+// A step that seldom fails has failed after all, so it needs no more handlers to be waiting.
+pub fn Raised.again(self) -> Raised {
+  if @thrown is :expected | :failed_close(_) { Raised { ..self, thrown: :any } } else { self }
+}
 
 pub data Answer { handled: List<Class>, is_caught: Bool }
 

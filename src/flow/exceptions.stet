@@ -87,7 +87,7 @@ fn Builder.bare_raise(edit self, line: Int) {
     @at = has_none
   }
 
-  @throw(line, :raise(:any), :raises)
+  @throw(line, :raise(:current), :raises)
 }
 
 // Where the exception waits that an enclosing handler has given this name.
