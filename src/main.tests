@@ -397,3 +397,19 @@ test "a handler may name its classes by a constant" {
 
     """
 }
+
+test "a script that's named in several spellings is reported once" {
+  files = [("jobs/a.py", "def load(path):\n    f = open(path)\n    return 1\n")]
+  expect run("jobs/a.py ./jobs/a.py jobs//a.py jobs", files) == 1
+  expect Stdout.out == """
+    LIKELY LEAKS
+
+    jobs/a.py:2: this file is still open when load() ends
+          2  opens the file  | f = open(path)
+          3  returns         | return 1
+        Fix: open it in a `with` statement, which closes it on every route.
+
+    Read 1 script: 1 likely leak, 0 that need an exception, 0 unexamined.
+
+    """
+}
