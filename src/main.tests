@@ -413,3 +413,33 @@ test "a script that's named in several spellings is reported once" {
 
     """
 }
+
+// Each flag adds a `./` or a slash to the path.
+fn spelled(path: Str, extras: [Bool; 4]) -> Text {
+  start = if extras[0] {
+    if extras[1] { ".//" } else { "./" }
+  } else {
+    ""
+  }
+
+  slash = "/{if extras[2] { "/" } else { "" }}{if extras[3] { "./" } else { "" }}"
+  start + path.replace("/", slash)
+}
+
+test "naming a path again, in any such spelling, changes nothing" (
+  first: [Bool; 4],
+  again: [Bool; 4],
+) {
+  files = [("jobs/old/a.py", "open('a')"), ("jobs/old/b.py", ")"), ("jobs/docs/notes.txt", "")]
+  (path, repeated) = each(
+    ("jobs/old/a.py", "jobs/old/a.py"),
+    ("jobs/old", "jobs/old/b.py"),
+    ("jobs", "jobs/old/"),
+    ("jobs/gone.py", "jobs/gone.py"),
+    ("jobs/docs", "jobs/docs/"),
+  )
+  code = run(spelled(path, first), files)
+  once = copy Stdout.out
+  expect run("{spelled(path, first)} {spelled(repeated, again)}", files) == code
+  expect Stdout.out == once + once
+}

@@ -34,3 +34,13 @@ expect_line "jobs/broken.py: it doesn't lead to a file"
 expect_line "jobs/loop: it's a link to a folder"
 expect_line "jobs/pipe.py: it isn't a regular file"
 expect_line 'Read 2 scripts: 0 likely leaks, 0 that need an exception, 4 unexamined.'
+
+# Only ./ parts and repeated slashes make two paths one script, and a wrong spelling hides nothing.
+mkdir -p twins/in "twins$PWD"
+for path in a.py twins/a.py twins/in/a.py "twins$PWD/a.py"; do echo 'open("a")' > "$path"; done
+top=$PWD
+cd twins
+expect_exit 1 a.py/ a.py ./a.py .//in in/./a.py ../a.py
+expect_line 'Read 3 scripts: 3 likely leaks, 0 that need an exception, 1 unexamined.'
+expect_exit 1 "$top/a.py" "/$top/a.py" "./$top"
+expect_line 'Read 2 scripts: 2 likely leaks'
