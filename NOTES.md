@@ -47,4 +47,5 @@
 - A helper's call is checked against its arguments if the file is involved, and for up to 32 other calls on the way to each leak. Any others may end in any way that the helper can.
 - Calls of generators, decorated functions and overridden or inherited methods aren't followed, and nor are recursive calls or those with `*` or `**`.
 - In a folder, a script is a file that ends in .py or .pyw, or whose #! line mentions python. .git, .hg, .svn and __pycache__ are skipped. A link to a folder, a link that leads outside, and a folder with no scripts are unexamined.
+- Paths that differ only by `./` parts or repeated slashes are one script, which is reported and counted once, under the first spelling met. One that can't be read is listed once too.
 - Python 2, and syntax that's newer than 3.11, are unexamined.

@@ -5,7 +5,7 @@ import cli
 import io
 import ./analysis { Survey }
 import ./report { Finding }
-import ./scripts
+import ./scripts { Parts, parts_of }
 
 // Shows how files get opened and never closed in Python scripts, without running them.
 // Exits with 0 if all is well, 1 for a leak, and 3 for no leak but something unexamined.
@@ -19,18 +19,18 @@ Options is cli.Cli { paths as "PATH" }
 
 fn main() -> u8 {
   options = cli.read<Options>("open-file-finder") catch e { return cli.report(e) }
-  var survey = Survey(), seen = Set<Text>()
+  var survey = Survey(), examined = Set<Parts>(), passed_over = Set<Parts>()
   for file in options.paths {
     scripts.each_at(file.path(), found => match found {
-      :script(path, source) => if not seen.has(path) {
-        seen.add(path)
-        survey.examine(path, source)
+      :script(path, source) => if examined.add(parts_of(path)) { survey.examine(path, source) }
+      :passed_over(path, why) => {
+        parts = parts_of(path)
+        if not examined.has(parts) and passed_over.add(parts) { survey.pass_over(path, 0, why) }
       }
-      :passed_over(path, why) => survey.pass_over(path, 0, why)
     })
   }
 
-  publish(survey.findings_so_far(), seen.size)
+  publish(survey.findings_so_far(), examined.size)
 }
 
 fn publish(findings: [Finding], script_count: Int) -> u8 {

@@ -83,5 +83,17 @@ fn unreadable(path: Str, error: io.Error) -> Found {
 fn last_name(path: Str) -> Str { path.cut_last('/').1 else path }
 
 fn joined(folder: Path, below: Str) -> Text {
-  "{folder.display().trim_suffix("/")}/{below}".trim_prefix("./")
+  path = "{folder.display().trim_suffix("/")}/{below}"
+  rest = path.strip_prefix("./") else return path
+  rest.trim_chars("/")  // Or else .//a.py would become /a.py.
+}
+
+// The names in a path, after a "/" if it's absolute. They're the same however many `./` parts and
+// slashes it has. A `..` stays, since it may come after a link.
+pub type Parts = List<Text>
+
+pub fn parts_of(path: Str) -> Parts {
+  var parts = path.split('/').filter(part => part is not "" | ".").map(part => "{part}")
+  if path.starts_with("/") { parts.insert(0, "/") }
+  parts
 }
