@@ -443,3 +443,18 @@ test "naming a path again, in any such spelling, changes nothing" (
   expect run("{spelled(path, first)} {spelled(repeated, again)}", files) == code
   expect Stdout.out == once + once
 }
+
+test "a global's file is unexamined if another script imports it" {
+  files = [
+    ("jobs/logs.py", "LOG = open(\"job.log\", \"a\")\n"),
+    ("jobs/night.py", "from logs import LOG\nLOG.close()\n"),
+  ]
+  expect run("jobs", files) == 3
+  expect Stdout.out == """
+    UNEXAMINED
+    jobs/logs.py:1: can't tell whether this is closed: another script uses LOG
+
+    Read 2 scripts: 0 likely leaks, 0 that need an exception, 1 unexamined.
+
+    """
+}
