@@ -322,3 +322,35 @@ def raised_by_helpers():
     for place, call, name, handler in product(places, calls, names, ["LookupError", "OSError", "Exception"]):
         body = place.format(name=name, call=call).replace("\n", "\n  ")
         yield Case(f"{helpers}\ndef job():\n f = open('data')\n try:\n  {body}\n except {handler}: pass\n f.close()\njob()")
+
+
+@kind
+def shared_globals():
+    """One script keeps a file in a global, or loses it, and job.py closes that global or another."""
+    owners = [
+        "LOG = open('data')",
+        "f = open('data'); LOG = f",
+        "def start():\n global LOG\n LOG = open('data')\nstart()",
+        "LOG = open('data'); LOG = OTHER",
+        "LOG = open('data'); 1 / x",
+        "f = open('data'); LOG = OTHER",
+    ]
+    users = [
+        ("logs.py", "from logs import LOG as g\ng"),
+        ("logs.py", "import logs\nlogs.LOG"),
+        ("logs.py", "import logs as m\ngetattr(m, 'LOG')"),
+        ("logs.py", "from logs import *\nLOG"),
+        ("logs.py", "from . import logs\nlogs.LOG"),
+        ("logs.py", "def get():\n from .logs import LOG\n return LOG\nget()"),
+        ("logs.py", "from util import LOG\nLOG"),
+        ("logs.py", "import util\nutil.logs.LOG"),
+        ("__init__.py", "from . import LOG\nLOG"),
+        ("logs.py", "from logs import *\nOTHER"),
+        ("logs.py", "import logs\nfrom spare import LOG\nLOG"),
+        ("logs.py", "import logs\nLOG = logs.OTHER\nLOG"),
+    ]
+    others = {"util.py": "import logs\nfrom logs import *", "spare.py": "import io\nLOG = io.StringIO()"}
+    for owner, (home, user) in product(owners, users):
+        module = f"import io\nfrom inputs import x\nOTHER = io.StringIO()\n{owner}"
+        yield Case(f"{user}.close()", [0, 1], "if it's closed", {**others, home: module})
+    yield Case("from logs import LOG", others={"logs.py": "with open('data') as LOG: pass"})
