@@ -1,8 +1,9 @@
 // Examines one script, from its bytes to its findings.
 import ./borders { Border, Relay, Supplier }
 import ./explain { Explainer }
-import ./flow/flow
+import ./flow/flow { Outside }
 import ./graph { EdgeId, Gap, Graph }
+import ./imports { Importer }
 import ./library
 import ./meanings { Meanings }
 import ./names { Names }
@@ -17,29 +18,51 @@ import ./tree
 const state_limit = 200_000
 
 // Collects what's found in each script, since some findings depend on several.
-pub type Survey { findings: List<Finding> = [], scripts: List<Examined> = [] }
+pub type Survey {
+  findings: List<Finding> = [],
+  scripts: List<Examined> = [],
+  importers: List<Importer> = [],  // one for each script, in the same order
+}
 
 data Examined {
   alone: Reading,
   if_sent_pipe: Reading?,  // It's none if a PIPE from another script would change nothing.
+  source: Source?,  // It's kept if a leak may turn out to be a global that another script uses.
 }
+
+data Source { path: Text, lines: List<Text>, names: Names, limit: Int }
 
 data Reading {
   findings: List<Finding>,
   border: Frozen<Border>,
   has_loose_pipe: Bool,
   needs_no_loose_pipe: Bool,
+  has_top_level_leak: Bool,
 }
 
 pub fn Survey.new() -> Survey { Survey {} }
 
 pub fn Survey.findings_so_far(self) -> List<Finding> {
   is_pipe_loose = @scripts.any(script => script.alone.has_loose_pipe)
-  readings = @scripts.map(script => if is_pipe_loose and script.if_sent_pipe is some(reading) {
-    reading
-  } else {
-    script.alone
-  })
+  var wanted = Set<Text>(), readings = List<Reading>()
+  for script in @scripts {
+    if script.source is some(source) {
+      wanted.extend(source.names.variables.map(variable => variable.name))
+    }
+  }
+
+  used = imports.used_names(@importers, wanted)
+  for index, script in @scripts {
+    readings.push(
+      if script.source is some(source) and not used[index].is_empty() {
+        source.reading(Outside { has_loose_pipe: is_pipe_loose, used_globals: used[index] })
+      } else if is_pipe_loose and script.if_sent_pipe is some(reading) {
+        reading
+      } else {
+        script.alone
+      }
+    )
+  }
 
   @findings
     + readings.flat_map(reading => reading.findings)
@@ -50,21 +73,24 @@ pub fn Survey.pass_over(edit self, path: Str, line: Int, why: Str) {
   @findings.push(report.unexamined(path, line, why))
 }
 
-pub fn Survey.examine(edit self, path: Str, source: [u8], limit: Int = state_limit) {
-  script = tree.parse(source) catch e { return @pass_over(path, e.line(), e.message()) }
-  names = Names(script.root)
-  alone = reading_of(path, script.lines, names, flow.build(names), limit)
+pub fn Survey.examine(edit self, path: Str, bytes: [u8], limit: Int = state_limit) {
+  script = tree.parse(bytes) catch e { return @pass_over(path, e.line(), e.message()) }
+  source = Source { path, lines: script.lines, names: Names(script.root), limit }
+  alone = source.reading(Outside {})
   if_sent_pipe: Reading? = if alone.needs_no_loose_pipe {
-    reading_of(path, script.lines, names, flow.build(names, is_sent_pipe: true), limit)
+    source.reading(Outside { has_loose_pipe: true })
   } else {
     none
   }
 
-  @scripts.push(Examined { alone, if_sent_pipe })
+  @importers.push(Importer(path, source.names))
+  kept: Source? = if alone.has_top_level_leak { source } else { none }
+  @scripts.push(Examined { alone, if_sent_pipe, source: kept })
 }
 
-fn reading_of(path: Str, lines: [Text], names: Names, take built: Graph, limit: Int) -> Reading {
-  var graph = built
+fn Source.reading(self, outside: Outside) -> Reading {
+  Source { path, lines, names, limit } = self
+  var graph = flow.build(names, outside)
   sharing.mark(edit graph, names)
   summaries.connect_calls(edit graph, limit)
   var verdicts = sites.examine_all(edit graph, limit)
@@ -80,6 +106,9 @@ fn reading_of(path: Str, lines: [Text], names: Names, take built: Graph, limit: 
     border: Frozen.of(border(path, names, graph)),
     has_loose_pipe: graph.has_loose_pipe,
     needs_no_loose_pipe: graph.needs_no_loose_pipe,
+    has_top_level_leak: verdicts.any(
+      (site, verdict) => verdict.leak is not none and Int(graph.edges[site].unit) == 0
+    ),
   }
 }
 
@@ -117,12 +146,12 @@ fn gaps(names: Names, graph: Graph) -> List<Gap> {
 // A global that's opened on first use is reported once, and not at every call that may be first. A
 // call from which it's a likely leak is preferred.
 fn drop_repeats(graph: Graph, edit verdicts: Map<EdgeId, Verdict>) {
-  var chosen = Map<(EdgeId, EdgeId), (EdgeId, Bool)>()
+  var chosen = Map<(EdgeId, EdgeId), (EdgeId, Bool)>(), exported = Set<(EdgeId, EdgeId)>()
   for site, edit verdict in verdicts {
-    if verdict.unsure is some(unsure)
-        and shared_ends(graph, unsure) is some(ends)
-        and chosen.has(ends) {
-      verdict.unsure = none
+    if verdict.unsure is some(unsure) and shared_ends(graph, unsure) is some(ends) {
+      is_exported = unsure.doubt is some(doubt) and graph.edges[doubt].action is :export(_)
+      if chosen.has(ends) or exported.has(ends) { verdict.unsure = none }
+      if is_exported { exported.add(ends) }
     }
 
     leak = verdict.leak else continue

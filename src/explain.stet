@@ -104,6 +104,14 @@ fn Explainer.without_asides(self, route: Route) -> List<EdgeId> {
 fn Explainer.doubted(self, line: Int, edge: Edge) -> Finding {
   why = match edge.action {
     :escape(_, why) | :doubt(why) => why
+    :export(slot) => {
+      name = @names.variables[slot.number].name
+      return report.unexamined(
+        @path,
+        line,
+        "can't tell whether this is closed: another script uses {name}",
+      )
+    }
     :open(_, _) => "it isn't known whether what's opened is a file"
     :assume(_, _) => "it's not known whether the route can go this way, given an earlier test"
     :pack(_, _) | :spill(_) => "it's in a tuple that's used as a collection"

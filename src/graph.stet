@@ -75,6 +75,7 @@ pub type Action =
   | close(Slot, method: Text)  // Whether the method does close it depends on its opener.
   | time_out(Slot)  // The edge can only be taken if the slot holds the process that's followed.
   | escape(Slot, why: Text)  // The value goes where it can't be followed.
+  | export(Slot)  // The script has ended, and another uses this global.
   | doubt(why: Text)  // Any file may be closed here.
   | assume(Slot, Fact)
   | compare(Slot, Slot, is_same: Bool)

@@ -458,3 +458,29 @@ test "a global's file is unexamined if another script imports it" {
 
     """
 }
+
+test "an import is of the script that its name and its folder point to" {
+  user = each(
+    ("a/night.py", "import logs\nlogs.LOG.close()"),
+    ("a/deep/night.py", "from ..logs import LOG"),
+    ("b/night.py", "import a.logs\na.logs.LOG.close()"),
+    ("b/night.py", "from a import LOG"),
+  )
+  log = "LOG = open('log')"
+  files = [("a/__init__.py", "from .logs import *"), ("a/logs.py", log), ("b/logs.py", log), user]
+  expect run(each("a b", "b a"), files) == 1
+  expect Stdout.out.starts_with("LIKELY LEAKS\n\nb/logs.py:1: ")
+  expect Stdout.out.contains("UNEXAMINED\na/logs.py:1: ")
+}
+
+test "a shared global that's opened on first use is listed once" {
+  logs = "LOG = None\ndef start():\n global LOG\n if LOG is None: LOG = open('a')\nstart()\nstart()"
+  expect run("logs.py night.py", [("logs.py", logs), ("night.py", "from logs import LOG")]) == 3
+  expect Stdout.out.starts_with(
+    "UNEXAMINED\nlogs.py:5: can't tell whether this is closed: another script uses LOG\n\n"
+  )
+}
+
+test "a script's import of itself isn't another's" {
+  expect run("logs.py ./logs.py", [("logs.py", "import logs\nLOG = open('a')\nlogs.LOG")]) == 1
+}

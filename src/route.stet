@@ -166,7 +166,7 @@ pub fn State.step(edit self, graph: Graph, focus: Focus, id: EdgeId) -> Outcome 
       @is_overdue = true
     }
     :is_other_than_overdue(slot) => if @is_overdue and @is_file(slot) { return :stops }
-    :escape(slot, _) => if @holds(slot) { @is_doubted = true }
+    :escape(slot, _) | :export(slot) => if @holds(slot) { @is_doubted = true }
     :doubt(_) => if @is_open() { @is_doubted = true }
     :assume(slot, fact) => if @is_file(slot) and not @fits_file(fact) { return :stops }
     :compare(left, right, is_same) => match (@is_file(left), @is_file(right)) {

@@ -37,8 +37,12 @@ data Cleanup {
   jumps: Set<Jump> = Set(),  // those that pass through it
 }
 
+// What the other scripts do that matters to this one.
+pub data Outside { has_loose_pipe: Bool = false, used_globals: Set<Text> = Set() }
+
 type Builder {
   names: read Names,
+  outside: read Outside,
   meanings: Meanings,
   imported: Set<Text>,
   graph: Graph,
@@ -63,12 +67,13 @@ type Builder {
   aliased: List<Meaning> = [],   // what the variable that's being assigned is known to stand for
 }
 
-pub fn build(names: Names, is_sent_pipe: Bool = false) -> Graph {
+pub fn build(names: Names, outside: Outside = Outside {}) -> Graph {
   graph = Graph { exits: [[]] }
   nowhere = Point.at(graph.exits, 0)
   top = UnitId.at(names.units, 0)
   var builder = Builder {
     names,
+    outside,
     meanings: Meanings(names),
     imported: names.imported_words(),
     graph,
@@ -82,7 +87,7 @@ pub fn build(names: Names, is_sent_pipe: Bool = false) -> Graph {
 
   root = names.units[top].node
   builder.closes_through_cursors = has_node(root, node => builder.may_close_through_cursor(node))
-  builder.graph.has_loose_pipe = is_sent_pipe or builder.has_loose_pipe(root)
+  builder.graph.has_loose_pipe = outside.has_loose_pipe or builder.has_loose_pipe(root)
   builder.find_filled_parameters(root)
 
   for _ in names.units { builder.entries.push(builder.point()) }
@@ -106,6 +111,7 @@ fn Builder.add_body(edit self, unit: UnitId, node: Node) {
   } else {
     @watch_closed_variables(node)
     @block(node, "body")
+    if node.kind == :module { @export_globals(node.last_line) }
     @emit(node.last_line, :constant(result, :null), :reaches_end)
   }
 
@@ -113,6 +119,15 @@ fn Builder.add_body(edit self, unit: UnitId, node: Node) {
   @at = @unwind
   @join(@exit)
   @emit(node.last_line, :leave)
+}
+
+// An import that fails gives the other script nothing, so only the script's normal end does this.
+fn Builder.export_globals(edit self, line: Int) {
+  for variable in @names.variables {
+    if variable.slot.owner == @unit and @outside.used_globals.has(variable.name) {
+      @emit(line, :export(variable.slot))
+    }
+  }
 }
 
 fn Builder.point(edit self) -> Point {
