@@ -314,3 +314,10 @@ test "a call that isn't seen to fill its argument is still taken not to" {
     """)
   expect findings.is_empty()
 }
+
+test "a call that's past the 32 that are checked isn't said to fail" {
+  calls = "    check(False)\n".repeat(40)
+  check(
+    "def check(bad):\n    if bad: raise ValueError()\ndef job(p):\n    f = open(p)  # unexamined\n{calls}    f.close()"
+  )
+}
