@@ -354,3 +354,36 @@ def shared_globals():
         module = f"import io\nfrom inputs import x\nOTHER = io.StringIO()\n{owner}"
         yield Case(f"{user}.close()", [0, 1], "if it's closed", {**others, home: module})
     yield Case("from logs import LOG", others={"logs.py": "with open('data') as LOG: pass"})
+
+
+@kind
+def many_calls():
+    """Makes more calls than are checked, before or after one that may decide what happens to the file."""
+    helpers = "def check(bad):\n if bad: raise ValueError()\ndef same(v): return v\ndef pair(v): return v, v\ndef die(): raise KeyError()"
+    opening = "f = open('data')"
+    bodies = [
+        "{open}\n{many}\nf.close()",
+        "{open}\n{many}",
+        "{many}\n{open}",
+        "{open}\n{many}\nif x: return\nf.close()",
+        "{many}\n{open}\nif x: return\nf.close()",
+        "{open}\n{many}\n1 / x\nf.close()",
+        "{open}\n{many}\nif x: die()\nf.close()",
+        "{open}\n{many}\nif same(False): return\nf.close()",
+        "{open}\n{many}\nassert same(True)\nf.close()",
+        "{open}\n{many}\na, b = pair(True)\nif b: f.close()",
+        "{open}\nwhile same(False): pass\n{many}",
+        "{open}\ntry: check(True)\nexcept ValueError: f.close()\n{many}",
+        "{open}\ntry: check(x)\nexcept ValueError: pass\n{many}",
+        "mine = same(True)\n{open}\n{many}\nif mine: f.close()",
+        "try: check(True); mine = False\nexcept ValueError: mine = True\n{open}\n{many}\nif mine: f.close()",
+        "try: check(False)\nexcept ValueError: {open}\n{many}",
+        "if same(x): {open}\n{many}\nif x: f.close()",
+        "{many}\n{open}\nf.close()",
+    ]
+    fillers = ["check(False)", "same(1)", "if same(False): n = 1", "if same(False): return", "a, b = pair(1)"]
+    for body, filler in product(bodies, fillers):
+        lines = body.format(open=opening, many="\n".join([filler] * 40)).replace("\n", "\n ")
+        # A leak that's past 40 chances to return may depend on them.
+        may_depend = "return" in filler and body.startswith("{many}")
+        yield Case(f"{helpers}\ndef job(x):\n {lines}\njob(x)", [0, 1], may_depend or "if it's closed")
