@@ -54,7 +54,9 @@ fn Explainer.finding(self, site: EdgeId, route: Route) -> Finding {
     return report.unexamined(@path, line, "can't tell whether this process's pipes are closed")
   }
 
-  if route.doubt is some(id) { return @doubted(line, @graph.edges[id]) }
+  if route.doubt is some(id) {
+    return @doubted(line, @graph.edges[id], route.guesses.has(id))
+  }
 
   last = edges[edges.size - 1]
   loss = @loss(last, route.is_raising)
@@ -101,8 +103,10 @@ fn Explainer.without_asides(self, route: Route) -> List<EdgeId> {
   kept
 }
 
-fn Explainer.doubted(self, line: Int, edge: Edge) -> Finding {
+fn Explainer.doubted(self, line: Int, edge: Edge, is_guess: Bool) -> Finding {
   why = match edge.action {
+    _ if is_guess =>
+      "it depends on how a helper's call ends, and there are too many to check them all"
     :escape(_, why) | :doubt(why) => why
     :export(slot) => {
       name = @names.variables[slot.number].name

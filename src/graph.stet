@@ -46,7 +46,7 @@ pub data Call {
 pub data Binding { parameter: Slot, argument: Slot }
 
 // Where a route stands that has passed over a call.
-pub data PassedCall { call: Call, at: Point, unit: UnitId, line: Int }
+pub data PassedCall { entering: EdgeId, call: Call, at: Point, unit: UnitId, line: Int }
 
 // A place from which a function may be called without being followed, as a callback is.
 pub data IndirectUse { unit: UnitId, line: Int }

@@ -6,8 +6,9 @@ import ./graph { Action, EdgeId, Graph, length_shape }
 import ./names { Slot }
 import ./route { Focus, State }
 import ./search { Route, Verdict }
+import ./unchecked
 
-// Past this many, a call that the file isn't involved in may end in any way that its helper can.
+// Past this many, a call that the file isn't involved in is left unchecked.
 const max_entered = 32
 
 pub fn examine(graph: Graph, site: EdgeId, limit: Int) -> Verdict {
@@ -24,17 +25,18 @@ pub fn examine(graph: Graph, site: EdgeId, limit: Int) -> Verdict {
 
   if search.is_surely_closed(graph, site, limit) { return Verdict { is_reached: true } }
 
-  var remembered = Set<Slot>(), entered = List<EdgeId>()
+  var remembered = Set<Slot>(), entered = List<EdgeId>(), guesses = Set<EdgeId>()
   loop {
     focus = Focus {
       unit: graph.edges[site].unit,
       site,
       remembered: :only(copy remembered),
       entered: copy entered,
+      guesses: copy guesses,
     }
 
     var verdict = search.run(graph, focus, limit)
-    count = remembered.size + entered.size
+    count = remembered.size + entered.size + guesses.size
 
     // A site that the conditions rule out is safe. Only one that's cut off in the graph is suspect.
     if count > 0 { verdict.is_reached = true }
@@ -51,7 +53,11 @@ pub fn examine(graph: Graph, site: EdgeId, limit: Int) -> Verdict {
 
     if verdict.leak is some(leak) {
       match replay(graph, site, leak) {
-        :loses(none) => enter_passed_calls(graph, leak, edit entered)
+        :loses(none) if entered.size < max_entered => enter_passed_calls(graph, leak, edit entered)
+        :loses(none) => {
+          tested = tested_after_open(graph, leak.edges).union(remembered)
+          guesses.add_all(unchecked.guesses_to_doubt(graph, focus, leak, tested, limit))
+        }
         :loses(some(edge)) | :blocked(edge) => {
           remembered.add_all(blamed(graph, leak.edges, edge))
           verdict = Verdict { ..verdict, leak: none, is_complete: false }
@@ -59,7 +65,7 @@ pub fn examine(graph: Graph, site: EdgeId, limit: Int) -> Verdict {
       }
     }
 
-    if remembered.size + entered.size == count { return verdict }
+    if remembered.size + entered.size + guesses.size == count { return verdict }
   }
 }
 
@@ -81,6 +87,7 @@ fn replay(graph: Graph, site: EdgeId, proposed: Route) -> Replay {
     site,
     remembered: :everything,
     entered: proposed.entered,
+    guesses: proposed.guesses,
   }
 
   var state = State.at_start(graph, focus), doubt: EdgeId? = none
@@ -104,8 +111,22 @@ fn blamed(graph: Graph, edges: [EdgeId], failed: EdgeId) -> Set<Slot> {
   if graph.edges[failed].action is :matches(_, _, _) { return held_exceptions(graph, edges) }
 
   :assume(tested, _) = graph.edges[failed].action else return Set()
+  sources_of(graph, edges, [tested])
+}
+
+fn tested_after_open(graph: Graph, edges: [EdgeId]) -> Set<Slot> {
+  var tested = List<Slot>()
+  for id in reverse edges {
+    if graph.edges[id].action is :open(_, _) { break }
+    if graph.edges[id].action is :assume(slot, _) { tested.push(slot) }
+  }
+
+  sources_of(graph, edges, tested)
+}
+
+fn sources_of(graph: Graph, edges: [EdgeId], tested: [Slot]) -> Set<Slot> {
   units = Set.of(edges.map(id => graph.edges[id].unit))
-  var slots = Set.of([tested]), shapes = Set<Text>()
+  var slots = Set.of(tested), shapes = Set<Text>()
   shapes.add(length_shape)  // A test of a value's length is one of the value too.
   loop {
     count = slots.size + shapes.size

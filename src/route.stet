@@ -21,7 +21,8 @@ pub data Focus {
   unit: UnitId,
   site: EdgeId?,
   remembered: Remembered,
-  entered: List<EdgeId> = [],  // calls to go into, though the file isn't involved
+  entered: List<EdgeId> = [],    // calls to go into, though the file isn't involved
+  guesses: Set<EdgeId> = Set(),  // edges that raise a doubt, since they rest on an unchecked call
 }
 
 pub type Remembered = everything | only(Set<Slot>)
@@ -123,6 +124,7 @@ pub fn State.at_start(graph: Graph, focus: Focus) -> State {
 pub fn State.step(edit self, graph: Graph, focus: Focus, id: EdgeId) -> Outcome {
   edge = graph.edges[id]
   @at = edge.to
+  if focus.guesses.has(id) { @is_doubted = true }
   match @learn(edge.action, focus) {
     :fits => {}
     :doubtful => @is_doubted = true

@@ -6,7 +6,13 @@ import ./graph { EdgeId, Graph }
 import ./route { Focus, Key, Move, State }
 
 // With a doubt, the route doesn't show a leak, but only that one can't be ruled out.
-pub data Route { edges: List<EdgeId>, doubt: EdgeId?, is_raising: Bool, entered: List<EdgeId> }
+pub data Route {
+  edges: List<EdgeId>,
+  doubt: EdgeId?,
+  is_raising: Bool,
+  entered: List<EdgeId>,
+  guesses: Set<EdgeId>,
+}
 
 pub data Verdict {
   leak: Route? = none,
@@ -22,7 +28,7 @@ type Arrival { edge: EdgeId, is_doubted: Bool, previous: Int? }
 
 // Routes can multiply without end, so a search gives up after this many states. `limit` is what it
 // may use beyond an allowance for the script's size.
-fn max_states(graph: Graph, limit: Int) -> Int { limit + 10 * graph.edges.size }
+pub fn max_states(graph: Graph, limit: Int) -> Int { limit + 10 * graph.edges.size }
 
 // Whether the verdict owns up to how every route from this state ends, however long it is.
 pub spec fn Verdict.covers(self, graph: Graph, focus: Focus, start: Key) -> Bool {
@@ -119,6 +125,7 @@ pub fn run(graph: Graph, focus: Focus, limit: Int) -> Verdict {
               doubt: steps.first_where(step => step.is_doubted)?.edge,
               is_raising,
               entered: focus.entered,
+              guesses: focus.guesses,
             }
           }
         }

@@ -52,10 +52,19 @@ fn touched(action: Action, tuples: Set<Slot>) -> List<Slot> {
 }
 
 fn may_hold_tuples(graph: Graph) -> Set<Slot> {
-  var copies = Map<Slot, List<Slot>>(), waiting = List<Slot>(), found = Set<Slot>()
+  tuples = graph.edges.filter_map(edge => if edge.action is :pack(tuple, _) { tuple } else { none })
+  reached_by(graph, tuples)
+}
+
+// The slots that the values in these may get to. With `counts_parts`, so may a part of one, or a
+// formula that it's in.
+pub fn reached_by(graph: Graph, sources: [Slot], counts_parts: Bool = false) -> Set<Slot> {
+  var copies = Map<Slot, List<Slot>>(), waiting = copy sources, found = Set<Slot>()
   for edge in graph.edges {
     match edge.action {
-      :pack(tuple, _) => waiting.push(tuple)
+      :recall(to, formula, _) if counts_parts => for from in formula.inputs {
+        copies.get_or_insert(from, []).push(to)
+      }
       :assign(to, from) => copies.get_or_insert(from, []).push(to)
       :enter(call) => {
         copies.get_or_insert(graph.body(call.callee).result, []).push(call.result)

@@ -19,6 +19,13 @@ write("deep", "f = open('a')\nf", ".a()" * 495, "\n", "b + " * 990, "b\n", "1 if
 write("too_deep", "b + " * 1000, "b\n")
 write("doubling", "def g0(f): f.read()\n", *(f"def g{i + 1}(f): g{i}(f); g{i}(f)\n" for i in range(40)), "with open('a') as f: g40(f)\n")
 
+CHECK = "def check(bad):\n    if bad: raise ValueError()\n    return bad\n"
+write("unchecked", CHECK, *(
+    f"def job{i}(p):\n    f = open(p)\n" + f"    {call}\n" * 1000 + f"    {ending}\n"
+    for i, call in enumerate(["check(False)", "if check(False): return"])
+    for ending in ["f.close()", "f.read(); f.close()"]
+))
+
 # Each is a right way to close many files in one `finally`.
 write("cleanups", *(
     "def job(a):\n" + "".join(line.format(i) for line in lines for i in range(20 if "{0}" in line else 1))
@@ -48,3 +55,4 @@ expect_counts deep "1 0 0"
 expect_counts too_deep "0 0 1"
 expect_counts doubling "0 0 1"
 expect_counts cleanups "0 0 0"
+expect_counts unchecked "0 2 4"

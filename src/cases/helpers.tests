@@ -321,3 +321,17 @@ test "a call that's past the 32 that are checked isn't said to fail" {
     "def check(bad):\n    if bad: raise ValueError()\ndef job(p):\n    f = open(p)  # unexamined\n{calls}    f.close()"
   )
 }
+
+test "a leak that's there however the unchecked calls end has a trail that doesn't blame them" {
+  (before, after) = each(("", ""), ("if ", ": return"))
+  calls = List.filled_by(40, n => "    {before}check(False, {n}){after}\n").join("")
+  start =
+    "def check(bad, n):\n    if bad: raise ValueError()\ndef job(p):\n    f = open(p)\n{calls}"
+  expect findings_in(start).map(finding => finding.rank) == [:likely]
+
+  [leak, doubt] =
+    findings_in("{start}    f.read()\n    f.close()") else panic("there are two findings")
+  expect leak.rank == :needs_exception and leak.trail.last()?.source == "f.read()"
+  expect doubt.message
+    == "can't tell whether this is closed: on line 37, it depends on how a helper's call ends, and there are too many to check them all"
+}

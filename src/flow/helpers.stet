@@ -55,13 +55,14 @@ fn Builder.helper_call(edit self, node: Node, helper: Helper) -> Slot {
 
   entry = @entries[Int(helper.unit)]
   @link(entry, node.line, :enter(call), :calls)
-  @emit(node.line, :pass_over(EdgeId.at(@graph.edges, @graph.edges.size - 1)))
+  entering = EdgeId.at(@graph.edges, @graph.edges.size - 1)
+  @emit(node.line, :pass_over(entering))
   for argument in given { @disturb_argument(argument) }
   for binding in call.bindings {
     if @filled.has(binding.parameter) { @emit(node.line, :disturb(binding.argument, :contents)) }
   }
 
-  @graph.passed_calls.push(PassedCall { call, at: @at, unit: @unit, line: node.line })
+  @graph.passed_calls.push(PassedCall { entering, call, at: @at, unit: @unit, line: node.line })
   @at = call.after
   call.result
 }
