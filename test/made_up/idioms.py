@@ -259,6 +259,7 @@ def changed_arguments():
     bodies += [("{1: 1}", body) for body in ["c[1] = 1", "del c[1]", "c[1], n = 1, 1", "c |= {1: 1}", "n = c[1]"]]
     others = ["c[:] = []", "del c[:]", "c += [1]", "d = c; d.clear()", "c = c or []; c.clear()", "add = c.append; add(1)"]
     others += ["[c.append(n) for n in [1]]", "c = list(c); c.clear()", "d = []; d.append(c)", "other.append(1)"]
+    others += ["list.clear(c)", "d, e = c, []; d.clear()", "d, e = c, []; e.clear()", "\n  for d in other, c: d.clear()"]
     bodies += [("[1]", body) for body in others]
     calls = ["change(rows, [])", "change(other=[], c=rows)", "Job.change(rows, [])", "change(rows, [], f)"]
     for (made, body), call in product(bodies, calls):
@@ -299,6 +300,7 @@ def named_handlers():
     values = ["KeyError", "(KeyError,)", "(LookupError, OSError)", "(Exception,)", "(Own, ValueError)", "()"]
     values += ["BASE", "BASE + (KeyError,)", "(*BASE, Own)"]
     places = [("ERRORS = {}", "pass", ""), ("ERRORS: tuple = {}", "pass", ""), ("", "ERRORS = {}", ""), ("", "pass", "ERRORS = {}")]
+    places += [("n, ERRORS = 1, {}", "pass", "")]
     blocks = ["try: raise {}()\n except ERRORS: pass", "with suppress(ERRORS): raise {}()"]
     for value, place, block, raised in product(values, places, blocks, ["KeyError", "ValueError", "Own"]):
         before, inside, after = (text.format(value) for text in place)
