@@ -37,6 +37,7 @@ pub data Body {
 pub data Call {
   callee: UnitId,
   bindings: List<Binding>,
+  filled: List<Slot>,  // the arguments that it may fill or empty
   result: Slot,
   after: Point,
   landing: Point,

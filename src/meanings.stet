@@ -77,7 +77,7 @@ fn Meanings.of_source(self, names: Names, source: Source) -> List<Meaning> {
       @of(names, annotation).map(result_of)
     }
     :receiver(class) => [:instance(class)]
-    :deleted | :other => [:unknown]
+    :item(_) | :deleted | :other => [:unknown]
   }
 }
 

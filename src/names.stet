@@ -14,6 +14,7 @@ pub type Source =
   | imported(Text)   // a full name, such as "os.path"
   | defined(UnitId)  // by def or class
   | assigned(Node)
+  | item(Node)  // of a tuple or a list that's written out, by a `for` or an unpacking
   | parameter(Node)
   | receiver(class: UnitId)  // a method's self
   | deleted                  // by `del`, or at the end of a handler
@@ -50,6 +51,7 @@ pub type Names {
   unit_by_node: Map<Int, UnitId> = Map(),
   members: Map<Text, List<Slot>> = Map(),  // every class's variables, by name
   mixins: Set<Text> = Set(),               // the names of bases that come before another
+  items_by_target: Map<Int, List<Node>> = Map(),
   nonlocal_bindings: List<Binding> = [],
   changed_in_place: List<(ScopeId, Text)> = [],
 }
@@ -195,6 +197,7 @@ fn Names.bind(edit self, scope: ScopeId, name: Str, take source: Source) {
 
 fn Names.visit(edit self, node: Node, scope: ScopeId) {
   @scope_by_node[node.id] = scope
+  @pair_items(node)
   match node.kind {
     :function_def | :async_function_def | :lambda | :class_def =>
       return @visit_definition(node, scope)
@@ -206,6 +209,11 @@ fn Names.visit(edit self, node: Node, scope: ScopeId) {
     :nonlocal => @scopes[scope].nonlocals.extend(node.words)
     :parameter => @bind(scope, node.word(), :parameter(node))
     :identifier if node.words.last() == "Del" => @bind(scope, node.word(), :deleted)
+    :identifier if @items_by_target.has(node.id) => {
+      for item in @items_by_target.swap_remove(node.id) else [] {
+        @bind(scope, node.word(), :item(item))
+      }
+    }
     :identifier => if node.words.last() != "Load" { @bind(scope, node.word(), :other) }
     :attribute | :subscript => if node.words.last() != "Load" or library.is_mutator(node.word()) {
       var root = node
@@ -220,6 +228,23 @@ fn Names.visit(edit self, node: Node, scope: ScopeId) {
   }
 
   for child in node.children { @visit(child, scope) }
+}
+
+// Notes what each target gets in `for x in a, b` or `x, y = a, b`.
+fn Names.pair_items(edit self, node: Node) {
+  if node.kind is not :for_stmt | :comprehension | :assign { return }
+  items = written_items(node.optional("iter") else node.child("value")) else return
+  if node.optional("target") is some(target) { @items_by_target[target.id] = items }
+  for target in node.all("targets") {
+    parts = written_items(target) else continue
+    if parts.size != items.size { continue }
+    for index, part in parts { @items_by_target[part.id] = [items[index]] }
+  }
+}
+
+fn written_items(node: Node) -> List<Node>? {
+  is_plain = not node.children.is_empty() and node.children.all(item => item.kind != :starred)
+  if node.kind is :tuple | :list and is_plain { node.children } else { none }
 }
 
 fn Names.visit_definition(edit self, node: Node, outer: ScopeId) {

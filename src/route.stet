@@ -233,9 +233,11 @@ pub fn State.step(edit self, graph: Graph, focus: Focus, id: EdgeId) -> Outcome 
     :pass_over(entering) => {
       if @enters(graph, focus, entering) { return :stops }
       if @is_involved_in(graph, graph.call_at(entering)) { @is_doubted = true }
+      @disturb_filled(graph.call_at(entering))
     }
     :leave if @calls.pop() is some(entering) => {
       call = graph.call_at(entering)
+      @disturb_filled(call)
       if @rising is none { @assign(focus, call.result, graph.body(edge.unit).result) }
       @drop_slots(focus, slot => slot.owner == edge.unit)
       @at = if @rising is none { call.after } else { call.landing }
@@ -301,6 +303,10 @@ fn State.assign(edit self, focus: Focus, to: Slot, from: Slot) {
   // The value may now be changed through a slot that isn't watched.
   @known.disturb(from, :contents)
   @known.forget(to)
+}
+
+fn State.disturb_filled(edit self, call: Call) {
+  for argument in call.filled { @known.disturb(argument, :contents) }
 }
 
 // Updates what's known of values other than the file.

@@ -224,7 +224,7 @@ fn Builder.classes_of(self, handled: Node) -> List<Class> {
 fn Builder.written_out(self, expression: Node) -> Node {
   var node = expression, seen = Set<Slot>()
   while node.kind == :identifier and @names.slot(node, node.word()) is some(slot) {
-    [:assigned(value)] = @names.variables[slot.number].sources else break
+    [:assigned(value) | :item(value)] = @names.variables[slot.number].sources else break
     if not seen.add(slot) { break }
     node = value
   }

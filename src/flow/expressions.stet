@@ -110,7 +110,6 @@ fn Builder.check_mention(edit self, node: Node) {
 fn Builder.attribute(edit self, node: Node) -> Slot {
   @check_mention(node)
   object = @object_of(node)
-  if filled_by(node) is some(collection) { @disturb(collection, object, :contents) }
   match node.word() {
     "buffer" | "raw" | "file" => return @wrapped(node.line, object)
     "close" | "__exit__" => @emit(node.line, :escape(object, "its close method is passed on"))

@@ -10,6 +10,9 @@ fn Builder.find_filled_parameters(edit self, node: Node) {
 fn filled_by(node: Node) -> Node? {
   match node.kind {
     :attribute if library.is_mutator(node.word()) => node.child("value")
+    :call
+      if filled_by(node.child("func")) is some(class) and class.word() is "list" | "dict" | "set" =>
+        node.optional("args")
     :subscript if node.word() != "Load" => node.child("value")
     :aug_assign if makes_collection(node.child("value")) => node.child("target")
     else => none
@@ -29,7 +32,7 @@ fn Builder.parameters_behind(self, expression: Node) -> List<Slot> {
     is_new = seen.add(slot)
     for source in @names.variables[slot.number].sources {
       match source {
-        :assigned(value) => if is_new { waiting.push(value) }
+        :assigned(value) | :item(value) => if is_new { waiting.push(value) }
         // Once it has been assigned to, as in `rows = list(rows)`, it's no longer the argument.
         :parameter(_) | :receiver(_) => if not @names.is_surely_bound(node, slot) {
           found.push(slot)

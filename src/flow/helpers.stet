@@ -44,9 +44,11 @@ fn Builder.helper_call(edit self, node: Node, helper: Helper) -> Slot {
   given.append(@arguments(node))
   for argument in given { @check_driver(argument.node) }
   bindings = @bind(node, helper.unit, given)
+  filled = bindings.filter(pair => @filled.has(pair.parameter)).map(pair => pair.argument)
   call = Call {
     callee: helper.unit,
     bindings,
+    filled,
     result: @temporary(),
     after: @point(),
     landing: @landing(),
@@ -58,10 +60,6 @@ fn Builder.helper_call(edit self, node: Node, helper: Helper) -> Slot {
   entering = EdgeId.at(@graph.edges, @graph.edges.size - 1)
   @emit(node.line, :pass_over(entering))
   for argument in given { @disturb_argument(argument) }
-  for binding in call.bindings {
-    if @filled.has(binding.parameter) { @emit(node.line, :disturb(binding.argument, :contents)) }
-  }
-
   @graph.passed_calls.push(PassedCall { entering, call, at: @at, unit: @unit, line: node.line })
   @at = call.after
   call.result

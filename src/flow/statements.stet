@@ -85,10 +85,6 @@ fn Builder.assignment(edit self, node: Node) {
 
 fn Builder.update(edit self, node: Node) {
   target = node.child("target")
-  if target.kind == :identifier and filled_by(node) is not none {
-    @emit(node.line, :disturb(@variable(target, target.word()), :contents))
-  }
-
   is_growing =
     node.word() == "Add" and @constant_of(node.child("value")) is some(:number(step)) and step > 0
   if is_growing and target.kind == :identifier {
