@@ -3,6 +3,8 @@
 set -eu
 
 python3 - <<'PYTHON'
+import os
+
 def write(name, *parts):
     with open(name + ".py", "w") as file:
         file.write("".join(parts))
@@ -26,6 +28,11 @@ write("unchecked", CHECK, *(
     for ending in ["f.close()", "f.read(); f.close()"]
 ))
 
+for i in range(300):
+    os.makedirs(f"folders/{i}")
+    write(f"folders/{i}/logs", "LOG = open('a')\n")
+    write(f"folders/{i}/night", "import logs\n", "logs.LOG.close()\n" * (i % 2))
+
 # Each is a right way to close many files in one `finally`.
 write("cleanups", *(
     "def job(a):\n" + "".join(line.format(i) for line in lines for i in range(20 if "{0}" in line else 1))
@@ -41,7 +48,8 @@ PYTHON
 
 # The counts are of likely leaks, leaks that need an exception, and what's unexamined.
 expect_counts() {
-  found=$("$PROGRAM" "$1.py" | tail -n 1 | sed 's/.*: //; s/[^0-9 ]//g' | xargs)
+  if [ -d "$1" ]; then path=$1; else path=$1.py; fi
+  found=$("$PROGRAM" "$path" | tail -n 1 | sed 's/.*: //; s/[^0-9 ]//g' | xargs)
   [ "$found" = "$2" ] || { echo "$1: expected $2, got $found"; exit 1; }
 }
 
@@ -56,3 +64,4 @@ expect_counts too_deep "0 0 1"
 expect_counts doubling "0 0 1"
 expect_counts cleanups "0 0 0"
 expect_counts unchecked "0 2 4"
+expect_counts folders "150 0 150"
