@@ -1,6 +1,8 @@
 # Notes
 
 ## Open questions about the spec
+- Should a `close()` fail for a handler that's around the call of the function that has the file? It doesn't, just as a `del` doesn't. Otherwise one `try: main()` would make a leak of every two closes in a row.
+- Should `asyncio.wait_for(p.communicate(), 5)` count as a timeout? It's silent, against rule 9, since only `communicate()`'s own timeout was to change. It could be unexamined.
 - Should a call's stored result agree with a later call's? After `v = d.get(k)`, an open under `if d.get(k)` and a close under `if v` is reported as a leak, and so is the same with `len()`. It could be unexamined.
 - Is `Popen(cmd, stdout=out)` or `Popen(cmd, **options)` "given `PIPE`", when the value isn't known? It's taken to be only if one of the given scripts has a `PIPE` that doesn't go straight to subprocess. Otherwise it's silent.
 
