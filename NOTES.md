@@ -1,10 +1,8 @@
 # Notes
 
 ## Open questions about the spec
-- Should a `close()` fail for a handler that's around the call of the function that has the file? It doesn't, just as a `del` doesn't. Otherwise one `try: main()` would make a leak of every two closes in a row.
-- Should `asyncio.wait_for(p.communicate(), 5)` count as a timeout? It's silent, against rule 9, since only `communicate()`'s own timeout was to change. It could be unexamined.
-- Should a call's stored result agree with a later call's? After `v = d.get(k)`, an open under `if d.get(k)` and a close under `if v` is reported as a leak, and so is the same with `len()`. It could be unexamined.
-- Is `Popen(cmd, stdout=out)` or `Popen(cmd, **options)` "given `PIPE`", when the value isn't known? It's taken to be only if one of the given scripts has a `PIPE` that doesn't go straight to subprocess. Otherwise it's silent.
+- Does a loop that closes a collection's files close them all when a handler is waiting for one of those closes to fail? The ticket says that such a loop closes them all, but the rest would really stay open, against rule 11. That route is unexamined.
+- Is a handler a leak if its `addHandler` runs again, but the script still has it and closes it later on every route? The ticket says so, but rule 12 doesn't, so it's silent.
 
 ## Rules that must always hold
 1. A file that's closed on every route is never reported as a leak.
@@ -13,10 +11,13 @@
 4. A trail is a route that the script can take, from the open to where the file is lost.
 5. Likely leaks come before those that need an exception.
 6. My scripts are never run or changed, and a tree from the parser isn't used until its node kinds and depth are checked.
-7. A file that the script never closes is a leak, though CPython may close it. That includes `open(p).read()`, and a file that's still open when the script ends.
+7. A file that the script never closes is a leak, though CPython may close it. That includes `open(p).read()`, and a file that's still open when the script ends, apart from a logger's handler that was added just once.
 8. A route through a `raise` or a `sys.exit()` needs an exception.
 9. A script never gets the all-clear if it may leave open a sqlite3 connection, a process's pipe, a file from `argparse.FileType` or another of the standard library's handles. README.md says what an all-clear doesn't cover.
 10. A connection that's closed on every route is never reported as a leak, and one that a helper returns is its caller's to close.
+11. A file that an object or a collection may leave open, or a handler that may pile up, never gets the all-clear.
+12. A kept file that's closed on every route is never reported as a leak.
+13. Closing one object or collection never counts as closing a file that only another holds.
 
 ## Other rules
 - A sqlite3 connection counts as a file in all of these rules. Only `":memory:"` written in the call itself opens nothing, and not a variable that holds it, or a `file:` URI.
@@ -32,7 +33,7 @@
 - Cursors aren't followed. In a script that closes some `x.connection`, or assigns it to a name, a connection that isn't seen to be closed after it gets a cursor is unexamined.
 - Passing on the sqlite3 module itself, to a helper, an attribute or a collection, is unexamined.
 - Closing a `Popen`'s pipes one by one leaves it unexamined, and so does a route that can raise before `communicate()`. One that a helper returns is its caller's. asyncio's subprocesses have the same rules.
-- A `communicate()` can time out unless its timeout is missing or known to be None, so one with `*` or `**` can. That leaves the process unexamined, unless a `with` or a later `communicate()` without a timeout covers the route. After a timeout, the process's `kill()` and `terminate()` are taken not to fail, but any other call still can.
+- A `communicate()` can time out unless its timeout is missing or known to be None, so one with `*` or `**` can. So can one that's given to `asyncio.wait_for` with a timeout. That leaves the process unexamined, unless a `with` or a later `communicate()` without a timeout covers the route. After a timeout, the process's `kill()` and `terminate()` are taken not to fail, but any other call still can.
 - A handle that's treated as a socket is closed by its own methods, such as an SMTP client's `quit()`, an IMAP client's `logout()` but not its `close()`, or a `fileinput.close()` in the same function. Reading it to the end doesn't count. Nor does `if box: box.close()`, since an empty mailbox is false.
 - A method named `accept`, `makefile`, `dup`, `wrap_socket` or `Pool` is taken to give a handle if the script imports socket, ssl or multiprocessing, whichever has it.
 - Each place that opens a file, or gets one from a helper, is reported as a leak at most once, by its shortest route with the fewest exceptions. It may be listed as unexamined as well, for another route.
@@ -52,3 +53,7 @@
 - In a folder, a script is a file that ends in .py or .pyw, or whose #! line mentions python. .git, .hg, .svn and __pycache__ are skipped. A link to a folder, a link that leads outside, and a folder with no scripts are unexamined.
 - Paths that differ only by `./` parts or repeated slashes are one script, which is reported and counted once, under the first spelling met. One that can't be read is listed once too.
 - Python 2, and syntax that's newer than 3.11, are unexamined.
+- A file that a method stores in `self.name` belongs to its object, and whoever makes the object must close it. Replacing the attribute loses it, and so does an exception that leaves `__init__`. It's unexamined if the script never makes one, another script uses the class, or the class has a base other than `object`, a subclass, a decorator or `__del__`.
+- A list or a dict that's made in a variable holds the files that a literal, a comprehension, `append` or setting an item puts there, and a loop that does nothing but close each one closes them all. Removing or closing only some, passing it to code that isn't followed, and setting an item that may hold an open file without a `key not in` are unexamined.
+- A file handler on a logger from `getLogger` is a leak if its `addHandler` runs again while it's open, and is silent if it's added once. It's unexamined if its function is never called or has callers that aren't followed, unless it's closed or shown to leak.
+- `if not log.handlers` and `if not log.hasHandlers()` have a handler added once, if the logger's name is a literal, `__name__` or missing. Other names, and other uses of those two, leave it unexamined.
