@@ -43,7 +43,10 @@ pub fn catch_of(thrown: Thrown, handled: [Class]) -> Catch {
   :named(raised) = thrown else return if catches_errors { :always } else { :maybe }
 
   if raised.is_among(handled) { return :always }
-  if raised == timeout and not handled.any(Class.is_computed) { return :not_ever }
+  if (raised == timeout or raised == async_timeout) and not handled.any(Class.is_computed) {
+    return :not_ever
+  }
+
   if not raised.is_complete {
     return if catches_errors { :always } else { :unsure }
   }
@@ -143,6 +146,15 @@ const subclasses: List<(Text, Text)> = [
 pub const timeout = Class {
   lineage: [
     "subprocess.TimeoutExpired", "subprocess.SubprocessError", "Exception", "BaseException",
+  ],
+  is_complete: true,
+}
+
+// What asyncio.wait_for() raises. The first four names are one class.
+pub const async_timeout = Class {
+  lineage: [
+    "TimeoutError", "asyncio.TimeoutError", "asyncio.exceptions.TimeoutError",
+    "concurrent.futures.TimeoutError", "OSError", "Exception", "BaseException",
   ],
   is_complete: true,
 }

@@ -105,3 +105,35 @@ test "a Popen that's called out of sight is unexamined" {
     class Child(subprocess.Popen): pass  # unexamined
     """)
 }
+
+test "asyncio.wait_for gives a communicate() a timeout" {
+  check("""
+    import asyncio
+    from asyncio import create_subprocess_exec as start, wait_for
+    from asyncio.subprocess import PIPE
+    async def gives_up(cmd, seconds):
+        p = await start(cmd, stdout=PIPE)  # unexamined
+        await asyncio.wait_for(p.communicate(), {each("5", "timeout=seconds", "seconds + 1")})
+
+    async def by_name(cmd):
+        p = await start(cmd, stdout=PIPE)  # unexamined
+        talk = p.communicate()
+        await wait_for(talk, 5)
+
+    async def patient(cmd):
+        p = await start(cmd, stdout=PIPE)
+        await wait_for(p.communicate(), timeout=None)
+
+    async def kills(cmd):
+        p = await start(cmd, stdout=PIPE)
+        try: await wait_for(p.communicate(), 5)
+        except {each("asyncio.TimeoutError", "TimeoutError", "Exception")}:
+            p.kill()
+            await p.communicate()
+
+    async def wrong_handler(cmd):
+        p = await start(cmd, stdout=PIPE)  # unexamined
+        try: await wait_for(p.communicate(), 5)
+        except asyncio.CancelledError: await p.communicate()
+    """)
+}

@@ -88,7 +88,7 @@ fn Builder.method_call(edit self, node: Node, callee: Node) -> Slot {
         @check_cursor(callee, object)
         @disturb(callee.child("value"), object, :contents)
         arguments = @arguments(node)
-        if callee.word() == "communicate" { @may_time_out(node.line, object, arguments) }
+        if callee.word() == "communicate" { @may_time_out(node, object, arguments) }
         if library.is_closing_method(callee.word()) {
           @emit(node.line, :close(object, callee.word()))
         }

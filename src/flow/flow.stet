@@ -60,6 +60,7 @@ type Builder {
   constants: Map<Slot, Constant> = Map(),  // the temporaries that only ever hold one
   close_errors: Map<Slot, Slot> = Map(),   // for each variable that a `finally` closes
   filled: Set<Slot> = Set(),               // the parameters that their function may fill or empty
+  waits: Map<Int, Node> = Map(),           // the asyncio.wait_for() that each call is given to
   closes_through_cursors: Bool = false,
   is_in_loop_test: Bool = false,
   awaited: Int? = none,          // the node after the latest `await`
@@ -89,6 +90,7 @@ pub fn build(names: Names, outside: Outside = Outside {}) -> Graph {
   builder.closes_through_cursors = has_node(root, node => builder.may_close_through_cursor(node))
   builder.graph.has_loose_pipe = outside.has_loose_pipe or builder.has_loose_pipe(root)
   builder.find_filled_parameters(root)
+  if builder.imported.has("asyncio") { builder.find_waits(root) }
 
   for _ in names.units { builder.entries.push(builder.point()) }
   for id: UnitId, unit in names.units { builder.add_body(id, unit.node) }

@@ -33,19 +33,44 @@ fn Builder.split_by_pipes(edit self, line: Int, arguments: [Argument], unpiped: 
 }
 
 // A communicate() that times out raises before it has closed the pipes.
-fn Builder.may_time_out(edit self, line: Int, process: Slot, arguments: [Argument]) {
+fn Builder.may_time_out(edit self, call: Node, process: Slot, arguments: [Argument]) {
+  if @waits.get(call.id) is some(wait) {
+    given = argument_node(wait, 1, "timeout")
+    is_plain = given is some(node) and node.kind is :identifier | :constant
+    seconds: Slot? = if is_plain and given is some(node) { @value(node) } else { none }
+    @time_out(call.line, process, seconds, thrown.async_timeout)
+  }
+
   is_spread = arguments.any(argument => argument.keyword == "" or argument.node.kind == :starred)
   timeout = argument_for(arguments, 1, "timeout")?.value
-  if timeout is none and not is_spread { return }
+  if timeout is not none or is_spread { @time_out(call.line, process, timeout, thrown.timeout) }
+}
 
+fn Builder.time_out(edit self, line: Int, process: Slot, timeout: Slot?, take raised: Class) {
   start = @at
   @emit(line, :time_out(process))
   if timeout is some(seconds) {
     @emit(line, :assume(seconds, Fact { test: :same(:null), holds: false }))
   }
 
-  @throw(line, :raise(:named(thrown.timeout)), :may_raise)
+  @throw(line, :raise(:named(raised)), :may_raise)
   @at = start
+}
+
+fn Builder.find_waits(edit self, node: Node) {
+  if node.kind == :call
+      and @meanings.external_name(@names, node.child("func")) is some(name)
+      and name is "asyncio.wait_for" | "asyncio.tasks.wait_for" | "wait_for"
+      and argument_node(node, 0, "fut") is some(awaited) {
+    @waits[@written_out(awaited).id] = node
+  }
+
+  for child in node.children { @find_waits(child) }
+}
+
+fn argument_node(call: Node, position: Int, keyword: Str) -> Node? {
+  call.all("args").get(position)
+    else call.all("keywords").first_where(given => given.word() == keyword)?.child("value")
 }
 
 // Killing a process that has timed out is taken not to fail, since that's how it's cleaned up.
