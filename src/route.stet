@@ -1,6 +1,7 @@
 // Follows one file along one route. `State.step` is the only place that says what an edge does.
 import ./facts
 import ./graph { Action, Call, EdgeId, Graph, Jump, Point }
+import ./holders { Holders, Place }
 import ./knowledge { Knowledge }
 import ./library { Opener }
 import ./names { Slot, UnitId }
@@ -27,23 +28,13 @@ pub data Focus {
 
 pub type Remembered = everything | only(Set<Slot>)
 
-// A slot that refers to the file.
-pub data Holder { slot: Slot, place: Place }
-
-// Where the file is in a slot's value.
-pub data Place {
-  item: Int? = none,         // its position, if the value is a tuple
-  is_managed: Bool = false,  // It's inside a contextlib.closing.
-  wrapper: EdgeId? = none,   // the latest step that may have put another object in front of it
-}
-
 pub data State {
   at: Point,
   calls: List<EdgeId> = [],  // those that have been entered, outermost first
   opened: Opener? = none,
-  is_overdue: Bool = false,    // What was opened is a process, and it has timed out.
-  is_in_site: Bool = false,    // The route hasn't yet come back from the call that's its site.
-  holders: List<Holder> = [],  // in order
+  is_overdue: Bool = false,  // What was opened is a process, and it has timed out.
+  is_in_site: Bool = false,  // The route hasn't yet come back from the call that's its site.
+  holders: Holders = Holders(),
   rising: Raised? = none,
   pending: List<(Slot, Pending)> = [],
   known: Knowledge = Knowledge(),
@@ -57,7 +48,7 @@ pub data Key {
   opened: Opener?,
   is_overdue: Bool,
   is_in_site: Bool,
-  holders: List<Holder>,
+  holders: Holders,
   rising: Raised?,
   pending: List<(Slot, Pending)>,
   known: knowledge.Key,
@@ -131,27 +122,17 @@ pub fn State.step(edit self, graph: Graph, focus: Focus, id: EdgeId) -> Outcome 
     :contradicts => return :stops
   }
 
+  @holders.follow(edge.action, id)
   match edge.action {
     :nothing | :increase(_) | :record(_, _) | :disturb(_, _) => {}
-    :fresh(slot) | :constant(slot, _) | :recall(slot, _, _) => @set_holder(slot, [])
+    :fresh(_)
+      | :constant(_, _)
+      | :recall(_, _, _)
+      | :wrap(_, _)
+      | :manage(_)
+      | :take_item(_, _, _) => {}
+    :pack(_, items) => if items.any(item => @is_tuple(item)) { @is_doubted = true }
     :assign(to, from) => @assign(focus, to, from)
-    :wrap(to, from) =>
-      @set_holder(to, @places_in(from).map(place => Place { ..place, wrapper: id }))
-    :manage(slot) => if @is_file(slot) {
-      @set_holder(slot, [Place { is_managed: true, wrapper: id }])
-    }
-    :pack(tuple, items) => {
-      if items.any(item => @is_tuple(item)) { @is_doubted = true }
-      var places = List<Place>()
-      for index, item in items {
-        if @place_at(item, none) is some(place) { places.push(Place { ..place, item: index }) }
-      }
-
-      @set_holder(tuple, places)
-    }
-    :take_item(to, tuple, index) => if @place_at(tuple, index) is some(place) {
-      @set_holder(to, [Place { ..place, item: none }])
-    }
     :spill(slot) => if @is_tuple(slot) { @is_doubted = true }
     :is_other_than_tuple(slot) => if @is_tuple(slot) { return :stops }
     :drop_temporaries(first) =>
@@ -159,7 +140,7 @@ pub fn State.step(edit self, graph: Graph, focus: Focus, id: EdgeId) -> Outcome 
     :open(slot, opener) => {
       if not @may_open(graph, focus, id) { return :stops }
       @opened = opener
-      @set_holder(slot, [Place {}])
+      @holders.set(slot, [Place {}])
       if not opener.is_sure { @is_doubted = true }
     }
     :close(slot, method) => if @is_closed_by(slot, method) { return :stops }
@@ -172,13 +153,13 @@ pub fn State.step(edit self, graph: Graph, focus: Focus, id: EdgeId) -> Outcome 
     :doubt(_) => if @is_open() { @is_doubted = true }
     :assume(slot, fact) => if @is_file(slot) and not @fits_file(fact) { return :stops }
     :compare(left, right, is_same) => match (@is_file(left), @is_file(right)) {
-      (true, true) if @places_in(left) != @places_in(right) => @is_doubted = true
+      (true, true) if @holders.places_in(left) != @holders.places_in(right) => @is_doubted = true
       (true, true) => if not is_same { return :stops }
       (false, false) => {}
       // A file that has been out of sight may have come back under the other name.
       else => if is_same and not @is_doubted { return :stops }
     }
-    :has_attribute(slot, name, holds) => if @place_at(slot, none) is some(place) {
+    :has_attribute(slot, name, holds) => if @holders.place_at(slot, none) is some(place) {
       if place.is_managed or not @opener().surely_has(name) {
         @is_doubted = true
       } else if not holds {
@@ -245,7 +226,7 @@ pub fn State.step(edit self, graph: Graph, focus: Focus, id: EdgeId) -> Outcome 
     :leave => {
       if not @is_open() { return :stops }
       if @rising is none and @holds(graph.body(edge.unit).result) { return :handed_on }
-      is_kept = @holders.any(holder => holder.slot.owner != edge.unit)
+      is_kept = @holders.any(slot => slot.owner != edge.unit)
       return if is_kept and not graph.body(edge.unit).has_unseen_callers {
         :handed_on
       } else {
@@ -260,7 +241,7 @@ pub fn State.step(edit self, graph: Graph, focus: Focus, id: EdgeId) -> Outcome 
   }
 
   if @calls.is_empty() { @is_in_site = false }
-  if @holders.any(holder => graph.exposed.has(holder.slot)) { @is_doubted = true }
+  if @holders.any(slot => graph.exposed.has(slot)) { @is_doubted = true }
   :goes_on
 }
 
@@ -279,7 +260,7 @@ fn State.enters(self, graph: Graph, focus: Focus, entering: EdgeId) -> Bool {
 }
 
 fn State.is_involved_in(self, graph: Graph, call: Call) -> Bool {
-  @holders.any(holder => graph.body(call.callee).touches.has(holder.slot))
+  @holders.any(slot => graph.body(call.callee).touches.has(slot))
     or call.bindings.any(binding => @holds(binding.argument))
 }
 
@@ -297,7 +278,7 @@ fn State.is_running(self, graph: Graph, focus: Focus, unit: UnitId) -> Bool {
 }
 
 fn State.assign(edit self, focus: Focus, to: Slot, from: Slot) {
-  @set_holder(to, @places_in(from))
+  @holders.assign(to, from)
   if focus.remembers_all([to, from]) { return @known.assign(to, from) }
 
   // The value may now be changed through a slot that isn't watched.
@@ -365,38 +346,24 @@ fn Focus.remembers(self, slot: Slot) -> Bool {
 
 fn Focus.remembers_all(self, slots: [Slot]) -> Bool { slots.all(slot => @remembers(slot)) }
 
-fn State.holds(self, slot: Slot) -> Bool { @holders.any(holder => holder.slot == slot) }
+fn State.holds(self, slot: Slot) -> Bool { @holders.has(slot) }
 
-fn State.is_file(self, slot: Slot) -> Bool { @place_at(slot, none) is not none }
+fn State.is_file(self, slot: Slot) -> Bool { @holders.is_held_by(slot) }
 
 fn State.fits_file(self, fact: facts.Fact) -> Bool {
   facts.fits_open_file(fact) or (@opener() is :collection | :shelf and fact.test == :is_true)
 }
 
 fn State.is_closed_by(self, slot: Slot, method: Str) -> Bool {
-  place = @place_at(slot, none) else return false
+  place = @holders.place_at(slot, none) else return false
   @opener()
     .is_closed_by(if place.is_managed and method == library.with_exit { "close" } else { method })
 }
 
-fn State.is_tuple(self, slot: Slot) -> Bool { @holds(slot) and not @is_file(slot) }
-
-fn State.place_at(self, slot: Slot, item: Int?) -> Place? {
-  @holders.first_where(holder => holder.slot == slot and holder.place.item == item)?.place
-}
-
-fn State.places_in(self, slot: Slot) -> List<Place> {
-  @holders.filter(holder => holder.slot == slot).map(holder => holder.place)
-}
-
-fn State.set_holder(edit self, slot: Slot, places: [Place]) {
-  @holders.retain(holder => holder.slot != slot)
-  for place in places { @holders.push(Holder { slot, place }) }
-  @holders.sort_by(holder => holder.slot.number)
-}
+fn State.is_tuple(self, slot: Slot) -> Bool { @holders.is_in_tuple(slot) }
 
 fn State.drop_slots(edit self, focus: Focus, is_dropped: fn(Slot) -> Bool) {
-  @holders.retain(holder => not is_dropped(holder.slot))
+  @holders.drop(is_dropped)
   @pending.retain(((slot, _)) => not is_dropped(slot))
 
   // A dropped slot is written before it's next read, so this only helps a search's routes to merge.
