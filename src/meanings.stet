@@ -66,6 +66,19 @@ pub fn Meanings.external_name(self, names: Names, node: Node) -> Text? {
   if @of(names, node) is [:external(name)] { name } else { none }
 }
 
+// The script's class that this name stands for, as a class method's `cls` does.
+pub fn Meanings.class_named(self, names: Names, node: Node) -> UnitId? {
+  if node.kind != :identifier { return none }
+  slot = try names.slot(node, node.word())
+  match @by_variable[slot.number] {
+    [:class(class)] => class
+    [:instance(class)]
+      if names.variables[slot.number].sources is [:receiver(_)]
+        and names.class_with_self(slot) is none => class
+    else => none
+  }
+}
+
 fn Meanings.of_source(self, names: Names, source: Source) -> List<Meaning> {
   match source {
     :imported(name) => [:external(name)]

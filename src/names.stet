@@ -129,6 +129,19 @@ pub fn Names.member(self, class: UnitId, name: Str) -> Slot? {
   if is_overridden { none } else { slots.first_where(slot => slot.owner == class) }
 }
 
+// The function that a class's own body defines by this name, if it binds the name to nothing else.
+pub fn Names.method(self, class: UnitId, name: Str) -> UnitId? {
+  slot = try (try @members.get(name)).first_where(slot => slot.owner == class)
+  [:defined(unit)] = @variables[slot.number].sources else return none
+  if @units[unit].node.kind == :class_def { none } else { unit }
+}
+
+// The class whose method has this variable as its `self`.
+pub fn Names.class_with_self(self, slot: Slot) -> UnitId? {
+  [:receiver(class)] = @variables[slot.number].sources else return none
+  if is_decorated_as(@units[slot.owner].node, "classmethod") { none } else { class }
+}
+
 pub fn Names.has_member(self, name: Str) -> Bool { @members.has(name) }
 
 // Each part of each name that's imported.
@@ -150,6 +163,13 @@ pub fn Unit.name(self) -> Text {
     :class_def => "class {@node.word()}"
     else => "{@node.word()}()"
   }
+}
+
+// The parameter that gets an argument. It's none if that goes to *args or **options.
+pub fn Unit.parameter_for(self, position: Int, keyword: Text?) -> Node? {
+  signature = @node.child("args")
+  name = keyword else return (signature.all("posonlyargs") + signature.all("args")).get(position)
+  (signature.all("args") + signature.all("kwonlyargs")).first_where(each => each.word() == name)
 }
 
 fn Names.look_up(self, start: ScopeId, name: Str) -> Slot? {

@@ -69,16 +69,10 @@ fn Builder.helper_call(edit self, node: Node, helper: Helper) -> Slot {
 fn Builder.bind(edit self, call: Node, unit: UnitId, given: [Argument]) -> List<Binding> {
   signature = @names.units[unit].node.child("args")
   positional = signature.all("posonlyargs") + signature.all("args")
-  named = signature.all("args") + signature.all("kwonlyargs")
 
   var values = Map<Int, Slot>()  // by the parameter's node
   for index, argument in given {
-    parameter = match argument.keyword {
-      none => positional.get(index)
-      some(keyword) => named.first_where(candidate => candidate.word() == keyword)
-    }
-
-    if parameter is some(found) {
+    if @names.units[unit].parameter_for(index, argument.keyword) is some(found) {
       values[found.id] = argument.value
     } else {
       @pass_away(call, [argument])

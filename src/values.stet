@@ -1,0 +1,175 @@
+// What each expression may be, whichever route is taken, as far as keeping files goes. This only
+// chooses what's worth following. A route that meets something that was missed here raises a doubt.
+import ./library
+import ./meanings { Meanings }
+import ./names { Names, Slot, UnitId }
+import ./tree { Node }
+
+// A tuple has the sorts of its items.
+pub type Sort = file | object(class: UnitId)
+
+// Somewhere that a value can be. Attributes are only told apart by name.
+type Cell = variable(Slot) | result(UnitId) | attribute(Text) | node(id: Int)
+
+pub type Values { sorts: Map<Cell, Set<Sort>> = Map(), stores: List<Store> = [] }
+
+// An assignment to an attribute.
+data Store { target: Node, value: List<Cell> }
+
+type Solver {
+  names: read Names,
+  meanings: read Meanings,
+  imported: Set<Text>,
+  values: Values = Values {},
+  flows: Map<Cell, List<Cell>> = Map(),
+  calls: Map<Cell, List<(Text, Node)>> = Map(),  // the methods that are called on each cell
+  waiting: List<(Cell, Sort)> = [],
+}
+
+pub fn Values.new(names: Names, meanings: Meanings) -> Values {
+  var solver = Solver { names, meanings, imported: names.imported_words() }
+  for variable in names.variables {
+    if names.class_with_self(variable.slot) is some(class) {
+      solver.add(:variable(variable.slot), :object(class))
+    }
+  }
+
+  solver.visit(names.units[0].node, UnitId.at(names.units, 0))
+  while solver.waiting.pop() is some((cell, sort)) { solver.spread(cell, sort) }
+  solver.values
+}
+
+pub fn Values.of(self, names: Names, node: Node) -> List<Sort> { @in_cells(cells_of(names, node)) }
+
+// The targets that may be given a file.
+pub fn Values.file_targets(self) -> List<Node> {
+  @stores.filter(store => @in_cells(store.value).has(:file)).map(store => store.target)
+}
+
+fn Values.in_cells(self, cells: [Cell]) -> List<Sort> {
+  Set.of(cells.flat_map(cell => @sorts.get(cell)?.keys() else [])).keys()
+}
+
+fn cells_of(names: Names, node: Node) -> List<Cell> {
+  match node.kind {
+    :identifier => if names.slot(node, node.word()) is some(slot) { [:variable(slot)] } else { [] }
+    :attribute if node.word() is "buffer" | "raw" | "file" =>
+      cells_of(names, node.child("value")) + [:attribute(node.word())]
+    :attribute => [:attribute(node.word())]
+    :named_expr | :await | :subscript => cells_of(names, node.child("value"))
+    :tuple | :bool_op | :if_exp =>
+      node.children.filter(child => child.field != "test").flat_map(child => cells_of(names, child))
+    :call => [:node(node.id)]
+    else => []
+  }
+}
+
+fn Solver.visit(edit self, node: Node, unit: UnitId) {
+  match node.kind {
+    :assign | :ann_assign | :named_expr => if node.optional("value") is some(value) {
+      for target in node.children {
+        if target.field is "targets" | "target" { @assign(target, cells_of(@names, value)) }
+      }
+    }
+    :with_item => if node.optional("optional_vars") is some(target) {
+      manager = node.child("context_expr")
+      @assign(target, cells_of(@names, manager) + [:node(node.id)])
+      for name in ["__enter__", "__aenter__"] { @call_method(manager, name, node) }
+    }
+    :return_stmt => for value in node.children { @connect(cells_of(@names, value), :result(unit)) }
+    :lambda => @connect(cells_of(@names, node.child("body")), :result(@names.unit_of(node)))
+    :call => @visit_call(node)
+    else => {}
+  }
+
+  is_definition = node.kind is :function_def | :async_function_def | :lambda | :class_def
+  inner = if is_definition { @names.unit_of(node) } else { unit }
+  for child in node.children { @visit(child, inner) }
+}
+
+fn Solver.assign(edit self, target: Node, value: [Cell]) {
+  match target.kind {
+    :identifier => for cell in cells_of(@names, target) { @connect(value, cell) }
+    :tuple | :list => for item in target.children { @assign(item, value) }
+    :attribute => {
+      @connect(value, :attribute(target.word()))
+      @values.stores.push(Store { target, value: copy value })
+    }
+    else => {}
+  }
+}
+
+fn Solver.visit_call(edit self, call: Node) {
+  callee = call.child("func")
+  for meaning in @meanings.of(@names, callee) {
+    match meaning {
+      :function(unit) => @call(call, unit, 0)
+      :method(unit) => @call(call, unit, 1)
+      :external(name) => match library.behavior(name) {
+        some(:opens(_)) => @add(:node(call.id), :file)
+        some(:wraps | :manages) => for given in call.children {
+          value = if given.kind == :keyword { given.child("value") } else { given }
+          if given.field != "func" { @connect(cells_of(@names, value), :node(call.id)) }
+        }
+        else => {}
+      }
+      else => {}
+    }
+  }
+
+  if @meanings.class_named(@names, callee) is some(class) {
+    @add(:node(call.id), :object(class))
+    if @names.method(class, "__init__") is some(unit) { @call(call, unit, 1) }
+  }
+
+  if callee.kind != :attribute { return }
+  (object, name) = (callee.child("value"), callee.word())
+  @call_method(object, name, call)
+  if name is "detach" | "fileno" | "__enter__" {
+    @connect(cells_of(@names, object), :node(call.id))
+  }
+
+  if name == "open" or library.method_opener(name, call.all("args").size, @imported) is not none {
+    @add(:node(call.id), :file)
+  }
+}
+
+fn Solver.call_method(edit self, object: Node, name: Str, call: Node) {
+  for cell in cells_of(@names, object) { @calls.get_or_insert(cell, []).push((name, call)) }
+}
+
+// The call's first argument goes to the parameter at `first`.
+fn Solver.call(edit self, call: Node, unit: UnitId, first: Int) {
+  @connect([:result(unit)], :node(call.id))
+  for index, given in call.all("args") + call.all("keywords") {
+    keyword: Text? = if given.kind == :keyword { given.word() } else { none }
+    parameter = @names.units[unit].parameter_for(first + index, keyword) else continue
+    slot = @names.slot(parameter, parameter.word()) else continue
+    value = if given.kind == :keyword { given.child("value") } else { given }
+    @connect(cells_of(@names, value), :variable(slot))
+  }
+}
+
+fn Solver.connect(edit self, sources: [Cell], to: Cell) {
+  for from in sources { @flows.get_or_insert(from, []).push(to) }
+  for sort in @values.in_cells(sources) { @add(to, sort) }
+}
+
+fn Solver.add(edit self, cell: Cell, sort: Sort) {
+  // What's in an attribute keeps no file that's followed.
+  if cell is :attribute(_) and sort is :object(_) { return }
+  if @values.sorts.get_or_insert(cell, Set()).add(sort) { @waiting.push((cell, sort)) }
+}
+
+fn Solver.spread(edit self, cell: Cell, sort: Sort) {
+  for to in copy (@flows.get(cell) else []) { @add(to, sort) }
+  :object(class) = sort else return
+  for (name, call) in copy (@calls.get(cell) else []) {
+    unit = @names.method(class, name) else continue
+    @call(
+      call,
+      unit,
+      if names.is_decorated_as(@names.units[unit].node, "staticmethod") { 0 } else { 1 },
+    )
+  }
+}
