@@ -97,6 +97,17 @@ pub fn Syntax.child(self, field: Str) -> Node {
 // The node's name or operator. It's empty if there's none, as for `**options` or a bare `except`.
 pub fn Syntax.word(self) -> Str { @words.first() else "" }
 
+// Whether a call has a `*` or a `**` among its arguments.
+pub fn Syntax.is_spread(self) -> Bool {
+  @children.any(
+    given => given.kind == :starred or (given.kind == :keyword and given.words.is_empty())
+  )
+}
+
+pub fn Syntax.has_word(self, word: Str) -> Bool {
+  @word() == word or @children.any(child => child.has_word(word))
+}
+
 pub fn Unparsed.line(self) -> Int {
   match self {
     :rejected(rejection) => rejection.line

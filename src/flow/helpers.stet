@@ -12,11 +12,8 @@ fn Builder.helper_of(self, call: Node) -> Helper? {
   }
 
   unit = @names.units[helper.unit]
-  is_spread = call.children.any(
-    given => given.kind == :starred or (given.kind == :keyword and given.words.is_empty())
-  )
   is_started = unit.node.kind != :async_function_def or @awaited == call.id
-  if is_spread or unit.is_generator or is_decorated(unit.node) or not is_started {
+  if call.is_spread() or unit.is_generator or is_decorated(unit.node) or not is_started {
     none
   } else {
     helper

@@ -113,7 +113,8 @@ fn Builder.may_be_emptied(self, statement: Node, stack: Node) -> Bool {
       and node.children.any(child => child.kind == :identifier and child.word() == stack.word()),
   )
 
-  has_word(if is_passed_on { @names.units[0].node } else { statement }, "pop_all")
+  searched = if is_passed_on { @names.units[0].node } else { statement }
+  searched.has_word("pop_all")
 }
 
 fn Builder.enter_context(edit self, node: Node, stack: Slot) -> Slot {
@@ -149,8 +150,6 @@ fn Builder.is_context_manager(self) -> Bool {
       is some("contextlib.contextmanager" | "contextlib.asynccontextmanager")
   })
 }
-
-fn has_word(root: Node, word: Str) -> Bool { has_node(root, node => node.word() == word) }
 
 fn has_node(root: Node, is_wanted: fn(Node) -> Bool) -> Bool {
   var waiting: List<Node> = [root]
