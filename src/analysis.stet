@@ -27,7 +27,7 @@ pub type Survey {
 data Examined {
   alone: Reading,
   if_sent_pipe: Reading?,  // It's none if a PIPE from another script would change nothing.
-  source: Source?,  // It's kept if a leak may turn out to be a global that another script uses.
+  source: Source?,  // It's kept if another script's use of its globals may change the answer.
 }
 
 data Source { path: Text, lines: List<Text>, names: Names, limit: Int }
@@ -37,7 +37,7 @@ data Reading {
   border: Frozen<Border>,
   has_loose_pipe: Bool,
   needs_no_loose_pipe: Bool,
-  has_top_level_leak: Bool,
+  may_depend_on_users: Bool,
 }
 
 pub fn Survey.new() -> Survey { Survey {} }
@@ -84,7 +84,7 @@ pub fn Survey.examine(edit self, path: Str, bytes: [u8], limit: Int = state_limi
   }
 
   @importers.push(Importer(path, source.names))
-  kept: Source? = if alone.has_top_level_leak { source } else { none }
+  kept: Source? = if alone.may_depend_on_users { source } else { none }
   @scripts.push(Examined { alone, if_sent_pipe, source: kept })
 }
 
@@ -106,9 +106,10 @@ fn Source.reading(self, outside: Outside) -> Reading {
     border: Frozen.of(border(path, names, graph)),
     has_loose_pipe: graph.has_loose_pipe,
     needs_no_loose_pipe: graph.needs_no_loose_pipe,
-    has_top_level_leak: verdicts.any(
-      (site, verdict) => verdict.leak is not none and Int(graph.edges[site].unit) == 0
-    ),
+    may_depend_on_users: not graph.classes.is_empty()
+      or verdicts.any(
+        (site, verdict) => verdict.leak is not none and Int(graph.edges[site].unit) == 0
+      ),
   }
 }
 
@@ -123,7 +124,10 @@ fn border(path: Str, names: Names, graph: Graph) -> Border {
     supplier = Supplier { name: variable.name, is_method: owner == :class_def }
     for meaning in meanings.of_variable(variable.slot) {
       match meaning {
-        :function(unit) | :method(unit) => if handing.has(unit) { suppliers.push(supplier) }
+        :function(unit) | :method(unit) => if handing.has(unit)
+            and not graph.is_constructor(names, unit) {
+          suppliers.push(supplier)
+        }
         :external(name) if library.is_listed_opener(name) => suppliers.push(supplier)
         :external(name) if owner == :module =>
           relays.push(Relay { name: variable.name, original: name.cut_last('.').1 else name })

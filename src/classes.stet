@@ -7,10 +7,16 @@ import ./values { Values }
 
 // What a route needs to know of such a class.
 pub data Shape {
-  kept: Set<Text> = Set(),    // the attributes in which a method may store a file
+  kept: Set<Text> = Set(),  // the attributes in which a method may store a file
   active: Set<Text> = Set(),  // the members that get hold of the object, as a method does
-  is_fragile: Bool = false,   // Code that's given the object may lose its file.
-  is_quiet: Bool = true,      // A library or an operator that's given it only borrows its file.
+  defaults: List<(Text, Node)> = [],  // the members that are given a value just once
+  is_fragile: Bool = false,  // Code that's given the object may lose its file.
+  is_quiet: Bool = true,  // A library or an operator that's given it only borrows its file.
+}
+
+// Whether looking up this name gets hold of the object, as a bound method or `__dict__` does.
+pub fn Shape.is_used_by(self, name: Str) -> Bool {
+  @active.has(name) or (is_special(name) and name != "__class__")
 }
 
 // With any of these, an object or its attributes may not be what they seem.
@@ -26,6 +32,7 @@ type Census {
   made: Set<UnitId> = Set(),
   barred: Set<UnitId> = Set(),   // An object of theirs may be made out of sight.
   dropped: Set<Text> = Set(),    // the attributes that may be replaced without being closed
+  changed: Set<Text> = Set(),    // the members that are assigned through their class
   has_reflection: Bool = false,  // Any attribute may be.
 }
 
@@ -46,8 +53,10 @@ pub fn followed(
   var census = Census { names, meanings, values }
   census.visit(names.units[0].node, names.units[0].node)
   for variable in names.variables {
-    if edit shapes.get(variable.slot.owner) is some(shape) and census.is_active(variable.slot) {
-      shape.active.add(variable.name)
+    edit shape = shapes.get(variable.slot.owner) else continue
+    if census.is_active(variable.slot) { shape.active.add(variable.name) }
+    if variable.sources is [:assigned(value)] and not census.changed.has(variable.name) {
+      shape.defaults.push((variable.name, value))
     }
   }
 
@@ -74,7 +83,7 @@ pub fn owner_of(names: Names, attribute: Node) -> UnitId? {
   names.class_with_self(try names.slot(object, object.word()))
 }
 
-pub fn is_special(name: Str) -> Bool { name.starts_with("__") and name.ends_with("__") }
+fn is_special(name: Str) -> Bool { name.starts_with("__") and name.ends_with("__") }
 
 fn Census.is_plain(self, class: UnitId, shape: Shape) -> Bool {
   unit = @names.units[class]
@@ -128,6 +137,12 @@ fn Census.note_use(edit self, node: Node, parent: Node) {
     class = @meanings.class_named(@names, node)
     if class is some(made) and node.field == "func" and not parent.is_spread() {
       @made.add(made)
+    } else if class is some(owner)
+        and parent.kind == :attribute
+        and not is_looked_into
+        and @names.has_member(parent.word())
+        and @names.method(owner, parent.word()) is none {
+      @changed.add(parent.word())
     } else if not (is_looked_into and parent.word() != "__init__")
         and parent.optional("func")?.word() != "isinstance" {
       if class is some(named) { @barred.add(named) }

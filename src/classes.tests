@@ -8,6 +8,7 @@ fn shape_of(header: Str, rest: Str, used: [Text] = []) -> Shape? {
 test "a plain class that's made is followed" {
   rest = each(
     "R(p)",
+    " count = 0\nR(p); R.count += 1",
     " @classmethod\n def make(cls): return cls(p)",
     "def f(r: R) -> R: return isinstance(R(p), R), R.limit, type(r).__name__",
   )

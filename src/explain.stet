@@ -55,7 +55,8 @@ fn Explainer.finding(self, site: EdgeId, route: Route) -> Finding {
   }
 
   if route.doubt is some(id) {
-    return @doubted(line, @graph.edges[id], route.guesses.has(id))
+    is_kept = edges.any(edge => edge.action is :keeping(:keep(_)))
+    return @doubted(line, @graph.edges[id], route.guesses.has(id), is_kept)
   }
 
   last = edges[edges.size - 1]
@@ -89,7 +90,7 @@ fn Explainer.without_asides(self, route: Route) -> List<EdgeId> {
     kept.push(id)
     match @graph.edges[id].action {
       :enter(_) => starts.push(kept.size - 1)
-      :open(_, _) | :raise(_) => latest_news = kept.size - 1
+      :open(_, _) | :raise(_) | :keeping(:keep(_)) => latest_news = kept.size - 1
       :leave => if starts.pop() is some(start)
           and start > latest_news
           and route.entered.has(kept[start]) {
@@ -103,11 +104,15 @@ fn Explainer.without_asides(self, route: Route) -> List<EdgeId> {
   kept
 }
 
-fn Explainer.doubted(self, line: Int, edge: Edge, is_guess: Bool) -> Finding {
+fn Explainer.doubted(self, line: Int, edge: Edge, is_guess: Bool, is_kept: Bool) -> Finding {
   why = match edge.action {
     _ if is_guess =>
       "it depends on how a helper's call ends, and there are too many to check them all"
-    :escape(_, why) | :doubt(why) => why
+    :escape(_, why) | :doubt(why) | :keeping(:expose(_, why)) => why
+    :keeping(:keep(store) | :fail_to_keep(store)) => store.why
+    :keeping(:use_member(_, name)) => "the use of .{name} on what keeps it isn't followed"
+    :spill(_) | :take_item(_, _, _) if is_kept =>
+      "what keeps it is used in a way that isn't followed"
     :export(slot) => {
       name = @names.variables[slot.number].name
       return report.unexamined(
@@ -143,6 +148,7 @@ fn Explainer.loss(self, last: Edge, is_raising: Bool) -> Loss {
   match last.action {
     :leave => if is_raising { :exception_escapes } else { :unit_ends }
     :fresh(slot) | :constant(slot, _) | :assign(slot, _) | :wrap(slot, _) => @loss_from(slot)
+    :keeping(:replace(_, _, name)) => :replaced(name)
     else => :never_kept
   }
 }
@@ -156,7 +162,7 @@ fn Explainer.loss_from(self, slot: Slot) -> Loss {
 }
 
 fn Explainer.subject(self, site: Edge) -> Text {
-  if site.action is :enter(call) { "the file from {@name(call.callee)}" } else { "this file" }
+  if site.action is :enter(call) { "the file from {@called(call.callee)}" } else { "this file" }
 }
 
 fn Explainer.fate(self, loss: Loss, last: Edge) -> Text {
@@ -170,6 +176,15 @@ fn Explainer.fate(self, loss: Loss, last: Edge) -> Text {
 
 fn Explainer.name(self, unit: UnitId) -> Text { @names.units[unit].name() }
 
+// An __init__ is called by its class's name.
+fn Explainer.called(self, unit: UnitId) -> Text {
+  if @graph.is_constructor(@names, unit) and @names.units[unit].parent is some(class) {
+    "{@names.units[class].node.word()}()"
+  } else {
+    @name(unit)
+  }
+}
+
 fn Explainer.fix(self, loss: Loss, site: Edge, opening: Edge, last: Edge) -> Text {
   if opening.action is :open(_, :descriptor | :descriptor_and_path | :two_descriptors) {
     return "call os.close in a `finally`, or hand the descriptor to `with os.fdopen(...)`."
@@ -180,7 +195,7 @@ fn Explainer.fix(self, loss: Loss, site: Edge, opening: Edge, last: Edge) -> Tex
   }
 
   if site.action is :enter(call) {
-    return "{@name(call.callee)} leaves the closing to its caller, so use a `with` or a `finally` here."
+    return "{@called(call.callee)} leaves the closing to its caller, so use a `with` or a `finally` here."
   }
 
   match loss {

@@ -1,9 +1,10 @@
 // A script's control flow graph. Its points are moments between two actions, and its edges are the
 // actions, so a route is a list of edges.
 import ./borders { Mention }
+import ./classes { Shape }
 import ./facts { Constant, Fact }
 import ./library { Opener }
-import ./names { Slot, UnitId }
+import ./names { Names, Slot, UnitId }
 import ./thrown { Class, Setting, Thrown }
 
 pub type Point = index of Graph.exits
@@ -15,7 +16,8 @@ pub data Graph {
   bodies: List<Body> = [],  // one for each unit, in the same order
   passed_calls: List<PassedCall> = [],
   indirect_uses: List<IndirectUse> = [],
-  exposed: Map<Slot, UnitId> = Map(),  // variables that a unit with unseen callers touches
+  exposed: Map<Slot, UnitId> = Map(),   // variables that a unit with unseen callers touches
+  classes: Map<UnitId, Shape> = Map(),  // those whose objects are followed
   mentions: List<Mention> = [],
   gaps: List<Gap> = [],
   handing_sites: Set<EdgeId> = Set(),  // those whose file can outlive their unit, found so far
@@ -42,6 +44,11 @@ pub data Call {
   after: Point,
   landing: Point,
   setting: Setting,
+}
+
+// Whether the call may close, pass on or replace what's in the slot.
+pub fn Call.involves(self, graph: Graph, slot: Slot) -> Bool {
+  graph.body(@callee).touches.has(slot) or @bindings.any(binding => binding.argument == slot)
 }
 
 pub data Binding { parameter: Slot, argument: Slot }
@@ -85,6 +92,7 @@ pub type Action =
   | is_other_than_tuple(Slot)         // Nor can this, if it holds a tuple with an open file in it.
   | is_other_than_overdue(Slot)       // Nor this, if it holds a process that has timed out.
   | outlasts_with(Slot, holds: Bool)  // whether it holds a file that a `with` would leave open
+  | keeping(Keeping)
   | raise(Thrown)
   | hold(Slot)  // The exception stops rising, and waits in the slot.
   | matches(held: Slot, handled: List<Class>, is_caught: Bool)
@@ -96,6 +104,24 @@ pub type Action =
   | enter(Call)
   | pass_over(entering: EdgeId)
   | leave  // The unit ends, and its slots are dropped.
+
+// What's done to a keeper, which is an object that may hold a file.
+pub type Keeping =
+  | make(Slot, KeeperKind)
+  | keep(Store)          // The edge can only be taken if this puts the file in a keeper.
+  | fail_to_keep(Store)  // This is taken otherwise, and the value goes out of sight.
+  | replace(Slot, Part, name: Text)
+  | fetch(to: Slot, from: Slot, Part)
+  | use_member(Slot, name: Text)
+  | expose(Slot, why: Text)  // If this is a keeper, it goes where it can't be followed.
+  | is_other_than_keeper(Slot)
+
+pub type KeeperKind = object(class: UnitId)
+
+// Where something is in a keeper.
+pub type Part = attribute(Text)
+
+pub data Store { keeper: Slot, part: Part, value: Slot, why: Text }
 
 pub const untold_test = "it's tested in a way that isn't followed"
 
@@ -118,6 +144,7 @@ pub type Jump = going_on | returning | breaking | continuing
 // What a trail says of an edge.
 pub table Event   | text: Str {
   opens           | "opens the file"
+  keeps           | "keeps the file"
   calls           | "calls a helper"
   takes_branch    | "takes this branch"
   skips_branch    | "skips this branch"
@@ -140,6 +167,16 @@ pub table Event   | text: Str {
 }
 
 pub fn Graph.body(self, unit: UnitId) -> read Body { @bodies[Int(unit)] }
+
+pub fn Graph.shape(self, class: UnitId) -> read Shape {
+  @classes.get(class) else panic("only a followed class's objects are keepers")
+}
+
+pub fn Graph.is_constructor(self, names: Names, unit: UnitId) -> Bool {
+  names.units[unit].parent is some(class)
+    and @classes.has(class)
+    and names.method(class, "__init__") == unit
+}
 
 pub fn Graph.edges_of(self, unit: UnitId) -> [Edge] {
   @edges[@body(unit).first_edge..@bodies.get(Int(unit) + 1)?.first_edge else @edges.size]

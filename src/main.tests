@@ -484,3 +484,45 @@ test "a shared global that's opened on first use is listed once" {
 test "a script's import of itself isn't another's" {
   expect run("logs.py ./logs.py", [("logs.py", "import logs\nLOG = open('a')\nlogs.LOG")]) == 1
 }
+
+test "whoever makes an object must close the file that it keeps" {
+  source = """
+    class Report:
+        def __init__(self, path):
+            self.out = open(path, "w")
+        def close(self):
+            self.out.close()
+    def save(path, rows):
+        report = Report(path)
+        if not rows:
+            return
+        report.close()
+    """
+  expect run("report.py", [("report.py", source)]) == 1
+  expect Stdout.out == """
+    LIKELY LEAKS
+
+    report.py:7: the file from Report() is still open when save() ends
+          7  calls a helper     | report = Report(path)
+          3  opens the file     | self.out = open(path, "w")
+          3  keeps the file     | self.out = open(path, "w")
+          3  reaches the end    | self.out = open(path, "w")
+          8  takes this branch  | if not rows:
+          9  returns early      | return
+        Fix: Report() leaves the closing to its caller, so use a `with` or a `finally` here.
+
+    Read 1 script: 1 likely leak, 0 that need an exception, 0 unexamined.
+
+    """
+}
+
+test "a class that another script uses isn't followed" {
+  files = [
+    ("a.py", "class Report:\n def __init__(self, p): self.out = open(p)\nReport('a').out.close()"),
+    ("b.py", each("from a import Report", "import a\na.Report('b')")),
+  ]
+  expect run("a.py b.py", files) == 3
+  expect Stdout.out.starts_with(
+    "UNEXAMINED\na.py:2: can't tell whether this is closed: on line 2, it's stored in the attribute .out\n\n"
+  )
+}

@@ -1,6 +1,8 @@
 // Follows one file along one route. `State.step` is the only place that says what an edge does.
+part route/keepers
+
 import ./facts
-import ./graph { Action, Call, EdgeId, Graph, Jump, Point }
+import ./graph { Action, Call, EdgeId, Graph, Jump, KeeperKind, Keeping, Part, Point, Store }
 import ./holders { Holders, Place }
 import ./knowledge { Knowledge }
 import ./library { Opener }
@@ -35,6 +37,7 @@ pub data State {
   is_overdue: Bool = false,  // What was opened is a process, and it has timed out.
   is_in_site: Bool = false,  // The route hasn't yet come back from the call that's its site.
   holders: Holders = Holders(),
+  keepers: List<Keeper> = [],  // in order
   rising: Raised? = none,
   pending: List<(Slot, Pending)> = [],
   known: Knowledge = Knowledge(),
@@ -49,6 +52,7 @@ pub data Key {
   is_overdue: Bool,
   is_in_site: Bool,
   holders: Holders,
+  keepers: List<Keeper>,
   rising: Raised?,
   pending: List<(Slot, Pending)>,
   known: knowledge.Key,
@@ -63,6 +67,7 @@ pub fn State.key(take self) -> Key {
     is_overdue: @is_overdue,
     is_in_site: @is_in_site,
     holders: @holders,
+    keepers: @keepers,
     rising: @rising,
     pending: @pending,
     known: @known.key(),
@@ -78,6 +83,7 @@ fn Key.state(self) -> State {
     is_overdue: @is_overdue,
     is_in_site: @is_in_site,
     holders: @holders,
+    keepers: @keepers,
     rising: @rising,
     pending: @pending,
     known: @known.knowledge(),
@@ -122,6 +128,7 @@ pub fn State.step(edit self, graph: Graph, focus: Focus, id: EdgeId) -> Outcome 
     :contradicts => return :stops
   }
 
+  if not @follow_keepers(graph, edge.action, id) { return :stops }
   @holders.follow(edge.action, id)
   match edge.action {
     :nothing | :increase(_) | :record(_, _) | :disturb(_, _) => {}
@@ -171,6 +178,7 @@ pub fn State.step(edit self, graph: Graph, focus: Focus, id: EdgeId) -> Outcome 
       outlasts = @is_file(slot) and not @is_closed_by(slot, library.with_exit)
       if outlasts != holds { return :stops }
     }
+    :keeping(keeping) => if not @step_keeping(keeping) { return :stops }
     :raise(:failed_close(setting)) if not @is_handler_waiting(graph, focus, setting) =>
       return :stops
     :raise(:current) if @being_handled() is some(raised) => @rising = raised.again()
@@ -215,6 +223,7 @@ pub fn State.step(edit self, graph: Graph, focus: Focus, id: EdgeId) -> Outcome 
       if @enters(graph, focus, entering) { return :stops }
       if @is_involved_in(graph, graph.call_at(entering)) { @is_doubted = true }
       @disturb_filled(graph.call_at(entering))
+      @lose_sight(graph, slot => graph.call_at(entering).involves(graph, slot))
     }
     :leave if @calls.pop() is some(entering) => {
       call = graph.call_at(entering)
@@ -226,7 +235,7 @@ pub fn State.step(edit self, graph: Graph, focus: Focus, id: EdgeId) -> Outcome 
     :leave => {
       if not @is_open() { return :stops }
       if @rising is none and @holds(graph.body(edge.unit).result) { return :handed_on }
-      is_kept = @holders.any(slot => slot.owner != edge.unit)
+      is_kept = @is_within(slot => slot.owner != edge.unit)
       return if is_kept and not graph.body(edge.unit).has_unseen_callers {
         :handed_on
       } else {
@@ -236,12 +245,13 @@ pub fn State.step(edit self, graph: Graph, focus: Focus, id: EdgeId) -> Outcome 
   }
 
   // A file that a helper both opens and loses is reported with the helper's own site.
-  if @is_open() and @holders.is_empty() {
+  @tidy_keepers(graph)
+  if @is_open() and not @is_within(_ => true) {
     return if @is_in_site { :stops } else { :lost }
   }
 
   if @calls.is_empty() { @is_in_site = false }
-  if @holders.any(slot => graph.exposed.has(slot)) { @is_doubted = true }
+  if @is_within(slot => graph.exposed.has(slot)) { @is_doubted = true }
   :goes_on
 }
 
@@ -260,8 +270,7 @@ fn State.enters(self, graph: Graph, focus: Focus, entering: EdgeId) -> Bool {
 }
 
 fn State.is_involved_in(self, graph: Graph, call: Call) -> Bool {
-  @holders.any(slot => graph.body(call.callee).touches.has(slot))
-    or call.bindings.any(binding => @holds(binding.argument))
+  @is_within(slot => call.involves(graph, slot))
 }
 
 // Whether one waits for a failed close(), here or around a call that the route is in. A summary has
@@ -279,6 +288,7 @@ fn State.is_running(self, graph: Graph, focus: Focus, unit: UnitId) -> Bool {
 
 fn State.assign(edit self, focus: Focus, to: Slot, from: Slot) {
   @holders.assign(to, from)
+  for edit keeper in @keepers { keeper.holders.assign(to, from) }
   if focus.remembers_all([to, from]) { return @known.assign(to, from) }
 
   // The value may now be changed through a slot that isn't watched.
@@ -293,7 +303,7 @@ fn State.disturb_filled(edit self, call: Call) {
 // Updates what's known of values other than the file.
 fn State.learn(edit self, action: Action, focus: Focus) -> knowledge.Fit {
   match action {
-    :fresh(slot) | :pack(slot, _) => @known.forget(slot)
+    :fresh(slot) | :pack(slot, _) | :keeping(:make(slot, _)) => @known.forget(slot)
     :wrap(to, from) => if focus.remembers_all([to, from]) {
       @known.wrap(to, from)
     } else {
@@ -346,7 +356,13 @@ fn Focus.remembers(self, slot: Slot) -> Bool {
 
 fn Focus.remembers_all(self, slots: [Slot]) -> Bool { slots.all(slot => @remembers(slot)) }
 
-fn State.holds(self, slot: Slot) -> Bool { @holders.has(slot) }
+// Whether one of these slots has the file, or a keeper that it's in.
+fn State.is_within(self, is_wanted: fn(Slot) -> Bool) -> Bool {
+  @holders.any(is_wanted)
+    or @keepers.any(keeper => keeper.has_file() and keeper.holders.any(is_wanted))
+}
+
+fn State.holds(self, slot: Slot) -> Bool { @is_within(other => other == slot) }
 
 fn State.is_file(self, slot: Slot) -> Bool { @holders.is_held_by(slot) }
 
@@ -360,10 +376,14 @@ fn State.is_closed_by(self, slot: Slot, method: Str) -> Bool {
     .is_closed_by(if place.is_managed and method == library.with_exit { "close" } else { method })
 }
 
-fn State.is_tuple(self, slot: Slot) -> Bool { @holders.is_in_tuple(slot) }
+fn State.is_tuple(self, slot: Slot) -> Bool {
+  @holders.is_in_tuple(slot)
+    or @keepers.any(keeper => keeper.has_file() and keeper.holders.is_in_tuple(slot))
+}
 
 fn State.drop_slots(edit self, focus: Focus, is_dropped: fn(Slot) -> Bool) {
   @holders.drop(is_dropped)
+  for edit keeper in @keepers { keeper.holders.drop(is_dropped) }
   @pending.retain(((slot, _)) => not is_dropped(slot))
 
   // A dropped slot is written before it's next read, so this only helps a search's routes to merge.

@@ -1,14 +1,15 @@
 // Works out which variables a function can reach outside itself: globals, and those of the
 // functions around it.
+import ./copies { Copies }
 import ./graph { Action, Graph }
 import ./names { Names, Slot, UnitId }
 
 pub fn mark(edit graph: Graph, names: Names) {
   var callers = Map<UnitId, Set<UnitId>>(), waiting = List<(UnitId, Slot)>()
-  tuples = may_hold_tuples(graph)
+  (tuples, keepers) = (may_hold_tuples(graph), may_hold_keepers(graph))
   for edge in graph.edges {
     if edge.action is :enter(call) { callers.get_or_insert(call.callee, Set()).add(edge.unit) }
-    for slot in touched(edge.action, tuples) {
+    for slot in touched(edge.action, tuples, keepers) {
       if slot.owner != edge.unit { waiting.push((edge.unit, slot)) }
     }
   }
@@ -40,11 +41,14 @@ pub fn mark(edit graph: Graph, names: Names) {
 
 // The slots whose file the action may close, pass on or replace. Reading or writing to it isn't
 // that.
-fn touched(action: Action, tuples: Set<Slot>) -> List<Slot> {
+fn touched(action: Action, tuples: Set<Slot>, keepers: Set<Slot>) -> List<Slot> {
   match action {
     :close(slot, _) | :escape(slot, _) | :fresh(slot) | :take_item(_, slot, _) => [slot]
     :assign(to, from) | :wrap(to, from) => [to, from]
-    :spill(slot) if tuples.has(slot) => [slot]
+    :spill(slot) if tuples.has(slot) or keepers.has(slot) => [slot]
+    :keeping(:keep(store)) => [store.keeper].filter(slot => keepers.has(slot)) + [store.value]
+    :keeping(:replace(slot, _, _) | :fetch(_, slot, _) | :use_member(slot, _) | :expose(slot, _))
+      if keepers.has(slot) => [slot]
     :pack(_, items) => items
     :enter(call) => call.bindings.map(binding => binding.argument)
     else => []
@@ -53,33 +57,15 @@ fn touched(action: Action, tuples: Set<Slot>) -> List<Slot> {
 
 fn may_hold_tuples(graph: Graph) -> Set<Slot> {
   tuples = graph.edges.filter_map(edge => if edge.action is :pack(tuple, _) { tuple } else { none })
-  reached_by(graph, tuples)
+  Copies(graph).reached_by(tuples)
 }
 
-// The slots that the values in these may get to. With `counts_parts`, so may a part of one, or a
-// formula that it's in.
-pub fn reached_by(graph: Graph, sources: [Slot], counts_parts: Bool = false) -> Set<Slot> {
-  var copies = Map<Slot, List<Slot>>(), waiting = copy sources, found = Set<Slot>()
-  for edge in graph.edges {
-    match edge.action {
-      :recall(to, formula, _) if counts_parts => for from in formula.inputs {
-        copies.get_or_insert(from, []).push(to)
-      }
-      :assign(to, from) => copies.get_or_insert(from, []).push(to)
-      :enter(call) => {
-        copies.get_or_insert(graph.body(call.callee).result, []).push(call.result)
-        for given in call.bindings {
-          copies.get_or_insert(given.argument, []).push(given.parameter)
-        }
-      }
-      else => {}
-    }
-  }
+fn may_hold_keepers(graph: Graph) -> Set<Slot> {
+  made = graph.edges.filter_map(edge => if edge.action is :keeping(:make(slot, _)) {
+    slot
+  } else {
+    none
+  })
 
-  while waiting.pop() is some(slot) {
-    found.add(slot)
-    waiting.append(copies.swap_remove(slot) else [])
-  }
-
-  found
+  if made.is_empty() { Set() } else { Copies(graph, counts_tuples: true).reached_by(made) }
 }

@@ -1,10 +1,10 @@
 // Only so many calls are checked against their arguments. A route has to guess how any other one
 // ends, and this finds the guesses that a loss would depend on.
+import ./copies { Copies }
 import ./graph { EdgeId, Graph }
 import ./names { Slot }
 import ./route { Focus, Key }
 import ./search { Route }
-import ./sharing
 
 // What an edge takes for granted about an unchecked call.
 type Guess =
@@ -66,7 +66,7 @@ fn guesses_in(graph: Graph, checked: Set<EdgeId>) -> Map<EdgeId, Guess> {
     }
   }
 
-  unknown = sharing.reached_by(graph, results, counts_parts: true)
+  unknown = Copies(graph, counts_parts: true).reached_by(results)
   for id: EdgeId, edge in graph.edges {
     if edge.action is :assume(slot, _) and unknown.has(slot) {
       only_fails = graph.exits[edge.to] is [next] and raises(graph, next)

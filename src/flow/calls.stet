@@ -5,6 +5,10 @@ data Argument { keyword: Text?, node: Node, value: Slot }
 fn Builder.call(edit self, node: Node) -> Slot {
   if @helper_of(node) is some(helper) { return @helper_call(node, helper) }
   callee = node.child("func")
+  if @meanings.class_named(@names, callee) is some(class) and @graph.classes.has(class) {
+    return @construct(node, class)
+  }
+
   meanings = @meanings.of(@names, callee)
   if shared_behavior(meanings) is some(behavior) {
     if callee.kind == :attribute { _ = @object_of(callee) }
@@ -15,7 +19,14 @@ fn Builder.call(edit self, node: Node) -> Slot {
   if meanings == [:external("getattr")] { @check_getattr(node) }
   if callee.kind == :attribute { return @method_call(node, callee) }
 
-  if callee.kind != :identifier { _ = @value(callee) }
+  if callee.kind != :identifier {
+    called = @value(callee)
+    @use_member(node.line, called, "__call__")
+  } else if @names.slot(callee, callee.word()) is some(called)
+      and not @classes_in(callee).is_empty() {
+    @use_member(node.line, called, "__call__")
+  }
+
   arguments = @arguments(node)
   @unknown_call(node, arguments)
 }
@@ -68,6 +79,7 @@ fn Builder.check_getattr(edit self, call: Node) {
 
 fn Builder.method_call(edit self, node: Node, callee: Node) -> Slot {
   object = @object_of(callee)
+  @use_member(node.line, object, callee.word())
   match callee.word() {
     "close" | "__exit__" => {
       arguments = @arguments(node)
@@ -129,7 +141,10 @@ fn Builder.library_call(
   first = first_of(arguments)?.value else @unknown(node.line)
   match behavior {
     :opens(opener) => return @open_call(node, opener, arguments, first)
-    :wraps => return @wrapped(node.line, first)
+    :wraps => {
+      @expose(node.line, first, "it's wrapped by {spelling(node.child("func"))}()")
+      return @wrapped(node.line, first)
+    }
     :manages => {
       manager = @temporary()
       @emit(node.line, :assign(manager, first))

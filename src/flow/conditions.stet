@@ -14,8 +14,9 @@ fn Builder.branch(edit self, node: Node, yes: Point, no: Point) {
       @go(if node.word() == "And" { yes } else { no })
     }
     :compare => @comparisons(node, yes, no)
-    :attribute if node.word() == "closed" => {
+    :attribute if @is_condition(node) => {
       object = @object_of(node)
+      @use_member(node.line, object, "closed")
       @link(yes, node.line, :is_other_than_file(object))
       @go(no)
     }
@@ -40,7 +41,7 @@ fn Builder.is_condition(self, node: Node) -> Bool {
   match node.kind {
     :compare => true
     :unary_op => node.word() == "Not"
-    :attribute => node.word() == "closed"
+    :attribute => node.word() == "closed" and not @is_only_object(node.child("value"))
     :call => @is_type_test(node) or @given_to_bool(node) is not none
     else => false
   }

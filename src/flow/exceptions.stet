@@ -16,6 +16,15 @@ fn Builder.may_raise_if_expected(edit self, line: Int) {
   if @has_handlers() { @link(@landing(), line, :raise(:expected), :may_raise) }
 }
 
+// The same, on the routes that can take `guard`.
+fn Builder.may_raise_if_expected_past(edit self, line: Int, take guard: Action) {
+  if not @has_handlers() { return }
+  start = @at
+  @emit(line, guard)
+  @may_raise_if_expected(line)
+  @at = start
+}
+
 // A file counts as closed even if its close() fails.
 fn Builder.close(edit self, line: Int, file: Slot) {
   @emit(line, :close(file, "close"))
@@ -29,11 +38,7 @@ fn Builder.setting(self) -> Setting {
 
 // None can't be compared with a number.
 fn Builder.may_raise_if_none(edit self, line: Int, value: Slot) {
-  if not @has_handlers() { return }
-  start = @at
-  @emit(line, :assume(value, Fact { test: :same(:null), holds: true }))
-  @may_raise_if_expected(line)
-  @at = start
+  @may_raise_if_expected_past(line, :assume(value, Fact { test: :same(:null), holds: true }))
 }
 
 // A generator may be dropped while it waits, or have an exception thrown into it.

@@ -35,7 +35,12 @@ fn Builder.value(edit self, node: Node) -> Slot {
     }
     :yield => {
       for item in node.children {
-        if @is_context_manager() { _ = @value(item) } else { @escape(item, "it's yielded") }
+        if @is_context_manager() {
+          lent = @value(item)
+          @expose(node.line, lent, "it's yielded")
+        } else {
+          @escape(item, "it's yielded")
+        }
       }
 
       @may_raise_at_yield(node.line)
@@ -110,13 +115,23 @@ fn Builder.check_mention(edit self, node: Node) {
 fn Builder.attribute(edit self, node: Node) -> Slot {
   @check_mention(node)
   object = @object_of(node)
-  match node.word() {
-    "buffer" | "raw" | "file" => return @wrapped(node.line, object)
-    "close" | "__exit__" => @emit(node.line, :escape(object, "its close method is passed on"))
-    else => @may_raise_if_expected(node.line)
+  is_wrapped = node.word() is "buffer" | "raw" | "file" and not @is_only_object(node.child("value"))
+  if node.word() is "close" | "__exit__" {
+    @emit(node.line, :escape(object, "its close method is passed on"))
+  } else if not is_wrapped and not @is_kept_attribute(node) {
+    @may_raise_if_expected(node.line)
   }
 
-  @recalled(node)
+  @use_member(node.line, object, node.word())
+  value = if is_wrapped { @wrapped(node.line, object) } else { @recalled(node) }
+  if @is_kept_attribute(node) {
+    @keeping(node.line, :fetch(value, object, :attribute(node.word())))
+    if not is_wrapped {
+      @may_raise_if_expected_past(node.line, :is_other_than_file(value))
+    }
+  }
+
+  value
 }
 
 // The value before an attribute's dot. Looking inside a class or a function doesn't call it.

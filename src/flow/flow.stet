@@ -13,18 +13,21 @@ part exceptions
 part unset
 part managers
 part patterns
+part objects
 
 import /src/borders { Mention }
+import /src/classes
 import /src/facts { Bound, Constant, Fact, Test }
 import /src/graph {
   Action, Binding, Body, Call, Change, Edge, EdgeId, Event, Formula, Gap, Graph, IndirectUse, Jump,
-  PassedCall, Point, untold_test,
+  Keeping, PassedCall, Point, Store, untold_test,
 }
 import /src/library { Behavior, Opener }
 import /src/meanings { Meaning, Meanings }
 import /src/names { Names, Slot, UnitId }
 import /src/thrown { Class, Setting }
 import /src/tree { Node }
+import /src/values { Values }
 
 // A statement that a jump has to take into account.
 type Frame = loop_body(next: Point, after: Point) | handlers(landing: Point) | cleanup(Cleanup)
@@ -44,6 +47,7 @@ type Builder {
   names: read Names,
   outside: read Outside,
   meanings: Meanings,
+  values: Values,
   imported: Set<Text>,
   graph: Graph,
   entries: List<Point> = [],  // for each unit
@@ -57,6 +61,7 @@ type Builder {
   caught: List<(Slot, Slot)> = [],  // each enclosing handler's variable, and its exception
   frames: List<Frame> = [],
   finally_depth: Int = 0,
+  kept_names: Set<Text> = Set(),           // the attributes in which an object may keep a file
   constants: Map<Slot, Constant> = Map(),  // the temporaries that only ever hold one
   close_errors: Map<Slot, Slot> = Map(),   // for each variable that a `finally` closes
   filled: Set<Slot> = Set(),               // the parameters that their function may fill or empty
@@ -69,13 +74,20 @@ type Builder {
 }
 
 pub fn build(names: Names, outside: Outside = Outside {}) -> Graph {
-  graph = Graph { exits: [[]] }
+  meanings = Meanings(names)
+  values = Values(names, meanings)
+  graph = Graph {
+    exits: [[]],
+    classes: classes.followed(names, meanings, values, outside.used_globals),
+  }
+
   nowhere = Point.at(graph.exits, 0)
   top = UnitId.at(names.units, 0)
   var builder = Builder {
     names,
     outside,
-    meanings: Meanings(names),
+    meanings,
+    values,
     imported: names.imported_words(),
     graph,
     next_slot: names.variables.size,
@@ -90,6 +102,7 @@ pub fn build(names: Names, outside: Outside = Outside {}) -> Graph {
   builder.closes_through_cursors = has_node(root, node => builder.may_close_through_cursor(node))
   builder.graph.has_loose_pipe = outside.has_loose_pipe or builder.has_loose_pipe(root)
   builder.find_filled_parameters(root)
+  for _, shape in builder.graph.classes { builder.kept_names.add_all(shape.kept) }
   if builder.imported.has("asyncio") { builder.find_waits(root) }
 
   for _ in names.units { builder.entries.push(builder.point()) }
@@ -111,6 +124,7 @@ fn Builder.add_body(edit self, unit: UnitId, node: Node) {
     value = @value(node.child("body"))
     @emit(node.line, :assign(result, value), :returns)
   } else {
+    if @made_by(unit) is some((object, class)) { @make_object(node.line, object, class) }
     @watch_closed_variables(node)
     @block(node, "body")
     if node.kind == :module { @export_globals(node.last_line) }
@@ -120,6 +134,7 @@ fn Builder.add_body(edit self, unit: UnitId, node: Node) {
   @go(@exit)
   @at = @unwind
   @join(@exit)
+  if @made_by(unit) is some((object, _)) { @emit(node.last_line, :assign(result, object)) }
   @emit(node.last_line, :leave)
 }
 

@@ -63,6 +63,11 @@ fn Builder.add_to_formula(self, edit formula: Formula, node: Node, is_volatile: 
   true
 }
 
+// What `add_to_formula` makes of `object.name`.
+fn attribute_formula(object: Slot, name: Str) -> Formula {
+  Formula { shape: "Attribute {name}( value={graph.any_input})", inputs: [object] }
+}
+
 fn Builder.is_computation(self, call: Node) -> Bool {
   callee = call.child("func")
   if @meanings.external_name(@names, callee) is some(name)
@@ -152,14 +157,15 @@ fn makes_collection(node: Node) -> Bool {
 fn Builder.store_inside(edit self, target: Node, value: Slot) {
   object = target.child("value")
   holder = @value(object)
-  if target.kind == :subscript {
+  if target.kind == :attribute {
+    @store_attribute(target, holder, value)
+  } else {
     @escape(target.child("slice"), in_collection)
     @disturb(object, holder, :contents)
+    @use_member(target.line, holder, "__setitem__")
+    @emit(target.line, :escape(value, "it's stored in a collection"))
+    @may_raise_if_expected(target.line)
   }
-
-  place = if target.kind == :attribute { "the attribute .{target.word()}" } else { "a collection" }
-  @emit(target.line, :escape(value, "it's stored in {place}"))
-  @may_raise_if_expected(target.line)
 
   formula = @formula_of(target) else return
   if formula.inputs.first() is some(root) {

@@ -11,6 +11,7 @@ fn Builder.with_statement(edit self, node: Node) {
     expression = item.child("context_expr")
     (value, manager) = (@value(expression), @temporary())
     @emit(expression.line, :assign(manager, value))
+    @use_member(expression.line, manager, "__enter__")
 
     swallows = @swallowed_by(expression)
     if swallows is not :nothing { @frames.push(:handlers(@point())) }
@@ -120,6 +121,7 @@ fn Builder.may_be_emptied(self, statement: Node, stack: Node) -> Bool {
 fn Builder.enter_context(edit self, node: Node, stack: Slot) -> Slot {
   (line, arguments) = (node.line, @arguments(node))
   manager = arguments.first()?.value else @unknown(line)
+  @expose(line, manager, "it's given to an ExitStack")
   (start, result, after) = (@at, @temporary(), @point())
 
   // No stack closes what a `with` wouldn't, such as a connection. That just comes back.

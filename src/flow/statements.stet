@@ -44,8 +44,10 @@ fn Builder.statement(edit self, node: Node) {
       @definition(node)
 
       // A decorator can call the function, and Python itself calls a method such as __enter__.
-      if is_decorated(node) or node.word().ends_with("__") {
-        @check_unfollowed(node, :function(@names.unit_of(node)))
+      unit = @names.unit_of(node)
+      if is_decorated(node)
+          or (node.word().ends_with("__") and not @graph.is_constructor(@names, unit)) {
+        @check_unfollowed(node, :function(unit))
       }
 
       @emit(node.line, :fresh(@variable(node, node.word())))

@@ -1,0 +1,141 @@
+import ./marks { check }
+
+const report = """
+  class Report:
+      def __init__(self, p): self.file = open(p)
+      def add(self, text): self.file.write(text)
+      def close(self): self.file.close()
+      def drop(self): pass
+
+  """
+
+test "an object is closed by a method that closes its file, or through its attribute" {
+  check(
+    report + """
+      def by_method(p): Report(p).close()
+      def by_attribute(p):
+          r = other = Report(p)
+          f = other.file
+          r = other = None
+          f.close()
+
+      def never(p):
+          r = Report(p)  # likely
+          r.drop()
+
+      def unlucky(p):
+          r = Report(p)  # needs_exception
+          r.add("a")
+          r.close()
+
+      def careful(p):
+          r = None
+          try:
+              r = Report(p)
+              r.add("a")
+          finally:
+              if r: r.close()
+
+      def returned(p): return Report(p), p
+      """
+  )
+}
+
+test "closing one object doesn't close another" {
+  check(
+    report + """
+      def both(p):
+          a = Report(p)
+          try: b = Report(p)  # likely
+          finally: a.close()
+          a.file.close()
+      """
+  )
+}
+
+test "replacing an attribute's open file loses it, and so does an exception that leaves __init__" {
+  check("""
+    class Pair:
+        def __init__(self, p):
+            self.first = open(p)  # needs_exception
+            self.second = open(p)
+        def close(self):
+            try: self.first.close()
+            except Exception: pass
+            self.second.close()
+        def forget(self): self.first = None
+
+    def closed(p): Pair(p).close()
+    def replaced(p):
+        pair = Pair(p)  # likely
+        {each("pair.forget()", "pair.first = None", "del pair.first")}
+        pair.close()
+    """)
+}
+
+test "an object keeps a file that it's given" {
+  check("""
+    class Reader:
+        def __init__(self, f): self.f = f
+        def close(self): self.f.close()
+
+    Reader(open(p)).close()
+    Reader(open(p))  # likely
+    with open(p) as f: Reader(f)
+    """)
+}
+
+test "an object's flags are known" {
+  (default, start) = each(("closed = False", "pass"), ("pass", "self.closed = False"))
+  check("""
+    class Once:
+        {default}
+        def __init__(self, p):
+            {start}
+            self.out = open(p)
+        def close(self):
+            if not self.closed: self.out.close()
+            self.closed = True
+
+    Once(p).close()
+    def wrong(p):
+        once = Once(p)  # likely
+        once.closed = True
+        once.close()
+    """)
+}
+
+test "an object that goes out of sight is unexamined, unless it's closed anyway" {
+  use = each(
+    "send(r)",
+    "send(r.close)",
+    "box.item = r",
+    "rows.append(r)",
+    "send(r.file)",
+    "r.drop(*p)",
+  )
+  check(
+    report + """
+      def lost(p):
+          r = Report(p)  # unexamined
+          {use}
+
+      def closed(p):
+          r = Report(p)
+          try: {use}
+          finally: r.close()
+      """
+  )
+}
+
+test "that's not enough if the script may let go of its file out of sight" {
+  check(
+    report + """
+      def forget(*reports): reports[0].file = None
+      r = Report(p)  # unexamined
+      try: forget(r)
+      finally:
+          if r.file: r.close()
+      """
+  )
+}

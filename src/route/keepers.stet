@@ -1,0 +1,140 @@
+part of route
+
+// A keeper is followed from where it's made, so that all its names are known when it gets the file.
+pub data Keeper {
+  kind: KeeperKind,
+  holders: Holders,
+  parts: List<(Part, Place)> = [],  // those that hold the file
+  is_out_of_sight: Bool = false,    // It may have other names, and so it takes no more files.
+}
+
+fn Keeper.has_file(self) -> Bool { not @parts.is_empty() }
+
+fn State.keeper_in(self, slot: Slot) -> Int? {
+  @keepers.find_where(keeper => keeper.holders.is_held_by(slot))
+}
+
+// What an action that's meant for any value does to keepers. Returns false if it can't happen.
+fn State.follow_keepers(edit self, graph: Graph, action: Action, id: EdgeId) -> Bool {
+  if @keepers.is_empty() { return true }
+  for edit keeper in @keepers {
+    if keeper.is_hidden_by(graph, action) and keeper.lose_sight(graph) { @is_doubted = true }
+    if keeper.allows(graph, action) is some(is_allowed) {
+      if not is_allowed { return false }
+    } else if keeper.has_file() {
+      @is_doubted = true
+    }
+
+    // A wrapper isn't the keeper.
+    keeper.holders.follow(if action is :wrap(to, _) { :fresh(to) } else { action }, id)
+  }
+
+  true
+}
+
+fn Keeper.is_hidden_by(self, graph: Graph, action: Action) -> Bool {
+  :object(class) = @kind
+  match action {
+    :escape(slot, _) | :keeping(:expose(slot, _)) => @holders.has(slot)
+    :keeping(:fail_to_keep(store)) => @holders.has(store.value)
+    :keeping(:use_member(slot, name)) =>
+      @holders.is_held_by(slot) and graph.shape(class).is_used_by(name)
+    :pack(_, items) => items.any(item => @holders.is_in_tuple(item))
+    :spill(slot) if @holders.is_in_tuple(slot) => true
+    :spill(slot) | :take_item(_, slot, _) =>
+      @holders.is_held_by(slot) and not graph.shape(class).is_quiet
+    else => false
+  }
+}
+
+// Whether a test can come out this way. It's none if that can't be told.
+fn Keeper.allows(self, graph: Graph, action: Action) -> Bool? {
+  :object(class) = @kind
+  active = graph.shape(class).active
+  match action {
+    :assume(slot, fact) if @holders.is_held_by(slot) => match fact.test {
+      :is_true => if active.has("__bool__") or active.has("__len__") { none } else { fact.holds }
+      :same(_) | :equals(_) | :is_stream => not fact.holds
+      :above(_) | :below(_) => none
+    }
+    :compare(left, right, is_same) => match (
+      @holders.is_held_by(left),
+      @holders.is_held_by(right),
+    ) {
+      (true, true) => is_same
+      (false, false) => true
+      _ if not is_same => true
+      else => if @is_out_of_sight or active.has("__eq__") { none } else { false }
+    }
+    :has_attribute(slot, name, false) if @holders.is_held_by(slot) =>
+      not active.has(name) and @place_of(:attribute(copy name)) is none
+    :is_other_than_file(slot) => not (@has_file() and @holders.is_held_by(slot))
+    :keeping(:is_other_than_keeper(slot)) => not @holders.is_held_by(slot)
+    else => true
+  }
+}
+
+// Returns whether it had the file. An object that's closed anyway is closed, as a file would be.
+fn Keeper.lose_sight(edit self, graph: Graph) -> Bool {
+  had_file = @has_file()
+  @is_out_of_sight = true
+  :object(class) = @kind
+  if graph.shape(class).is_fragile { @parts.clear() }
+  had_file
+}
+
+fn Keeper.place_of(self, part: Part) -> Place? {
+  @parts.first_where(((other, _)) => other == part)?.1
+}
+
+fn State.lose_sight(edit self, graph: Graph, is_hidden: fn(Slot) -> Bool) {
+  for edit keeper in @keepers {
+    if keeper.holders.any(is_hidden) and keeper.lose_sight(graph) { @is_doubted = true }
+  }
+}
+
+// Returns false if the edge can't be taken.
+fn State.step_keeping(edit self, keeping: Keeping) -> Bool {
+  match keeping {
+    :make(slot, kind) => {
+      @holders.set(slot, [])
+      for edit keeper in @keepers { keeper.holders.set(slot, []) }
+      var holders = Holders()
+      holders.set(slot, [Place {}])
+      @keepers.push(Keeper { kind, holders })
+    }
+    :keep(store) => {
+      (index, place) = @room_for(store) else return false
+      @keepers[index].parts.push_unique((store.part, place))
+    }
+    :fail_to_keep(store) => {
+      if @room_for(store) is not none { return false }
+      if @holders.has(store.value) { @is_doubted = true }
+    }
+    :replace(slot, part, _) => if @keeper_in(slot) is some(index) {
+      @keepers[index].parts.retain(((other, _)) => other != part)
+    }
+    :fetch(to, from, part) => if @keeper_in(from) is some(index)
+        and @keepers[index].place_of(part) is some(place) {
+      @holders.set(to, [place])
+    }
+    :use_member(_, _) | :expose(_, _) | :is_other_than_keeper(_) => {}
+  }
+
+  true
+}
+
+// The keeper that takes the file, and how the file is wrapped.
+fn State.room_for(self, store: Store) -> (Int, Place)? {
+  index = try @keeper_in(store.keeper)
+  place = try @holders.place_at(store.value, none)
+  if @keepers[index].is_out_of_sight { none } else { (index, place) }
+}
+
+// Forgets the keepers that nothing refers to, and puts the rest in a standard order.
+fn State.tidy_keepers(edit self, graph: Graph) {
+  if @keepers.is_empty() { return }
+  @lose_sight(graph, slot => graph.exposed.has(slot))
+  @keepers.retain(keeper => not keeper.holders.is_empty())
+  @keepers.sort_by(keeper => keeper.holders.first_slot()?.number else 0)
+}
