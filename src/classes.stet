@@ -16,7 +16,7 @@ pub data Shape {
 
 // Whether looking up this name gets hold of the object, as a bound method or `__dict__` does.
 pub fn Shape.is_used_by(self, name: Str) -> Bool {
-  @active.has(name) or (is_special(name) and name != "__class__")
+  @active.has(name) or (is_special(name) and not library.is_among(name, "__class__ {with_methods}"))
 }
 
 // With any of these, an object or its attributes may not be what they seem.

@@ -110,7 +110,7 @@ fn Explainer.doubted(self, line: Int, edge: Edge, is_guess: Bool, is_kept: Bool)
       "it depends on how a helper's call ends, and there are too many to check them all"
     :escape(_, why) | :doubt(why) | :keeping(:expose(_, why)) => why
     :keeping(:keep(store) | :fail_to_keep(store)) => store.why
-    :keeping(:use_member(_, name)) => "the use of .{name} on what keeps it isn't followed"
+    :keeping(:use_member(_, name, _)) => "the use of .{name} on what keeps it isn't followed"
     :spill(_) | :take_item(_, _, _) if is_kept =>
       "what keeps it is used in a way that isn't followed"
     :export(slot) => {

@@ -16,8 +16,9 @@ pub data Graph {
   bodies: List<Body> = [],  // one for each unit, in the same order
   passed_calls: List<PassedCall> = [],
   indirect_uses: List<IndirectUse> = [],
-  exposed: Map<Slot, UnitId> = Map(),   // variables that a unit with unseen callers touches
+  exposed: Map<Slot, UnitId> = Map(),  // variables that a unit with unseen callers touches
   classes: Map<UnitId, Shape> = Map(),  // those whose objects are followed
+  dispatched: Set<EdgeId> = Set(),  // the sites that are only reached with some kinds of receiver
   mentions: List<Mention> = [],
   gaps: List<Gap> = [],
   handing_sites: Set<EdgeId> = Set(),  // those whose file can outlive their unit, found so far
@@ -112,11 +113,14 @@ pub type Keeping =
   | fail_to_keep(Store)  // This is taken otherwise, and the value goes out of sight.
   | replace(Slot, Part, name: Text)
   | fetch(to: Slot, from: Slot, Part)
-  | use_member(Slot, name: Text)
+  | dispatch(Slot, name: Text, Method)  // The edge is for values on which the name is this method.
+  | use_member(Slot, name: Text, dispatched: List<Method>)  // This one is for the rest.
   | expose(Slot, why: Text)  // If this is a keeper, it goes where it can't be followed.
   | is_other_than_keeper(Slot)
 
 pub type KeeperKind = object(class: UnitId)
+
+pub data Method { class: UnitId, name: Text }
 
 // Where something is in a keeper.
 pub type Part = attribute(Text)

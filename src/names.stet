@@ -165,10 +165,14 @@ pub fn Unit.name(self) -> Text {
   }
 }
 
+pub fn Unit.positional_parameters(self) -> List<Node> {
+  @node.child("args").all("posonlyargs") + @node.child("args").all("args")
+}
+
 // The parameter that gets an argument. It's none if that goes to *args or **options.
 pub fn Unit.parameter_for(self, position: Int, keyword: Text?) -> Node? {
+  name = keyword else return @positional_parameters().get(position)
   signature = @node.child("args")
-  name = keyword else return (signature.all("posonlyargs") + signature.all("args")).get(position)
   (signature.all("args") + signature.all("kwonlyargs")).first_where(each => each.word() == name)
 }
 

@@ -39,7 +39,7 @@ pub fn examine(graph: Graph, site: EdgeId, limit: Int) -> Verdict {
     count = remembered.size + entered.size + guesses.size
 
     // A site that the conditions rule out is safe. Only one that's cut off in the graph is suspect.
-    if count > 0 { verdict.is_reached = true }
+    if count > 0 or graph.dispatched.has(site) { verdict.is_reached = true }
     if verdict.unsure is some(unsure) and unsure.doubt is some(doubt) {
       match replay(graph, site, unsure) {
         :loses(some(_)) => {}

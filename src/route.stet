@@ -2,7 +2,9 @@
 part route/keepers
 
 import ./facts
-import ./graph { Action, Call, EdgeId, Graph, Jump, KeeperKind, Keeping, Part, Point, Store }
+import ./graph {
+  Action, Call, EdgeId, Graph, Jump, KeeperKind, Keeping, Method, Part, Point, Store,
+}
 import ./holders { Holders, Place }
 import ./knowledge { Knowledge }
 import ./library { Opener }

@@ -139,3 +139,69 @@ test "that's not enough if the script may let go of its file out of sight" {
       """
   )
 }
+
+test "an object's class is known wherever it goes" {
+  check(
+    report + """
+      class Other:
+          def __init__(self, p): self.file = open(p)
+          def close(self): pass
+          def drop(self): self.file.close()
+
+      def make(p): return Report(p), 1
+      def finish(thing): thing.close()
+
+      def closed(p):
+          r, _ = make(p)
+          finish(r)
+          finish(open(p))
+
+      def dropped(p):
+          r = make(p)[0]  # likely
+          r.drop()
+
+      def wrong_method(p):
+          finish(Other(p))  # likely
+      """
+  )
+}
+
+test "a with runs __enter__ and __exit__, and a closing() runs close()" {
+  check("""
+    from contextlib import closing
+    class Tidy:
+        def __init__(self, p): self.out = open(p)
+        def __enter__(self): return self.out
+        def __exit__(self, *details): self.out.close()
+        def close(self): pass
+
+    class Slack:
+        def __init__(self, p): self.out = open(p)
+        def __enter__(self): return self
+        def __exit__(self, kind, error, traceback):
+            if kind is None: self.close()
+        def close(self): self.out.close()
+
+    def job(p):
+        with Tidy(p) as f: f.read()
+        with closing(Slack(p)) as slack: work()
+        with Slack(p): pass
+        with Slack(p): work()  # needs_exception
+        with closing(Tidy(p)): pass  # likely
+    """)
+}
+
+test "an async with runs __aexit__" {
+  check("""
+    class Out:
+        def __init__(self, p): self.out = open(p)
+        async def __aenter__(self): return self
+        async def __aexit__(self, *details): await self.close()
+        async def close(self): self.out.close()
+
+    async def job(p):
+        async with Out(p) as out: work()
+        out = Out(p)  # unexamined
+        out.close()
+    """)
+}

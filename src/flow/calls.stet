@@ -78,8 +78,16 @@ fn Builder.check_getattr(edit self, call: Node) {
 }
 
 fn Builder.method_call(edit self, node: Node, callee: Node) -> Slot {
+  is_awaited = @awaited == node.id
   object = @object_of(callee)
+  methods = @methods_of(callee.child("value"), callee.word(), is_awaited)
+  if not methods.is_empty() and not node.is_spread() { return @object_call(node, object, methods) }
+
   @use_member(node.line, object, callee.word())
+  @other_method_call(node, callee, object)
+}
+
+fn Builder.other_method_call(edit self, node: Node, callee: Node, object: Slot) -> Slot {
   match callee.word() {
     "close" | "__exit__" => {
       arguments = @arguments(node)
@@ -329,6 +337,7 @@ fn Builder.pass_away(edit self, node: Node, arguments: [Argument]) {
 }
 
 fn Builder.arguments(edit self, call: Node) -> List<Argument> {
+  if @worked_out.get(call.id) is some(arguments) { return arguments }
   positional =
     call.all("args").map(node => Argument { keyword: none, node, value: @lasting_value(node) })
   positional + call.all("keywords").map(keyword => {

@@ -20,7 +20,7 @@ import /src/classes
 import /src/facts { Bound, Constant, Fact, Test }
 import /src/graph {
   Action, Binding, Body, Call, Change, Edge, EdgeId, Event, Formula, Gap, Graph, IndirectUse, Jump,
-  Keeping, PassedCall, Point, Store, untold_test,
+  Keeping, Method, PassedCall, Point, Store, untold_test,
 }
 import /src/library { Behavior, Opener }
 import /src/meanings { Meaning, Meanings }
@@ -61,11 +61,12 @@ type Builder {
   caught: List<(Slot, Slot)> = [],  // each enclosing handler's variable, and its exception
   frames: List<Frame> = [],
   finally_depth: Int = 0,
-  kept_names: Set<Text> = Set(),           // the attributes in which an object may keep a file
+  kept_names: Set<Text> = Set(),  // the attributes in which an object may keep a file
+  worked_out: Map<Int, List<Argument>> = Map(),  // for each call that is being dispatched
   constants: Map<Slot, Constant> = Map(),  // the temporaries that only ever hold one
-  close_errors: Map<Slot, Slot> = Map(),   // for each variable that a `finally` closes
-  filled: Set<Slot> = Set(),               // the parameters that their function may fill or empty
-  waits: Map<Int, Node> = Map(),           // the asyncio.wait_for() that each call is given to
+  close_errors: Map<Slot, Slot> = Map(),  // for each variable that a `finally` closes
+  filled: Set<Slot> = Set(),  // the parameters that their function may fill or empty
+  waits: Map<Int, Node> = Map(),  // the asyncio.wait_for() that each call is given to
   closes_through_cursors: Bool = false,
   is_in_loop_test: Bool = false,
   awaited: Int? = none,          // the node after the latest `await`

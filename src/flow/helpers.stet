@@ -11,13 +11,17 @@ fn Builder.helper_of(self, call: Node) -> Helper? {
     else => return none
   }
 
-  unit = @names.units[helper.unit]
-  is_started = unit.node.kind != :async_function_def or @awaited == call.id
-  if call.is_spread() or unit.is_generator or is_decorated(unit.node) or not is_started {
-    none
-  } else {
+  if not call.is_spread() and @runs_at_once(helper.unit, @awaited == call.id) {
     helper
+  } else {
+    none
   }
+}
+
+fn Builder.runs_at_once(self, id: UnitId, is_awaited: Bool) -> Bool {
+  unit = @names.units[id]
+  is_started = unit.node.kind != :async_function_def or is_awaited
+  is_started and not unit.is_generator and not is_decorated(unit.node)
 }
 
 // A decorator can replace a function with anything.
@@ -26,8 +30,6 @@ fn is_decorated(definition: Node) -> Bool {
     .any(decorator => decorator.word() is not "staticmethod" | "classmethod")
 }
 
-// A route goes into the helper if its file is involved, and otherwise passes over it. The edges
-// that lead on from there are added once it's known how the helper can end.
 fn Builder.helper_call(edit self, node: Node, helper: Helper) -> Slot {
   callee = node.child("func")
   var given = List<Argument>()
@@ -39,11 +41,17 @@ fn Builder.helper_call(edit self, node: Node, helper: Helper) -> Slot {
   }
 
   given.append(@arguments(node))
+  @invoke(node, helper.unit, given)
+}
+
+// A route goes into the helper if its file is involved, and otherwise passes over it. The edges
+// that lead on from there are added once it's known how the helper can end.
+fn Builder.invoke(edit self, node: Node, callee: UnitId, given: [Argument]) -> Slot {
   for argument in given { @check_driver(argument.node) }
-  bindings = @bind(node, helper.unit, given)
+  bindings = @bind(node, callee, given)
   filled = bindings.filter(pair => @filled.has(pair.parameter)).map(pair => pair.argument)
   call = Call {
-    callee: helper.unit,
+    callee,
     bindings,
     filled,
     result: @temporary(),
@@ -52,7 +60,7 @@ fn Builder.helper_call(edit self, node: Node, helper: Helper) -> Slot {
     setting: @setting(),
   }
 
-  entry = @entries[Int(helper.unit)]
+  entry = @entries[Int(callee)]
   @link(entry, node.line, :enter(call), :calls)
   entering = EdgeId.at(@graph.edges, @graph.edges.size - 1)
   @emit(node.line, :pass_over(entering))
@@ -65,7 +73,7 @@ fn Builder.helper_call(edit self, node: Node, helper: Helper) -> Slot {
 // Gives every parameter a value. An argument that goes to *args or **options isn't followed.
 fn Builder.bind(edit self, call: Node, unit: UnitId, given: [Argument]) -> List<Binding> {
   signature = @names.units[unit].node.child("args")
-  positional = signature.all("posonlyargs") + signature.all("args")
+  positional = @names.units[unit].positional_parameters()
 
   var values = Map<Int, Slot>()  // by the parameter's node
   for index, argument in given {

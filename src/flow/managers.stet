@@ -6,21 +6,31 @@ type Swallows = nothing | these(List<Class>) | perhaps
 // Each item of a `with` is like a `try` whose `finally` calls the manager's __exit__.
 fn Builder.with_statement(edit self, node: Node) {
   stack_count = @exit_stacks.size
-  var entered = List<(Slot, Swallows)>()
+  var entered = List<(Operand, Swallows)>()
+  is_async = node.kind == :async_with
   for item in node.all("items") {
     expression = item.child("context_expr")
     (value, manager) = (@value(expression), @temporary())
     @emit(expression.line, :assign(manager, value))
-    @use_member(expression.line, manager, "__enter__")
+    operand = Operand { node: expression, value: manager }
+    from_object: Slot? = if @classes_in(expression).is_empty() {
+      @use_member(expression.line, manager, "__exit__")
+      none
+    } else {
+      @enter_object(operand, is_async)
+    }
 
     swallows = @swallowed_by(expression)
     if swallows is not :nothing { @frames.push(:handlers(@point())) }
     @begin_cleanup()
-    entered.push((manager, swallows))
+    entered.push((operand, swallows))
 
     target = item.optional("optional_vars") else continue
-    given = @temporary()
-    @emit(expression.line, @entering(expression, given, manager))
+    given = from_object else @temporary()
+    if from_object is none {
+      @emit(expression.line, @entering(expression, given, manager))
+    }
+
     @store(target, given)
     if @is_exit_stack(expression)
         and target.kind == :identifier
@@ -35,7 +45,12 @@ fn Builder.with_statement(edit self, node: Node) {
 
   for (manager, swallows) in reverse entered {
     cleanup = @end_cleanup(node.line)
-    @emit(node.line, :close(manager, library.with_exit))
+    if @classes_in(manager.node).is_empty() {
+      @emit(node.line, :close(manager.value, library.with_exit))
+    } else {
+      @exit_object(manager, is_async, cleanup.pending)
+    }
+
     @resume_after(cleanup, node.line)
     if swallows is not :nothing { @swallow(node.line, swallows) }
   }
@@ -69,6 +84,10 @@ fn Builder.swallow(edit self, line: Int, swallows: Swallows) {
 
 // An imported manager other than `suppress` is taken to let exceptions through.
 fn Builder.swallowed_by(self, manager: Node) -> Swallows {
+  if @classes_in(manager).any(class => @names.units[class].node.children.any(is_swallowing_exit)) {
+    return :perhaps
+  }
+
   if manager.kind != :call { return :nothing }
   callee = manager.child("func")
   if callee.word().starts_with("assertRaises") { return :perhaps }

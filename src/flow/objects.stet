@@ -51,7 +51,7 @@ fn Builder.is_kept_attribute(self, attribute: Node) -> Bool { @kept_names.has(at
 // Call this for each lookup or call of an attribute that isn't followed.
 fn Builder.use_member(edit self, line: Int, object: Slot, name: Str) {
   is_used = not @graph.classes.is_empty() and (@names.has_member(name) or name.ends_with("__"))
-  if is_used { @keeping(line, :use_member(object, name)) }
+  if is_used { @keeping(line, :use_member(object, name, [])) }
 }
 
 fn Builder.expose(edit self, line: Int, value: Slot, why: Str) {
@@ -84,4 +84,109 @@ fn Builder.keep(edit self, line: Int, store: Store) {
   @link(after, line, :keeping(:keep(store)), :keeps)
   @link(after, line, :keeping(:fail_to_keep(store)))
   @at = after
+}
+
+// The followed methods that this name may stand for on the expression's value.
+fn Builder.methods_of(self, object: Node, name: Str, is_awaited: Bool) -> List<Method> {
+  @classes_in(object).filter_map(class => {
+    unit = try @names.method(class, name)
+    is_plain =
+      @runs_at_once(unit, is_awaited) and @names.units[unit].parameter_for(0, none) is not none
+    if is_plain { Method { class, name } } else { none }
+  })
+}
+
+// A call whose receiver's class is only known on a route.
+fn Builder.object_call(edit self, call: Node, object: Slot, methods: [Method]) -> Slot {
+  (callee, arguments) = (call.child("func"), @arguments(call))
+  (result, after, first) = (@temporary(), @point(), @graph.edges.size)
+  receiver = Argument { keyword: none, node: callee.child("value"), value: object }
+  @dispatch(call, callee.word(), methods, [receiver] + arguments, result, after)
+
+  @worked_out[call.id] = arguments
+  other = @other_method_call(call, callee, object)
+  _ = @worked_out.swap_remove(call.id)
+  @emit(call.line, :assign(result, other))
+  @join(after)
+  @mark_dispatched(first)
+  result
+}
+
+// Calls each method on the routes where it's the receiver's, and goes on with the other routes.
+fn Builder.dispatch(
+  edit self,
+  node: Node,
+  name: Str,
+  methods: [Method],
+  given: [Argument],
+  result: Slot,
+  after: Point,
+) {
+  (start, first, object) = (@at, @graph.edges.size, given[0].value)
+  for method in methods {
+    @keeping(node.line, :dispatch(object, name, method))
+    @emit(node.line, :assume(object, Fact { test: :is_stream, holds: false }))
+    unit = @names.method(method.class, method.name) else panic("methods_of found it")
+    is_static = names.is_decorated_as(@names.units[unit].node, "staticmethod")
+    var passed = copy given[if is_static { 1 } else { 0 }..]
+    if is_with_method(name) {
+      // Python itself gives these, so one that goes to *args takes nothing out of sight.
+      wanted = if name == method.name { passed.size } else { 1 }
+      passed.truncate(min(wanted, @names.units[unit].positional_parameters().size))
+    }
+
+    value = @invoke(node, unit, passed)
+    @link(after, node.line, :assign(result, value))
+    @at = start
+  }
+
+  @mark_dispatched(first)
+  @keeping(node.line, :use_member(object, name, copy methods))
+}
+
+fn is_with_method(name: Str) -> Bool { library.is_among(name, classes.with_methods) }
+
+fn Builder.mark_dispatched(edit self, first: Int) {
+  for number in first..@graph.edges.size {
+    if @graph.edges[number].action is :enter(_) | :open(_, _) {
+      @graph.dispatched.add(EdgeId.at(@graph.edges, number))
+    }
+  }
+}
+
+// What a `with` gets from a manager that may be a followed object.
+fn Builder.enter_object(edit self, manager: Operand, is_async: Bool) -> Slot {
+  (name, given, after) = (if is_async { "__aenter__" } else { "__enter__" }, @temporary(), @point())
+  receiver = Argument { keyword: none, node: manager.node, value: manager.value }
+  @dispatch(manager.node, name, @methods_of(manager.node, name, is_async), [receiver], given, after)
+  @emit(manager.node.line, :wrap(given, manager.value))
+  @join(after)
+  given
+}
+
+fn Builder.exit_object(edit self, manager: Operand, is_async: Bool, pending: Slot) {
+  (node, name) = (manager.node, if is_async { "__aexit__" } else { library.with_exit })
+  methods = @methods_of(node, name, is_async) + @methods_of(node, "close", false)
+  receiver = Argument { keyword: none, node, value: manager.value }
+  detail = Argument { ..receiver, value: @exception_detail(node.line, pending) }
+  (result, after) = (@temporary(), @point())
+  @finally_depth += 1
+  @dispatch(node, name, methods, [receiver, detail, detail, detail], result, after)
+  @finally_depth -= 1
+  @emit(node.line, :close(manager.value, library.with_exit))
+  @join(after)
+}
+
+// A value that's true if an exception led into this cleanup, and None if not.
+fn Builder.exception_detail(edit self, line: Int, pending: Slot) -> Slot {
+  (detail, calm, after) = (@temporary(), @point(), @point())
+  for jump in Jump.all { @link(calm, line, :resume(pending, jump)) }
+  @emit(line, :resume_raising(pending))
+  @emit(line, :hold(pending))
+  @emit(line, :fresh(detail))
+  @link(after, line, :assume(detail, Fact { test: :is_true, holds: true }))
+  @at = calm
+  @link(after, line, :constant(detail, :null))
+  @at = after
+  detail
 }

@@ -25,8 +25,13 @@ fn State.follow_keepers(edit self, graph: Graph, action: Action, id: EdgeId) -> 
       @is_doubted = true
     }
 
-    // A wrapper isn't the keeper.
-    keeper.holders.follow(if action is :wrap(to, _) { :fresh(to) } else { action }, id)
+    if action is :wrap(to, from) {
+      // Entering a closing() gives the keeper back, and no other wrapper does.
+      is_unwrapped = keeper.holders.place_at(from, none)?.is_managed == true
+      keeper.holders.set(to, if is_unwrapped { [Place {}] } else { [] })
+    } else {
+      keeper.holders.follow(action, id)
+    }
   }
 
   true
@@ -37,8 +42,8 @@ fn Keeper.is_hidden_by(self, graph: Graph, action: Action) -> Bool {
   match action {
     :escape(slot, _) | :keeping(:expose(slot, _)) => @holders.has(slot)
     :keeping(:fail_to_keep(store)) => @holders.has(store.value)
-    :keeping(:use_member(slot, name)) =>
-      @holders.is_held_by(slot) and graph.shape(class).is_used_by(name)
+    :keeping(:use_member(slot, name, _)) =>
+      @method_for(slot, name) is some(method) and graph.shape(class).is_used_by(method.name)
     :pack(_, items) => items.any(item => @holders.is_in_tuple(item))
     :spill(slot) if @holders.is_in_tuple(slot) => true
     :spill(slot) | :take_item(_, slot, _) =>
@@ -70,8 +75,19 @@ fn Keeper.allows(self, graph: Graph, action: Action) -> Bool? {
       not active.has(name) and @place_of(:attribute(copy name)) is none
     :is_other_than_file(slot) => not (@has_file() and @holders.is_held_by(slot))
     :keeping(:is_other_than_keeper(slot)) => not @holders.is_held_by(slot)
+    :keeping(:dispatch(slot, name, method)) =>
+      not @holders.has(slot) or @method_for(slot, name) == method
+    :keeping(:use_member(slot, name, dispatched)) =>
+      @method_for(slot, name) is not some(method) or not dispatched.has(method)
     else => true
   }
+}
+
+// What's called for this name, if the slot holds the object. A closing() only passes on its end.
+fn Keeper.method_for(self, slot: Slot, name: Str) -> Method? {
+  :object(class) = @kind
+  if not (try @holders.place_at(slot, none)).is_managed { return Method { class, name } }
+  if name == library.with_exit { Method { class, name: "close" } } else { none }
 }
 
 // Returns whether it had the file. An object that's closed anyway is closed, as a file would be.
@@ -118,7 +134,8 @@ fn State.step_keeping(edit self, keeping: Keeping) -> Bool {
         and @keepers[index].place_of(part) is some(place) {
       @holders.set(to, [place])
     }
-    :use_member(_, _) | :expose(_, _) | :is_other_than_keeper(_) => {}
+    :dispatch(slot, _, _) => if @holders.has(slot) { return false }
+    :use_member(_, _, _) | :expose(_, _) | :is_other_than_keeper(_) => {}
   }
 
   true
