@@ -6,7 +6,7 @@ import ./graph { EdgeId, Gap, Graph }
 import ./imports { Importer }
 import ./library
 import ./meanings { Meanings }
-import ./names { Names }
+import ./names { Names, Slot, UnitId }
 import ./report { Finding }
 import ./search { Route, Verdict }
 import ./sharing
@@ -96,25 +96,31 @@ fn Source.reading(self, outside: Outside) -> Reading {
   var verdicts = sites.examine_all(edit graph, limit)
   drop_repeats(graph, edit verdicts)
 
+  handing = Set.of(verdicts.filter_map((site, verdict) => if verdict.is_given_away {
+    graph.edges[site].unit
+  } else {
+    none
+  }))
+
   explainer = Explainer { path, lines, names, graph }
-  var findings = gaps(names, graph).map(gap => report.unexamined(path, gap.line, gap.why))
+  var findings = gaps(names, graph, handing).map(gap => report.unexamined(path, gap.line, gap.why))
 
   for site, verdict in verdicts { findings.append(explainer.findings(site, verdict)) }
 
   Reading {
     findings: Set.of(findings).keys(),  // Some code, such as a loop's test, is in the graph twice.
-    border: Frozen.of(border(path, names, graph)),
+    border: Frozen.of(border(path, names, graph, handing)),
     has_loose_pipe: graph.has_loose_pipe,
     needs_no_loose_pipe: graph.needs_no_loose_pipe,
-    may_depend_on_users: not graph.classes.is_empty()
+    may_depend_on_users: not graph.keepers.is_empty()
       or verdicts.any(
         (site, verdict) => verdict.leak is not none and Int(graph.edges[site].unit) == 0
       ),
   }
 }
 
-fn border(path: Str, names: Names, graph: Graph) -> Border {
-  (handing, meanings) = (graph.handing_units(), Meanings(names))
+fn border(path: Str, names: Names, graph: Graph, handing: Set<UnitId>) -> Border {
+  meanings = Meanings(names)
   var suppliers = List<Supplier>(), relays = List<Relay>()
   if not names.star_imports.is_empty() { relays.push(Relay { name: "*", original: "*" }) }
   for variable in names.variables {
@@ -139,8 +145,7 @@ fn border(path: Str, names: Names, graph: Graph) -> Border {
   Border { path, suppliers, relays, mentions: graph.mentions, imported: names.imported_words() }
 }
 
-fn gaps(names: Names, graph: Graph) -> List<Gap> {
-  handing = graph.handing_units()
+fn gaps(names: Names, graph: Graph, handing: Set<UnitId>) -> List<Gap> {
   graph.gaps + graph.indirect_uses.filter(use => handing.has(use.unit)).map(use => Gap {
     line: use.line,
     why: "{names.units[use.unit].name()} can return an open file, to a caller that isn't followed",
@@ -150,16 +155,16 @@ fn gaps(names: Names, graph: Graph) -> List<Gap> {
 // A global that's opened on first use is reported once, and not at every call that may be first. A
 // call from which it's a likely leak is preferred.
 fn drop_repeats(graph: Graph, edit verdicts: Map<EdgeId, Verdict>) {
-  var chosen = Map<(EdgeId, EdgeId), (EdgeId, Bool)>(), exported = Set<(EdgeId, EdgeId)>()
+  var chosen = Map<Ends, (EdgeId, Bool)>(), exported = Set<Ends>()
   for site, edit verdict in verdicts {
-    if verdict.unsure is some(unsure) and shared_ends(graph, unsure) is some(ends) {
+    if verdict.unsure is some(unsure) and shared_ends(graph, site, unsure) is some(ends) {
       is_exported = unsure.doubt is some(doubt) and graph.edges[doubt].action is :export(_)
       if chosen.has(ends) or exported.has(ends) { verdict.unsure = none }
       if is_exported { exported.add(ends) }
     }
 
     leak = verdict.leak else continue
-    ends = shared_ends(graph, leak) else continue
+    ends = shared_ends(graph, site, leak) else continue
     is_likely = not leak.edges.any(id => graph.edges[id].action is :raise(_))
     edit best = chosen.get_or_insert(ends, (site, is_likely))
     if is_likely and not best.1 { best = (site, true) }
@@ -167,23 +172,44 @@ fn drop_repeats(graph: Graph, edit verdicts: Map<EdgeId, Verdict>) {
 
   for site, edit verdict in verdicts {
     if verdict.leak is some(leak)
-        and shared_ends(graph, leak) is some(ends)
+        and shared_ends(graph, site, leak) is some(ends)
         and chosen.get(ends)?.0 != site {
       verdict.leak = none
     }
   }
 }
 
-// The edges that open and lose the route's file, if it's opened straight into an outer variable.
-fn shared_ends(graph: Graph, route: Route) -> (EdgeId, EdgeId)? {
+data Ends { opening: EdgeId, loss: EdgeId, receiver: Slot? = none }
+
+// The edges that open and lose the route's file, if it's opened straight into an outer variable, or
+// into the object whose method the site calls.
+fn shared_ends(graph: Graph, site: EdgeId, route: Route) -> Ends? {
   at = try route.edges.find_where(id => graph.edges[id].action is :open(_, _))
+  ends = Ends { opening: route.edges[at], loss: route.edges[route.edges.size - 1] }
   for id in route.edges[at..] {
     edge = graph.edges[id]
-    if edge.action is :drop_temporaries(_) { break }
-    if edge.action is :assign(to, _) and to.owner != edge.unit {
-      return (route.edges[at], route.edges[route.edges.size - 1])
+    match edge.action {
+      :drop_temporaries(_) => break
+      :assign(to, _) if to.owner != edge.unit => return ends
+      :keeping(:keep(store)) if store.keeper.owner != edge.unit => return ends
+      :keeping(:keep(store)) if store.part is :attribute(_) => return Ends {
+        ..ends,
+        receiver: try receiver_at(graph, site),
+      }
+      else => {}
     }
   }
 
   none
+}
+
+fn receiver_at(graph: Graph, site: EdgeId) -> Slot? {
+  :enter(call) = graph.edges[site].action else return none
+  first = (try call.bindings.first()).argument
+  if graph.keepers.get(first) is some([(:object(_), false), ..])
+      and not graph.keepers.has(call.result) {
+    first
+  } else {
+    none
+  }
 }

@@ -56,7 +56,9 @@ fn Explainer.finding(self, site: EdgeId, route: Route) -> Finding {
 
   if route.doubt is some(id) {
     is_kept = edges.any(edge => edge.action is :keeping(:keep(_)))
-    return @doubted(line, @graph.edges[id], route.guesses.has(id), is_kept)
+    is_stored = @graph.edges[id].action is :keeping(:keep(_) | :fail_to_keep(_))
+    source = if is_stored { @graph.edges[@site_before(route, id) else site].line } else { line }
+    return @doubted(source, @graph.edges[id], route.guesses.has(id), is_kept)
   }
 
   last = edges[edges.size - 1]
@@ -81,6 +83,25 @@ fn Explainer.finding(self, site: EdgeId, route: Route) -> Finding {
     trail,
     fix: @fix(loss, edges[start], edges[opened], last),
   }
+}
+
+// Where the file came from, as seen by the function that takes this step. Many callers may share a
+// doubt about a store, so it's listed there.
+fn Explainer.site_before(self, route: Route, step: EdgeId) -> EdgeId? {
+  var calls = List<EdgeId>(), source: EdgeId? = none, depth = 0
+  for id in route.edges {
+    if id == step and source is not none { return source }
+    match @graph.edges[id].action {
+      :enter(_) => calls.push(id)
+      :open(_, _) => (source, depth) = (id, calls.size)
+      :leave => if calls.pop() is some(left) and calls.size < depth {
+        (source, depth) = (left, calls.size)
+      }
+      else => {}
+    }
+  }
+
+  none
 }
 
 // Leaves out each call that was only entered to check it, unless something happened there.

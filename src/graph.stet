@@ -19,6 +19,8 @@ pub data Graph {
   exposed: Map<Slot, UnitId> = Map(),  // variables that a unit with unseen callers touches
   classes: Map<UnitId, Shape> = Map(),  // those whose objects are followed
   dispatched: Set<EdgeId> = Set(),  // the sites that are only reached with some kinds of receiver
+  keepers: Map<Slot, List<(KeeperKind, Bool)>> = Map(),  // what each may hold, and if in a tuple
+  exported: Set<UnitId> = Set(),  // the functions that another script uses
   mentions: List<Mention> = [],
   gaps: List<Gap> = [],
   handing_sites: Set<EdgeId> = Set(),  // those whose file can outlive their unit, found so far
@@ -34,6 +36,8 @@ pub data Body {
   first_edge: Int,
   touches: Set<Slot> = Set(),  // outer variables whose file it may close, pass on or replace
   has_unseen_callers: Bool = false,
+  lent: List<(Slot, KeeperKind)> = [],  // the parameters and outer variables that hold a keeper
+  has_unseen_lenders: Bool = false,     // Those may come from a caller that isn't followed.
 }
 
 // A call of one of the script's own functions. It goes on at `after`, or at `landing` if it raises.
@@ -197,8 +201,4 @@ pub fn Graph.add(edit self, take edge: Edge) -> EdgeId {
 pub fn Graph.call_at(self, entering: EdgeId) -> read Call {
   :enter(call) = @edges[entering].action else panic("this edge enters a call")
   call
-}
-
-pub fn Graph.handing_units(self) -> Set<UnitId> {
-  Set.of(@handing_sites.map(site => @edges[site].unit))
 }

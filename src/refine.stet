@@ -26,6 +26,7 @@ pub fn examine(graph: Graph, site: EdgeId, limit: Int) -> Verdict {
   if search.is_surely_closed(graph, site, limit) { return Verdict { is_reached: true } }
 
   var remembered = Set<Slot>(), entered = List<EdgeId>(), guesses = Set<EdgeId>()
+  var allowed = max_entered
   loop {
     focus = Focus {
       unit: graph.edges[site].unit,
@@ -41,6 +42,13 @@ pub fn examine(graph: Graph, site: EdgeId, limit: Int) -> Verdict {
     // A site that the conditions rule out is safe. Only one that's cut off in the graph is suspect.
     if count > 0 or graph.dispatched.has(site) { verdict.is_reached = true }
     if verdict.unsure is some(unsure) and unsure.doubt is some(doubt) {
+      for entering in calls_that_hide_keepers(graph, unsure) {
+        if not entered.has(entering) {
+          entered.push(entering)
+          allowed += 1
+        }
+      }
+
       match replay(graph, site, unsure) {
         :loses(some(_)) => {}
         :loses(none) => remembered.add_all(blamed(graph, unsure.edges, doubt))
@@ -53,7 +61,8 @@ pub fn examine(graph: Graph, site: EdgeId, limit: Int) -> Verdict {
 
     if verdict.leak is some(leak) {
       match replay(graph, site, leak) {
-        :loses(none) if entered.size < max_entered => enter_passed_calls(graph, leak, edit entered)
+        :loses(none) if entered.size < allowed =>
+          enter_passed_calls(graph, leak, edit entered, allowed)
         :loses(none) => {
           tested = tested_after_open(graph, leak.edges).union(remembered)
           guesses.add_all(unchecked.guesses_to_doubt(graph, focus, leak, tested, limit))
@@ -71,11 +80,28 @@ pub fn examine(graph: Graph, site: EdgeId, limit: Int) -> Verdict {
 
 // A route may pass over a call in a way that the helper can't go with these arguments, so the next
 // search goes into it. The latest calls matter most.
-fn enter_passed_calls(graph: Graph, proposed: Route, edit entered: List<EdgeId>) {
+fn enter_passed_calls(graph: Graph, proposed: Route, edit entered: List<EdgeId>, allowed: Int) {
   for id in reverse proposed.edges {
-    if entered.size == max_entered { return }
+    if entered.size == allowed { return }
     if graph.edges[id].action is :pass_over(entering) { entered.push_unique(entering) }
   }
+}
+
+// A call that's passed over may make a keeper, or give one another name. If the route then has use
+// for a keeper, the next search goes into all such calls.
+fn calls_that_hide_keepers(graph: Graph, proposed: Route) -> List<EdgeId> {
+  last_use = proposed.edges.find_last_where(
+    id => graph.edges[id].action is :keeping(:fail_to_keep(_) | :use_member(_, _, [_, ..]))
+  ) else return []
+
+  proposed.edges[..last_use].filter_map(id => {
+    :pass_over(entering) = graph.edges[id].action else return none
+    call = graph.call_at(entering)
+    slots = [call.result]
+      + call.bindings.map(binding => binding.argument)
+      + graph.body(call.callee).touches.keys()
+    if slots.any(slot => graph.keepers.has(slot)) { entering } else { none }
+  })
 }
 
 type Replay = loses(doubt: EdgeId?) | blocked(EdgeId)
@@ -98,7 +124,7 @@ fn replay(graph: Graph, site: EdgeId, proposed: Route) -> Replay {
     match outcome {
       :goes_on => {}
       :lost => return :loses(doubt)
-      :stops | :handed_on | :recurses => return :blocked(id)
+      :stops | :handed_on(_) | :recurses => return :blocked(id)
     }
   }
 

@@ -13,10 +13,12 @@ import ./thrown { Answer, Raised, Setting }
 
 pub type Outcome =
   | goes_on
-  | stops      // The edge can't be taken, or there's nothing more to learn after it.
-  | lost       // The file is open, and nothing that's followed refers to it.
-  | recurses   // A file may come out of this call, which can't be entered.
-  | handed_on  // The unit has ended, and its caller has the file.
+  | stops     // The edge can't be taken, or there's nothing more to learn after it.
+  | lost      // The file is open, and nothing that's followed refers to it.
+  | recurses  // A file may come out of this call, which can't be entered.
+  // The file is now for the unit's caller to answer for. If it `is_lent`, that's by way of
+  // something that the caller had already.
+  | handed_on(is_lent: Bool)
 
 // What waits while a handler or a cleanup runs.
 pub type Pending = jump(Jump) | exception(Raised)
@@ -40,6 +42,7 @@ pub data State {
   is_in_site: Bool = false,  // The route hasn't yet come back from the call that's its site.
   holders: Holders = Holders(),
   keepers: List<Keeper> = [],  // in order
+  blame: Blame = :opener,
   rising: Raised? = none,
   pending: List<(Slot, Pending)> = [],
   known: Knowledge = Knowledge(),
@@ -55,6 +58,7 @@ pub data Key {
   is_in_site: Bool,
   holders: Holders,
   keepers: List<Keeper>,
+  blame: Blame,
   rising: Raised?,
   pending: List<(Slot, Pending)>,
   known: knowledge.Key,
@@ -70,6 +74,7 @@ pub fn State.key(take self) -> Key {
     is_in_site: @is_in_site,
     holders: @holders,
     keepers: @keepers,
+    blame: @blame,
     rising: @rising,
     pending: @pending,
     known: @known.key(),
@@ -86,6 +91,7 @@ fn Key.state(self) -> State {
     is_in_site: @is_in_site,
     holders: @holders,
     keepers: @keepers,
+    blame: @blame,
     rising: @rising,
     pending: @pending,
     known: @known.knowledge(),
@@ -99,7 +105,7 @@ pub type Move =
   | stops
   | lost(is_doubted: Bool, is_raising: Bool)
   | recurses
-  | handed_on
+  | handed_on(is_lent: Bool)
   | needs_history  // The route began in a handler or a cleanup, and how it got there matters.
 
 // A search goes from key to key, so whatever it has learned of a key holds for every route to it.
@@ -112,12 +118,21 @@ pub fn Key.after(self, graph: Graph, focus: Focus, id: EdgeId) -> Move {
     :stops => :stops
     :lost => :lost(state.is_doubted, state.rising is not none)
     :recurses => :recurses
-    :handed_on => :handed_on
+    :handed_on(is_lent) => :handed_on(is_lent)
   }
 }
 
 pub fn State.at_start(graph: Graph, focus: Focus) -> State {
-  State { at: graph.body(focus.unit).entry }
+  body = graph.body(focus.unit)
+
+  // A summary has no site, and has to hold whatever the unit is given.
+  lent = if focus.site is none {
+    []
+  } else {
+    body.lent.map(((slot, kind)) => Keeper(slot, kind, :lent))
+  }
+
+  State { at: body.entry, keepers: lent }
 }
 
 pub fn State.step(edit self, graph: Graph, focus: Focus, id: EdgeId) -> Outcome {
@@ -180,7 +195,7 @@ pub fn State.step(edit self, graph: Graph, focus: Focus, id: EdgeId) -> Outcome 
       outlasts = @is_file(slot) and not @is_closed_by(slot, library.with_exit)
       if outlasts != holds { return :stops }
     }
-    :keeping(keeping) => if not @step_keeping(keeping) { return :stops }
+    :keeping(keeping) => if not @step_keeping(graph, focus, keeping) { return :stops }
     :raise(:failed_close(setting)) if not @is_handler_waiting(graph, focus, setting) =>
       return :stops
     :raise(:current) if @being_handled() is some(raised) => @rising = raised.again()
@@ -236,25 +251,36 @@ pub fn State.step(edit self, graph: Graph, focus: Focus, id: EdgeId) -> Outcome 
     }
     :leave => {
       if not @is_open() { return :stops }
-      if @rising is none and @holds(graph.body(edge.unit).result) { return :handed_on }
-      is_kept = @is_within(slot => slot.owner != edge.unit)
-      return if is_kept and not graph.body(edge.unit).has_unseen_callers {
-        :handed_on
-      } else {
-        :lost
-      }
+      return @leave(graph, focus)
     }
   }
 
-  // A file that a helper both opens and loses is reported with the helper's own site.
   @tidy_keepers(graph)
-  if @is_open() and not @is_within(_ => true) {
-    return if @is_in_site { :stops } else { :lost }
-  }
-
-  if @calls.is_empty() { @is_in_site = false }
+  if @is_open() and not @is_within(_ => true) { return @loss(graph, focus) }
+  if @calls.is_empty() { @leave_site() }
   if @is_within(slot => graph.exposed.has(slot)) { @is_doubted = true }
   :goes_on
+}
+
+// The unit that the route began in has ended, and the file is open.
+fn State.leave(self, graph: Graph, focus: Focus) -> Outcome {
+  body = graph.body(focus.unit)
+  if @rising is none and @is_returned_in(body.result) { return :handed_on(false) }
+  is_kept = @is_within(slot => slot.owner != focus.unit)
+  if is_kept and not body.has_unseen_callers and @blame != :lender {
+    :handed_on(false)
+  } else {
+    @loss(graph, focus)
+  }
+}
+
+fn State.loss(self, graph: Graph, focus: Focus) -> Outcome {
+  match @blame {
+    // A file that a helper both opens and loses is reported with the helper's own site.
+    :opener => if @is_in_site { :stops } else { :lost }
+    :site => :lost
+    :lender => if graph.body(focus.unit).has_unseen_lenders { :lost } else { :handed_on(true) }
+  }
 }
 
 fn State.is_open(self) -> Bool { @opened is not none }

@@ -19,6 +19,7 @@ pub data Verdict {
   unsure: Route? = none,
   is_reached: Bool = false,
   is_handed_on: Bool = false,
+  is_given_away: Bool = false,  // It's handed on, and not just put in something that was lent.
   is_recursive: Bool = false,
   is_complete: Bool = true,
 }
@@ -39,7 +40,7 @@ pub spec fn Verdict.admits(self, move: Move) -> Bool {
   match move {
     :goes_on(_) | :stops => true
     :lost(is_doubted, _) => if is_doubted { @unsure is not none } else { @leak is not none }
-    :handed_on => @is_handed_on
+    :handed_on(_) => @is_handed_on
     :recurses => @is_recursive
     :needs_history => false
   }
@@ -114,7 +115,10 @@ pub fn run(graph: Graph, focus: Focus, limit: Int) -> Verdict {
       match state.after(graph, focus, edge) {
         :stops => {}
         :needs_history => panic("this route began at the start of its unit")
-        :handed_on => verdict.is_handed_on = true
+        :handed_on(is_lent) => {
+          verdict.is_handed_on = true
+          if not is_lent { verdict.is_given_away = true }
+        }
         :recurses => verdict.is_recursive = true
         :lost(is_doubted, is_raising) => {
           edit first = if is_doubted { verdict.unsure } else { verdict.leak }

@@ -1,12 +1,14 @@
 // Works out which variables a function can reach outside itself: globals, and those of the
 // functions around it.
 import ./copies { Copies }
+import ./custody
 import ./graph { Action, Graph }
 import ./names { Names, Slot, UnitId }
 
 pub fn mark(edit graph: Graph, names: Names) {
+  custody.find_keepers(edit graph, names)
   var callers = Map<UnitId, Set<UnitId>>(), waiting = List<(UnitId, Slot)>()
-  (tuples, keepers) = (may_hold_tuples(graph), may_hold_keepers(graph))
+  (tuples, keepers) = (may_hold_tuples(graph), Set.of(graph.keepers.keys()))
   for edge in graph.edges {
     if edge.action is :enter(call) { callers.get_or_insert(call.callee, Set()).add(edge.unit) }
     for slot in touched(edge.action, tuples, keepers) {
@@ -37,6 +39,8 @@ pub fn mark(edit graph: Graph, names: Names) {
     owner = variable.slot.owner
     if names.units[owner].node.kind == :class_def { graph.exposed[variable.slot] = owner }
   }
+
+  custody.mark(edit graph, names)
 }
 
 // The slots whose file the action may close, pass on or replace. Reading or writing to it isn't
@@ -58,14 +62,4 @@ fn touched(action: Action, tuples: Set<Slot>, keepers: Set<Slot>) -> List<Slot> 
 fn may_hold_tuples(graph: Graph) -> Set<Slot> {
   tuples = graph.edges.filter_map(edge => if edge.action is :pack(tuple, _) { tuple } else { none })
   Copies(graph).reached_by(tuples)
-}
-
-fn may_hold_keepers(graph: Graph) -> Set<Slot> {
-  made = graph.edges.filter_map(edge => if edge.action is :keeping(:make(slot, _)) {
-    slot
-  } else {
-    none
-  })
-
-  if made.is_empty() { Set() } else { Copies(graph, counts_tuples: true).reached_by(made) }
 }

@@ -99,7 +99,7 @@ fn explore(graph: Graph, focus: Focus, guesses: Map<EdgeId, Guess>, limit: Int) 
           if to == states.size { states.push(next) }
           steps.push(Step { edge, guess: guesses.get(edge), to })
         }
-        :goes_on(_) | :handed_on => ways.closing.push(number)
+        :goes_on(_) | :handed_on(_) => ways.closing.push(number)
         :stops => if action is :close(_, _) { ways.closing.push(number) }
         :lost(_, _) => ways.losing.push(number)
         :recurses | :needs_history => {}

@@ -205,3 +205,92 @@ test "an async with runs __aexit__" {
         out.close()
     """)
 }
+
+const lazy = """
+  class Log:
+      def __init__(self): self.out = None
+      def open(self, p): self.out = open(p)
+      def write(self, text):
+          if self.out is None: self.out = open("log")
+          self.out.write(text)
+      def close(self):
+          if self.out: self.out.close()
+
+  """
+
+test "a file that a later method opens is for the object's maker to close, under any name" {
+  check(
+    lazy + """
+      def make(): return Log()
+      def start(log, p): log.open(p)
+      def careful(p):
+          log = {each("Log()", "make()")}
+          same = log
+          try:
+              start(log, p)
+              log.write("a")
+          finally: same.close()
+
+      def careless(p):
+          a = make()
+          b = make()
+          a.write("a")  # likely
+          a.write("again")
+          b.write("b")  # likely
+
+      def twice(p):
+          log = Log()
+          try:
+              log.open(p)  # likely
+              start(log, p)
+          finally: log.close()
+      """
+  )
+}
+
+test "so is one that __enter__ opens" {
+  check("""
+    class Out:
+        def __enter__(self):
+            self.f = open("a")
+            return {each("self", "self.f")}
+        def __exit__(self, *details): self.f.close()
+
+    class Slack:
+        def __enter__(self): self.f = open("a")
+        def __exit__(self, *details): pass
+
+    with Out() as out: send(out)
+    with Slack(): pass  # likely
+    """)
+}
+
+test "a method that opens a file is unexamined if it may be called out of sight" {
+  check("""
+    class Log:
+        def start(self): self.out = open("a")  # unexamined
+        def close(self): self.out.close()
+
+    def job(rows):
+        log = Log()
+        {each("send(log)", "send(log.start)", "for each in log, 1: each.start()", "rows[0] = log")}
+    """)
+}
+
+test "an __init__ may leave the opening to another method" {
+  check("""
+    class Log:
+        def __init__(self, p):
+            self.start(p)  # needs_exception
+            work()
+        def start(self, p): self.out = open(p)
+        def rotate(self, p):
+            self.out.close()
+            self.start(p)
+
+    def job(p):
+        log = Log(p)
+        try: log.rotate(p)
+        finally: log.out.close()
+    """)
+}

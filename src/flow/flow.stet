@@ -144,6 +144,9 @@ fn Builder.export_globals(edit self, line: Int) {
   for variable in @names.variables {
     if variable.slot.owner == @unit and @outside.used_globals.has(variable.name) {
       @emit(line, :export(variable.slot))
+      for meaning in @meanings.of_variable(variable.slot) {
+        if meaning is :function(unit) | :method(unit) { @graph.exported.add(unit) }
+      }
     }
   }
 }

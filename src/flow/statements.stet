@@ -44,10 +44,10 @@ fn Builder.statement(edit self, node: Node) {
       @definition(node)
 
       // A decorator can call the function, and Python itself calls a method such as __enter__.
-      unit = @names.unit_of(node)
-      if is_decorated(node)
-          or (node.word().ends_with("__") and not @graph.is_constructor(@names, unit)) {
-        @check_unfollowed(node, :function(unit))
+      is_followed =
+        @graph.classes.has(@unit) and (node.word() == "__init__" or is_with_method(node.word()))
+      if is_decorated(node) or (node.word().ends_with("__") and not is_followed) {
+        @check_unfollowed(node, :function(@names.unit_of(node)))
       }
 
       @emit(node.line, :fresh(@variable(node, node.word())))

@@ -3,9 +3,22 @@ part of route
 // A keeper is followed from where it's made, so that all its names are known when it gets the file.
 pub data Keeper {
   kind: KeeperKind,
+  origin: Origin,
   holders: Holders,
   parts: List<(Part, Place)> = [],  // those that hold the file
   is_out_of_sight: Bool = false,    // It may have other names, and so it takes no more files.
+}
+
+// One that's `lent` was there when the route began, and nothing but its kind is known of it.
+pub type Origin = lent | made | made_in_site
+
+// Who answers for the file. Once it's in a keeper, that's whoever made the keeper.
+pub type Blame = opener | site | lender
+
+fn Keeper.new(slot: Slot, kind: KeeperKind, origin: Origin) -> Keeper {
+  var holders = Holders()
+  holders.set(slot, [Place {}])
+  Keeper { kind, origin, holders }
 }
 
 fn Keeper.has_file(self) -> Bool { not @parts.is_empty() }
@@ -57,6 +70,8 @@ fn Keeper.allows(self, graph: Graph, action: Action) -> Bool? {
   :object(class) = @kind
   active = graph.shape(class).active
   match action {
+    // It may be None, or another of those that were lent.
+    :assume(_, _) | :compare(_, _, _) if @origin == :lent and not @has_file() => true
     :assume(slot, fact) if @holders.is_held_by(slot) => match fact.test {
       :is_true => if active.has("__bool__") or active.has("__len__") { none } else { fact.holds }
       :same(_) | :equals(_) | :is_stream => not fact.holds
@@ -69,7 +84,11 @@ fn Keeper.allows(self, graph: Graph, action: Action) -> Bool? {
       (true, true) => is_same
       (false, false) => true
       _ if not is_same => true
-      else => if @is_out_of_sight or active.has("__eq__") { none } else { false }
+      else => if @is_out_of_sight or @origin == :lent or active.has("__eq__") {
+        none
+      } else {
+        false
+      }
     }
     :has_attribute(slot, name, false) if @holders.is_held_by(slot) =>
       not active.has(name) and @place_of(:attribute(copy name)) is none
@@ -110,22 +129,29 @@ fn State.lose_sight(edit self, graph: Graph, is_hidden: fn(Slot) -> Bool) {
 }
 
 // Returns false if the edge can't be taken.
-fn State.step_keeping(edit self, keeping: Keeping) -> Bool {
+fn State.step_keeping(edit self, graph: Graph, focus: Focus, keeping: Keeping) -> Bool {
   match keeping {
     :make(slot, kind) => {
       @holders.set(slot, [])
       for edit keeper in @keepers { keeper.holders.set(slot, []) }
-      var holders = Holders()
-      holders.set(slot, [Place {}])
-      @keepers.push(Keeper { kind, holders })
+      @keepers.push(Keeper(slot, kind, if @is_in_site { :made_in_site } else { :made }))
     }
     :keep(store) => {
       (index, place) = @room_for(store) else return false
       @keepers[index].parts.push_unique((store.part, place))
+      if @keepers[index].origin == :lent {
+        @blame = :lender
+        if graph.body(focus.unit).has_unseen_lenders { @is_doubted = true }
+      }
+
+      @blame_site(store.keeper)
     }
     :fail_to_keep(store) => {
       if @room_for(store) is not none { return false }
-      if @holders.has(store.value) { @is_doubted = true }
+      if @holders.has(store.value) {
+        @is_doubted = true
+        @blame_site(store.keeper)
+      }
     }
     :replace(slot, part, _) => if @keeper_in(slot) is some(index) {
       @keepers[index].parts.retain(((other, _)) => other != part)
@@ -139,6 +165,27 @@ fn State.step_keeping(edit self, keeping: Keeping) -> Bool {
   }
 
   true
+}
+
+// The helper's own search leaves a file to its caller, if the keeper came from there.
+fn State.blame_site(edit self, keeper: Slot) {
+  is_own = @keeper_in(keeper) is some(index) and @keepers[index].origin == :made_in_site
+  if @is_in_site and @blame == :opener and not is_own { @blame = :site }
+}
+
+fn State.leave_site(edit self) {
+  @is_in_site = false
+  for edit keeper in @keepers {
+    if keeper.origin == :made_in_site { keeper.origin = :made }
+  }
+}
+
+// Whether the slot has the file, or a keeper of it that's new to the caller.
+fn State.is_returned_in(self, result: Slot) -> Bool {
+  @holders.has(result)
+    or @keepers.any(
+      keeper => keeper.has_file() and keeper.origin != :lent and keeper.holders.has(result)
+    )
 }
 
 // The keeper that takes the file, and how the file is wrapped.
