@@ -115,7 +115,7 @@ fn escaped_classes(graph: Graph, names: Names, hidden: Set<UnitId>) -> Set<UnitI
 fn operands(action: Action) -> List<Slot> {
   match action {
     :escape(slot, _) | :export(slot) | :spill(slot) | :take_item(_, slot, _) => [slot]
-    :keeping(:expose(slot, _) | :use_member(slot, _, _)) => [slot]
+    :keeping(:expose(slot, _) | :borrow(slot) | :use_member(slot, _, _)) => [slot]
     :keeping(:fail_to_keep(store)) => [store.value]
     :pack(_, items) => items
     else => []
@@ -126,7 +126,7 @@ fn lets_out(graph: Graph, action: Action, class: UnitId, is_in_tuple: Bool) -> B
   shape = graph.shape(class)
   match action {
     :pack(_, _) => is_in_tuple
-    :spill(_) => is_in_tuple or not shape.is_quiet
+    :spill(_) | :keeping(:borrow(_)) => is_in_tuple or not shape.is_quiet
     :take_item(_, _, _) => not is_in_tuple and not shape.is_quiet
     :keeping(:use_member(_, name, dispatched)) => {
       used: List<Text> = if name == library.with_exit { [name, "close"] } else { [name] }

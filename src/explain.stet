@@ -81,7 +81,7 @@ fn Explainer.finding(self, site: EdgeId, route: Route) -> Finding {
     line,
     message: "{@subject(edges[start])} {@fate(loss, last)}",
     trail,
-    fix: @fix(loss, edges[start], edges[opened], last),
+    fix: @collection_fix(site, edges) else @fix(loss, edges[start], edges[opened], last),
   }
 }
 
@@ -132,7 +132,8 @@ fn Explainer.doubted(self, line: Int, edge: Edge, is_guess: Bool, is_kept: Bool)
     :escape(_, why) | :doubt(why) | :keeping(:expose(_, why)) => why
     :keeping(:keep(store) | :fail_to_keep(store)) => store.why
     :keeping(:use_member(_, name, _)) => "the use of .{name} on what keeps it isn't followed"
-    :spill(_) | :take_item(_, _, _) if is_kept =>
+    :keeping(:close_one(_)) => "only some of the files that it's kept with may be closed"
+    :spill(_) | :take_item(_, _, _) | :keeping(:borrow(_)) if is_kept =>
       "what keeps it is used in a way that isn't followed"
     :export(slot) => {
       name = @names.variables[slot.number].name
@@ -144,7 +145,7 @@ fn Explainer.doubted(self, line: Int, edge: Edge, is_guess: Bool, is_kept: Bool)
     }
     :open(_, _) => "it isn't known whether what's opened is a file"
     :assume(_, _) => "it's not known whether the route can go this way, given an earlier test"
-    :pack(_, _) | :spill(_) => "it's in a tuple that's used as a collection"
+    :pack(_, _) | :spill(_) | :keeping(:borrow(_)) => "it's in a tuple that's used as a collection"
     :compare(_, _, _) | :has_attribute(_, _, _) => untold_test
     :pass_over(_) => "it goes into a recursive call"
     :matches(_, _, _) => "the handler may or may not match the exception"
@@ -204,6 +205,19 @@ fn Explainer.called(self, unit: UnitId) -> Text {
   } else {
     @name(unit)
   }
+}
+
+// A `finally` would be wrong for a collection that's returned.
+fn Explainer.collection_fix(self, site: EdgeId, edges: [Edge]) -> Text? {
+  if @graph.handing_sites.has(site) { return none }
+  for edge in reverse edges {
+    :keeping(:keep(store)) = edge.action else continue
+    if store.part is not :attribute(_) and edge.unit == @graph.edges[site].unit {
+      return "close every file in {store.name} in a `finally`."
+    }
+  }
+
+  none
 }
 
 fn Explainer.fix(self, loss: Loss, site: Edge, opening: Edge, last: Edge) -> Text {

@@ -21,6 +21,7 @@ pub data Graph {
   dispatched: Set<EdgeId> = Set(),  // the sites that are only reached with some kinds of receiver
   keepers: Map<Slot, List<(KeeperKind, Bool)>> = Map(),  // what each may hold, and if in a tuple
   exported: Set<UnitId> = Set(),  // the functions that another script uses
+  unsettled: Set<Slot> = Set(),  // the exposed variables whose collection may lose items
   mentions: List<Mention> = [],
   gaps: List<Gap> = [],
   handing_sites: Set<EdgeId> = Set(),  // those whose file can outlive their unit, found so far
@@ -110,7 +111,7 @@ pub type Action =
   | pass_over(entering: EdgeId)
   | leave  // The unit ends, and its slots are dropped.
 
-// What's done to a keeper, which is an object that may hold a file.
+// What's done to a keeper, which is an object, a list or a dict that may hold a file.
 pub type Keeping =
   | make(Slot, KeeperKind)
   | keep(Store)          // The edge can only be taken if this puts the file in a keeper.
@@ -121,15 +122,20 @@ pub type Keeping =
   | use_member(Slot, name: Text, dispatched: List<Method>)  // This one is for the rest.
   | expose(Slot, why: Text)  // If this is a keeper, it goes where it can't be followed.
   | is_other_than_keeper(Slot)
+  | borrow(Slot)    // It's a `spill` that does nothing to a collection.
+  | is_empty(Slot)  // The edge can't be taken if the slot holds a collection with the file in it.
+  | close_one(Slot)
+  | close_all(Slot, KeeperKind)
 
-pub type KeeperKind = object(class: UnitId)
+pub type KeeperKind = object(class: UnitId) | list | dict
 
 pub data Method { class: UnitId, name: Text }
 
 // Where something is in a keeper.
-pub type Part = attribute(Text)
+pub type Part = attribute(Text) | item
 
-pub data Store { keeper: Slot, part: Part, value: Slot, why: Text }
+// `name` is the keeper's, and `why` says what happens if it can't be followed.
+pub data Store { keeper: Slot, part: Part, value: Slot, name: Text, why: Text }
 
 pub const untold_test = "it's tested in a way that isn't followed"
 

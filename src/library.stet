@@ -335,6 +335,16 @@ const mutators = """
 
 pub fn is_mutator(method: Str) -> Bool { is_among(method, mutators) }
 
+// A list's and a dict's methods that may get at its items, and leave it as it is.
+pub fn is_collection_reader(name: Str) -> Bool { is_among(name, "values items get copy") }
+
+pub fn is_collection_member(name: Str) -> Bool {
+  is_mutator(name)
+    or is_collection_reader(name)
+    or name is "sort" | "reverse"
+    or name.ends_with("__")
+}
+
 pub fn is_path_member(name: Str) -> Bool {
   is_among(name, "parent joinpath with_name with_suffix with_stem resolve absolute expanduser")
 }

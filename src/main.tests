@@ -526,3 +526,57 @@ test "a class that another script uses isn't followed" {
     "UNEXAMINED\na.py:2: can't tell whether this is closed: on line 2, it's stored in the attribute .out\n\n"
   )
 }
+
+test "a list's files are lost if an exception comes before its closing loop" {
+  source = """
+    def touch(paths):
+        files = []
+        for path in paths:
+            files.append(open(path, "a"))
+        for f in files:
+            f.close()
+    """
+  expect run("touch.py", [("touch.py", source)]) == 1
+  expect Stdout.out == """
+    LEAKS THAT NEED AN EXCEPTION
+
+    touch.py:4: this file is still open when an exception leaves touch()
+          4  opens the file           | files.append(open(path, "a"))
+          4  keeps the file           | files.append(open(path, "a"))
+          3  fails with an exception  | for path in paths:
+        Fix: close every file in files in a `finally`.
+
+    Read 1 script: 0 likely leaks, 1 that needs an exception, 0 unexamined.
+
+    """
+}
+
+test "what objects, collections and timeouts put out of sight is unexamined" {
+  source = """
+    import asyncio, base, uploader
+    class Sink(base.Sink):
+        def __init__(self, path):
+            self.out = open(path, "w")
+    def drain(path):
+        sink = Sink(path)
+    def collect(path, files):
+        files.append(open(path))
+    def send(path):
+        files = [open(path)]
+        uploader.send(files)
+    async def ask(cmd):
+        p = await asyncio.create_subprocess_exec(cmd, stdout=asyncio.subprocess.PIPE)
+        return await asyncio.wait_for(p.communicate(), 5)
+    """
+  expect run("beyond.py", [("beyond.py", source)]) == 3
+  expect Stdout.out == """
+    UNEXAMINED
+    beyond.py:4: can't tell whether this is closed: on line 4, it's stored in the attribute .out
+    beyond.py:8: can't tell whether this is closed: on line 8, it's passed to files.append(), which may close or keep it
+    beyond.py:10: can't tell whether this is closed: on line 11, it's passed to uploader.send(), which may close or keep it
+    beyond.py:13: can't tell whether this process's pipes are closed
+
+    Read 1 script: 0 likely leaks, 0 that need an exception, 4 unexamined.
+
+    """
+}

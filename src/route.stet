@@ -1,6 +1,7 @@
 // Follows one file along one route. `State.step` is the only place that says what an edge does.
 part route/keepers
 
+import ./classes { Shape }
 import ./facts
 import ./graph {
   Action, Call, EdgeId, Graph, Jump, KeeperKind, Keeping, Method, Part, Point, Store,
@@ -350,7 +351,9 @@ fn State.learn(edit self, action: Action, focus: Focus) -> knowledge.Fit {
     }
     :disturb(slot, change) => @known.disturb(slot, change)
     :increase(slot) => if focus.remembers(slot) { @known.increase(slot) }
-    :assume(slot, fact) => if focus.remembers(slot) and not @is_file(slot) {
+    :assume(slot, fact) => if focus.remembers(slot)
+        and not @is_file(slot)
+        and not @is_keeper_of_file(slot) {
       return @known.assume(slot, fact)
     }
     else => {}

@@ -2,7 +2,7 @@
 // functions around it.
 import ./copies { Copies }
 import ./custody
-import ./graph { Action, Graph }
+import ./graph { Action, Edge, Graph }
 import ./names { Names, Slot, UnitId }
 
 pub fn mark(edit graph: Graph, names: Names) {
@@ -12,7 +12,9 @@ pub fn mark(edit graph: Graph, names: Names) {
   for edge in graph.edges {
     if edge.action is :enter(call) { callers.get_or_insert(call.callee, Set()).add(edge.unit) }
     for slot in touched(edge.action, tuples, keepers) {
-      if slot.owner != edge.unit { waiting.push((edge.unit, slot)) }
+      if slot.owner == edge.unit { continue }
+      waiting.push((edge.unit, slot))
+      if keepers.has(slot) and not leaves_items(graph, edge, slot) { graph.unsettled.add(slot) }
     }
   }
 
@@ -37,7 +39,10 @@ pub fn mark(edit graph: Graph, names: Names) {
   // A class's variables outlive its body, as attributes.
   for variable in names.variables {
     owner = variable.slot.owner
-    if names.units[owner].node.kind == :class_def { graph.exposed[variable.slot] = owner }
+    if names.units[owner].node.kind == :class_def {
+      graph.exposed[variable.slot] = owner
+      graph.unsettled.add(variable.slot)
+    }
   }
 
   custody.mark(edit graph, names)
@@ -56,6 +61,21 @@ fn touched(action: Action, tuples: Set<Slot>, keepers: Set<Slot>) -> List<Slot> 
     :pack(_, items) => items
     :enter(call) => call.bindings.map(binding => binding.argument)
     else => []
+  }
+}
+
+// Whether the slot only holds collections, and the edge takes nothing out of them. A loop's own
+// hold on one doesn't.
+fn leaves_items(graph: Graph, edge: Edge, slot: Slot) -> Bool {
+  is_collection = graph.keepers.get(slot)?.all(((kind, _)) => kind is :list | :dict) == true
+  is_collection and match edge.action {
+    :keeping(:keep(store)) => store.keeper == slot
+    :keeping(:fetch(_, _, _)) => true
+    :assign(to, from) => from == slot
+      and graph.exits[edge.to].all(
+        next => graph.edges[next].action is :keeping(:borrow(held)) and held == to
+      )
+    else => false
   }
 }
 

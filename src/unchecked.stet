@@ -100,7 +100,9 @@ fn explore(graph: Graph, focus: Focus, guesses: Map<EdgeId, Guess>, limit: Int) 
           steps.push(Step { edge, guess: guesses.get(edge), to })
         }
         :goes_on(_) | :handed_on(_) => ways.closing.push(number)
-        :stops => if action is :close(_, _) { ways.closing.push(number) }
+        :stops => if action is :close(_, _) | :keeping(:close_all(_, _)) {
+          ways.closing.push(number)
+        }
         :lost(_, _) => ways.losing.push(number)
         :recurses | :needs_history => {}
       }

@@ -6,15 +6,22 @@ import ./names { Names, Slot, UnitId }
 import ./tree { Node }
 
 // A tuple has the sorts of its items.
-pub type Sort = file | object(class: UnitId)
+pub type Sort = file | object(class: UnitId) | collection(made_at: Int)
 
 // Somewhere that a value can be. Attributes are only told apart by name.
 type Cell = variable(Slot) | result(UnitId) | attribute(Text) | node(id: Int)
 
-pub type Values { sorts: Map<Cell, Set<Sort>> = Map(), stores: List<Store> = [] }
+pub type Values {
+  sorts: Map<Cell, Set<Sort>> = Map(),
+  stores: List<Store> = [],
+  insertions: List<Insertion> = [],
+  collections: Map<Int, Text> = Map(),
+}
 
 // An assignment to an attribute.
 data Store { target: Node, value: List<Cell> }
+
+data Insertion { collection: List<Cell>, value: List<Cell> }
 
 type Solver {
   names: read Names,
@@ -32,6 +39,11 @@ pub fn Values.new(names: Names, meanings: Meanings) -> Values {
     if names.class_with_self(variable.slot) is some(class) {
       solver.add(:variable(variable.slot), :object(class))
     }
+
+    if names.units[variable.slot.owner].node.kind == :class_def { continue }
+    for source in variable.sources {
+      if source is :assigned(value) | :item(value) { solver.note_collection(value, variable.name) }
+    }
   }
 
   solver.visit(names.units[0].node, UnitId.at(names.units, 0))
@@ -46,6 +58,19 @@ pub fn Values.file_targets(self) -> List<Node> {
   @stores.filter(store => @in_cells(store.value).has(:file)).map(store => store.target)
 }
 
+// The lists and dicts that are made in a variable and may be given a file, with that variable.
+pub fn Values.file_collections(self) -> Map<Int, Text> {
+  var found = Map<Int, Text>()
+  for insertion in @insertions {
+    if not @in_cells(insertion.value).has(:file) { continue }
+    for sort in @in_cells(insertion.collection) {
+      if sort is :collection(id) { found[id] = @collections.get(id) else panic("it was noted") }
+    }
+  }
+
+  found
+}
+
 fn Values.in_cells(self, cells: [Cell]) -> List<Sort> {
   Set.of(cells.flat_map(cell => @sorts.get(cell)?.keys() else [])).keys()
 }
@@ -56,12 +81,29 @@ fn cells_of(names: Names, node: Node) -> List<Cell> {
     :attribute if node.word() is "buffer" | "raw" | "file" =>
       cells_of(names, node.child("value")) + [:attribute(node.word())]
     :attribute => [:attribute(node.word())]
-    :named_expr | :await | :subscript => cells_of(names, node.child("value"))
+    :named_expr | :await => cells_of(names, node.child("value"))
+    :subscript if node.child("slice").words is ["int", _] => cells_of(names, node.child("value"))
     :tuple | :bool_op | :if_exp =>
       node.children.filter(child => child.field != "test").flat_map(child => cells_of(names, child))
-    :call => [:node(node.id)]
+    :call | :list | :dict | :list_comp | :dict_comp => [:node(node.id)]
     else => []
   }
+}
+
+fn Solver.note_collection(edit self, node: Node, variable: Str) {
+  is_empty_call = node.children is [callee]
+    and node.kind == :call
+    and @meanings.external_name(@names, callee) is some("list" | "dict")
+  if node.kind is not :list | :dict | :list_comp | :dict_comp and not is_empty_call { return }
+  @values.collections[node.id] = variable
+  @add(:node(node.id), :collection(node.id))
+  for item in node.children {
+    if item.field is "elts" | "elt" | "values" | "value" { @insert(node, cells_of(@names, item)) }
+  }
+}
+
+fn Solver.insert(edit self, collection: Node, value: [Cell]) {
+  @values.insertions.push(Insertion { collection: cells_of(@names, collection), value: copy value })
 }
 
 fn Solver.visit(edit self, node: Node, unit: UnitId) {
@@ -95,6 +137,7 @@ fn Solver.assign(edit self, target: Node, value: [Cell]) {
       @connect(value, :attribute(target.word()))
       @values.stores.push(Store { target, value: copy value })
     }
+    :subscript => @insert(target.child("value"), value)
     else => {}
   }
 }
@@ -125,6 +168,7 @@ fn Solver.visit_call(edit self, call: Node) {
   if callee.kind != :attribute { return }
   (object, name) = (callee.child("value"), callee.word())
   @call_method(object, name, call)
+  if name == "append" and call.all("args") is [item] { @insert(object, cells_of(@names, item)) }
   if name is "detach" | "fileno" | "__enter__" {
     @connect(cells_of(@names, object), :node(call.id))
   }
@@ -157,7 +201,7 @@ fn Solver.connect(edit self, sources: [Cell], to: Cell) {
 
 fn Solver.add(edit self, cell: Cell, sort: Sort) {
   // What's in an attribute keeps no file that's followed.
-  if cell is :attribute(_) and sort is :object(_) { return }
+  if cell is :attribute(_) and sort is :object(_) | :collection(_) { return }
   if @values.sorts.get_or_insert(cell, Set()).add(sort) { @waiting.push((cell, sort)) }
 }
 

@@ -4,6 +4,7 @@ fn sorts(source: Str) -> List<Text> {
   last = names.units[0].node.children.last() else panic("the script ends with an expression")
   Values(names, Meanings(names)).of(names, last.child("value")).map(sort => match sort {
     :file => "file"
+    :collection(_) => "collection"
     :object(class) => names.units[class].name()
   })
 }
@@ -30,3 +31,6 @@ test "an object is known through helpers, methods and a with, in any order" {
   expect sorts("{classes}\nmain()") == ["class B"]
   expect sorts("{classes}\nmain().f") == ["file"]
 }
+
+expect sorts("def make():\n files = []\n return files\nmake()") == ["collection"]
+expect sorts("def make(): return []\nmake()").is_empty()

@@ -80,6 +80,14 @@ fn Builder.check_getattr(edit self, call: Node) {
 fn Builder.method_call(edit self, node: Node, callee: Node) -> Slot {
   is_awaited = @awaited == node.id
   object = @object_of(callee)
+  if callee.word() == "append"
+      and node.children is [_, item]
+      and item.field == "args"
+      and item.kind != :starred
+      and @may_be_collection(callee.child("value")) {
+    return @append(node, object)
+  }
+
   methods = @methods_of(callee.child("value"), callee.word(), is_awaited)
   if not methods.is_empty() and not node.is_spread() { return @object_call(node, object, methods) }
 
@@ -329,11 +337,15 @@ fn Builder.unknown_call(
 }
 
 fn Builder.pass_away(edit self, node: Node, arguments: [Argument]) {
-  why = "it's passed to {spelling(node.child("func"))}(), which may close or keep it"
+  why = passed_to(node)
   for argument in arguments {
     @emit(node.line, :escape(argument.value, why))
     @disturb_argument(argument)
   }
+}
+
+fn passed_to(call: Node) -> Text {
+  "it's passed to {spelling(call.child("func"))}(), which may close or keep it"
 }
 
 fn Builder.arguments(edit self, call: Node) -> List<Argument> {

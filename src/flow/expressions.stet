@@ -4,6 +4,7 @@ part of flow
 fn Builder.value(edit self, node: Node) -> Slot {
   if @constant_of(node) is some(constant) { return @constant(node.line, constant) }
   if @is_condition(node) { return @truth(node) }
+  if @collections.get(node.id) is some(name) { return @collection(node, copy name) }
 
   match node.kind {
     :identifier => {
@@ -183,7 +184,15 @@ fn Builder.short_circuit(edit self, node: Node) -> Slot {
 }
 
 // A generator expression is treated like the others, as if it ran where it's written.
-fn Builder.comprehension(edit self, node: Node) {
+fn Builder.comprehension(edit self, node: Node, into: (Slot, Text)? = none) {
+  if node.kind == :list_comp
+      and node.all("generators") is [only]
+      and only.optional("ifs") is none
+      and @sweep_of(only) is some(sweep)
+      and @closes_item(sweep, node.child("elt")) {
+    return @closing_loop(node.line, sweep, node.child("elt"))
+  }
+
   after = @point()
   var enclosing = after
   for generator in node.all("generators") {
@@ -207,8 +216,12 @@ fn Builder.comprehension(edit self, node: Node) {
     enclosing = head
   }
 
-  for item in node.children {
-    if item.field != "generators" { @escape(item, in_collection) }
+  if into is some((collection, name)) {
+    @fill(node, collection, name)
+  } else {
+    for item in node.children {
+      if item.field != "generators" { @escape(item, in_collection) }
+    }
   }
 
   @go(enclosing)

@@ -14,13 +14,15 @@ part unset
 part managers
 part patterns
 part objects
+part collections
+part sweeps
 
 import /src/borders { Mention }
 import /src/classes
 import /src/facts { Bound, Constant, Fact, Test }
 import /src/graph {
   Action, Binding, Body, Call, Change, Edge, EdgeId, Event, Formula, Gap, Graph, IndirectUse, Jump,
-  Keeping, Method, PassedCall, Point, Store, untold_test,
+  KeeperKind, Keeping, Method, PassedCall, Point, Store, untold_test,
 }
 import /src/library { Behavior, Opener }
 import /src/meanings { Meaning, Meanings }
@@ -48,6 +50,7 @@ type Builder {
   outside: read Outside,
   meanings: Meanings,
   values: Values,
+  collections: Map<Int, Text>,  // the variable in which each one that's followed is made
   imported: Set<Text>,
   graph: Graph,
   entries: List<Point> = [],  // for each unit
@@ -88,6 +91,7 @@ pub fn build(names: Names, outside: Outside = Outside {}) -> Graph {
     names,
     outside,
     meanings,
+    collections: values.file_collections(),
     values,
     imported: names.imported_words(),
     graph,

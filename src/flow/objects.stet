@@ -50,12 +50,15 @@ fn Builder.is_kept_attribute(self, attribute: Node) -> Bool { @kept_names.has(at
 
 // Call this for each lookup or call of an attribute that isn't followed.
 fn Builder.use_member(edit self, line: Int, object: Slot, name: Str) {
-  is_used = not @graph.classes.is_empty() and (@names.has_member(name) or name.ends_with("__"))
+  is_used = (not @graph.classes.is_empty() and (@names.has_member(name) or name.ends_with("__")))
+    or (not @collections.is_empty() and library.is_collection_member(name))
   if is_used { @keeping(line, :use_member(object, name, [])) }
 }
 
 fn Builder.expose(edit self, line: Int, value: Slot, why: Str) {
-  if not @graph.classes.is_empty() { @keeping(line, :expose(value, why)) }
+  if not @graph.classes.is_empty() or not @collections.is_empty() {
+    @keeping(line, :expose(value, why))
+  }
 }
 
 fn Builder.store_attribute(edit self, target: Node, object: Slot, value: Slot) {
@@ -70,7 +73,13 @@ fn Builder.store_attribute(edit self, target: Node, object: Slot, value: Slot) {
   is_own = classes.owner_of(@names, target) is some(class)
     and @graph.classes.get(class)?.kept.has(target.word()) == true
   if is_own {
-    @keep(line, Store { keeper: object, part: :attribute(target.word()), value, why })
+    @keep(line, Store {
+      keeper: object,
+      part: :attribute(target.word()),
+      value,
+      name: spelling(target.child("value")),
+      why,
+    })
   } else {
     @emit(line, :escape(value, why))
   }

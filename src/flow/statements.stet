@@ -160,6 +160,14 @@ fn Builder.while_loop(edit self, node: Node) {
 }
 
 fn Builder.for_loop(edit self, node: Node) {
+  if @sweep_of(node) is some(sweep)
+      and node.all("body") is [only]
+      and only.kind == :expression
+      and @closes_item(sweep, only.child("value")) {
+    @closing_loop(node.line, sweep, only)
+    return @block(node, "orelse")
+  }
+
   (body, again, done) = (@point(), @point(), @point())
   (items, target) = (node.child("iter"), node.child("target"))
   @use(items)

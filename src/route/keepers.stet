@@ -7,6 +7,7 @@ pub data Keeper {
   holders: Holders,
   parts: List<(Part, Place)> = [],  // those that hold the file
   is_out_of_sight: Bool = false,    // It may have other names, and so it takes no more files.
+  is_shared: Bool = false,          // Its items may be closed out of sight, even later ones.
 }
 
 // One that's `lent` was there when the route began, and nothing but its kind is known of it.
@@ -23,21 +24,24 @@ fn Keeper.new(slot: Slot, kind: KeeperKind, origin: Origin) -> Keeper {
 
 fn Keeper.has_file(self) -> Bool { not @parts.is_empty() }
 
-fn State.keeper_in(self, slot: Slot) -> Int? {
-  @keepers.find_where(keeper => keeper.holders.is_held_by(slot))
+fn State.keeper_in(self, slot: Slot) -> Int? { @keepers.find_where(keeper => keeper.is_in(slot)) }
+
+fn State.is_keeper_of_file(self, slot: Slot) -> Bool {
+  @keepers.any(keeper => keeper.has_file() and keeper.is_in(slot))
 }
 
-// What an action that's meant for any value does to keepers. Returns false if it can't happen.
-fn State.follow_keepers(edit self, graph: Graph, action: Action, id: EdgeId) -> Bool {
-  if @keepers.is_empty() { return true }
-  for edit keeper in @keepers {
-    if keeper.is_hidden_by(graph, action) and keeper.lose_sight(graph) { @is_doubted = true }
-    if keeper.allows(graph, action) is some(is_allowed) {
-      if not is_allowed { return false }
-    } else if keeper.has_file() {
-      @is_doubted = true
-    }
+// What an edge does to one keeper. If that's `shared`, its items can be closed out of sight. If
+// it's `hidden`, anything may be done to it.
+type Effect = fits | contradicts | doubtful | shared | hidden
 
+// Returns false if the edge can't be taken.
+fn State.follow_keepers(edit self, graph: Graph, action: Action, id: EdgeId) -> Bool {
+  for edit keeper in @keepers {
+    effect = keeper.effect_of(graph, action)
+    if effect == :contradicts { return false }
+    if effect != :fits and keeper.has_file() { @is_doubted = true }
+    if effect == :shared { keeper.is_shared = true }
+    if effect == :hidden { keeper.lose_sight(graph) }
     if action is :wrap(to, from) {
       // Entering a closing() gives the keeper back, and no other wrapper does.
       is_unwrapped = keeper.holders.place_at(from, none)?.is_managed == true
@@ -50,72 +54,92 @@ fn State.follow_keepers(edit self, graph: Graph, action: Action, id: EdgeId) -> 
   true
 }
 
-fn Keeper.is_hidden_by(self, graph: Graph, action: Action) -> Bool {
-  :object(class) = @kind
+fn Keeper.effect_of(self, graph: Graph, action: Action) -> Effect {
   match action {
-    :escape(slot, _) | :keeping(:expose(slot, _)) => @holders.has(slot)
-    :keeping(:fail_to_keep(store)) => @holders.has(store.value)
-    :keeping(:use_member(slot, name, _)) =>
-      @method_for(slot, name) is some(method) and graph.shape(class).is_used_by(method.name)
-    :pack(_, items) => items.any(item => @holders.is_in_tuple(item))
-    :spill(slot) if @holders.is_in_tuple(slot) => true
-    :spill(slot) | :take_item(_, slot, _) =>
-      @holders.is_held_by(slot) and not graph.shape(class).is_quiet
-    else => false
+    :escape(slot, _) | :keeping(:expose(slot, _)) if @holders.has(slot) => :hidden
+    :keeping(:fail_to_keep(store)) if @holders.has(store.value) => :hidden
+    :pack(_, items) if items.any(item => @holders.is_in_tuple(item)) => :hidden
+    :spill(slot) | :keeping(:borrow(slot)) if @holders.is_in_tuple(slot) => :hidden
+    :keeping(:is_other_than_keeper(slot)) if @is_in(slot) => :contradicts
+    :is_other_than_file(slot) if @is_in(slot) and @has_file() => :contradicts
+    :keeping(:dispatch(slot, name, method)) if @holders.has(slot) =>
+      fits_if(@method_for(slot, name) == method)
+    // It may be None, or another of those that were lent.
+    :assume(_, _) | :compare(_, _, _) if @origin == :lent and not @has_file() => :fits
+    :assume(slot, fact) if @is_in(slot) and fact.test is :same(_) | :equals(_) | :is_stream =>
+      fits_if(not fact.holds)
+    else => if @kind is :object(class) {
+      @effect_on_object(graph.shape(class), action)
+    } else {
+      @effect_on_collection(action)
+    }
   }
 }
 
-// Whether a test can come out this way. It's none if that can't be told.
-fn Keeper.allows(self, graph: Graph, action: Action) -> Bool? {
-  :object(class) = @kind
-  active = graph.shape(class).active
+fn Keeper.effect_on_object(self, shape: Shape, action: Action) -> Effect {
   match action {
-    // It may be None, or another of those that were lent.
-    :assume(_, _) | :compare(_, _, _) if @origin == :lent and not @has_file() => true
-    :assume(slot, fact) if @holders.is_held_by(slot) => match fact.test {
-      :is_true => if active.has("__bool__") or active.has("__len__") { none } else { fact.holds }
-      :same(_) | :equals(_) | :is_stream => not fact.holds
-      :above(_) | :below(_) => none
-    }
-    :compare(left, right, is_same) => match (
-      @holders.is_held_by(left),
-      @holders.is_held_by(right),
-    ) {
-      (true, true) => is_same
-      (false, false) => true
-      _ if not is_same => true
-      else => if @is_out_of_sight or @origin == :lent or active.has("__eq__") {
-        none
+    :keeping(:use_member(slot, name, dispatched))
+      if @method_for(slot, name) is some(method) => if dispatched.has(method) {
+        :contradicts
+      } else if shape.is_used_by(method.name) {
+        :hidden
       } else {
-        false
+        :fits
       }
+    :spill(slot) | :take_item(_, slot, _) | :keeping(:borrow(slot))
+      if @is_in(slot) and not shape.is_quiet => :hidden
+    :assume(slot, fact) if @is_in(slot) => {
+      is_true = not shape.active.has("__bool__") and not shape.active.has("__len__")
+      if is_true and fact.test == :is_true { fits_if(fact.holds) } else { :doubtful }
     }
-    :has_attribute(slot, name, false) if @holders.is_held_by(slot) =>
-      not active.has(name) and @place_of(:attribute(copy name)) is none
-    :is_other_than_file(slot) => not (@has_file() and @holders.is_held_by(slot))
-    :keeping(:is_other_than_keeper(slot)) => not @holders.is_held_by(slot)
-    :keeping(:dispatch(slot, name, method)) =>
-      not @holders.has(slot) or @method_for(slot, name) == method
-    :keeping(:use_member(slot, name, dispatched)) =>
-      @method_for(slot, name) is not some(method) or not dispatched.has(method)
-    else => true
+    :compare(left, right, is_same) if @is_in(left) and @is_in(right) => fits_if(is_same)
+    :compare(left, right, true) if @is_in(left) or @is_in(right) => {
+      may_be_same = @is_out_of_sight or @origin == :lent or shape.active.has("__eq__")
+      if may_be_same { :doubtful } else { :contradicts }
+    }
+    :has_attribute(slot, name, false) if @is_in(slot) =>
+      fits_if(not shape.active.has(name) and @place_of(:attribute(copy name)) is none)
+    else => :fits
   }
 }
+
+fn Keeper.effect_on_collection(self, action: Action) -> Effect {
+  match action {
+    :keeping(:use_member(slot, name, _)) if @is_in(slot) => if library.is_collection_reader(name) {
+      :shared
+    } else {
+      :hidden
+    }
+    :spill(slot) | :take_item(_, slot, _) if @is_in(slot) => :shared
+    :assume(slot, fact) if @is_in(slot) and @has_file() => if fact.test == :is_true {
+      fits_if(fact.holds)
+    } else {
+      :doubtful
+    }
+    :compare(left, right, _) if @is_in(left) or @is_in(right) => :doubtful
+    :keeping(:is_empty(slot)) if @is_in(slot) => fits_if(not @has_file())
+    :keeping(:close_one(slot)) if @is_in(slot) => :doubtful
+    else => :fits
+  }
+}
+
+fn fits_if(is_possible: Bool) -> Effect {
+  if is_possible { :fits } else { :contradicts }
+}
+
+fn Keeper.is_in(self, slot: Slot) -> Bool { @holders.is_held_by(slot) }
 
 // What's called for this name, if the slot holds the object. A closing() only passes on its end.
 fn Keeper.method_for(self, slot: Slot, name: Str) -> Method? {
-  :object(class) = @kind
+  :object(class) = @kind else return none
   if not (try @holders.place_at(slot, none)).is_managed { return Method { class, name } }
   if name == library.with_exit { Method { class, name: "close" } } else { none }
 }
 
-// Returns whether it had the file. An object that's closed anyway is closed, as a file would be.
-fn Keeper.lose_sight(edit self, graph: Graph) -> Bool {
-  had_file = @has_file()
+// An object that's closed anyway is closed, as a file would be. A collection may have been emptied.
+fn Keeper.lose_sight(edit self, graph: Graph) {
   @is_out_of_sight = true
-  :object(class) = @kind
-  if graph.shape(class).is_fragile { @parts.clear() }
-  had_file
+  if @kind is not :object(class) or graph.shape(class).is_fragile { @parts.clear() }
 }
 
 fn Keeper.place_of(self, part: Part) -> Place? {
@@ -124,7 +148,9 @@ fn Keeper.place_of(self, part: Part) -> Place? {
 
 fn State.lose_sight(edit self, graph: Graph, is_hidden: fn(Slot) -> Bool) {
   for edit keeper in @keepers {
-    if keeper.holders.any(is_hidden) and keeper.lose_sight(graph) { @is_doubted = true }
+    if not keeper.holders.any(is_hidden) { continue }
+    if keeper.has_file() { @is_doubted = true }
+    keeper.lose_sight(graph)
   }
 }
 
@@ -139,6 +165,7 @@ fn State.step_keeping(edit self, graph: Graph, focus: Focus, keeping: Keeping) -
     :keep(store) => {
       (index, place) = @room_for(store) else return false
       @keepers[index].parts.push_unique((store.part, place))
+      if @keepers[index].is_shared { @is_doubted = true }
       if @keepers[index].origin == :lent {
         @blame = :lender
         if graph.body(focus.unit).has_unseen_lenders { @is_doubted = true }
@@ -161,7 +188,18 @@ fn State.step_keeping(edit self, graph: Graph, focus: Focus, keeping: Keeping) -
       @holders.set(to, [place])
     }
     :dispatch(slot, _, _) => if @holders.has(slot) { return false }
-    :use_member(_, _, _) | :expose(_, _) | :is_other_than_keeper(_) => {}
+    :borrow(slot) => if @is_tuple(slot) { @is_doubted = true }
+    :close_all(slot, kind) => if @keeper_in(slot) is some(index) {
+      keeper = @keepers[index]
+      if keeper.kind == kind and keeper.has_file() and @opener().is_closed_by("close") {
+        return false
+      }
+    }
+    :use_member(_, _, _)
+      | :expose(_, _)
+      | :is_other_than_keeper(_)
+      | :is_empty(_)
+      | :close_one(_) => {}
   }
 
   true
@@ -192,13 +230,14 @@ fn State.is_returned_in(self, result: Slot) -> Bool {
 fn State.room_for(self, store: Store) -> (Int, Place)? {
   index = try @keeper_in(store.keeper)
   place = try @holders.place_at(store.value, none)
-  if @keepers[index].is_out_of_sight { none } else { (index, place) }
+  is_fit = (@keepers[index].kind is :object(_)) == (store.part is :attribute(_))
+  if @keepers[index].is_out_of_sight or not is_fit { none } else { (index, place) }
 }
 
 // Forgets the keepers that nothing refers to, and puts the rest in a standard order.
 fn State.tidy_keepers(edit self, graph: Graph) {
   if @keepers.is_empty() { return }
-  @lose_sight(graph, slot => graph.exposed.has(slot))
+  @lose_sight(graph, slot => graph.exposed.has(slot) and graph.unsettled.has(slot))
   @keepers.retain(keeper => not keeper.holders.is_empty())
   @keepers.sort_by(keeper => keeper.holders.first_slot()?.number else 0)
 }

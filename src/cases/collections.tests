@@ -1,0 +1,132 @@
+import ./marks { check }
+
+test "a collection holds its files until a loop closes them all" {
+  (made, closing) = each(
+    ("[open(p)]", "for f in files: f.close()"),
+    ("[1, open(p)]", "for _, f in enumerate(reversed(files)): f.close()"),
+    ("[os.open(p, 0)]", "for f in files: os.close(f)"),
+    ("[open(p)]", "[f.close() for f in files]"),
+  )
+  check("""
+    import os
+    def closed(p):
+        files = {made}
+        {closing}
+
+    def never(p):
+        files = {made}  # likely
+
+    def replaced(p):
+        files = {made}  # likely
+        files = []
+        {closing}
+
+    def unlucky(p):
+        files = {made}  # needs_exception
+        work()
+        {closing}
+    """)
+}
+
+test "closing one collection doesn't close another, and doesn't fail" {
+  check("""
+    def finish(files):
+        for f in files: f.close()
+
+    def both(paths):
+        ins, outs = [], list()
+        try:
+            for p in paths:
+                ins.append(open(p))
+                outs.append(open(p))
+        finally:
+            finish(ins)
+            finish(outs)
+
+    def one(p):
+        ins = []
+        outs = []
+        f = open(p)
+        ins.append(f)
+        outs.append(f)
+        try: outs.append(open(p))  # likely
+        finally: finish(ins)
+    """)
+}
+
+test "a collection is known by the names that it had before it was filled" {
+  check("""
+    def add(files, p): files.append(open(p))
+    def job(p):
+        files = []
+        same = files
+        try:
+            add(files, p)
+            add(same, p)
+        finally:
+            for f in same: f.close()
+
+    def careless(p):
+        files = []
+        add(files, p)  # likely
+    """)
+}
+
+test "a returned collection is its caller's, and a global one is like a global's file" {
+  check("""
+    LOGS = []
+    def open_all(paths):
+        files = [open(p) for p in paths]  # needs_exception
+        return files
+
+    def log(p): LOGS.append(open(p))
+    def careful(paths):
+        for f in open_all(paths): f.close()
+
+    def careless(paths):
+        open_all(paths)  # likely
+
+    log("a")  # likely
+    log("b")
+    """)
+  check("""
+    LOGS = []
+    def stop():
+        for f in LOGS: f.close()
+
+    def main():
+        try: LOGS.append(open("a"))
+        finally: stop()
+    """)
+}
+
+test "a collection that may have lost items is unexamined, though the rest are closed" {
+  check("""
+    def job(p):
+        files = [open(p)]  # unexamined
+        try: {each("send(files)", "files.pop()", "del files[0]", "box.files = files", "send(files.clear)")}
+        finally:
+            for f in files: f.close()
+    """)
+}
+
+test "so is one whose closing loop may be cut short, for a handler that's waiting" {
+  check("""
+    def job(p):
+        files = [open(p)]  # unexamined
+        try:
+            for f in files: f.close()
+        except OSError: pass
+    """)
+}
+
+test "a collection that isn't in a variable of its own is unexamined" {
+  check("""
+    def job(self, p, given):
+        self.files = [open(p)]  # unexamined
+        nested = [[open(p)]]  # unexamined
+        given.append(open(p))  # unexamined
+        for f in given: f.close()
+        return [open(p)]  # unexamined
+    """)
+}
