@@ -132,8 +132,9 @@ fn Explainer.doubted(self, line: Int, edge: Edge, is_guess: Bool, is_kept: Bool)
     :escape(_, why) | :doubt(why) | :keeping(:expose(_, why)) => why
     :keeping(:keep(store) | :fail_to_keep(store)) => store.why
     :keeping(:use_member(_, name, _)) => "the use of .{name} on what keeps it isn't followed"
-    :keeping(:close_one(_)) => "only some of the files that it's kept with may be closed"
-    :spill(_) | :take_item(_, _, _) | :keeping(:borrow(_)) if is_kept =>
+    :close(_, _) | :keeping(:close_one(_)) =>
+      "only some of the files that it's kept with may be closed"
+    :spill(_) | :take_item(_, _, _) | :keeping(:borrow(_) | :unpack(_)) if is_kept =>
       "what keeps it is used in a way that isn't followed"
     :export(slot) => {
       name = @names.variables[slot.number].name
@@ -146,7 +147,8 @@ fn Explainer.doubted(self, line: Int, edge: Edge, is_guess: Bool, is_kept: Bool)
     :open(_, _) => "it isn't known whether what's opened is a file"
     :assume(_, _) => "it's not known whether the route can go this way, given an earlier test"
     :pack(_, _) | :spill(_) | :keeping(:borrow(_)) => "it's in a tuple that's used as a collection"
-    :compare(_, _, _) | :has_attribute(_, _, _) => untold_test
+    :leave => "it may be an item that outlives its collection"
+    :compare(_, _, _) | :has_attribute(_, _, _) | :keeping(:find(_, _, _)) => untold_test
     :pass_over(_) => "it goes into a recursive call"
     :matches(_, _, _) => "the handler may or may not match the exception"
     :assign(to, _) => @exposure([to])

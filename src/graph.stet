@@ -124,6 +124,10 @@ pub type Keeping =
   | is_other_than_keeper(Slot)
   | borrow(Slot)    // It's a `spill` that does nothing to a collection.
   | is_empty(Slot)  // The edge can't be taken if the slot holds a collection with the file in it.
+  | next_item(to: Slot, from: Slot, KeeperKind)
+  | measure(length: Slot, Slot)
+  | find(list: Slot, value: Slot, is_found: Bool)
+  | unpack(Slot)
   | close_one(Slot)
   | close_all(Slot, KeeperKind)
 

@@ -10,6 +10,7 @@ data Holder { slot: Slot, place: Place }
 pub data Place {
   item: Int? = none,         // its position, if the slot holds a tuple
   is_managed: Bool = false,  // It's inside a contextlib.closing.
+  is_unsure: Bool = false,   // It came out of a collection, and may be another of its items.
   wrapper: EdgeId? = none,   // the latest step that may have put another object in front of it
 }
 
@@ -59,11 +60,25 @@ pub fn Holders.any(self, is_wanted: fn(Slot) -> Bool) -> Bool {
 pub fn Holders.has(self, slot: Slot) -> Bool { @any(other => other == slot) }
 
 // Whether the slot holds the value itself, and not a tuple that it's in.
-pub fn Holders.is_held_by(self, slot: Slot) -> Bool { @place_at(slot, none) is not none }
+pub fn Holders.is_held_by(self, slot: Slot) -> Bool { @place_in(slot) is not none }
 
-pub fn Holders.is_in_tuple(self, slot: Slot) -> Bool { @has(slot) and not @is_held_by(slot) }
+pub fn Holders.may_be_held_by(self, slot: Slot) -> Bool { @place_at(slot, none)?.is_unsure == true }
 
-pub fn Holders.place_at(self, slot: Slot, item: Int?) -> Place? {
+pub fn Holders.is_in_tuple(self, slot: Slot) -> Bool {
+  @has(slot) and @place_at(slot, none) is none
+}
+
+// Whether one of these slots has it for sure, by itself or in a tuple.
+pub fn Holders.is_sure_of(self, is_wanted: fn(Slot) -> Bool) -> Bool {
+  @all.any(holder => not holder.place.is_unsure and is_wanted(holder.slot))
+}
+
+pub fn Holders.place_in(self, slot: Slot) -> Place? {
+  place = try @place_at(slot, none)
+  if place.is_unsure { none } else { place }
+}
+
+fn Holders.place_at(self, slot: Slot, item: Int?) -> Place? {
   @all.first_where(holder => holder.slot == slot and holder.place.item == item)?.place
 }
 

@@ -150,12 +150,8 @@ pub fn State.step(edit self, graph: Graph, focus: Focus, id: EdgeId) -> Outcome 
   @holders.follow(edge.action, id)
   match edge.action {
     :nothing | :increase(_) | :record(_, _) | :disturb(_, _) => {}
-    :fresh(_)
-      | :constant(_, _)
-      | :recall(_, _, _)
-      | :wrap(_, _)
-      | :manage(_)
-      | :take_item(_, _, _) => {}
+    :fresh(_) | :constant(_, _) | :recall(_, _, _) | :wrap(_, _) | :manage(_) => {}
+    :take_item(to, from, _) => @take_any_item(to, from)
     :pack(_, items) => if items.any(item => @is_tuple(item)) { @is_doubted = true }
     :assign(to, from) => @assign(focus, to, from)
     :spill(slot) => if @is_tuple(slot) { @is_doubted = true }
@@ -168,7 +164,10 @@ pub fn State.step(edit self, graph: Graph, focus: Focus, id: EdgeId) -> Outcome 
       @holders.set(slot, [Place {}])
       if not opener.is_sure { @is_doubted = true }
     }
-    :close(slot, method) => if @is_closed_by(slot, method) { return :stops }
+    :close(slot, method) => {
+      if @is_closed_by(slot, method) { return :stops }
+      if @holders.may_be_held_by(slot) { @is_doubted = true }
+    }
     :time_out(slot) => {
       if not @is_file(slot) or @opener() != :process { return :stops }
       @is_overdue = true
@@ -181,10 +180,11 @@ pub fn State.step(edit self, graph: Graph, focus: Focus, id: EdgeId) -> Outcome 
       (true, true) if @holders.places_in(left) != @holders.places_in(right) => @is_doubted = true
       (true, true) => if not is_same { return :stops }
       (false, false) => {}
+      _ if @holders.may_be_held_by(left) or @holders.may_be_held_by(right) => @is_doubted = true
       // A file that has been out of sight may have come back under the other name.
       else => if is_same and not @is_doubted { return :stops }
     }
-    :has_attribute(slot, name, holds) => if @holders.place_at(slot, none) is some(place) {
+    :has_attribute(slot, name, holds) => if @holders.place_in(slot) is some(place) {
       if place.is_managed or not @opener().surely_has(name) {
         @is_doubted = true
       } else if not holds {
@@ -264,15 +264,18 @@ pub fn State.step(edit self, graph: Graph, focus: Focus, id: EdgeId) -> Outcome 
 }
 
 // The unit that the route began in has ended, and the file is open.
-fn State.leave(self, graph: Graph, focus: Focus) -> Outcome {
+fn State.leave(edit self, graph: Graph, focus: Focus) -> Outcome {
   body = graph.body(focus.unit)
   if @rising is none and @is_returned_in(body.result) { return :handed_on(false) }
-  is_kept = @is_within(slot => slot.owner != focus.unit)
-  if is_kept and not body.has_unseen_callers and @blame != :lender {
-    :handed_on(false)
-  } else {
-    @loss(graph, focus)
+  is_kept = @is_surely_within(slot => slot.owner != focus.unit)
+  if is_kept and not body.has_unseen_callers and @blame != :lender { return :handed_on(false) }
+
+  // An item that outlives its collection may be the file.
+  if @holders.any(slot => slot.owner != focus.unit or (slot == body.result and @rising is none)) {
+    @is_doubted = true
   }
+
+  @loss(graph, focus)
 }
 
 fn State.loss(self, graph: Graph, focus: Focus) -> Outcome {
@@ -349,6 +352,10 @@ fn State.learn(edit self, action: Action, focus: Focus) -> knowledge.Fit {
     :record(formula, slot) => if focus.remembers(slot) and focus.remembers_all(formula.inputs) {
       @known.record(formula, slot)
     }
+    :keeping(:measure(length, slot)) => if focus.remembers(length) and @is_keeper_of_file(slot) {
+      @known.forget(length)
+      _ = @known.assume(length, facts.Fact { test: :above(0), holds: true })
+    }
     :disturb(slot, change) => @known.disturb(slot, change)
     :increase(slot) => if focus.remembers(slot) { @known.increase(slot) }
     :assume(slot, fact) => if focus.remembers(slot)
@@ -393,6 +400,11 @@ fn State.is_within(self, is_wanted: fn(Slot) -> Bool) -> Bool {
     or @keepers.any(keeper => keeper.has_file() and keeper.holders.any(is_wanted))
 }
 
+fn State.is_surely_within(self, is_wanted: fn(Slot) -> Bool) -> Bool {
+  @holders.is_sure_of(is_wanted)
+    or @keepers.any(keeper => keeper.has_file() and keeper.holders.any(is_wanted))
+}
+
 fn State.holds(self, slot: Slot) -> Bool { @is_within(other => other == slot) }
 
 fn State.is_file(self, slot: Slot) -> Bool { @holders.is_held_by(slot) }
@@ -402,7 +414,7 @@ fn State.fits_file(self, fact: facts.Fact) -> Bool {
 }
 
 fn State.is_closed_by(self, slot: Slot, method: Str) -> Bool {
-  place = @holders.place_at(slot, none) else return false
+  place = @holders.place_in(slot) else return false
   @opener()
     .is_closed_by(if place.is_managed and method == library.with_exit { "close" } else { method })
 }

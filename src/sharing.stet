@@ -56,8 +56,13 @@ fn touched(action: Action, tuples: Set<Slot>, keepers: Set<Slot>) -> List<Slot> 
     :assign(to, from) | :wrap(to, from) => [to, from]
     :spill(slot) if tuples.has(slot) or keepers.has(slot) => [slot]
     :keeping(:keep(store)) => [store.keeper].filter(slot => keepers.has(slot)) + [store.value]
-    :keeping(:replace(slot, _, _) | :fetch(_, slot, _) | :use_member(slot, _, _) | :expose(slot, _))
-      if keepers.has(slot) => [slot]
+    :keeping(
+      :replace(slot, _, _)
+        | :fetch(_, slot, _)
+        | :unpack(slot)
+        | :use_member(slot, _, _)
+        | :expose(slot, _)
+    ) if keepers.has(slot) => [slot]
     :pack(_, items) => items
     :enter(call) => call.bindings.map(binding => binding.argument)
     else => []

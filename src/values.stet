@@ -6,7 +6,7 @@ import ./names { Names, Slot, UnitId }
 import ./tree { Node }
 
 // A tuple has the sorts of its items.
-pub type Sort = file | object(class: UnitId) | collection(made_at: Int)
+pub type Sort = file | object(class: UnitId) | collection(made_at: Int, is_dict: Bool)
 
 // Somewhere that a value can be. Attributes are only told apart by name.
 type Cell = variable(Slot) | result(UnitId) | attribute(Text) | node(id: Int)
@@ -64,7 +64,7 @@ pub fn Values.file_collections(self) -> Map<Int, Text> {
   for insertion in @insertions {
     if not @in_cells(insertion.value).has(:file) { continue }
     for sort in @in_cells(insertion.collection) {
-      if sort is :collection(id) { found[id] = @collections.get(id) else panic("it was noted") }
+      if sort is :collection(id, _) { found[id] = @collections.get(id) else panic("it was noted") }
     }
   }
 
@@ -96,10 +96,14 @@ fn Solver.note_collection(edit self, node: Node, variable: Str) {
     and @meanings.external_name(@names, callee) is some("list" | "dict")
   if node.kind is not :list | :dict | :list_comp | :dict_comp and not is_empty_call { return }
   @values.collections[node.id] = variable
-  @add(:node(node.id), :collection(node.id))
+  @add(:node(node.id), :collection(node.id, makes_dict(node)))
   for item in node.children {
     if item.field is "elts" | "elt" | "values" | "value" { @insert(node, cells_of(@names, item)) }
   }
+}
+
+pub fn makes_dict(collection: Node) -> Bool {
+  collection.kind is :dict | :dict_comp or collection.optional("func")?.word() == "dict"
 }
 
 fn Solver.insert(edit self, collection: Node, value: [Cell]) {
@@ -201,7 +205,7 @@ fn Solver.connect(edit self, sources: [Cell], to: Cell) {
 
 fn Solver.add(edit self, cell: Cell, sort: Sort) {
   // What's in an attribute keeps no file that's followed.
-  if cell is :attribute(_) and sort is :object(_) | :collection(_) { return }
+  if cell is :attribute(_) and sort is :object(_) | :collection(_, _) { return }
   if @values.sorts.get_or_insert(cell, Set()).add(sort) { @waiting.push((cell, sort)) }
 }
 

@@ -4,7 +4,7 @@ fn sorts(source: Str) -> List<Text> {
   last = names.units[0].node.children.last() else panic("the script ends with an expression")
   Values(names, Meanings(names)).of(names, last.child("value")).map(sort => match sort {
     :file => "file"
-    :collection(_) => "collection"
+    :collection(_, _) => "collection"
     :object(class) => names.units[class].name()
   })
 }

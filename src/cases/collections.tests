@@ -130,3 +130,47 @@ test "a collection that isn't in a variable of its own is unexamined" {
         return [open(p)]  # unexamined
     """)
 }
+
+test "a length, an in, and reading or writing an item only borrow" {
+  use = each(
+    "print(len(files), files)",
+    "n = p in files",
+    "files[0].write(p)",
+    "print(p, file=files[n])",
+    "n = [f.tell() for f in files]",
+    "write_all(files)",
+  )
+  check("""
+    def write_all(files):
+        for f in files: f.write("a")
+
+    def never(p, n):
+        files = [open(p)]  # likely
+        {use}
+
+    def careful(p, n):
+        files = [open(p)]
+        try: {use}
+        finally:
+            for f in files: f.close()
+    """)
+}
+
+test "a collection that has the file isn't empty" {
+  check("""
+    def job(p):
+        files = []
+        f = open(p)
+        files.append(f)
+        if {each("files", "len(files) > 0", "files is not None", "f in files")}:
+            for g in files: g.close()
+    """)
+}
+
+test "an item that's closed, passed on or returned by itself is unexamined" {
+  check("""
+    def job(p):
+        files = [open(p)]  # unexamined
+        {each("files[0].close()", "send(files[-1])", "return files[0]", "f, = files; f.close()")}
+    """)
+}

@@ -80,14 +80,7 @@ fn Builder.check_getattr(edit self, call: Node) {
 fn Builder.method_call(edit self, node: Node, callee: Node) -> Slot {
   is_awaited = @awaited == node.id
   object = @object_of(callee)
-  if callee.word() == "append"
-      and node.children is [_, item]
-      and item.field == "args"
-      and item.kind != :starred
-      and @may_be_collection(callee.child("value")) {
-    return @append(node, object)
-  }
-
+  if @collection_call(node, object) is some(value) { return value }
   methods = @methods_of(callee.child("value"), callee.word(), is_awaited)
   if not methods.is_empty() and not node.is_spread() { return @object_call(node, object, methods) }
 
@@ -152,7 +145,16 @@ fn Builder.library_call(
   may_be_own: Bool = false,
 ) -> Slot {
   arguments = @arguments(node)
-  for argument in arguments { @spill(node.line, argument.value) }
+  is_glance =
+    @meanings.external_name(@names, node.child("func")) is some("len" | "print" | "str" | "repr")
+  for argument in arguments {
+    if is_glance and @may_be_collection(argument.node) {
+      @keeping(node.line, :borrow(argument.value))
+    } else {
+      @spill(node.line, argument.value)
+    }
+  }
+
   if may_be_own { @pass_away(node, arguments) }
   first = first_of(arguments)?.value else @unknown(node.line)
   match behavior {

@@ -3,15 +3,14 @@ part of flow
 // Whether the expression may be a collection that's followed, and not an object.
 fn Builder.may_be_collection(self, node: Node) -> Bool {
   not @collections.is_empty()
-    and @values.of(@names, node).any(sort => sort is :collection(id) and @collections.has(id))
+    and @values.of(@names, node).any(sort => sort is :collection(id, _) and @collections.has(id))
     and @classes_in(node).is_empty()
 }
 
 // A literal, a comprehension, or a call of list() or dict(), whose result is followed.
 fn Builder.collection(edit self, node: Node, name: Str) -> Slot {
   made = @temporary()
-  is_list = node.kind is :list | :list_comp or node.optional("func")?.word() == "list"
-  @keeping(node.line, :make(made, if is_list { :list } else { :dict }))
+  @keeping(node.line, :make(made, if values.makes_dict(node) { :dict } else { :list }))
   @emit(node.line, :assume(made, Fact { test: :same(:null), holds: false }))
   if node.kind is :list_comp | :dict_comp {
     @comprehension(node, into: (made, "{name}"))
@@ -57,4 +56,58 @@ fn Builder.append(edit self, call: Node, list: Slot) -> Slot {
   @disturb_argument(item)
   @may_raise_if_expected_past(call.line, :keeping(:is_other_than_keeper(list)))
   @unknown(call.line)
+}
+
+// `collection[key]`
+fn Builder.item(edit self, node: Node, collection: Slot) -> Slot {
+  @keeping(node.line, :borrow(collection))
+  @use(node.child("slice"))
+  start = @at
+  @miss_item(node, collection)
+  @may_raise(node.line)
+  @at = start
+
+  item = @recalled(node)
+  @keeping(node.line, :fetch(item, collection, :item))
+  item
+}
+
+// Goes on with the routes on which the lookup can find nothing.
+fn Builder.miss_item(edit self, lookup: Node, collection: Slot) {
+  is_end = @constant_of(lookup.child("slice")) is some(:number(0 | -1))
+  if is_end and not @may_be_dict(lookup.child("value")) {
+    @keeping(lookup.line, :is_empty(collection))
+  }
+}
+
+fn Builder.may_be_dict(self, node: Node) -> Bool {
+  @values.of(@names, node).any(sort => sort is :collection(_, true))
+}
+
+// A call of a method that's followed, if this is one.
+fn Builder.collection_call(edit self, call: Node, collection: Slot) -> Slot? {
+  callee = call.child("func")
+  if call.is_spread() or not @may_be_collection(callee.child("value")) { return none }
+  match (callee.word(), call.all("args").size, call.all("keywords").size) {
+    ("append", 1, 0) => @append(call, collection)
+    ("get", _, _) => {
+      item = @other_method_call(call, callee, collection)
+      @keeping(call.line, :fetch(item, collection, :item))
+      item
+    }
+    else => none
+  }
+}
+
+// `value in collection`
+fn Builder.membership(edit self, value: Operand, collection: Operand, yes: Point, no: Point) {
+  (line, present, absent) = (value.node.line, @point(), @point())
+  @keeping(line, :borrow(value.value))
+  @may_raise_if_expected(line)
+  @fork(line, @compared("In", value.node, collection.node), :is_true, present, absent)
+  for (start, is_found, end) in [(present, true, yes), (absent, false, no)] {
+    @at = start
+    @keeping(line, :find(collection.value, value.value, is_found))
+    @go(end)
+  }
 }

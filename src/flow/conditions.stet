@@ -117,6 +117,10 @@ fn Builder.comparison(
     return @test_value(subject, test, if holds { yes } else { no }, if holds { no } else { yes })
   }
 
+  if operator is "In" | "NotIn" and @may_be_collection(right.node) {
+    return @membership(left, right, yes, no)
+  }
+
   if operator is not "Is" | "IsNot" | "Eq" | "NotEq" {
     @emit(line, :escape(left.value, untold_test))
     if operator is not "In" | "NotIn" { @emit(line, :escape(right.value, untold_test)) }

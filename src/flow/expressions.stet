@@ -190,23 +190,27 @@ fn Builder.comprehension(edit self, node: Node, into: (Slot, Text)? = none) {
       and only.optional("ifs") is none
       and @sweep_of(only) is some(sweep)
       and @closes_item(sweep, node.child("elt")) {
-    return @closing_loop(node.line, sweep, node.child("elt"))
+    return @closing_loop(node.line, only, node.child("elt"))
   }
 
   after = @point()
   var enclosing = after
   for generator in node.all("generators") {
-    @use(generator.child("iter"))
-    (head, body) = (@point(), @point())
-    @go(if @has_items(generator.child("iter")) { body } else { head })
+    (begun, head, body) = (@begin_loop(generator), @point(), @point())
+    if begun.sweep is not none {
+      @next_item(begun)
+      @link(enclosing, node.line, begun.skipping())
+    }
+
+    @go(if begun.sweep is not none or @has_items(generator.child("iter")) { body } else { head })
     @at = head
 
     // Every loop has to drop its temporaries, or a search would never see the same state twice.
     @emit(node.line, @later_temporaries())
-    @next_item(generator)
+    @next_item(begun)
     @link(enclosing, node.line, :nothing)
     @join(body)
-    @store(generator.child("target"), @unknown(node.line))
+    @bind_item(node.line, begun)
     for condition in generator.all("ifs") {
       passed = @point()
       @branch(condition, passed, head)

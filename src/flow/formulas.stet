@@ -123,6 +123,7 @@ fn Builder.length(edit self, call: Node, measured: Argument) -> Slot {
   subject = @recalled_if_volatile(measured.node) else measured.value
   length = @recalled(call)
   @emit(call.line, :record(Formula { shape: graph.length_shape, inputs: [subject] }, length))
+  if @may_be_collection(measured.node) { @keeping(call.line, :measure(length, measured.value)) }
   length
 }
 

@@ -164,18 +164,18 @@ fn Builder.for_loop(edit self, node: Node) {
       and node.all("body") is [only]
       and only.kind == :expression
       and @closes_item(sweep, only.child("value")) {
-    @closing_loop(node.line, sweep, only)
+    @closing_loop(node.line, node, only)
     return @block(node, "orelse")
   }
 
   (body, again, done) = (@point(), @point(), @point())
   (items, target) = (node.child("iter"), node.child("target"))
-  @use(items)
+  begun = @begin_loop(node)
   (counter, count) = (@counter_of(items, target), @temporary())
   last = @range_bounds(items).map(((_, end)) => end - 1)
   drop = @later_temporaries()
   for is_first in [true, false] {
-    @next_item(node)
+    @next_item(begun)
     (more, no_more) = (@point(), @point())
     if not is_first
         and counter is not none
@@ -183,7 +183,10 @@ fn Builder.for_loop(edit self, node: Node) {
         and Bound.of(number) is some(bound) {
       @fork(node.line, count, :below(bound), more, no_more)
     } else {
-      if not is_first or not @has_items(items) { @link(no_more, node.line, :nothing) }
+      if not is_first or not @has_items(items) {
+        @link(no_more, node.line, if is_first { begun.skipping() } else { :nothing })
+      }
+
       @go(more)
     }
 
@@ -191,7 +194,7 @@ fn Builder.for_loop(edit self, node: Node) {
     @link(done, node.line, drop, if is_first { :skips_loop } else { :ends_loop })
     @at = more
     @emit(node.line, drop, if is_first { :enters_loop } else { :repeats_loop })
-    @store(target, @unknown(node.line))
+    @bind_item(node.line, begun)
     if counter is some((slot, start)) {
       @emit(node.line, :constant(count, :number(start)))
       if not is_first { @emit(node.line, :increase(count)) }
@@ -241,14 +244,6 @@ fn Builder.range_bounds(self, items: Node) -> (Int, Int)? {
 
 fn Builder.is_range(self, items: Node) -> Bool {
   items.kind == :call and @meanings.external_name(@names, items.child("func")) == "range"
-}
-
-// Fetching a loop's next item can fail, unless the items are written out or counted.
-fn Builder.next_item(edit self, loop_node: Node) {
-  items = loop_node.child("iter")
-  if not @is_range(items) and items.kind is not :list | :tuple | :set | :constant {
-    @may_raise(items.line)
-  }
 }
 
 fn Builder.loop_body(edit self, node: Node, again: Point, done: Point) {

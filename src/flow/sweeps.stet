@@ -3,6 +3,9 @@ part of flow
 // A loop over a collection. If that's of this kind, `file` is the variable that gets each item.
 data Sweep { collection: Node, kind: KeeperKind, file: Node?, others: List<Node> }
 
+// A `for` that has begun. If it's a sweep, the slot holds its collection.
+data Loop { node: Node, sweep: (Sweep, Slot)? }
+
 fn Builder.sweep_of(self, loop_node: Node) -> Sweep? {
   if @collections.is_empty() or loop_node.kind == :async_for { return none }
   var items = loop_node.child("iter"), target = loop_node.child("target"), others = List<Node>()
@@ -60,20 +63,41 @@ fn pair_in(target: Node) -> List<Node> {
   }
 }
 
-// Works out the collection, and holds on to it for as long as the loop lasts.
-fn Builder.begin_sweep(edit self, sweep: Sweep) -> Slot {
+// Works out what a loop goes over. It holds on to a collection for as long as it lasts.
+fn Builder.begin_loop(edit self, node: Node) -> Loop {
+  sweep = @sweep_of(node) else {
+    @use(node.child("iter"))
+    return Loop { node, sweep: none }
+  }
+
   (value, held) = (@value(sweep.collection), @temporary())
   @emit(sweep.collection.line, :assign(held, value))
   @keeping(sweep.collection.line, :borrow(held))
-  held
+  Loop { node, sweep: (sweep, held) }
 }
 
-// A step can only fail if it turns out to be over something else.
-fn Builder.step_sweep(edit self, line: Int, collection: Slot) {
-  start = @at
-  @keeping(line, :is_other_than_keeper(collection))
-  @may_raise(line)
+// Fetching a loop's next item can fail, unless the items are written out, counted or kept.
+fn Builder.next_item(edit self, begun: Loop) {
+  (items, start) = (begun.node.child("iter"), @at)
+  if begun.sweep is some((_, held)) { @keeping(items.line, :is_other_than_keeper(held)) }
+  if not @is_range(items) and items.kind is not :list | :tuple | :set | :constant {
+    @may_raise(items.line)
+  }
+
   @at = start
+}
+
+// What has to be so for the loop to be skipped.
+fn Loop.skipping(self) -> Action {
+  if @sweep is some((_, held)) { :keeping(:is_empty(held)) } else { :nothing }
+}
+
+fn Builder.bind_item(edit self, line: Int, begun: Loop) {
+  (sweep, held) = begun.sweep else return @store(begun.node.child("target"), @unknown(line))
+  for target in sweep.others { @store(target, @unknown(line)) }
+  (target, item) = (sweep.file else return, @unknown(line))
+  @keeping(line, :next_item(item, held, sweep.kind))
+  @store(target, item)
 }
 
 // Whether this is a close of the sweep's file, and nothing more.
@@ -89,10 +113,11 @@ fn Builder.closes_item(self, sweep: Sweep, node: Node) -> Bool {
 }
 
 // One round stands for them all.
-fn Builder.closing_loop(edit self, line: Int, sweep: Sweep, closing: Node) {
-  (collection, done) = (@begin_sweep(sweep), @point())
-  @step_sweep(sweep.collection.line, collection)
-  @link(done, line, :keeping(:is_empty(collection)), :skips_loop)
+fn Builder.closing_loop(edit self, line: Int, node: Node, closing: Node) {
+  (begun, done) = (@begin_loop(node), @point())
+  (sweep, held) = begun.sweep else panic("only a sweep closes its items")
+  @next_item(begun)
+  @link(done, line, begun.skipping(), :skips_loop)
   @emit(line, :nothing, :enters_loop)
   for target in sweep.others + [sweep.file else panic("that's what it closes")] {
     @store(target, @unknown(line))
@@ -100,9 +125,9 @@ fn Builder.closing_loop(edit self, line: Int, sweep: Sweep, closing: Node) {
 
   // If one close fails, the rest are skipped.
   start = @at
-  @keeping(closing.line, :close_one(collection))
+  @keeping(closing.line, :close_one(held))
   @link(@landing(), closing.line, :raise(:failed_close(@setting())), :may_raise)
   @at = start
-  @link(done, line, :keeping(:close_all(collection, sweep.kind)), :ends_loop)
+  @link(done, line, :keeping(:close_all(held, sweep.kind)), :ends_loop)
   @at = done
 }

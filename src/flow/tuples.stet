@@ -21,6 +21,7 @@ fn Builder.pack(edit self, line: Int, items: [Slot]) -> Slot {
 }
 
 fn Builder.unpack(edit self, target: Node, value: Slot, may_fail: Bool) {
+  if not @collections.is_empty() { @keeping(target.line, :unpack(value)) }
   if may_fail {
     @may_raise_unless_tuple(target.line, value, :equals(:number(target.children.size)))
   }
@@ -41,14 +42,19 @@ fn Builder.unpack(edit self, target: Node, value: Slot, may_fail: Bool) {
 
 fn Builder.subscript(edit self, node: Node) -> Slot {
   object = @value(node.child("value"))
+  is_item = node.child("slice").kind != :slice and @may_be_collection(node.child("value"))
   index = @index_of(node) else {
+    if is_item { return @item(node, object) }
     @spill(node.line, object)
     @use(node.child("slice"))
     @may_raise(node.line)
     return @recalled(node)
   }
 
+  start = @at
+  if is_item { @miss_item(node, object) }
   @may_raise_unless_tuple(node.line, object, :above(index))
+  @at = start
   item = @recall(node.line, @formula_of(node) else item_formula(object, index))
   @emit(node.line, :take_item(item, object, index))
   item

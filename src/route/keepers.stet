@@ -44,7 +44,7 @@ fn State.follow_keepers(edit self, graph: Graph, action: Action, id: EdgeId) -> 
     if effect == :hidden { keeper.lose_sight(graph) }
     if action is :wrap(to, from) {
       // Entering a closing() gives the keeper back, and no other wrapper does.
-      is_unwrapped = keeper.holders.place_at(from, none)?.is_managed == true
+      is_unwrapped = keeper.holders.place_in(from)?.is_managed == true
       keeper.holders.set(to, if is_unwrapped { [Place {}] } else { [] })
     } else {
       keeper.holders.follow(action, id)
@@ -110,7 +110,7 @@ fn Keeper.effect_on_collection(self, action: Action) -> Effect {
     } else {
       :hidden
     }
-    :spill(slot) | :take_item(_, slot, _) if @is_in(slot) => :shared
+    :spill(slot) | :keeping(:unpack(slot)) if @is_in(slot) => :shared
     :assume(slot, fact) if @is_in(slot) and @has_file() => if fact.test == :is_true {
       fits_if(fact.holds)
     } else {
@@ -132,7 +132,7 @@ fn Keeper.is_in(self, slot: Slot) -> Bool { @holders.is_held_by(slot) }
 // What's called for this name, if the slot holds the object. A closing() only passes on its end.
 fn Keeper.method_for(self, slot: Slot, name: Str) -> Method? {
   :object(class) = @kind else return none
-  if not (try @holders.place_at(slot, none)).is_managed { return Method { class, name } }
+  if not (try @holders.place_in(slot)).is_managed { return Method { class, name } }
   if name == library.with_exit { Method { class, name: "close" } } else { none }
 }
 
@@ -183,6 +183,17 @@ fn State.step_keeping(edit self, graph: Graph, focus: Focus, keeping: Keeping) -
     :replace(slot, part, _) => if @keeper_in(slot) is some(index) {
       @keepers[index].parts.retain(((other, _)) => other != part)
     }
+    :fetch(to, from, :item) => @take_any_item(to, from)
+    :next_item(to, from, kind) => if @keepers.any(
+      keeper => keeper.is_in(from) and keeper.kind == kind
+    ) {
+      @take_any_item(to, from)
+    }
+    :find(list, value, is_found) => if @is_file(value) {
+      keeper =
+        @keepers.first_where(each => each.is_in(list) and each.kind == :list and each.has_file())
+      if keeper is none { @is_doubted = true } else if not is_found { return false }
+    }
     :fetch(to, from, part) => if @keeper_in(from) is some(index)
         and @keepers[index].place_of(part) is some(place) {
       @holders.set(to, [place])
@@ -199,10 +210,20 @@ fn State.step_keeping(edit self, graph: Graph, focus: Focus, keeping: Keeping) -
       | :expose(_, _)
       | :is_other_than_keeper(_)
       | :is_empty(_)
-      | :close_one(_) => {}
+      | :close_one(_)
+      | :unpack(_)
+      | :measure(_, _) => {}
   }
 
   true
+}
+
+// Which of a collection's items this is isn't worked out.
+fn State.take_any_item(edit self, to: Slot, collection: Slot) {
+  keeper =
+    @keepers.first_where(each => each.is_in(collection) and each.kind is :list | :dict) else return
+  (_, place) = keeper.parts.first() else return
+  @holders.set(to, [Place { ..place, is_unsure: true }])
 }
 
 // The helper's own search leaves a file to its caller, if the keeper came from there.
@@ -220,7 +241,7 @@ fn State.leave_site(edit self) {
 
 // Whether the slot has the file, or a keeper of it that's new to the caller.
 fn State.is_returned_in(self, result: Slot) -> Bool {
-  @holders.has(result)
+  @holders.is_sure_of(slot => slot == result)
     or @keepers.any(
       keeper => keeper.has_file() and keeper.origin != :lent and keeper.holders.has(result)
     )
@@ -229,7 +250,7 @@ fn State.is_returned_in(self, result: Slot) -> Bool {
 // The keeper that takes the file, and how the file is wrapped.
 fn State.room_for(self, store: Store) -> (Int, Place)? {
   index = try @keeper_in(store.keeper)
-  place = try @holders.place_at(store.value, none)
+  place = try @holders.place_in(store.value)
   is_fit = (@keepers[index].kind is :object(_)) == (store.part is :attribute(_))
   if @keepers[index].is_out_of_sight or not is_fit { none } else { (index, place) }
 }
