@@ -95,6 +95,7 @@ fn Source.reading(self, outside: Outside) -> Reading {
   summaries.connect_calls(edit graph, limit)
   var verdicts = sites.examine_all(edit graph, limit)
   drop_repeats(graph, edit verdicts)
+  drop_idle_doubts(graph, edit verdicts)
 
   handing = Set.of(verdicts.filter_map((site, verdict) => if verdict.is_given_away {
     graph.edges[site].unit
@@ -175,6 +176,16 @@ fn drop_repeats(graph: Graph, edit verdicts: Map<EdgeId, Verdict>) {
         and shared_ends(graph, site, leak) is some(ends)
         and chosen.get(ends)?.0 != site {
       verdict.leak = none
+    }
+  }
+}
+
+// A key that comes twice in a literal or a comprehension is only worth a word if there's no leak.
+fn drop_idle_doubts(graph: Graph, edit verdicts: Map<EdgeId, Verdict>) {
+  for _, edit verdict in verdicts {
+    doubt = verdict.unsure?.doubt else continue
+    if graph.edges[doubt].action is :keeping(:set_item(_, _, true)) and verdict.leak is not none {
+      verdict.unsure = none
     }
   }
 }

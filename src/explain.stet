@@ -147,6 +147,7 @@ fn Explainer.doubted(self, line: Int, edge: Edge, is_guess: Bool, is_kept: Bool)
     :open(_, _) => "it isn't known whether what's opened is a file"
     :assume(_, _) => "it's not known whether the route can go this way, given an earlier test"
     :pack(_, _) | :spill(_) | :keeping(:borrow(_)) => "it's in a tuple that's used as a collection"
+    :keeping(:set_item(_, _, _)) => "an item is set that may already hold it"
     :leave => "it may be an item that outlives its collection"
     :compare(_, _, _) | :has_attribute(_, _, _) | :keeping(:find(_, _, _)) => untold_test
     :pass_over(_) => "it goes into a recursive call"

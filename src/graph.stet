@@ -127,6 +127,8 @@ pub type Keeping =
   | next_item(to: Slot, from: Slot, KeeperKind)
   | measure(length: Slot, Slot)
   | find(list: Slot, value: Slot, is_found: Bool)
+  | lacks_key(Slot, key: Formula)
+  | set_item(Slot, key: Formula?, is_written_out: Bool)
   | unpack(Slot)
   | close_one(Slot)
   | close_all(Slot, KeeperKind)
@@ -136,7 +138,7 @@ pub type KeeperKind = object(class: UnitId) | list | dict
 pub data Method { class: UnitId, name: Text }
 
 // Where something is in a keeper.
-pub type Part = attribute(Text) | item
+pub type Part = attribute(Text) | item(key: Formula?)
 
 // `name` is the keeper's, and `why` says what happens if it can't be followed.
 pub data Store { keeper: Slot, part: Part, value: Slot, name: Text, why: Text }
@@ -145,6 +147,11 @@ pub const untold_test = "it's tested in a way that isn't followed"
 
 // An expression, written with `any_input` in the place of each variable.
 pub data Formula { shape: Text, inputs: List<Slot> }
+
+// Two of these are equal just if they're written alike, which isn't so of 1 and True.
+pub fn Formula.is_plain_constant(self) -> Bool {
+  @shape.starts_with("Constant str ") or @shape.starts_with("Constant int ")
+}
 
 pub const any_input = "$"
 

@@ -580,3 +580,73 @@ test "what objects, collections and timeouts put out of sight is unexamined" {
 
     """
 }
+
+test "losing a dict loses its files" {
+  source = """
+    def split(rows):
+        outs = \{}
+        for key, text in rows:
+            if key not in outs:
+                outs[key] = open(key, "w")
+            outs[key].write(text)
+        return len(outs)
+    """
+  expect run("split.py", [("split.py", source)]) == 1
+  expect Stdout.out == """
+    LIKELY LEAKS
+
+    split.py:5: this file is still open when split() ends
+          5  opens the file     | outs[key] = open(key, "w")
+          5  keeps the file     | outs[key] = open(key, "w")
+          3  finishes the loop  | for key, text in rows:
+          7  returns            | return len(outs)
+        Fix: close every file in outs in a `finally`.
+
+    Read 1 script: 1 likely leak, 0 that need an exception, 0 unexamined.
+
+    """
+}
+
+test "an object or a dict that's closed on every route gets the all-clear" {
+  source = """
+    from contextlib import closing
+    class Report:
+        def __init__(self, path):
+            self.out = open(path, "w")
+        def add(self, text):
+            self.out.write(text)
+        def close(self):
+            self.out.close()
+        def __enter__(self):
+            return self
+        def __exit__(self, *exc):
+            self.close()
+    def one(path):
+        with Report(path) as report:
+            report.add("a")
+    def two(path):
+        with closing(Report(path)) as report:
+            report.add("b")
+    def three(path):
+        report = Report(path)
+        try:
+            report.add("c")
+        finally:
+            report.out.close()
+    def split(rows):
+        outs = \{}
+        try:
+            for key, text in rows:
+                if key not in outs:
+                    outs[key] = open(key, "w")
+                outs[key].write(text)
+        finally:
+            for f in outs.values():
+                f.close()
+    """
+  expect run("careful.py", [("careful.py", source)]) == 0
+  expect Stdout.out == """
+    Read 1 script: 0 likely leaks, 0 that need an exception, 0 unexamined.
+
+    """
+}

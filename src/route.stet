@@ -4,7 +4,7 @@ part route/keepers
 import ./classes { Shape }
 import ./facts
 import ./graph {
-  Action, Call, EdgeId, Graph, Jump, KeeperKind, Keeping, Method, Part, Point, Store,
+  Action, Call, EdgeId, Formula, Graph, Jump, KeeperKind, Keeping, Method, Part, Point, Store,
 }
 import ./holders { Holders, Place }
 import ./knowledge { Knowledge }
@@ -426,7 +426,11 @@ fn State.is_tuple(self, slot: Slot) -> Bool {
 
 fn State.drop_slots(edit self, focus: Focus, is_dropped: fn(Slot) -> Bool) {
   @holders.drop(is_dropped)
-  for edit keeper in @keepers { keeper.holders.drop(is_dropped) }
+  for edit keeper in @keepers {
+    keeper.holders.drop(is_dropped)
+    keeper.forget_keys(key => key.inputs.any(is_dropped))
+  }
+
   @pending.retain(((slot, _)) => not is_dropped(slot))
 
   // A dropped slot is written before it's next read, so this only helps a search's routes to merge.

@@ -60,6 +60,7 @@ fn touched(action: Action, tuples: Set<Slot>, keepers: Set<Slot>) -> List<Slot> 
       :replace(slot, _, _)
         | :fetch(_, slot, _)
         | :unpack(slot)
+        | :set_item(slot, _, _)
         | :use_member(slot, _, _)
         | :expose(slot, _)
     ) if keepers.has(slot) => [slot]

@@ -6,6 +6,8 @@ test "a collection holds its files until a loop closes them all" {
     ("[1, open(p)]", "for _, f in enumerate(reversed(files)): f.close()"),
     ("[os.open(p, 0)]", "for f in files: os.close(f)"),
     ("[open(p)]", "[f.close() for f in files]"),
+    ("\{p: open(p)}", "for f in list(files.values()): f.close()"),
+    ("\{'a': open(p), 'b': 1}", "for key, f in files.items(): f.close()"),
   )
   check("""
     import os
@@ -172,5 +174,55 @@ test "an item that's closed, passed on or returned by itself is unexamined" {
     def job(p):
         files = [open(p)]  # unexamined
         {each("files[0].close()", "send(files[-1])", "return files[0]", "f, = files; f.close()")}
+    """)
+}
+
+test "setting an item that may hold an open file is unexamined, unless key not in guards it" {
+  (store, mark) = each(
+    ("if key not in outs: outs[key] = open(key)", ""),
+    ("if not row.key in outs: outs[row.key] = open(key)", ""),
+    ("if key in outs: continue\n            outs[key] = f = open(key)", ""),
+    ("outs[key] = open(key)", "# unexamined"),
+    ("if key in outs: outs[key] = open(key)", "# unexamined"),
+    ("if key not in seen: outs[key] = open(key)", "# unexamined"),
+    ("if row not in outs: outs[key] = open(key)", "# unexamined"),
+    ("if key not in outs: key = row; outs[key] = open(key)", "# unexamined"),
+    ("if key not in outs: outs[key] = open(key); outs[key] = None", "# unexamined"),
+  )
+  check("""
+    def split(rows, seen):
+        outs = \{}
+        try:
+            for key, row in rows:
+                {store}  {mark}
+        finally:
+            for f in outs.values(): f.close()
+    """)
+}
+
+test "different constants are different keys" {
+  check("""
+    outs = dict()
+    try:
+        outs["a"] = open("a")
+        outs["b"] = open("b")  # unexamined
+        outs["b"] = open("c")
+    finally:
+        for f in outs.values(): f.close()
+    """)
+}
+
+test "a key may come twice in a comprehension" {
+  check("""
+    def quiet(p):
+        try: return open(p)
+        except Exception: return None
+
+    def never(paths):
+        outs = \{p: open(p) for p in paths}  # likely
+
+    def twice():
+        outs = \{p: quiet(p) for p in ("a", "a")}  # unexamined
+        for f in outs.values(): f.close()
     """)
 }

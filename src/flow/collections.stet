@@ -23,21 +23,52 @@ fn Builder.collection(edit self, node: Node, name: Str) -> Slot {
 
 // Puts in what a literal lists, or what one round of a comprehension gives.
 fn Builder.fill(edit self, node: Node, collection: Slot, name: Str) {
-  for key in node.all("keys") + node.all("key") {
+  keys = node.all("keys") + node.all("key")
+  for key in keys {
     @escape(key, in_collection)
     if key.kind == :missing { @may_raise_if_expected(node.line) }
   }
 
-  for item in node.children {
-    if item.field is not "elts" | "elt" | "values" | "value" { continue }
+  for index, item in node.children.filter(
+    child => child.field is "elts" | "elt" | "values" | "value"
+  ) {
     @check_driver(item)
     value = @value(item)
-    if item.field is "values" | "value" {
-      @expose(item.line, collection, "its item may be replaced")
+    var key: Formula? = none
+    if keys.get(index) is some(written) {
+      key = @formula_of(written)
+      @keeping(item.line, :set_item(collection, key, true))
     }
 
-    @keep(item.line, Store { keeper: collection, part: :item, value, name, why: in_collection })
+    @keep(item.line, Store {
+      keeper: collection,
+      part: :item(key),
+      value,
+      name,
+      why: in_collection,
+    })
   }
+}
+
+fn Builder.store_item(edit self, target: Node, collection: Slot, value: Slot) {
+  (line, why) = (target.line, "it's stored in a collection")
+  is_followed = target.words.last() == "Store"
+    and target.child("slice").kind != :slice
+    and @may_be_collection(target.child("value"))
+  if not is_followed {
+    @use_member(
+      line,
+      collection,
+      if target.word() == "Del" { "__delitem__" } else { "__setitem__" },
+    )
+    @emit(line, :escape(value, why))
+    return @may_raise_if_expected(line)
+  }
+
+  (key, name) = (@formula_of(target.child("slice")), spelling(target.child("value")))
+  @keeping(line, :set_item(collection, key, false))
+  @keep(line, Store { keeper: collection, part: :item(key), value, name, why })
+  @may_raise_if_expected_past(line, :keeping(:is_other_than_keeper(collection)))
 }
 
 fn Builder.append(edit self, call: Node, list: Slot) -> Slot {
@@ -47,7 +78,7 @@ fn Builder.append(edit self, call: Node, list: Slot) -> Slot {
   name = spelling(callee.child("value"))
   @keep(call.line, Store {
     keeper: list,
-    part: :item,
+    part: :item(none),
     value: item.value,
     name,
     why: passed_to(call),
@@ -68,16 +99,19 @@ fn Builder.item(edit self, node: Node, collection: Slot) -> Slot {
   @at = start
 
   item = @recalled(node)
-  @keeping(node.line, :fetch(item, collection, :item))
+  @keeping(node.line, :fetch(item, collection, :item(none)))
   item
 }
 
 // Goes on with the routes on which the lookup can find nothing.
 fn Builder.miss_item(edit self, lookup: Node, collection: Slot) {
-  is_end = @constant_of(lookup.child("slice")) is some(:number(0 | -1))
-  if is_end and not @may_be_dict(lookup.child("value")) {
-    @keeping(lookup.line, :is_empty(collection))
-  }
+  key = lookup.child("slice")
+  if @may_be_dict(lookup.child("value")) { return @miss_key(key, collection) }
+  if @constant_of(key) is some(:number(0 | -1)) { @keeping(lookup.line, :is_empty(collection)) }
+}
+
+fn Builder.miss_key(edit self, key: Node, dict: Slot) {
+  if @formula_of(key) is some(formula) { @keeping(key.line, :lacks_key(dict, formula)) }
 }
 
 fn Builder.may_be_dict(self, node: Node) -> Bool {
@@ -92,7 +126,7 @@ fn Builder.collection_call(edit self, call: Node, collection: Slot) -> Slot? {
     ("append", 1, 0) => @append(call, collection)
     ("get", _, _) => {
       item = @other_method_call(call, callee, collection)
-      @keeping(call.line, :fetch(item, collection, :item))
+      @keeping(call.line, :fetch(item, collection, :item(none)))
       item
     }
     else => none
@@ -108,6 +142,7 @@ fn Builder.membership(edit self, value: Operand, collection: Operand, yes: Point
   for (start, is_found, end) in [(present, true, yes), (absent, false, no)] {
     @at = start
     @keeping(line, :find(collection.value, value.value, is_found))
+    if not is_found { @miss_key(value.node, collection.value) }
     @go(end)
   }
 }

@@ -163,9 +163,7 @@ fn Builder.store_inside(edit self, target: Node, value: Slot) {
   } else {
     @escape(target.child("slice"), in_collection)
     @disturb(object, holder, :contents)
-    @use_member(target.line, holder, "__setitem__")
-    @emit(target.line, :escape(value, "it's stored in a collection"))
-    @may_raise_if_expected(target.line)
+    @store_item(target, holder, value)
   }
 
   formula = @formula_of(target) else return

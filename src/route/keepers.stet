@@ -7,6 +7,7 @@ pub data Keeper {
   holders: Holders,
   parts: List<(Part, Place)> = [],  // those that hold the file
   is_out_of_sight: Bool = false,    // It may have other names, and so it takes no more files.
+  free_key: Formula? = none,        // It has just been found not to be in the dict.
   is_shared: Bool = false,          // Its items may be closed out of sight, even later ones.
 }
 
@@ -42,6 +43,7 @@ fn State.follow_keepers(edit self, graph: Graph, action: Action, id: EdgeId) -> 
     if effect != :fits and keeper.has_file() { @is_doubted = true }
     if effect == :shared { keeper.is_shared = true }
     if effect == :hidden { keeper.lose_sight(graph) }
+    if keeper.kind is :list | :dict { keeper.forget_keys(key => may_change(action, key)) }
     if action is :wrap(to, from) {
       // Entering a closing() gives the keeper back, and no other wrapper does.
       is_unwrapped = keeper.holders.place_in(from)?.is_managed == true
@@ -118,8 +120,49 @@ fn Keeper.effect_on_collection(self, action: Action) -> Effect {
     }
     :compare(left, right, _) if @is_in(left) or @is_in(right) => :doubtful
     :keeping(:is_empty(slot)) if @is_in(slot) => fits_if(not @has_file())
+    :keeping(:lacks_key(slot, key)) if @is_in(slot) and @kind == :dict =>
+      fits_if(@place_of(:item(copy key)) is none)
     :keeping(:close_one(slot)) if @is_in(slot) => :doubtful
     else => :fits
+  }
+}
+
+// Returns whether that may have replaced the file.
+fn Keeper.set_item(edit self, key: Formula?) -> Bool {
+  free = @free_key.take()
+  if free is not none and free == key { return false }
+  count = @parts.size
+  @parts.retain(((part, _)) => part is not :item(other) or are_different(key, other))
+  @parts.size < count
+}
+
+fn are_different(key: Formula?, other: Formula?) -> Bool {
+  key != other and [key, other].all(each => each is some(formula) and formula.is_plain_constant())
+}
+
+// A key is known by its formula, for as long as that gives the same value.
+fn Keeper.forget_keys(edit self, is_changed: fn(Formula) -> Bool) {
+  if @free_key is some(key) and is_changed(key) { @free_key = none }
+  if not @parts.any(((part, _)) => part is :item(some(key)) and is_changed(key)) { return }
+  for (part, place) in replace(edit @parts, []) {
+    @parts.push_unique(
+      if part is :item(some(key)) and is_changed(key) {
+        (:item(none), place)
+      } else {
+        (part, place)
+      }
+    )
+  }
+}
+
+fn may_change(action: Action, key: Formula) -> Bool {
+  is_variable = key.shape == graph.any_input
+  match action {
+    :fresh(slot) | :assign(slot, _) | :increase(slot) | :disturb(slot, :anything) =>
+      key.inputs.has(slot)
+    :disturb(slot, _) => key.inputs.has(slot) and not is_variable
+    :enter(_) => not key.inputs.is_empty() and not is_variable
+    else => false
   }
 }
 
@@ -183,16 +226,16 @@ fn State.step_keeping(edit self, graph: Graph, focus: Focus, keeping: Keeping) -
     :replace(slot, part, _) => if @keeper_in(slot) is some(index) {
       @keepers[index].parts.retain(((other, _)) => other != part)
     }
-    :fetch(to, from, :item) => @take_any_item(to, from)
+    :fetch(to, from, :item(_)) => @take_any_item(to, from)
     :next_item(to, from, kind) => if @keepers.any(
       keeper => keeper.is_in(from) and keeper.kind == kind
     ) {
       @take_any_item(to, from)
     }
     :find(list, value, is_found) => if @is_file(value) {
-      keeper =
-        @keepers.first_where(each => each.is_in(list) and each.kind == :list and each.has_file())
-      if keeper is none { @is_doubted = true } else if not is_found { return false }
+      is_there =
+        @keepers.any(keeper => keeper.is_in(list) and keeper.kind == :list and keeper.has_file())
+      if not is_there { @is_doubted = true } else if not is_found { return false }
     }
     :fetch(to, from, part) => if @keeper_in(from) is some(index)
         and @keepers[index].place_of(part) is some(place) {
@@ -200,6 +243,14 @@ fn State.step_keeping(edit self, graph: Graph, focus: Focus, keeping: Keeping) -
     }
     :dispatch(slot, _, _) => if @holders.has(slot) { return false }
     :borrow(slot) => if @is_tuple(slot) { @is_doubted = true }
+    :lacks_key(slot, key) => if @keeper_in(slot) is some(index) {
+      edit keeper = @keepers[index]
+      if keeper.kind == :dict and keeper.has_file() { keeper.free_key = key }
+    }
+    :set_item(slot, key, _) => if @keeper_in(slot) is some(index)
+        and @keepers[index].set_item(key) {
+      @is_doubted = true
+    }
     :close_all(slot, kind) => if @keeper_in(slot) is some(index) {
       keeper = @keepers[index]
       if keeper.kind == kind and keeper.has_file() and @opener().is_closed_by("close") {
