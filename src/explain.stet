@@ -58,7 +58,8 @@ fn Explainer.finding(self, site: EdgeId, route: Route) -> Finding {
     is_kept = edges.any(edge => edge.action is :keeping(:keep(_)))
     is_stored = @graph.edges[id].action is :keeping(:keep(_) | :fail_to_keep(_))
     source = if is_stored { @graph.edges[@site_before(route, id) else site].line } else { line }
-    return @doubted(source, @graph.edges[id], route.guesses.has(id), is_kept)
+    cause = route.edges.reversed().filter_map(made => @graph.raids.get((id, made))).first() else id
+    return @doubted(source, @graph.edges[cause], route.guesses.has(id), is_kept)
   }
 
   last = edges[edges.size - 1]

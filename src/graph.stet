@@ -22,6 +22,8 @@ pub data Graph {
   keepers: Map<Slot, List<(KeeperKind, Bool)>> = Map(),  // what each may hold, and if in a tuple
   exported: Set<UnitId> = Set(),  // the functions that another script uses
   unsettled: Set<Slot> = Set(),  // the exposed variables whose collection may lose items
+  stretches: List<Stretch> = [],  // in order, and only if a collection is followed
+  raids: Map<(EdgeId, EdgeId), EdgeId> = Map(),  // by the `look_ahead`, and the collection's `make`
   mentions: List<Mention> = [],
   gaps: List<Gap> = [],
   handing_sites: Set<EdgeId> = Set(),  // those whose file can outlive their unit, found so far
@@ -64,6 +66,16 @@ pub data PassedCall { entering: EdgeId, call: Call, at: Point, unit: UnitId, lin
 
 // A place from which a function may be called without being followed, as a callback is.
 pub data IndirectUse { unit: UnitId, line: Int }
+
+// The edges of one statement, by number. Those before `head_end` come before any inner statement.
+pub data Stretch {
+  first: Int,
+  head_end: Int? = none,
+  end: Int? = none,
+  is_loop: Bool,
+  parent: Int?,
+  lookouts: List<EdgeId> = [],  // its `look_ahead` edges
+}
 
 // Something that the graph leaves out, and that the user has to be told of.
 pub data Gap { line: Int, why: Text }
@@ -130,6 +142,7 @@ pub type Keeping =
   | lacks_key(Slot, key: Formula)
   | set_item(Slot, key: Formula?, is_written_out: Bool)
   | unpack(Slot)
+  | look_ahead  // The statement that begins here may raid a collection.
   | close_one(Slot)
   | close_all(Slot, KeeperKind)
 

@@ -196,7 +196,7 @@ pub fn State.step(edit self, graph: Graph, focus: Focus, id: EdgeId) -> Outcome 
       outlasts = @is_file(slot) and not @is_closed_by(slot, library.with_exit)
       if outlasts != holds { return :stops }
     }
-    :keeping(keeping) => if not @step_keeping(graph, focus, keeping) { return :stops }
+    :keeping(keeping) => if not @step_keeping(graph, focus, keeping, id) { return :stops }
     :raise(:failed_close(setting)) if not @is_handler_waiting(graph, focus, setting) =>
       return :stops
     :raise(:current) if @being_handled() is some(raised) => @rising = raised.again()

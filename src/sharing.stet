@@ -4,6 +4,7 @@ import ./copies { Copies }
 import ./custody
 import ./graph { Action, Edge, Graph }
 import ./names { Names, Slot, UnitId }
+import ./raids
 
 pub fn mark(edit graph: Graph, names: Names) {
   custody.find_keepers(edit graph, names)
@@ -46,6 +47,7 @@ pub fn mark(edit graph: Graph, names: Names) {
   }
 
   custody.mark(edit graph, names)
+  raids.mark(edit graph)
 }
 
 // The slots whose file the action may close, pass on or replace. Reading or writing to it isn't

@@ -226,3 +226,43 @@ test "a key may come twice in a comprehension" {
         for f in outs.values(): f.close()
     """)
 }
+
+test "a route can't show a leak by slipping past a close of some items" {
+  ending = each(
+    "for p in paths: outs[p].close()",
+    "for p in paths: finish(outs, p)",
+    "for p in paths: outs.pop(p).close()",
+    "while outs: outs.popitem()[1].close()",
+    "if last in outs: outs[last].close()",
+    "f = outs.get('last')\n    if f: f.close()",
+    "for p, f in outs.items():\n        if p != last: f.close()",
+    "[outs[p].close() for p in paths]",
+  )
+  check("""
+    def finish(outs, p): outs[p].close()
+    def job(paths, last):
+      outs = \{}
+      try:
+        for p in paths:
+            if p not in outs: outs[p] = open(p)  # unexamined
+      finally:
+        {ending}
+    """)
+}
+
+test "a leak that comes before that, or is of another collection, is still shown" {
+  check("""
+    def early(p, skip):
+        files = [open(p)]  # likely unexamined
+        if skip: return
+        files[0].close()
+
+    def other(p, paths):
+        ins, outs = [], []
+        try:
+            ins.append(open(p))  # unexamined
+            outs.append(open(p))  # likely
+        finally:
+            for n in paths: ins[n].close()
+    """)
+}

@@ -22,7 +22,7 @@ import /src/classes
 import /src/facts { Bound, Constant, Fact, Test }
 import /src/graph {
   Action, Binding, Body, Call, Change, Edge, EdgeId, Event, Formula, Gap, Graph, IndirectUse, Jump,
-  KeeperKind, Keeping, Method, PassedCall, Point, Store, untold_test,
+  KeeperKind, Keeping, Method, PassedCall, Point, Store, Stretch, untold_test,
 }
 import /src/library { Behavior, Opener }
 import /src/meanings { Meaning, Meanings }
@@ -66,6 +66,7 @@ type Builder {
   finally_depth: Int = 0,
   kept_names: Set<Text> = Set(),  // the attributes in which an object may keep a file
   worked_out: Map<Int, List<Argument>> = Map(),  // for each call that is being dispatched
+  stretch: Int? = none,  // that of the innermost statement
   constants: Map<Slot, Constant> = Map(),  // the temporaries that only ever hold one
   close_errors: Map<Slot, Slot> = Map(),  // for each variable that a `finally` closes
   filled: Set<Slot> = Set(),  // the parameters that their function may fill or empty

@@ -4,8 +4,10 @@ fn Builder.block(edit self, parent: Node, field: Str) {
   for node in parent.children {
     if node.field != field { continue }
     drop = @later_temporaries()
+    @begin_stretch(node)
     @raise_if_unset(node)
     @statement(node)
+    @end_stretch()
     @emit(node.line, drop)
   }
 }
@@ -144,6 +146,7 @@ fn Builder.while_loop(edit self, node: Node) {
   (body, again, done) = (@point(), @point(), @point())
   drop = @later_temporaries()
   for is_first in [true, false] {
+    if not is_first { @look_ahead(node.line) }
     (yes, no) = (@point(), @point())
     @is_in_loop_test = true
     @branch(node.child("test"), yes, no)
@@ -175,6 +178,7 @@ fn Builder.for_loop(edit self, node: Node) {
   last = @range_bounds(items).map(((_, end)) => end - 1)
   drop = @later_temporaries()
   for is_first in [true, false] {
+    if not is_first { @look_ahead(node.line) }
     @next_item(begun)
     (more, no_more) = (@point(), @point())
     if not is_first

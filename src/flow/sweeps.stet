@@ -131,3 +131,29 @@ fn Builder.closing_loop(edit self, line: Int, node: Node, closing: Node) {
   @link(done, line, :keeping(:close_all(held, sweep.kind)), :ends_loop)
   @at = done
 }
+
+// Whether a statement raids a collection is only known once the graph is finished.
+fn Builder.begin_stretch(edit self, statement: Node) {
+  if @collections.is_empty() { return }
+  first = @graph.edges.size
+  if @stretch is some(outer) and @graph.stretches[outer].head_end is none {
+    @graph.stretches[outer].head_end = first
+  }
+
+  is_loop = statement.kind is :for_stmt | :async_for | :while_stmt
+  @graph.stretches.push(Stretch { first, is_loop, parent: @stretch })
+  @stretch = @graph.stretches.size - 1
+  @look_ahead(statement.line)
+}
+
+fn Builder.look_ahead(edit self, line: Int) {
+  current = @stretch else return
+  @keeping(line, :look_ahead)
+  @graph.stretches[current].lookouts.push(EdgeId.at(@graph.edges, @graph.edges.size - 1))
+}
+
+fn Builder.end_stretch(edit self) {
+  current = @stretch else return
+  @graph.stretches[current].end = @graph.edges.size
+  @stretch = @graph.stretches[current].parent
+}

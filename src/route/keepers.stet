@@ -4,6 +4,7 @@ part of route
 pub data Keeper {
   kind: KeeperKind,
   origin: Origin,
+  made: EdgeId? = none,
   holders: Holders,
   parts: List<(Part, Place)> = [],  // those that hold the file
   is_out_of_sight: Bool = false,    // It may have other names, and so it takes no more files.
@@ -198,12 +199,15 @@ fn State.lose_sight(edit self, graph: Graph, is_hidden: fn(Slot) -> Bool) {
 }
 
 // Returns false if the edge can't be taken.
-fn State.step_keeping(edit self, graph: Graph, focus: Focus, keeping: Keeping) -> Bool {
+fn State.step_keeping(edit self, graph: Graph, focus: Focus, keeping: Keeping, id: EdgeId) -> Bool {
   match keeping {
     :make(slot, kind) => {
       @holders.set(slot, [])
       for edit keeper in @keepers { keeper.holders.set(slot, []) }
-      @keepers.push(Keeper(slot, kind, if @is_in_site { :made_in_site } else { :made }))
+      @keepers.push(Keeper {
+        ..Keeper(slot, kind, if @is_in_site { :made_in_site } else { :made }),
+        made: id,
+      })
     }
     :keep(store) => {
       (index, place) = @room_for(store) else return false
@@ -250,6 +254,12 @@ fn State.step_keeping(edit self, graph: Graph, focus: Focus, keeping: Keeping) -
     :set_item(slot, key, _) => if @keeper_in(slot) is some(index)
         and @keepers[index].set_item(key) {
       @is_doubted = true
+    }
+    :look_ahead => {
+      is_raided = @keepers.any(
+        keeper => keeper.has_file() and keeper.made is some(made) and graph.raids.has((id, made))
+      )
+      if is_raided { @is_doubted = true }
     }
     :close_all(slot, kind) => if @keeper_in(slot) is some(index) {
       keeper = @keepers[index]
