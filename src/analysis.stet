@@ -114,6 +114,7 @@ fn Source.reading(self, outside: Outside) -> Reading {
     has_loose_pipe: graph.has_loose_pipe,
     needs_no_loose_pipe: graph.needs_no_loose_pipe,
     may_depend_on_users: not graph.keepers.is_empty()
+      or graph.has_loggers
       or verdicts.any(
         (site, verdict) => verdict.leak is not none and Int(graph.edges[site].unit) == 0
       ),
@@ -180,13 +181,31 @@ fn drop_repeats(graph: Graph, edit verdicts: Map<EdgeId, Verdict>) {
   }
 }
 
-// A key that comes twice in a literal or a comprehension is only worth a word if there's no leak.
+// Some doubts are only worth a word if no leak is shown: that a key may come twice in a literal or
+// a comprehension, and that a handler may pile up.
 fn drop_idle_doubts(graph: Graph, edit verdicts: Map<EdgeId, Verdict>) {
+  leaks = verdicts.filter_map((_, verdict) => verdict.leak)
+  piling = Set.of(
+    leaks
+      .flat_map(leak => leak.edges)
+      .filter_map(id => if graph.edges[id].action is :logging(:add_again(addition)) {
+        addition.mark
+      } else {
+        none
+      })
+  )
+
   for _, edit verdict in verdicts {
-    doubt = verdict.unsure?.doubt else continue
-    if graph.edges[doubt].action is :keeping(:set_item(_, _, true)) and verdict.leak is not none {
-      verdict.unsure = none
+    unsure = verdict.unsure else continue
+    is_idle = match graph.edges[unsure.doubt else continue].action {
+      :keeping(:set_item(_, _, true)) => verdict.leak is not none
+      :logging(_) => unsure.edges.any(
+        id => graph.edges[id].action is :logging(:add(addition)) and piling.has(addition.mark)
+      )
+      else => false
     }
+
+    if is_idle { verdict.unsure = none }
   }
 }
 

@@ -1,4 +1,4 @@
-// Works out which keepers each function may be lent, and whether all who lend them are followed.
+// Works out which keepers each function may be lent, and whether all its callers are followed.
 import ./classes
 import ./copies { Copies }
 import ./graph { Action, Graph, IndirectUse, KeeperKind, Method }
@@ -29,7 +29,7 @@ pub fn find_keepers(edit graph: Graph, names: Names) {
 
 // It needs to know what each function touches.
 pub fn mark(edit graph: Graph, names: Names) {
-  if graph.keepers.is_empty() { return }
+  if graph.keepers.is_empty() and not graph.has_loggers { return }
   mark_lent(edit graph, names)
 
   called = Set.of(graph.passed_calls.map(passed => passed.call.callee))
@@ -44,8 +44,12 @@ pub fn mark(edit graph: Graph, names: Names) {
     }
 
     is_balanced = called.has(id) and is_undone_by_exit(names, id, parent)
-    graph.bodies[Int(id)].has_unseen_lenders =
-      hidden.has(id) or (is_escaped and not is_balanced) or not (called.has(id) or is_own_method)
+    is_hidden = hidden.has(id) or (is_escaped and not is_balanced)
+    edit body = graph.bodies[Int(id)]
+    body.may_be_repeated = is_hidden or not called.has(id)
+
+    // A method that's never called opens nothing for the objects that the script makes.
+    body.has_unseen_lenders = is_hidden or not (called.has(id) or is_own_method)
   }
 }
 

@@ -7,7 +7,12 @@ import ./search { Route, Verdict }
 pub data Explainer { path: Str, lines: [Text], names: read Names, graph: read Graph }
 
 // How a route loses its file.
-type Loss = unit_ends | exception_escapes | replaced(variable: Text) | never_kept
+type Loss =
+  | unit_ends
+  | exception_escapes
+  | replaced(variable: Text)
+  | never_kept
+  | piled_on(line: Int)
 
 pub fn Explainer.findings(self, site: EdgeId, verdict: Verdict) -> List<Finding> {
   // Nothing is said of a site only if all is well there.
@@ -55,15 +60,17 @@ fn Explainer.finding(self, site: EdgeId, route: Route) -> Finding {
   }
 
   if route.doubt is some(id) {
+    cause = @cause_of(route, id)
+    is_stored =
+      @graph.edges[cause].action is :keeping(:keep(_) | :fail_to_keep(_)) | :logging(:add(_))
+    source = if is_stored { @graph.edges[@site_before(route, cause) else site].line } else { line }
     is_kept = edges.any(edge => edge.action is :keeping(:keep(_)))
-    is_stored = @graph.edges[id].action is :keeping(:keep(_) | :fail_to_keep(_))
-    source = if is_stored { @graph.edges[@site_before(route, id) else site].line } else { line }
-    cause = route.edges.reversed().filter_map(made => @graph.raids.get((id, made))).first() else id
     return @doubted(source, @graph.edges[cause], route.guesses.has(id), is_kept)
   }
 
   last = edges[edges.size - 1]
-  loss = @loss(last, route.is_raising)
+  again = edges.first_where(edge => edge.action is :logging(:add_again(_)))
+  loss = if again is some(edge) { Loss.piled_on(edge.line) } else { @loss(last, route.is_raising) }
 
   // If the exception comes before the open, the trail has to begin there.
   raised = edges.find_last_where(edge => edge.action is :raise(_))
@@ -71,7 +78,7 @@ fn Explainer.finding(self, site: EdgeId, route: Route) -> Finding {
     edge => edge.event.map(event => @step(edge.line, event.text))
   )
   match loss {
-    :unit_ends | :exception_escapes => {}
+    :unit_ends | :exception_escapes | :piled_on(_) => {}
     :replaced(variable) => trail.push(@step(last.line, "{variable} lets go of the open file"))
     :never_kept => trail.push(@step(last.line, "drops the open file"))
   }
@@ -84,6 +91,17 @@ fn Explainer.finding(self, site: EdgeId, route: Route) -> Finding {
     trail,
     fix: @collection_fix(site, edges) else @fix(loss, edges[start], edges[opened], last),
   }
+}
+
+// The edge that a doubt is about, if that isn't the one that raised it.
+fn Explainer.cause_of(self, route: Route, doubt: EdgeId) -> EdgeId {
+  is_abandoned = @graph.edges[doubt].action is :logging(:abandon)
+  for id in reverse route.edges {
+    if @graph.raids.get((doubt, id)) is some(raid) { return raid }
+    if is_abandoned and @graph.edges[id].action is :logging(:add(_)) { return id }
+  }
+
+  doubt
 }
 
 // Where the file came from, as seen by the function that takes this step. Many callers may share a
@@ -112,7 +130,8 @@ fn Explainer.without_asides(self, route: Route) -> List<EdgeId> {
     kept.push(id)
     match @graph.edges[id].action {
       :enter(_) => starts.push(kept.size - 1)
-      :open(_, _) | :raise(_) | :keeping(:keep(_)) => latest_news = kept.size - 1
+      :open(_, _) | :raise(_) | :keeping(:keep(_)) | :logging(:add(_) | :add_again(_)) =>
+        latest_news = kept.size - 1
       :leave => if starts.pop() is some(start)
           and start > latest_news
           and route.entered.has(kept[start]) {
@@ -149,6 +168,8 @@ fn Explainer.doubted(self, line: Int, edge: Edge, is_guess: Bool, is_kept: Bool)
     :assume(_, _) => "it's not known whether the route can go this way, given an earlier test"
     :pack(_, _) | :spill(_) | :keeping(:borrow(_)) => "it's in a tuple that's used as a collection"
     :keeping(:set_item(_, _, _)) => "an item is set that may already hold it"
+    :logging(:add(addition)) => addition.why
+    :logging(:remove(_, _)) => "a handler is removed that may be this one"
     :leave => "it may be an item that outlives its collection"
     :compare(_, _, _) | :has_attribute(_, _, _) | :keeping(:find(_, _, _)) => untold_test
     :pass_over(_) => "it goes into a recursive call"
@@ -196,6 +217,7 @@ fn Explainer.fate(self, loss: Loss, last: Edge) -> Text {
     :unit_ends => "is still open when {@name(last.unit)} ends"
     :exception_escapes => "is still open when an exception leaves {@name(last.unit)}"
     :replaced(variable) => "is still open when {variable} is replaced on line {last.line}"
+    :piled_on(line) => "is still open when line {line} adds another handler"
     :never_kept => "is dropped without being closed"
   }
 }
@@ -233,7 +255,7 @@ fn Explainer.fix(self, loss: Loss, site: Edge, opening: Edge, last: Edge) -> Tex
     return "wrap it in `with contextlib.closing(...)`, since a connection's own `with` doesn't close it."
   }
 
-  if site.action is :enter(call) {
+  if site.action is :enter(call) and loss is not :piled_on(_) {
     return "{@called(call.callee)} leaves the closing to its caller, so use a `with` or a `finally` here."
   }
 
@@ -245,6 +267,7 @@ fn Explainer.fix(self, loss: Loss, site: Edge, opening: Edge, last: Edge) -> Tex
       "open it in a `with` statement, which closes it on every route."
     :replaced(variable) =>
       "close {variable} before line {last.line}, or open it in a `with` statement."
+    :piled_on(_) => "add the handler just once, or remove and close it after use."
     :never_kept => "give it a name in a `with` statement, and use it inside that block."
   }
 }

@@ -24,6 +24,7 @@ pub data Graph {
   unsettled: Set<Slot> = Set(),  // the exposed variables whose collection may lose items
   stretches: List<Stretch> = [],  // in order, and only if a collection is followed
   raids: Map<(EdgeId, EdgeId), EdgeId> = Map(),  // by the `look_ahead`, and the collection's `make`
+  has_loggers: Bool = false,
   mentions: List<Mention> = [],
   gaps: List<Gap> = [],
   handing_sites: Set<EdgeId> = Set(),  // those whose file can outlive their unit, found so far
@@ -40,7 +41,8 @@ pub data Body {
   touches: Set<Slot> = Set(),  // outer variables whose file it may close, pass on or replace
   has_unseen_callers: Bool = false,
   lent: List<(Slot, KeeperKind)> = [],  // the parameters and outer variables that hold a keeper
-  has_unseen_lenders: Bool = false,     // Those may come from a caller that isn't followed.
+  has_unseen_lenders: Bool = false,  // Those may come from a caller that isn't followed.
+  may_be_repeated: Bool = false,  // The calls of it that are followed may not be the only ones.
 }
 
 // A call of one of the script's own functions. It goes on at `after`, or at `landing` if it raises.
@@ -111,6 +113,7 @@ pub type Action =
   | is_other_than_overdue(Slot)       // Nor this, if it holds a process that has timed out.
   | outlasts_with(Slot, holds: Bool)  // whether it holds a file that a `with` would leave open
   | keeping(Keeping)
+  | logging(Logging)
   | raise(Thrown)
   | hold(Slot)  // The exception stops rising, and waits in the slot.
   | matches(held: Slot, handled: List<Class>, is_caught: Bool)
@@ -156,6 +159,17 @@ pub type Part = attribute(Text) | item(key: Formula?)
 // `name` is the keeper's, and `why` says what happens if it can't be followed.
 pub data Store { keeper: Slot, part: Part, value: Slot, name: Text, why: Text }
 
+// What's done to a logger. A logger's name is none if it isn't known.
+pub type Logging =
+  | add(Addition)        // The edge can only be taken if the handler is the file.
+  | add_again(Addition)  // This one needs another handler, where the file was added earlier.
+  | add_other(Addition)  // This is taken otherwise.
+  | remove(handler: Slot, logger: Text?)
+  | abandon  // The unit ends, and a caller that isn't followed may run it again.
+
+// A call of addHandler. Its `mark` is like a global that only this call uses.
+pub data Addition { mark: Slot, handler: Slot, logger: Text?, why: Text }
+
 pub const untold_test = "it's tested in a way that isn't followed"
 
 // An expression, written with `any_input` in the place of each variable.
@@ -183,6 +197,7 @@ pub type Jump = going_on | returning | breaking | continuing
 pub table Event   | text: Str {
   opens           | "opens the file"
   keeps           | "keeps the file"
+  adds_again      | "adds another handler"
   calls           | "calls a helper"
   takes_branch    | "takes this branch"
   skips_branch    | "skips this branch"

@@ -650,3 +650,41 @@ test "an object or a dict that's closed on every route gets the all-clear" {
 
     """
 }
+
+test "a handler that's added again and again piles up" {
+  source = """
+    import logging, sys
+    def get_log(name):
+        log = logging.getLogger("job")
+        log.addHandler(logging.FileHandler(name))
+        return log
+    for name in sys.argv:
+        get_log(name)
+    """
+  expect run("logs.py", [("logs.py", source)]) == 1
+  expect Stdout.out == """
+    LIKELY LEAKS
+
+    logs.py:7: the file from get_log() is still open when line 4 adds another handler
+          7  calls a helper             | get_log(name)
+          4  opens the file             | log.addHandler(logging.FileHandler(name))
+          4  keeps the file             | log.addHandler(logging.FileHandler(name))
+          5  returns                    | return log
+          6  goes round the loop again  | for name in sys.argv:
+          7  calls a helper             | get_log(name)
+          4  adds another handler       | log.addHandler(logging.FileHandler(name))
+        Fix: add the handler just once, or remove and close it after use.
+
+    Read 1 script: 1 likely leak, 0 that need an exception, 0 unexamined.
+
+    """
+}
+
+test "a function that adds a handler may be called again by another script" {
+  logs =
+    "import logging\ndef setup(): logging.getLogger().addHandler(logging.FileHandler('a'))\nsetup()"
+  files = [("logs.py", logs), ("night.py", "import logs\nlogs.setup()")]
+  expect run("logs.py", files) == 0
+  expect run("logs.py night.py", files) == 3
+  expect Stdout.out.contains("UNEXAMINED\nlogs.py:2: ")
+}

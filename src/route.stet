@@ -1,10 +1,12 @@
 // Follows one file along one route. `State.step` is the only place that says what an edge does.
 part route/keepers
+part route/loggers
 
 import ./classes { Shape }
 import ./facts
 import ./graph {
-  Action, Call, EdgeId, Formula, Graph, Jump, KeeperKind, Keeping, Method, Part, Point, Store,
+  Action, Addition, Call, EdgeId, Formula, Graph, Jump, KeeperKind, Keeping, Logging, Method, Part,
+  Point, Store,
 }
 import ./holders { Holders, Place }
 import ./knowledge { Knowledge }
@@ -44,6 +46,8 @@ pub data State {
   holders: Holders = Holders(),
   keepers: List<Keeper> = [],  // in order
   blame: Blame = :opener,
+  attachments: List<Attachment> = [],
+  is_piled_on: Bool = false,  // The addHandler that took the file has run again.
   rising: Raised? = none,
   pending: List<(Slot, Pending)> = [],
   known: Knowledge = Knowledge(),
@@ -60,6 +64,8 @@ pub data Key {
   holders: Holders,
   keepers: List<Keeper>,
   blame: Blame,
+  attachments: List<Attachment>,
+  is_piled_on: Bool,
   rising: Raised?,
   pending: List<(Slot, Pending)>,
   known: knowledge.Key,
@@ -76,6 +82,8 @@ pub fn State.key(take self) -> Key {
     holders: @holders,
     keepers: @keepers,
     blame: @blame,
+    attachments: @attachments,
+    is_piled_on: @is_piled_on,
     rising: @rising,
     pending: @pending,
     known: @known.key(),
@@ -93,6 +101,8 @@ fn Key.state(self) -> State {
     holders: @holders,
     keepers: @keepers,
     blame: @blame,
+    attachments: @attachments,
+    is_piled_on: @is_piled_on,
     rising: @rising,
     pending: @pending,
     known: @known.knowledge(),
@@ -197,6 +207,10 @@ pub fn State.step(edit self, graph: Graph, focus: Focus, id: EdgeId) -> Outcome 
       if outlasts != holds { return :stops }
     }
     :keeping(keeping) => if not @step_keeping(graph, focus, keeping, id) { return :stops }
+    :logging(logging) => {
+      outcome = @step_logging(graph, focus, logging)
+      if outcome != :goes_on { return outcome }
+    }
     :raise(:failed_close(setting)) if not @is_handler_waiting(graph, focus, setting) =>
       return :stops
     :raise(:current) if @being_handled() is some(raised) => @rising = raised.again()
@@ -257,7 +271,7 @@ pub fn State.step(edit self, graph: Graph, focus: Focus, id: EdgeId) -> Outcome 
   }
 
   @tidy_keepers(graph)
-  if @is_open() and not @is_within(_ => true) { return @loss(graph, focus) }
+  if @is_open() and not @is_within(_ => true) and not @is_logged() { return @loss(graph, focus) }
   if @calls.is_empty() { @leave_site() }
   if @is_within(slot => graph.exposed.has(slot)) { @is_doubted = true }
   :goes_on
@@ -269,6 +283,9 @@ fn State.leave(edit self, graph: Graph, focus: Focus) -> Outcome {
   if @rising is none and @is_returned_in(body.result) { return :handed_on(false) }
   is_kept = @is_surely_within(slot => slot.owner != focus.unit)
   if is_kept and not body.has_unseen_callers and @blame != :lender { return :handed_on(false) }
+  if @is_logged() {
+    return if Int(focus.unit) == 0 { :stops } else { :handed_on(true) }
+  }
 
   // An item that outlives its collection may be the file.
   if @holders.any(slot => slot.owner != focus.unit or (slot == body.result and @rising is none)) {
@@ -303,6 +320,7 @@ fn State.enters(self, graph: Graph, focus: Focus, entering: EdgeId) -> Bool {
 
 fn State.is_involved_in(self, graph: Graph, call: Call) -> Bool {
   @is_within(slot => call.involves(graph, slot))
+    or @attachments.any(attachment => call.involves(graph, attachment.mark))
 }
 
 // Whether one waits for a failed close(), here or around a call that the route is in. A summary has

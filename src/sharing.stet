@@ -66,6 +66,8 @@ fn touched(action: Action, tuples: Set<Slot>, keepers: Set<Slot>) -> List<Slot> 
         | :use_member(slot, _, _)
         | :expose(slot, _)
     ) if keepers.has(slot) => [slot]
+    :logging(:add(addition)) => [addition.mark, addition.handler]
+    :logging(:remove(handler, _)) => [handler]
     :pack(_, items) => items
     :enter(call) => call.bindings.map(binding => binding.argument)
     else => []

@@ -6,7 +6,14 @@ import ./names { Names, Slot, UnitId }
 import ./tree { Node }
 
 // A tuple has the sorts of its items.
-pub type Sort = file | object(class: UnitId) | collection(made_at: Int, is_dict: Bool)
+pub type Sort =
+  | file
+  | object(class: UnitId)
+  | collection(made_at: Int, is_dict: Bool)
+  | logger(LoggerName)
+
+// The root logger's name is empty.
+pub type LoggerName = fixed(Text) | computed(at: Int)
 
 // Somewhere that a value can be. Attributes are only told apart by name.
 type Cell = variable(Slot) | result(UnitId) | attribute(Text) | node(id: Int)
@@ -52,6 +59,10 @@ pub fn Values.new(names: Names, meanings: Meanings) -> Values {
 }
 
 pub fn Values.of(self, names: Names, node: Node) -> List<Sort> { @in_cells(cells_of(names, node)) }
+
+pub fn Values.loggers_in(self, names: Names, node: Node) -> List<LoggerName> {
+  @of(names, node).filter_map(sort => if sort is :logger(name) { name } else { none })
+}
 
 // The targets that may be given a file.
 pub fn Values.file_targets(self) -> List<Node> {
@@ -152,6 +163,7 @@ fn Solver.visit_call(edit self, call: Node) {
     match meaning {
       :function(unit) => @call(call, unit, 0)
       :method(unit) => @call(call, unit, 1)
+      :external("logging.getLogger") => @add(:node(call.id), :logger(logger_name(@names, call)))
       :external(name) => match library.behavior(name) {
         some(:opens(_)) => @add(:node(call.id), :file)
         some(:wraps | :manages) => for given in call.children {
@@ -179,6 +191,17 @@ fn Solver.visit_call(edit self, call: Node) {
 
   if name == "open" or library.method_opener(name, call.all("args").size, @imported) is not none {
     @add(:node(call.id), :file)
+  }
+}
+
+fn logger_name(names: Names, call: Node) -> LoggerName {
+  given =
+    call.optional("args") else call.optional("keywords")?.child("value") else return :fixed("")
+  match (given.kind, given.words) {
+    (:constant, ["None"] | ["str", "root"]) => :fixed("")
+    (:constant, ["str", name]) => :fixed(name)
+    (:identifier, ["__name__", _]) if names.slot(given, "__name__") is none => :fixed("__main__")
+    else => :computed(call.id)
   }
 }
 

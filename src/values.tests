@@ -5,6 +5,8 @@ fn sorts(source: Str) -> List<Text> {
   Values(names, Meanings(names)).of(names, last.child("value")).map(sort => match sort {
     :file => "file"
     :collection(_, _) => "collection"
+    :logger(:fixed(name)) => "logger {name}"
+    :logger(:computed(_)) => "logger"
     :object(class) => names.units[class].name()
   })
 }
@@ -34,3 +36,6 @@ test "an object is known through helpers, methods and a with, in any order" {
 
 expect sorts("def make():\n files = []\n return files\nmake()") == ["collection"]
 expect sorts("def make(): return []\nmake()").is_empty()
+
+expect sorts("from logging import getLogger\njob.log = getLogger(name='a')\njob.log")
+  == ["logger a"]

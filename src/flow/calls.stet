@@ -17,6 +17,10 @@ fn Builder.call(edit self, node: Node) -> Slot {
 
   for meaning in meanings { @check_unfollowed(callee, meaning) }
   if meanings == [:external("getattr")] { @check_getattr(node) }
+  if meanings == [:external("logging.getLogger")] and @graph.has_loggers {
+    return @get_logger(node)
+  }
+
   if callee.kind == :attribute { return @method_call(node, callee) }
 
   if callee.kind != :identifier {
@@ -80,6 +84,7 @@ fn Builder.check_getattr(edit self, call: Node) {
 fn Builder.method_call(edit self, node: Node, callee: Node) -> Slot {
   is_awaited = @awaited == node.id
   object = @object_of(callee)
+  if @logger_call(node, object) is some(value) { return value }
   if @collection_call(node, object) is some(value) { return value }
   methods = @methods_of(callee.child("value"), callee.word(), is_awaited)
   if not methods.is_empty() and not node.is_spread() { return @object_call(node, object, methods) }

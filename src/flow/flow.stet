@@ -16,15 +16,17 @@ part patterns
 part objects
 part collections
 part sweeps
+part logging
 
 import /src/borders { Mention }
 import /src/classes
 import /src/facts { Bound, Constant, Fact, Test }
 import /src/graph {
-  Action, Binding, Body, Call, Change, Edge, EdgeId, Event, Formula, Gap, Graph, IndirectUse, Jump,
-  KeeperKind, Keeping, Method, PassedCall, Point, Store, Stretch, untold_test,
+  Action, Addition, Binding, Body, Call, Change, Edge, EdgeId, Event, Formula, Gap, Graph,
+  IndirectUse, Jump, KeeperKind, Keeping, Method, PassedCall, Point, Store, Stretch, untold_test,
 }
 import /src/library { Behavior, Opener }
+import /src/loggers { Loggers }
 import /src/meanings { Meaning, Meanings }
 import /src/names { Names, Slot, UnitId }
 import /src/thrown { Class, Setting }
@@ -50,6 +52,7 @@ type Builder {
   outside: read Outside,
   meanings: Meanings,
   values: Values,
+  loggers: Loggers,
   collections: Map<Int, Text>,  // the variable in which each one that's followed is made
   imported: Set<Text>,
   graph: Graph,
@@ -93,6 +96,7 @@ pub fn build(names: Names, outside: Outside = Outside {}) -> Graph {
     outside,
     meanings,
     collections: values.file_collections(),
+    loggers: Loggers(names, values),
     values,
     imported: names.imported_words(),
     graph,
@@ -107,6 +111,7 @@ pub fn build(names: Names, outside: Outside = Outside {}) -> Graph {
   root = names.units[top].node
   builder.closes_through_cursors = has_node(root, node => builder.may_close_through_cursor(node))
   builder.graph.has_loose_pipe = outside.has_loose_pipe or builder.has_loose_pipe(root)
+  builder.graph.has_loggers = not builder.loggers.is_empty()
   builder.find_filled_parameters(root)
   for _, shape in builder.graph.classes { builder.kept_names.add_all(shape.kept) }
   if builder.imported.has("asyncio") { builder.find_waits(root) }
@@ -141,6 +146,7 @@ fn Builder.add_body(edit self, unit: UnitId, node: Node) {
   @at = @unwind
   @join(@exit)
   if @made_by(unit) is some((object, _)) { @emit(node.last_line, :assign(result, object)) }
+  if @graph.has_loggers { @link(@point(), node.last_line, :logging(:abandon)) }
   @emit(node.last_line, :leave)
 }
 

@@ -1,0 +1,84 @@
+import ./marks { check, findings_in }
+
+const setup = """
+  import logging
+  def setup(p):
+      handler = logging.FileHandler(p)
+      log.addHandler(handler)
+
+  log = logging.getLogger("job")
+
+  """
+
+test "a handler is silent if it's added once, and a leak if its addHandler runs again" {
+  check(setup + "setup('a')\nwork()")
+  check(setup + "setup('a')  # likely\nsetup('b')")
+  check(setup + "def main():\n for p in paths: setup(p)  # likely")
+  check(setup + "try: setup('a'); work()  # needs_exception\nexcept OSError: setup('b')")
+}
+
+test "one handler may be added many times, and two may be added in two places" {
+  check("""
+    import logging
+    log = logging.getLogger()
+    log.addHandler(logging.FileHandler("a"))
+    handler = logging.FileHandler("b")
+    for _ in range(3): log.addHandler(handler)
+    """)
+}
+
+test "a handler that's removed is a file like any other" {
+  check("""
+    import logging
+    def careless(p):
+        log = logging.getLogger(p)
+        handler = logging.FileHandler(p)  # likely
+        log.addHandler(handler)
+        log.removeHandler(handler)
+
+    def careful(log, p):
+        handler = logging.FileHandler(p)
+        log.addHandler(handler)
+        log.removeHandler(handler)
+        handler.close()
+    """)
+}
+
+test "handlers that pile up are no leak if they're all closed" {
+  (closing, mark) = each(("for h in handlers: h.close()", ""), ("pass", "# likely"))
+  check("""
+    import logging
+    log, handlers = logging.getLogger(), []
+    try:
+        for p in paths:
+            handler = logging.FileHandler(p)  {mark}
+            handlers.append(handler)
+            log.addHandler(handler)
+    finally:
+        {closing}
+    """)
+}
+
+test "a handler is unexamined if its function is never called, or is called out of sight" {
+  rest = each(
+    "",
+    "def main(): setup('a')",
+    "setup('a'); pool.map(setup, paths)",
+    "class Job:\n def run(self): setup('a')\nJob().run()",
+  )
+  expect findings_in(setup + rest).map(finding => "{finding.line}: {finding.message}") == [
+    "3: can't tell whether this is closed: on line 4, it's passed to log.addHandler(), which may close or keep it",
+  ]
+}
+
+test "but not if it's shown to leak" {
+  check(setup + "pool.map(setup, paths)\nfor p in paths: setup(p)  # likely")
+}
+
+test "only a file handler on a logger from getLogger is followed" {
+  check("""
+    import logging.handlers
+    logging.getLogger().addHandler(logging.handlers.SysLogHandler())  # unexamined
+    app.logger.addHandler(logging.FileHandler("a"))  # unexamined
+    """)
+}

@@ -1,0 +1,46 @@
+part of flow
+
+// A logger isn't None, which matters to `if log is None: log = getLogger()`.
+fn Builder.get_logger(edit self, call: Node) -> Slot {
+  arguments = @arguments(call)
+  logger = @unknown_call(call, arguments)
+  @emit(call.line, :assume(logger, Fact { test: :is_true, holds: true }))
+  logger
+}
+
+// A call of addHandler or removeHandler, if this is one. Neither fails.
+fn Builder.logger_call(edit self, call: Node, logger: Slot) -> Slot? {
+  callee = call.child("func")
+  if callee.word() is not "addHandler" | "removeHandler"
+      or @names.has_member(callee.word())
+      or call.children.size != 2
+      or call.is_spread() {
+    return none
+  }
+
+  @disturb(callee.child("value"), logger, :contents)
+  [handler] = @arguments(call) else panic("its arguments were counted")
+  possible = @values.loggers_in(@names, callee.child("value"))
+  name = loggers.fixed_name(possible)
+  if @loggers.follows(callee) {
+    @add_handler(call, handler, name)
+  } else if callee.word() == "removeHandler" and not possible.is_empty() {
+    @emit(call.line, :logging(:remove(handler.value, name)))
+  } else {
+    @pass_away(call, [handler])
+  }
+
+  @unknown(call.line)
+}
+
+fn Builder.add_handler(edit self, call: Node, handler: Argument, logger: Text?) {
+  mark = Slot { ..@temporary(), owner: UnitId.at(@names.units, 0) }
+  addition = Addition { mark, handler: handler.value, logger, why: passed_to(call) }
+  (other, after) = (@point(), @point())
+  @link(after, call.line, :logging(:add(addition)), :keeps)
+  @link(other, call.line, :logging(:add_again(addition)), :adds_again)
+  @link(other, call.line, :logging(:add_other(addition)))
+  @at = other
+  @pass_away(call, [handler])
+  @join(after)
+}

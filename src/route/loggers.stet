@@ -1,0 +1,49 @@
+part of route
+
+// The file is a handler of a logger's, which logging closes at exit.
+pub data Attachment { mark: Slot, logger: Text? }
+
+fn State.step_logging(edit self, graph: Graph, focus: Focus, logging: Logging) -> Outcome {
+  match logging {
+    :add(addition) => {
+      if not @is_handler(addition.handler) { return :stops }
+      @attachments.push_unique(Attachment { mark: addition.mark, logger: addition.logger })
+    }
+    :add_again(addition) => {
+      if @is_handler(addition.handler) or not @was_added_by(addition) { return :stops }
+      @is_piled_on = true
+    }
+    :add_other(addition) => if @is_handler(addition.handler) or @was_added_by(addition) {
+      return :stops
+    }
+    :remove(handler, logger) => if @is_file(handler) {
+      @attachments.retain(
+        attachment => attachment.logger is some(own) and logger is some(other) and own != other
+      )
+    } else if @holders.has(handler) {
+      @is_doubted = true
+    }
+    :abandon => {
+      body = graph.body(focus.unit)
+      is_returned = @rising is none and @is_returned_in(body.result)
+      if not @is_logged() or not @calls.is_empty() or not body.may_be_repeated or is_returned {
+        return :stops
+      }
+
+      @is_doubted = true
+      return :lost
+    }
+  }
+
+  :goes_on
+}
+
+fn State.is_handler(self, slot: Slot) -> Bool { @is_file(slot) and @opener() == :log_handler }
+
+fn State.was_added_by(self, addition: Addition) -> Bool {
+  @attachments.any(attachment => attachment.mark == addition.mark)
+}
+
+// Whether the file can be left to its logger. Once another is piled on it, the script has to close
+// it.
+fn State.is_logged(self) -> Bool { not @attachments.is_empty() and not @is_piled_on }
