@@ -114,7 +114,7 @@ fn Source.reading(self, outside: Outside) -> Reading {
     has_loose_pipe: graph.has_loose_pipe,
     needs_no_loose_pipe: graph.needs_no_loose_pipe,
     may_depend_on_users: not graph.keepers.is_empty()
-      or graph.has_loggers
+      or graph.has_loggers()
       or verdicts.any(
         (site, verdict) => verdict.leak is not none and Int(graph.edges[site].unit) == 0
       ),

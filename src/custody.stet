@@ -29,7 +29,7 @@ pub fn find_keepers(edit graph: Graph, names: Names) {
 
 // It needs to know what each function touches.
 pub fn mark(edit graph: Graph, names: Names) {
-  if graph.keepers.is_empty() and not graph.has_loggers { return }
+  if graph.keepers.is_empty() and not graph.has_loggers() { return }
   mark_lent(edit graph, names)
 
   called = Set.of(graph.passed_calls.map(passed => passed.call.callee))

@@ -169,6 +169,8 @@ fn Explainer.doubted(self, line: Int, edge: Edge, is_guess: Bool, is_kept: Bool)
     :pack(_, _) | :spill(_) | :keeping(:borrow(_)) => "it's in a tuple that's used as a collection"
     :keeping(:set_item(_, _, _)) => "an item is set that may already hold it"
     :logging(:add(addition)) => addition.why
+    :logging(:unsettle(why)) => why
+    :logging(:pass_guard(_)) => "it isn't known whether the logger that's tested has it"
     :logging(:remove(_, _)) => "a handler is removed that may be this one"
     :leave => "it may be an item that outlives its collection"
     :compare(_, _, _) | :has_attribute(_, _, _) | :keeping(:find(_, _, _)) => untold_test

@@ -4,6 +4,7 @@ import ./borders { Mention }
 import ./classes { Shape }
 import ./facts { Constant, Fact }
 import ./library { Opener }
+import ./loggers { Guard }
 import ./names { Names, Slot, UnitId }
 import ./thrown { Class, Setting, Thrown }
 
@@ -24,7 +25,7 @@ pub data Graph {
   unsettled: Set<Slot> = Set(),  // the exposed variables whose collection may lose items
   stretches: List<Stretch> = [],  // in order, and only if a collection is followed
   raids: Map<(EdgeId, EdgeId), EdgeId> = Map(),  // by the `look_ahead`, and the collection's `make`
-  has_loggers: Bool = false,
+  any_logger: Slot? = none,  // the mark of every `unsettle`, in a script whose loggers are followed
   mentions: List<Mention> = [],
   gaps: List<Gap> = [],
   handing_sites: Set<EdgeId> = Set(),  // those whose file can outlive their unit, found so far
@@ -165,7 +166,9 @@ pub type Logging =
   | add_again(Addition)  // This one needs another handler, where the file was added earlier.
   | add_other(Addition)  // This is taken otherwise.
   | remove(handler: Slot, logger: Text?)
-  | abandon  // The unit ends, and a caller that isn't followed may run it again.
+  | pass_guard(Guard)    // The logger is found to have no handlers.
+  | unsettle(why: Text)  // Any handler may be removed or closed here.
+  | abandon              // The unit ends, and a caller that isn't followed may run it again.
 
 // A call of addHandler. Its `mark` is like a global that only this call uses.
 pub data Addition { mark: Slot, handler: Slot, logger: Text?, why: Text }
@@ -220,6 +223,8 @@ pub table Event   | text: Str {
 }
 
 pub fn Graph.body(self, unit: UnitId) -> read Body { @bodies[Int(unit)] }
+
+pub fn Graph.has_loggers(self) -> Bool { @any_logger is not none }
 
 pub fn Graph.shape(self, class: UnitId) -> read Shape {
   @classes.get(class) else panic("only a followed class's objects are keepers")

@@ -688,3 +688,34 @@ test "a function that adds a handler may be called again by another script" {
   expect run("logs.py night.py", files) == 3
   expect Stdout.out.contains("UNEXAMINED\nlogs.py:2: ")
 }
+
+test "a handler that's added once, guarded, or removed and closed gets the all-clear" {
+  source = """
+    import logging, sys
+    def setup():
+        logging.getLogger().addHandler(logging.FileHandler("all.log"))
+    def get_log():
+        log = logging.getLogger("job")
+        if not log.handlers:
+            log.addHandler(logging.FileHandler("job.log"))
+        return log
+    def work(name):
+        log = logging.getLogger("work")
+        handler = logging.FileHandler(name + ".log")
+        log.addHandler(handler)
+        try:
+            log.warning("started")
+        finally:
+            log.removeHandler(handler)
+            handler.close()
+    setup()
+    for name in sys.argv:
+        get_log().warning(name)
+        work(name)
+    """
+  expect run("quiet.py", [("quiet.py", source)]) == 0
+  expect Stdout.out == """
+    Read 1 script: 0 likely leaks, 0 that need an exception, 0 unexamined.
+
+    """
+}

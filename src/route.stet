@@ -11,6 +11,7 @@ import ./graph {
 import ./holders { Holders, Place }
 import ./knowledge { Knowledge }
 import ./library { Opener }
+import ./loggers { Guard }
 import ./names { Slot, UnitId }
 import ./thrown { Answer, Raised, Setting }
 
@@ -321,6 +322,9 @@ fn State.enters(self, graph: Graph, focus: Focus, entering: EdgeId) -> Bool {
 fn State.is_involved_in(self, graph: Graph, call: Call) -> Bool {
   @is_within(slot => call.involves(graph, slot))
     or @attachments.any(attachment => call.involves(graph, attachment.mark))
+    or (not @attachments.is_empty()
+      and graph.any_logger is some(mark)
+      and call.involves(graph, mark))
 }
 
 // Whether one waits for a failed close(), here or around a call that the route is in. A summary has

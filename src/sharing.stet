@@ -12,7 +12,7 @@ pub fn mark(edit graph: Graph, names: Names) {
   (tuples, keepers) = (may_hold_tuples(graph), Set.of(graph.keepers.keys()))
   for edge in graph.edges {
     if edge.action is :enter(call) { callers.get_or_insert(call.callee, Set()).add(edge.unit) }
-    for slot in touched(edge.action, tuples, keepers) {
+    for slot in touched(graph, edge.action, tuples, keepers) {
       if slot.owner == edge.unit { continue }
       waiting.push((edge.unit, slot))
       if keepers.has(slot) and not leaves_items(graph, edge, slot) { graph.unsettled.add(slot) }
@@ -52,7 +52,7 @@ pub fn mark(edit graph: Graph, names: Names) {
 
 // The slots whose file the action may close, pass on or replace. Reading or writing to it isn't
 // that.
-fn touched(action: Action, tuples: Set<Slot>, keepers: Set<Slot>) -> List<Slot> {
+fn touched(graph: Graph, action: Action, tuples: Set<Slot>, keepers: Set<Slot>) -> List<Slot> {
   match action {
     :close(slot, _) | :escape(slot, _) | :fresh(slot) | :take_item(_, slot, _) => [slot]
     :assign(to, from) | :wrap(to, from) => [to, from]
@@ -68,6 +68,7 @@ fn touched(action: Action, tuples: Set<Slot>, keepers: Set<Slot>) -> List<Slot> 
     ) if keepers.has(slot) => [slot]
     :logging(:add(addition)) => [addition.mark, addition.handler]
     :logging(:remove(handler, _)) => [handler]
+    :logging(:unsettle(_)) if graph.any_logger is some(mark) => [mark]
     :pack(_, items) => items
     :enter(call) => call.bindings.map(binding => binding.argument)
     else => []

@@ -82,3 +82,56 @@ test "only a file handler on a logger from getLogger is followed" {
     app.logger.addHandler(logging.FileHandler("a"))  # unexamined
     """)
 }
+
+fn guarded(name: Str, guard: Str, mark: Str = "", before: Str = "pass") -> Text {
+  """
+    import logging.handlers
+    def get_log(name):
+        log = logging.getLogger({name})
+        {before}
+        if {guard}:
+            log.addHandler(logging.handlers.RotatingFileHandler(name))  {mark}
+        return log
+
+    for name in names: get_log(name).info(name)
+    """
+}
+
+test "a guard has a handler added once, if its logger's name is fixed" {
+  guard = each("not log.handlers", "not log.hasHandlers()")
+  check(guarded(each("'job'", "__name__", "", "None", "name='job'"), guard))
+  check(guarded(each("name", "'job.' + name"), guard, "# unexamined"))
+}
+
+test "any other use of a logger's handlers leaves it unexamined" {
+  (guard, before) = each(
+    ("len(log.handlers) == 0", "pass"),
+    ("name", "if log.hasHandlers(): return log"),
+    ("not log.handlers", "log.handlers.clear()"),
+    ("not logging.getLogger('other').handlers", "pass"),
+  )
+  check(guarded("'job'", guard, "# unexamined", before))
+}
+
+test "a guard doesn't help if any logger's handlers may have been taken away" {
+  before = each("logging.getLogger(name).handlers.clear()", "logging.basicConfig(force=True)")
+  expect findings_in(guarded("''", "not log.handlers", before: before)).map(finding => finding.rank)
+    == [:unexamined]
+}
+
+test "a loop under a guard still piles handlers up, and two guards don't disturb each other" {
+  check("""
+    import logging
+    def setup():
+        a = logging.getLogger("a")
+        b = logging.getLogger("b")
+        if not a.handlers: a.addHandler(logging.FileHandler("a"))
+        if not b.handlers: b.addHandler(logging.FileHandler("b"))
+
+    log = logging.getLogger("c")
+    if not log.handlers:
+        for p in paths:
+            setup()
+            log.addHandler(logging.FileHandler(p))  # likely
+    """)
+}

@@ -17,7 +17,8 @@ fn Builder.call(edit self, node: Node) -> Slot {
 
   for meaning in meanings { @check_unfollowed(callee, meaning) }
   if meanings == [:external("getattr")] { @check_getattr(node) }
-  if meanings == [:external("logging.getLogger")] and @graph.has_loggers {
+  @check_logging(node)
+  if meanings == [:external("logging.getLogger")] and @graph.has_loggers() {
     return @get_logger(node)
   }
 

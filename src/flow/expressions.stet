@@ -137,6 +137,7 @@ fn Builder.attribute(edit self, node: Node) -> Slot {
 
 // The value before an attribute's dot. Looking inside a class or a function doesn't call it.
 fn Builder.object_of(edit self, attribute: Node) -> Slot {
+  @check_logging(attribute)
   object = attribute.child("value")
   if object.kind == :identifier and @read_variable(object) is some(slot) { return slot }
   if @meanings.external_name(@names, object) is none { @value(object) } else { @recalled(object) }

@@ -111,7 +111,7 @@ pub fn build(names: Names, outside: Outside = Outside {}) -> Graph {
   root = names.units[top].node
   builder.closes_through_cursors = has_node(root, node => builder.may_close_through_cursor(node))
   builder.graph.has_loose_pipe = outside.has_loose_pipe or builder.has_loose_pipe(root)
-  builder.graph.has_loggers = not builder.loggers.is_empty()
+  if not builder.loggers.is_empty() { builder.graph.any_logger = builder.temporary() }
   builder.find_filled_parameters(root)
   for _, shape in builder.graph.classes { builder.kept_names.add_all(shape.kept) }
   if builder.imported.has("asyncio") { builder.find_waits(root) }
@@ -146,7 +146,7 @@ fn Builder.add_body(edit self, unit: UnitId, node: Node) {
   @at = @unwind
   @join(@exit)
   if @made_by(unit) is some((object, _)) { @emit(node.last_line, :assign(result, object)) }
-  if @graph.has_loggers { @link(@point(), node.last_line, :logging(:abandon)) }
+  if @graph.has_loggers() { @link(@point(), node.last_line, :logging(:abandon)) }
   @emit(node.last_line, :leave)
 }
 

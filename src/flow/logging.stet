@@ -44,3 +44,21 @@ fn Builder.add_handler(edit self, call: Node, handler: Argument, logger: Text?) 
   @pass_away(call, [handler])
   @join(after)
 }
+
+// Raises a doubt where a call, or a use of `.handlers`, may take away any logger's handlers.
+fn Builder.check_logging(edit self, node: Node) {
+  if not @graph.has_loggers() { return }
+  used = node.optional("func") else node
+  name = @meanings.external_name(@names, used) else ""
+  is_unsettling = if node.kind == :call {
+    name is "logging.shutdown" | "logging.config.dictConfig" | "logging.config.fileConfig"
+      or (name == "logging.basicConfig"
+        and node.all("keywords").any(given => given.word() is "force" | ""))
+  } else {
+    @loggers.is_unsettling(node) and not name.ends_with("logging.handlers")
+  }
+
+  if is_unsettling {
+    @emit(node.line, :logging(:unsettle("what {spelling(used)} does to it isn't followed")))
+  }
+}

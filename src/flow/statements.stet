@@ -131,6 +131,10 @@ fn Builder.if_statement(edit self, node: Node) {
   @branch(node.child("test"), yes, no)
 
   @at = yes
+  if @graph.has_loggers() and @loggers.guard_at(node) is some(guard) {
+    @emit(node.line, :logging(:pass_guard(guard)))
+  }
+
   @emit(node.line, drop, :takes_branch)
   @block(node, "body")
   @go(after)

@@ -1,7 +1,7 @@
 part of route
 
 // The file is a handler of a logger's, which logging closes at exit.
-pub data Attachment { mark: Slot, logger: Text? }
+pub data Attachment { mark: Slot, logger: Text?, is_unsettled: Bool = false }
 
 fn State.step_logging(edit self, graph: Graph, focus: Focus, logging: Logging) -> Outcome {
   match logging {
@@ -23,6 +23,20 @@ fn State.step_logging(edit self, graph: Graph, focus: Focus, logging: Logging) -
     } else if @holders.has(handler) {
       @is_doubted = true
     }
+    :pass_guard(guard) => for attachment in copy @attachments {
+      if attachment.logger is not none and attachment.logger == guard.logger {
+        // A file that has been out of sight may have come back to be removed.
+        if not attachment.is_unsettled and not (@is_doubted and guard.may_be_undone) {
+          return :stops
+        }
+      } else if may_be_seen_by(attachment, guard) {
+        @is_doubted = true
+      }
+    }
+    :unsettle(_) => for edit attachment in @attachments {
+      attachment.is_unsettled = true
+      @is_doubted = true
+    }
     :abandon => {
       body = graph.body(focus.unit)
       is_returned = @rising is none and @is_returned_in(body.result)
@@ -36,6 +50,11 @@ fn State.step_logging(edit self, graph: Graph, focus: Focus, logging: Logging) -
   }
 
   :goes_on
+}
+
+fn may_be_seen_by(attachment: Attachment, guard: Guard) -> Bool {
+  (some(own), some(asked)) = (attachment.logger, guard.logger) else return true
+  guard.asks_parents and (own.is_empty() or asked.starts_with("{own}."))
 }
 
 fn State.is_handler(self, slot: Slot) -> Bool { @is_file(slot) and @opener() == :log_handler }
