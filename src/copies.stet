@@ -45,13 +45,13 @@ fn Copies.add(edit self, from: Slot, to: Slot, way: Way = :whole) {
 
 // The slots that the values in these may get to.
 pub fn Copies.reached_by(self, sources: [Slot]) -> Set<Slot> {
-  Set.of(@spots_reached_by(sources).map(spot => spot.slot))
+  Set.of(@spots_reached_by(sources, _ => false).map(spot => spot.slot))
 }
 
-pub fn Copies.spots_reached_by(self, sources: [Slot]) -> Set<Spot> {
+pub fn Copies.spots_reached_by(self, sources: [Slot], is_barred: fn(Slot) -> Bool) -> Set<Spot> {
   var waiting = sources.map(slot => Spot { slot }), found = Set<Spot>()
   while waiting.pop() is some(spot) {
-    if not found.add(spot) { continue }
+    if is_barred(spot.slot) or not found.add(spot) { continue }
     for (slot, way) in @targets.get(spot.slot) else continue {
       match way {
         :whole => waiting.push(Spot { slot, item: spot.item })

@@ -13,15 +13,19 @@ pub fn find_keepers(edit graph: Graph, names: Names) {
   }
 
   if sources.is_empty() { return }
+  var selves = Map<Slot, KeeperKind>()
   for variable in names.variables {
     if names.class_with_self(variable.slot) is some(class) and graph.classes.has(class) {
       sources.get_or_insert(:object(class), []).push(variable.slot)
+      selves[variable.slot] = :object(class)
     }
   }
 
   copies = Copies(graph, counts_tuples: true)
   for kind, slots in sources {
-    for spot in copies.spots_reached_by(slots) {
+    // A call is only dispatched to the method of its receiver's own class.
+    spots = copies.spots_reached_by(slots, slot => selves.get(slot) is some(own) and own != kind)
+    for spot in spots {
       graph.keepers.get_or_insert(spot.slot, []).push_unique((kind, spot.item is not none))
     }
   }
@@ -53,7 +57,7 @@ pub fn mark(edit graph: Graph, names: Names) {
   }
 }
 
-// A parameter or an outer variable that may hold keepers of several kinds isn't taken to hold any.
+// A parameter or an outer variable is lent a keeper of each kind that it may hold.
 fn mark_lent(edit graph: Graph, names: Names) {
   var inputs = graph.bodies.map(body => body.touches.keys())
   for variable in names.variables {
@@ -63,9 +67,11 @@ fn mark_lent(edit graph: Graph, names: Names) {
   }
 
   for number, slots in inputs {
-    graph.bodies[number].lent = slots.filter_map(
-      slot => if graph.keepers.get(slot) is some([(kind, false)]) { (slot, kind) } else { none }
-    )
+    for slot in slots {
+      for (kind, is_in_tuple) in graph.keepers.get(slot) else continue {
+        if not is_in_tuple { graph.bodies[number].lent.push((slot, kind)) }
+      }
+    }
   }
 }
 

@@ -294,3 +294,20 @@ test "an __init__ may leave the opening to another method" {
         finally: log.out.close()
     """)
 }
+
+test "a helper may have objects of several classes open a file" {
+  check(
+    lazy + """
+      class Other:
+          def open(self, p): self.out = open(p)
+          def close(self): pass
+
+      def start(thing, p): thing.open(p)
+      def job(p):
+          for _ in range(2):
+              thing = Log() if p else Other()
+              start(thing, p)  # likely
+              thing.close()
+      """
+  )
+}

@@ -38,6 +38,16 @@ type Effect = fits | contradicts | doubtful | shared | hidden
 
 // Returns false if the edge can't be taken.
 fn State.follow_keepers(edit self, graph: Graph, action: Action, id: EdgeId) -> Bool {
+  // This settles which kind the slot was lent.
+  if action is :keeping(:dispatch(slot, name, method))
+      and @keepers.any(keeper => keeper.method_for(slot, name) == method) {
+    @keepers.retain(
+      keeper => not keeper.is_in(slot)
+        or keeper.method_for(slot, name) == method
+        or keeper.has_file()
+    )
+  }
+
   for edit keeper in @keepers {
     effect = keeper.effect_of(graph, action)
     if effect == :contradicts { return false }
