@@ -23,6 +23,7 @@ pub type Values {
   stores: List<Store> = [],
   insertions: List<Insertion> = [],
   collections: Map<Int, Text> = Map(),
+  closed: List<Cell> = [],  // what a loop that closes something may go over
 }
 
 // An assignment to an attribute.
@@ -71,15 +72,22 @@ pub fn Values.file_targets(self) -> List<Node> {
 
 // The lists and dicts that are made in a variable and may be given a file, with that variable.
 pub fn Values.file_collections(self) -> Map<Int, Text> {
-  var found = Map<Int, Text>()
+  var found = Set<Int>()
   for insertion in @insertions {
     if not @in_cells(insertion.value).has(:file) { continue }
     for sort in @in_cells(insertion.collection) {
-      if sort is :collection(id, _) { found[id] = @collections.get(id) else panic("it was noted") }
+      if sort is :collection(id, _) { found.add(id) }
     }
   }
 
-  found
+  // One that's closed beside them counts too, or a step of its loop could fail.
+  if not found.is_empty() {
+    for sort in @in_cells(@closed) {
+      if sort is :collection(id, _) { found.add(id) }
+    }
+  }
+
+  Map.of(found.keys(), id => (id, @collections.get(id) else panic("it was noted")))
 }
 
 fn Values.in_cells(self, cells: [Cell]) -> List<Sort> {
@@ -113,6 +121,11 @@ fn Solver.note_collection(edit self, node: Node, variable: Str) {
   }
 }
 
+fn Solver.note_closed(edit self, node: Node) {
+  @values.closed.append(cells_of(@names, node))
+  for child in node.children { @note_closed(child) }
+}
+
 pub fn makes_dict(collection: Node) -> Bool {
   collection.kind is :dict | :dict_comp or collection.optional("func")?.word() == "dict"
 }
@@ -136,6 +149,10 @@ fn Solver.visit(edit self, node: Node, unit: UnitId) {
     :return_stmt => for value in node.children { @connect(cells_of(@names, value), :result(unit)) }
     :lambda => @connect(cells_of(@names, node.child("body")), :result(@names.unit_of(node)))
     :call => @visit_call(node)
+    :for_stmt
+      if node.all("body") is [only] and only.kind == :expression and only.has_word("close") =>
+        @note_closed(node.child("iter"))
+    :list_comp if node.child("elt").has_word("close") => @note_closed(node.child("generators"))
     else => {}
   }
 

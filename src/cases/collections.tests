@@ -266,3 +266,12 @@ test "a leak that comes before that, or is of another collection, is still shown
             for n in paths: ins[n].close()
     """)
 }
+
+test "the closing loop of a list that never gets a file doesn't fail either" {
+  check("""
+    def job(p):
+        spare, files = [], [open(p)]
+        for f in spare: f.close()
+        for f in files: f.close()
+    """)
+}
