@@ -304,10 +304,12 @@ test "a helper may have objects of several classes open a file" {
 
       def start(thing, p): thing.open(p)
       def job(p):
-          for _ in range(2):
-              thing = Log() if p else Other()
-              start(thing, p)  # likely
-              thing.close()
+          thing = Log() if p else Other()
+          start(thing, p)  # likely
+          thing.close()
+          thing = Log() if p else Other()
+          thing.open(p)  # likely
+          thing.close()
       """
   )
 }

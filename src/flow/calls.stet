@@ -15,14 +15,20 @@ fn Builder.call(edit self, node: Node) -> Slot {
     return @library_call(node, behavior)
   }
 
-  for meaning in meanings { @check_unfollowed(callee, meaning) }
+  methods = @methods_called_by(node)
+  for meaning in meanings {
+    is_dispatched = meaning is :function(unit) | :method(unit)
+      and methods.any(method => @names.method(method.class, method.name) == unit)
+    if not is_dispatched { @check_unfollowed(callee, meaning) }
+  }
+
   if meanings == [:external("getattr")] { @check_getattr(node) }
   @check_logging(node)
   if meanings == [:external("logging.getLogger")] and @graph.has_loggers() {
     return @get_logger(node)
   }
 
-  if callee.kind == :attribute { return @method_call(node, callee) }
+  if callee.kind == :attribute { return @method_call(node, callee, methods) }
 
   if callee.kind != :identifier {
     called = @value(callee)
@@ -82,13 +88,11 @@ fn Builder.check_getattr(edit self, call: Node) {
   }
 }
 
-fn Builder.method_call(edit self, node: Node, callee: Node) -> Slot {
-  is_awaited = @awaited == node.id
+fn Builder.method_call(edit self, node: Node, callee: Node, methods: [Method]) -> Slot {
   object = @object_of(callee)
   if @logger_call(node, object) is some(value) { return value }
   if @collection_call(node, object) is some(value) { return value }
-  methods = @methods_of(callee.child("value"), callee.word(), is_awaited)
-  if not methods.is_empty() and not node.is_spread() { return @object_call(node, object, methods) }
+  if not methods.is_empty() { return @object_call(node, object, methods) }
 
   @use_member(node.line, object, callee.word())
   @other_method_call(node, callee, object)

@@ -105,6 +105,12 @@ fn Builder.methods_of(self, object: Node, name: Str, is_awaited: Bool) -> List<M
   })
 }
 
+fn Builder.methods_called_by(self, call: Node) -> List<Method> {
+  callee = call.child("func")
+  if callee.kind != :attribute or call.is_spread() { return [] }
+  @methods_of(callee.child("value"), callee.word(), @awaited == call.id)
+}
+
 // A call whose receiver's class is only known on a route.
 fn Builder.object_call(edit self, call: Node, object: Slot, methods: [Method]) -> Slot {
   (callee, arguments) = (call.child("func"), @arguments(call))
