@@ -49,6 +49,8 @@ pub fn Holders.drop(edit self, is_dropped: fn(Slot) -> Bool) {
   @all.retain(holder => not is_dropped(holder.slot))
 }
 
+pub fn Holders.slots(self) -> List<Slot> { @all.map(holder => holder.slot) }
+
 pub fn Holders.first_slot(self) -> Slot? { @all.first()?.slot }
 
 pub fn Holders.is_empty(self) -> Bool { @all.is_empty() }

@@ -5,8 +5,8 @@ part route/loggers
 import ./classes { Shape }
 import ./facts
 import ./graph {
-  Action, Addition, Call, EdgeId, Formula, Graph, Jump, KeeperKind, Keeping, Logging, Method, Part,
-  Point, Store,
+  Action, Addition, Call, Change, EdgeId, Formula, Graph, Jump, KeeperKind, Keeping, Logging,
+  Method, Part, Point, Store,
 }
 import ./holders { Holders, Place }
 import ./knowledge { Knowledge }
@@ -257,6 +257,7 @@ pub fn State.step(edit self, graph: Graph, focus: Focus, id: EdgeId) -> Outcome 
       if @is_involved_in(graph, graph.call_at(entering)) { @is_doubted = true }
       @disturb_filled(graph.call_at(entering))
       @lose_sight(graph, slot => graph.call_at(entering).involves(graph, slot))
+      @disturb_keepers(slot => graph.call_at(entering).involves(graph, slot), :contents)
     }
     :leave if @calls.pop() is some(entering) => {
       call = graph.call_at(entering)
@@ -359,7 +360,7 @@ fn State.learn(edit self, action: Action, focus: Focus) -> knowledge.Fit {
   match action {
     :fresh(slot) | :pack(slot, _) | :keeping(:make(slot, _)) => @known.forget(slot)
     :wrap(to, from) => if focus.remembers_all([to, from]) {
-      @known.wrap(to, from)
+      if @is_managed_keeper(from) { @known.assign(to, from) } else { @known.wrap(to, from) }
     } else {
       @known.forget(to)
     }
@@ -378,7 +379,10 @@ fn State.learn(edit self, action: Action, focus: Focus) -> knowledge.Fit {
       @known.forget(length)
       _ = @known.assume(length, facts.Fact { test: :above(0), holds: true })
     }
-    :disturb(slot, change) => @known.disturb(slot, change)
+    :disturb(slot, change) => {
+      @known.disturb(slot, change)
+      @disturb_keepers(other => other == slot, change)
+    }
     :increase(slot) => if focus.remembers(slot) { @known.increase(slot) }
     :assume(slot, fact) => if focus.remembers(slot)
         and not @is_file(slot)

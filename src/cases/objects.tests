@@ -313,3 +313,26 @@ test "a helper may have objects of several classes open a file" {
       """
   )
 }
+
+test "an object that was closed under another name opens its file again" {
+  check("""
+    from contextlib import closing
+    class Log:
+        def __init__(self): self.out = None
+        def start(self):
+            if self.out is None: self.out = open("a")
+        def close(self):
+            out, self.out = self.out, None
+            if out: out.close()
+
+    def managed():
+        with closing(Log()) as log: log.start()
+        log.start()  # likely
+
+    def stop(): LOG.close()
+    LOG = Log()
+    LOG.start()
+    stop()
+    LOG.start()  # likely
+    """)
+}

@@ -208,6 +208,18 @@ fn State.lose_sight(edit self, graph: Graph, is_hidden: fn(Slot) -> Bool) {
   }
 }
 
+// A change to a keeper shows under each of its names, even one that's not known to share its value.
+fn State.disturb_keepers(edit self, is_changed: fn(Slot) -> Bool, change: Change) {
+  for keeper in @keepers {
+    if not keeper.holders.any(is_changed) { continue }
+    for slot in keeper.holders.slots() { @known.disturb(slot, change) }
+  }
+}
+
+fn State.is_managed_keeper(self, slot: Slot) -> Bool {
+  @keepers.any(keeper => keeper.holders.place_in(slot)?.is_managed == true)
+}
+
 // Returns false if the edge can't be taken.
 fn State.step_keeping(edit self, graph: Graph, focus: Focus, keeping: Keeping, id: EdgeId) -> Bool {
   match keeping {
