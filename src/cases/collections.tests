@@ -275,3 +275,15 @@ test "the closing loop of a list that never gets a file doesn't fail either" {
         for f in files: f.close()
     """)
 }
+
+test "a collection's length doesn't fail, even for a handler that's waiting" {
+  check("""
+    def job(p):
+        spare, files = [], [open(p)]
+        try:
+            if len(spare) > 0 or len(files) > 9: spare.append(0)
+        except TypeError: return
+        for f in spare: f.close()
+        for f in files: f.close()
+    """)
+}

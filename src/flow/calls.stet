@@ -199,10 +199,11 @@ fn Builder.library_call(
       }
 
       is_decoding = node.child("func").word() == "str" and arguments.size > 1
-      if is_decoding { @may_raise(node.line) } else { @may_raise_if_expected(node.line) }
       if arguments is [measured] and @meanings.external_name(@names, node.child("func")) == "len" {
         return @length(node, measured)
       }
+
+      if is_decoding { @may_raise(node.line) } else { @may_raise_if_expected(node.line) }
     }
     :makes_manager => {}
     :makes_opener => {

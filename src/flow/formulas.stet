@@ -120,10 +120,21 @@ fn Builder.recalled_if_volatile(edit self, node: Node) -> Slot? {
 
 // The value of `len(x)`, a test of which may say something of x.
 fn Builder.length(edit self, call: Node, measured: Argument) -> Slot {
+  is_kept = @may_be_collection(measured.node)
+  if is_kept {
+    @may_raise_if_expected_past(call.line, :keeping(:is_other_than_keeper(measured.value)))
+  } else {
+    @may_raise_if_expected(call.line)
+  }
+
   subject = @recalled_if_volatile(measured.node) else measured.value
   length = @recalled(call)
   @emit(call.line, :record(Formula { shape: graph.length_shape, inputs: [subject] }, length))
-  if @may_be_collection(measured.node) { @keeping(call.line, :measure(length, measured.value)) }
+  if is_kept {
+    @keeping(call.line, :measure(length, measured.value))
+    @emit(call.line, :assume(length, Fact { test: :same(:null), holds: false }))
+  }
+
   length
 }
 
