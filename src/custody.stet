@@ -1,7 +1,7 @@
 // Works out which keepers each function may be lent, and whether all its callers are followed.
 import ./classes
 import ./copies { Copies }
-import ./graph { Action, Graph, IndirectUse, KeeperKind, Method }
+import ./graph { Action, Graph, IndirectUse, KeeperKind, Loan, Method }
 import ./library
 import ./names { Names, Slot, UnitId }
 
@@ -69,7 +69,10 @@ fn mark_lent(edit graph: Graph, names: Names) {
   for number, slots in inputs {
     for slot in slots {
       for (kind, is_in_tuple) in graph.keepers.get(slot) else continue {
-        if not is_in_tuple { graph.bodies[number].lent.push((slot, kind)) }
+        is_certain = Int(slot.owner) != number or names.class_with_self(slot) is not none
+        if not is_in_tuple {
+          graph.bodies[number].lent.push(Loan { slot, kind, is_certain })
+        }
       }
     }
   }

@@ -41,10 +41,13 @@ pub data Body {
   first_edge: Int,
   touches: Set<Slot> = Set(),  // outer variables whose file it may close, pass on or replace
   has_unseen_callers: Bool = false,
-  lent: List<(Slot, KeeperKind)> = [],  // the parameters and outer variables that hold a keeper
+  lent: List<Loan> = [],             // the parameters and outer variables that hold a keeper
   has_unseen_lenders: Bool = false,  // Those may come from a caller that isn't followed.
-  may_be_repeated: Bool = false,  // The calls of it that are followed may not be the only ones.
+  may_be_repeated: Bool = false,     // The calls of it that are followed may not be the only ones.
 }
+
+// It's `is_certain` unless it's a parameter, which another caller may give something else.
+pub data Loan { slot: Slot, kind: KeeperKind, is_certain: Bool }
 
 // A call of one of the script's own functions. It goes on at `after`, or at `landing` if it raises.
 pub data Call {

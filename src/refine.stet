@@ -91,7 +91,8 @@ fn enter_passed_calls(graph: Graph, proposed: Route, edit entered: List<EdgeId>,
 // for a keeper, the next search goes into all such calls.
 fn calls_that_hide_keepers(graph: Graph, proposed: Route) -> List<EdgeId> {
   last_use = proposed.edges.find_last_where(
-    id => graph.edges[id].action is :keeping(:fail_to_keep(_) | :use_member(_, _, [_, ..]))
+    id => graph.edges[id].action
+      is :keeping(:fail_to_keep(_) | :use_member(_, _, [_, ..]) | :is_other_than_keeper(_))
   ) else return []
 
   proposed.edges[..last_use].filter_map(id => {

@@ -141,7 +141,10 @@ pub fn State.at_start(graph: Graph, focus: Focus) -> State {
   lent = if focus.site is none {
     []
   } else {
-    body.lent.map(((slot, kind)) => Keeper(slot, kind, :lent))
+    body.lent.map(loan => Keeper {
+      ..Keeper(loan.slot, loan.kind, :lent),
+      is_certain: loan.is_certain,
+    })
   }
 
   State { at: body.entry, keepers: lent }

@@ -336,3 +336,27 @@ test "an object that was closed under another name opens its file again" {
     LOG.start()  # likely
     """)
 }
+
+test "a helper that's lent a keeper by one caller may get something else from another" {
+  check("""
+    class Sink:
+        def __init__(self, p): self.out = open(p)
+        def take(self, f): f.close()
+
+    def send(sink, p): sink.take(open(p))
+    def scan(rows, p):
+        f = open(p)
+        for row in rows: pass
+        f.close()
+
+    def job(p, other):
+        sink = Sink(p)
+        files = [sink.out]
+        try:
+            send(sink, p)
+            send(other, p)  # unexamined
+            scan(files, p)
+            scan(other, p)  # needs_exception
+        finally: sink.out.close()
+    """)
+}

@@ -5,6 +5,7 @@ pub data Keeper {
   kind: KeeperKind,
   origin: Origin,
   made: EdgeId? = none,
+  is_certain: Bool = true,  // If not, the slot may hold something else.
   holders: Holders,
   parts: List<(Part, Place)> = [],  // those that hold the file
   is_out_of_sight: Bool = false,    // It may have other names, and so it takes no more files.
@@ -38,6 +39,13 @@ type Effect = fits | contradicts | doubtful | shared | hidden
 
 // Returns false if the edge can't be taken.
 fn State.follow_keepers(edit self, graph: Graph, action: Action, id: EdgeId) -> Bool {
+  // Whether a route may treat an argument as something else is for each caller to say.
+  if taken_for_other(action) is some(slot) and @is_open() {
+    count = @keepers.size
+    @keepers.retain(keeper => keeper.is_certain or keeper.has_file() or not keeper.is_in(slot))
+    if @keepers.size < count { @blame = :lender } else { @blame_site(slot) }
+  }
+
   // This settles which kind the slot was lent.
   if action is :keeping(:dispatch(slot, name, method))
       and @keepers.any(keeper => keeper.method_for(slot, name) == method) {
@@ -65,6 +73,15 @@ fn State.follow_keepers(edit self, graph: Graph, action: Action, id: EdgeId) -> 
   }
 
   true
+}
+
+// The slot that the edge takes not to hold a keeper, though it may on other routes.
+fn taken_for_other(action: Action) -> Slot? {
+  if action is :keeping(:is_other_than_keeper(slot) | :use_member(slot, _, [_, ..])) {
+    slot
+  } else {
+    none
+  }
 }
 
 fn Keeper.effect_of(self, graph: Graph, action: Action) -> Effect {
