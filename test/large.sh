@@ -33,6 +33,18 @@ for i in range(300):
     write(f"folders/{i}/logs", "LOG = open('a')\n")
     write(f"folders/{i}/night", "import logs\n", "logs.LOG.close()\n" * (i % 2))
 
+REPORT = "class R{0}:\n def __init__(self, p): self.f = open(p)\n def close(self): self.f.close()\n"
+write("classes", *(f"{REPORT.format(i)}def f{i}(p):\n r = R{i}(p)\n if p.x: return\n r.close()\n" for i in range(3000)))
+write("objects", "from contextlib import closing\n", REPORT.format(""), "with closing(R('a')) as r: r.f.read()\n" * 300)
+write("lazy", "class L:\n f = None\n def say(self):\n  if not self.f: self.f = open('a')\n", "log = L()\ntry:\n", " log.say()\n" * 100, "finally:\n if log.f: log.f.close()\n")
+write("collections", "def finish(files):\n for f in files: f.close()\n", *(
+    f"def f{i}(ps):\n files = []\n for p in ps: files.append(open(p))\n finish(files)\n" for i in range(3000)
+))
+write("one_list", "files = []\ntry:\n", " files.append(open('a'))\n" * 300, "finally:\n for f in files: f.close()\n")
+write("loggers", "import logging\n", *(
+    f"def f{i}(p):\n logging.getLogger('{i}').addHandler(logging.FileHandler(p))\n" + f"f{i}('a')\n" * (1 + i % 2) for i in range(200)
+))
+
 # Each is a right way to close many files in one `finally`.
 write("cleanups", *(
     "def job(a):\n" + "".join(line.format(i) for line in lines for i in range(20 if "{0}" in line else 1))
@@ -65,3 +77,9 @@ expect_counts doubling "0 0 1"
 expect_counts cleanups "0 0 0"
 expect_counts unchecked "0 2 4"
 expect_counts folders "150 0 150"
+expect_counts classes "3000 0 0"
+expect_counts objects "0 0 0"
+expect_counts lazy "0 0 0"
+expect_counts collections "0 3000 0"
+expect_counts one_list "0 0 0"
+expect_counts loggers "100 0 0"

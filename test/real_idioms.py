@@ -34,7 +34,7 @@ def descriptor_count():
     return len(set(os.listdir("/dev/fd")) - {str(SPARE)})
 
 
-def leaves_one_open(folder, x):
+def leaves_one_open(folder, x, may_stay_open):
     """Runs job.py. Its files and its globals are kept, so that Python can't collect them."""
     source = (folder / "job.py").read_text()
     os.chdir(folder)
@@ -52,14 +52,14 @@ def leaves_one_open(folder, x):
         exec(source, scope)
     except BaseException:  # A script may end in any way.
         pass
-    return descriptor_count() > before
+    return descriptor_count() > before + may_stay_open
 
 
-def leaks(folder, x):
+def leaks(folder, x, may_stay_open):
     """Each run has a process of its own."""
     if child := os.fork():
         return {10: False, 11: True}[os.waitstatus_to_exitcode(os.waitpid(child, 0)[1])]
-    os._exit(10 + leaves_one_open(folder, x))
+    os._exit(10 + leaves_one_open(folder, x, may_stay_open))
 
 
 def verdicts_in(folder):
@@ -86,7 +86,7 @@ def is_right_about(kind):
 
     for (folder, case), verdicts in zip(cases.items(), found):
         verdict = verdicts.get(str(folder), "clear")
-        truth = "leak" if any(leaks(folder, x) for x in case.inputs) else "clear"
+        truth = "leak" if any(leaks(folder, x, case.may_stay_open) for x in case.inputs) else "clear"
         is_excused = case.may_be_unexamined in (True, "if it leaks" if truth == "leak" else "if it's closed")
         is_right = verdict == truth or (verdict == "unexamined" and is_excused)
         counts[verdict if is_right else "wrong"] += 1

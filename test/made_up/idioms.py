@@ -4,7 +4,8 @@ from itertools import product
 
 # The script is run with x as each of the inputs. `others` has the scripts beside it.
 # `may_be_unexamined` is True, False, "if it leaks" or "if it's closed".
-Case = collections.namedtuple("Case", "source inputs may_be_unexamined others", defaults=[[None], False, {}])
+# `may_stay_open` is how many descriptors can be left to logging.
+Case = collections.namedtuple("Case", "source inputs may_be_unexamined others may_stay_open", defaults=[[None], False, {}, 0])
 
 KINDS = {}
 
@@ -389,3 +390,64 @@ def many_calls():
         # A leak that's past 40 chances to return may depend on them.
         may_depend = "return" in filler and body.startswith("{many}")
         yield Case(f"{helpers}\ndef job(x):\n {lines}\njob(x)", [0, 1], may_depend or "if it's closed")
+
+
+@kind
+def added_handlers():
+    """Adds a file handler in each way, from a function that's called once or many times."""
+    names = {"'job'": True, "__name__": True, "": True, "name": False}
+    add, named = "log.addHandler(logging.FileHandler('data'))", "h = logging.FileHandler('data'); log.addHandler(h)"
+    plain = [add, named, f"{named}; log.removeHandler(h); h.close()", "attach(log)", f"if name == 'a': {add}"]
+    guarded = [f"if not log.handlers: {add}", f"if not log.hasHandlers(): {named}", "if not log.handlers: attach(log)"]
+    vague = [
+        f"if len(log.handlers) == 0: {add}",
+        f"if log.handlers: return\n {add}",
+        f"for old in log.handlers[:]: log.removeHandler(old); old.close()\n {add}",
+        f"log.handlers = []\n if not log.handlers: {add}",
+        f"logging.getLogger(log.name).handlers.clear()\n if not log.handlers: {add}",
+        f"if not logging.getLogger('other').handlers: {add}",
+        f"if not log.handlers: {named}; log.removeHandler([h][0])",
+    ]
+    calls = {"setup('a')": True, "setup('a'); setup('b')": True, "list(map(setup, 'ab'))": False}
+    calls |= {"def main(): setup('a')\nmain(); main()": True, "for name in 'ab': setup(name)": True}
+    for name, body, call in product(names, plain + guarded + vague, calls):
+        if "name ==" in body and call.startswith("for"):
+            continue  # What a string's items are isn't worked out.
+        helper = f"def attach(log): {add}\n" * ("attach" in body)
+        source = f"import logging\n{helper}def setup(name):\n log = logging.getLogger({name})\n {body}\n{call}"
+        is_plain = calls[call] and (body in plain or body in guarded and names[name])
+        yield Case(source, may_be_unexamined=not is_plain, may_stay_open=1)
+
+
+@kind
+def hidden_keepers():
+    """Does something out of sight to an object or a collection, which may leave its file open."""
+    start = [
+        "class Log:",
+        " def __init__(self): self.out = open('data')",
+        " def close(self):",
+        "  if self.out: self.out.close()",
+        " {method}",
+        "log = Log()",
+        "try: {use}",
+        "finally: log.close()",
+    ]
+    methods = ["def act(self): pass", "def act(self): self.out = None", "def act(self): self.out = open('data')"]
+    methods += ["def act(self): self.close(); self.out = open('data')", "def act(self): setattr(self, 'out', None)"]
+    uses = ["log.act()", "[log][0].act()", "[log.act][0]()", "getattr(log, 'act')()", "log.act(*[])", "Log.act(log)"]
+    uses += ["(lambda: log.act())()", "list(map(Log.act, [log]))", "\n for each in log, : each.act()"]
+    for method, use in product(methods, uses):
+        yield Case("\n".join(start).format(method=method, use=use), may_be_unexamined=use != "log.act()" or "setattr" in method)
+
+    changes = {
+        "[open('data')]": "c.pop() c.clear() c.reverse() c.remove(c[0]) c.__delitem__(0) list.clear(c) c.copy().pop() len(c)",
+        "{1: open('data')}": "c.popitem() c.pop(1) c.update({1:io.StringIO()}) c.setdefault(1) c.get(1) dict(c).clear()",
+    }
+    statements = ["del c[{0}]", "c[{0}] = io.StringIO()", "c[{0} + 0] = io.StringIO()", "d = c; d.clear()", "c = type(c)()"]
+    for made, place in product(changes, ["{}", "change(c)", "[change][0](c)", "[other][0]()"]):
+        is_list = made.startswith("[")
+        for change in changes[made].split() + [text.format(0 if is_list else 1) for text in statements]:
+            helpers = f"def change(c): {change}" if "change" in place else f"def other():\n global c\n {change}" * ("other" in place)
+            closing = f"for f in c{'' if is_list else '.values()'}: f.close()"
+            source = f"import io\n{helpers}\nc = {made}\ntry: {place.format(change)}\nfinally:\n {closing}"
+            yield Case(source, may_be_unexamined=True)
