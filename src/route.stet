@@ -63,17 +63,35 @@ pub data Key {
   is_overdue: Bool,
   is_in_site: Bool,
   holders: Holders,
-  keepers: List<Keeper>,
-  blame: Blame,
-  attachments: List<Attachment>,
-  is_piled_on: Bool,
+  kept: Frozen<Kept>?,
   rising: Raised?,
   pending: List<(Slot, Pending)>,
   known: knowledge.Key,
   is_doubted: Bool,
 }
 
+// Most routes have none of this, and a search spends its time on copying and hashing keys.
+pub data Kept {
+  keepers: List<Keeper>,
+  blame: Blame,
+  attachments: List<Attachment>,
+  is_piled_on: Bool,
+}
+
 pub fn State.key(take self) -> Key {
+  is_plain =
+    @keepers.is_empty() and @blame == :opener and @attachments.is_empty() and not @is_piled_on
+  kept: Frozen<Kept>? = if is_plain {
+    none
+  } else {
+    Frozen.of(Kept {
+      keepers: @keepers,
+      blame: @blame,
+      attachments: @attachments,
+      is_piled_on: @is_piled_on,
+    })
+  }
+
   Key {
     at: @at,
     calls: @calls,
@@ -81,10 +99,7 @@ pub fn State.key(take self) -> Key {
     is_overdue: @is_overdue,
     is_in_site: @is_in_site,
     holders: @holders,
-    keepers: @keepers,
-    blame: @blame,
-    attachments: @attachments,
-    is_piled_on: @is_piled_on,
+    kept,
     rising: @rising,
     pending: @pending,
     known: @known.key(),
@@ -93,22 +108,25 @@ pub fn State.key(take self) -> Key {
 }
 
 fn Key.state(self) -> State {
-  State {
+  var state = State {
     at: @at,
     calls: @calls,
     opened: @opened,
     is_overdue: @is_overdue,
     is_in_site: @is_in_site,
     holders: @holders,
-    keepers: @keepers,
-    blame: @blame,
-    attachments: @attachments,
-    is_piled_on: @is_piled_on,
     rising: @rising,
     pending: @pending,
     known: @known.knowledge(),
     is_doubted: @is_doubted,
   }
+
+  if @kept is some(kept) {
+    (state.keepers, state.blame) = (kept.keepers, kept.blame)
+    (state.attachments, state.is_piled_on) = (kept.attachments, kept.is_piled_on)
+  }
+
+  state
 }
 
 // An edge's Outcome, with what a search needs to know of the state after it.
