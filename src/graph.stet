@@ -22,7 +22,7 @@ pub data Graph {
   dispatched: Set<EdgeId> = Set(),  // the sites that are only reached with some kinds of receiver
   keepers: Map<Slot, List<(KeeperKind, Bool)>> = Map(),  // what each may hold, and if in a tuple
   exported: Set<UnitId> = Set(),  // the functions that another script uses
-  unsettled: Set<Slot> = Set(),  // the exposed variables whose collection may lose items
+  emptiable: Set<Slot> = Set(),  // the exposed variables whose collection may lose items
   stretches: List<Stretch> = [],  // in order, and only if a collection is followed
   raids: Map<(EdgeId, EdgeId), EdgeId> = Map(),  // by the `look_ahead`, and the collection's `make`
   any_logger: Slot? = none,  // the mark of every `unsettle`, in a script whose loggers are followed
@@ -133,25 +133,25 @@ pub type Action =
 // What's done to a keeper, which is an object, a list or a dict that may hold a file.
 pub type Keeping =
   | make(Slot, KeeperKind)
-  | keep(Store)          // The edge can only be taken if this puts the file in a keeper.
+  | keep(Store)  // The edge can only be taken if this puts the file in a keeper.
   | fail_to_keep(Store)  // This is taken otherwise, and the value goes out of sight.
-  | replace(Slot, Part, name: Text)
-  | fetch(to: Slot, from: Slot, Part)
+  | replace(Slot, Part, name: Text)  // The part is set or deleted, and so lets go of its file.
+  | fetch(to: Slot, from: Slot, Part)  // This reads the part.
   | dispatch(Slot, name: Text, Method)  // The edge is for values on which the name is this method.
   | use_member(Slot, name: Text, dispatched: List<Method>)  // This one is for the rest.
   | expose(Slot, why: Text)  // If this is a keeper, it goes where it can't be followed.
   | is_other_than_keeper(Slot)
-  | borrow(Slot)    // It's a `spill` that does nothing to a collection.
+  | borrow(Slot)  // It's a `spill` that does nothing to a collection.
   | is_empty(Slot)  // The edge can't be taken if the slot holds a collection with the file in it.
-  | next_item(to: Slot, from: Slot, KeeperKind)
-  | measure(length: Slot, Slot)
-  | find(list: Slot, value: Slot, is_found: Bool)
-  | lacks_key(Slot, key: Formula)
-  | set_item(Slot, key: Formula?, is_written_out: Bool)
-  | unpack(Slot)
+  | next_item(to: Slot, from: Slot, KeeperKind)  // a step of a loop that gives the items
+  | measure(length: Slot, Slot)  // A collection with the file in it has a length above 0.
+  | find(list: Slot, value: Slot, is_found: Bool)  // one answer to `value in list`
+  | lacks_key(Slot, key: Formula)  // The key is found not to be in the dict.
+  | set_item(Slot, key: Formula?, is_written_out: Bool)  // It may replace the file's item.
+  | unpack(Slot)  // The items get names that aren't followed.
   | look_ahead  // The statement that begins here may raid a collection.
-  | close_one(Slot)
-  | close_all(Slot, KeeperKind)
+  | close_one(Slot)  // A closing loop stops at a close that fails.
+  | close_all(Slot, KeeperKind)  // It runs to its end.
 
 pub type KeeperKind = object(class: UnitId) | list | dict
 

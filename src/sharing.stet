@@ -15,7 +15,7 @@ pub fn mark(edit graph: Graph, names: Names) {
     for slot in touched(graph, edge.action, tuples, keepers) {
       if slot.owner == edge.unit { continue }
       waiting.push((edge.unit, slot))
-      if keepers.has(slot) and not leaves_items(graph, edge, slot) { graph.unsettled.add(slot) }
+      if keepers.has(slot) and not leaves_items(graph, edge, slot) { graph.emptiable.add(slot) }
     }
   }
 
@@ -42,7 +42,7 @@ pub fn mark(edit graph: Graph, names: Names) {
     owner = variable.slot.owner
     if names.units[owner].node.kind == :class_def {
       graph.exposed[variable.slot] = owner
-      graph.unsettled.add(variable.slot)
+      graph.emptiable.add(variable.slot)
     }
   }
 

@@ -358,7 +358,7 @@ fn State.room_for(self, store: Store) -> (Int, Place)? {
 // Forgets the keepers that nothing refers to, and puts the rest in a standard order.
 fn State.tidy_keepers(edit self, graph: Graph) {
   if @keepers.is_empty() { return }
-  @lose_sight(graph, slot => graph.exposed.has(slot) and graph.unsettled.has(slot))
+  @lose_sight(graph, slot => graph.exposed.has(slot) and graph.emptiable.has(slot))
   @keepers.retain(keeper => not keeper.holders.is_empty())
   @keepers.sort_by(keeper => keeper.holders.first_slot()?.number else 0)
 }
