@@ -55,5 +55,8 @@
 - Python 2, and syntax that's newer than 3.11, are unexamined.
 - A file that a method stores in `self.name` belongs to its object, and whoever makes the object must close it. Replacing the attribute loses it, and so does an exception that leaves `__init__`. It's unexamined if the script never makes one, another script uses the class, or the class has a base other than `object`, a subclass, a decorator or `__del__`.
 - A list or a dict that's made in a variable holds the files that a literal, a comprehension, `append` or setting an item puts there, and a loop that does nothing but close each one closes them all. Removing or closing only some, passing it to code that isn't followed, and setting an item that may hold an open file without a `key not in` are unexamined.
+- A file that's lost as an exception leaves `__init__` is reported at its open there. One that a later method opens is reported at the call of that method. If no such call is made, it's silent, unless an object may go out of sight.
+- An object that goes out of sight and is then closed anyway is clean, unless the script may replace its attribute without closing it.
+- A statement that may close or remove only some of a collection's items leaves every route through its start unexamined, even one that skips that part. Two keys are only known to differ if they're string or integer constants. A literal's or a comprehension's key that may repeat is only listed if there's no leak.
 - A file handler on a logger from `getLogger` is a leak if its `addHandler` runs again while it's open, and is silent if it's added once. It's unexamined if its function is never called or has callers that aren't followed, unless it's closed or shown to leak.
 - `if not log.handlers` and `if not log.hasHandlers()` have a handler added once, if the logger's name is a literal, `__name__` or missing. Other names, and other uses of those two, leave it unexamined.
