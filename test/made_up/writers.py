@@ -291,9 +291,11 @@ class Escapes(Writer):
         return super().simple() + [self.store] * 2 + [self.pass_on] * 2 + [self.open_unseen, self.fetch] + unseen_calls
 
     def store(self, x, y):
-        shapes = [f"[{x}]", f"{{{x}}}", f"{{'p': {x}}}", f"(({x}, a), b)", f"[{x} for _ in [1]]", f"lambda c={x}: c"]
+        """A list or a dict that's made in a variable is followed, and so it hides nothing."""
+        hides = f"  # hides {x}"
+        shapes = [f"[{x}]", f"{{{x}}}{hides}", f"{{'p': {x}}}", f"(({x}, a), b){hides}", f"[{x} for _ in [1]]", f"lambda c={x}: c{hides}"]
         stores = [f"box.item = {x}", f"box['p'] = {x}", f"box.append({x})"]
-        self.line(self.pick([f"kept = {self.pick(shapes)}  # hides {x}", f"{self.pick(stores)}  # hides {x}, seldom fails"]))
+        self.line(self.pick([f"kept = {self.pick(shapes)}", f"{self.pick(stores)}  # hides {x}, seldom fails"]))
 
     def pass_on(self, x, y):
         calls = [f"keep({x})", f"keep(item={x})", f"keep(*[{x}])", f"{y} = box.swap({x})", f"keep({x} and {x}.close)"]
