@@ -1,8 +1,7 @@
 # Notes
 
 ## Open questions about the spec
-- Does a loop that closes a collection's files close them all when a handler is waiting for one of those closes to fail? The ticket says that such a loop closes them all, but the rest would really stay open, against rule 11. That route is unexamined.
-- Is a handler a leak if its `addHandler` runs again, but the script still has it and closes it later on every route? The ticket says so, but rule 12 doesn't, so it's silent.
+None.
 
 ## Rules that must always hold
 1. A file that's closed on every route is never reported as a leak.
@@ -60,3 +59,5 @@
 - A statement that may close or remove only some of a collection's items leaves every route through its start unexamined, even one that skips that part. Two keys are only known to differ if they're string or integer constants. A literal's or a comprehension's key that may repeat is only listed if there's no leak.
 - A file handler on a logger from `getLogger` is a leak if its `addHandler` runs again while it's open, and is silent if it's added once. It's unexamined if its function is never called or has callers that aren't followed, unless it's closed or shown to leak.
 - `if not log.handlers` and `if not log.hasHandlers()` have a handler added once, if the logger's name is a literal, `__name__` or missing. Other names, and other uses of those two, leave it unexamined.
+- A loop that closes a collection's files is unexamined if a handler is waiting for one of those closes to fail.
+- Handlers that pile up, but are all closed later on every route, are silent.
