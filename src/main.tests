@@ -719,3 +719,28 @@ test "a handler that's added once, guarded, or removed and closed gets the all-c
 
     """
 }
+
+test "the fix for a handler is a logger or a finally" {
+  source = """
+    import logging
+    def run(name):
+        log = logging.getLogger("job")
+        handler = logging.FileHandler(name)
+        log.addHandler(handler)
+        log.removeHandler(handler)
+        return name
+    """
+  expect run("removed.py", [("removed.py", source)]) == 1
+  expect Stdout.out == """
+    LIKELY LEAKS
+
+    removed.py:4: this file is still open when run() ends
+          4  opens the file  | handler = logging.FileHandler(name)
+          5  keeps the file  | log.addHandler(handler)
+          7  returns         | return name
+        Fix: give the handler to a logger straight away, or close it in a `finally`.
+
+    Read 1 script: 1 likely leak, 0 that need an exception, 0 unexamined.
+
+    """
+}
