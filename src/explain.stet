@@ -249,6 +249,9 @@ fn Explainer.collection_fix(self, site: EdgeId, edges: [Edge]) -> Text? {
 }
 
 fn Explainer.fix(self, loss: Loss, site: Edge, opening: Edge, last: Edge) -> Text {
+  // A handler isn't a context manager, so a `with` on one raises a TypeError.
+  claim if opening.action is :open(_, :log_handler) { not result.contains("with") }
+
   if opening.action is :open(_, :descriptor | :descriptor_and_path | :two_descriptors) {
     return "call os.close in a `finally`, or hand the descriptor to `with os.fdopen(...)`."
   }

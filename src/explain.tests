@@ -106,3 +106,29 @@ test "a trail leaves out a helper that has nothing to do with the leak" {
         Fix: open it in a `with` statement, which closes it on every route.
     """
 }
+
+test "however a handler is lost, its fix is a logger or a finally" {
+  class = each(
+    "FileHandler",
+    "handlers.RotatingFileHandler",
+    "handlers.TimedRotatingFileHandler",
+    "handlers.WatchedFileHandler",
+  )
+  use = each(
+    "h = NEW",
+    "NEW",
+    "h = NEW\nh = None",
+    "h = NEW\nwork()\nlog.addHandler(h)",
+    "h = NEW\nlog.addHandler(h)\nlog.removeHandler(h)",
+    "def make(): return NEW\nh = make()",
+    "def make():\n h = NEW\n work()\n return h",
+    "def make(p):\n h = NEW\n if p: return h",
+    "class Job:\n def __init__(self): self.h = NEW\njob = Job()",
+    "handlers = [NEW]",
+    "handlers = \{'a': NEW}",
+  )
+  source = "import logging.handlers\nlog = logging.getLogger()\n"
+    + use.replace("NEW", "logging.{class}('a')")
+  expect findings_in(source).map(finding => finding.fix)
+    == ["give the handler to a logger straight away, or close it in a `finally`."]
+}
