@@ -83,13 +83,17 @@ fn Explainer.finding(self, site: EdgeId, route: Route) -> Finding {
     :never_kept => trail.push(@step(last.line, "drops the open file"))
   }
 
+  // A handler that's in a collection has its own fix, unless it piles up.
+  has_own_fix = edges[opened].action is :open(_, :log_handler) and again is none
+  shared_fix = if has_own_fix { none } else { @collection_fix(site, edges) }
+
   Finding {
     rank: if raised is none { :likely } else { :needs_exception },
     path: @path,
     line,
     message: "{@subject(edges[start])} {@fate(loss, last)}",
     trail,
-    fix: @collection_fix(site, edges) else @fix(loss, edges[start], edges[opened], last),
+    fix: shared_fix else @fix(loss, edges[start], edges[opened], last),
   }
 }
 
@@ -251,6 +255,10 @@ fn Explainer.collection_fix(self, site: EdgeId, edges: [Edge]) -> Text? {
 fn Explainer.fix(self, loss: Loss, site: Edge, opening: Edge, last: Edge) -> Text {
   // A handler isn't a context manager, so a `with` on one raises a TypeError.
   claim if opening.action is :open(_, :log_handler) { not result.contains("with") }
+
+  if opening.action is :open(_, :log_handler) and loss is not :piled_on(_) {
+    return "give the handler to a logger straight away, or close it in a `finally`."
+  }
 
   if opening.action is :open(_, :descriptor | :descriptor_and_path | :two_descriptors) {
     return "call os.close in a `finally`, or hand the descriptor to `with os.fdopen(...)`."
