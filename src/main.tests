@@ -744,3 +744,58 @@ test "the fix for a handler is a logger or a finally" {
 
     """
 }
+
+test "a handler may be set up before it's added" {
+  source = """
+    import logging, sys
+    def get_audit():
+        log = logging.getLogger("audit")
+        if not log.handlers:
+            handler = logging.FileHandler("audit.log")
+            handler.setFormatter(logging.Formatter("%(message)s"))
+            log.addHandler(handler)
+        return log
+    to_file = logging.FileHandler("job.log")
+    to_file.setLevel(logging.DEBUG)
+    to_file.addFilter(logging.Filter("job"))
+    console = logging.StreamHandler()
+    console.setLevel(logging.ERROR)
+    layout = logging.Formatter("%(asctime)s %(message)s")
+    to_file.setFormatter(layout)
+    console.setFormatter(layout)
+    job = logging.getLogger("job")
+    job.setLevel(logging.DEBUG)
+    job.addHandler(to_file)
+    job.addHandler(console)
+    for name in sys.argv:
+        get_audit().info(name)
+    """
+  expect run("usual.py", [("usual.py", source)]) == 0
+  expect Stdout.out == """
+    Read 1 script: 0 likely leaks, 0 that need an exception, 0 unexamined.
+
+    """
+}
+
+test "a call in a set-up call's arguments can still fail" {
+  source = """
+    import logging, settings
+    def setup():
+        handler = logging.FileHandler("job.log")
+        handler.setLevel(settings.read_level())
+        logging.getLogger().addHandler(handler)
+    setup()
+    """
+  expect run("level.py", [("level.py", source)]) == 1
+  expect Stdout.out == """
+    LEAKS THAT NEED AN EXCEPTION
+
+    level.py:3: this file is still open when an exception leaves setup()
+          3  opens the file           | handler = logging.FileHandler("job.log")
+          4  fails with an exception  | handler.setLevel(settings.read_level())
+        Fix: give the handler to a logger straight away, or close it in a `finally`.
+
+    Read 1 script: 0 likely leaks, 1 that needs an exception, 0 unexamined.
+
+    """
+}
