@@ -420,6 +420,44 @@ def added_handlers():
 
 
 @kind
+def set_up_calls():
+    """Sets logging up while a handler or a file is open, or takes a step that looks like that and fails."""
+    start = [
+        "import argparse, logging, logging.handlers as extra, sys",
+        "from logging import Formatter as Layout, INFO",
+        "log, console, queue = logging.getLogger('job'), logging.StreamHandler(), extra.QueueHandler(None)",
+        "box, other = argparse.Namespace(), argparse.Namespace(setLevel=int, setFormatter=int, addFilter=int, Filter=int)",
+        "box.log, box.other, child = log, other, log.getChild('a')",
+        "either = log",
+        "if x: either = other",
+        "def get(): return logging.getLogger()",
+        "def tune(thing): thing.setLevel(logging.INFO)",
+        "def upset(thing): thing.setLevel('a')",
+    ]
+    makers = ["logging.getLogger(__name__)", "logging.Formatter('%(message)s')", "Layout()", "logging.Filter('a')"]
+    makers += ["logging.StreamHandler(sys.stdout)", "logging.StreamHandler().setFormatter(Layout())"]
+    owners = ["log", "console", "queue", "child", "get()", "logging.root", "logging.getLogger()"]
+    own = makers + [f"{owner}.setLevel(logging.DEBUG)" for owner in owners]
+    own += ["console.setFormatter(None)", "log.addFilter(logging.Filter())", "log.setLevel(level=INFO)", "tune(console)"]
+    failing = [f"other.{name}('a')" for name in ["setLevel", "setFormatter", "addFilter", "Filter"]]
+    failing += ["either.setLevel('a' if x else 0)", "box.other.setLevel('a')", "upset(other)", "[other][0].setLevel('a')"]
+    failing += ["log.setLevel(int('a'))", "Layout(int('a'))", "logging.FileHandler('no/data').close()", "console.setStream()"]
+    failing += ["for each in log, other: each.setLevel('a' if each is other else 0)"]
+    on_handler = ["h.setLevel(logging.ERROR)", "h.setFormatter(Layout())", "h.addFilter(None)", "tune(h)", "h.setLevel(int('a'))"]
+    subjects = {
+        ("h = open('data')", "h.close()"): ["h.setLevel(0)"],
+        ("h = logging.FileHandler('data')", "log.addHandler(h); log.removeHandler(h); h.close()"): on_handler,
+        ("h = other; h = extra.RotatingFileHandler('data')", "h.close()"): on_handler,
+    }
+    places = ["def job():\n {}\n {}\n {}\njob()", "try:\n {}\n {}\n {}\nexcept Exception: pass"]
+    for (opening, closing), place in product(subjects, places):
+        # Under a handler, looking up an attribute can fail.
+        in_attribute = ["box.log.setLevel(0)"] * place.startswith("def")
+        for step in own + in_attribute + failing + subjects[opening, closing]:
+            yield Case("\n".join([*start, place.format(opening, step, closing)]), [0, 1])
+
+
+@kind
 def hidden_keepers():
     """Does something out of sight to an object or a collection, which may leave its file open."""
     start = [
