@@ -17,7 +17,8 @@ None.
 11. A file that an object or a collection may leave open, or a handler that may pile up, never gets the all-clear.
 12. A kept file that's closed on every route is never reported as a leak.
 13. Closing one object or collection never counts as closing a file that only another holds.
-14. The fix for a handler never tells me to use it in a `with`.
+14. A handler that's added once and left on its logger, with nothing that can fail between its open and its `addHandler`, is never reported as a leak.
+15. The fix for a handler never tells me to use it in a `with`.
 
 ## Other rules
 - A sqlite3 connection counts as a file in all of these rules. Only `":memory:"` written in the call itself opens nothing, and not a variable that holds it, or a `file:` URI.
@@ -63,3 +64,4 @@ None.
 - A loop that closes a collection's files is unexamined if a handler is waiting for one of those closes to fail.
 - Handlers that pile up, but are all closed later on every route, are silent.
 - A handler's leak has the fix "give the handler to a logger straight away, or close it in a `finally`", wherever it's kept, unless it piles up.
+- logging's `getLogger`, `Formatter`, `Filter` and `StreamHandler` don't fail, whatever file is open, and nor do `setLevel`, `setFormatter` and `addFilter` on a logger or one of logging's handlers, or the lookup of a level such as `logging.DEBUG`. A call in their arguments still can.

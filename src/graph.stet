@@ -169,6 +169,8 @@ pub type Logging =
   | add_again(Addition)  // This one needs another handler, where the file was added earlier.
   | add_other(Addition)  // This is taken otherwise.
   | remove(handler: Slot, logger: Text?)
+  // The edge can't be taken if the slot holds the file, as a handler.
+  | is_other_than_handler(Slot)
   | pass_guard(Guard)    // The logger is found to have no handlers.
   | unsettle(why: Text)  // Any handler may be removed or closed here.
   | abandon              // The unit ends, and a caller that isn't followed may run it again.

@@ -289,6 +289,24 @@ pub fn is_known_by_call(module: Str) -> Bool {
   is_among(module, "argparse fileinput mailbox os sqlite3 subprocess")
 }
 
+// logging's own set-up calls, which are taken not to fail. The methods are those of its loggers and
+// handlers.
+pub fn is_set_up_function(name: Str) -> Bool {
+  is_among(name, "logging.getLogger logging.Formatter logging.Filter logging.StreamHandler")
+}
+
+pub fn is_set_up_method(name: Str) -> Bool { name is "setLevel" | "setFormatter" | "addFilter" }
+
+pub fn makes_logger_or_handler(name: Str) -> Bool {
+  name is "logging.getLogger" | "logging.Logger"
+    or (name.starts_with("logging.") and name.ends_with("Handler"))
+}
+
+pub fn is_log_level(name: Str) -> Bool {
+  name.strip_prefix("logging.") is some(level)
+    and is_among(level, "NOTSET DEBUG INFO WARN WARNING ERROR CRITICAL FATAL")
+}
+
 // The value of subprocess.PIPE.
 pub const pipe = -1
 

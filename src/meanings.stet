@@ -99,6 +99,7 @@ fn unbound(names: Names, name: Str) -> Meaning {
   for module in reverse names.star_imports {
     full_name = "{module}.{name}"
     is_supplied = library.is_listed_opener(full_name)
+      or library.is_set_up_function(full_name)
       or library.number_named(full_name) is not none
       or thrown.timeout.lineage.has(full_name)
       or library.behavior(full_name) is not some(:opens(:unsure)) | some(:borrows) | none

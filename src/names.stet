@@ -169,11 +169,36 @@ pub fn Unit.positional_parameters(self) -> List<Node> {
   @node.child("args").all("posonlyargs") + @node.child("args").all("args")
 }
 
+// Each parameter that has a default value, with that value.
+pub fn Unit.defaults(self) -> List<(Node, Node)> {
+  signature = @node.optional("args") else return []
+  positional = signature.all("defaults")
+  parameters = @positional_parameters().last_items(positional.size) + signature.all("kwonlyargs")
+  given = positional + signature.all("kw_defaults")
+  List
+    .filled_by(given.size, index => (parameters[index], given[index]))
+    .filter(((_, default)) => default.kind != :missing)
+}
+
 // The parameter that gets an argument. It's none if that goes to *args or **options.
 pub fn Unit.parameter_for(self, position: Int, keyword: Text?) -> Node? {
   name = keyword else return @positional_parameters().get(position)
   signature = @node.child("args")
   (signature.all("args") + signature.all("kwonlyargs")).first_where(each => each.word() == name)
+}
+
+// Each parameter that a call gives an argument, with that argument. The first goes to the parameter
+// at `first`.
+pub fn Names.arguments_for(self, call: Node, unit: UnitId, first: Int) -> List<(Slot, Node)> {
+  var found = List<(Slot, Node)>()
+  for index, given in call.all("args") + call.all("keywords") {
+    keyword: Text? = if given.kind == :keyword { given.word() } else { none }
+    parameter = @units[unit].parameter_for(first + index, keyword) else continue
+    slot = @slot(parameter, parameter.word()) else continue
+    found.push((slot, if given.kind == :keyword { given.child("value") } else { given }))
+  }
+
+  found
 }
 
 fn Names.look_up(self, start: ScopeId, name: Str) -> Slot? {

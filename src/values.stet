@@ -229,11 +229,7 @@ fn Solver.call_method(edit self, object: Node, name: Str, call: Node) {
 // The call's first argument goes to the parameter at `first`.
 fn Solver.call(edit self, call: Node, unit: UnitId, first: Int) {
   @connect([:result(unit)], :node(call.id))
-  for index, given in call.all("args") + call.all("keywords") {
-    keyword: Text? = if given.kind == :keyword { given.word() } else { none }
-    parameter = @names.units[unit].parameter_for(first + index, keyword) else continue
-    slot = @names.slot(parameter, parameter.word()) else continue
-    value = if given.kind == :keyword { given.child("value") } else { given }
+  for (slot, value) in @names.arguments_for(call, unit, first) {
     @connect(cells_of(@names, value), :variable(slot))
   }
 }

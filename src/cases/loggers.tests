@@ -135,3 +135,36 @@ test "a loop under a guard still piles handlers up, and two guards don't disturb
             log.addHandler(logging.FileHandler(p))  # likely
     """)
 }
+
+test "a set-up method only can't fail on what's known to be logging's own" {
+  check("""
+    from logging import *
+    class Job:
+        shared = getLogger("all")
+        def __init__(self, log): self.log = log
+        def get(self): return self.log
+
+    def known(p, verbose, root=getLogger()):
+        job = Job(getLogger("job"))
+        console = StreamHandler() if verbose else None
+        f = open(p)
+        job.log.setLevel(10)
+        job.get().addFilter(Filter())
+        root.setLevel(10)
+        Job.shared.setLevel(10)
+        if console: console.setFormatter(Formatter())
+        f.close()
+
+    def unknown(p, log):
+        f = open(p)  # needs_exception
+        log.setLevel(10)
+        f.close()
+
+    class Own(StreamHandler): pass
+    def derived(p):
+        handler = Own()
+        f = open(p)  # needs_exception
+        handler.setLevel(10)
+        f.close()
+    """)
+}

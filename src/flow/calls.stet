@@ -24,8 +24,8 @@ fn Builder.call(edit self, node: Node) -> Slot {
 
   if meanings == [:external("getattr")] { @check_getattr(node) }
   @check_logging(node)
-  if meanings == [:external("logging.getLogger")] and @graph.has_loggers() {
-    return @get_logger(node)
+  if meanings is [:external(name)] and library.is_set_up_function(name) {
+    return @set_up_function(node, name)
   }
 
   if callee.kind == :attribute { return @method_call(node, callee, methods) }
@@ -125,6 +125,10 @@ fn Builder.other_method_call(edit self, node: Node, callee: Node, object: Slot) 
         }
 
         if callee.word() is "kill" | "terminate" { return @kill_call(node, object, arguments) }
+        if library.is_set_up_method(callee.word()) {
+          return @set_up_method(node, object, arguments)
+        }
+
         @unknown_call(node, arguments, seldom_fails: callee.word() is "append" | "add")
       }
     }

@@ -29,6 +29,7 @@ import /src/library { Behavior, Opener }
 import /src/loggers { Loggers }
 import /src/meanings { Meaning, Meanings }
 import /src/names { Names, Slot, UnitId }
+import /src/origins { Origins }
 import /src/thrown { Class, Setting }
 import /src/tree { Node }
 import /src/values { Values }
@@ -52,6 +53,7 @@ type Builder {
   outside: read Outside,
   meanings: Meanings,
   values: Values,
+  origins: Origins,
   loggers: Loggers,
   collections: Map<Int, Text>,  // the variable in which each one that's followed is made
   imported: Set<Text>,
@@ -94,6 +96,7 @@ pub fn build(names: Names, outside: Outside = Outside {}) -> Graph {
   var builder = Builder {
     names,
     outside,
+    origins: Origins(names, meanings, values),
     meanings,
     collections: values.file_collections(),
     loggers: Loggers(names, values),

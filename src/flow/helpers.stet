@@ -73,8 +73,6 @@ fn Builder.invoke(edit self, node: Node, callee: UnitId, given: [Argument]) -> S
 // Gives every parameter a value. An argument that goes to *args or **options isn't followed.
 fn Builder.bind(edit self, call: Node, unit: UnitId, given: [Argument]) -> List<Binding> {
   signature = @names.units[unit].node.child("args")
-  positional = @names.units[unit].positional_parameters()
-
   var values = Map<Int, Slot>()  // by the parameter's node
   for index, argument in given {
     if @names.units[unit].parameter_for(index, argument.keyword) is some(found) {
@@ -84,11 +82,9 @@ fn Builder.bind(edit self, call: Node, unit: UnitId, given: [Argument]) -> List<
     }
   }
 
-  defaults = signature.all("defaults")
-  defaulted = positional.last_items(defaults.size) + signature.all("kwonlyargs")
-  for index, default in defaults + signature.all("kw_defaults") {
-    if not values.has(defaulted[index].id) and @constant_of(default) is some(constant) {
-      values[defaulted[index].id] = @constant(call.line, constant)
+  for (parameter, default) in @names.units[unit].defaults() {
+    if not values.has(parameter.id) and @constant_of(default) is some(constant) {
+      values[parameter.id] = @constant(call.line, constant)
     }
   }
 

@@ -1,11 +1,49 @@
 part of flow
 
-// A logger isn't None, which matters to `if log is None: log = getLogger()`.
-fn Builder.get_logger(edit self, call: Node) -> Slot {
+fn Builder.set_up_function(edit self, call: Node, name: Str) -> Slot {
   arguments = @arguments(call)
-  logger = @unknown_call(call, arguments)
-  @emit(call.line, :assume(logger, Fact { test: :is_true, holds: true }))
-  logger
+  @pass_away(call, arguments)
+  made = @unknown(call.line)
+
+  // A logger isn't None, which matters to `if log is None: log = getLogger()`.
+  if name == "logging.getLogger" and @graph.has_loggers() {
+    @emit(call.line, :assume(made, Fact { test: :is_true, holds: true }))
+  }
+
+  made
+}
+
+// It can fail unless its object is logging's own on every route, or is the handler that's followed.
+fn Builder.set_up_method(edit self, call: Node, object: Slot, arguments: [Argument]) -> Slot {
+  @pass_away(call, arguments)
+  if not @is_logger_or_handler(call.child("func").child("value")) {
+    start = @at
+    @emit(call.line, :logging(:is_other_than_handler(object)))
+    @may_raise(call.line)
+    @at = start
+  }
+
+  @unknown(call.line)
+}
+
+fn Builder.is_logger_or_handler(self, node: Node) -> Bool {
+  ends = @origins.trace(@names, node).ends
+  not ends.is_empty() and ends.all(end => {
+    callee = end.optional("func") else return @meanings.external_name(@names, end) == "logging.root"
+    if callee.kind == :attribute and callee.word() == "getChild" {
+      return not @values.loggers_in(@names, callee.child("value")).is_empty()
+    }
+
+    makers = @meanings.of(@names, callee)
+    not makers.is_empty()
+      and makers.all(
+        meaning => meaning is :external(name) and library.makes_logger_or_handler(name)
+      )
+  })
+}
+
+fn Builder.is_log_level(self, attribute: Node) -> Bool {
+  @meanings.external_name(@names, attribute) is some(name) and library.is_log_level(name)
 }
 
 // A call of addHandler or removeHandler, if this is one. Neither fails.

@@ -23,6 +23,7 @@ fn State.step_logging(edit self, graph: Graph, focus: Focus, logging: Logging) -
     } else if @holders.has(handler) {
       @is_doubted = true
     }
+    :is_other_than_handler(slot) => if @is_handler(slot) { return :stops }
     :pass_guard(guard) => for attachment in copy @attachments {
       if attachment.logger is not none and attachment.logger == guard.logger {
         // A file that has been out of sight may have come back to be removed.
