@@ -799,3 +799,55 @@ test "a call in a set-up call's arguments can still fail" {
 
     """
 }
+
+test "calls that are written out separately each add their handler once" {
+  source = """
+    import logging, sys
+    def setup(name, path):
+        log = logging.getLogger(name)
+        log.addHandler(logging.FileHandler(path))
+        return log
+    def main():
+        audit = setup("audit", "audit.log")
+        for name in sys.argv:
+            audit.info(name)
+        errors = setup("errors", "errors.log")
+        errors.warning("done")
+    main()
+    """
+  expect run("two.py", [("two.py", source)]) == 0
+  expect Stdout.out == """
+    Read 1 script: 0 likely leaks, 0 that need an exception, 0 unexamined.
+
+    """
+}
+
+test "only the call that's in a loop piles handlers up" {
+  source = """
+    import logging, sys
+    def setup(name, path):
+        log = logging.getLogger(name)
+        log.addHandler(logging.FileHandler(path))
+        return log
+    audit = setup("audit", "audit.log")
+    for name in sys.argv:
+        setup(name, name + ".log")
+    """
+  expect run("mixed.py", [("mixed.py", source)]) == 1
+  expect Stdout.out == """
+    LIKELY LEAKS
+
+    mixed.py:8: the file from setup() is still open when line 4 adds another handler
+          8  calls a helper             | setup(name, name + ".log")
+          4  opens the file             | log.addHandler(logging.FileHandler(path))
+          4  keeps the file             | log.addHandler(logging.FileHandler(path))
+          5  returns                    | return log
+          7  goes round the loop again  | for name in sys.argv:
+          8  calls a helper             | setup(name, name + ".log")
+          4  adds another handler       | log.addHandler(logging.FileHandler(path))
+        Fix: add the handler just once, or remove and close it after use.
+
+    Read 1 script: 1 likely leak, 0 that need an exception, 0 unexamined.
+
+    """
+}
