@@ -168,3 +168,30 @@ test "a set-up method only can't fail on what's known to be logging's own" {
         f.close()
     """)
 }
+
+table Place | header: Str            | is_loop: Bool {
+  straight  | "if True:"             | false
+  branch    | "if ready():"          | false
+  managed   | "with lock:"           | false
+  for_loop  | "for p in paths:"      | true
+  fixed     | "for p in ('a', 'b'):" | true
+  waiting   | "while more():"        | true
+}
+
+// Each line of a function calls the one before it, and may do that in a comprehension.
+data Calling { place: Place, is_comprehension: Bool }
+type Callings = List<Calling> where 1 <= it.size <= 3
+
+fn caller(name: Str, callee: Str, callings: Callings) -> Text {
+  lines = callings.map(calling => {
+    call = if calling.is_comprehension { "[{callee}(p) for p in paths]" } else { "{callee}(p)" }
+    mark = if calling.place.is_loop or calling.is_comprehension { "# likely" } else { "" }
+    " {calling.place.header} {call}  {mark}\n"
+  })
+
+  "def {name}(p):\n" + lines.join("")
+}
+
+test "a call piles handlers up exactly if it's in a loop" (inner: Callings, outer: Callings) {
+  check(setup + caller("inner", "setup", inner) + caller("outer", "inner", outer) + "outer('a')")
+}
