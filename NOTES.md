@@ -59,7 +59,7 @@ None.
 - A file that's lost as an exception leaves `__init__` is reported at its open there. One that a later method opens is reported at the call of that method. If no such call is made, it's silent, unless an object may go out of sight.
 - An object that goes out of sight and is then closed anyway is clean, unless the script may replace its attribute without closing it.
 - A statement that may close or remove only some of a collection's items leaves every route through its start unexamined, even one that skips that part. Two keys are only known to differ if they're string or integer constants. A literal's or a comprehension's key that may repeat is only listed if there's no leak.
-- A file handler on a logger from `getLogger` is a leak if its `addHandler` runs again while it's open, and is silent if it's added once. It's unexamined if its function is never called or has callers that aren't followed, unless it's closed or shown to leak.
+- A file handler on a logger from `getLogger` is a leak if a route reaches its `addHandler` again through the same calls while it's open, as any loop does, even over a fixed tuple. Calls that are written out separately each add theirs once, whatever their arguments, which is silent. It's unexamined if its function is never called or has callers that aren't followed, unless it's closed or shown to leak.
 - `if not log.handlers` and `if not log.hasHandlers()` have a handler added once, if the logger's name is a literal, `__name__` or missing. Other names, and other uses of those two, leave it unexamined.
 - A loop that closes a collection's files is unexamined if a handler is waiting for one of those closes to fail.
 - Handlers that pile up, but are all closed later on every route, are silent.

@@ -4,7 +4,7 @@ import ./borders { Mention }
 import ./classes { Shape }
 import ./facts { Constant, Fact }
 import ./library { Opener }
-import ./loggers { Guard }
+import ./loggers { Guard, Written }
 import ./names { Names, Slot, UnitId }
 import ./thrown { Class, Setting, Thrown }
 
@@ -51,6 +51,7 @@ pub data Loan { slot: Slot, kind: KeeperKind, is_certain: Bool }
 
 // A call of one of the script's own functions. It goes on at `after`, or at `landing` if it raises.
 pub data Call {
+  written: Written,
   callee: UnitId,
   bindings: List<Binding>,
   filled: List<Slot>,  // the arguments that it may fill or empty
@@ -166,7 +167,7 @@ pub data Store { keeper: Slot, part: Part, value: Slot, name: Text, why: Text }
 // What's done to a logger. A logger's name is none if it isn't known.
 pub type Logging =
   | add(Addition)        // The edge can only be taken if the handler is the file.
-  | add_again(Addition)  // This one needs another handler, where the file was added earlier.
+  | add_again(Addition)  // This one needs another handler, where the same calls added the file.
   | add_other(Addition)  // This is taken otherwise.
   | remove(handler: Slot, logger: Text?)
   // The edge can't be taken if the slot holds the file, as a handler.
@@ -176,7 +177,7 @@ pub type Logging =
   | abandon              // The unit ends, and a caller that isn't followed may run it again.
 
 // A call of addHandler. Its `mark` is like a global that only this call uses.
-pub data Addition { mark: Slot, handler: Slot, logger: Text?, why: Text }
+pub data Addition { written: Written, mark: Slot, handler: Slot, logger: Text?, why: Text }
 
 pub const untold_test = "it's tested in a way that isn't followed"
 

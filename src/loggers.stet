@@ -6,7 +6,11 @@ import ./values { LoggerName, Values }
 // An `if not log.handlers` or an `if not log.hasHandlers()`.
 pub data Guard { logger: Text?, asks_parents: Bool, may_be_undone: Bool }
 
+// A call as it's written in the script. The graph has some twice, such as one in a loop's test.
+pub data Written { node: Int, is_in_loop: Bool }
+
 pub type Loggers {
+  looped: Set<Int> = Set(),         // the nodes that are part of a loop
   followed: Set<Int> = Set(),       // by the node of `log.addHandler`
   guards: Map<Int, Guard> = Map(),  // by the node of the `if`
   unsettling: Set<Int> = Set(),     // the uses of `.handlers` on a logger that may be any
@@ -29,6 +33,7 @@ pub fn Loggers.new(names: Names, values: Values) -> Loggers {
   census.visit(root)
 
   var loggers = census.loggers
+  loggers.find_loops(root, is_in_loop: false)
   for (callee, possible) in census.additions {
     if not possible.any(name => census.inspected.has(name)) { loggers.followed.add(callee.id) }
   }
@@ -48,6 +53,17 @@ pub fn Loggers.follows(self, callee: Node) -> Bool { @followed.has(callee.id) }
 pub fn Loggers.guard_at(self, statement: Node) -> Guard? { @guards.get(statement.id) }
 
 pub fn Loggers.is_unsettling(self, attribute: Node) -> Bool { @unsettling.has(attribute.id) }
+
+pub fn Loggers.written(self, call: Node) -> Written {
+  Written { node: call.id, is_in_loop: @looped.has(call.id) }
+}
+
+fn Loggers.find_loops(edit self, node: Node, is_in_loop: Bool) {
+  if is_in_loop { @looped.add(node.id) }
+  is_loop =
+    node.kind is :for_stmt | :async_for | :while_stmt or node.optional("generators") is not none
+  for child in node.children { @find_loops(child, is_in_loop or is_loop) }
+}
 
 // The one name that a logger may have, if that's known.
 pub fn fixed_name(possible: [LoggerName]) -> Text? {

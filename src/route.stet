@@ -11,7 +11,7 @@ import ./graph {
 import ./holders { Holders, Place }
 import ./knowledge { Knowledge }
 import ./library { Opener }
-import ./loggers { Guard }
+import ./loggers { Guard, Written }
 import ./names { Slot, UnitId }
 import ./thrown { Answer, Raised, Setting }
 
@@ -48,7 +48,7 @@ pub data State {
   keepers: List<Keeper> = [],  // in order
   blame: Blame = :opener,
   attachments: List<Attachment> = [],
-  is_piled_on: Bool = false,  // The addHandler that took the file has run again.
+  is_piled_on: Bool = false,  // The addHandler that took the file has run again, by the same calls.
   rising: Raised? = none,
   pending: List<(Slot, Pending)> = [],
   known: Knowledge = Knowledge(),
@@ -343,7 +343,9 @@ fn State.enters(self, graph: Graph, focus: Focus, entering: EdgeId) -> Bool {
 
 fn State.is_involved_in(self, graph: Graph, call: Call) -> Bool {
   @is_within(slot => call.involves(graph, slot))
-    or @attachments.any(attachment => call.involves(graph, attachment.mark))
+    or @attachments.any(
+      attachment => attachment.chain is not none and call.involves(graph, attachment.mark)
+    )
     or (not @attachments.is_empty()
       and graph.any_logger is some(mark)
       and call.involves(graph, mark))

@@ -42,8 +42,9 @@ write("collections", "def finish(files):\n for f in files: f.close()\n", *(
 ))
 write("one_list", "files = []\ntry:\n", " files.append(open('a'))\n" * 300, "finally:\n for f in files: f.close()\n")
 write("loggers", "import logging\n", *(
-    f"def f{i}(p):\n logging.getLogger('{i}').addHandler(logging.FileHandler(p))\n" + f"f{i}('a')\n" * (1 + i % 2) for i in range(200)
+    f"def f{i}(p):\n logging.getLogger('{i}').addHandler(logging.FileHandler(p))\n" + "for _ in x: " * (i % 2) + f"f{i}('a')\n" for i in range(200)
 ))
+write("log_files", "import logging\ndef setup(p): logging.getLogger(p).addHandler(logging.FileHandler(p))\n", "setup('a')\n" * 200)
 
 # Each is a right way to close many files in one `finally`.
 write("cleanups", *(
@@ -83,3 +84,4 @@ expect_counts lazy "0 0 0"
 expect_counts collections "0 3000 0"
 expect_counts one_list "0 0 0"
 expect_counts loggers "100 0 0"
+expect_counts log_files "0 0 0"

@@ -10,11 +10,38 @@ const setup = """
 
   """
 
-test "a handler is silent if it's added once, and a leak if its addHandler runs again" {
+test "a handler is a leak if its addHandler runs again through the same calls" {
   check(setup + "setup('a')\nwork()")
-  check(setup + "setup('a')  # likely\nsetup('b')")
+  check(setup + "setup('a')\nsetup('b')")
+  check(setup + "setup('a'); setup('a')")
+  check(setup + "try: setup('a'); work()\nexcept OSError: setup('b')")
   check(setup + "def main():\n for p in paths: setup(p)  # likely")
-  check(setup + "try: setup('a'); work()  # needs_exception\nexcept OSError: setup('b')")
+  check(
+    setup
+      + "for p in paths:\n try: setup(p); work(); break  # needs_exception\n except OSError: pass"
+  )
+  check(setup + "for p in paths:\n setup(p)\n break\nsetup('b')")
+}
+
+test "a call in a loop's test is the same call in every round" {
+  check(
+    setup + """
+      def attempt(): setup('a'); return True
+      is_first = True
+      while attempt() and is_first: is_first = False  # likely
+      """
+  )
+}
+
+test "one handler may be given to a helper by many calls" {
+  calls = List.filled_by(20, number => "if wanted{number}: attach(getLogger('{number}'), h)")
+  check("""
+    from logging import FileHandler, getLogger
+    def attach(log, handler): log.addHandler(handler)
+    h = FileHandler("a")
+    attach(getLogger(), h)
+    {calls.join("\n")}
+    """)
 }
 
 test "one handler may be added many times, and two may be added in two places" {
@@ -63,6 +90,7 @@ test "a handler is unexamined if its function is never called, or is called out 
   rest = each(
     "",
     "def main(): setup('a')",
+    "def main(): setup('a'); setup('b')",
     "setup('a'); pool.map(setup, paths)",
     "class Job:\n def run(self): setup('a')\nJob().run()",
   )
@@ -171,7 +199,7 @@ test "a set-up method only can't fail on what's known to be logging's own" {
 
 table Place | header: Str            | is_loop: Bool {
   straight  | "if True:"             | false
-  branch    | "if ready():"          | false
+  branch    | "if input():"          | false
   managed   | "with lock:"           | false
   for_loop  | "for p in paths:"      | true
   fixed     | "for p in ('a', 'b'):" | true

@@ -51,6 +51,7 @@ fn Builder.invoke(edit self, node: Node, callee: UnitId, given: [Argument]) -> S
   bindings = @bind(node, callee, given)
   filled = bindings.filter(pair => @filled.has(pair.parameter)).map(pair => pair.argument)
   call = Call {
+    written: @loggers.written(node),
     callee,
     bindings,
     filled,

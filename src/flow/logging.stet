@@ -73,7 +73,14 @@ fn Builder.logger_call(edit self, call: Node, logger: Slot) -> Slot? {
 
 fn Builder.add_handler(edit self, call: Node, handler: Argument, logger: Text?) {
   mark = Slot { ..@temporary(), owner: UnitId.at(@names.units, 0) }
-  addition = Addition { mark, handler: handler.value, logger, why: passed_to(call) }
+  addition = Addition {
+    written: @loggers.written(call),
+    mark,
+    handler: handler.value,
+    logger,
+    why: passed_to(call),
+  }
+
   (other, after) = (@point(), @point())
   @link(after, call.line, :logging(:add(addition)), :keeps)
   @link(other, call.line, :logging(:add_again(addition)), :adds_again)

@@ -1,19 +1,28 @@
 part of route
 
 // The file is a handler of a logger's, which logging closes at exit.
-pub data Attachment { mark: Slot, logger: Text?, is_unsettled: Bool = false }
+pub data Attachment {
+  mark: Slot,
+  chain: List<Written>?,  // It's none if the route can't come this way again.
+  logger: Text?,
+  is_unsettled: Bool = false,
+}
 
 fn State.step_logging(edit self, graph: Graph, focus: Focus, logging: Logging) -> Outcome {
   match logging {
     :add(addition) => {
       if not @is_handler(addition.handler) { return :stops }
-      @attachments.push_unique(Attachment { mark: addition.mark, logger: addition.logger })
+      @attachments.push_unique(Attachment {
+        mark: addition.mark,
+        chain: @chain_to(graph, addition),
+        logger: addition.logger,
+      })
     }
     :add_again(addition) => {
-      if @is_handler(addition.handler) or not @was_added_by(addition) { return :stops }
+      if @is_handler(addition.handler) or not @was_added_by(graph, addition) { return :stops }
       @is_piled_on = true
     }
-    :add_other(addition) => if @is_handler(addition.handler) or @was_added_by(addition) {
+    :add_other(addition) => if @is_handler(addition.handler) or @was_added_by(graph, addition) {
       return :stops
     }
     :remove(handler, logger) => if @is_file(handler) {
@@ -60,8 +69,15 @@ fn may_be_seen_by(attachment: Attachment, guard: Guard) -> Bool {
 
 fn State.is_handler(self, slot: Slot) -> Bool { @is_file(slot) and @opener() == :log_handler }
 
-fn State.was_added_by(self, addition: Addition) -> Bool {
-  @attachments.any(attachment => attachment.mark == addition.mark)
+fn State.was_added_by(self, graph: Graph, addition: Addition) -> Bool {
+  chain = @chain_to(graph, addition) else return false
+  @attachments.any(attachment => attachment.chain == chain)
+}
+
+// The calls by which the route has come to this addHandler, and then that one, if any is in a loop.
+fn State.chain_to(self, graph: Graph, addition: Addition) -> List<Written>? {
+  chain = @calls.map(entering => graph.call_at(entering).written) + [addition.written]
+  if chain.any(call => call.is_in_loop) { chain } else { none }
 }
 
 // Whether the file can be left to its logger. Once another is piled on it, the script has to close

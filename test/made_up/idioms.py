@@ -410,13 +410,15 @@ def added_handlers():
     ]
     calls = {"setup('a')": True, "setup('a'); setup('b')": True, "list(map(setup, 'ab'))": False}
     calls |= {"def main(): setup('a')\nmain(); main()": True, "for name in 'ab': setup(name)": True}
+    calls |= {"setup('a')\nfor name in 'bc': setup(name)": True, "def main(): setup('a')\nfor _ in 'ab': main()": True}
     for name, body, call in product(names, plain + guarded + vague, calls):
-        if "name ==" in body and call.startswith("for"):
+        if "name ==" in body and "for name" in call:
             continue  # What a string's items are isn't worked out.
         helper = f"def attach(log): {add}\n" * ("attach" in body)
         source = f"import logging\n{helper}def setup(name):\n log = logging.getLogger({name})\n {body}\n{call}"
         is_plain = calls[call] and (body in plain or body in guarded and names[name])
-        yield Case(source, may_be_unexamined=not is_plain, may_stay_open=1)
+        written_out = call.count("setup(") * max(call.count("main()") - 1, 1)  # Each of these may add its own.
+        yield Case(source, may_be_unexamined=not is_plain, may_stay_open=max(written_out, 1))
 
 
 @kind
