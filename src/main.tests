@@ -851,3 +851,64 @@ test "only the call that's in a loop piles handlers up" {
 
     """
 }
+
+test "a handler that's added under a test of a cache is unexamined" {
+  source = """
+    import logging, sys
+    loggers = \{}
+    def get_log(name):
+        if name in loggers:
+            return loggers[name]
+        log = logging.getLogger(name)
+        log.addHandler(logging.FileHandler(name + ".log"))
+        loggers[name] = log
+        return log
+    def get_audit():
+        log = logging.getLogger("audit")
+        if not getattr(log, "ready", False):
+            log.addHandler(logging.FileHandler("audit.log"))
+            log.ready = True
+        return log
+    for path in sys.argv:
+        get_log("job").info(path)
+    for path in sys.argv:
+        get_audit().info(path)
+    """
+  expect run("cached.py", [("cached.py", source)]) == 3
+  expect Stdout.out == """
+    UNEXAMINED
+    cached.py:17: can't tell whether this is closed: on line 4, it's not known whether the route can go this way, given an earlier test
+    cached.py:19: can't tell whether this is closed: on line 12, it's not known whether the route can go this way, given an earlier test
+
+    Read 1 script: 0 likely leaks, 0 that need an exception, 2 unexamined.
+
+    """
+}
+
+test "a test of a set that isn't added to doesn't excuse a handler" {
+  source = """
+    import logging, sys
+    SKIP = \{"tmp"}
+    done = set()
+    log = logging.getLogger("job")
+    for name in sys.argv:
+        if name not in SKIP:
+            log.addHandler(logging.FileHandler(name + ".log"))
+            done.add(name)
+    """
+  expect run("unguarded.py", [("unguarded.py", source)]) == 1
+  expect Stdout.out == """
+    LIKELY LEAKS
+
+    unguarded.py:7: this file is still open when line 7 adds another handler
+          7  opens the file             | log.addHandler(logging.FileHandler(name + ".log"))
+          7  keeps the file             | log.addHandler(logging.FileHandler(name + ".log"))
+          5  goes round the loop again  | for name in sys.argv:
+          6  takes this branch          | if name not in SKIP:
+          7  adds another handler       | log.addHandler(logging.FileHandler(name + ".log"))
+        Fix: add the handler just once, or remove and close it after use.
+
+    Read 1 script: 1 likely leak, 0 that need an exception, 0 unexamined.
+
+    """
+}
