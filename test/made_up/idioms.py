@@ -422,6 +422,64 @@ def added_handlers():
 
 
 @kind
+def cached_loggers():
+    """Adds a handler in a loop, under a home-made guard that does or doesn't remember the logger."""
+    start = [
+        "import argparse, logging",
+        "loggers, seen, names = {}, set(), []",
+        "spare = {}",
+        "state = argparse.Namespace(seen=set(), ready=False)",
+        "other = argparse.Namespace(seen=set(), ready=False)",
+        "class Logs: made = {}",
+        "def is_new(name): return name not in seen",
+        "def is_known(name, cache):\n if name in cache: return True\n return False",
+        "def remember(name, cache): cache[name] = True",
+        "def note(name): seen.add(name)",
+    ]
+
+    # Each test is true for a new logger. Some steps change that, and the rest only look as if they might.
+    in_dict = ["loggers[name] = log", "loggers.setdefault(name, log)", "loggers.update({name: log})", "remember(name, loggers)"]
+    in_dict = in_dict + ["cache = loggers; cache[name] = log", "loggers |= {name: log}"], ["spare[name] = log", "loggers.pop(name, 0)"]
+    in_set = ["seen.add(name)", "note(name)", "seen = seen | {name}"], ["seen.discard(name)", "names.append(name)", "seen = set()"]
+    on_log = ["log.ready = True", "setattr(log, 'ready', True)", "logging.getLogger(name).ready = True"]
+    on_log = on_log, ["log.steady = True", "other.ready = True"]
+    guards = {
+        "name not in loggers": in_dict,
+        "not loggers.get(name)": in_dict,
+        "loggers.get(name) is None": in_dict,
+        "not is_known(name, loggers)": in_dict,
+        "name not in seen": in_set,
+        "is_new(name)": in_set,
+        "not names.count(name)": (["names.append(name)", "names += [name]", "names.insert(0, name)"], ["names.sort()"]),
+        "not getattr(log, 'ready', False)": on_log,
+        "not hasattr(log, 'ready')": on_log,
+        "'ready' not in vars(log)": (on_log[0], ["other.ready = True"]),
+        "name not in state.seen": (["state.seen.add(name)"], ["seen.add(name)", "other.seen.add(name)"]),
+        "name not in Logs.made": (["Logs.made[name] = log"], ["spare[name] = log"]),
+    }
+    deciding = [
+        "if {test}: {add}; {step}",
+        "if {test}: {step}; {add}",
+        "if not ({test}): return log\n {add}\n {step}",
+        "if name and {test}: {add}\n {step}",
+        "is_first = {test}\n if is_first: {add}; {step}",
+        "is_first = False\n if {test}: is_first = True; {step}\n if is_first: {add}",
+        "if not ({test}):\n  if name: return log\n {add}; {step}",
+        "{add} if {test} else None\n {step}",
+        "if {test}: attach(log); {step}",
+    ]
+    idle = ["if {test}: {step}\n {add}", "{add}\n if {test}: {step}", "if {test}: {add}\n else: {step}"]
+    add = "log.addHandler(logging.FileHandler('data'))"
+    for (test, (working, useless)), shape in product(guards.items(), deciding + idle):
+        for step in working + useless:
+            body = shape.format(test=test, add=add, step=step)
+            helper = f"def attach(log): {add}\n" * ("attach" in body)
+            get_log = f"def get_log(name):\n global loggers, seen, names\n log = logging.getLogger(name)\n {body}"
+            source = "\n".join([*start, helper + get_log, "for _ in 'abc': get_log('job')"])
+            yield Case(source, may_be_unexamined="if it's closed", may_stay_open=1)
+
+
+@kind
 def set_up_calls():
     """Sets logging up while a handler or a file is open, or takes a step that looks like that and fails."""
     start = [
