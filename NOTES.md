@@ -1,7 +1,8 @@
 # Notes
 
 ## Open questions about the spec
-None.
+- Is a route excused if it gets past a cache's test without looking at the cache, as with `if force or name not in seen`, or if it misses the change? I took it not to be. It's a leak, and the route that does both is listed as unexamined too.
+- Does `try: return loggers[name]` with an `except` count as a test of a cache? I took it to, since otherwise a handler that's added once would be called a leak, against rule 14.
 
 ## Rules that must always hold
 1. A file that's closed on every route is never reported as a leak.
@@ -65,3 +66,4 @@ None.
 - Handlers that pile up, but are all closed later on every route, are silent.
 - A handler's leak has the fix "give the handler to a logger straight away, or close it in a `finally`", wherever it's kept, unless it piles up.
 - logging's `getLogger`, `Formatter`, `Filter` and `StreamHandler` don't fail, whatever file is open, and nor do `setLevel`, `setFormatter` and `addFilter` on a logger or one of logging's handlers, or the lookup of a level such as `logging.DEBUG`. A call in their arguments still can.
+- A route that adds a handler again is unexamined if, between the two, a test that decides whether the `addHandler` runs looks at a dict, set, list or attribute, and the script adds to that or sets it. Removing an item doesn't count, and nor does a collection that's made afresh in the variable that's tested. No other test excuses it, and no other file is excused.

@@ -199,6 +199,7 @@ fn drop_idle_doubts(graph: Graph, edit verdicts: Map<EdgeId, Verdict>) {
     unsure = verdict.unsure else continue
     is_idle = match graph.edges[unsure.doubt else continue].action {
       :keeping(:set_item(_, _, true)) => verdict.leak is not none
+      :logging(:add_again(_)) => false  // It's about this call, and a leak may be another's.
       :logging(_) => unsure.edges.any(
         id => graph.edges[id].action is :logging(:add(addition)) and piling.has(addition.mark)
       )

@@ -2,6 +2,7 @@
 import ./graph { Edge, EdgeId, Graph, untold_test }
 import ./names { Names, Slot, UnitId }
 import ./report { Finding, Step }
+import ./route { Focus, State }
 import ./search { Route, Verdict }
 
 pub data Explainer { path: Str, lines: [Text], names: read Names, graph: read Graph }
@@ -65,7 +66,8 @@ fn Explainer.finding(self, site: EdgeId, route: Route) -> Finding {
       @graph.edges[cause].action is :keeping(:keep(_) | :fail_to_keep(_)) | :logging(:add(_))
     source = if is_stored { @graph.edges[@site_before(route, cause) else site].line } else { line }
     is_kept = edges.any(edge => edge.action is :keeping(:keep(_)))
-    return @doubted(source, @graph.edges[cause], route.guesses.has(id), is_kept)
+    edge = Edge { ..@graph.edges[cause], line: @line_of(site, route, cause) }
+    return @doubted(source, edge, route.guesses.has(id), is_kept)
   }
 
   last = edges[edges.size - 1]
@@ -106,6 +108,25 @@ fn Explainer.cause_of(self, route: Route, doubt: EdgeId) -> EdgeId {
   }
 
   doubt
+}
+
+// A doubt about a handler that's added again is put down to the test that excuses it.
+fn Explainer.line_of(self, site: EdgeId, route: Route, cause: EdgeId) -> Int {
+  :logging(:add_again(addition)) = @graph.edges[cause].action else return @graph.edges[cause].line
+  focus = Focus {
+    unit: @graph.edges[site].unit,
+    site,
+    remembered: :only(Set()),
+    entered: route.entered,
+  }
+
+  var state = State.at_start(@graph, focus)
+  for id in route.edges {
+    _ = state.step(@graph, focus, id)
+    if state.is_piled_on { break }
+  }
+
+  state.excuse_for(@graph, addition) else panic("that's why it raised a doubt")
 }
 
 // Where the file came from, as seen by the function that takes this step. Many callers may share a
@@ -169,7 +190,8 @@ fn Explainer.doubted(self, line: Int, edge: Edge, is_guess: Bool, is_kept: Bool)
       )
     }
     :open(_, _) => "it isn't known whether what's opened is a file"
-    :assume(_, _) => "it's not known whether the route can go this way, given an earlier test"
+    :assume(_, _) | :logging(:add_again(_)) =>
+      "it's not known whether the route can go this way, given an earlier test"
     :pack(_, _) | :spill(_) | :keeping(:borrow(_)) => "it's in a tuple that's used as a collection"
     :keeping(:set_item(_, _, _)) => "an item is set that may already hold it"
     :logging(:add(addition)) => addition.why

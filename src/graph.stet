@@ -1,6 +1,7 @@
 // A script's control flow graph. Its points are moments between two actions, and its edges are the
 // actions, so a route is a list of edges.
 import ./borders { Mention }
+import ./caches { Look, Use }
 import ./classes { Shape }
 import ./facts { Constant, Fact }
 import ./library { Opener }
@@ -26,6 +27,8 @@ pub data Graph {
   stretches: List<Stretch> = [],  // in order, and only if a collection is followed
   raids: Map<(EdgeId, EdgeId), EdgeId> = Map(),  // by the `look_ahead`, and the collection's `make`
   any_logger: Slot? = none,  // the mark of every `unsettle`, in a script whose loggers are followed
+  any_cache: Slot? = none,  // that of every `use_caches`
+  guards: Map<Int, Map<Look, Int>> = Map(),  // as in Caches
   mentions: List<Mention> = [],
   gaps: List<Gap> = [],
   handing_sites: Set<EdgeId> = Set(),  // those whose file can outlive their unit, found so far
@@ -172,7 +175,8 @@ pub type Logging =
   | remove(handler: Slot, logger: Text?)
   // The edge can't be taken if the slot holds the file, as a handler.
   | is_other_than_handler(Slot)
-  | pass_guard(Guard)    // The logger is found to have no handlers.
+  | pass_guard(Guard)  // The logger is found to have no handlers.
+  | use_caches(List<(Look, Use)>)
   | unsettle(why: Text)  // Any handler may be removed or closed here.
   | abandon              // The unit ends, and a caller that isn't followed may run it again.
 

@@ -353,6 +353,10 @@ const mutators = """
 
 pub fn is_mutator(method: Str) -> Bool { is_among(method, mutators) }
 
+pub fn adds_items(method: Str) -> Bool {
+  is_among(method, "append appendleft extend insert add update setdefault __setitem__")
+}
+
 // A list's and a dict's methods that may get at its items, and leave it as it is.
 pub fn is_collection_reader(name: Str) -> Bool { is_among(name, "values items get copy") }
 

@@ -8,7 +8,7 @@ import ./values { Values }
 pub type Cell = variable(Slot) | result(UnitId) | attribute(Text)
 
 pub type Origins {
-  given: Map<Cell, List<Node>> = Map(),     // arguments, defaults, and what's returned or stored
+  by_cell: Map<Cell, List<Node>> = Map(),   // arguments, defaults, and what's returned or stored
   callees: Map<Int, List<UnitId>> = Map(),  // by the call's node
 }
 
@@ -52,25 +52,32 @@ pub fn Origins.trace(self, names: Names, expression: Node) -> Trace {
   trace
 }
 
+// The script's functions that a call may run. A class's is its __init__.
+pub fn Origins.callees_of(self, call: Node) -> [UnitId] { @callees.get(call.id) else [] }
+
+pub fn Origins.given(self, cell: Cell) -> [Node] { @by_cell.get(cell) else [] }
+
 // The cells that this expression itself reads.
-fn Origins.cells_in(self, names: Names, node: Node) -> List<Cell> {
+pub fn Origins.cells_in(self, names: Names, node: Node) -> List<Cell> {
   match node.kind {
     :identifier => if names.slot(node, node.word()) is some(slot) { [:variable(slot)] } else { [] }
     :attribute => [:attribute(node.word())]
-    :call => @callees.get(node.id)?.map(unit => Cell.result(unit)) else []
+    :call => @callees_of(node)
+      .filter(unit => names.units[unit].node.word() != "__init__")
+      .map(unit => Cell.result(unit))
     else => []
   }
 }
 
 // The expressions that the script gives the cell, and whether those account for its value.
 fn Origins.given_to(self, names: Names, cell: Cell) -> (List<Node>, Bool) {
-  var given = copy (@given.get(cell) else [])
+  var given = copy @given(cell)
   var is_all = cell is :variable(_) or not given.is_empty()
   :variable(slot) = cell else return (given, is_all)
   for source in names.variables[slot.number].sources {
     match source {
       :assigned(value) | :item(value) => given.push(value)
-      :parameter(_) => if not @given.has(cell) { is_all = false }
+      :parameter(_) => if not @by_cell.has(cell) { is_all = false }
       :deleted => {}
       :imported(_) | :defined(_) | :receiver(_) | :other => is_all = false
     }
@@ -80,7 +87,7 @@ fn Origins.given_to(self, names: Names, cell: Cell) -> (List<Node>, Bool) {
 }
 
 fn Tracer.give(edit self, cell: Cell, value: Node) {
-  @origins.given.get_or_insert(cell, []).push(value)
+  @origins.by_cell.get_or_insert(cell, []).push(value)
 }
 
 fn Tracer.visit_unit(edit self, unit: UnitId, node: Node) {
@@ -121,14 +128,10 @@ fn Tracer.store(edit self, target: Node, value: Node, unit: UnitId) {
 
 fn Tracer.visit_call(edit self, call: Node) {
   callee = call.child("func")
-  if @meanings.class_named(@names, callee) is some(class) {
-    if @names.method(class, "__init__") is some(unit) { @bind(call, unit, 1) }
-    return
-  }
-
   var reached = @meanings.of(@names, callee).filter_map(meaning => match meaning {
     :function(unit) => (unit, 0)
     :method(unit) => (unit, 1)
+    :class(class) => (try @names.method(class, "__init__"), 1)
     else => none
   })
 

@@ -1,7 +1,9 @@
 // Follows one file along one route. `State.step` is the only place that says what an edge does.
+part route/caches
 part route/keepers
 part route/loggers
 
+import ./caches { Look, Use }
 import ./classes { Shape }
 import ./facts
 import ./graph {
@@ -349,6 +351,9 @@ fn State.is_involved_in(self, graph: Graph, call: Call) -> Bool {
     or (not @attachments.is_empty()
       and graph.any_logger is some(mark)
       and call.involves(graph, mark))
+    or (graph.any_cache is some(mark)
+      and call.involves(graph, mark)
+      and @attachments.any(attachment => attachment.is_watching(graph)))
 }
 
 // Whether one waits for a failed close(), here or around a call that the route is in. A summary has

@@ -69,6 +69,7 @@ fn touched(graph: Graph, action: Action, tuples: Set<Slot>, keepers: Set<Slot>) 
     :logging(:add(addition)) => [addition.mark, addition.handler]
     :logging(:remove(handler, _)) => [handler]
     :logging(:unsettle(_)) if graph.any_logger is some(mark) => [mark]
+    :logging(:use_caches(_)) if graph.any_cache is some(mark) => [mark]
     :pack(_, items) => items
     :enter(call) => call.bindings.map(binding => binding.argument)
     else => []

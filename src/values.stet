@@ -126,6 +126,12 @@ fn Solver.note_closed(edit self, node: Node) {
   for child in node.children { @note_closed(child) }
 }
 
+pub fn makes_collection(node: Node) -> Bool {
+  node.kind is :list | :dict | :set | :list_comp | :dict_comp | :set_comp
+    or (node.kind == :call
+      and library.is_among(node.child("func").word(), "list dict set deque defaultdict"))
+}
+
 pub fn makes_dict(collection: Node) -> Bool {
   collection.kind is :dict | :dict_comp or collection.optional("func")?.word() == "dict"
 }

@@ -2,6 +2,7 @@ part of flow
 
 // Adds the edges that work out an expression, and returns the slot that then holds its value.
 fn Builder.value(edit self, node: Node) -> Slot {
+  @note_caches(node)
   if @constant_of(node) is some(constant) { return @constant(node.line, constant) }
   if @is_condition(node) { return @truth(node) }
   if @collections.get(node.id) is some(name) { return @collection(node, copy name) }
@@ -139,6 +140,7 @@ fn Builder.attribute(edit self, node: Node) -> Slot {
 fn Builder.object_of(edit self, attribute: Node) -> Slot {
   @check_logging(attribute)
   object = attribute.child("value")
+  @note_caches(object)
   if object.kind == :identifier and @read_variable(object) is some(slot) { return slot }
   if @meanings.external_name(@names, object) is none { @value(object) } else { @recalled(object) }
 }

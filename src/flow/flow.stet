@@ -19,6 +19,7 @@ part sweeps
 part logging
 
 import /src/borders { Mention }
+import /src/caches { Caches }
 import /src/classes
 import /src/facts { Bound, Constant, Fact, Test }
 import /src/graph {
@@ -32,7 +33,7 @@ import /src/names { Names, Slot, UnitId }
 import /src/origins { Origins }
 import /src/thrown { Class, Setting }
 import /src/tree { Node }
-import /src/values { Values }
+import /src/values { Values, makes_collection }
 
 // A statement that a jump has to take into account.
 type Frame = loop_body(next: Point, after: Point) | handlers(landing: Point) | cleanup(Cleanup)
@@ -55,6 +56,7 @@ type Builder {
   values: Values,
   origins: Origins,
   loggers: Loggers,
+  caches: Caches,
   collections: Map<Int, Text>,  // the variable in which each one that's followed is made
   imported: Set<Text>,
   graph: Graph,
@@ -86,8 +88,11 @@ type Builder {
 pub fn build(names: Names, outside: Outside = Outside {}) -> Graph {
   meanings = Meanings(names)
   values = Values(names, meanings)
+  (origins, loggers) = (Origins(names, meanings, values), Loggers(names, values))
+  caches = Caches(names, meanings, values, origins, loggers)
   graph = Graph {
     exits: [[]],
+    guards: caches.guards,
     classes: classes.followed(names, meanings, values, outside.used_globals),
   }
 
@@ -96,10 +101,11 @@ pub fn build(names: Names, outside: Outside = Outside {}) -> Graph {
   var builder = Builder {
     names,
     outside,
-    origins: Origins(names, meanings, values),
     meanings,
     collections: values.file_collections(),
-    loggers: Loggers(names, values),
+    origins,
+    loggers,
+    caches,
     values,
     imported: names.imported_words(),
     graph,
@@ -115,6 +121,7 @@ pub fn build(names: Names, outside: Outside = Outside {}) -> Graph {
   builder.closes_through_cursors = has_node(root, node => builder.may_close_through_cursor(node))
   builder.graph.has_loose_pipe = outside.has_loose_pipe or builder.has_loose_pipe(root)
   if not builder.loggers.is_empty() { builder.graph.any_logger = builder.temporary() }
+  if not builder.graph.guards.is_empty() { builder.graph.any_cache = builder.temporary() }
   builder.find_filled_parameters(root)
   for _, shape in builder.graph.classes { builder.kept_names.add_all(shape.kept) }
   if builder.imported.has("asyncio") { builder.find_waits(root) }

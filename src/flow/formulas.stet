@@ -159,12 +159,6 @@ fn Builder.disturb_argument(edit self, argument: Argument) {
   @disturb(node, argument.value, if is_collection { :contents } else { :part(graph.any_input) })
 }
 
-fn makes_collection(node: Node) -> Bool {
-  node.kind is :list | :dict | :set | :list_comp | :dict_comp | :set_comp
-    or (node.kind == :call
-      and library.is_among(node.child("func").word(), "list dict set deque defaultdict"))
-}
-
 // Stores to an attribute or an item.
 fn Builder.store_inside(edit self, target: Node, value: Slot) {
   object = target.child("value")

@@ -90,6 +90,11 @@ fn Builder.add_handler(edit self, call: Node, handler: Argument, logger: Text?) 
   @join(after)
 }
 
+// Call this for each expression that's worked out, and each target that's stored to.
+fn Builder.note_caches(edit self, node: Node) {
+  if @caches.uses.get(node.id) is some(uses) { @emit(node.line, :logging(:use_caches(copy uses))) }
+}
+
 // Raises a doubt where a call, or a use of `.handlers`, may take away any logger's handlers.
 fn Builder.check_logging(edit self, node: Node) {
   if not @graph.has_loggers() { return }

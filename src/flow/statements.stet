@@ -99,6 +99,7 @@ fn Builder.update(edit self, node: Node) {
 }
 
 fn Builder.store(edit self, target: Node, value: Slot) {
+  @note_caches(target)
   match target.kind {
     :identifier => {
       variable = @variable(target, target.word())

@@ -6,23 +6,24 @@ pub data Attachment {
   chain: List<Written>?,  // It's none if the route can't come this way again.
   logger: Text?,
   is_unsettled: Bool = false,
+  vigil: Vigil = :watching([]),
 }
 
 fn State.step_logging(edit self, graph: Graph, focus: Focus, logging: Logging) -> Outcome {
   match logging {
     :add(addition) => {
       if not @is_handler(addition.handler) { return :stops }
-      @attachments.push_unique(Attachment {
-        mark: addition.mark,
-        chain: @chain_to(graph, addition),
-        logger: addition.logger,
-      })
+      chain = @chain_to(graph, addition)
+      if chain is not none { @attachments.retain(attachment => attachment.chain != chain) }
+      @attachments.push_unique(Attachment { mark: addition.mark, chain, logger: addition.logger })
     }
     :add_again(addition) => {
-      if @is_handler(addition.handler) or not @was_added_by(graph, addition) { return :stops }
+      if @is_handler(addition.handler) or @added_by(graph, addition) is none { return :stops }
+      if not @is_piled_on and @excuse_for(graph, addition) is not none { @is_doubted = true }
       @is_piled_on = true
     }
-    :add_other(addition) => if @is_handler(addition.handler) or @was_added_by(graph, addition) {
+    :add_other(addition) => if @is_handler(addition.handler)
+        or @added_by(graph, addition) is not none {
       return :stops
     }
     :remove(handler, logger) => if @is_file(handler) {
@@ -42,6 +43,9 @@ fn State.step_logging(edit self, graph: Graph, focus: Focus, logging: Logging) -
       } else if may_be_seen_by(attachment, guard) {
         @is_doubted = true
       }
+    }
+    :use_caches(uses) => for edit attachment in @attachments {
+      for (look, use) in uses { attachment.note(graph, look, use) }
     }
     :unsettle(_) => for edit attachment in @attachments {
       attachment.is_unsettled = true
@@ -69,9 +73,9 @@ fn may_be_seen_by(attachment: Attachment, guard: Guard) -> Bool {
 
 fn State.is_handler(self, slot: Slot) -> Bool { @is_file(slot) and @opener() == :log_handler }
 
-fn State.was_added_by(self, graph: Graph, addition: Addition) -> Bool {
-  chain = @chain_to(graph, addition) else return false
-  @attachments.any(attachment => attachment.chain == chain)
+fn State.added_by(self, graph: Graph, addition: Addition) -> read Attachment? {
+  chain = try @chain_to(graph, addition)
+  @attachments.first_where(attachment => attachment.chain == chain)
 }
 
 // The calls by which the route has come to this addHandler, and then that one, if any is in a loop.
