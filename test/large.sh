@@ -45,6 +45,13 @@ write("loggers", "import logging\n", *(
     f"def f{i}(p):\n logging.getLogger('{i}').addHandler(logging.FileHandler(p))\n" + "for _ in x: " * (i % 2) + f"f{i}('a')\n" for i in range(200)
 ))
 write("log_files", "import logging\ndef setup(p): logging.getLogger(p).addHandler(logging.FileHandler(p))\n", "setup('a')\n" * 200)
+write("set_up", "import logging\n", *(
+    f"class C{i}:\n def __init__(self): self.log = logging.getLogger(); self.log.setLevel(0)\n" for i in range(3000)
+))
+write("cached", "import logging\n", *(
+    f"c{i} = set()\ndef f{i}(p):\n if p in c{i}: return\n logging.getLogger(p).addHandler(logging.FileHandler(p))\n c{i}.add(p)\n"
+    for i in range(100)
+), "for p in x:\n", *(f" f{i}(p)\n" for i in range(100)))
 
 # Each is a right way to close many files in one `finally`.
 write("cleanups", *(
@@ -85,3 +92,5 @@ expect_counts collections "0 3000 0"
 expect_counts one_list "0 0 0"
 expect_counts loggers "100 0 0"
 expect_counts log_files "0 0 0"
+expect_counts set_up "0 0 0"
+expect_counts cached "0 0 100"

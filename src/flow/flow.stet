@@ -78,6 +78,7 @@ type Builder {
   close_errors: Map<Slot, Slot> = Map(),  // for each variable that a `finally` closes
   filled: Set<Slot> = Set(),  // the parameters that their function may fill or empty
   waits: Map<Int, Node> = Map(),  // the asyncio.wait_for() that each call is given to
+  logging_attributes: Map<Text, Bool> = Map(),  // whether each only holds a logger or a handler
   closes_through_cursors: Bool = false,
   is_in_loop_test: Bool = false,
   awaited: Int? = none,          // the node after the latest `await`

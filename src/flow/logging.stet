@@ -26,7 +26,19 @@ fn Builder.set_up_method(edit self, call: Node, object: Slot, arguments: [Argume
   @unknown(call.line)
 }
 
-fn Builder.is_logger_or_handler(self, node: Node) -> Bool {
+// Many classes may share an attribute such as `self.log`, so each is only traced once.
+fn Builder.is_logger_or_handler(edit self, node: Node) -> Bool {
+  if node.kind != :attribute or @origins.given(:attribute(node.word())).is_empty() {
+    return @comes_from_logging(node)
+  }
+
+  if @logging_attributes.get(node.word()) is some(answer) { return answer }
+  answer = @comes_from_logging(node)
+  @logging_attributes[node.word()] = answer
+  answer
+}
+
+fn Builder.comes_from_logging(self, node: Node) -> Bool {
   ends = @origins.trace(@names, node).ends
   not ends.is_empty() and ends.all(end => {
     callee = end.optional("func") else return @meanings.external_name(@names, end) == "logging.root"
