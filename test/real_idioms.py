@@ -9,6 +9,7 @@ import builtins
 import collections
 import concurrent.futures
 import dbm
+import importlib
 import os
 import pathlib
 import re
@@ -20,6 +21,10 @@ from made_up.idioms import KINDS
 
 PRELUDE = "from inputs import x\n"
 SPARE = 99  # a descriptor that a script may close, or not
+
+# Many scripts import these, which is slow if each run has to load them.
+for module in ["argparse", "logging.handlers", "shelve", "sqlite3", "tarfile"]:
+    importlib.import_module(module)
 
 
 class Database(dict):
