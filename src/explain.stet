@@ -87,7 +87,7 @@ fn Explainer.finding(self, site: EdgeId, route: Route) -> Finding {
 
   // A handler that's in a collection has its own fix, unless it piles up.
   has_own_fix = edges[opened].action is :open(_, :log_handler) and again is none
-  shared_fix = if has_own_fix { none } else { @collection_fix(site, edges) }
+  for_collection = if has_own_fix { none } else { @collection_fix(site, edges) }
 
   Finding {
     rank: if raised is none { :likely } else { :needs_exception },
@@ -95,7 +95,7 @@ fn Explainer.finding(self, site: EdgeId, route: Route) -> Finding {
     line,
     message: "{@subject(edges[start])} {@fate(loss, last)}",
     trail,
-    fix: shared_fix else @fix(loss, edges[start], edges[opened], last),
+    fix: for_collection else @fix(loss, edges[start], edges[opened], last),
   }
 }
 

@@ -1,7 +1,7 @@
 part of route
 
 // What has happened to the caches in a handler's guards, since the handler was added.
-pub type Vigil =
+pub type CacheHistory =
   | watching(List<(Look, Use)>)  // the latest use of each that still matters, in order
   | excused(line: Int)  // The test on this line has looked at one, and the script has changed it.
 
@@ -9,10 +9,10 @@ pub type Vigil =
 // a change after the look counts too, and stands for the one that the earlier round made.
 fn Attachment.note(edit self, graph: Graph, look: Look, use: Use) {
   line = @guards(graph).filter_map(guards => guards.get(look)).first() else return
-  :watching(latest) = edit @vigil else return
+  :watching(latest) = edit @history else return
   earlier = latest.first_where(((other, _)) => other == look)?.1
   match (earlier, use) {
-    (some(:changes), :looks) | (some(:looks), :changes) => @vigil = :excused(line)
+    (some(:changes), :looks) | (some(:looks), :changes) => @history = :excused(line)
     (some(:renews), :looks) => {}  // The earlier round had another collection.
     else => {
       latest.retain(((other, _)) => other != look)
@@ -27,10 +27,10 @@ fn Attachment.guards(self, graph: Graph) -> List<read Map<Look, Int>> {
 }
 
 fn Attachment.is_watching(self, graph: Graph) -> Bool {
-  @vigil is :watching(_) and not @guards(graph).is_empty()
+  @history is :watching(_) and not @guards(graph).is_empty()
 }
 
 // The line of the test that may keep this addHandler from running again.
 pub fn State.excuse_for(self, graph: Graph, addition: Addition) -> Int? {
-  if @added_by(graph, addition)?.vigil is some(:excused(line)) { line } else { none }
+  if @added_by(graph, addition)?.history is some(:excused(line)) { line } else { none }
 }

@@ -6,7 +6,7 @@ pub data Attachment {
   chain: List<Written>?,  // It's none if the route can't come this way again.
   logger: Text?,
   is_unsettled: Bool = false,
-  vigil: Vigil = :watching([]),
+  history: CacheHistory = :watching([]),
 }
 
 fn State.step_logging(edit self, graph: Graph, focus: Focus, logging: Logging) -> Outcome {
