@@ -475,8 +475,10 @@ def cached_loggers():
             body = shape.format(test=test, add=add, step=step)
             helper = f"def attach(log): {add}\n" * ("attach" in body)
             get_log = f"def get_log(name):\n global loggers, seen, names\n log = logging.getLogger(name)\n {body}"
-            source = "\n".join([*start, helper + get_log, "for _ in 'abc': get_log('job')"])
-            yield Case(source, may_be_unexamined="if it's closed", may_stay_open=1)
+            source = "\n".join([*start, helper + get_log, ""])
+            yield Case(source + "for _ in 'abc': get_log('job')", may_be_unexamined="if it's closed", may_stay_open=1)
+            if shape == deciding[0] and step == working[0]:  # With no loop, a guard is no cause for doubt.
+                yield Case(source + "get_log('job')", may_stay_open=1)
 
 
 @kind
