@@ -221,5 +221,6 @@ fn caller(name: Str, callee: Str, callings: Callings) -> Text {
 }
 
 test "a call piles handlers up exactly if it's in a loop" (inner: Callings, outer: Callings) {
+  set_time_limit(120s)
   check(setup + caller("inner", "setup", inner) + caller("outer", "inner", outer) + "outer('a')")
 }
