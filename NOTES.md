@@ -1,12 +1,13 @@
 # Notes
 
 ## Open questions about the spec
-- Is a route excused if it gets past a cache's test without looking at the cache, as with `if force or name not in seen`, or if it misses the change? I took it not to be. It's a leak, and the route that does both is listed as unexamined too.
-- Does `try: return loggers[name]` with an `except` count as a test of a cache? I took it to, since otherwise a handler that's added once would be called a leak, against rule 14.
+- Are excluded scripts still read? I took them to be, for what they mean to the other scripts. Otherwise dropping a file from a helper in `vendor` would get the all-clear, against rules 2 and 3, and a global that `scratch.py` closes would be called a leak, against rule 1. So `--exclude` saves no time, and a finding in my own script may name an excluded one.
+- Should a script be listed if it imports an excluded one that can't be read or parsed? I took it not to be, since that would bring the excluded finding back. Its calls of that script's helpers then pass, as if I hadn't given that script.
+- Is a folder that I give unexamined if all its scripts are excluded? I took it not to be, since it does have scripts. That's "Read 0 scripts" and exit 0.
 
 ## Rules that must always hold
 1. A file that's closed on every route is never reported as a leak.
-2. Silence can be trusted: a file that may stay open is reported, and whatever couldn't be parsed or followed is listed as unexamined.
+2. Silence can be trusted: a file that may stay open is reported, and whatever couldn't be parsed or followed is listed as unexamined. Only what I exclude is let off, here and in the rules below.
 3. A file that's returned is the caller's to close. The helper isn't blamed, and a caller that drops it is.
 4. A trail is a route that the script can take, from the open to where the file is lost.
 5. Likely leaks come before those that need an exception.
@@ -20,6 +21,8 @@
 13. Closing one object or collection never counts as closing a file that only another holds.
 14. A handler that's added once and left on its logger, with nothing that can fail between its open and its `addHandler`, is never reported as a leak.
 15. The fix for a handler never tells me to use it in a `with`.
+16. No finding is listed for an excluded script, link or folder.
+17. Without `--exclude`, nothing is left out. With it, a script that isn't excluded has the same findings as without.
 
 ## Other rules
 - A sqlite3 connection counts as a file in all of these rules. Only `":memory:"` written in the call itself opens nothing, and not a variable that holds it, or a `file:` URI.
@@ -54,6 +57,9 @@
 - Calls of generators, decorated functions and overridden or inherited methods aren't followed, and nor are recursive calls or those with `*` or `**`.
 - In a folder, a script is a file that ends in .py or .pyw, or whose #! line mentions python. .git, .hg, .svn and __pycache__ are skipped. A link to a folder, a link that leads outside, and a folder with no scripts are unexamined.
 - Paths that differ only by `./` parts or repeated slashes are one script, which is reported and counted once, under the first spelling met. One that can't be read is listed once too.
+- A script that one path excludes and another doesn't is reported under the first spelling met, even if that's the excluded one.
+- A link is excluded by its own name and place, and not by where it leads.
+- A NAME that looks like an option has to be joined to `--exclude`, as in `--exclude=-old`. Otherwise it counts as missing.
 - Python 2, and syntax that's newer than 3.11, are unexamined.
 - A file that a method stores in `self.name` belongs to its object, and whoever makes the object must close it. Replacing the attribute loses it, and so does an exception that leaves `__init__`. It's unexamined if the script never makes one, another script uses the class, or the class has a base other than `object`, a subclass, a decorator or `__del__`.
 - A list or a dict that's made in a variable holds the files that a literal, a comprehension, `append` or setting an item puts there, and a loop that does nothing but close each one closes them all. Removing or closing only some, passing it to code that isn't followed, and setting an item that may hold an open file without a `key not in` are unexamined.
@@ -66,4 +72,4 @@
 - Handlers that pile up, but are all closed later on every route, are silent.
 - A handler's leak has the fix "give the handler to a logger straight away, or close it in a `finally`", wherever it's kept, unless it piles up.
 - logging's `getLogger`, `Formatter`, `Filter` and `StreamHandler` don't fail, whatever file is open, and nor do `setLevel`, `setFormatter` and `addFilter` on a logger or one of logging's handlers, or the lookup of a level such as `logging.DEBUG`. A call in their arguments still can.
-- A route that adds a handler again is unexamined if, between the two, a test that decides whether the `addHandler` runs looks at a dict, set, list or attribute, and the script adds to that or sets it. Removing an item doesn't count, and nor does a collection that's made afresh in the variable that's tested. No other test excuses it, and no other file is excused.
+- A route that adds a handler again is unexamined if, between the two, a test that decides whether the `addHandler` runs looks at a dict, set, list or attribute, and the script adds to that or sets it. Removing an item doesn't count, and nor does a collection that's made afresh in the variable that's tested. A `try` that begins with a lookup counts as a test. A route that gets past the test without looking at the cache, or that misses the change, is a leak. No other test excuses it, and no other file is excused.
