@@ -1,3 +1,4 @@
+import file_details
 import system { FakeDisk, FakeEnv, FakeLog, FakeStdout }
 
 with Env = FakeEnv.new(),
@@ -909,6 +910,126 @@ test "a test of a set that isn't added to doesn't excuse a handler" {
         Fix: add the handler just once, or remove and close it after use.
 
     Read 1 script: 1 likely leak, 0 that need an exception, 0 unexamined.
+
+    """
+}
+
+const leaky = "f = open(\"data.txt\")\n"
+const tidy = "with open(\"data.txt\") as f:\n    print(f.read())\n"
+const python_2 = "print \"hello\"\n"
+
+// The report's first section, if each of the scripts is `leaky`.
+fn leaks_in(paths: [Str]) -> Text {
+  "LIKELY LEAKS\n\n"
+    + paths
+      .map(path => """
+        {path}:1: this file is still open when the script ends
+              1  opens the file   | f = open("data.txt")
+              1  reaches the end  | f = open("data.txt")
+            Fix: open it in a `with` statement, which closes it on every route.
+
+
+        """)
+      .join("")
+}
+
+test "what's in an excluded folder isn't reported or counted" {
+  files = [
+    ("jobs/run.py", tidy),
+    ("jobs/vendor/lib.py", leaky),
+    ("jobs/vendor/deep/ancient.py", python_2),
+  ]
+  expect run(each("--exclude vendor jobs", "jobs --exclude=vendor"), files) == 0
+  expect Stdout.out == "Read 1 script: 0 likely leaks, 0 that need an exception, 0 unexamined.\n"
+}
+
+test "several names may be excluded, at any depth" {
+  files = [
+    ("jobs/run.py", leaky),
+    ("jobs/scratch.py", leaky),
+    ("jobs/sales/scratch.py", python_2),
+    ("jobs/sales/old/first.py", leaky),
+    ("jobs/sales/total.py", tidy),
+  ]
+  expect run("--exclude old jobs --exclude scratch.py", files) == 1
+  expect Stdout.out
+    == leaks_in(["jobs/run.py"])
+      + "Read 2 scripts: 1 likely leak, 0 that need an exception, 0 unexamined.\n"
+}
+
+test "an excluded name is compared exactly" {
+  files = [
+    ("jobs/old.py", leaky),
+    ("jobs/older/a.py", leaky),
+    ("jobs/tmp/b.py", leaky),
+    ("jobs/old/c.py", leaky),
+  ]
+  expect run("--exclude old --exclude Tmp --exclude *.py jobs", files) == 1
+  expect Stdout.out
+    == leaks_in(["jobs/old.py", "jobs/older/a.py", "jobs/tmp/b.py"])
+      + "Read 3 scripts: 3 likely leaks, 0 that need an exception, 0 unexamined.\n"
+}
+
+test "a path that's given is never excluded itself" {
+  files = [
+    ("jobs/run.py", leaky),
+    ("jobs/vendor/lib.py", leaky),
+    ("jobs/vendor/vendor/inner.py", leaky),
+  ]
+  expect run("--exclude vendor {each("jobs/vendor", "--exclude lib.py jobs/vendor/lib.py")}", files)
+    == 1
+  expect Stdout.out
+    == leaks_in(["jobs/vendor/lib.py"])
+      + "Read 1 script: 1 likely leak, 0 that need an exception, 0 unexamined.\n"
+}
+
+test "a script that one path excludes and another doesn't is reported once" {
+  files = [("jobs/run.py", tidy), ("jobs/vendor/lib.py", leaky), ("jobs/vendor/other.py", leaky)]
+  paths = each("jobs jobs/vendor/lib.py", "jobs/vendor/lib.py jobs", "jobs ./jobs//vendor/lib.py")
+  expect run("--exclude vendor {paths}", files) == 1
+  expect Stdout.out
+    == leaks_in(["jobs/vendor/lib.py"])
+      + "Read 2 scripts: 1 likely leak, 0 that need an exception, 0 unexamined.\n"
+}
+
+test "a name that's missing or empty, or has a slash, is refused" {
+  Fs.files["jobs/run.py"] = copy tidy.bytes
+  Fs.files["jobs/vendor/lib.py"] = copy leaky.bytes
+  Env.arguments = each(
+    ["--exclude", "jobs/vendor", "jobs"],
+    ["--exclude", "old", "--exclude", "vendor/", "jobs"],
+    ["--exclude", "", "jobs"],
+    ["--exclude=", "jobs"],
+    ["jobs", "--exclude"],
+    ["--exclude", "--exclude", "old", "jobs"],
+  )
+  expect main() == 2
+  expect Stdout.out == ""
+  expect Log.lines[0].contains("--exclude")
+}
+
+test "a folder whose scripts are all excluded isn't said to have none" {
+  expect run("--exclude old jobs", [("jobs/old/a.py", leaky)]) == 0
+  expect Stdout.out == "Read 0 scripts: 0 likely leaks, 0 that need an exception, 0 unexamined.\n"
+}
+
+test "what can't be read is only listed if some path doesn't exclude it" {
+  for path in ["jobs/run.py", "jobs/old/a.py", "jobs/scratch.py"] {
+    Fs.files[path] = copy tidy.bytes
+  }
+
+  file_details.chmod("jobs/old", 0)
+  file_details.chmod("jobs/scratch.py", 0)
+  expect run("--exclude old --exclude scratch.py jobs", []) == 0
+  Stdout.out.clear()
+  paths = each("jobs jobs/old jobs/scratch.py", "jobs/old jobs/scratch.py jobs")
+  expect run("--exclude old --exclude scratch.py {paths}", []) == 3
+  expect Stdout.out == """
+    UNEXAMINED
+    jobs/old: it can't be read: access is denied
+    jobs/scratch.py: it can't be read: access is denied
+
+    Read 1 script: 0 likely leaks, 0 that need an exception, 2 unexamined.
 
     """
 }

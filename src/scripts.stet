@@ -3,35 +3,44 @@ import io
 
 pub type Found = script(path: Text, source: List<u8>) | passed_over(path: Text, why: Text)
 
-const never_scripts: List<Text> = [".git", ".hg", ".svn", "__pycache__"]
-
-// A file that's named is read whatever it's called.
-pub fn each_at(path: Path, visit: fn(Found)) {
-  stat = io.stat(path) catch e { return visit(unreadable(path.display(), e)) }
-  if stat?.kind == :folder { each_in_folder(path, visit) } else { visit(read(path)) }
+pub fn Found.path(self) -> Str {
+  match self {
+    :script(path, _) | :passed_over(path, _) => path
+  }
 }
 
-fn each_in_folder(folder: Path, visit: fn(Found)) {
-  var failures = List<Found>()
+const never_scripts: List<Text> = [".git", ".hg", ".svn", "__pycache__"]
+
+// A file that's named is read whatever it's called. Each visit is told the names that lead from
+// the path to what was found, which are none for the path itself.
+pub fn each_at(path: Path, visit: fn(Parts, Found)) {
+  stat = io.stat(path) catch e { return visit([], unreadable(path.display(), e)) }
+  if stat?.kind == :folder { each_in_folder(path, visit) } else { visit([], read(path)) }
+}
+
+fn each_in_folder(folder: Path, visit: fn(Parts, Found)) {
+  var failures = List<(Parts, Found)>()
   entries = io.walk(
     folder,
     enter: below => not never_scripts.has(last_name(below)),
-    on_failure: (below, e) => failures.push(unreadable(joined(folder, below), e)),
+    on_failure: (below, e) => failures.push(
+      (parts_of(below), unreadable(joined(folder, below), e))
+    ),
   ) catch e {
-    return visit(unreadable(folder.display(), e))
+    return visit([], unreadable(folder.display(), e))
   }
 
   var is_empty = failures.is_empty()
-  for failure in failures { visit(failure) }
+  for (below, failure) in failures { visit(below, failure) }
   for entry in entries {
     path = joined(folder, entry.name)
     found = read_entry(entry, path) catch e { unreadable(path, e) }
-    visit(found else continue)
+    visit(parts_of(entry.name), found else continue)
     is_empty = false
   }
 
   if is_empty {
-    visit(:passed_over(folder.display(), "there are no Python scripts in it"))
+    visit([], :passed_over(folder.display(), "there are no Python scripts in it"))
   }
 }
 
