@@ -1,5 +1,6 @@
 import file_details
 import system { FakeDisk, FakeEnv, FakeLog, FakeStdout }
+import ./report { Rank }
 
 with Env = FakeEnv.new(),
   Fs, Disk, FileInfo, FileControl = FakeDisk.new(),
@@ -1032,4 +1033,116 @@ test "what can't be read is only listed if some path doesn't exclude it" {
     Read 1 script: 0 likely leaks, 0 that need an exception, 2 unexamined.
 
     """
+}
+
+test "dropping a file from an excluded helper is still listed" {
+  files = [
+    ("jobs/vendor/util.py", "def get(p): return open(p)\nget('a')"),
+    ("jobs/run.py", "from vendor import util\nutil.get('a')"),
+  ]
+  expect run("--exclude vendor jobs", files) == 3
+  expect Stdout.out == """
+    UNEXAMINED
+    jobs/run.py:2: this may be get() of jobs/vendor/util.py, which can return an open file, but the call isn't followed
+
+    Read 1 script: 0 likely leaks, 0 that need an exception, 1 unexamined.
+
+    """
+}
+
+test "an excluded script that drops a helper's file gets no finding" {
+  files = [
+    ("jobs/util.py", "def get(p): return open(p)"),
+    ("jobs/scratch.py", "import util\nutil.get('a')"),
+  ]
+  expect run("--exclude scratch.py jobs", files) == 0
+}
+
+test "a global that an excluded script closes isn't called a leak" {
+  files = [
+    ("jobs/logs.py", "LOG = open('a')"),
+    ("jobs/scratch.py", "from logs import LOG\nLOG.close()"),
+  ]
+  expect run("--exclude scratch.py jobs", files) == 3
+  expect Stdout.out.starts_with("UNEXAMINED\njobs/logs.py:1: ")
+}
+
+test "a PIPE may come from an excluded script" {
+  files = [
+    ("jobs/util.py", "from subprocess import Popen\ndef run(cmd, **how): Popen(cmd, **how).wait()"),
+    ("jobs/old/user.py", "import subprocess, util\nutil.run('ls', stdout=subprocess.PIPE)"),
+  ]
+  expect run("--exclude old jobs", files) == 3
+  expect Stdout.out.starts_with("UNEXAMINED\njobs/util.py:2: ")
+}
+
+type Folder = jobs | old | older | vendor
+type Module = util | scratch
+
+table Content   | source: Str {
+  clean         | "pass"
+  unparsable    | "print 'hello'"
+  global        | "LOG = open('a')"
+  closes_global | "from util import LOG\nLOG.close()"
+  fragile       | "f = open('a')\nf.read()\nf.close()"
+  helper        | "def get(p): return open(p)"
+  drops_helper  | "import util\nutil.get('a')"
+}
+
+// The user also names the script, or a folder above it, if `given` says how many names to keep.
+data Drawn { folders: Folders, module: Module, content: Content, given: Depth? }
+
+type Folders = List<Folder> where it.size <= 3
+type Depth = Int where 1 <= it <= 5
+type Tree = List<Drawn> where it.size <= 6
+
+fn Drawn.names(self) -> List<Text> {
+  "jobs/{@folders.map(folder => "{folder.name}/").join("")}{@module.name}.py".split('/')
+    .map(name => "{name}")
+}
+
+// The ticket's rule, on the paths as they're written.
+fn is_reported(script: Str, paths: [Text], excluded: [Text]) -> Bool {
+  paths.any(
+    path => path == script
+      or (script.starts_with("{path}/")
+        and not excluded.any(name => "{script[path.size..]}/".contains("/{name}/")))
+  )
+}
+
+// The first line of each finding, with the heading that it's under.
+fn listed(output: Str) -> List<(Text, Rank)> {
+  var rank = Rank.likely, findings = List<(Text, Rank)>()
+  for line in output.lines() {
+    rank = Rank.all.first_where(each => each.heading == line) else rank
+    if line.starts_with("jobs/") { findings.push((line, rank)) }
+  }
+
+  findings
+}
+
+test "excluding takes the excluded scripts' findings out of the report, and changes no other" (
+  tree: Tree,
+  is_named: [Bool; 5],
+  is_top_last: Bool,
+) {
+  files = Map.of(tree, drawn => (drawn.names().join("/"), drawn.content.source))
+  for path, source in files { Fs.files[path] = copy source.bytes }
+  var paths = tree.filter_map(drawn => drawn.names().first_items(try drawn.given).join("/"))
+  paths.insert(if is_top_last { paths.size } else { 0 }, "jobs")
+  var excluded = List<Text>()
+  for index, name in ["jobs", "old", "vendor", "util.py", "scratch.py"] {
+    if is_named[index] { excluded.push(name) }
+  }
+
+  _ = run(paths.join(" "), [("jobs/main.py", "pass")])
+  expected = listed(Stdout.out.utf8_lossy())
+    .filter(((line, _)) => is_reported(line.cut(':').0, paths, excluded))
+  script_count = 1 + files.count((path, _) => is_reported(path, paths, excluded))
+  Stdout.out.clear()
+  code = run("{excluded.map(name => "--exclude {name} ").join("")}{paths.join(" ")}", [])
+  expect listed(Stdout.out.utf8_lossy()) == expected
+  expect Stdout.out.contains("Read {script_count} script")
+  has_leak = expected.any(((_, rank)) => rank != :unexamined)
+  expect code == if has_leak { 1 } else if expected.is_empty() { 0 } else { 3 }
 }
