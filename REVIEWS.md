@@ -139,3 +139,134 @@ README.md or NOTES.md names or allows each of these, and each could hurt.
 - If there's both a util.py and an excluded old/util.py with the same helper, the finding for `import util` beside the first names old/util.py.
 - `logging.FileHandler(p, delay=True)` that's dropped unused is a likely leak, though it has opened nothing.
 - Time grows with the square of a script's size if it leaks. 600 leaks through a helper in 2,400 lines took 41 s. One leak after a literal table of 40,000 tuples took 8 s, and a folder with a table of 200,000 took 3.5 minutes.
+
+## 2027-01-07, at f9c1a96
+This looked where the review above didn't, and the code is the same. Tried about 200 small scripts and folders, on classes that are split across scripts, descriptors, `closefd` and `detach`, closes of the wrong kind, constants and comparisons, generators and async code. Each was also run in Python. Ran over 15,000 random scripts with classes, collections, loggers and `match`, with no panic. Also tried folders of up to 5,000 scripts, and scripts that are too deep to parse.
+
+### Bugs, worst first
+
+**1. A base class that drops a file from a subclass in another script gets the all-clear.** Give it the folder that holds both:
+
+```python
+# base.py
+class Job:
+    def source(self):
+        raise NotImplementedError
+    def run(self):
+        return self.source().read()
+
+# a.py
+from base import Job
+class Daily(Job):
+    def source(self):
+        return open("in.txt")
+Daily().run()
+```
+
+- Right answer: a leak or unexamined at the `self.source()` call (rules 2 and 3). Python warns of the unclosed file. README.md lists as unexamined "a call that may get a file from another script", and that's the answer if both classes are in one script.
+- What it did: "Read 2 scripts", no finding, and exit 0. It's the same if `source` is an `abstractmethod`, or if `Job` doesn't define it.
+
+An override in another script also gives these two wrong answers, though NOTES.md says that calls of overridden methods aren't followed. In each, `Job.run` has `self.finish(open("out.txt", "w"))`.
+- `Job.finish` closes the file, and `Daily.finish` only flushes it. That really leaks, and gets exit 0.
+- `Job.finish` is `pass`, and `Daily.finish` closes the file. Nothing leaks, and it's a likely leak.
+
+**2. A folder whose scripts use `import *` takes gigabytes of memory.** Make jobs/common.py with `x = 1`, and scripts jobs/j0.py, jobs/j1.py and so on that each have `from jobs.common import *`. Give one in ten a second line with a name of its own, such as `def get7(p): return open(p)`. Run it on `jobs`.
+
+| Scripts | Time | Peak memory |
+|-|-|-|
+| 250 | 0.5 s | 0.2 GB |
+| 500 | 2.7 s | 1.3 GB |
+| 1,000 | 18 s | 10 GB |
+| 2,000 | killed after 31 s | not measured |
+
+- Right answer: exit 0 within seconds. With `from jobs.common import x`, the 2,000 take 0.4 s.
+- What it did: for 2,000, it died by SIGKILL on a machine with 24 GB, presumably for want of memory.
+
+**3. A close that can never work counts as closing the file.**
+
+```python
+import os, tempfile
+def save(data):
+    fd, path = tempfile.mkstemp()
+    try:
+        os.write(fd, data)
+    finally:
+        try:
+            fd.close()
+        except Exception:
+            pass
+for i in range(50): save(b"x")
+```
+
+- Right answer: a leak at line 3, or unexamined (rules 2 and 7). A descriptor is an integer with no `close`, so a real run leaves all 50 open, and prints no error. README.md lets a failing `close()` count, but here none ever runs.
+- What it did: no finding, and exit 0.
+
+It does the same for `os.close(f)` on a file from `open`, and for `with logging.FileHandler(p):`, which NOTES.md's rule 15 is there to avoid. Both raise a TypeError and really leak.
+
+**4. A file that's closed on every route is a likely leak if its tests compare with bytes.**
+
+```python
+import gzip, bz2
+def read(path, magic):
+    if magic == b"\x1f\x8b":
+        f = gzip.open(path)
+    elif magic == b"BZ":
+        f = bz2.open(path)
+    else:
+        return None
+    try:
+        return f.read()
+    finally:
+        if magic in (b"\x1f\x8b", b"BZ"):
+            f.close()
+```
+
+- Right answer: no leak (rules 1 and 4). The tests are of one value, against the same literals. With strings in place of the bytes, it exits 0.
+- What it did: likely leaks at lines 4 and 6, by trails that can't happen, and exit 1.
+
+It does the same with an `Enum`, for an open under `out is Out.FILE` and a close under `out is not Out.SCREEN`.
+
+**5. A `with` that leaves its descriptor open gets the all-clear.**
+
+```python
+import os
+def read(path, own=False):
+    fd = os.open(path, os.O_RDONLY)
+    with open(fd, closefd=own) as f:
+        return f.read()
+for i in range(50): read("in.txt")
+```
+
+- Right answer: a leak at line 3, or unexamined (rule 2). A real run leaves all 50 open.
+- What it did: no finding, and exit 0. It's the same for `io.FileIO(fd, "r", False)`, and for `s.detach()` under `with socket.socket() as s`, which also leaves 50 open.
+
+**6. `a > b` is taken to be true whenever `a <= b` is false, which isn't so of sets.**
+
+```python
+def export(wanted, found, path):
+    if wanted <= found:
+        return
+    f = open(path, "w")
+    if wanted > found:
+        f.close()
+export({"a"}, {"b"}, "out.txt")
+```
+
+- Right answer: a leak at line 4, or unexamined (rule 2). Python warns of the unclosed file.
+- What it did: no finding, and exit 0. It's the same for a NaN that passes neither `x > 0` nor `x <= 0`.
+
+### Gaps for the owner to decide
+README.md or NOTES.md names or allows the first five. Each of these gets exit 0, and could hurt.
+- **A method of an object that's passed to another script.** job.py has `def run(src): return src.stream().read()`, and a.py passes it an object whose `stream()` returns an open file. That really leaks.
+- **A canceled task.** An open, an `await` under `except Exception: f.close(); raise`, and then a close really leaks when `asyncio.wait_for` times out, since `CancelledError` isn't an `Exception`.
+- **A script that's imported.** `log = open(p, "w")` with its only close under `if __name__ == "__main__":` really leaks when another given script imports it.
+- **A handler in the caller.** `row.name` or `f"{v:d}"` between an open and its close really leaks if the caller catches the error, as a loop that skips bad rows does.
+- **Scripts that aren't recognized.** In a folder that has another script, `app.wsgi` and files whose #! line is `uv run --script` or `pypy3` are skipped without a word.
+- **A generator that's kept unfinished.** With `with open(p) as f: yield from f` in `rows`, a script that reads one line from each of 50 `rows(p)` and keeps them in a list still has them open when it ends.
+
+### Smaller things
+- A helper that returns a file isn't noticed in a script of your own that's named like a known module, such as yaml.py or csv.py. Its caller in another script gets exit 0.
+- A method that's replaced on one object, as by `self.finish = finish` in `__init__`, is still taken to be the class's. So is one that's called on a parameter whose annotation names a class, when another class is passed. If the class's own closes the file, a real leak gets exit 0.
+- `if f.name != "<stdout>": f.close()` is a likely leak, though `if f is not sys.stdout` isn't.
+- For an object with no `__enter__`, the fix says to "use a `with` or a `finally`", and the `with` raises a TypeError.
+- Variables that each choose between two attributes of the one before, as in `p1 = p0.a if x else p0.b` after `p0 = os`, take over 50 s for a chain of 25.
