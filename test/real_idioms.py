@@ -23,7 +23,7 @@ PRELUDE = "from inputs import x\n"
 SPARE = 99  # a descriptor that a script may close, or not
 
 # Many scripts import these, which is slow if each run has to load them.
-for module in ["argparse", "logging.handlers", "shelve", "sqlite3", "tarfile"]:
+for module in ["argparse", "logging.handlers", "shelve", "sqlite3", "tarfile", "tempfile", "urllib.request"]:
     importlib.import_module(module)
 
 
