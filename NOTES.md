@@ -33,7 +33,8 @@
 - An open file is true, apart from an empty shelf or dbm, and isn't a path. A route that rests on any other test of its class, on a method that it may lack, or on whether it's its own wrapper is unexamined.
 - A test with a call, a collection or a pattern in it will probably agree with itself, so a route that needs two answers from it is unexamined. That's not so of a read, or of a call in a loop's test.
 - A test of `len(x)` that only asks whether x is empty will probably agree with a test of x, in either order. A route that needs them to disagree is unexamined.
-- An archive that's given both a path and a `fileobj` that may be None is unexamined, unless it's closed.
+- An archive that's given both a path and a `fileobj` that may be None, by keyword or by position, is unexamined, unless it's closed. A known stream is taken not to be None there, even one from `extractfile`.
+- A `seek` or `tell` only shows a value to be a stream on the routes where that call returns. `enter_context` counts as a `with`.
 - A method such as `write` or `format` only borrows a file that it's given, unless one of the script's classes has a method of that name.
 - Cursors aren't followed. In a script that closes some `x.connection`, or assigns it to a name, a connection that isn't seen to be closed after it gets a cursor is unexamined.
 - Passing on the sqlite3 module itself, to a helper, an attribute or a collection, is unexamined.

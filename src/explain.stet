@@ -190,6 +190,7 @@ fn Explainer.doubted(self, line: Int, edge: Edge, is_guess: Bool, is_kept: Bool)
       )
     }
     :open(_, _) => "it isn't known whether what's opened is a file"
+    :needs_path(_, _) => "it only opens a file if it's given a path, and not a stream"
     :assume(_, _) | :logging(:add_again(_)) =>
       "it's not known whether the route can go this way, given an earlier test"
     :pack(_, _) | :spill(_) | :keeping(:borrow(_)) => "it's in a tuple that's used as a collection"

@@ -108,6 +108,8 @@ pub type Action =
   | spill(Slot)  // If this is a tuple, its items go where they can't be followed.
   | drop_temporaries(first: Slot)
   | open(Slot, Opener)
+  | mark_stream(Slot, Streamness)
+  | needs_path(given: Slot, opened: Slot)  // Nothing was opened if what was given is a stream.
   | close(Slot, method: Text)  // Whether the method does close it depends on its opener.
   | time_out(Slot)  // The edge can only be taken if the slot holds the process that's followed.
   | escape(Slot, why: Text)  // The value goes where it can't be followed.
@@ -133,6 +135,9 @@ pub type Action =
   | enter(Call)
   | pass_over(entering: EdgeId)
   | leave  // The unit ends, and its slots are dropped.
+
+// Whether a value is a stream, going by where it came from and how it has been used.
+pub type Streamness = unknown | perhaps | surely
 
 // What's done to a keeper, which is an object, a list or a dict that may hold a file.
 pub type Keeping =

@@ -1,7 +1,7 @@
 // What a route has established about values other than its file. Slots that were assigned from one
 // another share a symbol, so a test of one is a test of all.
 import ./facts { Constant, Fact }
-import ./graph { Change, Formula }
+import ./graph { Change, Formula, Streamness }
 import ./names { Slot }
 
 type SymbolId = index of Knowledge.symbols
@@ -9,6 +9,7 @@ type SymbolId = index of Knowledge.symbols
 data Symbol {
   facts: List<Fact> = [],
   former: List<Fact> = [],  // These probably hold, going by its length or an earlier test.
+  streamness: Streamness = :unknown,
 }
 
 // A formula, with the values that its variables had.
@@ -52,9 +53,21 @@ pub fn Knowledge.set_constant(edit self, slot: Slot, take constant: Constant) {
 
 pub fn Knowledge.assign(edit self, to: Slot, from: Slot) { @by_slot[to] = @symbol_in(from) }
 
-// A wrapper of a stream is that stream. Nothing is known of any other.
+// A wrapper of an open file is that file. Of any other, it's only known whether it's a stream.
 pub fn Knowledge.wrap(edit self, to: Slot, from: Slot) {
-  if @symbols[@symbol_in(from)].is_stream() { @assign(to, from) } else { @forget(to) }
+  if @symbols[@symbol_in(from)].is_stream() { return @assign(to, from) }
+  streamness = @streamness(from)
+  @forget(to)
+  if streamness != :unknown { @mark_stream(to, streamness) }
+}
+
+pub fn Knowledge.mark_stream(edit self, slot: Slot, streamness: Streamness) {
+  edit symbol = @symbols[@symbol_in(slot)]
+  if symbol.streamness != :surely { symbol.streamness = streamness }
+}
+
+pub fn Knowledge.streamness(self, slot: Slot) -> Streamness {
+  @symbols[@by_slot.get(slot) else return :unknown].streamness
 }
 
 fn Symbol.is_stream(self) -> Bool {
@@ -114,7 +127,7 @@ pub fn Knowledge.recall(edit self, slot: Slot, formula: Formula, is_volatile: Bo
   applied = @applied(formula)
   symbol = match @answers.get(applied) {
     none => @add(Symbol {})
-    some(answer) if answer.is_stale => @add(Symbol { former: @symbols[answer.symbol].latest() })
+    some(answer) if answer.is_stale => @add(@symbols[answer.symbol].successor())
     some(answer) => answer.symbol
   }
 
@@ -137,10 +150,19 @@ pub fn Knowledge.disturb(edit self, slot: Slot, change: Change) {
 
   edit symbol = @symbols[id]
   if change is :part(_) { return }
+  if change == :anything and symbol.streamness == :surely { symbol.streamness = :perhaps }
   shaken = symbol.facts.filter(fact => change == :anything or fact.test == :is_true)
   if shaken.is_empty() { return }
   symbol.facts.retain(fact => not shaken.has(fact))
   for fact in shaken { symbol.former.push_unique(fact) }
+}
+
+// What's probably so of a value that may have replaced this one.
+fn Symbol.successor(self) -> Symbol {
+  Symbol {
+    former: @latest(),
+    streamness: if @streamness == :unknown { :unknown } else { :perhaps },
+  }
 }
 
 fn Symbol.latest(self) -> List<Fact> { @former + @facts.filter(fact => not @former.has(fact)) }

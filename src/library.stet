@@ -346,6 +346,12 @@ pub fn names_first_parameter(keyword: Str) -> Bool {
   is_among(keyword, "buffer f fd file filename name raw source thing")
 }
 
+pub table fileobj_position(opener: Str) -> Int? {
+  "gzip.GzipFile" => 3
+  "tarfile.open" or "tarfile.TarFile" or "tarfile.TarFile.open" => 2
+  else            => none
+}
+
 const mutators = """
   append extend insert add update setdefault pop popitem popleft remove discard clear
   difference_update intersection_update symmetric_difference_update __setitem__ __delitem__

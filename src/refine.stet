@@ -42,7 +42,8 @@ pub fn examine(graph: Graph, site: EdgeId, limit: Int) -> Verdict {
     // A site that the conditions rule out is safe. Only one that's cut off in the graph is suspect.
     if count > 0 or graph.dispatched.has(site) { verdict.is_reached = true }
     if verdict.unsure is some(unsure) and unsure.doubt is some(doubt) {
-      for entering in calls_that_hide_keepers(graph, unsure) {
+      for entering in calls_that_hide_keepers(graph, unsure)
+          + calls_that_hide_streams(graph, unsure) {
         if not entered.has(entering) {
           entered.push(entering)
           allowed += 1
@@ -105,6 +106,23 @@ fn calls_that_hide_keepers(graph: Graph, proposed: Route) -> List<EdgeId> {
   })
 }
 
+// One may also return the stream that an archive is given.
+fn calls_that_hide_streams(graph: Graph, proposed: Route) -> List<EdgeId> {
+  given = proposed.edges.filter_map(id => if graph.edges[id].action is :needs_path(slot, _) {
+    slot
+  } else {
+    none
+  })
+
+  if given.is_empty() { return [] }
+
+  sources = sources_of(graph, proposed.edges, given)
+  proposed.edges.filter_map(id => {
+    :pass_over(entering) = graph.edges[id].action else return none
+    if sources.has(graph.call_at(entering).result) { entering } else { none }
+  })
+}
+
 type Replay = loses(doubt: EdgeId?) | blocked(EdgeId)
 
 // Walks a route from the start of its unit, remembering everything.
@@ -137,7 +155,7 @@ fn replay(graph: Graph, site: EdgeId, proposed: Route) -> Replay {
 fn blamed(graph: Graph, edges: [EdgeId], failed: EdgeId) -> Set<Slot> {
   if graph.edges[failed].action is :matches(_, _, _) { return held_exceptions(graph, edges) }
 
-  :assume(tested, _) = graph.edges[failed].action else return Set()
+  :assume(tested, _) | :needs_path(tested, _) = graph.edges[failed].action else return Set()
   sources_of(graph, edges, [tested])
 }
 

@@ -183,7 +183,7 @@ pub fn State.step(edit self, graph: Graph, focus: Focus, id: EdgeId) -> Outcome 
   if not @follow_keepers(graph, edge.action, id) { return :stops }
   @holders.follow(edge.action, id)
   match edge.action {
-    :nothing | :increase(_) | :record(_, _) | :disturb(_, _) => {}
+    :nothing | :increase(_) | :record(_, _) | :disturb(_, _) | :mark_stream(_, _) => {}
     :fresh(_) | :constant(_, _) | :recall(_, _, _) | :wrap(_, _) | :manage(_) => {}
     :take_item(to, from, _) => @take_any_item(to, from)
     :pack(_, items) => if items.any(item => @is_tuple(item)) { @is_doubted = true }
@@ -197,6 +197,13 @@ pub fn State.step(edit self, graph: Graph, focus: Focus, id: EdgeId) -> Outcome 
       @opened = opener
       @holders.set(slot, [Place {}])
       if not opener.is_sure { @is_doubted = true }
+    }
+    :needs_path(given, opened) => if @is_file(opened) {
+      match @known.streamness(given) {
+        :surely => return :stops
+        :perhaps => @is_doubted = true
+        :unknown => {}
+      }
     }
     :close(slot, method) => {
       if @is_closed_by(slot, method) { return :stops }
@@ -394,6 +401,9 @@ fn State.learn(edit self, action: Action, focus: Focus) -> knowledge.Fit {
     }
     :constant(slot, constant) => if focus.remembers(slot) { @known.set_constant(slot, constant) }
     :open(slot, _) => if focus.remembers(slot) { @known.set_constant(slot, :stream) }
+    :mark_stream(slot, streamness) => if focus.remembers(slot) {
+      @known.mark_stream(slot, streamness)
+    }
     :recall(slot, formula, is_volatile) => if focus.remembers(slot)
         and focus.remembers_all(formula.inputs) {
       @known.recall(slot, formula, is_volatile)

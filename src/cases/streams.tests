@@ -120,3 +120,15 @@ test "a handle that isn't known to be a file may still be false" {
             if reply: f.close()
     """)
 }
+
+test "a process's pipe is a stream" {
+  check("""
+    import gzip, subprocess
+    def unpacked(command):
+        with subprocess.Popen(command, stdout=subprocess.PIPE) as process:
+            return gzip.open(process.stdout).read()
+
+    def option(args):
+        gzip.open(args.stdout)  # likely
+    """)
+}

@@ -129,7 +129,9 @@ fn Builder.other_method_call(edit self, node: Node, callee: Node, object: Slot) 
           return @set_up_method(node, object, arguments)
         }
 
-        @unknown_call(node, arguments, seldom_fails: callee.word() is "append" | "add")
+        result = @unknown_call(node, arguments, seldom_fails: callee.word() is "append" | "add")
+        @mark_by_method(callee, object, result)
+        result
       }
     }
   }
@@ -175,7 +177,9 @@ fn Builder.library_call(
     :opens(opener) => return @open_call(node, opener, arguments, first)
     :wraps => {
       @expose(node.line, first, "it's wrapped by {spelling(node.child("func"))}()")
-      return @wrapped(node.line, first)
+      wrapper = @wrapped(node.line, first)
+      @mark_stream(node.line, wrapper)
+      return wrapper
     }
     :manages => {
       manager = @temporary()
@@ -240,13 +244,15 @@ fn Builder.open_call(
   line = node.line
   if opener.may_keep { @pass_away(node, arguments) }
   is_stream = opener is :archive | :reader and @constants.get(first) is some(:stream | :standard(_))
-  if is_stream or is_given_open_file(opener, arguments) or @is_in_memory(opener, arguments) {
+  fileobj = @fileobj_of(node, arguments)
+  if is_stream
+      or is_given_open_file(opener, arguments, fileobj is not none)
+      or @is_in_memory(opener, arguments) {
     @may_raise(line)
     return @constant(line, :stream)
   }
 
   (result, after) = (@temporary(), @point())
-  fileobj = arguments.first_where(argument => argument.keyword == "fileobj")?.value
   if fileobj is some(given) {
     (missing, present) = (@point(), @point())
     @fork(line, given, :same(:null), missing, present)
@@ -285,8 +291,10 @@ fn Builder.open_call(
     else => @open(line, opener)
   }
 
+  if opener is :archive | :reader { @emit(line, :needs_path(first, opened)) }
   if fileobj is some(given) and not @constants.has(given) {
     @emit(line, :escape(opened, "it only opens a file if its fileobj is None"))
+    @emit(line, :needs_path(given, opened))
   }
 
   if opener == :current_input { @emit(line, :assign(@current_input, opened)) }
@@ -302,17 +310,17 @@ fn Builder.open(edit self, line: Int, opener: Opener) -> Slot {
   @link(after, line, :open(slot, opener), :opens)
   @link(after, line, if opener.is_sure { :constant(slot, :stream) } else { :fresh(slot) })
   @at = after
+  if not opener.is_sure { @mark_stream(line, slot) }
   slot
 }
 
 // Whether the call just puts a new face on a file that somebody else has to close.
-fn is_given_open_file(opener: Opener, arguments: [Argument]) -> Bool {
+fn is_given_open_file(opener: Opener, arguments: [Argument], has_fileobj: Bool) -> Bool {
   first = first_of(arguments)?.node
   has_path = first is some(path) and path.word() != "None"
-  arguments.any(
-    argument => (argument.keyword == "fileobj" and not has_path)
-      or (argument.keyword == "closefd" and argument.node.word() == "False")
-  ) or (opener == :file and first is some(given) and is_descriptor(given))
+  (has_fileobj and not has_path)
+    or arguments.any(argument => argument.keyword == "closefd" and argument.node.word() == "False")
+    or (opener == :file and first is some(given) and is_descriptor(given))
 }
 
 fn Builder.is_in_memory(self, opener: Opener, arguments: [Argument]) -> Bool {

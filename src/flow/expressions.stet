@@ -126,6 +126,7 @@ fn Builder.attribute(edit self, node: Node) -> Slot {
 
   @use_member(node.line, object, node.word())
   value = if is_wrapped { @wrapped(node.line, object) } else { @recalled(node) }
+  if @is_process_pipe(node) { @mark_stream(node.line, value) }
   if @is_kept_attribute(node) {
     @keeping(node.line, :fetch(value, object, :attribute(node.word())))
     if not is_wrapped {

@@ -6,6 +6,7 @@ part formulas
 part tuples
 part calls
 part connections
+part streams
 part processes
 part helpers
 part fills

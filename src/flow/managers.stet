@@ -31,7 +31,9 @@ fn Builder.with_statement(edit self, node: Node) {
       @emit(expression.line, @entering(expression, given, manager))
     }
 
+    @mark_entered(expression, given)
     @store(target, given)
+    @mark_unpacked(expression, target)
     if @is_exit_stack(expression)
         and target.kind == :identifier
         and not is_replaced_in(node, target)
@@ -160,6 +162,7 @@ fn Builder.enter_context(edit self, node: Node, stack: Slot) -> Slot {
   @may_raise(line)
   entering = @entering(arguments.first()?.node, result, manager)
   @emit(line, if @exit_stacks.has(stack) { entering } else { :fresh(result) })
+  if arguments.first() is some(given) { @mark_entered(given.node, result) }
   @join(after)
   result
 }

@@ -1,0 +1,40 @@
+part of flow
+
+// An archive opens no file if it's given a stream. This notes the values that are streams, where
+// nothing else is known of them: one may be false, or be None, as what extractfile() returns may.
+fn Builder.mark_stream(edit self, line: Int, value: Slot, is_sure: Bool = true) {
+  @emit(line, :mark_stream(value, if is_sure { :surely } else { :perhaps }))
+}
+
+// Call this once a method that isn't followed has returned.
+fn Builder.mark_by_method(edit self, callee: Node, object: Slot, result: Slot) {
+  match callee.word() {
+    "seek" | "tell" => @mark_stream(callee.line, object)
+    "extractfile" => @mark_stream(callee.line, result)
+    else => {}
+  }
+}
+
+// A manager that isn't known may give a stream, or a path.
+fn Builder.mark_entered(edit self, manager: Node, given: Slot) {
+  if @meanings.of(@names, manager) != [:path] { @mark_stream(manager.line, given, is_sure: false) }
+}
+
+// The same goes for each name in `with manager as (a, b)`.
+fn Builder.mark_unpacked(edit self, manager: Node, target: Node) {
+  for item in target.all("elts") {
+    if item.kind == :identifier { @mark_entered(manager, @variable(item, item.word())) }
+    @mark_unpacked(manager, item)
+  }
+}
+
+fn Builder.is_process_pipe(self, attribute: Node) -> Bool {
+  attribute.word() is "stdin" | "stdout" | "stderr"
+    and @values.of(@names, attribute.child("value")).has(:file)
+}
+
+// The stream that an archive is given beside its path.
+fn Builder.fileobj_of(self, call: Node, arguments: [Argument]) -> Slot? {
+  name = @meanings.external_name(@names, call.child("func")) else ""
+  argument_for(arguments, library.fileobj_position(name) else arguments.size, "fileobj")?.value
+}
