@@ -1,0 +1,40 @@
+#!/usr/bin/env python3
+"""Runs the built program, $PROGRAM, on folders of up to 2,000 scripts that use `import *`.
+
+Each folder doubles until it's that large, so a run that needs too much memory is met while it's small.
+"""
+import os
+import pathlib
+import resource
+import subprocess
+import sys
+
+MAX_MEGABYTES = 500
+MAX_SECONDS = 30  # of the processor's time, which is many times what's needed
+
+
+def one_in_ten(i, count):
+    return "from jobs.common import *\n" + f"def get{i}(p): return open(p)\n" * (i % 10 == 7), 0
+
+
+# Each gives the text of a script, and how many findings it has.
+SHAPES = [one_in_ten]
+
+for shape in SHAPES:
+    for count in [250, 500, 1000, 2000]:
+        jobs = pathlib.Path(f"{shape.__name__}{count}", "jobs")
+        jobs.mkdir(parents=True)
+        (jobs / "common.py").write_text("x = 1\n")
+        scripts = [shape(i, count) for i in range(count)]
+        for i, (text, _) in enumerate(scripts):
+            (jobs / f"j{i}.py").write_text(text)
+
+        before = resource.getrusage(resource.RUSAGE_CHILDREN)
+        run = subprocess.run([os.environ["PROGRAM"], "jobs"], cwd=jobs.parent, capture_output=True, text=True)
+        after = resource.getrusage(resource.RUSAGE_CHILDREN)
+        megabytes, seconds = after.ru_maxrss // 1024, after.ru_utime - before.ru_utime
+        print(f"{jobs.parent}: {seconds:.1f} s, and at most {megabytes} MB")
+
+        expected = f": 0 likely leaks, 0 that need an exception, {sum(found for _, found in scripts)} unexamined.\n"
+        if not run.stdout.endswith(expected) or megabytes > MAX_MEGABYTES or seconds > MAX_SECONDS:
+            sys.exit(f"{jobs.parent} is wrong or costs too much: {run.stdout[-200:]}{run.stderr}")
