@@ -17,8 +17,29 @@ def one_in_ten(i, count):
     return "from jobs.common import *\n" + f"def get{i}(p): return open(p)\n" * (i % 10 == 7), 0
 
 
+def all_called(i, count):
+    """Every script has a helper, and calls the next one's."""
+    return f"from jobs.common import *\ndef get{i}(p): return open(p)\nget{(i + 1) % count}('a')\n", 1
+
+
+def chained(i, count):
+    """Each script imports the one before, and calls a helper from half way back."""
+    helper = f"def get{i}(p): return open(p)\n" * (i % 10 == 0)
+    return f"from j{max(i - 1, 0)} import *\n{helper}" + f"get{i // 20 * 10}('a')\n" * (i >= 20), i >= 20
+
+
+def with_modules(i, count):
+    """Each also imports another as a module, which gives every helper a second name."""
+    other = i // 10 * 10 + 7
+    return f"import j{other} as m{i}\n{one_in_ten(i, count)[0]}m{i}.get{other}('a')\n", 1
+
+
+def renamed(i, count):
+    return f"from jobs.j7 import get7 as fetch{i}\n{one_in_ten(i, count)[0]}fetch{i}('a')\n", 1
+
+
 # Each gives the text of a script, and how many findings it has.
-SHAPES = [one_in_ten]
+SHAPES = [one_in_ten, all_called, chained, with_modules, renamed]
 
 for shape in SHAPES:
     for count in [250, 500, 1000, 2000]:
