@@ -1,5 +1,6 @@
 // A file that's returned is its caller's to close, but calls are only followed within a script, and
 // only to methods whose class is plain to see. This finds the other likely callers, by name.
+import ./doors { Door, Doors }
 import ./report { Finding }
 
 // A name that a script uses without its definition being known, such as `get` and `base.get`.
@@ -20,47 +21,118 @@ pub data Border {
   imported: Set<Text> = Set(),  // each part of each imported name, and "" for a relative one
 }
 
+// A script that a supplier can be had from: its own, or one that passes it on. The nearest come
+// first in `order`.
+data Home { script: Int, order: Int }
+
+// A supplier has come to a script, and is the first of its name behind these doors.
+data Arrival { supplier: Supplier, script: Int, doors: List<Door> }
+
+// Passes the suppliers on from script to script. Each goes through a door just once, however many
+// scripts are behind it.
+type Exchange {
+  borders: [Frozen<Border>],
+  doors: Doors,
+  wanted: Set<Text>,
+  relays: Map<Text, List<(Int, Text)>> = Map(),  // each script and new name, by the original
+  has_star: List<Bool> = [],
+  homes: Map<Supplier, Map<Door, Home>> = Map(),
+  waiting: Deque<Arrival> = Deque(),
+  arrival_count: Int = 0,
+}
+
 pub fn unfollowed_callers(borders: [Frozen<Border>]) -> List<Finding> {
-  homes = homes_of_suppliers(borders)
-  borders.flat_map(border => border.suspects(homes))
+  var exchange = Exchange(borders)
+  for script, border in borders {
+    for supplier in border.suppliers { exchange.offer(supplier, script) }
+  }
+
+  while exchange.waiting.pop_front() is some(arrival) { exchange.pass_on(arrival) }
+  List.filled_by(borders.size, script => exchange.suspects(script)).join([])
 }
 
-// The scripts that each supplier can be had from: its own, and any that pass it on.
-fn homes_of_suppliers(borders: [Frozen<Border>]) -> Map<Supplier, List<Text>> {
-  var waiting = Deque<(Supplier, Text)>(), relays = Map<Text, List<(Relay, Frozen<Border>)>>()
-  for border in borders {
-    for supplier in border.suppliers { waiting.push_back((supplier, border.path)) }
+fn Exchange.new(borders: [Frozen<Border>]) -> Exchange {
+  var exchange = Exchange { borders, doors: Doors(borders), wanted: wanted_names(borders) }
+  for script, border in borders {
+    exchange.has_star.push(border.relays.any(relay => relay.name == "*"))
     for relay in border.relays {
-      relays.get_or_insert(relay.original, []).push((relay, border))
+      exchange.relays.get_or_insert(relay.original, []).push((script, relay.name))
     }
   }
 
-  var homes = Map<Supplier, List<Text>>(), seen = Set<(Supplier, Text)>()
-  while waiting.pop_front() is some((supplier, home)) {
-    if seen.has((supplier, home)) { continue }
-    seen.add((supplier, home))
-    homes.get_or_insert(supplier, []).push(home)
-    if supplier.is_method { continue }
-
-    (first, _) = supplier.name.cut('.')
-    for original in [first, "*", module_name(home)] {
-      for (relay, border) in relays.get(original) else continue {
-        if not border.can_reach(home) { continue }
-        name = relay.name_for(supplier.name) else continue
-        waiting.push_back((Supplier { name, is_method: false }, border.path))
-      }
-    }
-  }
-
-  homes
+  exchange
 }
 
-// A relay of the supplier's whole module gives it a name such as `base.get`.
-fn Relay.name_for(self, supplier: Str) -> Text? {
-  if @name == "*" { return supplier }
-  (first, rest) = supplier.cut('.')
-  if first == @original { return "{@name}{supplier.trim_prefix(first)}" }
-  if rest is none { "{@name}.{supplier}" } else { none }
+// The imported names that are mentioned, and those that they may have had before a relay.
+fn wanted_names(borders: [Frozen<Border>]) -> Set<Text> {
+  var originals = Map<Text, Set<Text>>(), mentioned = Set<Text>()
+  for border in borders {
+    for relay in border.relays {
+      originals.get_or_insert(relay.name, Set()).add(relay.original)
+    }
+
+    for mention in border.mentions {
+      if mention.is_imported { mentioned.extend(mention.names) }
+    }
+  }
+
+  var wanted = Set<Text>(), waiting = mentioned.keys()
+  while waiting.pop() is some(name) {
+    if not wanted.add(name) { continue }
+    for original in originals.get(name.cut('.').0) else continue {
+      waiting.push(renamed(name, original))
+    }
+  }
+
+  wanted
+}
+
+// Replaces the first part of a name such as `get` or `base.get`.
+fn renamed(name: Str, first: Str) -> Text { "{first}{name[name.cut('.').0.size..]}" }
+
+fn Exchange.offer(edit self, supplier: Supplier, script: Int) {
+  if supplier.is_method or @wanted.has(supplier.name) {
+    @arrive(supplier, script, [@doors.own(script)] + @doors.into(script))
+  }
+}
+
+fn Exchange.arrive(edit self, supplier: Supplier, script: Int, doors: [Door]) {
+  edit homes = @homes.get_or_insert_by(supplier, () => Map())
+  new = doors.filter(door => not homes.has(door))
+  for door in new { homes[door] = Home { script, order: @arrival_count } }
+  @arrival_count += 1
+  if not new.is_empty() or @relays.has(module_name(@borders[script].path)) {
+    @waiting.push_back(Arrival { supplier, script, doors: new })
+  }
+}
+
+fn Exchange.pass_on(edit self, arrival: Arrival) {
+  Arrival { supplier, script: home, doors } = arrival
+  if supplier.is_method { return }
+
+  (first, rest) = supplier.name.cut('.')
+  for (script, name) in @relays_through(doors, first) {
+    @offer(Supplier { name: renamed(supplier.name, name), is_method: false }, script)
+  }
+
+  // A script that has it by an `import *` has no use for its own door.
+  for script in @doors.users(doors) {
+    if @has_star[script] { @arrive(supplier, script, copy @doors.into(script)) }
+  }
+
+  // A relay of the supplier's whole module gives it a name such as `base.get`.
+  module = module_name(@borders[home].path)
+  if rest is not none or module == first { return }
+  for (script, name) in @relays_through([@doors.own(home)] + @doors.into(home), module) {
+    @offer(Supplier { name: "{name}.{first}", is_method: false }, script)
+  }
+}
+
+fn Exchange.relays_through(self, doors: [Door], original: Str) -> List<(Int, Text)> {
+  if doors.is_empty() { return [] }
+  (@relays.get(original) else return []).filter(
+    ((script, _)) => doors.any(door => @doors.used_by(script).has(door))
+  )
 }
 
 fn module_name(path: Str) -> Str {
@@ -68,13 +140,18 @@ fn module_name(path: Str) -> Str {
   stem.cut_last('/').1 else stem
 }
 
+fn Exchange.nearest_home(self, supplier: Supplier, user: Int) -> Int? {
+  homes = try @homes.get(supplier)
+  @doors.used_by(user).filter_map(door => homes.get(door)).min_by(home => home.order)?.script
+}
+
 // There's one finding for each name, since a common one such as `get` may match many lines.
-fn Border.suspects(self, homes: Map<Supplier, List<Text>>) -> List<Finding> {
-  var lines_by_supplier = Map<(Text, Text), Set<Int>>()
-  for mention in @mentions {
+fn Exchange.suspects(self, script: Int) -> List<Finding> {
+  var lines_by_supplier = Map<(Text, Int), Set<Int>>()
+  for mention in @borders[script].mentions {
     for name in mention.names {
-      paths = homes.get(Supplier { name, is_method: not mention.is_imported }) else continue
-      home = paths.first_where(path => @can_reach(path)) else continue
+      home =
+        @nearest_home(Supplier { name, is_method: not mention.is_imported }, script) else continue
       lines_by_supplier.get_or_insert((name, home), Set()).add(mention.line)
       break
     }
@@ -88,18 +165,9 @@ fn Border.suspects(self, homes: Map<Supplier, List<Text>>) -> List<Finding> {
       " (also on {lines[1..].map(line => "{line}").join(", ")})"
     }
 
+    path = @borders[home].path
     why =
-      "this may be {name}() of {home}, which can return an open file, but the call isn't followed"
-    report.unexamined(@path, lines[0], why + others)
+      "this may be {name}() of {path}, which can return an open file, but the call isn't followed"
+    report.unexamined(@borders[script].path, lines[0], why + others)
   })
-}
-
-// Importing a folder counts, since a package may pass on its modules' names. The name of
-// the current folder isn't known.
-fn Border.can_reach(self, path: Str) -> Bool {
-  is_own_package = path.strip_suffix("__init__.py") is some(folder)
-    and (folder.is_empty() or (@imported.has("") and @path.starts_with(folder)))
-  path == @path
-    or is_own_package
-    or path.trim_suffix(".py").split('/').any(part => not part.is_empty() and @imported.has(part))
 }

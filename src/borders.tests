@@ -1,13 +1,13 @@
 // Sets the matching beside a plain version, which offers every name to every script in turn.
 
-table Home | path: Str {
-  top      | "__init__.py"
-  util     | "util.py"
-  base     | "base.py"
-  package  | "jobs/__init__.py"
-  inner    | "jobs/util.py"
-  job      | "jobs/get.py"
-  deep     | "jobs/old/base.py"
+table Place | path: Str {
+  top       | "__init__.py"
+  util      | "util.py"
+  base      | "base.py"
+  package   | "jobs/__init__.py"
+  inner     | "jobs/util.py"
+  job       | "jobs/get.py"
+  deep      | "jobs/old/base.py"
 }
 
 type Word = get | fetch | util | base | jobs | old
@@ -77,7 +77,7 @@ fn plain_homes(borders: [Border]) -> List<(Supplier, Text)> {
 }
 
 test "a call is put down to the nearest script that can supply it" (scripts: [Drawn; 7]) {
-  borders = Home.all.map(home => border_of(home.path, scripts[Int(home)]))
+  borders = Place.all.map(place => border_of(place.path, scripts[Int(place)]))
   homes = plain_homes(borders)
   var expected = Set<(Text, Text)>()
   for border in borders {
