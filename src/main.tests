@@ -1146,3 +1146,98 @@ test "excluding takes the excluded scripts' findings out of the report, and chan
   has_leak = expected.any(((_, rank)) => rank != :unexamined)
   expect code == if has_leak { 1 } else if expected.is_empty() { 0 } else { 3 }
 }
+
+test "a supplier is passed on by one import * after another" {
+  common = """
+    def open_log(p):
+        return open(p, "a")
+    """
+  tools = """
+    from jobs.common import *
+    """
+  j1 = """
+    from jobs.tools import *
+    open_log("out.txt").write("x")
+    """
+  j2 = """
+    from jobs.common import *
+    def get2(p):
+        return open(p)
+    """
+  files = [
+    ("jobs/common.py", common),
+    ("jobs/tools.py", tools),
+    ("jobs/j1.py", j1),
+    ("jobs/j2.py", j2),
+  ]
+  expect run("jobs", files) == 3
+  expect Stdout.out == """
+    UNEXAMINED
+    jobs/j1.py:2: this may be open_log() of jobs/common.py, which can return an open file, but the call isn't followed
+
+    Read 4 scripts: 0 likely leaks, 0 that need an exception, 1 unexamined.
+
+    """
+}
+
+test "a base class that drops a file from a subclass in another script is listed" {
+  base = """
+    class Job:
+        def source(self):
+            raise NotImplementedError
+        def run(self):
+            return self.source().read()
+    """
+  daily = """
+    from base import Job
+    class Daily(Job):
+        def source(self):
+            return open("in.txt")
+    Daily().run()
+    """
+  files = [("jobs/base.py", base), ("jobs/daily.py", daily)]
+  expect run("jobs", files) == 3
+  expect Stdout.out == """
+    UNEXAMINED
+    jobs/base.py:5: this may be source() of jobs/daily.py, which can return an open file, but the call isn't followed
+
+    Read 2 scripts: 0 likely leaks, 0 that need an exception, 1 unexamined.
+
+    """
+}
+
+test "an override in another script may close a file, or not" {
+  base = """
+    class Careful:
+        def finish(self, f):
+            f.close()
+        def run(self):
+            self.finish(open("out.txt", "w"))
+    class Bare:
+        def wrap_up(self, f):
+            pass
+        def go(self):
+            self.wrap_up(open("out.txt", "w"))
+    """
+  daily = """
+    from base import Bare, Careful
+    class Sloppy(Careful):
+        def finish(self, f):
+            f.flush()
+    class Tidy(Bare):
+        def wrap_up(self, f):
+            f.close()
+    Sloppy().run()
+    Tidy().go()
+    """
+  files = [("jobs/base.py", base), ("jobs/daily.py", daily)]
+  expect run("jobs", files) == 3
+  expect Stdout.out == """
+    UNEXAMINED
+    jobs/base.py:5: can't tell whether this is closed: on line 5, it's passed to self.finish(), which may close or keep it
+    jobs/base.py:10: can't tell whether this is closed: on line 10, it's passed to self.wrap_up(), which may close or keep it
+
+    Read 2 scripts: 0 likely leaks, 0 that need an exception, 2 unexamined.
+
+    """
+}

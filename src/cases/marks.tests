@@ -11,7 +11,7 @@ pub fn findings_in(source: Str, limit: Int = 200_000) -> List<Finding> {
   survey.findings_so_far()
 }
 
-pub fn check(source: Str) {
+fn marks_in(source: Str) -> List<Text> {
   var expected = List<Text>()
   for index, line in source.lines() {
     for word in (line.cut('#').1 else "").words() {
@@ -20,7 +20,21 @@ pub fn check(source: Str) {
     }
   }
 
+  expected
+}
+
+pub fn check(source: Str) {
   found = findings_in(source).map(finding => "{finding.line}: {finding.rank.name}")
-  expect found.sorted() == expected.sorted()
+  expect found.sorted() == marks_in(source).sorted()
   check_shortcuts(source)
+}
+
+// The same for several scripts, each with its path.
+pub fn check_together(scripts: [(Str, Str)]) {
+  var survey = Survey()
+  for (path, source) in scripts { survey.examine(path, source) }
+  found =
+    survey.findings_so_far().map(finding => "{finding.path}:{finding.line}: {finding.rank.name}")
+  expected = scripts.flat_map(((path, source)) => marks_in(source).map(mark => "{path}:{mark}"))
+  expect found.sorted() == expected.sorted()
 }
