@@ -612,3 +612,27 @@ def unpacked_streams():
         source = "\n".join(start).format((takes_either | takes_stream)[call], body)
         is_unsure = way in unknown or (way in paths and "PyZipFile" in call)
         yield Case(source, may_be_unexamined=is_unsure and not ending)
+
+
+@kind
+def split_classes():
+    """Puts a class, and one that overrides its method, in one script or in several."""
+    gives = ["return open('data')", "return io.StringIO()"]
+    takes = ["f.close()", "f.seekable()"]
+    jobs = [("hook(self)", "self.hook().read()", gives), ("hook(self)", "with self.hook() as f: f.read()", gives)]
+    jobs += [(f"{name}(self, f)", f"self.{name}(open('data'))", takes) for name in ["hook", "write"]]
+    layouts = [
+        {"job.py": "{base}\nclass Daily(Job):{hook}"},
+        {"base.py": "{base}", "job.py": "from base import Job\nclass Daily(Job):{hook}"},
+        {"base.py": "{base}", "daily.py": "import io, base\nclass Daily(base.Job):{hook}", "job.py": "from daily import *"},
+        {"base.py": "{base}", "util.py": "from base import *\nclass Mid(Job): pass", "job.py": "import util\nclass Daily(util.Mid):{hook}"},
+        {"base.py": "{base}", "mix.py": "import io\nclass Mix:{hook}", "job.py": "import base, mix\nclass Daily(mix.Mix, base.Job): pass"},
+        {"base.py": "{base}\nclass Mix:{hook}", "job.py": "from base import *\nclass Daily(Mix, Job): pass"},
+    ]
+    for (header, call, bodies), layout in product(jobs, layouts):
+        for inherited, overriding in product(bodies + ["raise NotImplementedError", None], bodies):
+            own = f"\n def {header}: {inherited}" if inherited else ""
+            parts = {"base": f"import io\nclass Job:{own}\n def run(self):\n  {call}", "hook": f"\n def {header}: {overriding}"}
+            others = {name: text.format(**parts) for name, text in layout.items()}
+            is_plain = bodies == gives and gives[0] not in (inherited, overriding)
+            yield Case(f"import io\n{others.pop('job.py')}\nDaily().run()", may_be_unexamined=not is_plain, others=others)
