@@ -23,6 +23,7 @@
 15. The fix for a handler never tells me to use it in a `with`.
 16. No finding is listed for an excluded script, link or folder.
 17. Without `--exclude`, nothing is left out. With it, a script that isn't excluded has the same findings as without.
+18. Moving a subclass to another given script never turns my script's leak into an all-clear, within README.md's limits.
 
 ## Other rules
 - A sqlite3 connection counts as a file in all of these rules. Only `":memory:"` written in the call itself opens nothing, and not a variable that holds it, or a `file:` URI.
@@ -35,7 +36,7 @@
 - A test of `len(x)` that only asks whether x is empty will probably agree with a test of x, in either order. A route that needs them to disagree is unexamined.
 - An archive that's given both a path and a `fileobj` that may be None, by keyword or by position, is unexamined, unless it's closed. A known stream is taken not to be None there, even one from `extractfile`.
 - A `seek` or `tell` only shows a value to be a stream on the routes where that call returns. `enter_context` counts as a `with`.
-- A method such as `write` or `format` only borrows a file that it's given, unless one of the script's classes has a method of that name.
+- A method such as `write` or `format` only borrows a file that it's given, unless one of the script's classes has a method of that name, or uses one that it gets from a class in another script.
 - Cursors aren't followed. In a script that closes some `x.connection`, or assigns it to a name, a connection that isn't seen to be closed after it gets a cursor is unexamined.
 - Passing on the sqlite3 module itself, to a helper, an attribute or a collection, is unexamined.
 - Closing a `Popen`'s pipes one by one leaves it unexamined, and so does a route that can raise before `communicate()`. One that a helper returns is its caller's. asyncio's subprocesses have the same rules.

@@ -1,12 +1,13 @@
 // Examines one script, from its bytes to its findings.
 import ./borders { Border, Relay, Supplier }
 import ./explain { Explainer }
+import ./families { Families, Outline }
 import ./flow/flow { Outside }
 import ./graph { EdgeId, Gap, Graph }
-import ./imports { Importer }
+import ./imports { Importer, Modules }
 import ./library
 import ./meanings { Meanings }
-import ./names { Names, Slot, UnitId }
+import ./names { Kin, Names, Slot, UnitId }
 import ./report { Finding }
 import ./search { Route, Verdict }
 import ./sharing
@@ -22,40 +23,51 @@ pub type Survey {
   findings: List<Finding> = [],
   scripts: List<Examined> = [],
   importers: List<Importer> = [],  // one for each script, in the same order
+  outlines: List<Outline> = [],    // likewise
 }
 
 data Examined {
   alone: Reading,
   if_sent_pipe: Reading?,  // It's none if a PIPE from another script would change nothing.
-  source: Source?,  // It's kept if another script's use of its globals may change the answer.
+  kept: Kept?,             // It's read again if another script's use of it may change the answer.
 }
+
+// A tree would take far more memory than its text.
+data Kept { bytes: List<u8>, limit: Int, globals: List<Text> }
 
 data Source { path: Text, lines: List<Text>, names: Names, limit: Int }
 
 data Reading {
   findings: List<Finding>,
   border: Frozen<Border>,
-  has_loose_pipe: Bool,
-  needs_no_loose_pipe: Bool,
-  may_depend_on_users: Bool,
+  has_loose_pipe: Bool = false,
+  needs_no_loose_pipe: Bool = false,
+  may_depend_on_users: Bool = false,
 }
 
 pub fn Survey.new() -> Survey { Survey {} }
 
 pub fn Survey.findings_so_far(self) -> List<Finding> {
   is_pipe_loose = @scripts.any(script => script.alone.has_loose_pipe)
-  var wanted = Set<Text>(), readings = List<Reading>()
-  for script in @scripts {
-    if script.source is some(source) {
-      wanted.extend(source.names.variables.map(variable => variable.name))
+  modules = Modules(@importers)
+  families = Families(@outlines, modules)
+  kin = families.kin(@outlines)
+
+  var wanted = Set<Text>(), sensitive = Map<Int, read Kept>(), readings = List<Reading>()
+  for index, script in @scripts {
+    if script.kept is some(kept) and (script.alone.may_depend_on_users or kin[index] != Kin {}) {
+      wanted.extend(kept.globals)
+      sensitive[index] = kept
     }
   }
 
-  used = imports.used_names(@importers, wanted)
+  used = modules.used_names(wanted)
   for index, script in @scripts {
+    outside = Outside { has_loose_pipe: is_pipe_loose, used_globals: used[index] }
     readings.push(
-      if script.source is some(source) and not used[index].is_empty() {
-        source.reading(Outside { has_loose_pipe: is_pipe_loose, used_globals: used[index] })
+      if sensitive.get(index) is some(kept)
+          and (not used[index].is_empty() or kin[index] != Kin {}) {
+        kept.reading(script.alone.border.path, kin[index], outside)
       } else if is_pipe_loose and script.if_sent_pipe is some(reading) {
         reading
       } else {
@@ -66,7 +78,11 @@ pub fn Survey.findings_so_far(self) -> List<Finding> {
 
   @findings
     + readings.flat_map(reading => reading.findings)
-    + borders.unfollowed_callers(readings.map(reading => reading.border))
+    + borders.unfollowed_callers(
+      readings.map(reading => reading.border),
+      modules.imports(),
+      families,
+    )
 }
 
 pub fn Survey.pass_over(edit self, path: Str, line: Int, why: Str) {
@@ -83,9 +99,29 @@ pub fn Survey.examine(edit self, path: Str, bytes: [u8], limit: Int = state_limi
     none
   }
 
-  @importers.push(Importer(path, source.names))
-  kept: Source? = if alone.may_depend_on_users { source } else { none }
-  @scripts.push(Examined { alone, if_sent_pipe, source: kept })
+  meanings = Meanings(source.names)
+  outline = Outline(source.names, meanings)
+  kept: Kept? = if alone.may_depend_on_users or outline.may_depend_on_kin() {
+    globals = source.names.variables.filter(variable => Int(variable.slot.owner) == 0)
+    Kept { bytes, limit, globals: globals.map(variable => variable.name) }
+  } else {
+    none
+  }
+
+  @importers.push(Importer(path, source.names, meanings))
+  @outlines.push(outline)
+  @scripts.push(Examined { alone, if_sent_pipe, kept })
+}
+
+fn Kept.reading(self, path: Str, kin: Kin, outside: Outside) -> Reading {
+  script = tree.parse(@bytes) catch e {
+    findings = [report.unexamined(path, e.line(), e.message())]
+    return Reading { findings, border: Frozen.of(Border { path }) }
+  }
+
+  Source { path, lines: script.lines, names: Names(script.root, kin), limit: @limit }.reading(
+    outside
+  )
 }
 
 fn Source.reading(self, outside: Outside) -> Reading {
@@ -129,7 +165,8 @@ fn border(path: Str, names: Names, graph: Graph, handing: Set<UnitId>) -> Border
     owner = names.units[variable.slot.owner].node.kind
     if owner is not :module | :class_def { continue }
 
-    supplier = Supplier { name: variable.name, is_method: owner == :class_def }
+    class: UnitId? = if owner == :class_def { variable.slot.owner } else { none }
+    supplier = Supplier { name: variable.name, class }
     for meaning in meanings.of_variable(variable.slot) {
       match meaning {
         :function(unit) | :method(unit) => if handing.has(unit)

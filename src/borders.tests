@@ -1,4 +1,5 @@
 // Sets the matching beside a plain version, which offers every name to every script in turn.
+import ./imports { Modules }
 
 table Place | path: Str {
   top       | "__init__.py"
@@ -21,17 +22,20 @@ data Drawn {
   mentions: Few<(Word, Word?)>,  // with its module, unless it's a method
 }
 
-fn border_of(path: Str, drawn: Drawn) -> Border {
+fn border_of(path: Str, drawn: Drawn, class: UnitId) -> Border {
   stars = if drawn.has_star { [Relay { name: "*", original: "*" }] } else { List<Relay>() }
   Border {
     path,
-    suppliers: drawn.suppliers.map(((word, is_method)) => Supplier { name: word.name, is_method }),
+    suppliers: drawn.suppliers.map(((word, is_method)) => Supplier {
+      name: word.name,
+      class: if is_method { class } else { none },
+    }),
     relays: stars + drawn.relays.map(((new, was)) => Relay { name: new.name, original: was.name }),
     mentions: List.filled_by(drawn.mentions.size, index => {
       (word, module) = drawn.mentions[index]
       var names: List<Text> = [word.name]
       if module is some(first) { names.push("{first.name}.{word.name}") }
-      Mention { names, is_imported: module is not none, line: index + 1 }
+      Mention { names, access: if module is none { :on_other } else { :imported }, line: index + 1 }
     }),
     imported: Set.of(drawn.imported.map(word => "{word?.name else ""}")),
   }
@@ -52,7 +56,7 @@ fn plain_homes(borders: [Border]) -> List<(Supplier, Text)> {
   while done < found.size {
     (supplier, home) = copy found[done]
     done += 1
-    if supplier.is_method { continue }
+    if supplier.class is not none { continue }
 
     (first, rest) = supplier.name.cut('.')
     module = home.trim_suffix(".py").trim_suffix("/__init__").split('/').last() else ""
@@ -67,7 +71,7 @@ fn plain_homes(borders: [Border]) -> List<(Supplier, Text)> {
             else => continue
           }
 
-          found.push_unique((Supplier { name, is_method: false }, border.path))
+          found.push_unique((Supplier { name, class: none }, border.path))
         }
       }
     }
@@ -77,14 +81,16 @@ fn plain_homes(borders: [Border]) -> List<(Supplier, Text)> {
 }
 
 test "a call is put down to the nearest script that can supply it" (scripts: [Drawn; 7]) {
-  borders = Place.all.map(place => border_of(place.path, scripts[Int(place)]))
+  class = UnitId.at(Names(tree.parse("class Job: pass").root).units, 1)
+  borders = Place.all.map(place => border_of(place.path, scripts[Int(place)], class))
   homes = plain_homes(borders)
   var expected = Set<(Text, Text)>()
   for border in borders {
     for mention in border.mentions {
       matches = mention.names.filter_map(
         name => homes.first_where(
-          ((supplier, home)) => supplier == Supplier { name, is_method: not mention.is_imported }
+          ((supplier, home)) => supplier.name == name
+            and (supplier.class is none) == (mention.access == :imported)
             and plainly_reaches(border, home)
         )
       )
@@ -93,7 +99,11 @@ test "a call is put down to the nearest script that can supply it" (scripts: [Dr
     }
   }
 
-  found = unfollowed_callers(borders.map(border => Frozen.of(border)))
+  found = unfollowed_callers(
+    borders.map(border => Frozen.of(border)),
+    List.filled(7, Set()),
+    Families([], Modules([])),
+  )
   expect found.map(finding => (copy finding.path, "{finding.message.cut(',').0}"))
     == expected.keys()
 }

@@ -6,19 +6,21 @@ pub type Door = index of Doors.by_door
 
 // Importing a folder counts, since a package may pass on its modules' names. The name of the
 // current folder isn't known, so every script uses the door to its package.
-type Sign = script(Int) | word(Text) | package(folder: Text)
+type Sign = script(Int) | import_of(Int) | word(Text) | package(folder: Text)
 
 pub type Doors {
   by_door: List<List<Int>> = [],  // the scripts that use it
   used: List<Set<Door>> = [],     // by each script, beginning with its own
   inward: List<List<Door>> = [],
+  by_sign: Map<Sign, Door> = Map(),
 }
 
-pub fn Doors.new(borders: [Frozen<Border>]) -> Doors {
+pub fn Doors.new(borders: [Frozen<Border>], imports: [Set<Int>]) -> Doors {
   var doors = Doors {}, by_sign = Map<Sign, Door>()
   for script, border in borders {
     var used = Set<Door>()
-    for sign in [Sign.script(script)] + signs_followed_by(border) {
+    imported = imports[script].map(other => Sign.import_of(other))
+    for sign in [Sign.script(script)] + imported + signs_followed_by(border) {
       door = by_sign.get_or_insert_by(sign, () => {
         doors.by_door.push([])
         Door.at(doors.by_door, doors.by_door.size - 1)
@@ -31,6 +33,7 @@ pub fn Doors.new(borders: [Frozen<Border>]) -> Doors {
   }
 
   doors.inward = borders.map(border => signs_to(border.path).filter_map(sign => by_sign.get(sign)))
+  doors.by_sign = by_sign
   doors
 }
 
@@ -55,6 +58,13 @@ pub fn Doors.own(self, script: Int) -> Door { @used[script].keys()[0] }
 
 // Those by which others reach it.
 pub fn Doors.into(self, script: Int) -> [Door] { @inward[script] }
+
+pub fn Doors.all_into(self, script: Int) -> List<Door> { [@own(script)] + @inward[script] }
+
+// The one that's used by just the scripts that take something from this one, if any do.
+pub fn Doors.of_importers(self, script: Int) -> List<Door> {
+  if @by_sign.get(:import_of(script)) is some(door) { [door] } else { [] }
+}
 
 pub fn Doors.used_by(self, script: Int) -> read Set<Door> { @used[script] }
 

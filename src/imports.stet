@@ -5,27 +5,26 @@ import ./names { Names }
 import ./scripts { Parts, parts_of }
 import ./tree { Node }
 
-// Something that's taken from a module. A relative module has no leading dots here.
+// Something that's taken from a module.
 pub data Use { module: Text, name: Text }
 
 pub data Importer { path: Parts, uses: Set<Use>, star_imports: List<Text> }
 
-pub fn Importer.new(path: Str, names: Names) -> Importer {
-  star_imports = names.star_imports.map(module => "{module.trim_chars(".")}")
-  var importer = Importer { path: parts_of(path), uses: Set(), star_imports }
+pub fn Importer.new(path: Str, names: Names, meanings: Meanings) -> Importer {
+  var importer = Importer { path: parts_of(path), uses: Set(), star_imports: names.star_imports }
   for variable in names.variables {
     for source in variable.sources {
       if source is :imported(full_name) { importer.add_use(full_name) }
     }
   }
 
-  importer.visit(names, Meanings(names), names.units[0].node)
+  importer.visit(names, meanings, names.units[0].node)
   importer
 }
 
 fn Importer.add_use(edit self, full_name: Str) {
   (module, some(name)) = full_name.cut_last('.') else return
-  @uses.add(Use { module: module.trim_chars("."), name })
+  @uses.add(Use { module, name })
 }
 
 fn Importer.visit(edit self, names: Names, meanings: Meanings, node: Node) {
@@ -53,27 +52,54 @@ fn member_of(node: Node) -> (Node, Text)? {
   if given.words is ["str", name] { (object, name) } else { none }
 }
 
-// For each script, those of the wanted names that another script takes from it.
-pub fn used_names(importers: [Importer], wanted: Set<Text>) -> List<Set<Text>> {
-  var by_name = Map<Text, List<Int>>()
+// The scripts, by the names that they can be imported under.
+pub type Modules {
+  importers: [Importer],
+  by_name: Map<Text, List<Int>> = Map(),
+  by_parts: Map<Parts, List<Int>> = Map(),
+  starred: List<List<Int>> = [],
+}
+
+pub fn Modules.new(importers: [Importer]) -> Modules {
+  var modules = Modules { importers }
   for index, importer in importers {
     module = importer.module() else continue
-    by_name.get_or_insert(module.last() else "", []).push(index)
+    modules.by_name.get_or_insert(module.last() else "", []).push(index)
+    modules.by_parts.get_or_insert(module, []).push(index)
   }
 
-  var used = List.filled(importers.size, Set<Text>())
   for user, importer in importers {
+    starred = importer.star_imports.flat_map(module => modules.homes(user, module))
+    modules.starred.push(starred)
+  }
+
+  modules
+}
+
+// The scripts that one has an `import *` of.
+pub fn Modules.starred_by(self, user: Int) -> [Int] { @starred[user] }
+
+// For each script, those that it takes something from.
+pub fn Modules.imports(self) -> List<Set<Int>> {
+  List.filled_by(@importers.size, user => {
+    modules = Set.of(@importers[user].uses.map(use => use.module))
+    Set.of(modules.keys().flat_map(module => @homes(user, module)) + @starred[user])
+  })
+}
+
+// For each script, those of the wanted names that another script takes from it.
+pub fn Modules.used_names(self, wanted: Set<Text>) -> List<Set<Text>> {
+  var used = List.filled(@importers.size, Set<Text>())
+  for user, importer in @importers {
     for use in importer.uses {
       if not wanted.has(use.name) { continue }
 
       // A module passes on whatever it gets from an `import *`.
-      var seen = Set.of([user]), waiting = homes(importers, by_name, importer, use.module)
+      var seen = Set.of([user]), waiting = @homes(user, use.module)
       while waiting.pop() is some(index) {
         if not seen.add(index) { continue }
         used[index].add(use.name)
-        for module in importers[index].star_imports {
-          waiting.append(homes(importers, by_name, importers[index], module))
-        }
+        waiting.extend(@starred[index])
       }
     }
   }
@@ -93,37 +119,34 @@ fn Importer.module(self) -> Parts? {
 
 // The scripts that the user's module may be. Any that it would find from its own folder, or one
 // above that, hide the rest.
-fn homes(
-  importers: [Importer],
-  by_name: Map<Text, List<Int>>,
-  user: Importer,
-  module: Str,
-) -> List<Int> {
+pub fn Modules.homes(self, user: Int, dotted: Str) -> List<Int> {
+  (path, module) = (@importers[user].path, dotted.trim_chars("."))
+
   // `from . import` names one of the user's own packages.
   if module.is_empty() {
-    return by_name.values()
+    return List
+      .filled_by(path.size + 1, size => copy (@by_parts.get(path[..size]) else []))
       .join([])
-      .filter(index => user.path.starts_with(module_at(importers, index)))
   }
 
   written = module.split('.').map(part => "{part}")
-  named = by_name.get(written[written.size - 1]) else by_name.get("") else return []
+  named = @by_name.get(written[written.size - 1]) else @by_name.get("") else return []
   fitting = named.filter(index => {
-    parts = module_at(importers, index)
+    parts = @module_at(index)
     parts.ends_with(written) or written.ends_with(parts)
   })
 
   // One module may be reached through another, as in `util.logs`.
-  if fitting.is_empty() and by_name.has(written[0]) { return named }
+  if fitting.is_empty() and @by_name.has(written[0]) { return named }
 
   near = fitting.filter(index => {
-    parts = module_at(importers, index)
-    parts.size <= written.size or user.path.starts_with(parts[..parts.size - written.size])
+    parts = @module_at(index)
+    parts.size <= written.size or path.starts_with(parts[..parts.size - written.size])
   })
 
   if near.is_empty() { fitting } else { near }
 }
 
-fn module_at(importers: [Importer], index: Int) -> Parts {
-  importers[index].module() else panic("only a module is listed by name")
+fn Modules.module_at(self, index: Int) -> Parts {
+  @importers[index].module() else panic("only a module is listed by name")
 }

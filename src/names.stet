@@ -42,6 +42,10 @@ type Scope {
 
 type Binding { scope: ScopeId, name: Text, source: Source }
 
+// The methods that an object of one of the script's classes may get from another class, going by
+// all the scripts.
+pub data Kin { elsewhere: Set<(UnitId, Text)> = Set() }
+
 pub type Names {
   pub readonly units: List<Unit> = [],
   pub readonly variables: List<Variable> = [],
@@ -51,13 +55,14 @@ pub type Names {
   unit_by_node: Map<Int, UnitId> = Map(),
   members: Map<Text, List<Slot>> = Map(),  // every class's variables, by name
   mixins: Set<Text> = Set(),               // the names of bases that come before another
+  kin: Kin,
   items_by_target: Map<Int, List<Node>> = Map(),
   nonlocal_bindings: List<Binding> = [],
   changed_in_place: List<(ScopeId, Text)> = [],
 }
 
-pub fn Names.new(root: Node) -> Names {
-  var names = Names {}
+pub fn Names.new(root: Node, take kin: Kin = Kin {}) -> Names {
+  var names = Names { kin }
   top = names.add_unit(root, none)
   for child in root.children { names.visit(child, top) }
 
@@ -118,9 +123,10 @@ pub fn Names.unit_of(self, definition: Node) -> UnitId {
 }
 
 // The variable that a class's body gives this name, unless another class may override it: one that
-// has a base, and so may be its subclass, or one that's mixed in before another.
+// has a base, and so may be its subclass, one that's mixed in before another, or one of its kin.
 pub fn Names.member(self, class: UnitId, name: Str) -> Slot? {
   slots = try @members.get(name)
+  if @kin.elsewhere.has((class, name)) { return none }
   is_overridden = slots.any(slot => {
     other = @units[slot.owner].node
     slot.owner != class and (other.optional("bases") is not none or @mixins.has(other.word()))
@@ -142,7 +148,9 @@ pub fn Names.class_with_self(self, slot: Slot) -> UnitId? {
   if is_decorated_as(@units[slot.owner].node, "classmethod") { none } else { class }
 }
 
-pub fn Names.has_member(self, name: Str) -> Bool { @members.has(name) }
+pub fn Names.has_member(self, name: Str) -> Bool {
+  @members.has(name) or @kin.elsewhere.any(((_, other)) => other == name)
+}
 
 // Each part of each name that's imported.
 pub fn Names.imported_words(self) -> Set<Text> {

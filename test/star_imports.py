@@ -38,8 +38,15 @@ def renamed(i, count):
     return f"from jobs.j7 import get7 as fetch{i}\n{one_in_ten(i, count)[0]}fetch{i}('a')\n", 1
 
 
+def subclasses(i, count):
+    """Each has a subclass of the one before, or of the first, whose method the first one's drops."""
+    base = f"Job{(i - 1) * (i % 2)}" if i else "object"
+    method = "def source(self): return open('a')" if i else "def run(self): self.source()"
+    return f"from j{max(i - 1, 0)} import *\nclass Job{i}({base}):\n {method}\n", i == 0
+
+
 # Each gives the text of a script, and how many findings it has.
-SHAPES = [one_in_ten, all_called, chained, with_modules, renamed]
+SHAPES = [one_in_ten, all_called, chained, with_modules, renamed, subclasses]
 
 for shape in SHAPES:
     for count in [250, 500, 1000, 2000]:

@@ -65,7 +65,7 @@ test "a subclass's supplier isn't a stranger's, or a sibling's" {
     ("daily.py", "from base import Job\nclass Daily(Job):\n{opening}"),
     ("weekly.py", "from base import Job\nclass Weekly(Job):\n def run(self): self.source().read()"),
     ("stranger.py", "class Job:\n def run(self, other): self.source(); other.source()"),
-    ("runner.py", "import base\ndef run(job): job.source().read()  # unexamined"),
+    ("runner.py", "from base import Job\ndef run(job): job.source().read()  # unexamined"),
   ])
 }
 
@@ -91,5 +91,13 @@ test "classes that seem to inherit from each other are still matched" {
   check_together([
     ("base.py", "from daily import Daily\n{dropping.replace("Job:", "Job(Daily):")}"),
     ("daily.py", "from base import Job\nclass Daily(Job):\n{opening}"),
+  ])
+}
+
+test "importing a subclass's folder doesn't bring its base's suppliers" {
+  check_together([
+    ("base.py", "class Job:\n{opening}"),
+    ("jobs/daily.py", "import base\nclass Daily(base.Job): pass"),
+    ("runner.py", "import jobs.other\njobs.other.settings.source()"),
   ])
 }

@@ -67,7 +67,7 @@ fn Builder.check_unfollowed(edit self, node: Node, meaning: Meaning) {
       none => {
         parts = name.split('.').list()
         endings = [1, 2].map(count => parts.last_items(count).join("."))
-        @graph.mentions.push(Mention { names: endings, is_imported: true, line })
+        @graph.mentions.push(Mention { names: endings, access: :imported, line })
       }
     }
     else => {}
@@ -75,7 +75,8 @@ fn Builder.check_unfollowed(edit self, node: Node, meaning: Meaning) {
 
   // A call of any `.open` is followed, as one that may return a file.
   if node.kind == :attribute and meaning is :unknown | :external(_) and node.word() != "open" {
-    @graph.mentions.push(Mention { names: [node.word()], is_imported: false, line })
+    access = borders.access_to(@names, node)
+    @graph.mentions.push(Mention { names: [node.word()], access, line })
   }
 }
 
