@@ -1241,3 +1241,59 @@ test "an override in another script may close a file, or not" {
 
     """
 }
+
+test "dropping a file that an excluded helper passes on is listed" {
+  mine = """
+    from vendor.logs import first_line, open_log
+    open_log("out.txt").write("x")
+    print(first_line("out.txt"))
+    """
+  logs = """
+    from vendor.base import raw
+    def open_log(p):
+        return raw(p)
+    def first_line(p):
+        with open(p) as f:
+            return f.readline()
+    """
+  base = """
+    def raw(p):
+        return open(p, "a")
+    """
+  files = [("jobs/run.py", mine), ("jobs/vendor/logs.py", logs), ("jobs/vendor/base.py", base)]
+  expect run("--exclude vendor jobs", files) == 3
+  expect Stdout.out == """
+    UNEXAMINED
+    jobs/run.py:2: this may be open_log() of jobs/vendor/logs.py, which can return an open file, but the call isn't followed
+
+    Read 1 script: 0 likely leaks, 0 that need an exception, 1 unexamined.
+
+    """
+}
+
+test "so is dropping an excluded script's object or list that holds a file" {
+  mine = """
+    from vendor.logs import Log, open_all
+    Log("out.txt")
+    open_all(["out.txt"])
+    """
+  logs = """
+    class Log:
+        def __init__(self, p):
+            self.f = open(p, "a")
+        def close(self):
+            self.f.close()
+    def open_all(ps):
+        return [open(p, "a") for p in ps]
+    """
+  files = [("jobs/run.py", mine), ("jobs/vendor/logs.py", logs)]
+  expect run("--exclude vendor jobs", files) == 3
+  expect Stdout.out == """
+    UNEXAMINED
+    jobs/run.py:2: this may be Log() of jobs/vendor/logs.py, which can return an open file, but the call isn't followed
+    jobs/run.py:3: this may be open_all() of jobs/vendor/logs.py, which can return an open file, but the call isn't followed
+
+    Read 1 script: 0 likely leaks, 0 that need an exception, 2 unexamined.
+
+    """
+}
