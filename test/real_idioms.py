@@ -69,7 +69,7 @@ def leaks(folder, x, may_stay_open):
 
 def verdicts_in(folder):
     """Maps the folder of each script that has a finding to the worst of them."""
-    output = subprocess.run([os.environ["PROGRAM"], folder], capture_output=True, text=True)
+    output = subprocess.run([os.environ["PROGRAM"], "--exclude", "vendor", folder], capture_output=True, text=True)
     assert output.returncode in (0, 1, 3) and "can't parse" not in output.stdout, output
     reported, _, unexamined = output.stdout.partition("UNEXAMINED\n")
     sections = [("unexamined", unexamined), ("leak", reported)]
@@ -79,8 +79,8 @@ def verdicts_in(folder):
 def is_right_about(kind):
     cases = {pathlib.Path("idioms", kind, f"case{number}"): case for number, case in enumerate(KINDS[kind]())}
     for folder, case in cases.items():
-        folder.mkdir(parents=True)
         for name, text in {"data": "", "job.py": PRELUDE + case.source, **case.others}.items():
+            (folder / name).parent.mkdir(parents=True, exist_ok=True)
             (folder / name).write_text(text)
 
     together, counts = verdicts_in(f"idioms/{kind}"), collections.Counter(wrong=0)

@@ -636,3 +636,28 @@ def split_classes():
             others = {name: text.format(**parts) for name, text in layout.items()}
             is_plain = bodies == gives and gives[0] not in (inherited, overriding)
             yield Case(f"import io\n{others.pop('job.py')}\nDaily().run()", may_be_unexamined=not is_plain, others=others)
+
+
+@kind
+def excluded_helpers():
+    """Passes a file up through three excluded scripts, in and out of what holds it, to job.py, which drops it."""
+    # Each defines get(), which puts {0} in something, and says how to take that out of {0} again.
+    layers = [
+        ("def get(): return {0}", "{0}"),
+        ("def get():\n kept = {0}\n return 1, kept", "{0}[1]"),
+        ("def get(): return [{0} for _ in 'a']", "{0}.pop()"),
+        ("def get():\n kept = {{}}\n kept['a'] = {0}\n return kept", "list({0}.values())[0]"),
+        ("def add(kept): kept.append({0})\ndef get():\n kept = []\n add(kept)\n return kept", "{0}[0]"),
+        ("class get:\n def __init__(self): self.kept = {0}", "{0}.kept"),
+        ("class Box:\n def fill(self): self.kept = {0}\ndef get():\n box = Box()\n box.fill()\n return box", "{0}.kept"),
+        ("import types\ndef get(): return types.SimpleNamespace(kept={0})", "{0}.kept"),
+    ]
+    endings = ["return inner.get()", "return {}", "with {} as f: return f.name", "f = {}; name = repr(f); f.close(); return name"]
+    for (first, out_of_first), (second, out_of_second), ending in product(layers, layers, endings):
+        file = out_of_first.format(out_of_second.format("inner.get()"))
+        others = {
+            "vendor/low.py": first.format("open('data', 'a')"),
+            "vendor/mid.py": "from vendor import low as inner\n" + second.format("inner.get()"),
+            "vendor/top.py": f"from vendor import mid as inner\ndef make():\n {ending.format(file)}",
+        }
+        yield Case("from vendor.top import make\nmake()", may_be_unexamined="if it leaks", others=others)
