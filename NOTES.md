@@ -23,13 +23,14 @@
 15. The fix for a handler never tells me to use it in a `with`.
 16. No finding is listed for an excluded script, link or folder.
 17. Without `--exclude`, nothing is left out. With it, a script that isn't excluded has the same findings as without.
-18. Moving a subclass to another given script never turns my script's leak into an all-clear, within README.md's limits.
+18. Moving a subclass to another given script, or excluding a helper, never turns my script's leak into an all-clear, within README.md's limits.
 
 ## Other rules
 - A sqlite3 connection counts as a file in all of these rules. Only `":memory:"` written in the call itself opens nothing, and not a variable that holds it, or a `file:` URI.
 - What an `ExitStack` is given is unexamined if its `with` calls `pop_all()`, replaces the stack's variable, or passes the stack on in a script that has a `pop_all()` anywhere.
 - In a script or a class that has its own `open`, a use of that name is unexamined unless it has plainly been bound by then.
-- Calls between scripts are matched by name, also through a script that imports or renames an opener. They're unexamined, and not followed.
+- Calls between scripts are matched by name, also through a script that imports or renames an opener. They're unexamined, and not followed. Naming such a class as a base counts as a call of it, and is listed on that line.
+- A call that only gives what holds a file isn't listed in the script that defines it, which has a finding where the file came from.
 - If another given script imports a global by name, or uses it through its module or after an `import *`, a file that it still holds at its script's end is unexamined. One that's lost in any other way is a leak, also if an exception or `sys.exit()` ends the script. Modules are matched by name, and one in the user's own folder or above it hides others of that name.
 - An open file is true, apart from an empty shelf or dbm, and isn't a path. A route that rests on any other test of its class, on a method that it may lack, or on whether it's its own wrapper is unexamined.
 - A test with a call, a collection or a pattern in it will probably agree with itself, so a route that needs two answers from it is unexamined. That's not so of a read, or of a call in a loop's test.

@@ -4,8 +4,9 @@ import ./explain { Explainer }
 import ./families { Families, Outline }
 import ./flow/flow { Outside }
 import ./graph { EdgeId, Gap, Graph }
+import ./handovers
 import ./imports { Importer, Modules }
-import ./library
+import ./library { Opener }
 import ./meanings { Meanings }
 import ./names { Kin, Names, Slot, UnitId }
 import ./report { Finding }
@@ -130,6 +131,7 @@ fn Source.reading(self, outside: Outside) -> Reading {
   sharing.mark(edit graph, names)
   summaries.connect_calls(edit graph, limit)
   var verdicts = sites.examine_all(edit graph, limit)
+  unclosed = unclosed_opens(graph, verdicts)
   drop_repeats(graph, edit verdicts)
   drop_idle_doubts(graph, edit verdicts)
 
@@ -146,7 +148,7 @@ fn Source.reading(self, outside: Outside) -> Reading {
 
   Reading {
     findings: Set.of(findings).keys(),  // Some code, such as a loop's test, is in the graph twice.
-    border: Frozen.of(border(path, names, graph, handing)),
+    border: Frozen.of(border(path, names, graph, handing, unclosed)),
     has_loose_pipe: graph.has_loose_pipe,
     needs_no_loose_pipe: graph.needs_no_loose_pipe,
     may_depend_on_users: not graph.keepers.is_empty()
@@ -157,31 +159,49 @@ fn Source.reading(self, outside: Outside) -> Reading {
   }
 }
 
-fn border(path: Str, names: Names, graph: Graph, handing: Set<UnitId>) -> Border {
+fn border(
+  path: Str,
+  names: Names,
+  graph: Graph,
+  handing: Set<UnitId>,
+  unclosed: Map<Int, Opener>,
+) -> Border {
   meanings = Meanings(names)
   var suppliers = List<Supplier>(), relays = List<Relay>()
   if not names.star_imports.is_empty() { relays.push(Relay { name: "*", original: "*" }) }
-  for variable in names.variables {
-    owner = names.units[variable.slot.owner].node.kind
-    if owner is not :module | :class_def { continue }
-
-    class: UnitId? = if owner == :class_def { variable.slot.owner } else { none }
-    supplier = Supplier { name: variable.name, class }
-    for meaning in meanings.of_variable(variable.slot) {
-      match meaning {
-        :function(unit) | :method(unit) => if handing.has(unit)
-            and not graph.is_constructor(names, unit) {
-          suppliers.push(supplier)
-        }
-        :external(name) if library.is_listed_opener(name) => suppliers.push(supplier)
-        :external(name) if owner == :module =>
-          relays.push(Relay { name: variable.name, original: name.cut_last('.').1 else name })
-        else => {}
+  for (supplier, meaning) in borders.offered(names, meanings) {
+    match meaning {
+      :function(unit) | :method(unit) => if handing.has(unit)
+          and not graph.is_constructor(names, unit) {
+        suppliers.push(supplier)
       }
+      :external(name) if library.is_listed_opener(name) => suppliers.push(supplier)
+      :external(name) if supplier.class is none =>
+        relays.push(Relay { name: supplier.name, original: name.cut_last('.').1 else name })
+      else => {}
     }
   }
 
-  Border { path, suppliers, relays, mentions: graph.mentions, imported: names.imported_words() }
+  Border {
+    path,
+    suppliers,
+    holdings: handovers.trace(names, meanings, unclosed),
+    relays,
+    mentions: graph.mentions,
+    imported: names.imported_words(),
+  }
+}
+
+// The calls, by node, that open something which may outlive its function or go out of sight.
+fn unclosed_opens(graph: Graph, verdicts: Map<EdgeId, Verdict>) -> Map<Int, Opener> {
+  var found = Map<Int, Opener>()
+  for site, node in graph.opening_calls {
+    verdict = verdicts.get(site) else panic("every open is examined")
+    may_get_out = verdict.is_handed_on or verdict.unsure is not none or not verdict.is_complete
+    if may_get_out and graph.edges[site].action is :open(_, opener) { found[node] = opener }
+  }
+
+  found
 }
 
 fn gaps(names: Names, graph: Graph, handing: Set<UnitId>) -> List<Gap> {

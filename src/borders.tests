@@ -1,5 +1,6 @@
 // Sets the matching beside a plain version, which offers every name to every script in turn.
 import ./imports { Modules }
+import ./tree
 
 table Place | path: Str {
   top       | "__init__.py"

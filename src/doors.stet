@@ -59,14 +59,16 @@ pub fn Doors.own(self, script: Int) -> Door { @used[script].keys()[0] }
 // Those by which others reach it.
 pub fn Doors.into(self, script: Int) -> [Door] { @inward[script] }
 
-pub fn Doors.all_into(self, script: Int) -> List<Door> { [@own(script)] + @inward[script] }
-
 // The one that's used by just the scripts that take something from this one, if any do.
 pub fn Doors.of_importers(self, script: Int) -> List<Door> {
   if @by_sign.get(:import_of(script)) is some(door) { [door] } else { [] }
 }
 
 pub fn Doors.used_by(self, script: Int) -> read Set<Door> { @used[script] }
+
+pub fn Doors.are_used_by(self, doors: [Door], script: Int) -> Bool {
+  doors.any(door => @used[script].has(door))
+}
 
 // The scripts that use any of the doors, in order.
 pub fn Doors.users(self, doors: [Door]) -> List<Int> {

@@ -1,11 +1,11 @@
 // A script's control flow graph. Its points are moments between two actions, and its edges are the
 // actions, so a route is a list of edges.
-import ./borders { Mention }
 import ./caches { Look, Use }
 import ./classes { Shape }
 import ./facts { Constant, Fact }
 import ./library { Opener }
 import ./loggers { Guard, Written }
+import ./mentions { Mention }
 import ./names { Names, Slot, UnitId }
 import ./thrown { Class, Setting, Thrown }
 
@@ -30,6 +30,7 @@ pub data Graph {
   any_cache: Slot? = none,  // that of every `use_caches`
   guards: Map<Int, Map<Look, Int>> = Map(),  // as in Caches
   mentions: List<Mention> = [],
+  opening_calls: Map<EdgeId, Int> = Map(),  // the node of each `open`
   gaps: List<Gap> = [],
   handing_sites: Set<EdgeId> = Set(),  // those whose file can outlive their unit, found so far
 

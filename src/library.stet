@@ -373,6 +373,15 @@ pub fn is_collection_member(name: Str) -> Bool {
     or name.ends_with("__")
 }
 
+// Whether a built-in collection, a string or a file has a method of this name.
+pub fn is_common_method(name: Str) -> Bool {
+  is_collection_member(name)
+    or method_behavior(name) is not none
+    or is_among(name, "read readline readlines close flush index")
+}
+
+pub fn is_class_name(name: Str) -> Bool { name.trim_chars("_").get(0) is some('A'..='Z') }
+
 pub fn is_path_member(name: Str) -> Bool {
   is_among(name, "parent joinpath with_name with_suffix with_stem resolve absolute expanduser")
 }

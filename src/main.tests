@@ -519,13 +519,20 @@ test "whoever makes an object must close the file that it keeps" {
 }
 
 test "a class that another script uses isn't followed" {
+  (user, its_finding) = each(
+    ("from a import Report", ""),
+    (
+      "import a\na.Report('b')",
+      "b.py:2: this may be Report() of a.py, which can return an open file, but the call isn't followed\n",
+    ),
+  )
   files = [
     ("a.py", "class Report:\n def __init__(self, p): self.out = open(p)\nReport('a').out.close()"),
-    ("b.py", each("from a import Report", "import a\na.Report('b')")),
+    ("b.py", user),
   ]
   expect run("a.py b.py", files) == 3
   expect Stdout.out.starts_with(
-    "UNEXAMINED\na.py:2: can't tell whether this is closed: on line 2, it's stored in the attribute .out\n\n"
+    "UNEXAMINED\na.py:2: can't tell whether this is closed: on line 2, it's stored in the attribute .out\n{its_finding}\n"
   )
 }
 

@@ -45,8 +45,14 @@ def subclasses(i, count):
     return f"from j{max(i - 1, 0)} import *\nclass Job{i}({base}):\n {method}\n", i == 0
 
 
+def passed_up(i, count):
+    """Each has a helper that passes on the file from the one before."""
+    value = f"get{i - 1}(p)" if i else "open(p)"
+    return f"from j{max(i - 1, 0)} import *\ndef get{i}(p): return {value}\n", i > 0
+
+
 # Each gives the text of a script, and how many findings it has.
-SHAPES = [one_in_ten, all_called, chained, with_modules, renamed, subclasses]
+SHAPES = [one_in_ten, all_called, chained, with_modules, renamed, subclasses, passed_up]
 
 for shape in SHAPES:
     for count in [250, 500, 1000, 2000]:

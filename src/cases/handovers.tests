@@ -107,3 +107,8 @@ test "a script's own call isn't listed beside the open that it already lists" {
   survey.examine("a.py", "class A:\n def every(self): return [open('a')]\nthing.every()")
   expect survey.findings_so_far().map(finding => finding.line) == [2]
 }
+
+test "what a dict's or a file's method returns isn't taken for a holder's" {
+  store = "class Store:\n def get(self, p): return [open(p)]\ndef fetch(p): return Store().get(p)"
+  expect listed(store, "\{}.get('a')\nfetch('a')\nStore().get('a')") == [3, 4]
+}

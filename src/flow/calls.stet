@@ -60,24 +60,12 @@ fn Builder.check_unfollowed(edit self, node: Node, meaning: Meaning) {
   line = node.line
   match meaning {
     :function(unit) | :method(unit) => @graph.indirect_uses.push(IndirectUse { unit, line })
-    :external(name) => match library.behavior(name) {
-      some(:opens(_) | :makes_opener) =>
-        @gap(line, "{name} is used indirectly here, so the files that it opens aren't followed")
-      some(_) => {}
-      none => {
-        parts = name.split('.').list()
-        endings = [1, 2].map(count => parts.last_items(count).join("."))
-        @graph.mentions.push(Mention { names: endings, access: :imported, line })
-      }
-    }
+    :external(name) if library.behavior(name) is some(:opens(_) | :makes_opener) =>
+      @gap(line, "{name} is used indirectly here, so the files that it opens aren't followed")
     else => {}
   }
 
-  // A call of any `.open` is followed, as one that may return a file.
-  if node.kind == :attribute and meaning is :unknown | :external(_) and node.word() != "open" {
-    access = borders.access_to(@names, node)
-    @graph.mentions.push(Mention { names: [node.word()], access, line })
-  }
+  @graph.mentions.append(mentions.mentions_in(@names, node, meaning))
 }
 
 fn Builder.check_getattr(edit self, call: Node) {
@@ -286,10 +274,10 @@ fn Builder.open_call(
   }
 
   opened = match opener {
-    :descriptor_and_path | :first_of_pair => @pack(line, [@open(line, opener), @unknown(line)])
-    :second_of_pair => @pack(line, [@unknown(line), @open(line, opener)])
-    :two_descriptors | :pair => @pack(line, [@open(line, opener), @open(line, opener)])
-    else => @open(line, opener)
+    :descriptor_and_path | :first_of_pair => @pack(line, [@open(node, opener), @unknown(line)])
+    :second_of_pair => @pack(line, [@unknown(line), @open(node, opener)])
+    :two_descriptors | :pair => @pack(line, [@open(node, opener), @open(node, opener)])
+    else => @open(node, opener)
   }
 
   if opener is :archive | :reader { @emit(line, :needs_path(first, opened)) }
@@ -306,9 +294,10 @@ fn Builder.open_call(
 
 // A search follows one file at a time. For the others that are opened here, it takes the second
 // edge.
-fn Builder.open(edit self, line: Int, opener: Opener) -> Slot {
-  (slot, after) = (@temporary(), @point())
+fn Builder.open(edit self, call: Node, opener: Opener) -> Slot {
+  (line, slot, after) = (call.line, @temporary(), @point())
   @link(after, line, :open(slot, opener), :opens)
+  @graph.opening_calls[EdgeId.at(@graph.edges, @graph.edges.size - 1)] = call.id
   @link(after, line, if opener.is_sure { :constant(slot, :stream) } else { :fresh(slot) })
   @at = after
   if not opener.is_sure { @mark_stream(line, slot) }

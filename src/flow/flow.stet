@@ -19,7 +19,6 @@ part collections
 part sweeps
 part logging
 
-import /src/borders { Mention }
 import /src/caches { Caches }
 import /src/classes
 import /src/facts { Bound, Constant, Fact, Test }
@@ -30,6 +29,7 @@ import /src/graph {
 import /src/library { Behavior, Opener }
 import /src/loggers { Loggers }
 import /src/meanings { Meaning, Meanings }
+import /src/mentions
 import /src/names { Names, Slot, UnitId }
 import /src/origins { Origins }
 import /src/thrown { Class, Setting }
