@@ -1304,3 +1304,56 @@ test "so is dropping an excluded script's object or list that holds a file" {
 
     """
 }
+
+test "a condition that's changed through another name is a doubt" {
+  changed = """
+    class Job:
+        done = False
+        def __init__(self):
+            self.errors = []
+            self.dry = False
+        def validate(self):
+            self.errors.append("no rows")
+    def run_all(jobs):
+        for j in jobs:
+            j.done = True
+    def export(job, path):
+        errors = job.errors
+        if errors:
+            return
+        job.validate()
+        f = open(path, "w")
+        if errors:
+            return
+        f.close()
+    def mark(job, path):
+        if job.done:
+            return
+        run_all([job])
+        f = open(path, "w")
+        if job.done:
+            return
+        f.close()
+    def steady(job, path):
+        if job.dry:
+            return
+        run_all([job])
+        f = open(path, "w")
+        if job.dry:
+            return
+        f.close()
+    export(Job(), "a.txt")
+    mark(Job(), "b.txt")
+    steady(Job(), "c.txt")
+    """
+  files = [("changed.py", changed)]
+  expect run("changed.py", files) == 3
+  expect Stdout.out == """
+    UNEXAMINED
+    changed.py:16: can't tell whether this is closed: on line 17, it's not known whether the route can go this way, given an earlier test
+    changed.py:24: can't tell whether this is closed: on line 25, it's not known whether the route can go this way, given an earlier test
+
+    Read 1 script: 0 likely leaks, 0 that need an exception, 2 unexamined.
+
+    """
+}
