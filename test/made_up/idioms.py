@@ -661,3 +661,35 @@ def excluded_helpers():
             "vendor/top.py": f"from vendor import mid as inner\ndef make():\n {ending.format(file)}",
         }
         yield Case("from vendor.top import make\nmake()", may_be_unexamined="if it leaks", others=others)
+
+
+@kind
+def changed_conditions():
+    """Tests something before and after a step that may change it under another name, and loses the file if it did."""
+    start = [
+        "import contextlib, signal, threading",
+        "class Job:",
+        " def __init__(self): self.rows, self.done, self.state, self.other = [], False, {{'done': False}}, []",
+        " def get_rows(self): return self.rows",
+        " @property",
+        " def is_over(self): return self.done",
+        " def act(each, *_): {change}",
+        " def __enter__(self): pass",
+        " def __exit__(self, *_): self.act()",
+        "def fill(rows): rows.append(1)",
+        "def act_on(jobs):\n for j in jobs: j.act()",
+        "def export(job, jobs):\n {setup}\n if {test}: return\n {step}\n f = open('data')\n if {test}: return\n f.close()",
+        "job = Job()\nexport(job, [job])",
+    ]
+    fills = ["each.rows.append(1)", "each.rows += [1]", "each.rows[:] = [1]", "fill(each.rows)", "r = each.rows; r.insert(0, 1)"]
+    sets = ["each.done = True", "each.done += 1", "setattr(each, 'done', 1)", "each.done, _ = 1, 1", "each.__dict__.update(done=1)"]
+    keys = ["each.state['done'] = 1", "each.state.update(done=1)"]
+    tests = {("rows = job.rows", "rows"): fills, ("rows = job.get_rows()", "len(rows) > 0"): fills, ("pass", "job.rows"): fills}
+    tests |= {("pass", "job.done"): sets, ("pass", "job.is_over == 1"): sets, ("state = job.state", "state.get('done')"): keys}
+    steps = ["pass", "jobs[0].act()", "act_on(jobs)", "for each in jobs: {}", "list(map(Job.act, jobs))", "with jobs[0]: pass"]
+    steps += ["t = threading.Thread(target=act_on, args=[jobs]); t.start(); t.join()"]
+    steps = [("", step) for step in steps] + [("; signal.signal(signal.SIGTERM, job.act)", "signal.raise_signal(signal.SIGTERM)")]
+    for (setup, test), (before, step) in product(tests, steps):
+        for change in tests[setup, test] + ["each.other.append(1)", "each.spare = True"]:
+            parts = {"change": change, "setup": setup + before, "test": test, "step": step.format(change)}
+            yield Case("\n".join(start).format(**parts), may_be_unexamined="if it leaks")
