@@ -55,7 +55,7 @@
 - A `@contextmanager` must close the file that it yields.
 - A file that's open at `os._exit()` or `os.abort()` is no leak.
 - Each function is examined as if it could be called with any arguments. `__name__` is taken to be `"__main__"`.
-- A function is taken not to empty or fill an argument, unless the caller made that as a list, a dict or a set, or it's a followed helper whose own body does so: by a list's, dict's or set's method, by setting or deleting an item, or as in `rows += [1]`. If a condition may have changed between two tests, in those ways or another, a route that relies on that is unexamined.
+- A function is taken not to empty or fill an argument, unless the caller made that as a list, a dict or a set, or it's the script's own and does so, itself or through others: by a list's, dict's or set's method, by setting or deleting an item, or as in `rows += [1]`. If a condition may have changed between two tests, in those ways or another, a route that relies on that is unexamined.
 - A helper's call is checked against its arguments if the file is involved, and for up to 32 other calls on the way to each leak. A route that depends on whether any other one raises, or on what it returns, is unexamined. A file that's lost however those calls end is still a leak.
 - Calls of generators, decorated functions and overridden or inherited methods aren't followed, and nor are recursive calls or those with `*` or `**`.
 - In a folder, a script is a file that ends in .py or .pyw, or whose #! line mentions python. .git, .hg, .svn and __pycache__ are skipped. A link to a folder, a link that leads outside, and a folder with no scripts are unexamined.

@@ -101,6 +101,7 @@ pub type Action =
   | recall(Slot, Formula, is_volatile: Bool)
   | record(Formula, Slot)  // The formula now has the slot's value.
   | disturb(Slot, Change)
+  | upset(List<Frozen<Upset>>)
   | assign(to: Slot, from: Slot)
   | wrap(to: Slot, from: Slot)  // If `from` is a file, then closing `to` closes it.
   | manage(Slot)                // The slot's value is now inside a contextlib.closing.
@@ -192,7 +193,23 @@ pub data Addition { written: Written, mark: Slot, handler: Slot, logger: Text?, 
 pub const untold_test = "it's tested in a way that isn't followed"
 
 // An expression, written with `any_input` in the place of each variable.
-pub data Formula { shape: Text, inputs: List<Slot> }
+pub data Formula { shape: Text, inputs: List<Slot>, members: List<Member> = [] }
+
+// A part of a value that's looked up by name.
+pub type Member = attribute(Text) | key(Text) | any_attribute
+
+// What may be changed under another name: these members of any value, and what's in the
+// collections that these variables hold.
+pub data Upset { members: Set<Member> = Set(), slots: Set<Slot> = Set() }
+
+pub fn Upset.add_all(edit self, other: Upset) {
+  @members.add_all(other.members)
+  @slots.add_all(other.slots)
+}
+
+pub fn Upset.changes(self, member: Member) -> Bool {
+  @members.has(member) or (member is :attribute(_) and @members.has(:any_attribute))
+}
 
 // Two of these are equal just if they're written alike, which isn't so of 1 and True.
 pub fn Formula.is_plain_constant(self) -> Bool {

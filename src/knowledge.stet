@@ -1,7 +1,7 @@
 // What a route has established about values other than its file. Slots that were assigned from one
 // another share a symbol, so a test of one is a test of all.
 import ./facts { Constant, Fact }
-import ./graph { Change, Formula, Streamness }
+import ./graph { Change, Formula, Member, Streamness, Upset }
 import ./names { Slot }
 
 type SymbolId = index of Knowledge.symbols
@@ -10,11 +10,15 @@ data Symbol {
   facts: List<Fact> = [],
   former: List<Fact> = [],  // These probably hold, going by its length or an earlier test.
   streamness: Streamness = :unknown,
+  family: SymbolId? = none,  // Those that share this are probably one value.
 }
 
 // A formula, with the values that its variables had.
 data Applied { shape: Text, inputs: List<SymbolId> }
-data Answer { symbol: SymbolId, is_stale: Bool }
+data Answer { symbol: SymbolId, members: List<Member>, age: Age = :fresh }
+
+// One that's `shaken` has only been changed if some other name was for the same thing.
+type Age = fresh | shaken | stale
 
 pub type Knowledge {
   by_slot: Map<Slot, SymbolId> = Map(),
@@ -96,7 +100,19 @@ pub fn Knowledge.assume(edit self, slot: Slot, fact: Fact) -> Fit {
 
   if not facts.follows(fact, symbol.facts) { symbol.facts.push(fact) }
   if possibility != :possible { return :doubtful }
-  if symbol.reconcile() == :doubtful { :doubtful } else { @infer_from_length(id, fact) }
+  if symbol.reconcile() == :doubtful or @tell_family(id, fact) == :doubtful { return :doubtful }
+  @infer_from_length(id, fact)
+}
+
+fn Knowledge.tell_family(edit self, id: SymbolId, fact: Fact) -> Fit {
+  family = @symbols[id].family else return :fits
+  for other: SymbolId, edit symbol in @symbols {
+    if other == id or symbol.family != family { continue }
+    symbol.former.push_unique(fact)
+    if symbol.reconcile() == :doubtful { return :doubtful }
+  }
+
+  :fits
 }
 
 // Gives up what was only probable, if it can't be so.
@@ -127,34 +143,88 @@ pub fn Knowledge.recall(edit self, slot: Slot, formula: Formula, is_volatile: Bo
   applied = @applied(formula)
   symbol = match @answers.get(applied) {
     none => @add(Symbol {})
-    some(answer) if answer.is_stale => @add(@symbols[answer.symbol].successor())
-    some(answer) => answer.symbol
+    some(answer) => match answer.age {
+      :fresh => answer.symbol
+      :shaken => @add_to_family(answer.symbol)
+      :stale => @add(@symbols[answer.symbol].successor())
+    }
   }
 
-  @answers[applied] = Answer { symbol, is_stale: is_volatile }
+  age: Age = if is_volatile { :stale } else { :fresh }
+  @answers[applied] = Answer { symbol, members: formula.members, age }
   @by_slot[slot] = symbol
+}
+
+// Whatever is learned of either will probably hold of the other, and so will the answers so far.
+fn Knowledge.add_to_family(edit self, earlier: SymbolId) -> SymbolId {
+  family = @symbols[earlier].family else earlier
+  @symbols[earlier].family = family
+  later = @add(Symbol { ..@symbols[earlier].successor(), family })
+  inherited = @answers.filter_map((applied, answer) => if applied.inputs.has(earlier) {
+    (applied, answer)
+  } else {
+    none
+  })
+
+  for (applied, answer) in inherited {
+    inputs = applied.inputs.map(id => if id == earlier { later } else { id })
+    @answers[Applied { ..applied, inputs }] = Answer { ..answer, age: answer.age.after_upset() }
+  }
+
+  later
+}
+
+fn Age.after_upset(self) -> Age {
+  if self == :fresh { :shaken } else { self }
 }
 
 pub fn Knowledge.record(edit self, formula: Formula, slot: Slot) {
   (applied, symbol) = (@applied(formula), @symbol_in(slot))
-  @answers[applied] = Answer { symbol, is_stale: false }
+  @answers[applied] = Answer { symbol, members: formula.members }
+}
+
+// What was sure becomes probable, so this can raise a doubt, and never shows a leak. The values in
+// the `spared` slots have no other names.
+pub fn Knowledge.upset(edit self, upsets: [Frozen<Upset>], spared: [Slot]) {
+  if @symbols.is_empty() { return }
+  safe = spared.filter_map(slot => @by_slot.get(slot))
+  filled = Set.of(
+    @by_slot.filter_map(
+      (slot, id) => if upsets.any(upset => upset.slots.has(slot)) and not safe.has(id) {
+        id
+      } else {
+        none
+      }
+    )
+  )
+  for id in filled { @symbols[id].shake(fact => fact.test == :is_true) }
+  for applied, edit answer in @answers {
+    is_safe = answer.members.size == 1 and applied.inputs is [only] and safe.has(only)
+    is_changed = applied.inputs.any(id => filled.has(id))
+      or answer.members.any(member => upsets.any(upset => upset.changes(member)))
+    if is_changed and not is_safe { answer.age = answer.age.after_upset() }
+  }
 }
 
 pub fn Knowledge.disturb(edit self, slot: Slot, change: Change) {
   id = @by_slot.get(slot) else return
   for applied, edit answer in @answers {
     if applied.inputs.has(id) and (change is not :part(shape) or applied.shape.contains(shape)) {
-      answer.is_stale = true
+      answer.age = :stale
     }
   }
 
   edit symbol = @symbols[id]
   if change is :part(_) { return }
   if change == :anything and symbol.streamness == :surely { symbol.streamness = :perhaps }
-  shaken = symbol.facts.filter(fact => change == :anything or fact.test == :is_true)
+  symbol.shake(fact => change == :anything or fact.test == :is_true)
+}
+
+fn Symbol.shake(edit self, is_shaken: fn(Fact) -> Bool) {
+  shaken = @facts.filter(is_shaken)
   if shaken.is_empty() { return }
-  symbol.facts.retain(fact => not shaken.has(fact))
-  for fact in shaken { symbol.former.push_unique(fact) }
+  @facts.retain(fact => not shaken.has(fact))
+  for fact in shaken { @former.push_unique(fact) }
 }
 
 // What's probably so of a value that may have replaced this one.
@@ -205,7 +275,22 @@ pub fn Knowledge.keep(edit self, is_kept: fn(Slot) -> Bool) {
     }
   }
 
+  kept.renumber_families()
   self = kept
+}
+
+// Each is known by its first symbol, and one with no other is forgotten.
+fn Knowledge.renumber_families(edit self) {
+  var families = Map<SymbolId, List<SymbolId>>()
+  for id: SymbolId, symbol in @symbols {
+    families.get_or_insert(symbol.family else continue, []).push(id)
+  }
+
+  for _, ids in families {
+    for id in ids {
+      @symbols[id].family = if ids.size > 1 { ids[0] } else { none }
+    }
+  }
 }
 
 fn Knowledge.symbol_in(edit self, slot: Slot) -> SymbolId {

@@ -183,7 +183,7 @@ pub fn State.step(edit self, graph: Graph, focus: Focus, id: EdgeId) -> Outcome 
   if not @follow_keepers(graph, edge.action, id) { return :stops }
   @holders.follow(edge.action, id)
   match edge.action {
-    :nothing | :increase(_) | :record(_, _) | :disturb(_, _) | :mark_stream(_, _) => {}
+    :nothing | :increase(_) | :record(_, _) | :disturb(_, _) | :upset(_) | :mark_stream(_, _) => {}
     :fresh(_) | :constant(_, _) | :recall(_, _, _) | :wrap(_, _) | :manage(_) => {}
     :take_item(to, from, _) => @take_any_item(to, from)
     :pack(_, items) => if items.any(item => @is_tuple(item)) { @is_doubted = true }
@@ -421,6 +421,7 @@ fn State.learn(edit self, action: Action, focus: Focus) -> knowledge.Fit {
       @known.disturb(slot, change)
       @disturb_keepers(other => other == slot, change)
     }
+    :upset(upsets) => @known.upset(upsets, @keepers_in_sight())
     :increase(slot) => if focus.remembers(slot) { @known.increase(slot) }
     :assume(slot, fact) => if focus.remembers(slot)
         and not @is_file(slot)

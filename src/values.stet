@@ -65,6 +65,8 @@ pub fn Values.loggers_in(self, names: Names, node: Node) -> List<LoggerName> {
   @of(names, node).filter_map(sort => if sort is :logger(name) { name } else { none })
 }
 
+pub fn Values.has_files(self) -> Bool { @sorts.any((_, sorts) => sorts.has(:file)) }
+
 // The targets that may be given a file.
 pub fn Values.file_targets(self) -> List<Node> {
   @stores.filter(store => @in_cells(store.value).has(:file)).map(store => store.target)

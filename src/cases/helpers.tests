@@ -299,20 +299,20 @@ test "a helper that returns nothing returns None" {
     """)
 }
 
-test "a call that isn't seen to fill its argument is still taken not to" {
-  findings = findings_in("""
+test "a call is only taken to fill its argument if it's seen to, at any depth" {
+  (callee, mark) = each(("elsewhere", ""), ("relay", "# unexamined"), ("inside", ""))
+  check("""
     def fill(rows): rows.append(1)
     def relay(rows): fill(rows)
     def inside(rows): rows[0].append(1)
     def load(p, rows):
         if rows: return
-        f = open(p)
-        try: {each("elsewhere", "relay", "inside")}(rows)
+        f = open(p)  {mark}
+        try: {callee}(rows)
         except Exception: pass
         if rows: return
         f.close()
     """)
-  expect findings.is_empty()
 }
 
 test "a call that's past the 32 that are checked isn't said to fail" {

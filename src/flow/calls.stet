@@ -92,6 +92,7 @@ fn Builder.other_method_call(edit self, node: Node, callee: Node, object: Slot) 
     "close" | "__exit__" => {
       arguments = @arguments(node)
       @pass_away(node, arguments)
+      @note_changes(node)
       if callee.word() == "close" {
         @close(node.line, object)
       } else {
@@ -161,6 +162,7 @@ fn Builder.library_call(
   }
 
   if may_be_own { @pass_away(node, arguments) }
+  @note_changes(node)
   first = first_of(arguments)?.value else @unknown(node.line)
   match behavior {
     :opens(opener) => return @open_call(node, opener, arguments, first)
@@ -347,6 +349,7 @@ fn Builder.unknown_call(
   seldom_fails: Bool = false,
 ) -> Slot {
   @pass_away(node, arguments)
+  @note_changes(node)
   if seldom_fails { @may_raise_if_expected(node.line) } else { @may_raise(node.line) }
   @unknown(node.line)
 }

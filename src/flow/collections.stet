@@ -85,6 +85,7 @@ fn Builder.append(edit self, call: Node, list: Slot) -> Slot {
   })
 
   @disturb_argument(item)
+  @note_changes(call)
   @may_raise_if_expected_past(call.line, :keeping(:is_other_than_keeper(list)))
   @unknown(call.line)
 }

@@ -43,6 +43,7 @@ fn Builder.may_raise_if_none(edit self, line: Int, value: Slot) {
 
 // A generator may be dropped while it waits, or have an exception thrown into it.
 fn Builder.may_raise_at_yield(edit self, line: Int) {
+  @wait(line)
   @may_raise(line)
   if @is_context_manager() { return }
   @link(@landing(), line, :raise(:named(thrown.external_class("GeneratorExit"))), :may_raise)

@@ -53,11 +53,13 @@ fn Builder.value(edit self, node: Node) -> Slot {
         or (@meanings.external_name(@names, node.child("value").child("func")) is some(name)
           and library.is_listed_opener(name))
       value = @value(node.child("value"))
+      @wait(node.line)
       if not is_followed { @may_raise(node.line) }
       return value
     }
     :await | :yield_from => {
       for child in node.children { @use(child) }
+      if node.kind == :await { @wait(node.line) }
       if node.kind == :await { @may_raise(node.line) } else { @may_raise_at_yield(node.line) }
     }
     // Formatting can fail with a ValueError, as a call can.

@@ -19,12 +19,15 @@ part collections
 part sweeps
 part logging
 
+import /src/aliases
 import /src/caches { Caches }
+import /src/changes { Changes }
 import /src/classes
 import /src/facts { Bound, Constant, Fact, Test }
 import /src/graph {
   Action, Addition, Binding, Body, Call, Change, Edge, EdgeId, Event, Formula, Gap, Graph,
-  IndirectUse, Jump, KeeperKind, Keeping, Method, PassedCall, Point, Store, Stretch, untold_test,
+  IndirectUse, Jump, KeeperKind, Keeping, Method, PassedCall, Point, Store, Stretch, Upset,
+  untold_test,
 }
 import /src/library { Behavior, Opener }
 import /src/loggers { Loggers }
@@ -58,6 +61,7 @@ type Builder {
   origins: Origins,
   loggers: Loggers,
   caches: Caches,
+  changes: Changes,
   collections: Map<Int, Text>,  // the variable in which each one that's followed is made
   imported: Set<Text>,
   graph: Graph,
@@ -92,6 +96,7 @@ pub fn build(names: Names, outside: Outside = Outside {}) -> Graph {
   values = Values(names, meanings)
   (origins, loggers) = (Origins(names, meanings, values), Loggers(names, values))
   caches = Caches(names, meanings, values, origins, loggers)
+  changes = Changes(names, meanings, values)
   graph = Graph {
     exits: [[]],
     guards: caches.guards,
@@ -108,6 +113,7 @@ pub fn build(names: Names, outside: Outside = Outside {}) -> Graph {
     origins,
     loggers,
     caches,
+    changes,
     values,
     imported: names.imported_words(),
     graph,

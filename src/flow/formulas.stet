@@ -53,6 +53,7 @@ fn Builder.add_to_formula(self, edit formula: Formula, node: Node, is_volatile: 
     node.words.filter(word => word is not "Load" | "Store" | "Del")
   }
 
+  if aliases.member_of(node) is some(member) { formula.members.push(member) }
   formula.shape.add("{node.kind.class} {words.join(" ")}(")
   for child in node.children {
     formula.shape.add(" {child.field}=")
@@ -65,7 +66,11 @@ fn Builder.add_to_formula(self, edit formula: Formula, node: Node, is_volatile: 
 
 // What `add_to_formula` makes of `object.name`.
 fn attribute_formula(object: Slot, name: Str) -> Formula {
-  Formula { shape: "Attribute {name}( value={graph.any_input})", inputs: [object] }
+  Formula {
+    shape: "Attribute {name}( value={graph.any_input})",
+    inputs: [object],
+    members: [:attribute(name)],
+  }
 }
 
 fn Builder.is_computation(self, call: Node) -> Bool {
@@ -89,7 +94,9 @@ fn Builder.compared(edit self, operator: Str, left: Node, right: Node) -> Slot {
     or (operator is "Eq" | "NotEq" | "Is" | "IsNot" and sort_key(second) < sort_key(first))
   (a, b) = if is_swapped { (second, first) } else { (first, second) }
   name = if operator is "Lt" | "Gt" | "LtE" | "GtE" { "Lt" } else { operator.replace("Not", "") }
-  formula = Formula { shape: "{name} {a.shape} {b.shape}", inputs: a.inputs + b.inputs }
+  var members = a.members + b.members
+  if name == "In" and aliases.text_of(left) is some(key) { members.push(:key(key)) }
+  formula = Formula { shape: "{name} {a.shape} {b.shape}", inputs: a.inputs + b.inputs, members }
   @recall(left.line, formula, is_volatile)
 }
 
@@ -148,6 +155,15 @@ fn Builder.disturb(edit self, object: Node, value: Slot, change: Change) {
   }
 }
 
+// Call this where a store, a call or a `with` may take effect.
+fn Builder.note_changes(edit self, node: Node) {
+  @upset(node.line, copy (@changes.at_node.get(node.id) else return))
+}
+
+fn Builder.upset(edit self, line: Int, take upsets: List<Frozen<Upset>>) {
+  if not upsets.is_empty() { @emit(line, :upset(upsets)) }
+}
+
 // Any function may empty or fill an argument that was made as a collection.
 fn Builder.disturb_argument(edit self, argument: Argument) {
   node = argument.node
@@ -163,6 +179,7 @@ fn Builder.disturb_argument(edit self, argument: Argument) {
 fn Builder.store_inside(edit self, target: Node, value: Slot) {
   object = target.child("value")
   holder = @value(object)
+  @note_changes(target)
   if target.kind == :attribute {
     @store_attribute(target, holder, value)
   } else {
@@ -178,3 +195,6 @@ fn Builder.store_inside(edit self, target: Node, value: Slot) {
 
   @emit(target.line, :record(formula, value))
 }
+
+// Any other code may run here.
+fn Builder.wait(edit self, line: Int) { @upset(line, copy @changes.while_waiting) }

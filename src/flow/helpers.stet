@@ -66,6 +66,7 @@ fn Builder.invoke(edit self, node: Node, callee: UnitId, given: [Argument]) -> S
   entering = EdgeId.at(@graph.edges, @graph.edges.size - 1)
   @emit(node.line, :pass_over(entering))
   for argument in given { @disturb_argument(argument) }
+  @note_changes(node)
   @graph.passed_calls.push(PassedCall { entering, call, at: @at, unit: @unit, line: node.line })
   @at = call.after
   call.result

@@ -6,7 +6,7 @@ type Swallows = nothing | these(List<Class>) | perhaps
 // Each item of a `with` is like a `try` whose `finally` calls the manager's __exit__.
 fn Builder.with_statement(edit self, node: Node) {
   stack_count = @exit_stacks.size
-  var entered = List<(Operand, Swallows)>()
+  var entered = List<(Node, Operand, Swallows)>()
   is_async = node.kind == :async_with
   for item in node.all("items") {
     expression = item.child("context_expr")
@@ -20,10 +20,11 @@ fn Builder.with_statement(edit self, node: Node) {
       @enter_object(operand, is_async)
     }
 
+    @note_changes(item)
     swallows = @swallowed_by(expression)
     if swallows is not :nothing { @frames.push(:handlers(@point())) }
     @begin_cleanup()
-    entered.push((operand, swallows))
+    entered.push((item, operand, swallows))
 
     target = item.optional("optional_vars") else continue
     given = from_object else @temporary()
@@ -45,7 +46,7 @@ fn Builder.with_statement(edit self, node: Node) {
   @block(node, "body")
   @exit_stacks.truncate(stack_count)
 
-  for (manager, swallows) in reverse entered {
+  for (item, manager, swallows) in reverse entered {
     cleanup = @end_cleanup(node.line)
     if @classes_in(manager.node).is_empty() {
       @emit(node.line, :close(manager.value, library.with_exit))
@@ -53,6 +54,7 @@ fn Builder.with_statement(edit self, node: Node) {
       @exit_object(manager, is_async, cleanup.pending)
     }
 
+    @note_changes(item)
     @resume_after(cleanup, node.line)
     if swallows is not :nothing { @swallow(node.line, swallows) }
   }

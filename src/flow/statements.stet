@@ -5,6 +5,7 @@ fn Builder.block(edit self, parent: Node, field: Str) {
     if node.field != field { continue }
     drop = @later_temporaries()
     @begin_stretch(node)
+    @upset(node.line, copy (@changes.meanwhile.get(@unit) else []))
     @raise_if_unset(node)
     @statement(node)
     @end_stretch()
@@ -18,6 +19,7 @@ fn Builder.statement(edit self, node: Node) {
     :aug_assign => {
       @use(node.child("target"))
       @escape(node.child("value"), in_collection)
+      @note_changes(node)
       @arithmetic(node)
       @update(node)
     }

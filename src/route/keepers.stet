@@ -233,6 +233,13 @@ fn State.disturb_keepers(edit self, is_changed: fn(Slot) -> Bool, change: Change
   }
 }
 
+// The slots that hold a keeper which has no names but those that the route knows.
+fn State.keepers_in_sight(self) -> List<Slot> {
+  @keepers
+    .filter(keeper => keeper.origin != :lent and not keeper.is_out_of_sight)
+    .flat_map(keeper => keeper.holders.slots())
+}
+
 fn State.is_managed_keeper(self, slot: Slot) -> Bool {
   @keepers.any(keeper => keeper.holders.place_in(slot)?.is_managed == true)
 }
