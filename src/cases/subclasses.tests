@@ -101,3 +101,31 @@ test "importing a subclass's folder doesn't bring its base's suppliers" {
     ("runner.py", "import jobs.other\njobs.other.settings.source()"),
   ])
 }
+
+test "a condition may be changed by a class's kin in another script" {
+  exporting = """
+     def export(self):
+      errors = self.errors
+      if errors or not self.running or self.dry: return
+      self.validate()
+      f = open('out')  # unexamined
+      if not errors: f.close()
+     def work(self):
+      if self.running: f = open('out')  # unexamined
+      if self.running: f.close()
+     def steady(self):
+      if self.dry: f = open('out')
+      if self.dry: f.close()
+    """
+  changing = """
+     def start(self): signal.signal(signal.SIGTERM, self.stop)
+     def stop(self, *args): self.running = False
+     def validate(self): self.errors.append('no rows')
+     def rehearse(self): self.dry = True
+    """
+  (in_base, in_subclass) = each((exporting, changing), (changing, exporting))
+  check_together([
+    ("base.py", "import signal\nclass Job:\n{in_base}"),
+    ("daily.py", "import signal, base\nclass Daily(base.Job):\n{in_subclass}"),
+  ])
+}
