@@ -1,5 +1,6 @@
 // Examines one script, from its bytes to its findings.
 import ./borders { Border, Relay, Supplier }
+import ./changes { Effects }
 import ./explain { Explainer }
 import ./families { Families, Outline }
 import ./flow/flow { Outside }
@@ -41,6 +42,8 @@ data Source { path: Text, lines: List<Text>, names: Names, limit: Int }
 data Reading {
   findings: List<Finding>,
   border: Frozen<Border>,
+  effects: Frozen<Effects> = Frozen.of(Effects()),
+  has_opens: Bool = false,
   has_loose_pipe: Bool = false,
   needs_no_loose_pipe: Bool = false,
   may_depend_on_users: Bool = false,
@@ -54,20 +57,22 @@ pub fn Survey.findings_so_far(self) -> List<Finding> {
   families = Families(@outlines, modules)
   kin = families.kin(@outlines)
 
-  var wanted = Set<Text>(), sensitive = Map<Int, read Kept>(), readings = List<Reading>()
+  var wanted = Set<Text>(), sensitive = Map<Int, (read Kept, Effects)>(), readings = List<Reading>()
   for index, script in @scripts {
-    if script.kept is some(kept) and (script.alone.may_depend_on_users or kin[index] != Kin {}) {
+    kept = script.kept else continue
+    effects = @effects_of_kin(families, index)
+    if script.alone.may_depend_on_users or kin[index] != Kin {} or not effects.is_empty() {
       wanted.extend(kept.globals)
-      sensitive[index] = kept
+      sensitive[index] = (kept, effects)
     }
   }
 
   used = modules.used_names(wanted)
   for index, script in @scripts {
-    outside = Outside { has_loose_pipe: is_pipe_loose, used_globals: used[index] }
     readings.push(
-      if sensitive.get(index) is some(kept)
-          and (not used[index].is_empty() or kin[index] != Kin {}) {
+      if sensitive.get(index) is some((kept, effects))
+          and (not used[index].is_empty() or kin[index] != Kin {} or not effects.is_empty()) {
+        outside = Outside { has_loose_pipe: is_pipe_loose, used_globals: used[index], effects }
         kept.reading(script.alone.border.path, kin[index], outside)
       } else if is_pipe_loose and script.if_sent_pipe is some(reading) {
         reading
@@ -86,6 +91,19 @@ pub fn Survey.findings_so_far(self) -> List<Finding> {
     )
 }
 
+// What they change only matters to a script that opens something.
+fn Survey.effects_of_kin(self, families: Families, index: Int) -> Effects {
+  var found = Effects()
+  if not @scripts[index].alone.has_opens { return found }
+  for other in families.relatives(index, @outlines[index]) {
+    for method, made in @scripts[other].alone.effects {
+      found.get_or_insert(method, Set()).add_all(made)
+    }
+  }
+
+  found
+}
+
 pub fn Survey.pass_over(edit self, path: Str, line: Int, why: Str) {
   @findings.push(report.unexamined(path, line, why))
 }
@@ -102,7 +120,9 @@ pub fn Survey.examine(edit self, path: Str, bytes: [u8], limit: Int = state_limi
 
   meanings = Meanings(source.names)
   outline = Outline(source.names, meanings)
-  kept: Kept? = if alone.may_depend_on_users or outline.may_depend_on_kin() {
+  may_depend_on_kin =
+    outline.classes.any((_, class) => alone.has_opens or not class.relied_on.is_empty())
+  kept: Kept? = if alone.may_depend_on_users or may_depend_on_kin {
     globals = source.names.variables.filter(variable => Int(variable.slot.owner) == 0)
     Kept { bytes, limit, globals: globals.map(variable => variable.name) }
   } else {
@@ -120,9 +140,8 @@ fn Kept.reading(self, path: Str, kin: Kin, outside: Outside) -> Reading {
     return Reading { findings, border: Frozen.of(Border { path }) }
   }
 
-  Source { path, lines: script.lines, names: Names(script.root, kin), limit: @limit }.reading(
-    outside
-  )
+  source = Source { path, lines: script.lines, names: Names(script.root, kin), limit: @limit }
+  source.reading(outside)
 }
 
 fn Source.reading(self, outside: Outside) -> Reading {
@@ -149,6 +168,8 @@ fn Source.reading(self, outside: Outside) -> Reading {
   Reading {
     findings: Set.of(findings).keys(),  // Some code, such as a loop's test, is in the graph twice.
     border: Frozen.of(border(path, names, graph, handing, unclosed)),
+    effects: Frozen.of(graph.effects),
+    has_opens: not verdicts.is_empty(),
     has_loose_pipe: graph.has_loose_pipe,
     needs_no_loose_pipe: graph.needs_no_loose_pipe,
     may_depend_on_users: not graph.keepers.is_empty()

@@ -12,9 +12,16 @@ pub data Changes {
   at_node: Map<Int, List<Frozen<Upset>>> = Map(),       // a store, a call or a `with`'s item
   meanwhile: Map<UnitId, List<Frozen<Upset>>> = Map(),  // at any time while the unit runs
   while_waiting: List<Frozen<Upset>> = [],              // at a `yield` or an `await`
+  effects: Effects = Map(),
 }
 
-type Change = set(Member) | filled(Cell)
+pub type Change = set(Member) | filled(Cell)
+
+// The members that each of some scripts' methods may change, which matters to their classes' kin.
+pub type Effects = Map<Text, Set<Change>>
+
+// Those of the functions that are passed on are listed under this, which is no method's name.
+const passed_on = ""
 
 // A node, and the name of the function that it's in.
 data Step { id: Int, function: Text, unit: UnitId }
@@ -36,18 +43,27 @@ type Finder {
   fills: List<(Step, Node)> = [],
   arguments: Map<Slot, List<(Step, Node)>> = Map(),
   calls: List<(Step, Text)> = [],
-  callbacks: Set<Text> = Set(),
+  callbacks: Set<Text>,
 }
 
-pub fn Changes.new(names: Names, meanings: Meanings, values: Values) -> Changes {
-  if not values.has_files() { return Changes {} }
-  var finder = Finder { names, meanings, values }
+pub fn Changes.new(names: Names, meanings: Meanings, values: Values, of_kin: Effects) -> Changes {
+  has_files = values.has_files()
+  if not has_files and not names.units.any(unit => unit.node.kind == :class_def) {
+    return Changes {}
+  }
+
+  var finder = Finder { names, meanings, values, callbacks: Set.of(["{passed_on}"]) }
+  for method, _ in of_kin { finder.units[method] = [] }
   for id: UnitId, _ in names.units { finder.units.get_or_insert(name_of(names, id), []).push(id) }
   for id: UnitId, unit in names.units {
     for child in unit.node.all("body") { finder.visit(child, unit.node, id) }
   }
 
-  finder.changes()
+  direct = finder.direct_changes()
+  totals = finder.totals(direct, of_kin)
+  var changes = if has_files { finder.upsets(direct, totals) } else { Changes {} }
+  changes.effects = finder.effects(totals)
+  changes
 }
 
 fn name_of(names: Names, id: UnitId) -> Text {
@@ -294,54 +310,69 @@ fn Finder.upset_by(self, change: Change) -> Upset {
   upset
 }
 
-fn Finder.changes(self) -> Changes {
-  var changes = Changes {}, upsets = Map<Change, Frozen<Upset>>(), own = Map<Text, Set<Change>>()
-  for (step, change) in @direct_changes() {
-    upset = upsets.get_or_insert_by(change, () => Frozen.of(@upset_by(change)))
+// What each function changes for its callers, itself or by its calls.
+fn Finder.totals(self, direct: [(Step, Change)], of_kin: Effects) -> Map<Text, Set<Change>> {
+  var own = copy of_kin, callers = Map<Text, Set<Text>>(), totals = Map<Text, Set<Change>>()
+  for (step, change) in direct {
     is_local =
       change is :filled(:variable(slot)) and slot.owner == step.unit and Int(step.unit) != 0
     if not is_local { own.get_or_insert(step.function, Set()).add(change) }
+  }
+
+  for (step, name) in @calls { callers.get_or_insert(name, Set()).add(step.function) }
+  for function, made in own {
+    for caller in reached(callers, [function]) { totals.get_or_insert(caller, Set()).add_all(made) }
+  }
+
+  totals
+}
+
+fn Finder.effects(self, totals: Map<Text, Set<Change>>) -> Effects {
+  var effects = Effects()
+  for function, made in totals {
+    for change in made {
+      if change is :filled(:variable(_) | :result(_)) { continue }
+      if @names.has_member(function) { effects.get_or_insert(function, Set()).add(change) }
+      if @callbacks.has(function) { effects.get_or_insert(passed_on, Set()).add(change) }
+    }
+  }
+
+  effects
+}
+
+fn Finder.upsets(self, direct: [(Step, Change)], totals: Map<Text, Set<Change>>) -> Changes {
+  var changes = Changes {}, known = Map<Change, Frozen<Upset>>()
+  for (step, change) in direct {
+    upset = known.get_or_insert_by(change, () => Frozen.of(@upset_by(change)))
     changes.at_node.get_or_insert(step.id, []).push(upset)
   }
 
-  // What a function changes, its callers change too.
-  var callers = Map<Text, Set<Text>>(), callees = Map<Text, Set<Text>>()
-  for (step, name) in @calls {
-    callers.get_or_insert(name, Set()).add(step.function)
-    callees.get_or_insert(step.function, Set()).add(name)
-  }
-
-  var totals = Map<Text, Upset>(), everything = Upset {}
-  for function, made in own {
+  var by_function = Map<Text, Frozen<Upset>>(), everything = Upset {}
+  for function, made in totals {
     var upset = Upset {}
     for change in made {
-      upset.add_all(upsets.get(change) else panic("it was just added"))
+      upset.add_all(known.get_or_insert_by(change, () => Frozen.of(@upset_by(change))))
     }
 
     everything.add_all(upset)
-    for caller in reached(callers, [function]) {
-      totals.get_or_insert(caller, Upset {}).add_all(upset)
-    }
+    by_function[function] = Frozen.of(upset)
   }
 
-  by_function = Map.of_pairs(totals.map((name, upset) => (name, Frozen.of(upset))))
   for (step, name) in @calls {
     changes.at_node.get_or_insert(step.id, []).push(by_function.get(name) else continue)
   }
 
-  if not own.is_empty() { changes.while_waiting = [Frozen.of(everything)] }
-  @add_meanwhile(edit changes, by_function, callees)
+  if not totals.is_empty() { changes.while_waiting = [Frozen.of(everything)] }
+  @add_meanwhile(edit changes, by_function)
   changes
 }
 
 // A function that's passed on may run at any time, as a signal handler does, unless it's the one
 // that's running. If it's run in a thread, then so may everything else.
-fn Finder.add_meanwhile(
-  self,
-  edit changes: Changes,
-  by_function: Map<Text, Frozen<Upset>>,
-  callees: Map<Text, Set<Text>>,
-) {
+fn Finder.add_meanwhile(self, edit changes: Changes, by_function: Map<Text, Frozen<Upset>>) {
+  var callees = Map<Text, Set<Text>>()
+  for (step, name) in @calls { callees.get_or_insert(step.function, Set()).add(name) }
+
   has_threads = @names.imported_words().has_any(Set.of(["threading", "_thread", "concurrent"]))
   starts = if has_threads { @callbacks.keys() + ["run"] } else { @callbacks.keys() }
   threaded = if has_threads { reached(callees, starts) } else { Set<Text>() }

@@ -57,11 +57,6 @@ fn Outline.visit(edit self, names: Names, meanings: Meanings, node: Node) {
   for child in node.children { @visit(names, meanings, child) }
 }
 
-// Whether a class in another script could change what's said of this one.
-pub fn Outline.may_depend_on_kin(self) -> Bool {
-  @classes.any((_, class) => not class.relied_on.is_empty())
-}
-
 pub data ClassId { script: Int, unit: UnitId }
 
 // A lineage is a class and all that it inherits from, in the order in which Python looks in them.
@@ -171,6 +166,12 @@ pub fn Families.kin(self, outlines: [Outline]) -> List<Kin> {
 
 fn class_at(outlines: [Outline], id: ClassId) -> read Class {
   outlines[id.script].classes.get(id.unit) else panic("every class is listed")
+}
+
+// Those that share a lineage with any of this one's classes.
+pub fn Families.relatives(self, script: Int, outline: Outline) -> List<Int> {
+  ids = outline.classes.keys().map(unit => ClassId { script, unit })
+  Set.of(ids.flat_map(id => @scripts_sharing(id).keys())).keys().filter(other => other != script)
 }
 
 // The scripts with a class whose objects may have this one's methods.

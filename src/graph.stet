@@ -1,6 +1,7 @@
 // A script's control flow graph. Its points are moments between two actions, and its edges are the
 // actions, so a route is a list of edges.
 import ./caches { Look, Use }
+import ./changes { Effects }
 import ./classes { Shape }
 import ./facts { Constant, Fact }
 import ./library { Opener }
@@ -31,6 +32,7 @@ pub data Graph {
   guards: Map<Int, Map<Look, Int>> = Map(),  // as in Caches
   mentions: List<Mention> = [],
   opening_calls: Map<EdgeId, Int> = Map(),  // the node of each `open`
+  effects: Effects = Map(),
   gaps: List<Gap> = [],
   handing_sites: Set<EdgeId> = Set(),  // those whose file can outlive their unit, found so far
 

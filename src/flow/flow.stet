@@ -21,7 +21,7 @@ part logging
 
 import /src/aliases
 import /src/caches { Caches }
-import /src/changes { Changes }
+import /src/changes { Changes, Effects }
 import /src/classes
 import /src/facts { Bound, Constant, Fact, Test }
 import /src/graph {
@@ -51,7 +51,11 @@ data Cleanup {
 }
 
 // What the other scripts do that matters to this one.
-pub data Outside { has_loose_pipe: Bool = false, used_globals: Set<Text> = Set() }
+pub data Outside {
+  has_loose_pipe: Bool = false,
+  used_globals: Set<Text> = Set(),
+  effects: Effects = Map(),
+}
 
 type Builder {
   names: read Names,
@@ -96,10 +100,11 @@ pub fn build(names: Names, outside: Outside = Outside {}) -> Graph {
   values = Values(names, meanings)
   (origins, loggers) = (Origins(names, meanings, values), Loggers(names, values))
   caches = Caches(names, meanings, values, origins, loggers)
-  changes = Changes(names, meanings, values)
+  changes = Changes(names, meanings, values, outside.effects)
   graph = Graph {
     exits: [[]],
     guards: caches.guards,
+    effects: changes.effects,
     classes: classes.followed(names, meanings, values, outside.used_globals),
   }
 
