@@ -137,3 +137,42 @@ test "an object that's followed is only changed under its own names" {
             first.close()
     """)
 }
+
+// The file is opened each time that the key isn't there, and only the last one is closed.
+fn check_guarded(key: Str, step: Str, mark: Str) {
+  check("""
+    def export(self, rows, path, name):
+        seen, f = set(), None
+        try:
+            for row in rows:
+                if {key} not in seen:
+                    {step}
+                    f = open(path, "w")  {mark}
+                f.write(row)
+        finally:
+            if f: f.close()
+    """)
+}
+
+test "a key that has been added is probably there the next time" {
+  (key, step) = each(
+    ("'x'", "seen.add('x')"),
+    ("'x'", "seen.add('x'); seen.add('y'); seen.discard('y')"),
+    ("name", "seen.add(name)"),
+    ("self.kind", "seen.add(self.kind)"),
+  )
+  check_guarded(key, step, "# unexamined")
+}
+
+test "a key that varies, or doesn't stay, is still a leak" {
+  (key, step) = each(
+    ("row", "seen.add(row)"),
+    ("row.kind", "seen.add(row.kind)"),
+    ("self.kind", "seen.add(self.kind); self.kind = row"),
+    ("'x'", "seen.add('y')"),
+    ("'x'", "seen.add('x'); seen.discard('x')"),
+    ("'x'", "seen.add('x'); seen.clear()"),
+    ("'x'", "seen.add('x'); seen = set()"),
+  )
+  check_guarded(key, step, "# likely")
+}
