@@ -693,3 +693,23 @@ def changed_conditions():
         for change in tests[setup, test] + ["each.other.append(1)", "each.spare = True"]:
             parts = {"change": change, "setup": setup + before, "test": test, "step": step.format(change)}
             yield Case("\n".join(start).format(**parts), may_be_unexamined="if it leaks")
+
+
+@kind
+def guarded_opens():
+    """Opens a file in a loop whenever a key is missing from a collection, which may then get it and keep it."""
+    adding = {
+        "set()": ["{0}.add({1})", "{0}.update([{1}])", "{0} |= {{{1}}}"],
+        "[]": ["{0}.append({1})", "{0}.insert(0, {1})", "{0} += [{1}]"],
+        "{}": ["{0}[{1}] = 1", "{0}.setdefault({1}, 1)", "{0}.update({{{1}: 1}})"],
+    }
+    removing = {"set()": "{0}.discard({1})", "[]": "{0}.pop()", "{}": "del {0}[{1}]"}
+    shapes = ["if {key} not in {seen}: {step}; {open}", "if {key} in {seen}: continue\n   {open}; {step}"]
+    for made, seen, key, shape in product(adding, ["seen", "box.seen"], ["'x'", "name", "row"], shapes):
+        add = adding[made][0]
+        steps = adding[made] + [f"{add}; {after}" for after in [removing[made], "{0}.clear()", "{0} = type({0})()"]]
+        for step in steps + [add.replace("{1}", "'other'")]:
+            body = shape.format(key=key, seen=seen, step=step.format(seen, key), open="f = open('data')")
+            job = f"f, seen, box.seen = None, {made}, {made}\n try:\n  for row in 'abc':\n   {body}\n finally:\n  if f: f.close()"
+            source = f"import types\ndef job(box, name):\n {job}\njob(types.SimpleNamespace(), 'x')"
+            yield Case(source, may_be_unexamined="if it's closed")
