@@ -180,7 +180,8 @@ fn Age.after_upset(self) -> Age {
 
 pub fn Knowledge.record(edit self, formula: Formula, slot: Slot) {
   (applied, symbol) = (@applied(formula), @symbol_in(slot))
-  @answers[applied] = Answer { symbol, members: formula.members }
+  age: Age = if formula.is_addition() { :stale } else { :fresh }
+  @answers[applied] = Answer { symbol, members: formula.members, age }
 }
 
 // What was sure becomes probable, so this can raise a doubt, and never shows a leak. The values in
@@ -208,6 +209,14 @@ pub fn Knowledge.upset(edit self, upsets: [Frozen<Upset>], spared: [Slot]) {
 
 pub fn Knowledge.disturb(edit self, slot: Slot, change: Change) {
   id = @by_slot.get(slot) else return
+  if change is :additions(shape) {
+    return @answers.retain((applied, _) => {
+      not (applied.shape.starts_with(graph.added_prefix)
+        and applied.inputs.has(id)
+        and applied.shape.contains(shape))
+    })
+  }
+
   for applied, edit answer in @answers {
     if applied.inputs.has(id) and (change is not :part(shape) or applied.shape.contains(shape)) {
       answer.age = :stale
@@ -238,7 +247,14 @@ fn Symbol.successor(self) -> Symbol {
 fn Symbol.latest(self) -> List<Fact> { @former + @facts.filter(fact => not @former.has(fact)) }
 
 fn Knowledge.applied(edit self, formula: Formula) -> Applied {
-  Applied { shape: formula.shape, inputs: formula.inputs.map(slot => @symbol_in(slot)) }
+  inputs = formula.inputs.map(slot => @symbol_in(slot))
+  if formula.shape.strip_prefix("{graph.added_prefix}{graph.any_input}") is some(rest)
+      and @symbols[inputs[0]].facts is [Fact { test: :same(key), holds: true }, ..]
+      and key is :text(_) | :number(_) {
+    return Applied { shape: "{graph.added_prefix}{key}{rest}", inputs: inputs[1..] }
+  }
+
+  Applied { shape: formula.shape, inputs }
 }
 
 // Forgets the other slots, and numbers the symbols in a standard order.

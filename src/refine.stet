@@ -211,8 +211,15 @@ fn spread_blame(action: Action, edit slots: Set<Slot>, edit shapes: Set<Text>) {
       if slots.has(slot) {
         slots.extend(formula.inputs)
         shapes.add(formula.shape)
-      } else if shapes.has(formula.shape) and formula.inputs.all(input => slots.has(input)) {
-        slots.add(slot)
+      } else if shapes.has(formula.shape) {
+        // An added key may be the same constant, and not the same variable.
+        needed = if formula.is_addition() {
+          formula.inputs.last_items(1)
+        } else {
+          formula.inputs[..]
+        }
+
+        if needed.all(input => slots.has(input)) { slots.add(slot) }
       }
     }
     else => {}

@@ -176,3 +176,24 @@ test "a key that varies, or doesn't stay, is still a leak" {
   )
   check_guarded(key, step, "# likely")
 }
+
+test "a helper may test the key, or add it" {
+  (condition, step) = each(("is_first('x')", "pass"), ("'x' not in seen", "note('x')"))
+  check("""
+    seen = set()
+    def note(key): seen.add(key)
+    def is_first(key):
+        if key in seen: return False
+        note(key)
+        return True
+    def export(rows, path):
+        f = None
+        try:
+            for row in rows:
+                if {condition}:
+                    {step}
+                    f = open(path, "w")  # unexamined
+        finally:
+            if f: f.close()
+    """)
+}

@@ -109,6 +109,7 @@ fn Builder.other_method_call(edit self, node: Node, callee: Node, object: Slot) 
         @check_cursor(callee, object)
         @disturb(callee.child("value"), object, :contents)
         arguments = @arguments(node)
+        @note_keys_of_call(node)
         if callee.word() == "communicate" { @may_time_out(node, object, arguments) }
         if library.is_closing_method(callee.word()) {
           @emit(node.line, :close(object, callee.word()))

@@ -126,7 +126,14 @@ fn Builder.comparison(
     if operator is not "In" | "NotIn" { @emit(line, :escape(right.value, untold_test)) }
     @may_raise_if_expected(line)
     (if_true, if_false) = if operator is "LtE" | "GtE" { (no, yes) } else { (yes, no) }
-    return @fork(line, @compared(operator, left.node, right.node), :is_true, if_true, if_false)
+    answer = @compared(operator, left.node, right.node)
+    if operator is not "In" | "NotIn" { return @fork(line, answer, :is_true, if_true, if_false) }
+
+    absent = @point()
+    @fork(line, answer, :is_true, yes, absent)
+    @at = absent
+    @miss_addition(left.node, right.node)
+    return @go(no)
   }
 
   (same, different) = (@point(), @point())

@@ -10,6 +10,7 @@ part streams
 part processes
 part helpers
 part fills
+part additions
 part exceptions
 part unset
 part managers
@@ -68,6 +69,7 @@ type Builder {
   changes: Changes,
   collections: Map<Int, Text>,  // the variable in which each one that's followed is made
   imported: Set<Text>,
+  has_files: Bool,
   graph: Graph,
   entries: List<Point> = [],  // for each unit
   next_slot: Int,
@@ -115,6 +117,7 @@ pub fn build(names: Names, outside: Outside = Outside {}) -> Graph {
     outside,
     meanings,
     collections: values.file_collections(),
+    has_files: values.has_files(),
     origins,
     loggers,
     caches,

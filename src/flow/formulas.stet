@@ -180,6 +180,7 @@ fn Builder.store_inside(edit self, target: Node, value: Slot) {
   object = target.child("value")
   holder = @value(object)
   @note_changes(target)
+  @note_keys_of_store(target)
   if target.kind == :attribute {
     @store_attribute(target, holder, value)
   } else {

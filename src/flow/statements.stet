@@ -22,6 +22,9 @@ fn Builder.statement(edit self, node: Node) {
       @note_changes(node)
       @arithmetic(node)
       @update(node)
+      if node.word() is "Add" | "BitOr" {
+        @note_additions(node.child("value"), node.child("target"))
+      }
     }
     :delete => for target in node.children { @store(target, @unknown(node.line)) }
     :expression => {
