@@ -20,10 +20,11 @@ pub fn Aliases.give(edit self, names: Names, to: Cell, value: Node) {
 }
 
 // The cells that may have the value that this one has. For a variable, the caller has to ask about
-// its sources too, since only it can tell which of them count.
+// its sources too, since only it can tell which of them count. Two calls of a function only give
+// one value if that has been kept somewhere.
 pub fn Aliases.sharing(self, cell: Cell) -> Set<Cell> {
   origins = if cell is :variable(_) { [cell] } else { reached(@sources, [cell]).keys() }
-  reached(@targets, origins)
+  reached(@targets, origins.filter(origin => origin is :variable(_) | :member(_)))
 }
 
 fn reached(steps: Map<Cell, List<Cell>>, starts: [Cell]) -> Set<Cell> {

@@ -67,6 +67,8 @@ test "one that nothing between the tests can change is trusted" {
     ("errors = list(job.errors)", "errors", "job.validate()"),
     ("errors = job.errors; fill(errors)", "errors", "fill(jobs)"),
     ("pass", "jobs", "set_keys(jobs)"),
+    ("wanted = set(jobs); seen = set()", "wanted", "seen.add(1)"),
+    ("words = path.split(); job.errors = job.name.split()", "words", "job.validate()"),
   )
   check_between(start, condition, step, "")
 }
