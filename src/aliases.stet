@@ -4,7 +4,12 @@ import ./names { Names, Slot }
 import ./tree { Node }
 
 // Somewhere that a value can wait. Members and functions are only told apart by name.
-pub type Cell = variable(Slot) | member(Member) | result(function: Text)
+pub type Cell =
+  | variable(Slot)
+  | member(Member)
+  | result(function: Text)
+  | argument(function: Text, position: Int)  // A method's object is at -1.
+  | keyword(function: Text, name: Text)
 
 pub type Aliases { sources: Map<Cell, List<Cell>> = Map(), targets: Map<Cell, List<Cell>> = Map() }
 
@@ -12,12 +17,15 @@ pub fn Aliases.new() -> Aliases { Aliases {} }
 
 // The cell may be given the expression's value.
 pub fn Aliases.give(edit self, names: Names, to: Cell, value: Node) {
-  for choice in choices_in(value) {
-    from = cell_of(names, choice) else continue
-    @sources.get_or_insert(to, []).push(from)
-    @targets.get_or_insert(from, []).push(to)
-  }
+  for choice in choices_in(value) { @link(cell_of(names, choice) else continue, to) }
 }
+
+pub fn Aliases.link(edit self, from: Cell, to: Cell) {
+  @sources.get_or_insert(to, []).push(from)
+  @targets.get_or_insert(from, []).push(to)
+}
+
+pub fn Aliases.sources_of(self, cell: Cell) -> List<Cell> { copy (@sources.get(cell) else []) }
 
 // The cells that may have the value that this one has. For a variable, the caller has to ask about
 // its sources too, since only it can tell which of them count. Two calls of a function only give

@@ -41,7 +41,7 @@ type Finder {
   reads: Map<Member, Set<Member>> = Map(),  // the properties that read each
   sets: List<(Step, Member, Node)> = [],    // with the object
   fills: List<(Step, Node)> = [],
-  arguments: Map<Slot, List<(Step, Node)>> = Map(),
+  arguments: Map<Cell, List<(Step, Node)>> = Map(),
   calls: List<(Step, Text)> = [],
   callbacks: Set<Text>,
 }
@@ -56,6 +56,7 @@ pub fn Changes.new(names: Names, meanings: Meanings, values: Values, of_kin: Eff
   for method, _ in of_kin { finder.units[method] = [] }
   for id: UnitId, _ in names.units { finder.units.get_or_insert(name_of(names, id), []).push(id) }
   for id: UnitId, unit in names.units {
+    finder.link_parameters(id)
     for child in unit.node.all("body") { finder.visit(child, unit.node, id) }
   }
 
@@ -74,6 +75,26 @@ fn name_of(names: Names, id: UnitId) -> Text {
       names.units[class].node.word()
     else => unit.node.word()
   }
+}
+
+fn Finder.link_parameters(edit self, unit: UnitId) {
+  signature = @names.units[unit].node.optional("args") else return
+  (name, first) = (name_of(@names, unit), if @is_method(unit) { -1 } else { 0 })
+  for index, parameter in @names.units[unit].positional_parameters() {
+    slot = @slot_of_parameter(parameter) else continue
+    @aliases.link(:argument(name, first + index), :variable(slot))
+  }
+
+  for parameter in signature.all("args") + signature.all("kwonlyargs") {
+    slot = @slot_of_parameter(parameter) else continue
+    @aliases.link(:keyword(name, parameter.word()), :variable(slot))
+  }
+}
+
+fn Finder.is_method(self, unit: UnitId) -> Bool {
+  @names.units[unit].parameter_for(0, none) is some(first)
+    and @slot_of_parameter(first) is some(slot)
+    and @names.variables[slot.number].sources.any(source => source is :receiver(_))
 }
 
 fn Finder.visit(edit self, node: Node, parent: Node, unit: UnitId) {
@@ -187,17 +208,18 @@ fn Finder.functions_named(self, node: Node) -> List<Text> {
 
 fn Finder.visit_call(edit self, call: Node, unit: UnitId) {
   (callee, step) = (call.child("func"), @step(call, unit))
+  is_unbound = @meanings.of(@names, callee) is [:function(called)] and @is_method(called)
   for name in @functions_named(callee) {
     @note_call(call, name, unit)
-    for called in if call.children.size > 1 { copy (@units.get(name) else []) } else { [] } {
-      is_method = @names.units[called].parameter_for(0, none) is some(first)
-        and @slot_of_parameter(first) is some(slot)
-        and @names.variables[slot.number].sources.any(source => source is :receiver(_))
-      is_bound = is_method and @meanings.of(@names, callee) is not [:function(_)]
-      for (parameter, value) in @names.arguments_for(call, called, if is_bound { 1 } else { 0 }) {
-        @aliases.give(@names, :variable(parameter), value)
-        @arguments.get_or_insert(parameter, []).push((step, value))
+    for index, given in call.all("args") + call.all("keywords") {
+      (cell, value) = if given.kind == :keyword {
+        (Cell.keyword(name, given.word()), given.child("value"))
+      } else {
+        (Cell.argument(name, if is_unbound { index - 1 } else { index }), given)
       }
+
+      @aliases.give(@names, cell, value)
+      @arguments.get_or_insert(cell, []).push((step, value))
     }
   }
 
@@ -275,14 +297,16 @@ fn Finder.direct_changes(self) -> List<(Step, Change)> {
   var found = @sets
     .filter(((step, _, object)) => not @is_new(object, step.unit))
     .map(((step, member, _)) => (step, Change.set(member)))
-  var waiting = @fills.map(((step, node)) => (step, node, false)), seen = Set<Filled>()
+  var waiting = @fills.map(((step, node)) => (step, node, false)), seen = Set<(Cell, Bool)>()
   while waiting.pop() is some((step, node, is_item)) {
     (changes, parameters) = @behind(node, is_item, step.unit)
     found.extend(changes.map(change => (step, change)))
     for filled in parameters {
-      if not seen.add(filled) { continue }
-      for (call, argument) in @arguments.get(filled.parameter) else continue {
-        waiting.push((call, argument, filled.is_item))
+      for cell in @aliases.sources_of(:variable(filled.parameter)) {
+        if not seen.add((cell, filled.is_item)) { continue }
+        for (call, argument) in @arguments.get(cell) else continue {
+          waiting.push((call, argument, filled.is_item))
+        }
       }
     }
   }
@@ -298,7 +322,7 @@ fn Finder.upset_by(self, change: Change) -> Upset {
       match cell {
         :variable(slot) => upset.slots.add(slot)
         :member(member) => members.push(member)
-        :result(_) => {}
+        else => {}
       }
     }
   }
@@ -377,12 +401,21 @@ fn Finder.add_meanwhile(self, edit changes: Changes, by_function: Map<Text, Froz
   starts = if has_threads { @callbacks.keys() + ["run"] } else { @callbacks.keys() }
   threaded = if has_threads { reached(callees, starts) } else { Set<Text>() }
   handlers = starts.filter_map(name => (try by_function.get(name), reached(callees, [name])))
+  var of_all = Upset {}, enclosed = Set<Text>()
+  for (upset, inside) in handlers {
+    of_all.add_all(upset)
+    enclosed.add_all(inside)
+  }
+
+  outside = if handlers.is_empty() { List<Frozen<Upset>>() } else { [Frozen.of(of_all)] }
   for id: UnitId, _ in @names.units {
     name = name_of(@names, id)
     upsets = if threaded.has(name) {
       copy changes.while_waiting
-    } else {
+    } else if enclosed.has(name) {
       handlers.filter(((_, inside)) => not inside.has(name)).map(((upset, _)) => upset)
+    } else {
+      copy outside
     }
 
     if not upsets.is_empty() { changes.meanwhile[id] = upsets }

@@ -52,6 +52,16 @@ write("cached", "import logging\n", *(
     f"c{i} = set()\ndef f{i}(p):\n if p in c{i}: return\n logging.getLogger(p).addHandler(logging.FileHandler(p))\n c{i}.add(p)\n"
     for i in range(100)
 ), "for p in x:\n", *(f" f{i}(p)\n" for i in range(100)))
+write("streams", "import gzip\n", *(f"def f{i}(z):\n with z.open('a') as m: return gzip.open(m).read()\n" for i in range(3000)))
+write("changers", "import signal\n", *(
+    f"class C{i}:\n def add(self, x): self.rows.append(x)\n def stop{i}(self, *_): self.on{i} = False\n def run(self, other):\n"
+    f"  signal.signal(2, self.stop{i}); other.add(self.rows)\n  if self.on{i}: f = open('a')\n  if self.on{i}: f.close()\n"
+    for i in range(3000)
+))
+write("keys", *(
+    f"def f{i}(ps):\n seen, f = set(), None\n try:\n  for p in ps:\n   if 'x' not in seen: seen.add('x'); f = open(p)\n finally:\n  if f: f.close()\n"
+    for i in range(3000)
+))
 
 # Each is a right way to close many files in one `finally`.
 write("cleanups", *(
@@ -94,3 +104,6 @@ expect_counts loggers "100 0 0"
 expect_counts log_files "0 0 0"
 expect_counts set_up "0 0 0"
 expect_counts cached "0 0 100"
+expect_counts streams "0 0 0"
+expect_counts changers "0 0 3000"
+expect_counts keys "0 0 3000"
