@@ -35,10 +35,11 @@ pub fn Aliases.sharing(self, cell: Cell) -> Set<Cell> {
   reached(@targets, origins.filter(origin => origin is :variable(_) | :member(_)))
 }
 
-fn reached(steps: Map<Cell, List<Cell>>, starts: [Cell]) -> Set<Cell> {
-  var found = Set<Cell>(), waiting = copy starts
-  while waiting.pop() is some(cell) {
-    if found.add(cell) { waiting.extend(steps.get(cell) else continue) }
+// The starts, and all that any number of steps lead to.
+pub fn reached<T: Key + Copy + Owned>(steps: Map<T, List<T>>, starts: [T]) -> Set<T> {
+  var found = Set<T>(), waiting = copy starts
+  while waiting.pop() is some(from) {
+    if found.add(from) { waiting.extend(steps.get(from) else continue) }
   }
 
   found

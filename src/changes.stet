@@ -1,5 +1,5 @@
 // Works out what each step may change under names other than those that it's written with.
-import ./aliases { Aliases, Cell }
+import ./aliases { Aliases, Cell, reached }
 import ./classes
 import ./graph { Member, Upset }
 import ./library
@@ -336,14 +336,14 @@ fn Finder.upset_by(self, change: Change) -> Upset {
 
 // What each function changes for its callers, itself or by its calls.
 fn Finder.totals(self, direct: [(Step, Change)], of_kin: Effects) -> Map<Text, Set<Change>> {
-  var own = copy of_kin, callers = Map<Text, Set<Text>>(), totals = Map<Text, Set<Change>>()
+  var own = copy of_kin, callers = Map<Text, List<Text>>(), totals = Map<Text, Set<Change>>()
   for (step, change) in direct {
     is_local =
       change is :filled(:variable(slot)) and slot.owner == step.unit and Int(step.unit) != 0
     if not is_local { own.get_or_insert(step.function, Set()).add(change) }
   }
 
-  for (step, name) in @calls { callers.get_or_insert(name, Set()).add(step.function) }
+  for (step, name) in @calls { callers.get_or_insert(name, []).push(step.function) }
   for function, made in own {
     for caller in reached(callers, [function]) { totals.get_or_insert(caller, Set()).add_all(made) }
   }
@@ -394,8 +394,8 @@ fn Finder.upsets(self, direct: [(Step, Change)], totals: Map<Text, Set<Change>>)
 // A function that's passed on may run at any time, as a signal handler does, unless it's the one
 // that's running. If it's run in a thread, then so may everything else.
 fn Finder.add_meanwhile(self, edit changes: Changes, by_function: Map<Text, Frozen<Upset>>) {
-  var callees = Map<Text, Set<Text>>()
-  for (step, name) in @calls { callees.get_or_insert(step.function, Set()).add(name) }
+  var callees = Map<Text, List<Text>>()
+  for (step, name) in @calls { callees.get_or_insert(step.function, []).push(name) }
 
   has_threads = @names.imported_words().has_any(Set.of(["threading", "_thread", "concurrent"]))
   starts = if has_threads { @callbacks.keys() + ["run"] } else { @callbacks.keys() }
@@ -420,13 +420,4 @@ fn Finder.add_meanwhile(self, edit changes: Changes, by_function: Map<Text, Froz
 
     if not upsets.is_empty() { changes.meanwhile[id] = upsets }
   }
-}
-
-fn reached(steps: Map<Text, Set<Text>>, starts: [Text]) -> Set<Text> {
-  var found = Set<Text>(), waiting = copy starts
-  while waiting.pop() is some(name) {
-    if found.add(name) { waiting.extend((steps.get(name) else continue).keys()) }
-  }
-
-  found
 }

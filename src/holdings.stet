@@ -64,7 +64,7 @@ fn may_be_same(one: Part, other: Part) -> Bool {
   one == other or (one, other) is (:item(none), :item(_)) | (:item(_), :item(none))
 }
 
-// Each value of interest has a number.
+// The values on the way to what the script offers, which are known by number.
 pub data Holdings {
   steps: Map<Int, List<(Int, Way)>> = Map(),
   opened: List<(Int, Form)> = [],             // what the script may open and leave open
