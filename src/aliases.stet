@@ -28,11 +28,20 @@ pub fn Aliases.link(edit self, from: Cell, to: Cell) {
 pub fn Aliases.sources_of(self, cell: Cell) -> List<Cell> { copy (@sources.get(cell) else []) }
 
 // The cells that may have the value that this one has. For a variable, the caller has to ask about
-// its sources too, since only it can tell which of them count. Two calls of a function only give
-// one value if that has been kept somewhere.
-pub fn Aliases.sharing(self, cell: Cell) -> Set<Cell> {
-  origins = if cell is :variable(_) { [cell] } else { reached(@sources, [cell]).keys() }
-  reached(@targets, origins.filter(origin => origin is :variable(_) | :member(_)))
+// its sources too, since only it can tell which of them count.
+pub fn Aliases.sharing(self, cell: Cell, function_of: fn(Slot) -> Text) -> Set<Cell> {
+  if cell is :variable(_) { return reached(@targets, [cell]) }
+
+  // Two calls of a function only give one value if that's kept outside its own variables.
+  earlier = reached(@sources, [cell])
+  origins = earlier.keys().flat_map(origin => match origin {
+    :variable(slot) if earlier.has(:result(function_of(slot))) =>
+      (@targets.get(origin) else []).filter(target => not earlier.has(target))
+    :variable(_) | :member(_) => [origin]
+    else => []
+  })
+
+  reached(@targets, origins)
 }
 
 // The starts, and all that any number of steps lead to.

@@ -318,7 +318,7 @@ fn Finder.upset_by(self, change: Change) -> Upset {
   var upset = Upset {}, members = List<Member>()
   match change {
     :set(member) => members.push(member)
-    :filled(start) => for cell in @aliases.sharing(start) {
+    :filled(start) => for cell in @aliases.sharing(start, slot => name_of(@names, slot.owner)) {
       match cell {
         :variable(slot) => upset.slots.add(slot)
         :member(member) => members.push(member)

@@ -22,6 +22,16 @@ const job = """
       made = Job([])
       made.done = True
       return made
+  def load():
+      rows = []
+      return rows
+  def renew(job):
+      rows = []
+      job.errors = rows
+      return rows
+  def errors_of(job):
+      rows = job.errors
+      return rows
   """
 
 // The file is lost if the step changes the answer to the test.
@@ -45,6 +55,9 @@ test "a condition that's changed under another name is a doubt" {
     ("errors = []; made = Job(errors)", "errors", "made.validate()"),
     ("errors = job.errors", "errors", "relay(jobs[0].errors)"),
     ("errors = job.errors", "not errors", "clear_all([errors])"),
+    ("errors = errors_of(job)", "errors", "errors_of(job).append(1)"),
+    ("errors = renew(job)", "errors", "job.validate()"),
+    ("errors = renew(job)", "job.errors", "errors.append(1)"),
     ("pass", "job.errors", "jobs[0].validate()"),
     ("pass", "job.done", "run_all(jobs)"),
     ("pass", "job.is_over", "run_all(jobs)"),
@@ -68,6 +81,7 @@ test "one that nothing between the tests can change is trusted" {
     ("errors = job.errors; fill(errors)", "errors", "fill(jobs)"),
     ("pass", "jobs", "set_keys(jobs)"),
     ("wanted = set(jobs); seen = set()", "wanted", "seen.add(1)"),
+    ("old = load(); new = load()", "old", "new.append(1)"),
     ("words = path.split(); job.errors = job.name.split()", "words", "job.validate()"),
   )
   check_between(start, condition, step, "")
