@@ -1,9 +1,9 @@
 # Notes
 
 ## Open questions about the spec
-- Are excluded scripts still read? I took them to be, for what they mean to the other scripts. Otherwise dropping a file from a helper in `vendor` would get the all-clear, against rules 2 and 3, and a global that `scratch.py` closes would be called a leak, against rule 1. So `--exclude` saves no time, and a finding in my own script may name an excluded one.
-- Should a script be listed if it imports an excluded one that can't be read or parsed? I took it not to be, since that would bring the excluded finding back. Its calls of that script's helpers then pass, as if I hadn't given that script.
-- Is a folder that I give unexamined if all its scripts are excluded? I took it not to be, since it does have scripts. That's "Read 0 scripts" and exit 0.
+- Should a call into another script be listed even if I close what it gives? I took it to be, since a direct call of an opener there already is. So making an object of another script's class that holds a file is unexamined, even in a `with`.
+- Does a method that stores a file later, such as `connect()`, make its class count? I took it to if the class has a base, or my script names that method. Otherwise the object holds nothing, and is silent.
+- Is a second helper down that fills my argument a change between two tests? I took it to be, as "nothing in the script can change" it is the only condition that's still trusted. README.md used to give that as a limit.
 
 ## Rules that must always hold
 1. A file that's closed on every route is never reported as a leak.
@@ -61,6 +61,7 @@
 - In a folder, a script is a file that ends in .py or .pyw, or whose #! line mentions python. .git, .hg, .svn and __pycache__ are skipped. A link to a folder, a link that leads outside, and a folder with no scripts are unexamined.
 - Paths that differ only by `./` parts or repeated slashes are one script, which is reported and counted once, under the first spelling met. One that can't be read is listed once too.
 - A script that one path excludes and another doesn't is reported under the first spelling met, even if that's the excluded one.
+- A folder whose scripts are all excluded gives "Read 0 scripts" and exit 0. A script isn't listed for importing an excluded one that can't be read or parsed.
 - A link is excluded by its own name and place, and not by where it leads.
 - A NAME that looks like an option has to be joined to `--exclude`, as in `--exclude=-old`. Otherwise it counts as missing.
 - Python 2, and syntax that's newer than 3.11, are unexamined.
