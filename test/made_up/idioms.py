@@ -708,8 +708,9 @@ def guarded_opens():
     for made, seen, key, shape in product(adding, ["seen", "box.seen"], ["'x'", "name", "row"], shapes):
         add = adding[made][0]
         steps = adding[made] + [f"{add}; {after}" for after in [removing[made], "{0}.clear()", "{0} = type({0})()"]]
-        for step in steps + [add.replace("{1}", "'other'")]:
-            body = shape.format(key=key, seen=seen, step=step.format(seen, key), open="f = open('data')")
+        for step, is_closed_first in product(steps + [add.replace("{1}", "'other'")], [False, True]):
+            opening = "f and f.close(); " * is_closed_first + "f = open('data')"
+            body = shape.format(key=key, seen=seen, step=step.format(seen, key), open=opening)
             job = f"f, seen, box.seen = None, {made}, {made}\n try:\n  for row in 'abc':\n   {body}\n finally:\n  if f: f.close()"
             source = f"import types\ndef job(box, name):\n {job}\njob(types.SimpleNamespace(), 'x')"
-            yield Case(source, may_be_unexamined="if it's closed")
+            yield Case(source, may_be_unexamined=False if is_closed_first else "if it's closed")
