@@ -102,4 +102,6 @@ def is_right_about(kind):
     return not counts["wrong"] and counts["clear"]
 
 
-sys.exit(0 if all([is_right_about(kind) for kind in sys.argv[1:] or KINDS]) else 1)
+if __name__ == "__main__":
+    with concurrent.futures.ProcessPoolExecutor(4) as workers:
+        sys.exit(0 if all(list(workers.map(is_right_about, sys.argv[1:] or KINDS))) else 1)
