@@ -1,35 +1,27 @@
 # Notes
 
 ## Open questions about the spec
-- Should a call into another script be listed even if I close what it gives? I took it to be, since a direct call of an opener there already is. So making an object of another script's class that holds a file is unexamined, even in a `with`.
-- Does a method that stores a file later, such as `connect()`, make its class count? I took it to if the class has a base, or my script names that method. Otherwise the object holds nothing, and is silent.
-- Is a second helper down that fills my argument a change between two tests? I took it to be, as "nothing in the script can change" it is the only condition that's still trusted. README.md used to give that as a limit.
+There are none.
 
 ## Rules that must always hold
-1. A file that's closed on every route is never reported as a leak.
-2. Silence can be trusted: a file that may stay open is reported, and whatever couldn't be parsed or followed is listed as unexamined. Only what I exclude is let off, here and in the rules below.
+A "file" in these rules is also a sqlite3 connection, a logger's file handler, or a file that an object or a collection keeps.
+
+1. A file that's closed on every route is never reported as a leak. Nor is a handler that's added once and left on its logger, with nothing that can fail between its open and its `addHandler`.
+2. Silence can be trusted, within README.md's limits. Whatever couldn't be parsed or followed is listed as unexamined, and a script never gets the all-clear if it may pile up a handler, or leave open a file, a process's pipe, a file from `argparse.FileType` or another of the standard library's handles. Moving a subclass to another given script, or excluding a helper, never turns my script's leak into an all-clear.
 3. A file that's returned is the caller's to close. The helper isn't blamed, and a caller that drops it is.
 4. A trail is a route that the script can take, from the open to where the file is lost.
-5. Likely leaks come before those that need an exception.
+5. Likely leaks come before those that need an exception. A leak needs one if its route has one anywhere, even before the open or caught in a helper. A `raise` and a `sys.exit()` count.
 6. My scripts are never run or changed, and a tree from the parser isn't used until its node kinds and depth are checked.
-7. A file that the script never closes is a leak, though CPython may close it. That includes `open(p).read()`, and a file that's still open when the script ends, apart from a logger's handler that was added just once.
-8. A route through a `raise` or a `sys.exit()` needs an exception.
-9. A script never gets the all-clear if it may leave open a sqlite3 connection, a process's pipe, a file from `argparse.FileType` or another of the standard library's handles. README.md says what an all-clear doesn't cover.
-10. A connection that's closed on every route is never reported as a leak, and one that a helper returns is its caller's to close.
-11. A file that an object or a collection may leave open, or a handler that may pile up, never gets the all-clear.
-12. A kept file that's closed on every route is never reported as a leak.
-13. Closing one object or collection never counts as closing a file that only another holds.
-14. A handler that's added once and left on its logger, with nothing that can fail between its open and its `addHandler`, is never reported as a leak.
-15. The fix for a handler never tells me to use it in a `with`.
-16. No finding is listed for an excluded script, link or folder.
-17. Without `--exclude`, nothing is left out. With it, a script that isn't excluded has the same findings as without.
-18. Moving a subclass to another given script, or excluding a helper, never turns my script's leak into an all-clear, within README.md's limits.
+7. A file that the script never closes is a leak, though CPython may close it. That includes `open(p).read()`, and a file that's still open when the script ends, apart from rule 1's handler.
+8. Closing one object or collection never counts as closing a file that only another holds.
+9. The fix for a handler never tells me to use it in a `with`.
+10. No finding is listed for an excluded script, link or folder, and only those are let off the rules above. Every other script has the same findings with `--exclude` as without.
 
 ## Other rules
-- A sqlite3 connection counts as a file in all of these rules. Only `":memory:"` written in the call itself opens nothing, and not a variable that holds it, or a `file:` URI.
+- A sqlite3 connection only opens nothing if `":memory:"` is written in the call itself, and not for a variable that holds it, or a `file:` URI.
 - What an `ExitStack` is given is unexamined if its `with` calls `pop_all()`, replaces the stack's variable, or passes the stack on in a script that has a `pop_all()` anywhere.
 - In a script or a class that has its own `open`, a use of that name is unexamined unless it has plainly been bound by then.
-- Calls between scripts are matched by name, also through a script that imports or renames an opener. They're unexamined, and not followed. Naming such a class as a base counts as a call of it, and is listed on that line.
+- Calls between scripts are matched by name, also through a script that imports or renames an opener. They're unexamined, and not followed, even if I close what they give. So making an object of another script's class that holds a file is unexamined, even in a `with`. A method that stores a file later, such as `connect()`, only makes its class count if the class has a base, or my script names that method. Naming such a class as a base counts as a call of it, and is listed on that line.
 - A call that only gives what holds a file isn't listed in the script that defines it, which has a finding where the file came from.
 - If another given script imports a global by name, or uses it through its module or after an `import *`, a file that it still holds at its script's end is unexamined. One that's lost in any other way is a leak, also if an exception or `sys.exit()` ends the script. Modules are matched by name, and one in the user's own folder or above it hides others of that name.
 - An open file is true, apart from an empty shelf or dbm, and isn't a path. A route that rests on any other test of its class, on a method that it may lack, or on whether it's its own wrapper is unexamined.
@@ -45,7 +37,6 @@
 - A handle that's treated as a socket is closed by its own methods, such as an SMTP client's `quit()`, an IMAP client's `logout()` but not its `close()`, or a `fileinput.close()` in the same function. Reading it to the end doesn't count. Nor does `if box: box.close()`, since an empty mailbox is false.
 - A method named `accept`, `makefile`, `dup`, `wrap_socket` or `Pool` is taken to give a handle if the script imports socket, ssl or multiprocessing, whichever has it.
 - Each place that opens a file, or gets one from a helper, is reported as a leak at most once, by its shortest route with the fewest exceptions. It may be listed as unexamined as well, for another route.
-- A leak needs an exception if its route has one anywhere, even before the open or caught in a helper.
 - An exception gives every handler the same answer, also after a bare `raise`, in the handler or a helper that it calls, or a `raise` of the handler's own variable. A route that needs it to be of two unrelated classes at once is unexamined.
 - A name that the script binds just once, by assigning it a class or a tuple of classes, counts as if that were written in the handler, or in `suppress()`.
 - A global that's opened on first use is reported once, and not at every call that could be the first. That goes for any calls whose leak is a global's file that's opened at the same place and lost at the same place. A call from which it's a likely leak is preferred.
@@ -55,7 +46,7 @@
 - A `@contextmanager` must close the file that it yields.
 - A file that's open at `os._exit()` or `os.abort()` is no leak.
 - Each function is examined as if it could be called with any arguments. `__name__` is taken to be `"__main__"`.
-- A function is taken not to empty or fill an argument, unless the caller made that as a list, a dict or a set, or it's the script's own and does so, itself or through others: by a list's, dict's or set's method, by setting or deleting an item, or as in `rows += [1]`. If a condition may have changed between two tests, in those ways or another, a route that relies on that is unexamined.
+- A function is taken not to empty or fill an argument, unless the caller made that as a list, a dict or a set, or it's the script's own and does so, itself or through any number of helpers: by a list's, dict's or set's method, by setting or deleting an item, or as in `rows += [1]`. If a condition may have changed between two tests, in those ways or another, a route that relies on that is unexamined.
 - A helper's call is checked against its arguments if the file is involved, and for up to 32 other calls on the way to each leak. A route that depends on whether any other one raises, or on what it returns, is unexamined. A file that's lost however those calls end is still a leak.
 - Calls of generators, decorated functions and overridden or inherited methods aren't followed, and nor are recursive calls or those with `*` or `**`.
 - In a folder, a script is a file that ends in .py or .pyw, or whose #! line mentions python. .git, .hg, .svn and __pycache__ are skipped. A link to a folder, a link that leads outside, and a folder with no scripts are unexamined.
