@@ -1,21 +1,21 @@
 // Examines one script, from its bytes to its findings.
-import ./borders { Border, Relay, Supplier }
-import ./changes { Effects }
-import ./explain { Explainer }
-import ./families { Families, Outline }
-import ./flow/flow { Outside }
-import ./graph { EdgeId, Gap, Graph }
-import ./handovers
-import ./imports { Importer, Modules }
-import ./library { Opener }
-import ./meanings { Meanings }
-import ./names { Kin, Names, Slot, UnitId }
-import ./report { Finding }
-import ./search { Route, Verdict }
-import ./sharing
-import ./sites
-import ./summaries
-import ./tree
+import ./graph/flow/flow { Outside }
+import ./graph/graph { EdgeId, Gap, Graph }
+import ./graph/sharing
+import ./matching/borders { Border, Relay, Supplier }
+import ./matching/families { Families, Outline }
+import ./matching/handovers
+import ./matching/imports { Importer, Modules }
+import ./python/library { Opener }
+import ./report/explain { Explainer }
+import ./report/report { Finding }
+import ./search/search { Route, Verdict }
+import ./search/sites
+import ./search/summaries
+import ./syntax/tree
+import ./trace/changes { Effects }
+import ./trace/meanings { Meanings }
+import ./trace/names { Kin, Names, Slot, UnitId }
 
 // The states that a search may use beyond its allowance. That's under a second's work.
 const state_limit = 200_000

@@ -4,9 +4,9 @@
 import cli
 import io
 import ./analysis { Survey }
-import ./exclusions
-import ./report { Finding }
-import ./scripts { Parts, parts_of }
+import ./files/exclusions
+import ./files/scripts { Parts, parts_of }
+import ./report/report { Finding }
 
 // Shows how files get opened and never closed in Python scripts, without running them.
 // Exits with 0 if all is well, 1 for a leak, and 3 for no leak but something unexamined.

@@ -1,6 +1,6 @@
 import file_details
 import system { FakeDisk, FakeEnv, FakeLog, FakeStdout }
-import ./report { Rank }
+import ./report/report { Rank }
 
 with Env = FakeEnv.new(),
   Fs, Disk, FileInfo, FileControl = FakeDisk.new(),

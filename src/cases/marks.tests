@@ -2,7 +2,7 @@
 // `# likely`, `# needs_exception` or `# unexamined`, or with several, and no other line may have
 // one.
 import /src/analysis { Survey }
-import /src/report { Finding, Rank }
+import /src/report/report { Finding, Rank }
 import ./shortcuts { check_shortcuts }
 
 pub fn findings_in(source: Str, limit: Int = 200_000) -> List<Finding> {

@@ -1,15 +1,15 @@
 // A site is settled by a shortcut if it can be, and otherwise by a search that remembers as little
 // as it can. This sets both beside a plain search, which remembers every slot and enters every
 // call.
-import /src/flow/flow
-import /src/graph { EdgeId, Graph }
-import /src/names { Names, Slot, UnitId }
-import /src/route { Focus }
-import /src/search { Verdict }
-import /src/sharing
-import /src/sites
-import /src/summaries
-import /src/tree
+import /src/graph/flow/flow
+import /src/graph/graph { EdgeId, Graph }
+import /src/graph/sharing
+import /src/search/route { Focus }
+import /src/search/search { Verdict }
+import /src/search/sites
+import /src/search/summaries
+import /src/syntax/tree
+import /src/trace/names { Names, Slot, UnitId }
 
 const limit = 2000
 

@@ -1,0 +1,22 @@
+# How the code is laid out
+A script goes through the folders of src/ in the order below. main.stet is the command, and analysis.stet takes a script through the stages.
+
+| Folder | Its job |
+|-|-|
+| files/ | finds the scripts, and drops what `--exclude` names |
+| syntax/ | turns a script into a tree, and checks that tree |
+| trace/ | reads the tree, to find what each name and value may be on any route |
+| graph/ | builds the graph of the script's possible steps |
+| search/ | searches the graph for a route that loses a file |
+| matching/ | matches the scripts with one another |
+| report/ | puts the findings into words |
+
+python/ is no stage. It has what the stages know of Python: its library (library.stet), its values (facts.stet) and its exceptions (thrown.stet).
+
+## Inside each stage
+- **syntax/.** parser.py flattens Python's tree, and tree.stet checks it against kinds.stet.
+- **trace/.** names.stet and meanings.stet say what each name is. values.stet, classes.stet and loggers.stet choose the objects, collections and loggers to follow. origins.stet traces a value back to where it came from, and deciders.stet and caches.stet find the home-made guards around a handler. changes.stet and aliases.stet find what each step may change under another name.
+- **graph/.** graph.stet says what a graph is, and flow/ builds one. sharing.stet then marks the outer variables that each function can reach, custody.stet the objects and collections that it may be lent, and raids.stet where a collection may lose some items.
+- **search/.** route.stet and route/ say what one edge does to one file and to what keeps it. holders.stet has the variables that hold it, and knowledge.stet what the route's conditions have shown. search.stet proposes a route that loses the file, refine.stet replays that, and sites.stet has it done for every open. summaries.stet works out how each helper can end, and unchecked.stet finds where a route depends on a call that wasn't checked.
+- **matching/.** imports.stet finds which scripts use which, and families.stet which classes inherit from which. borders.stet matches what one script offers with what another mentions (mentions.stet), if it can reach it (doors.stet). handovers.stet and closings.stet trace what each call may give, into the steps of holdings.stet.
+- **report/.** explain.stet words one finding, and report.stet orders them all.

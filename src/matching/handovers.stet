@@ -1,0 +1,358 @@
+// Builds a script's Holdings from its tree.
+import /src/python/library { Opener }
+import /src/syntax/tree { Node }
+import /src/trace/meanings { Meaning, Meanings }
+import /src/trace/names { Names, Slot, UnitId }
+import ./borders
+import ./closings { Closing }
+import ./holdings { Form, Holdings, Part, Way, any_item }
+import ./mentions { Access, Label }
+
+// A global is a separate cell in each unit, since only a file that the call itself opens counts.
+type Cell =
+  | node(id: Int)
+  | variable(Slot, UnitId)
+  | stored(Slot, UnitId)  // what's put into the variable's value
+  | changed(id: Int)      // what's put into any other expression's
+  | result(UnitId)        // A class's is its object.
+  | captured(UnitId)      // by a function, from the one around it
+  | input(Label)
+  | opener  // the result of any of the library's openers
+
+type Tracer {
+  names: read Names,
+  meanings: read Meanings,
+  closed: Map<Int, Closing>,
+  unit: UnitId,
+  sources: Map<Cell, List<(Cell, Way)>> = Map(),
+}
+
+// The `unclosed` are the calls, by node, that open something and may leave it open.
+pub fn trace(names: Names, meanings: Meanings, unclosed: Map<Int, Opener>) -> Holdings {
+  closed = closings.closed_targets(names.units[0].node)
+  var tracer = Tracer { names, meanings, closed, unit: UnitId.at(names.units, 0) }
+  for id: UnitId, unit in names.units {
+    tracer.unit = id
+    if unit.node.kind == :class_def {
+      tracer.visit_class(unit.node)
+    } else if unit.node.kind != :module {
+      tracer.visit_function(unit.node)
+    }
+  }
+
+  tracer.holdings(unclosed)
+}
+
+// Keeps just the cells that lead to something that another script can call.
+fn Tracer.holdings(self, unclosed: Map<Int, Opener>) -> Holdings {
+  var holdings = Holdings {}, numbers = Map<Cell, Int>(), cells = List<Cell>()
+  for (supplier, meaning) in borders.offered(@names, @meanings) {
+    cell = result_of(meaning) else continue
+    holdings.outputs.get_or_insert(number_of(cell, edit numbers, edit cells), []).push(supplier)
+  }
+
+  var to = 0
+  while to < cells.size {
+    match cells[to] {
+      :input(label) => holdings.inputs[label] = to
+      :opener => holdings.opened.push((to, :file))
+      :node(id) => if unclosed.get(id) is some(opener) {
+        holdings.opened.push((to, form_of(opener)))
+      }
+      else => {}
+    }
+
+    for (source, way) in @sources.get(cells[to]) else [] {
+      holdings.steps.get_or_insert(number_of(source, edit numbers, edit cells), []).push((to, way))
+    }
+
+    to += 1
+  }
+
+  holdings.drop_idle_steps()
+  holdings
+}
+
+fn number_of(cell: Cell, edit numbers: Map<Cell, Int>, edit cells: List<Cell>) -> Int {
+  number = numbers.get_or_insert(cell, cells.size)
+  if number == cells.size { cells.push(cell) }
+  number
+}
+
+fn result_of(callee: Meaning) -> Cell? {
+  match callee {
+    :function(unit) | :method(unit) | :class(unit) => :result(unit)
+    :external(name) if library.is_listed_opener(name) => :opener
+    else => none
+  }
+}
+
+table form_of(opener: Opener) -> Form {
+  :connection                            => :connection
+  :descriptor_and_path or :first_of_pair => :inside([:item(0)])
+  :second_of_pair                        => :inside([:item(1)])
+  :two_descriptors or :pair              => :inside([:item(none)])
+  else                                   => :file
+}
+
+fn Tracer.link(edit self, from: Cell, to: Cell, way: Way = :same) {
+  @sources.get_or_insert(to, []).push((from, way))
+}
+
+fn Tracer.pass(edit self, value: Node, to: Cell, way: Way = :same) {
+  if value.kind != :constant { @link(@cell_of(value), to, way) }
+}
+
+fn Tracer.cell_of(self, node: Node) -> Cell {
+  if @variable_in(node) is some((slot, unit)) { :variable(slot, unit) } else { :node(node.id) }
+}
+
+fn Tracer.variable_in(self, node: Node) -> (Slot, UnitId)? {
+  if node.kind != :identifier { return none }
+  slot = try @names.slot(node, node.word())
+  (slot, if Int(slot.owner) == 0 { @unit } else { slot.owner })
+}
+
+// The value goes into an object, and so into the variable that the object is reached from.
+fn Tracer.put(edit self, value: Cell, object: Node, way: Way) {
+  if @variable_in(object) is some((slot, unit)) {
+    @link(value, :stored(slot, unit), way)
+    @link(:stored(slot, unit), :variable(slot, unit))
+  } else if object.kind is :attribute | :subscript | :call {
+    @link(value, :changed(object.id), way)
+    outer = if object.kind == :call {
+      object.child("func").optional("value") else return
+    } else {
+      object.child("value")
+    }
+
+    @put(
+      :changed(object.id),
+      outer,
+      :into(if object.kind == :call { any_item } else { part_of(object) }),
+    )
+  }
+}
+
+// An object has what its bases' objects have.
+fn Tracer.visit_class(edit self, class: Node) {
+  for base in class.all("bases") {
+    @call(if base.kind == :subscript { base.child("value") } else { base }, :result(@unit))
+  }
+}
+
+fn Tracer.visit_function(edit self, function: Node) {
+  for parameter in function.child("args").children {
+    if parameter.kind != :parameter { continue }
+    slot = @names.slot(parameter, parameter.word()) else continue
+    if @names.class_with_self(slot) is some(class) {
+      @link(:stored(slot, @unit), :result(class), @way_to_object(class, function.word()))
+    } else {
+      @link(:stored(slot, @unit), :result(@unit), :set_aside)
+    }
+  }
+
+  for statement in function.all("body") { @visit(statement) }
+  if function.kind == :lambda { @pass(function.child("body"), :result(@unit)) }
+}
+
+// What a method stores is only in the object once it's called, but a base may call it unseen.
+fn Tracer.way_to_object(self, class: UnitId, method: Str) -> Way {
+  has_base = @names.units[class].node.all("bases").any(base => base.word() != "object")
+  is_at_once = method is "__init__" | "__post_init__"
+    or (has_base and method is not "__enter__" | "__aenter__")
+  if is_at_once { :same } else { :deferred(method) }
+}
+
+fn Tracer.visit(edit self, node: Node) {
+  (here, is_read) = (Cell.node(node.id), node.words.last() != "Store")
+  match node.kind {
+    :lambda => return @link(:captured(@names.unit_of(node)), here)
+    :function_def | :async_function_def | :class_def => {
+      slot = @names.slot(node, node.word()) else return
+      return @link(:captured(@names.unit_of(node)), :variable(slot, @unit))
+    }
+    :identifier => if @variable_in(node) is some((_, owner)) and owner != @unit {
+      @pass(node, :captured(@unit), hidden)
+    }
+    :assign | :ann_assign | :named_expr => if node.optional("value") is some(value) {
+      @pass(value, here)
+      for target in node.all("targets") + node.all("target") {
+        match @closed.get(target.id) {
+          none => @pass(value, @cell_of(target))
+          some(:by_with) => @pass(value, @cell_of(target), :past_with)
+          some(:by_close) => {}
+        }
+      }
+    }
+    :aug_assign => @put(@cell_of(node.child("value")), node.child("target"), :regrouped)
+    :for_stmt | :async_for | :comprehension =>
+      @pass(node.child("iter"), @cell_of(node.child("target")), :out_of(any_item))
+    :with_item => if node.optional("optional_vars") is some(target)
+        and node.child("context_expr").optional("func")?.word() != "closing" {
+      @pass(node.child("context_expr"), @cell_of(target), :past_with)
+    }
+    :return_stmt => for value in node.children { @pass(value, :result(@unit)) }
+    :yield => for value in node.children { @pass(value, :result(@unit), :into(any_item)) }
+    :yield_from => @pass(node.child("value"), :result(@unit), :regrouped)
+    :if_exp | :bool_op | :await => for child in node.children {
+      if child.field != "test" { @pass(child, here) }
+    }
+    :bin_op => for child in node.children { @pass(child, here, :regrouped) }
+    :tuple | :list | :set | :dict | :list_comp | :set_comp | :dict_comp | :generator_exp =>
+      @visit_items(node, is_read)
+    :starred if is_read => @pass(node.child("value"), here, :out_of(any_item))
+    :starred => @link(here, @cell_of(node.child("value")), :into(any_item))
+    :attribute | :subscript if not is_read => @put(here, node.child("value"), :into(part_of(node)))
+    :attribute | :subscript => {
+      is_slice = node.optional("slice")?.kind == :slice
+      @pass(node.child("value"), here, if is_slice { :regrouped } else { :out_of(part_of(node)) })
+      if library.is_among(node.word(), "buffer raw file stdin stdout stderr") {
+        @pass(node.child("value"), here, :wrapped)
+      }
+    }
+    :call => @visit_call(node)
+    else => {}
+  }
+
+  for child in node.children { @visit(child) }
+}
+
+const hidden = Way.into(:unknown)
+
+fn part_of(lookup: Node) -> Part {
+  if lookup.kind == :attribute { return :attribute(lookup.word()) }
+  if lookup.child("slice").words is ["int", digits] { :item(digits.to_int()) } else { any_item }
+}
+
+fn Tracer.visit_items(edit self, node: Node, is_read: Bool) {
+  is_fixed =
+    (node.kind == :tuple or not is_read) and node.children.all(item => item.kind != :starred)
+  for index, item in node.children {
+    part: Part = if is_fixed { :item(index) } else { any_item }
+    if is_read {
+      @pass(item, :node(node.id), :into(part))
+    } else {
+      @link(:node(node.id), @cell_of(item), :out_of(part))
+    }
+  }
+}
+
+// The cell gets the result of calling this.
+fn Tracer.call(edit self, callee: Node, to: Cell) {
+  for meaning in @meanings.of(@names, callee) {
+    if result_of(meaning) is some(result) { @link(result, to) }
+    @call_by_name(callee, meaning, to)
+  }
+}
+
+// A wrong match here would be passed on to every caller. So each kind of object is taken to be
+// vaguer than it is for a finding.
+fn Tracer.call_by_name(edit self, callee: Node, meaning: Meaning, to: Cell) {
+  for mention in mentions.mentions_in(@names, callee, meaning) {
+    if mention.access == :vague { continue }
+    access: Access = if mention.access == :on_other { :vague } else { mention.access }
+    for name in mention.names { @link(:input(Label { name, access }), to) }
+  }
+}
+
+fn Tracer.visit_call(edit self, call: Node) {
+  (callee, here) = (call.child("func"), Cell.node(call.id))
+  arguments = call.all("args") + call.all("keywords").map(keyword => keyword.child("value"))
+  if @meanings.class_named(@names, callee) is some(class) {
+    @link(:result(class), here)
+    return @pass_arguments(call, hidden)
+  }
+
+  for meaning in @meanings.of(@names, callee) {
+    @call_by_name(callee, meaning, here)
+    way = match meaning {
+      :function(unit) | :method(unit) => {
+        @call_own(call, unit, is_bound: meaning is :method(_))
+        hidden
+      }
+      :class(class) => {
+        @link(:result(class), here)
+        hidden
+      }
+      :external("map") => {
+        @call(arguments.first() else continue, :node(callee.id))
+        @link(:node(callee.id), here, :into(any_item))
+        continue
+      }
+      :external(name) => way_through(name) else continue
+      _ if callee.kind == :attribute => @call_method(call, arguments) else continue
+      else => Way.given
+    }
+
+    @pass_arguments(call, way)
+  }
+}
+
+// What's kept from a keyword is likely to be in an attribute of that name.
+fn Tracer.pass_arguments(edit self, call: Node, way: Way) {
+  for argument in call.all("args") { @pass(argument, :node(call.id), way) }
+  for keyword in call.all("keywords") {
+    named = if way == hidden { Way.into(:attribute(keyword.word())) } else { way }
+    @pass(keyword.child("value"), :node(call.id), named)
+  }
+}
+
+fn Tracer.call_own(edit self, call: Node, unit: UnitId, is_bound: Bool) {
+  @link(:result(unit), :node(call.id))
+  var given = @names.arguments_for(call, unit, if is_bound { 1 } else { 0 })
+  if is_bound
+      and call.child("func").optional("value") is some(receiver)
+      and @names.units[unit].parameter_for(0, none) is some(first)
+      and @names.slot(first, first.word()) is some(slot) {
+    for (_, argument) in given { @put(@cell_of(argument), receiver, :given) }
+    given.push((slot, receiver))
+  }
+
+  for (parameter, argument) in given { @put(:stored(parameter, unit), argument, :same) }
+}
+
+// Returns how the result may have the arguments.
+fn Tracer.call_method(edit self, call: Node, arguments: [Node]) -> Way? {
+  (name, object, here) =
+    (call.child("func").word(), call.child("func").child("value"), Cell.node(call.id))
+  class = @variable_in(object).map(((slot, _)) => @names.class_with_self(slot)) else none
+  @put(if class is some(own) { :result(own) } else { @cell_of(object) }, object, :called(name))
+  @pass(object, here, :called(name))
+  if name == "__init__" and @names.units[@unit].parent is some(parent) {
+    for argument in arguments { @pass(argument, :result(parent), hidden) }
+  }
+
+  if library.adds_items(name) or name is "put" | "enter_context" {
+    for argument in arguments { @put(@cell_of(argument), object, :into(any_item)) }
+  }
+
+  match name {
+    "get" | "pop" | "popleft" | "setdefault" => @pass(object, here, :out_of(any_item))
+    "items" => @pass(object, here, :paired)
+    "copy" | "popitem" | "values" | "pop_all" => @pass(object, here, :regrouped)
+    "detach" | "__enter__" => @pass(object, here)
+    else => {}
+  }
+
+  if name == "enter_context" { return :same }
+  if library.method_behavior(name) is none { :given } else { none }
+}
+
+// How the result of a built-in or an import may have its arguments.
+fn way_through(name: Str) -> Way? {
+  if library.is_among(name, "list tuple set sorted reversed iter filter sum itertools.chain") {
+    return :regrouped
+  }
+
+  match library.behavior(name) {
+    _ if name is "enumerate" | "zip" => :paired
+    _ if name == "dict" => hidden
+    _ if name is "next" | "min" | "max" => :out_of(any_item)
+    some(:opens(:file) | :wraps) => :wrapped
+    some(:manages) => :same
+    some(_) => none
+    // A class is likely to keep whatever it's given.
+    none => if library.is_class_name(name.cut_last('.').1 else name) { hidden } else { :given }
+  }
+}

@@ -1,0 +1,86 @@
+// Which variables and members may be the same collection, whichever route is taken.
+import /src/graph/graph { Member }
+import /src/syntax/tree { Node }
+import ./names { Names, Slot }
+
+// Somewhere that a value can wait. Members and functions are only told apart by name.
+pub type Cell =
+  | variable(Slot)
+  | member(Member)
+  | result(function: Text)
+  | argument(function: Text, position: Int)  // A method's object is at -1.
+  | keyword(function: Text, name: Text)
+
+pub type Aliases { sources: Map<Cell, List<Cell>> = Map(), targets: Map<Cell, List<Cell>> = Map() }
+
+pub fn Aliases.new() -> Aliases { Aliases {} }
+
+// The cell may be given the expression's value.
+pub fn Aliases.give(edit self, names: Names, to: Cell, value: Node) {
+  for choice in choices_in(value) { @link(cell_of(names, choice) else continue, to) }
+}
+
+pub fn Aliases.link(edit self, from: Cell, to: Cell) {
+  @sources.get_or_insert(to, []).push(from)
+  @targets.get_or_insert(from, []).push(to)
+}
+
+pub fn Aliases.sources_of(self, cell: Cell) -> List<Cell> { copy (@sources.get(cell) else []) }
+
+// The cells that may have the value that this one has. For a variable, the caller has to ask about
+// its sources too, since only it can tell which of them count.
+pub fn Aliases.sharing(self, cell: Cell, function_of: fn(Slot) -> Text) -> Set<Cell> {
+  if cell is :variable(_) { return reached(@targets, [cell]) }
+
+  // Two calls of a function only give one value if that's kept outside its own variables.
+  earlier = reached(@sources, [cell])
+  origins = earlier.keys().flat_map(origin => match origin {
+    :variable(slot) if earlier.has(:result(function_of(slot))) =>
+      (@targets.get(origin) else []).filter(target => not earlier.has(target))
+    :variable(_) | :member(_) => [origin]
+    else => []
+  })
+
+  reached(@targets, origins)
+}
+
+// The starts, and all that any number of steps lead to.
+pub fn reached<T: Key + Copy + Owned>(steps: Map<T, List<T>>, starts: [T]) -> Set<T> {
+  var found = Set<T>(), waiting = copy starts
+  while waiting.pop() is some(from) {
+    if found.add(from) { waiting.extend(steps.get(from) else continue) }
+  }
+
+  found
+}
+
+// The expressions of which this one gives one's value.
+pub fn choices_in(node: Node) -> List<Node> {
+  if node.kind is not :bool_op | :if_exp | :named_expr | :await { return [node] }
+  node.children.filter(child => child.field is not "test" | "target").flat_map(choices_in)
+}
+
+pub fn cell_of(names: Names, node: Node) -> Cell? {
+  if member_of(node) is some(member) { return :member(member) }
+  match node.kind {
+    :identifier => :variable(try names.slot(node, node.word()))
+    :call => :result(node.child("func").word())
+    else => none
+  }
+}
+
+// What's named in `a.b`, `a["b"]`, `a.get("b")`, `getattr(a, "b")` and the like.
+pub fn member_of(node: Node) -> Member? {
+  match (node.kind, node.optional("func")?.word()) {
+    (:attribute, _) => :attribute(node.word())
+    (:subscript, _) => :key(try text_of(node.child("slice")))
+    (_, some("get" | "pop" | "setdefault")) => :key(try text_of(try node.optional("args")))
+    (_, some("getattr" | "hasattr" | "setattr" | "delattr")) =>
+      :attribute(try text_of(try node.all("args").get(1)))
+    else => none
+  }
+}
+
+pub fn text_of(node: Node) -> Text? {
+  if node.kind == :constant and node.words is ["str", text] { text } else { none }
+}
