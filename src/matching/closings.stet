@@ -16,9 +16,8 @@ pub fn closed_targets(root: Node) -> Map<Int, Closing> {
 
 // Goes from the last child to the first. Returns whether the node may jump past what follows it.
 fn visit(node: Node, after: Ahead, edit found: Map<Int, Closing>) -> Bool {
-  is_definition = node.kind is :function_def | :async_function_def | :class_def
-  is_loop = node.kind is :for_stmt | :async_for | :while_stmt
-  var start = if is_definition or is_loop { Ahead {} } else { copy after }
+  is_definition = node.kind.is_definition()
+  var start = if is_definition or node.kind.is_loop() { Ahead {} } else { copy after }
   for statement in node.all("finalbody") { note_closes(statement, edit start.always) }
 
   var ahead = Ahead {}, field = "", may_jump = false

@@ -108,8 +108,7 @@ fn Tracer.cell_of(self, node: Node) -> Cell {
 }
 
 fn Tracer.variable_in(self, node: Node) -> (Slot, UnitId)? {
-  if node.kind != :identifier { return none }
-  slot = try @names.slot(node, node.word())
+  slot = try @names.variable_of(node)
   (slot, if Int(slot.owner) == 0 { @unit } else { slot.owner })
 }
 
@@ -168,7 +167,7 @@ fn Tracer.visit(edit self, node: Node) {
   (here, is_read) = (Cell.node(node.id), node.words.last() != "Store")
   match node.kind {
     :lambda => return @link(:captured(@names.unit_of(node)), here)
-    :function_def | :async_function_def | :class_def => {
+    _ if node.kind.is_definition() => {
       slot = @names.slot(node, node.word()) else return
       return @link(:captured(@names.unit_of(node)), :variable(slot, @unit))
     }

@@ -28,7 +28,7 @@ fn Importer.add_use(edit self, full_name: Str) {
 }
 
 fn Importer.visit(edit self, names: Names, meanings: Meanings, node: Node) {
-  if member_of(node) is some((object, name)) {
+  if object_and_name(node) is some((object, name)) {
     for meaning in meanings.of(names, object) {
       if meaning is :external(module) { @add_use("{module}.{name}") }
     }
@@ -45,7 +45,7 @@ fn Importer.visit(edit self, names: Names, meanings: Meanings, node: Node) {
 }
 
 // The object and the name in `a.b` or `getattr(a, "b")`.
-fn member_of(node: Node) -> (Node, Text)? {
+fn object_and_name(node: Node) -> (Node, Text)? {
   if node.kind == :attribute { return (node.child("value"), node.word()) }
   if node.kind != :call or node.child("func").word() != "getattr" { return none }
   [object, given, ..] = node.all("args") else return none

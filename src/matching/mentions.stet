@@ -31,7 +31,7 @@ pub fn mentions_in(names: Names, node: Node, meaning: Meaning) -> List<Mention> 
 
 fn access_to(names: Names, attribute: Node) -> Access {
   object = attribute.child("value")
-  sources = if object.kind == :identifier and names.slot(object, object.word()) is some(slot) {
+  sources = if names.variable_of(object) is some(slot) {
     names.variables[slot.number].sources
   } else {
     [Source.assigned(object)]

@@ -81,5 +81,13 @@ const by_class: Map<Text, Kind> = Map.of(Kind.all, kind => ("{kind.class}", kind
 
 pub fn Kind.of_class(class: Str) -> Kind? { by_class.get(class) }
 
+// A def, whether or not it's async.
+pub fn Kind.is_function(self) -> Bool { self is :function_def | :async_function_def }
+
+// A def, a class or a lambda. Its body is a unit of its own, and doesn't run where it's written.
+pub fn Kind.is_definition(self) -> Bool { @is_function() or self is :class_def | :lambda }
+
+pub fn Kind.is_loop(self) -> Bool { self is :for_stmt | :async_for | :while_stmt }
+
 expect Kind.all.all(kind => Kind.of_class(kind.class) == kind)
 expect Kind.of_class("TypeAlias") is none

@@ -97,6 +97,11 @@ pub fn Syntax.child(self, field: Str) -> Node {
 // The node's name or operator. It's empty if there's none, as for `**options` or a bare `except`.
 pub fn Syntax.word(self) -> Str { @words.first() else "" }
 
+// The string that the node writes out, if it's such a constant.
+pub fn Syntax.string(self) -> Text? {
+  if @kind == :constant and @words is ["str", text] { text } else { none }
+}
+
 // Whether a call has a `*` or a `**` among its arguments.
 pub fn Syntax.is_spread(self) -> Bool {
   @children.any(

@@ -56,3 +56,8 @@ test "any nodes are refused or all kept" (depths: List<Int>) {
   root = build(nodes) catch _ { return }
   expect count(root) == nodes.size
 }
+
+test "only a string constant has a string" {
+  values = parse("'a'\nb'a'\n1\nstr\nx.str").root.children.map(line => line.child("value"))
+  expect values.map(value => value.string()) == ["a", none, none, none, none]
+}

@@ -73,14 +73,10 @@ pub fn cell_of(names: Names, node: Node) -> Cell? {
 pub fn member_of(node: Node) -> Member? {
   match (node.kind, node.optional("func")?.word()) {
     (:attribute, _) => :attribute(node.word())
-    (:subscript, _) => :key(try text_of(node.child("slice")))
-    (_, some("get" | "pop" | "setdefault")) => :key(try text_of(try node.optional("args")))
+    (:subscript, _) => :key(try node.child("slice").string())
+    (_, some("get" | "pop" | "setdefault")) => :key(try node.optional("args")?.string())
     (_, some("getattr" | "hasattr" | "setattr" | "delattr")) =>
-      :attribute(try text_of(try node.all("args").get(1)))
+      :attribute(try node.all("args").get(1)?.string())
     else => none
   }
-}
-
-pub fn text_of(node: Node) -> Text? {
-  if node.kind == :constant and node.words is ["str", text] { text } else { none }
 }

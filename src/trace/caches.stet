@@ -90,8 +90,7 @@ fn Finder.visit(edit self, node: Node, unit: UnitId) {
     else => {}
   }
 
-  is_definition = node.kind is :function_def | :async_function_def | :lambda | :class_def
-  inner = if is_definition { @names.unit_of(node) } else { unit }
+  inner = @names.unit_inside(node, unit)
   for child in node.children { @visit(child, inner) }
 }
 
@@ -104,14 +103,14 @@ fn Finder.visit_call(edit self, call: Node, unit: UnitId) {
     @note_addition(call, callee.child("value"))
   } else if @meanings.external_name(@names, callee) == "setattr"
       and call.all("args") is [owner, name, _] {
-    @note(Access { node: call, cache: :attribute(text_of(name)), owner })
+    @note(Access { node: call, cache: :attribute(name.string()), owner })
   }
 }
 
 fn Finder.note_assigned(edit self, target: Node, value: Node) {
   if target.kind is :tuple | :list | :starred {
     for item in target.children { @note_assigned(item, value) }
-  } else if @variable_of(target) is some(slot) {
+  } else if @names.variable_of(target) is some(slot) {
     @assigned.get_or_insert(slot, []).push(value)
   }
 }
@@ -131,7 +130,7 @@ fn Finder.note_new_value(edit self, statement: Node, target: Node) {
   if is_grown {
     ends = @origins.trace(@names, target).ends
     if (ends + [value]).any(values.makes_collection) { @note_addition(target, target) }
-  } else if values.makes_collection(value) and @variable_of(target) is some(slot) {
+  } else if values.makes_collection(value) and @names.variable_of(target) is some(slot) {
     @renewals.get_or_insert(slot, []).push(target)
   }
 }
@@ -208,7 +207,7 @@ fn Finder.attribute_access(self, node: Node) -> Access? {
   function = try @meanings.external_name(@names, try node.optional("func"))
   if function is not "getattr" | "hasattr" | "vars" { return none }
   owner = try node.optional("args")
-  name = if node.all("args") is [_, given, ..] { text_of(given) } else { none }
+  name = if node.all("args") is [_, given, ..] { given.string() } else { none }
   Access { node: owner, cache: :attribute(name), owner }
 }
 
@@ -228,7 +227,7 @@ fn Finder.watch(edit self, reading: Access) -> Bool {
   look = Look { node: reading.node.id }
   @add_use(reading.node, look, :looks)
   for change in changes { @add_use(change.node, look, :changes) }
-  if reading.owner is none and @variable_of(reading.node) is some(slot) {
+  if reading.owner is none and @names.variable_of(reading.node) is some(slot) {
     for target in copy (@renewals.get(slot) else []) { @add_use(target, look, :renews) }
   }
 
@@ -265,10 +264,6 @@ fn Finder.is_distinct(self, end: Node) -> Bool {
   end.kind == :identifier and @meanings.of(@names, end) is [:external(_) | :function(_)]
 }
 
-fn Finder.variable_of(self, node: Node) -> Slot? {
-  if node.kind == :identifier { @names.slot(node, node.word()) } else { none }
-}
-
 fn owner_of(node: Node) -> Node? {
   if node.kind == :attribute { node.child("value") } else { none }
 }
@@ -278,8 +273,4 @@ fn container_of(node: Node) -> Node? {
   if node.kind == :subscript { return node.child("value") }
   callee = try node.optional("func")
   if callee.word() is "get" | "setdefault" { owner_of(callee) } else { none }
-}
-
-fn text_of(node: Node) -> Text? {
-  if node.kind == :constant and node.words is ["str", text] { text } else { none }
 }

@@ -111,7 +111,7 @@ fn Finder.visit(edit self, node: Node, parent: Node, unit: UnitId) {
         @fills.push((@step(node, unit), target))
       }
     }
-    :for_stmt | :comprehension => if @slot_of(node.child("target")) is some(slot) {
+    :for_stmt | :comprehension => if @names.variable_of(node.child("target")) is some(slot) {
       @looped.get_or_insert(slot, []).push(node.child("iter"))
     }
     :return_stmt => for value in node.children {
@@ -126,18 +126,13 @@ fn Finder.visit(edit self, node: Node, parent: Node, unit: UnitId) {
     else => {}
   }
 
-  is_definition = node.kind is :function_def | :async_function_def | :lambda | :class_def
   for child in node.children {
-    if not is_definition or child.field != "body" { @visit(child, node, unit) }
+    if not node.kind.is_definition() or child.field != "body" { @visit(child, node, unit) }
   }
 }
 
 fn Finder.step(self, node: Node, unit: UnitId) -> Step {
   Step { id: node.id, function: name_of(@names, unit), unit }
-}
-
-fn Finder.slot_of(self, node: Node) -> Slot? {
-  if node.kind == :identifier { @names.slot(node, node.word()) } else { none }
 }
 
 fn Finder.is_property(self, unit: UnitId) -> Bool {
@@ -158,7 +153,7 @@ fn Finder.give(edit self, target: Node, value: Node, unit: UnitId) {
 }
 
 fn Finder.note_read(edit self, node: Node, parent: Node, unit: UnitId) {
-  if @slot_of(node) is some(slot) and parent.kind is not :attribute | :return_stmt {
+  if @names.variable_of(node) is some(slot) and parent.kind is not :attribute | :return_stmt {
     @shown.add(slot)
   }
 
@@ -234,7 +229,7 @@ fn Finder.visit_call(edit self, call: Node, unit: UnitId) {
   keys = call.all("keywords").map(keyword => Member.key(keyword.word()))
     + call.all("args")
       .flat_map(given => given.all("keys"))
-      .filter_map(key => aliases.text_of(key).map(text => Member.key(text)))
+      .filter_map(key => key.string().map(text => Member.key(text)))
   for member in keys + [aliases.member_of(call)].filter_map(each => each) {
     @sets.push((step, member, object))
   }
@@ -246,7 +241,7 @@ fn Finder.slot_of_parameter(self, parameter: Node) -> Slot? {
 
 // Whether the object is still being made, so that nothing else can have tested it.
 fn Finder.is_new(self, object: Node, unit: UnitId) -> Bool {
-  slot = @slot_of(object) else return false
+  slot = @names.variable_of(object) else return false
   if slot.owner != unit or Int(unit) == 0 { return false }
   @names.variables[slot.number].sources.all(source => match source {
     :receiver(_) => @names.units[unit].node.word() == "__init__"
@@ -271,7 +266,7 @@ fn Finder.behind(self, start: Node, is_item: Bool, unit: UnitId) -> (List<Change
       if not is_inside and node.kind == :subscript { waiting.push((node.child("value"), true)) }
       if is_inside { waiting.extend(node.all("elts").map(item => (item, false))) }
 
-      slot = @slot_of(node) else continue
+      slot = @names.variable_of(node) else continue
       is_first = seen.add((slot, is_inside))
       if is_first and not is_inside {
         waiting.extend((@looped.get(slot) else []).map(items => (items, true)))

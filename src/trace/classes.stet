@@ -79,8 +79,7 @@ pub fn followed(
 // The class whose method has this `self.name`.
 pub fn owner_of(names: Names, attribute: Node) -> UnitId? {
   object = attribute.child("value")
-  if object.kind != :identifier { return none }
-  names.class_with_self(try names.slot(object, object.word()))
+  names.class_with_self(try names.variable_of(object))
 }
 
 fn is_special(name: Str) -> Bool { name.starts_with("__") and name.ends_with("__") }
@@ -127,13 +126,13 @@ fn Census.visit(edit self, node: Node, function: Node) {
       @has_reflection = true
     }
 
-    @visit(child, if child.kind is :function_def | :async_function_def { child } else { function })
+    @visit(child, if child.kind.is_function() { child } else { function })
   }
 }
 
 fn Census.note_use(edit self, node: Node, parent: Node) {
   is_looked_into = parent.kind == :attribute and parent.words.last() == "Load"
-  if node.kind == :identifier and @names.slot(node, node.word()) is some(slot) {
+  if @names.variable_of(node) is some(slot) {
     class = @meanings.class_named(@names, node)
     if class is some(made) and node.field == "func" and not parent.is_spread() {
       @made.add(made)

@@ -52,14 +52,14 @@ fn Walker.region(edit self, take region: Region) -> RegionId {
 
 fn Walker.visit(edit self, node: Node, within: RegionId) {
   @deciders.by_node[node.id] = within
-  if node.kind is :function_def | :async_function_def | :lambda | :class_def { return }
+  if node.kind.is_definition() { return }
   first_exit = @exits.size
   tests = tests_in(node)
   inner = if tests.is_empty() { within } else { @region(Region { tests, follows: [within] }) }
   for head in node.all("test") + node.all("subject") { @visit(head, within) }
   @visit_all(node, node.children.filter(child => child.field is not "test" | "subject"), inner)
 
-  if node.kind is :for_stmt | :async_for | :while_stmt {
+  if node.kind.is_loop() {
     outer = @exits.split_off(first_exit).filter(exit => not exit.stays_in_loop)
     @exits.append(outer)
   } else if node.kind is :break_stmt | :continue_stmt {

@@ -60,8 +60,7 @@ pub fn Loggers.written(self, call: Node) -> Written {
 
 fn Loggers.find_loops(edit self, node: Node, is_in_loop: Bool) {
   if is_in_loop { @looped.add(node.id) }
-  is_loop =
-    node.kind is :for_stmt | :async_for | :while_stmt or node.optional("generators") is not none
+  is_loop = node.kind.is_loop() or node.optional("generators") is not none
   for child in node.children { @find_loops(child, is_in_loop or is_loop) }
 }
 

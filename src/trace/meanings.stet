@@ -68,8 +68,7 @@ pub fn Meanings.external_name(self, names: Names, node: Node) -> Text? {
 
 // The script's class that this name stands for, as a class method's `cls` does.
 pub fn Meanings.class_named(self, names: Names, node: Node) -> UnitId? {
-  if node.kind != :identifier { return none }
-  slot = try names.slot(node, node.word())
+  slot = try names.variable_of(node)
   match @by_variable[slot.number] {
     [:class(class)] => class
     [:instance(class)]

@@ -88,6 +88,11 @@ pub fn Names.slot(self, node: Node, name: Str) -> Slot? {
   @look_up(@scope_by_node.get(node.id) else panic("every node with a name was visited"), name)
 }
 
+// The variable that the node names, if it's an identifier and not a built-in.
+pub fn Names.variable_of(self, node: Node) -> Slot? {
+  if node.kind == :identifier { @slot(node, node.word()) } else { none }
+}
+
 // Whether the variable plainly has a value at this use: an earlier statement of an enclosing block
 // gives it one, or an enclosing `for` does.
 pub fn Names.is_surely_bound(self, use: Node, slot: Slot) -> Bool {
@@ -111,7 +116,7 @@ pub fn Names.is_surely_bound(self, use: Node, slot: Slot) -> Bool {
 fn binds(node: Node, name: Str) -> Bool {
   match node.kind {
     :identifier => node.words == [name, "Store"]
-    :function_def | :async_function_def | :class_def => node.word() == name
+    _ if node.kind.is_definition() => node.word() == name
     :import_stmt | :import_from => node.children.any(alias => bound_name(alias) == name)
     :assign | :tuple | :list => node.children.any(child => binds(child, name))
     else => false
@@ -120,6 +125,11 @@ fn binds(node: Node, name: Str) -> Bool {
 
 pub fn Names.unit_of(self, definition: Node) -> UnitId {
   @unit_by_node.get(definition.id) else panic("every definition was visited")
+}
+
+// The unit that a walk is in once it goes into this node, from the `outer` one.
+pub fn Names.unit_inside(self, node: Node, outer: UnitId) -> UnitId {
+  if node.kind.is_definition() { @unit_of(node) } else { outer }
 }
 
 // The variable that a class's body gives this name, unless another class may override it: one that
@@ -256,8 +266,7 @@ fn Names.visit(edit self, node: Node, scope: ScopeId) {
   @scope_by_node[node.id] = scope
   @pair_items(node)
   match node.kind {
-    :function_def | :async_function_def | :lambda | :class_def =>
-      return @visit_definition(node, scope)
+    _ if node.kind.is_definition() => return @visit_definition(node, scope)
     :list_comp | :set_comp | :dict_comp | :generator_exp => return @visit_comprehension(node, scope)
     :assign | :ann_assign | :named_expr => return @visit_assignment(node, scope)
     :import_stmt | :import_from => return @visit_import(node, scope)
@@ -330,10 +339,7 @@ fn Names.visit_definition(edit self, node: Node, outer: ScopeId) {
 }
 
 fn receiver_of(method: Node) -> Node? {
-  if method.kind is not :function_def | :async_function_def
-      or is_decorated_as(method, "staticmethod") {
-    return none
-  }
+  if not method.kind.is_function() or is_decorated_as(method, "staticmethod") { return none }
 
   method.child("args").optional("posonlyargs") else method.child("args").optional("args")
 }

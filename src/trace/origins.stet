@@ -101,7 +101,7 @@ fn Tracer.visit_unit(edit self, unit: UnitId, node: Node) {
 
 fn Tracer.visit(edit self, node: Node, unit: UnitId) {
   match node.kind {
-    :function_def | :async_function_def | :lambda | :class_def => return
+    _ if node.kind.is_definition() => return
     :return_stmt => for value in node.children { @give(:result(unit), value) }
     :assign | :ann_assign => if node.optional("value") is some(value) {
       for target in node.all("targets") + node.all("target") { @store(target, value, unit) }

@@ -164,8 +164,7 @@ fn Solver.visit(edit self, node: Node, unit: UnitId) {
     else => {}
   }
 
-  is_definition = node.kind is :function_def | :async_function_def | :lambda | :class_def
-  inner = if is_definition { @names.unit_of(node) } else { unit }
+  inner = @names.unit_inside(node, unit)
   for child in node.children { @visit(child, inner) }
 }
 

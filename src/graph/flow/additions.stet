@@ -27,7 +27,7 @@ fn Builder.note_addition(edit self, key: Node, collection: Node) {
 
 // Only a string that's written out is known to leave the other keys alone.
 fn Builder.note_removal(edit self, key: Node?, collection: Node) {
-  if key is some(written) and aliases.text_of(written) is not none {
+  if key is some(written) and written.string() is not none {
     formula = @added(written, collection) else return
     is_added = @unknown(written.line)
     @emit(written.line, :record(formula, is_added))

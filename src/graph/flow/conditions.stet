@@ -223,7 +223,7 @@ fn Builder.constant_of(self, node: Node) -> Constant? {
       }
     }
     :identifier | :attribute => {
-      if node.kind == :identifier and @names.slot(node, node.word()) is some(slot) {
+      if @names.variable_of(node) is some(slot) {
         // A variable may not have been given its value yet.
         if @names.variables[slot.number].sources is not [:imported(_)] { return none }
       }

@@ -98,8 +98,7 @@ fn Builder.bare_raise(edit self, line: Int) {
 
 // Where the exception waits that an enclosing handler has given this name.
 fn Builder.caught_as(self, node: Node) -> Slot? {
-  if node.kind != :identifier { return none }
-  variable = try @names.slot(node, node.word())
+  variable = try @names.variable_of(node)
   @caught.last_where(((named, _)) => named == variable)?.1
 }
 
@@ -229,7 +228,7 @@ fn Builder.classes_of(self, handled: Node) -> List<Class> {
 // A name that the script binds just once stands for what it was given.
 fn Builder.written_out(self, expression: Node) -> Node {
   var node = expression, seen = Set<Slot>()
-  while node.kind == :identifier and @names.slot(node, node.word()) is some(slot) {
+  while @names.variable_of(node) is some(slot) {
     [:assigned(value) | :item(value)] = @names.variables[slot.number].sources else break
     if not seen.add(slot) { break }
     node = value

@@ -27,8 +27,7 @@ fn Builder.parameters_behind(self, expression: Node) -> List<Slot> {
       waiting.append(node.children.filter(child => child.field != "test"))
     }
 
-    if node.kind != :identifier { continue }
-    slot = @names.slot(node, node.word()) else continue
+    slot = @names.variable_of(node) else continue
     is_new = seen.add(slot)
     for source in @names.variables[slot.number].sources {
       match source {

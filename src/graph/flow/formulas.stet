@@ -95,7 +95,7 @@ fn Builder.compared(edit self, operator: Str, left: Node, right: Node) -> Slot {
   (a, b) = if is_swapped { (second, first) } else { (first, second) }
   name = if operator is "Lt" | "Gt" | "LtE" | "GtE" { "Lt" } else { operator.replace("Not", "") }
   var members = a.members + b.members
-  if name == "In" and aliases.text_of(left) is some(key) { members.push(:key(key)) }
+  if name == "In" and left.string() is some(key) { members.push(:key(key)) }
   formula = Formula { shape: "{name} {a.shape} {b.shape}", inputs: a.inputs + b.inputs, members }
   @recall(left.line, formula, is_volatile)
 }
@@ -167,8 +167,7 @@ fn Builder.upset(edit self, line: Int, take upsets: List<Frozen<Upset>>) {
 // Any function may empty or fill an argument that was made as a collection.
 fn Builder.disturb_argument(edit self, argument: Argument) {
   node = argument.node
-  is_collection = node.kind == :identifier
-    and @names.slot(node, node.word()) is some(slot)
+  is_collection = @names.variable_of(node) is some(slot)
     and @names.variables[slot.number].sources.any(
       source => source is :assigned(value) and makes_collection(value)
     )

@@ -47,7 +47,7 @@ fn Builder.statement(edit self, node: Node) {
     :return_stmt => @return_statement(node)
     :break_stmt => @loop_jump(node, :breaking, :breaks)
     :continue_stmt => @loop_jump(node, :continuing, :continues)
-    :function_def | :async_function_def | :class_def => {
+    _ if node.kind.is_definition() => {
       @definition(node)
 
       // A decorator can call the function, and Python itself calls a method such as __enter__.

@@ -140,7 +140,7 @@ fn Builder.begin_stretch(edit self, statement: Node) {
     @graph.stretches[outer].head_end = first
   }
 
-  is_loop = statement.kind is :for_stmt | :async_for | :while_stmt
+  is_loop = statement.kind.is_loop()
   @graph.stretches.push(Stretch { first, is_loop, parent: @stretch })
   @stretch = @graph.stretches.size - 1
   @look_ahead(statement.line)

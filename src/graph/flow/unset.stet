@@ -11,9 +11,7 @@ fn Builder.watch_closed_variables(edit self, node: Node) {
   }
 
   for child in node.children {
-    if child.kind is not :function_def | :async_function_def | :class_def {
-      @watch_closed_variables(child)
-    }
+    if not child.kind.is_definition() { @watch_closed_variables(child) }
   }
 }
 
