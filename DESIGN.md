@@ -20,3 +20,19 @@ python/ is no stage. It has what the stages know of Python: its library (library
 - **search/.** route.stet and route/ say what one edge does to one file and to what keeps it. holders.stet has the variables that hold it, and knowledge.stet what the route's conditions have shown. search.stet proposes a route that loses the file, refine.stet replays that, and sites.stet has it done for every open. summaries.stet works out how each helper can end, and unchecked.stet finds where a route depends on a call that wasn't checked.
 - **matching/.** imports.stet finds which scripts use which, and families.stet which classes inherit from which. borders.stet matches what one script offers with what another mentions (mentions.stet), if it can reach it (doors.stet). handovers.stet and closings.stet trace what each call may give, into the steps of holdings.stet.
 - **report/.** explain.stet words one finding, and report.stet orders them all.
+
+## Four walks that ask where a value may go
+None of them follows a route. They answer different questions, and err in different directions on purpose, so they can't be one.
+
+| Walk | Its question | Its places | How it finds a callee | What it does with the unknown |
+|-|-|-|-|-|
+| trace/values.stet | May this be a file, an object, a collection or a logger? | `Cell` | by meaning, or by the receiver's class | It leaves it out. The value then isn't followed, and a route that meets it raises a doubt. |
+| trace/origins.stet | Which expressions can this value have come from? | the same `Cell` | the same way | It lists it as an end of the trace, so a caller can tell that a value is always a logger. |
+| trace/aliases.stet, for changes.stet | Which other names may this collection have? | `Alias`, which also has string keys and arguments | by name | It links whatever has the same name, since a missed change would hide a leak. |
+| matching/handovers.stet | May this function give another script a file, and inside what? | `Waypoint`, which also has what's stored in a value | by meaning, and by name in other scripts | It takes an unknown function to keep a file that it's given. |
+
+Which one to extend depends on what went wrong:
+- For an object, a collection or a logger that should be followed and isn't, extend values.stet.
+- For a logger's set-up call that's said to fail, or a home-made guard that's missed, extend origins.stet.
+- For a condition that's trusted though something changed it, extend changes.stet, or aliases.stet if it had another name.
+- For a call into another script that's silent or listed when it shouldn't be, extend handovers.stet.

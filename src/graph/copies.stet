@@ -2,9 +2,10 @@
 import /src/trace/names { Slot }
 import ./graph { Graph }
 
-pub type Copies { targets: Map<Slot, List<(Slot, Way)>> = Map() }
+pub type Copies { targets: Map<Slot, List<(Slot, Packing)>> = Map() }
 
-type Way = whole | into_tuple(Int) | out_of_tuple(Int)
+// Whether a copy puts the value in a tuple, or takes it out of one.
+type Packing = whole | into_tuple(Int) | out_of_tuple(Int)
 
 // A slot, or an item of the tuple in it.
 pub data Spot { slot: Slot, item: Int? = none }
@@ -39,8 +40,8 @@ pub fn Copies.new(graph: Graph, counts_parts: Bool = false, counts_tuples: Bool 
   copies
 }
 
-fn Copies.add(edit self, from: Slot, to: Slot, way: Way = :whole) {
-  @targets.get_or_insert(from, []).push((to, way))
+fn Copies.add(edit self, from: Slot, to: Slot, packing: Packing = :whole) {
+  @targets.get_or_insert(from, []).push((to, packing))
 }
 
 // The slots that the values in these may get to.
@@ -52,8 +53,8 @@ pub fn Copies.spots_reached_by(self, sources: [Slot], is_barred: fn(Slot) -> Boo
   var waiting = sources.map(slot => Spot { slot }), found = Set<Spot>()
   while waiting.pop() is some(spot) {
     if is_barred(spot.slot) or not found.add(spot) { continue }
-    for (slot, way) in @targets.get(spot.slot) else continue {
-      match way {
+    for (slot, packing) in @targets.get(spot.slot) else continue {
+      match packing {
         :whole => waiting.push(Spot { slot, item: spot.item })
         :into_tuple(index) => if spot.item is none { waiting.push(Spot { slot, item: index }) }
         :out_of_tuple(index) => if spot.item == index { waiting.push(Spot { slot }) }

@@ -102,7 +102,7 @@ pub type Action =
   | increase(Slot)  // A positive number is added to it.
   | recall(Slot, Formula, is_volatile: Bool)
   | record(Formula, Slot)  // The formula now has the slot's value.
-  | disturb(Slot, Change)
+  | disturb(Slot, Disturbance)
   | upset(List<Frozen<Upset>>)
   | assign(to: Slot, from: Slot)
   | wrap(to: Slot, from: Slot)  // If `from` is a file, then closing `to` closes it.
@@ -229,7 +229,7 @@ pub const added_prefix = "added "
 pub fn Formula.is_addition(self) -> Bool { @shape.starts_with(added_prefix) }
 
 // What may have changed about a value.
-pub type Change =
+pub type Disturbance =
   | part(shape: Text)       // the formulas that contain this one
   | additions(shape: Text)  // those that say what was added, which are no longer even probable
   | contents                // all of its formulas, and whether it's empty

@@ -7,16 +7,17 @@ import ./mentions { Label }
 pub type Form =
   | file
   | connection           // It's a file that outlasts a `with`.
-  | inside(List<Part>)   // from the outermost part
+  | inside(List<Layer>)  // from the outermost layer
   | later(method: Text)  // It has none until this is called.
   | aside                // It's a call's result, and the file is in one of that call's arguments.
 
-// Nothing is taken to come back out of an `unknown` part, or all that's read from it would count.
-pub type Part = attribute(Text) | item(index: Int?) | unknown
+// A part of a value that another is inside.
+// Nothing is taken to come back out of an `unknown` layer, or all that's read from it would count.
+pub type Layer = attribute(Text) | item(index: Int?) | unknown
 
-pub const any_item = Part.item(none)
+pub const any_item = Layer.item(none)
 
-// Any further in is an unknown part, since a loop can nest a value without end.
+// Any further in is an unknown layer, since a loop can nest a value without end.
 const max_depth = 3
 
 // How one value is made from another.
@@ -24,8 +25,8 @@ pub type Way =
   | same
   | wrapped    // It's another face of a file, and has nothing else that's in a value.
   | past_with  // The value has been through a `with`.
-  | into(Part)
-  | out_of(Part)
+  | into(Layer)
+  | out_of(Layer)
   | regrouped  // It has a collection's items, though not a file's lines.
   | paired     // The same, and each is in a tuple.
   | given      // It's the result of a function that isn't known, which may keep a file.
@@ -35,7 +36,7 @@ pub type Way =
 
 pub fn Form.after(self, way: Way) -> Form? {
   is_file = self is :file | :connection
-  parts = if self is :inside(path) { copy path } else { List<Part>() }
+  layers = if self is :inside(path) { copy path } else { List<Layer>() }
   match (self, way) {
     (:aside, _) => none
     (_, :same) => self
@@ -44,23 +45,23 @@ pub fn Form.after(self, way: Way) -> Form? {
     (_, :wrapped) if is_file => self
     (_, :given) if is_file => :inside([:unknown])
     (:connection, :past_with) => self
-    (_, :into(part)) => inside([part] + parts)
-    (:inside([part, ..]), :out_of(taken)) if may_be_same(part, taken) => inside(parts[1..])
-    (:inside([:item(_), ..]), :regrouped) => inside([any_item] + parts[1..])
-    (:inside([:item(_), ..]), :paired) => inside([any_item, any_item] + parts[1..])
+    (_, :into(layer)) => inside([layer] + layers)
+    (:inside([layer, ..]), :out_of(taken)) if may_be_same(layer, taken) => inside(layers[1..])
+    (:inside([:item(_), ..]), :regrouped) => inside([any_item] + layers[1..])
+    (:inside([:item(_), ..]), :paired) => inside([any_item, any_item] + layers[1..])
     (_, :deferred(method)) => :later(method)
     (_, :set_aside) => :aside
     else => none
   }
 }
 
-fn inside(parts: [Part]) -> Form {
-  if parts.is_empty() { return :file }
-  known = min(parts.find(:unknown) else parts.size, max_depth)
-  :inside(if known == parts.size { copy parts } else { parts[..known] + [Part.unknown] })
+fn inside(layers: [Layer]) -> Form {
+  if layers.is_empty() { return :file }
+  known = min(layers.find(:unknown) else layers.size, max_depth)
+  :inside(if known == layers.size { copy layers } else { layers[..known] + [Layer.unknown] })
 }
 
-fn may_be_same(one: Part, other: Part) -> Bool {
+fn may_be_same(one: Layer, other: Layer) -> Bool {
   one == other or (one, other) is (:item(none), :item(_)) | (:item(_), :item(none))
 }
 

@@ -1,6 +1,6 @@
 // What a route has established about values other than its file. Slots that were assigned from one
 // another share a symbol, so a test of one is a test of all.
-import /src/graph/graph { Change, Formula, Member, Streamness, Upset }
+import /src/graph/graph { Disturbance, Formula, Member, Streamness, Upset }
 import /src/python/facts { Constant, Fact }
 import /src/trace/names { Slot }
 
@@ -207,7 +207,7 @@ pub fn Knowledge.upset(edit self, upsets: [Frozen<Upset>], spared: [Slot]) {
   }
 }
 
-pub fn Knowledge.disturb(edit self, slot: Slot, change: Change) {
+pub fn Knowledge.disturb(edit self, slot: Slot, change: Disturbance) {
   id = @by_slot.get(slot) else return
   if change is :additions(shape) {
     return @answers.retain((applied, _) => {

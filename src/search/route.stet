@@ -4,7 +4,7 @@ part route/keepers
 part route/loggers
 
 import /src/graph/graph {
-  Action, Addition, Call, Change, EdgeId, Formula, Graph, Jump, KeeperKind, Keeping, Logging,
+  Action, Addition, Call, Disturbance, EdgeId, Formula, Graph, Jump, KeeperKind, Keeping, Logging,
   Method, Part, Point, Store,
 }
 import /src/python/facts

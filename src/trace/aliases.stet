@@ -1,39 +1,46 @@
 // Which variables and members may be the same collection, whichever route is taken.
+// changes.stet adds the links, and asks about them.
+//
+// A link that's missed here hides a change, so it matches more loosely than values.stet does, and
+// goes both ways. DESIGN.md compares it with the three other walks.
 import /src/graph/graph { Member }
 import /src/syntax/tree { Node }
 import ./names { Names, Slot }
 
-// Somewhere that a value can wait. Members and functions are only told apart by name.
-pub type Cell =
+// A name that a collection may go by. Members and functions are only told apart by name.
+pub type Alias =
   | variable(Slot)
   | member(Member)
   | result(function: Text)
   | argument(function: Text, position: Int)  // A method's object is at -1.
   | keyword(function: Text, name: Text)
 
-pub type Aliases { sources: Map<Cell, List<Cell>> = Map(), targets: Map<Cell, List<Cell>> = Map() }
+pub type Aliases {
+  sources: Map<Alias, List<Alias>> = Map(),
+  targets: Map<Alias, List<Alias>> = Map(),
+}
 
 pub fn Aliases.new() -> Aliases { Aliases {} }
 
-// The cell may be given the expression's value.
-pub fn Aliases.give(edit self, names: Names, to: Cell, value: Node) {
-  for choice in choices_in(value) { @link(cell_of(names, choice) else continue, to) }
+// The alias may be given the expression's value.
+pub fn Aliases.give(edit self, names: Names, to: Alias, value: Node) {
+  for choice in choices_in(value) { @link(alias_of(names, choice) else continue, to) }
 }
 
-pub fn Aliases.link(edit self, from: Cell, to: Cell) {
+pub fn Aliases.link(edit self, from: Alias, to: Alias) {
   @sources.get_or_insert(to, []).push(from)
   @targets.get_or_insert(from, []).push(to)
 }
 
-pub fn Aliases.sources_of(self, cell: Cell) -> List<Cell> { copy (@sources.get(cell) else []) }
+pub fn Aliases.sources_of(self, alias: Alias) -> List<Alias> { copy (@sources.get(alias) else []) }
 
-// The cells that may have the value that this one has. For a variable, the caller has to ask about
-// its sources too, since only it can tell which of them count.
-pub fn Aliases.sharing(self, cell: Cell, function_of: fn(Slot) -> Text) -> Set<Cell> {
-  if cell is :variable(_) { return reached(@targets, [cell]) }
+// The aliases that may have the value that this one has. For a variable, the caller has to ask
+// about its sources too, since only it can tell which of them count.
+pub fn Aliases.sharing(self, alias: Alias, function_of: fn(Slot) -> Text) -> Set<Alias> {
+  if alias is :variable(_) { return reached(@targets, [alias]) }
 
   // Two calls of a function only give one value if that's kept outside its own variables.
-  earlier = reached(@sources, [cell])
+  earlier = reached(@sources, [alias])
   origins = earlier.keys().flat_map(origin => match origin {
     :variable(slot) if earlier.has(:result(function_of(slot))) =>
       (@targets.get(origin) else []).filter(target => not earlier.has(target))
@@ -60,7 +67,7 @@ pub fn choices_in(node: Node) -> List<Node> {
   node.children.filter(child => child.field is not "test" | "target").flat_map(choices_in)
 }
 
-pub fn cell_of(names: Names, node: Node) -> Cell? {
+pub fn alias_of(names: Names, node: Node) -> Alias? {
   if member_of(node) is some(member) { return :member(member) }
   match node.kind {
     :identifier => :variable(try names.slot(node, node.word()))

@@ -6,8 +6,8 @@ import ./deciders { Deciders }
 import ./loggers { Loggers }
 import ./meanings { Meanings }
 import ./names { Names, Slot, UnitId }
-import ./origins { Cell, Origins }
-import ./values { Values }
+import ./origins { Origins }
+import ./values { Cell, Values }
 
 // A place where a collection or an attribute is read for such a test. It's known by its node.
 pub data Look { node: Int }
@@ -30,7 +30,7 @@ type Cache = collection(Cell) | attribute(Text?)
 // A node that reads or changes a cache. If that's in an attribute, `owner` comes before the dot.
 data Access { node: Node, cache: Cache, owner: Node? }
 
-type Finder {
+type GuardFinder {
   names: read Names,
   meanings: read Meanings,
   values: read Values,
@@ -54,7 +54,7 @@ pub fn Caches.new(
   loggers: Loggers,
 ) -> Caches {
   if loggers.is_empty() { return Caches {} }
-  var finder = Finder {
+  var finder = GuardFinder {
     names,
     meanings,
     values,
@@ -74,7 +74,7 @@ pub fn Caches.new(
   finder.caches
 }
 
-fn Finder.visit(edit self, node: Node, unit: UnitId) {
+fn GuardFinder.visit(edit self, node: Node, unit: UnitId) {
   match node.kind {
     :call => @visit_call(node, unit)
     :attribute if node.words.last() == "Store" =>
@@ -94,7 +94,7 @@ fn Finder.visit(edit self, node: Node, unit: UnitId) {
   for child in node.children { @visit(child, inner) }
 }
 
-fn Finder.visit_call(edit self, call: Node, unit: UnitId) {
+fn GuardFinder.visit_call(edit self, call: Node, unit: UnitId) {
   callee = call.child("func")
   if @loggers.follows(callee) { @additions.push((call, unit)) }
   for called in @origins.callees_of(call) { @calls.get_or_insert(called, []).push((call, unit)) }
@@ -107,7 +107,7 @@ fn Finder.visit_call(edit self, call: Node, unit: UnitId) {
   }
 }
 
-fn Finder.note_assigned(edit self, target: Node, value: Node) {
+fn GuardFinder.note_assigned(edit self, target: Node, value: Node) {
   if target.kind is :tuple | :list | :starred {
     for item in target.children { @note_assigned(item, value) }
   } else if @names.variable_of(target) is some(slot) {
@@ -116,7 +116,7 @@ fn Finder.note_assigned(edit self, target: Node, value: Node) {
 }
 
 // `seen |= {name}` and `seen = seen | {name}` add to a collection, and `seen = set()` renews one.
-fn Finder.note_new_value(edit self, statement: Node, target: Node) {
+fn GuardFinder.note_new_value(edit self, statement: Node, target: Node) {
   value = statement.child("value")
   is_grown = if statement.kind == :aug_assign {
     statement.word() is "Add" | "BitOr"
@@ -136,7 +136,7 @@ fn Finder.note_new_value(edit self, statement: Node, target: Node) {
 }
 
 // What's added to an item of a collection is added to that collection too.
-fn Finder.note_addition(edit self, node: Node, collection: Node) {
+fn GuardFinder.note_addition(edit self, node: Node, collection: Node) {
   var waiting: List<Node> = [collection], seen = Set<Int>()
   while waiting.pop() is some(next) {
     if not seen.add(next.id) { continue }
@@ -150,9 +150,11 @@ fn Finder.note_addition(edit self, node: Node, collection: Node) {
   }
 }
 
-fn Finder.note(edit self, change: Access) { @changes.get_or_insert(change.cache, []).push(change) }
+fn GuardFinder.note(edit self, change: Access) {
+  @changes.get_or_insert(change.cache, []).push(change)
+}
 
-fn Finder.find_guards(edit self, call: Node) {
+fn GuardFinder.find_guards(edit self, call: Node) {
   var guards = Map<Look, Int>()
   for test in @deciders.tests_of(call).sorted_by(each => each.id) {
     if not @looks.has(test.id) { @looks[test.id] = @looks_for(test) }
@@ -165,7 +167,7 @@ fn Finder.find_guards(edit self, call: Node) {
 }
 
 // A test also looks at whatever decides the variables and the helpers' results that it uses.
-fn Finder.looks_for(edit self, test: Node) -> List<Look> {
+fn GuardFinder.looks_for(edit self, test: Node) -> List<Look> {
   var looks = List<Look>(), waiting: List<Node> = [test], seen = Set<Int>(), cells = Set<Cell>()
   while waiting.pop() is some(node) {
     if not seen.add(node.id) { continue }
@@ -185,7 +187,7 @@ fn Finder.looks_for(edit self, test: Node) -> List<Look> {
   looks
 }
 
-fn Finder.reads_in(self, node: Node) -> List<Access> {
+fn GuardFinder.reads_in(self, node: Node) -> List<Access> {
   var reads = List<Access>()
   if @attribute_access(node) is some(access) { reads.push(access) }
   if node.kind is :identifier | :attribute and node.field != "func" {
@@ -198,7 +200,7 @@ fn Finder.reads_in(self, node: Node) -> List<Access> {
 }
 
 // A call such as `getattr(log, "ready")` reads the attribute when it works out its first argument.
-fn Finder.attribute_access(self, node: Node) -> Access? {
+fn GuardFinder.attribute_access(self, node: Node) -> Access? {
   if owner_of(node) is some(owner) {
     name: Text? = if node.word() == "__dict__" { none } else { node.word() }
     return Access { node, cache: :attribute(name), owner }
@@ -212,7 +214,7 @@ fn Finder.attribute_access(self, node: Node) -> Access? {
 }
 
 // Notes the uses of what's read, unless the script never changes it. Returns whether it does.
-fn Finder.watch(edit self, reading: Access) -> Bool {
+fn GuardFinder.watch(edit self, reading: Access) -> Bool {
   alike: List<Cache> = match reading.cache {
     :collection(_) => [reading.cache]
     :attribute(some(_)) => [reading.cache, :attribute(none)]
@@ -234,18 +236,18 @@ fn Finder.watch(edit self, reading: Access) -> Bool {
   true
 }
 
-fn Finder.add_use(edit self, node: Node, look: Look, use: Use) {
+fn GuardFinder.add_use(edit self, node: Node, look: Look, use: Use) {
   @caches.uses.get_or_insert(node.id, []).push_unique((look, use))
 }
 
-fn Finder.may_share_owner(self, reading: Access, change: Access) -> Bool {
+fn GuardFinder.may_share_owner(self, reading: Access, change: Access) -> Bool {
   (some(one), some(other)) = (reading.owner, change.owner) else return true
   others = @origins.trace(@names, other).ends
   @origins.trace(@names, one).ends.any(end => others.any(each => @may_be_same(end, each)))
 }
 
 // Two values are only told apart if each is an import, a function or what a call made.
-fn Finder.may_be_same(self, one: Node, other: Node) -> Bool {
+fn GuardFinder.may_be_same(self, one: Node, other: Node) -> Bool {
   if one.id == other.id or not @is_distinct(one) or not @is_distinct(other) { return true }
   if @values.loggers_in(@names, one) is [:fixed(name)]
       and @values.loggers_in(@names, other) is [:fixed(other_name)] {
@@ -259,7 +261,7 @@ fn Finder.may_be_same(self, one: Node, other: Node) -> Bool {
   maker.word() == other_maker.word() and maker.word().get(0) is not some('A'..='Z')
 }
 
-fn Finder.is_distinct(self, end: Node) -> Bool {
+fn GuardFinder.is_distinct(self, end: Node) -> Bool {
   if end.kind == :call { return container_of(end) is none }
   end.kind == :identifier and @meanings.of(@names, end) is [:external(_) | :function(_)]
 }

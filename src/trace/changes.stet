@@ -2,7 +2,7 @@
 import /src/graph/graph { Member, Upset }
 import /src/python/library
 import /src/syntax/tree { Node }
-import ./aliases { Aliases, Cell, reached }
+import ./aliases { Aliases, Alias, reached }
 import ./classes
 import ./meanings { Meanings }
 import ./names { Names, Slot, UnitId, is_decorated_as }
@@ -15,7 +15,8 @@ pub data Changes {
   effects: Effects = Map(),
 }
 
-pub type Change = set(Member) | filled(Cell)
+// What a step does to a value that may have other names.
+pub type Change = set(Member) | filled(Alias)
 
 // The members that each of some scripts' methods may change, which matters to their classes' kin.
 pub type Effects = Map<Text, Set<Change>>
@@ -30,7 +31,7 @@ data Step { id: Int, function: Text, unit: UnitId }
 data Filled { parameter: Slot, is_item: Bool }
 
 // Functions are only told apart by name, and an __init__ has its class's.
-type Finder {
+type ChangeFinder {
   names: read Names,
   meanings: read Meanings,
   values: read Values,
@@ -41,7 +42,7 @@ type Finder {
   reads: Map<Member, Set<Member>> = Map(),  // the properties that read each
   sets: List<(Step, Member, Node)> = [],    // with the object
   fills: List<(Step, Node)> = [],
-  arguments: Map<Cell, List<(Step, Node)>> = Map(),
+  arguments: Map<Alias, List<(Step, Node)>> = Map(),
   calls: List<(Step, Text)> = [],
   callbacks: Set<Text>,
 }
@@ -52,7 +53,7 @@ pub fn Changes.new(names: Names, meanings: Meanings, values: Values, of_kin: Eff
     return Changes {}
   }
 
-  var finder = Finder { names, meanings, values, callbacks: Set.of(["{passed_on}"]) }
+  var finder = ChangeFinder { names, meanings, values, callbacks: Set.of(["{passed_on}"]) }
   for method, _ in of_kin { finder.units[method] = [] }
   for id: UnitId, _ in names.units { finder.units.get_or_insert(name_of(names, id), []).push(id) }
   for id: UnitId, unit in names.units {
@@ -77,7 +78,7 @@ fn name_of(names: Names, id: UnitId) -> Text {
   }
 }
 
-fn Finder.link_parameters(edit self, unit: UnitId) {
+fn ChangeFinder.link_parameters(edit self, unit: UnitId) {
   signature = @names.units[unit].node.optional("args") else return
   (name, first) = (name_of(@names, unit), if @is_method(unit) { -1 } else { 0 })
   for index, parameter in @names.units[unit].positional_parameters() {
@@ -91,13 +92,13 @@ fn Finder.link_parameters(edit self, unit: UnitId) {
   }
 }
 
-fn Finder.is_method(self, unit: UnitId) -> Bool {
+fn ChangeFinder.is_method(self, unit: UnitId) -> Bool {
   @names.units[unit].parameter_for(0, none) is some(first)
     and @slot_of_parameter(first) is some(slot)
     and @names.variables[slot.number].sources.any(source => source is :receiver(_))
 }
 
-fn Finder.visit(edit self, node: Node, parent: Node, unit: UnitId) {
+fn ChangeFinder.visit(edit self, node: Node, parent: Node, unit: UnitId) {
   is_read = node.words.last() == "Load"
   match node.kind {
     :identifier | :attribute if is_read => @note_read(node, parent, unit)
@@ -131,28 +132,28 @@ fn Finder.visit(edit self, node: Node, parent: Node, unit: UnitId) {
   }
 }
 
-fn Finder.step(self, node: Node, unit: UnitId) -> Step {
+fn ChangeFinder.step(self, node: Node, unit: UnitId) -> Step {
   Step { id: node.id, function: name_of(@names, unit), unit }
 }
 
-fn Finder.is_property(self, unit: UnitId) -> Bool {
+fn ChangeFinder.is_property(self, unit: UnitId) -> Bool {
   is_decorated_as(@names.units[unit].node, "property")
 }
 
 // A class's variables are reached as attributes.
-fn Finder.give(edit self, target: Node, value: Node, unit: UnitId) {
+fn ChangeFinder.give(edit self, target: Node, value: Node, unit: UnitId) {
   if target.kind == :tuple
       and value.kind == :tuple
       and target.children.size == value.children.size {
     for index, item in target.children { @give(item, value.children[index], unit) }
   } else if target.kind == :identifier and @names.units[unit].node.kind == :class_def {
     @aliases.give(@names, :member(:attribute(target.word())), value)
-  } else if aliases.cell_of(@names, target) is some(cell) {
-    @aliases.give(@names, cell, value)
+  } else if aliases.alias_of(@names, target) is some(alias) {
+    @aliases.give(@names, alias, value)
   }
 }
 
-fn Finder.note_read(edit self, node: Node, parent: Node, unit: UnitId) {
+fn ChangeFinder.note_read(edit self, node: Node, parent: Node, unit: UnitId) {
   if @names.variable_of(node) is some(slot) and parent.kind is not :attribute | :return_stmt {
     @shown.add(slot)
   }
@@ -171,7 +172,7 @@ fn Finder.note_read(edit self, node: Node, parent: Node, unit: UnitId) {
   }
 }
 
-fn Finder.note_store(edit self, target: Node, parent: Node, unit: UnitId) {
+fn ChangeFinder.note_store(edit self, target: Node, parent: Node, unit: UnitId) {
   (step, object, member) = (@step(target, unit), target.child("value"), aliases.member_of(target))
 
   // `a.name = b.name` leaves b's as it was.
@@ -184,12 +185,12 @@ fn Finder.note_store(edit self, target: Node, parent: Node, unit: UnitId) {
   }
 }
 
-fn Finder.note_call(edit self, node: Node, name: Str, unit: UnitId) {
+fn ChangeFinder.note_call(edit self, node: Node, name: Str, unit: UnitId) {
   if @units.has(name) { @calls.push((@step(node, unit), name)) }
 }
 
 // The script's own that this may stand for.
-fn Finder.functions_named(self, node: Node) -> List<Text> {
+fn ChangeFinder.functions_named(self, node: Node) -> List<Text> {
   @meanings.of(@names, node).filter_map(meaning => match meaning {
     :function(unit) | :method(unit) => name_of(@names, unit)
     :class(class) => @names.units[class].node.word()
@@ -201,20 +202,20 @@ fn Finder.functions_named(self, node: Node) -> List<Text> {
   })
 }
 
-fn Finder.visit_call(edit self, call: Node, unit: UnitId) {
+fn ChangeFinder.visit_call(edit self, call: Node, unit: UnitId) {
   (callee, step) = (call.child("func"), @step(call, unit))
   is_unbound = @meanings.of(@names, callee) is [:function(called)] and @is_method(called)
   for name in @functions_named(callee) {
     @note_call(call, name, unit)
     for index, given in call.all("args") + call.all("keywords") {
-      (cell, value) = if given.kind == :keyword {
-        (Cell.keyword(name, given.word()), given.child("value"))
+      (alias, value) = if given.kind == :keyword {
+        (Alias.keyword(name, given.word()), given.child("value"))
       } else {
-        (Cell.argument(name, if is_unbound { index - 1 } else { index }), given)
+        (Alias.argument(name, if is_unbound { index - 1 } else { index }), given)
       }
 
-      @aliases.give(@names, cell, value)
-      @arguments.get_or_insert(cell, []).push((step, value))
+      @aliases.give(@names, alias, value)
+      @arguments.get_or_insert(alias, []).push((step, value))
     }
   }
 
@@ -235,12 +236,12 @@ fn Finder.visit_call(edit self, call: Node, unit: UnitId) {
   }
 }
 
-fn Finder.slot_of_parameter(self, parameter: Node) -> Slot? {
+fn ChangeFinder.slot_of_parameter(self, parameter: Node) -> Slot? {
   @names.slot(parameter, parameter.word())
 }
 
 // Whether the object is still being made, so that nothing else can have tested it.
-fn Finder.is_new(self, object: Node, unit: UnitId) -> Bool {
+fn ChangeFinder.is_new(self, object: Node, unit: UnitId) -> Bool {
   slot = @names.variable_of(object) else return false
   if slot.owner != unit or Int(unit) == 0 { return false }
   @names.variables[slot.number].sources.all(source => match source {
@@ -251,16 +252,21 @@ fn Finder.is_new(self, object: Node, unit: UnitId) -> Bool {
   })
 }
 
-// The cells whose collection this may be, as its own function knows them, and the parameters.
-fn Finder.behind(self, start: Node, is_item: Bool, unit: UnitId) -> (List<Change>, List<Filled>) {
+// The aliases whose collection this may be, as its own function knows them, and the parameters.
+fn ChangeFinder.behind(
+  self,
+  start: Node,
+  is_item: Bool,
+  unit: UnitId,
+) -> (List<Change>, List<Filled>) {
   var changes = List<Change>(), parameters = List<Filled>(), seen = Set<(Slot, Bool)>()
   var waiting: List<(Node, Bool)> = [(start, is_item)]
   while waiting.pop() is some((written, is_inside)) {
     for node in aliases.choices_in(written) {
       if node.kind == :attribute and @is_new(node.child("value"), unit) { continue }
       if node.word() == "__dict__" { changes.push(:set(:any_attribute)) }
-      if not is_inside and aliases.cell_of(@names, node) is some(cell) {
-        changes.push(:filled(cell))
+      if not is_inside and aliases.alias_of(@names, node) is some(alias) {
+        changes.push(:filled(alias))
       }
 
       if not is_inside and node.kind == :subscript { waiting.push((node.child("value"), true)) }
@@ -288,18 +294,18 @@ fn Finder.behind(self, start: Node, is_item: Bool, unit: UnitId) -> (List<Change
 }
 
 // What each step changes itself. Filling a parameter is put down to each call, by its argument.
-fn Finder.direct_changes(self) -> List<(Step, Change)> {
+fn ChangeFinder.direct_changes(self) -> List<(Step, Change)> {
   var found = @sets
     .filter(((step, _, object)) => not @is_new(object, step.unit))
     .map(((step, member, _)) => (step, Change.set(member)))
-  var waiting = @fills.map(((step, node)) => (step, node, false)), seen = Set<(Cell, Bool)>()
+  var waiting = @fills.map(((step, node)) => (step, node, false)), seen = Set<(Alias, Bool)>()
   while waiting.pop() is some((step, node, is_item)) {
     (changes, parameters) = @behind(node, is_item, step.unit)
     found.extend(changes.map(change => (step, change)))
     for filled in parameters {
-      for cell in @aliases.sources_of(:variable(filled.parameter)) {
-        if not seen.add((cell, filled.is_item)) { continue }
-        for (call, argument) in @arguments.get(cell) else continue {
+      for alias in @aliases.sources_of(:variable(filled.parameter)) {
+        if not seen.add((alias, filled.is_item)) { continue }
+        for (call, argument) in @arguments.get(alias) else continue {
           waiting.push((call, argument, filled.is_item))
         }
       }
@@ -309,12 +315,12 @@ fn Finder.direct_changes(self) -> List<(Step, Change)> {
   found
 }
 
-fn Finder.upset_by(self, change: Change) -> Upset {
+fn ChangeFinder.upset_by(self, change: Change) -> Upset {
   var upset = Upset {}, members = List<Member>()
   match change {
     :set(member) => members.push(member)
-    :filled(start) => for cell in @aliases.sharing(start, slot => name_of(@names, slot.owner)) {
-      match cell {
+    :filled(start) => for alias in @aliases.sharing(start, slot => name_of(@names, slot.owner)) {
+      match alias {
         :variable(slot) => upset.slots.add(slot)
         :member(member) => members.push(member)
         else => {}
@@ -330,7 +336,7 @@ fn Finder.upset_by(self, change: Change) -> Upset {
 }
 
 // What each function changes for its callers, itself or by its calls.
-fn Finder.totals(self, direct: [(Step, Change)], of_kin: Effects) -> Map<Text, Set<Change>> {
+fn ChangeFinder.totals(self, direct: [(Step, Change)], of_kin: Effects) -> Map<Text, Set<Change>> {
   var own = copy of_kin, callers = Map<Text, List<Text>>(), totals = Map<Text, Set<Change>>()
   for (step, change) in direct {
     is_local =
@@ -346,7 +352,7 @@ fn Finder.totals(self, direct: [(Step, Change)], of_kin: Effects) -> Map<Text, S
   totals
 }
 
-fn Finder.effects(self, totals: Map<Text, Set<Change>>) -> Effects {
+fn ChangeFinder.effects(self, totals: Map<Text, Set<Change>>) -> Effects {
   var effects = Effects()
   for function, made in totals {
     for change in made {
@@ -359,7 +365,7 @@ fn Finder.effects(self, totals: Map<Text, Set<Change>>) -> Effects {
   effects
 }
 
-fn Finder.upsets(self, direct: [(Step, Change)], totals: Map<Text, Set<Change>>) -> Changes {
+fn ChangeFinder.upsets(self, direct: [(Step, Change)], totals: Map<Text, Set<Change>>) -> Changes {
   var changes = Changes {}, known = Map<Change, Frozen<Upset>>()
   for (step, change) in direct {
     upset = known.get_or_insert_by(change, () => Frozen.of(@upset_by(change)))
@@ -388,7 +394,7 @@ fn Finder.upsets(self, direct: [(Step, Change)], totals: Map<Text, Set<Change>>)
 
 // A function that's passed on may run at any time, as a signal handler does, unless it's the one
 // that's running. If it's run in a thread, then so may everything else.
-fn Finder.add_meanwhile(self, edit changes: Changes, by_function: Map<Text, Frozen<Upset>>) {
+fn ChangeFinder.add_meanwhile(self, edit changes: Changes, by_function: Map<Text, Frozen<Upset>>) {
   var callees = Map<Text, List<Text>>()
   for (step, name) in @calls { callees.get_or_insert(step.function, []).push(name) }
 

@@ -1,11 +1,12 @@
-// Traces an expression's value back to where it may have come from, whichever route is taken.
+// Traces an expression's value back to where it may have come from, whichever route is taken. It's
+// only built for a script that imports logging.
+//
+// Where values.stet finds what a value may be, this finds all that it can be, so it also says where
+// it lost track. DESIGN.md compares it with the three other walks.
 import /src/syntax/tree { Node }
 import ./meanings { Meanings }
 import ./names { Names, Slot, UnitId }
-import ./values { Values }
-
-// Somewhere that a value can wait. Attributes are only told apart by name.
-pub type Cell = variable(Slot) | result(UnitId) | attribute(Text)
+import ./values { Cell, Values }
 
 pub type Origins {
   by_cell: Map<Cell, List<Node>> = Map(),   // arguments, defaults, and what's returned or stored
@@ -15,7 +16,7 @@ pub type Origins {
 // The cells that a value may have passed through, and the expressions that it can't be traced past.
 pub data Trace { cells: Set<Cell> = Set(), ends: List<Node> = [] }
 
-type Tracer {
+type OriginsBuilder {
   names: read Names,
   meanings: read Meanings,
   values: read Values,
@@ -23,12 +24,12 @@ type Tracer {
 }
 
 pub fn Origins.new(names: Names, meanings: Meanings, values: Values) -> Origins {
-  var tracer = Tracer { names, meanings, values }
+  var builder = OriginsBuilder { names, meanings, values }
   if names.imported_words().has("logging") {
-    for id: UnitId, unit in names.units { tracer.visit_unit(id, unit.node) }
+    for id: UnitId, unit in names.units { builder.visit_unit(id, unit.node) }
   }
 
-  tracer.origins
+  builder.origins
 }
 
 pub fn Origins.trace(self, names: Names, expression: Node) -> Trace {
@@ -86,11 +87,11 @@ fn Origins.given_to(self, names: Names, cell: Cell) -> (List<Node>, Bool) {
   (given, is_all)
 }
 
-fn Tracer.give(edit self, cell: Cell, value: Node) {
+fn OriginsBuilder.give(edit self, cell: Cell, value: Node) {
   @origins.by_cell.get_or_insert(cell, []).push(value)
 }
 
-fn Tracer.visit_unit(edit self, unit: UnitId, node: Node) {
+fn OriginsBuilder.visit_unit(edit self, unit: UnitId, node: Node) {
   if node.kind == :lambda { @give(:result(unit), node.child("body")) }
   for (parameter, default) in @names.units[unit].defaults() {
     @give(:variable(@names.slot(parameter, parameter.word()) else continue), default)
@@ -99,7 +100,7 @@ fn Tracer.visit_unit(edit self, unit: UnitId, node: Node) {
   for child in node.children { @visit(child, unit) }
 }
 
-fn Tracer.visit(edit self, node: Node, unit: UnitId) {
+fn OriginsBuilder.visit(edit self, node: Node, unit: UnitId) {
   match node.kind {
     _ if node.kind.is_definition() => return
     :return_stmt => for value in node.children { @give(:result(unit), value) }
@@ -114,7 +115,7 @@ fn Tracer.visit(edit self, node: Node, unit: UnitId) {
 }
 
 // A class's variables are reached as attributes.
-fn Tracer.store(edit self, target: Node, value: Node, unit: UnitId) {
+fn OriginsBuilder.store(edit self, target: Node, value: Node, unit: UnitId) {
   is_in_class = @names.units[unit].node.kind == :class_def
   if target.kind == :attribute or (is_in_class and target.kind == :identifier) {
     @give(:attribute(target.word()), value)
@@ -126,7 +127,7 @@ fn Tracer.store(edit self, target: Node, value: Node, unit: UnitId) {
   }
 }
 
-fn Tracer.visit_call(edit self, call: Node) {
+fn OriginsBuilder.visit_call(edit self, call: Node) {
   callee = call.child("func")
   var reached = @meanings.of(@names, callee).filter_map(meaning => match meaning {
     :function(unit) => (unit, 0)
@@ -150,6 +151,6 @@ fn Tracer.visit_call(edit self, call: Node) {
 }
 
 // The call's first argument goes to the parameter at `first`.
-fn Tracer.bind(edit self, call: Node, unit: UnitId, first: Int) {
+fn OriginsBuilder.bind(edit self, call: Node, unit: UnitId, first: Int) {
   for (slot, value) in @names.arguments_for(call, unit, first) { @give(:variable(slot), value) }
 }

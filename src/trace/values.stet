@@ -1,5 +1,7 @@
 // What each expression may be, whichever route is taken, as far as keeping files goes. This only
 // chooses what's worth following. A route that meets something that was missed here raises a doubt.
+//
+// It goes forward, from where a value is made. DESIGN.md compares it with the three other walks.
 import /src/python/library
 import /src/syntax/tree { Node }
 import ./meanings { Meanings }
@@ -15,8 +17,9 @@ pub type Sort =
 // The root logger's name is empty.
 pub type LoggerName = fixed(Text) | computed(at: Int)
 
-// Somewhere that a value can be. Attributes are only told apart by name.
-type Cell = variable(Slot) | result(UnitId) | attribute(Text) | node(id: Int)
+// Somewhere that a value can be. Attributes are only told apart by name. origins.stet uses these
+// too, apart from `node`, since it keeps the expression itself.
+pub type Cell = variable(Slot) | result(UnitId) | attribute(Text) | node(id: Int)
 
 pub type Values {
   sorts: Map<Cell, Set<Sort>> = Map(),

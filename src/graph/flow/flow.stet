@@ -21,7 +21,7 @@ part sweeps
 part logging
 
 import /src/graph/graph {
-  Action, Addition, Binding, Body, Call, Change, Edge, EdgeId, Event, Formula, Gap, Graph,
+  Action, Addition, Binding, Body, Call, Disturbance, Edge, EdgeId, Event, Formula, Gap, Graph,
   IndirectUse, Jump, KeeperKind, Keeping, Method, PassedCall, Point, Store, Stretch, Upset,
   untold_test,
 }

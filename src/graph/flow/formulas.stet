@@ -146,7 +146,7 @@ fn Builder.length(edit self, call: Node, measured: Argument) -> Slot {
 }
 
 // Records that an object may have been changed in place.
-fn Builder.disturb(edit self, object: Node, value: Slot, change: Change) {
+fn Builder.disturb(edit self, object: Node, value: Slot, change: Disturbance) {
   @emit(object.line, :disturb(value, change))
   if object.kind == :identifier { return }
   formula = @formula_of(object) else return

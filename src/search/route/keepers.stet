@@ -226,7 +226,7 @@ fn State.lose_sight(edit self, graph: Graph, is_hidden: fn(Slot) -> Bool) {
 }
 
 // A change to a keeper shows under each of its names, even one that's not known to share its value.
-fn State.disturb_keepers(edit self, is_changed: fn(Slot) -> Bool, change: Change) {
+fn State.disturb_keepers(edit self, is_changed: fn(Slot) -> Bool, change: Disturbance) {
   for keeper in @keepers {
     if not keeper.holders.any(is_changed) { continue }
     for slot in keeper.holders.slots() { @known.disturb(slot, change) }
