@@ -102,6 +102,12 @@ pub fn Syntax.string(self) -> Text? {
   if @kind == :constant and @words is ["str", text] { text } else { none }
 }
 
+// The expressions of which this one just gives one's value, as `a or b` does. Most have none.
+pub fn Syntax.choices(self) -> List<Node> {
+  if @kind is not :bool_op | :if_exp | :named_expr | :await { return [] }
+  @children.filter(child => child.field is not "test" | "target")
+}
+
 // Whether a call has a `*` or a `**` among its arguments.
 pub fn Syntax.is_spread(self) -> Bool {
   @children.any(

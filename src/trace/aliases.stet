@@ -24,7 +24,8 @@ pub fn Aliases.new() -> Aliases { Aliases {} }
 
 // The alias may be given the expression's value.
 pub fn Aliases.give(edit self, names: Names, to: Alias, value: Node) {
-  for choice in choices_in(value) { @link(alias_of(names, choice) else continue, to) }
+  for choice in value.choices() { @give(names, to, choice) }
+  if alias_of(names, value) is some(from) { @link(from, to) }
 }
 
 pub fn Aliases.link(edit self, from: Alias, to: Alias) {
@@ -59,12 +60,6 @@ pub fn reached<T: Key + Copy + Owned>(steps: Map<T, List<T>>, starts: [T]) -> Se
   }
 
   found
-}
-
-// The expressions of which this one gives one's value.
-pub fn choices_in(node: Node) -> List<Node> {
-  if node.kind is not :bool_op | :if_exp | :named_expr | :await { return [node] }
-  node.children.filter(child => child.field is not "test" | "target").flat_map(choices_in)
 }
 
 pub fn alias_of(names: Names, node: Node) -> Alias? {

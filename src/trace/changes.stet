@@ -4,6 +4,7 @@ import /src/python/library
 import /src/syntax/tree { Node }
 import ./aliases { Aliases, Alias, reached }
 import ./classes
+import ./fills { Filled, Lead }
 import ./meanings { Meanings }
 import ./names { Names, Slot, UnitId, is_decorated_as }
 import ./values { Values, makes_collection }
@@ -26,9 +27,6 @@ const passed_on = ""
 
 // A node, and the name of the function that it's in.
 data Step { id: Int, function: Text, unit: UnitId }
-
-// It's `is_item` if it's one of the value's items that's filled or emptied.
-data Filled { parameter: Slot, is_item: Bool }
 
 // Functions are only told apart by name, and an __init__ has its class's.
 type ChangeFinder {
@@ -95,7 +93,11 @@ fn ChangeFinder.link_parameters(edit self, unit: UnitId) {
 fn ChangeFinder.is_method(self, unit: UnitId) -> Bool {
   @names.units[unit].parameter_for(0, none) is some(first)
     and @slot_of_parameter(first) is some(slot)
-    and @names.variables[slot.number].sources.any(source => source is :receiver(_))
+    and @is_receiver(slot)
+}
+
+fn ChangeFinder.is_receiver(self, parameter: Slot) -> Bool {
+  @names.variables[parameter.number].sources.any(source => source is :receiver(_))
 }
 
 fn ChangeFinder.visit(edit self, node: Node, parent: Node, unit: UnitId) {
@@ -252,45 +254,30 @@ fn ChangeFinder.is_new(self, object: Node, unit: UnitId) -> Bool {
   })
 }
 
-// The aliases whose collection this may be, as its own function knows them, and the parameters.
-fn ChangeFinder.behind(
-  self,
-  start: Node,
-  is_item: Bool,
-  unit: UnitId,
-) -> (List<Change>, List<Filled>) {
-  var changes = List<Change>(), parameters = List<Filled>(), seen = Set<(Slot, Bool)>()
-  var waiting: List<(Node, Bool)> = [(start, is_item)]
-  while waiting.pop() is some((written, is_inside)) {
-    for node in aliases.choices_in(written) {
-      if node.kind == :attribute and @is_new(node.child("value"), unit) { continue }
-      if node.word() == "__dict__" { changes.push(:set(:any_attribute)) }
-      if not is_inside and aliases.alias_of(@names, node) is some(alias) {
-        changes.push(:filled(alias))
-      }
-
-      if not is_inside and node.kind == :subscript { waiting.push((node.child("value"), true)) }
-      if is_inside { waiting.extend(node.all("elts").map(item => (item, false))) }
-
-      slot = @names.variable_of(node) else continue
-      is_first = seen.add((slot, is_inside))
-      if is_first and not is_inside {
-        waiting.extend((@looped.get(slot) else []).map(items => (items, true)))
-      }
-
-      for source in @names.variables[slot.number].sources {
-        match source {
-          :assigned(value) | :item(value) => if is_first { waiting.push((value, is_inside)) }
-          // Once it has been assigned to, as in `rows = list(rows)`, it's no longer the argument.
-          :parameter(_) if not @names.is_surely_bound(node, slot) =>
-            parameters.push(Filled { parameter: slot, is_item: is_inside })
-          else => {}
-        }
-      }
+// What's changed by filling the start, as its own function knows that, and the parameters that it
+// may be. A method's `self` is left out, since it's taken for an object and not a collection.
+fn ChangeFinder.behind(self, start: Lead, unit: UnitId) -> (List<Change>, List<Filled>) {
+  var changes = List<Change>()
+  parameters = fills.parameters_behind(@names, start, @looped, lead => {
+    node = lead.node
+    if node.kind == :attribute and @is_new(node.child("value"), unit) { return [] }
+    if node.word() == "__dict__" { changes.push(:set(:any_attribute)) }
+    if not lead.is_item and aliases.alias_of(@names, node) is some(alias) {
+      changes.push(:filled(alias))
     }
-  }
 
-  (changes, parameters)
+    leads_from(lead)
+  })
+
+  (changes, parameters.filter(filled => not @is_receiver(filled.parameter)))
+}
+
+fn leads_from(lead: Lead) -> List<Lead> {
+  match (lead.node.kind, lead.is_item) {
+    (:subscript, false) => [Lead { node: lead.node.child("value"), is_item: true }]
+    (:tuple | :list | :set, true) => lead.node.all("elts").map(node => Lead { node })
+    else => lead.node.choices().map(node => Lead { ..lead, node })
+  }
 }
 
 // What each step changes itself. Filling a parameter is put down to each call, by its argument.
@@ -298,15 +285,15 @@ fn ChangeFinder.direct_changes(self) -> List<(Step, Change)> {
   var found = @sets
     .filter(((step, _, object)) => not @is_new(object, step.unit))
     .map(((step, member, _)) => (step, Change.set(member)))
-  var waiting = @fills.map(((step, node)) => (step, node, false)), seen = Set<(Alias, Bool)>()
-  while waiting.pop() is some((step, node, is_item)) {
-    (changes, parameters) = @behind(node, is_item, step.unit)
+  var waiting = @fills.map(((step, node)) => (step, Lead { node })), seen = Set<(Alias, Bool)>()
+  while waiting.pop() is some((step, lead)) {
+    (changes, parameters) = @behind(lead, step.unit)
     found.extend(changes.map(change => (step, change)))
     for filled in parameters {
       for alias in @aliases.sources_of(:variable(filled.parameter)) {
         if not seen.add((alias, filled.is_item)) { continue }
         for (call, argument) in @arguments.get(alias) else continue {
-          waiting.push((call, argument, filled.is_item))
+          waiting.push((call, Lead { node: argument, is_item: filled.is_item }))
         }
       }
     }

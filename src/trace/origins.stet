@@ -35,8 +35,9 @@ pub fn Origins.new(names: Names, meanings: Meanings, values: Values) -> Origins 
 pub fn Origins.trace(self, names: Names, expression: Node) -> Trace {
   var trace = Trace {}, waiting: List<Node> = [expression]
   while waiting.pop() is some(node) {
-    if node.kind is :bool_op | :if_exp | :named_expr | :await {
-      waiting.append(node.children.filter(child => child.field is not "test" | "target"))
+    choices = node.choices()
+    if not choices.is_empty() {
+      waiting.append(choices)
       continue
     }
 

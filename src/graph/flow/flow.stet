@@ -9,7 +9,6 @@ part connections
 part streams
 part processes
 part helpers
-part fills
 part additions
 part exceptions
 part unset
@@ -34,6 +33,7 @@ import /src/trace/aliases
 import /src/trace/caches { Caches }
 import /src/trace/changes { Changes, Effects }
 import /src/trace/classes
+import /src/trace/fills
 import /src/trace/loggers { Loggers }
 import /src/trace/meanings { Meaning, Meanings }
 import /src/trace/names { Names, Slot, UnitId }
@@ -138,7 +138,7 @@ pub fn build(names: Names, outside: Outside = Outside {}) -> Graph {
   builder.graph.has_loose_pipe = outside.has_loose_pipe or builder.has_loose_pipe(root)
   if not builder.loggers.is_empty() { builder.graph.any_logger = builder.temporary() }
   if not builder.graph.guards.is_empty() { builder.graph.any_cache = builder.temporary() }
-  builder.find_filled_parameters(root)
+  builder.filled = fills.filled_parameters(names)
   for _, shape in builder.graph.classes { builder.kept_names.add_all(shape.kept) }
   if builder.imported.has("asyncio") { builder.find_waits(root) }
 
