@@ -226,13 +226,13 @@ pub const length_shape = "length of $"
 // How the shape begins of a formula that says that a key was added to a collection.
 pub const added_prefix = "added "
 
-pub fn Formula.is_addition(self) -> Bool { @shape.starts_with(added_prefix) }
+pub fn Formula.is_added_key(self) -> Bool { @shape.starts_with(added_prefix) }
 
 // What may have changed about a value.
 pub type Disturbance =
-  | part(shape: Text)       // the formulas that contain this one
-  | additions(shape: Text)  // those that say what was added, which are no longer even probable
-  | contents                // all of its formulas, and whether it's empty
+  | part(shape: Text)        // the formulas that contain this one
+  | added_keys(shape: Text)  // those that say what was added, which are no longer even probable
+  | contents                 // all of its formulas, and whether it's empty
   | anything
 
 pub type Jump = going_on | returning | breaking | continuing

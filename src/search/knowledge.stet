@@ -180,7 +180,7 @@ fn Age.after_upset(self) -> Age {
 
 pub fn Knowledge.record(edit self, formula: Formula, slot: Slot) {
   (applied, symbol) = (@applied(formula), @symbol_in(slot))
-  age: Age = if formula.is_addition() { :stale } else { :fresh }
+  age: Age = if formula.is_added_key() { :stale } else { :fresh }
   @answers[applied] = Answer { symbol, members: formula.members, age }
 }
 
@@ -209,7 +209,7 @@ pub fn Knowledge.upset(edit self, upsets: [Frozen<Upset>], spared: [Slot]) {
 
 pub fn Knowledge.disturb(edit self, slot: Slot, change: Disturbance) {
   id = @by_slot.get(slot) else return
-  if change is :additions(shape) {
+  if change is :added_keys(shape) {
     return @answers.retain((applied, _) => {
       not (applied.shape.starts_with(graph.added_prefix)
         and applied.inputs.has(id)

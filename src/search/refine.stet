@@ -213,7 +213,7 @@ fn spread_blame(action: Action, edit slots: Set<Slot>, edit shapes: Set<Text>) {
         shapes.add(formula.shape)
       } else if shapes.has(formula.shape) {
         // An added key may be the same constant, and not the same variable.
-        needed = if formula.is_addition() {
+        needed = if formula.is_added_key() {
           formula.inputs.last_items(1)
         } else {
           formula.inputs[..]

@@ -79,7 +79,7 @@ fn GuardFinder.visit(edit self, node: Node, unit: UnitId) {
     :call => @visit_call(node, unit)
     :attribute if node.words.last() == "Store" =>
       @note(Access { node, cache: :attribute(node.word()), owner: node.child("value") })
-    :subscript if node.words.last() == "Store" => @note_addition(node, node.child("value"))
+    :subscript if node.words.last() == "Store" => @note_growth(node, node.child("value"))
     :assign | :ann_assign | :aug_assign | :named_expr | :for_stmt
       | :comprehension => if (node.optional("value") else node.optional("iter")) is some(value) {
         for target in node.all("targets") + node.all("target") {
@@ -100,7 +100,7 @@ fn GuardFinder.visit_call(edit self, call: Node, unit: UnitId) {
   for called in @origins.callees_of(call) { @calls.get_or_insert(called, []).push((call, unit)) }
 
   if callee.kind == :attribute and library.adds_items(callee.word()) {
-    @note_addition(call, callee.child("value"))
+    @note_growth(call, callee.child("value"))
   } else if @meanings.external_name(@names, callee) == "setattr"
       and call.all("args") is [owner, name, _] {
     @note(Access { node: call, cache: :attribute(name.string()), owner })
@@ -129,14 +129,14 @@ fn GuardFinder.note_new_value(edit self, statement: Node, target: Node) {
 
   if is_grown {
     ends = @origins.trace(@names, target).ends
-    if (ends + [value]).any(values.makes_collection) { @note_addition(target, target) }
+    if (ends + [value]).any(values.makes_collection) { @note_growth(target, target) }
   } else if values.makes_collection(value) and @names.variable_of(target) is some(slot) {
     @renewals.get_or_insert(slot, []).push(target)
   }
 }
 
 // What's added to an item of a collection is added to that collection too.
-fn GuardFinder.note_addition(edit self, node: Node, collection: Node) {
+fn GuardFinder.note_growth(edit self, node: Node, collection: Node) {
   var waiting: List<Node> = [collection], seen = Set<Int>()
   while waiting.pop() is some(next) {
     if not seen.add(next.id) { continue }

@@ -132,7 +132,7 @@ fn Builder.comparison(
     absent = @point()
     @fork(line, answer, :is_true, yes, absent)
     @at = absent
-    @miss_addition(left.node, right.node)
+    @miss_added_key(left.node, right.node)
     return @go(no)
   }
 

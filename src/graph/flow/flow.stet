@@ -9,7 +9,7 @@ part connections
 part streams
 part processes
 part helpers
-part additions
+part keys
 part exceptions
 part unset
 part managers

@@ -23,7 +23,7 @@ fn Builder.statement(edit self, node: Node) {
       @arithmetic(node)
       @update(node)
       if node.word() is "Add" | "BitOr" {
-        @note_additions(node.child("value"), node.child("target"))
+        @note_added_keys(node.child("value"), node.child("target"))
       }
     }
     :delete => for target in node.children { @store(target, @unknown(node.line)) }

@@ -2,7 +2,7 @@ part of flow
 
 // A key that has been added to a collection is probably in it, so a route that then finds it
 // missing is only a doubt. That lasts until it may have been removed, or is another key.
-fn Builder.added(edit self, key: Node, collection: Node) -> Formula? {
+fn Builder.added_key(edit self, key: Node, collection: Node) -> Formula? {
   if not @has_files { return none }
   whole = try @formula_of(collection)
 
@@ -19,27 +19,27 @@ fn Builder.added(edit self, key: Node, collection: Node) -> Formula? {
   }
 }
 
-fn Builder.note_addition(edit self, key: Node, collection: Node) {
-  formula = @added(key, collection) else return
+fn Builder.note_added_key(edit self, key: Node, collection: Node) {
+  formula = @added_key(key, collection) else return
   is_added = @constant(key.line, :boolean(true))
   @emit(key.line, :record(formula, is_added))
 }
 
 // Only a string that's written out is known to leave the other keys alone.
-fn Builder.note_removal(edit self, key: Node?, collection: Node) {
+fn Builder.note_removed_key(edit self, key: Node?, collection: Node) {
   if key is some(written) and written.string() is not none {
-    formula = @added(written, collection) else return
+    formula = @added_key(written, collection) else return
     is_added = @unknown(written.line)
     @emit(written.line, :record(formula, is_added))
   } else {
-    @forget_additions(collection)
+    @forget_added_keys(collection)
   }
 }
 
 // The expression is a collection or a key, and now has other contents or another value.
-fn Builder.forget_additions(edit self, changed: Node) {
+fn Builder.forget_added_keys(edit self, changed: Node) {
   if @has_files and @formula_of(changed) is some(formula) and formula.inputs.first() is some(root) {
-    @emit(changed.line, :disturb(root, :additions(formula.shape)))
+    @emit(changed.line, :disturb(root, :added_keys(formula.shape)))
   }
 }
 
@@ -48,32 +48,32 @@ fn Builder.note_keys_of_call(edit self, call: Node) {
     (call.child("func").word(), call.child("func").child("value"), call.all("args"))
   match (method, given) {
     ("add" | "append" | "appendleft" | "setdefault", [key, ..]) | ("insert", [_, key]) =>
-      @note_addition(key, collection)
-    ("update" | "extend", [more]) => @note_additions(more, collection)
+      @note_added_key(key, collection)
+    ("update" | "extend", [more]) => @note_added_keys(more, collection)
     _ if library.is_mutator(method) and not library.adds_items(method) =>
-      @note_removal(call.optional("args"), collection)
+      @note_removed_key(call.optional("args"), collection)
     else => {}
   }
 }
 
 // The keys are those that `more` writes out.
-fn Builder.note_additions(edit self, more: Node, collection: Node) {
-  for key in more.all("elts") + more.all("keys") { @note_addition(key, collection) }
+fn Builder.note_added_keys(edit self, more: Node, collection: Node) {
+  for key in more.all("elts") + more.all("keys") { @note_added_key(key, collection) }
 }
 
 fn Builder.note_keys_of_store(edit self, target: Node) {
-  @forget_additions(target)
+  @forget_added_keys(target)
   key = target.optional("slice") else return
   if target.words.last() == "Del" {
-    @note_removal(key, target.child("value"))
+    @note_removed_key(key, target.child("value"))
   } else {
-    @note_addition(key, target.child("value"))
+    @note_added_key(key, target.child("value"))
   }
 }
 
 // Goes on with the routes on which `key in collection` is false.
-fn Builder.miss_addition(edit self, key: Node, collection: Node) {
-  formula = @added(key, collection) else return
+fn Builder.miss_added_key(edit self, key: Node, collection: Node) {
+  formula = @added_key(key, collection) else return
   is_added = @recall(key.line, formula, is_volatile: true)
   @emit(key.line, :assume(is_added, Fact { test: :is_true, holds: false }))
 }
