@@ -9,6 +9,7 @@ import /src/trace/changes { Effects }
 import /src/trace/classes { Shape }
 import /src/trace/loggers { Guard, Written }
 import /src/trace/names { Names, Slot, UnitId }
+import ./terms { Formula, Term }
 
 pub type Point = index of Graph.exits
 pub type EdgeId = index of Graph.edges
@@ -194,9 +195,6 @@ pub data Addition { written: Written, mark: Slot, handler: Slot, logger: Text?, 
 
 pub const untold_test = "it's tested in a way that isn't followed"
 
-// An expression, written with `any_input` in the place of each variable.
-pub data Formula { shape: Text, inputs: List<Slot>, members: List<Member> = [] }
-
 // A part of a value that's looked up by name.
 pub type Member = attribute(Text) | key(Text) | any_attribute
 
@@ -213,26 +211,11 @@ pub fn Upset.changes(self, member: Member) -> Bool {
   @members.has(member) or (member is :attribute(_) and @members.has(:any_attribute))
 }
 
-// Two of these are equal just if they're written alike, which isn't so of 1 and True.
-pub fn Formula.is_plain_constant(self) -> Bool {
-  @shape.starts_with("Constant str ") or @shape.starts_with("Constant int ")
-}
-
-pub const any_input = "$"
-
-// The shape of the formula that ties what len() returned to the value that it measured.
-pub const length_shape = "length of $"
-
-// How the shape begins of a formula that says that a key was added to a collection.
-pub const added_prefix = "added "
-
-pub fn Formula.is_added_key(self) -> Bool { @shape.starts_with(added_prefix) }
-
 // What may have changed about a value.
 pub type Disturbance =
-  | part(shape: Text)        // the formulas that contain this one
-  | added_keys(shape: Text)  // those that say what was added, which are no longer even probable
-  | contents                 // all of its formulas, and whether it's empty
+  | part(Term)        // the formulas that contain this
+  | added_keys(Term)  // those of them that say what was added, which are no longer even probable
+  | contents          // all of its formulas, and whether it's empty
   | anything
 
 pub type Jump = going_on | returning | breaking | continuing

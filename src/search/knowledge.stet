@@ -1,6 +1,7 @@
 // What a route has established about values other than its file. Slots that were assigned from one
 // another share a symbol, so a test of one is a test of all.
-import /src/graph/graph { Disturbance, Formula, Member, Streamness, Upset }
+import /src/graph/graph { Disturbance, Member, Streamness, Upset }
+import /src/graph/terms { Expression, Formula, Term }
 import /src/python/facts { Constant, Fact }
 import /src/trace/names { Slot }
 
@@ -14,7 +15,7 @@ data Symbol {
 }
 
 // A formula, with the values that its variables had.
-data Applied { shape: Text, inputs: List<SymbolId> }
+data Applied { term: Term, inputs: List<SymbolId> }
 data Answer { symbol: SymbolId, members: List<Member>, age: Age = :fresh }
 
 // One that's `shaken` has only been changed if some other name was for the same thing.
@@ -128,7 +129,7 @@ fn Symbol.reconcile(edit self) -> Fit {
 fn Knowledge.infer_from_length(edit self, id: SymbolId, fact: Fact) -> Fit {
   truth = facts.of_measured(fact) else return :fits
   for applied, answer in @answers {
-    if answer.symbol != id or applied.shape != graph.length_shape { continue }
+    if answer.symbol != id or applied.term is not :length(_) { continue }
     edit measured = @symbols[applied.inputs[0]]
     if Symbol { facts: measured.latest() }.is_stream() { continue }
     measured.former.push_unique(truth)
@@ -209,16 +210,17 @@ pub fn Knowledge.upset(edit self, upsets: [Frozen<Upset>], spared: [Slot]) {
 
 pub fn Knowledge.disturb(edit self, slot: Slot, change: Disturbance) {
   id = @by_slot.get(slot) else return
-  if change is :added_keys(shape) {
+  if change is :added_keys(part) {
     return @answers.retain((applied, _) => {
-      not (applied.shape.starts_with(graph.added_prefix)
+      not (applied.term is :added_key(_, _)
         and applied.inputs.has(id)
-        and applied.shape.contains(shape))
+        and terms.contains(applied.term, part))
     })
   }
 
   for applied, edit answer in @answers {
-    if applied.inputs.has(id) and (change is not :part(shape) or applied.shape.contains(shape)) {
+    if applied.inputs.has(id)
+        and (change is not :part(part) or terms.contains(applied.term, part)) {
       answer.age = :stale
     }
   }
@@ -246,15 +248,17 @@ fn Symbol.successor(self) -> Symbol {
 
 fn Symbol.latest(self) -> List<Fact> { @former + @facts.filter(fact => not @former.has(fact)) }
 
+// A key whose value is known is the same key under any name, so that value takes its input's place.
 fn Knowledge.applied(edit self, formula: Formula) -> Applied {
   inputs = formula.inputs.map(slot => @symbol_in(slot))
-  if formula.shape.strip_prefix("{graph.added_prefix}{graph.any_input}") is some(rest)
+  if formula.term is :added_key(:input, collection)
       and @symbols[inputs[0]].facts is [Fact { test: :same(key), holds: true }, ..]
       and key is :text(_) | :number(_) {
-    return Applied { shape: "{graph.added_prefix}{key}{rest}", inputs: inputs[1..] }
+    term = Frozen.of(Expression.added_key(Frozen.of(:known(key)), collection))
+    return Applied { term, inputs: inputs[1..] }
   }
 
-  Applied { shape: formula.shape, inputs }
+  Applied { term: formula.term, inputs }
 }
 
 // Forgets the other slots, and numbers the symbols in a standard order.
@@ -272,7 +276,7 @@ pub fn Knowledge.keep(edit self, is_kept: fn(Slot) -> Bool) {
   for _ in 0..3 {
     askable = @answers.filter_map((applied, answer) => {
       again = Applied {
-        shape: applied.shape,
+        term: applied.term,
         inputs: applied.inputs.filter_map(id => renumbered.get(id)),
       }
 
@@ -284,7 +288,7 @@ pub fn Knowledge.keep(edit self, is_kept: fn(Slot) -> Bool) {
     })
 
     for (applied, answer) in askable.sorted_by(
-      ((applied, _)) => (applied.shape[..], applied.inputs.map(id => Int(id)))
+      ((applied, _)) => (terms.sort_key(applied.term), applied.inputs.map(id => Int(id)))
     ) {
       symbol = renumbered.get_or_insert_by(answer.symbol, () => kept.add(@symbols[answer.symbol]))
       kept.answers[applied] = Answer { ..answer, symbol }

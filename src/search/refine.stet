@@ -2,7 +2,8 @@
 // exponential time, so it starts by remembering none. Each route that it proposes is then replayed
 // with all of them. If that shows a contradiction, the search runs again, remembering the slots
 // that were to blame.
-import /src/graph/graph { Action, EdgeId, Graph, length_shape }
+import /src/graph/graph { Action, EdgeId, Graph }
+import /src/graph/terms { Term }
 import /src/trace/names { Slot }
 import ./route { Focus, State }
 import ./search { Route, Verdict }
@@ -171,25 +172,22 @@ fn tested_after_open(graph: Graph, edges: [EdgeId]) -> Set<Slot> {
 
 fn sources_of(graph: Graph, edges: [EdgeId], tested: [Slot]) -> Set<Slot> {
   units = Set.of(edges.map(id => graph.edges[id].unit))
-  var slots = Set.of(tested), shapes = Set<Text>()
-  shapes.add(length_shape)  // A test of a value's length is one of the value too.
+  var slots = Set.of(tested), met = Set<Term>()
   loop {
-    count = slots.size + shapes.size
+    count = slots.size + met.size
     for unit in units {
-      for edge in reverse graph.edges_of(unit) {
-        spread_blame(edge.action, edit slots, edit shapes)
-      }
+      for edge in reverse graph.edges_of(unit) { spread_blame(edge.action, edit slots, edit met) }
     }
 
     for id in edges {
       :enter(call) = graph.edges[id].action else continue
-      spread_blame(:assign(call.result, graph.body(call.callee).result), edit slots, edit shapes)
+      spread_blame(:assign(call.result, graph.body(call.callee).result), edit slots, edit met)
       for binding in call.bindings {
-        spread_blame(:assign(binding.parameter, binding.argument), edit slots, edit shapes)
+        spread_blame(:assign(binding.parameter, binding.argument), edit slots, edit met)
       }
     }
 
-    if slots.size + shapes.size == count { return slots }
+    if slots.size + met.size == count { return slots }
   }
 }
 
@@ -202,7 +200,9 @@ fn held_exceptions(graph: Graph, edges: [EdgeId]) -> Set<Slot> {
   }))
 }
 
-fn spread_blame(action: Action, edit slots: Set<Slot>, edit shapes: Set<Text>) {
+// `met` has the terms of the formulas that are to blame so far. A length always counts, since a
+// test of it is one of the value too.
+fn spread_blame(action: Action, edit slots: Set<Slot>, edit met: Set<Term>) {
   match action {
     :assign(to, from) | :wrap(to, from) => if slots.has(to) or slots.has(from) {
       slots.extend([to, from])
@@ -210,8 +210,8 @@ fn spread_blame(action: Action, edit slots: Set<Slot>, edit shapes: Set<Text>) {
     :recall(slot, formula, _) | :record(formula, slot) => {
       if slots.has(slot) {
         slots.extend(formula.inputs)
-        shapes.add(formula.shape)
-      } else if shapes.has(formula.shape) {
+        met.add(formula.term)
+      } else if met.has(formula.term) or formula.is_length() {
         // An added key may be the same constant, and not the same variable.
         needed = if formula.is_added_key() {
           formula.inputs.last_items(1)

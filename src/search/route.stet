@@ -4,9 +4,10 @@ part route/keepers
 part route/loggers
 
 import /src/graph/graph {
-  Action, Addition, Call, Disturbance, EdgeId, Formula, Graph, Jump, KeeperKind, Keeping, Logging,
-  Method, Part, Point, Store,
+  Action, Addition, Call, Disturbance, EdgeId, Graph, Jump, KeeperKind, Keeping, Logging, Method,
+  Part, Point, Store,
 }
+import /src/graph/terms { Formula }
 import /src/python/facts
 import /src/python/library { Opener }
 import /src/python/thrown { Answer, Raised, Setting }

@@ -20,10 +20,10 @@ part sweeps
 part logging
 
 import /src/graph/graph {
-  Action, Addition, Binding, Body, Call, Disturbance, Edge, EdgeId, Event, Formula, Gap, Graph,
-  IndirectUse, Jump, KeeperKind, Keeping, Method, PassedCall, Point, Store, Stretch, Upset,
-  untold_test,
+  Action, Addition, Binding, Body, Call, Disturbance, Edge, EdgeId, Event, Gap, Graph, IndirectUse,
+  Jump, KeeperKind, Keeping, Member, Method, PassedCall, Point, Store, Stretch, Upset, untold_test,
 }
+import /src/graph/terms { Expression, Formula, Relation, Term }
 import /src/matching/mentions
 import /src/python/facts { Bound, Constant, Fact, Test }
 import /src/python/library { Behavior, Opener }
@@ -84,6 +84,7 @@ type Builder {
   finally_depth: Int = 0,
   kept_names: Set<Text> = Set(),  // the attributes in which an object may keep a file
   worked_out: Map<Int, List<Argument>> = Map(),  // for each call that is being dispatched
+  formulas: Map<Int, Formula?> = Map(),  // those of the current statement, by node
   stretch: Int? = none,  // that of the innermost statement
   constants: Map<Slot, Constant> = Map(),  // the temporaries that only ever hold one
   close_errors: Map<Slot, Slot> = Map(),  // for each variable that a `finally` closes

@@ -13,65 +13,64 @@ fn Builder.recall(edit self, line: Int, take formula: Formula, is_volatile: Bool
   slot
 }
 
-fn Builder.formula_of(self, node: Node, is_volatile: Bool = false) -> Formula? {
-  var formula = Formula { shape: "", inputs: [] }
-  if @add_to_formula(edit formula, node, is_volatile) { formula } else { none }
+// It's none if the expression can't be expected to give the same value twice. A volatile formula
+// will only probably do so, as `os.path.exists(p)` will. That's not so of a loop's test, or a read.
+fn Builder.formula_of(edit self, node: Node, is_volatile: Bool = false) -> Formula? {
+  if @names.variable_of(node) is some(slot) { return terms.of_variable(slot) }
+  if is_volatile { return @new_formula(node, is_volatile) }
+
+  // Each level of a deep expression asks about all that's below it, and has to share those terms.
+  if @formulas.get(node.id) is some(known) { return known }
+  formula = @new_formula(node, is_volatile)
+  @formulas[node.id] = formula
+  formula
 }
 
-// Returns false if the expression can't be expected to give the same value twice. A volatile
-// formula will only probably do so, as `os.path.exists(p)` will. That's not so of a loop's test, or
-// a read.
-fn Builder.add_to_formula(self, edit formula: Formula, node: Node, is_volatile: Bool) -> Bool {
+fn Builder.new_formula(edit self, node: Node, is_volatile: Bool) -> Formula? {
   match node.kind {
-    :identifier => if @names.slot(node, node.word()) is some(slot) {
-      formula.shape.add(graph.any_input)
-      formula.inputs.push(slot)
-      return true
-    }
     :subscript if @index_of(node) is some(index) => {
-      formula.shape.add(item_prefix(index))
-      return @add_to_formula(edit formula, node.child("value"), is_volatile)
+      whole = try @formula_of(node.child("value"), is_volatile)
+      return Formula { ..whole, term: Frozen.of(:item(index, whole.term)) }
     }
     :call => if not @is_computation(node) {
       is_fresh = @is_in_loop_test or library.takes_input(node.child("func").word())
-      if is_fresh or not is_volatile { return false }
+      if is_fresh or not is_volatile { return none }
     }
     // Each has variables of its own, so it's known by what it goes through.
     :list_comp | :set_comp | :dict_comp | :generator_exp if is_volatile => {
-      formula.shape.add("each of ")
-      return @add_to_formula(edit formula, node.child("generators").child("iter"), is_volatile)
+      items = try @formula_of(node.child("generators").child("iter"), is_volatile)
+      return Formula { ..items, term: Frozen.of(:each(items.term)) }
     }
-    :constant | :attribute | :subscript | :slice | :bin_op | :unary_op | :compare | :tuple
-      | :keyword => {}
-    :named_expr | :lambda | :await | :yield | :yield_from => return false
-    else => if not is_volatile { return false }
+    :identifier | :constant | :attribute | :subscript | :slice | :bin_op | :unary_op | :compare
+      | :tuple | :keyword => {}
+    :named_expr | :lambda | :await | :yield | :yield_from => return none
+    else => if not is_volatile { return none }
   }
 
-  words = if node.kind == :constant {
-    node.words
-  } else {
-    node.words.filter(word => word is not "Load" | "Store" | "Del")
-  }
-
-  if aliases.member_of(node) is some(member) { formula.members.push(member) }
-  formula.shape.add("{node.kind.class} {words.join(" ")}(")
+  var children = List<(Text, Term)>(), inputs = List<Slot>(), members = List<Member>()
+  if aliases.member_of(node) is some(member) { members.push(member) }
   for child in node.children {
-    formula.shape.add(" {child.field}=")
-    if not @add_to_formula(edit formula, child, is_volatile) { return false }
+    part = try @formula_of(child, is_volatile)
+    children.push((child.field, part.term))
+    inputs.extend(part.inputs)
+    members.extend(part.members)
   }
 
-  formula.shape.add(")")
-  true
+  Formula { term: Frozen.of(expression_of(node, children)), inputs, members }
 }
 
-// What `add_to_formula` makes of `object.name`.
-fn attribute_formula(object: Slot, name: Str) -> Formula {
-  Formula {
-    shape: "Attribute {name}( value={graph.any_input})",
-    inputs: [object],
-    members: [:attribute(name)],
+// A target is the same expression as a lookup of it, so the word that tells them apart is left out.
+fn expression_of(node: Node, take children: List<(Text, Term)>) -> Expression {
+  match (node.kind, node.words) {
+    (:constant, ["str", text]) => :string(text)
+    (:constant, ["int", digits]) => :integer(digits)
+    (:constant, _) => :syntax(:constant, node.words, [])
+    (:attribute, _) => :attribute(node.words.first_where(is_not_context) else "", children[0].1)
+    else => :syntax(node.kind, node.words.filter(is_not_context), children)
   }
 }
+
+fn is_not_context(word: Text) -> Bool { word is not "Load" | "Store" | "Del" }
 
 fn Builder.is_computation(self, call: Node) -> Bool {
   callee = call.child("func")
@@ -90,18 +89,29 @@ fn Builder.compared(edit self, operator: Str, left: Node, right: Node) -> Slot {
   first = @formula_of(left, is_volatile) else return @unknown(left.line)
   second = @formula_of(right, is_volatile) else return @unknown(left.line)
 
-  is_swapped = operator is "Gt" | "LtE"
-    or (operator is "Eq" | "NotEq" | "Is" | "IsNot" and sort_key(second) < sort_key(first))
+  relation = relation_of(operator)
+  is_swapped =
+    operator is "Gt" | "LtE" or (relation is :equal | :same and sort_key(second) < sort_key(first))
   (a, b) = if is_swapped { (second, first) } else { (first, second) }
-  name = if operator is "Lt" | "Gt" | "LtE" | "GtE" { "Lt" } else { operator.replace("Not", "") }
-  var members = a.members + b.members
-  if name == "In" and left.string() is some(key) { members.push(:key(key)) }
-  formula = Formula { shape: "{name} {a.shape} {b.shape}", inputs: a.inputs + b.inputs, members }
+  var formula = terms.of_comparison(relation, a, b)
+  if relation == :within and left.string() is some(key) { formula.members.push(:key(key)) }
   @recall(left.line, formula, is_volatile)
 }
 
+// A `case` is no operator of Python's, and is given as "Matches".
+fn relation_of(operator: Str) -> Relation {
+  match operator {
+    "Lt" | "Gt" | "LtE" | "GtE" => :less
+    "Eq" | "NotEq" => :equal
+    "Is" | "IsNot" => :same
+    "In" | "NotIn" => :within
+    "Matches" => :matches
+    else => panic("Python has no other comparisons")
+  }
+}
+
 fn sort_key(formula: Formula) -> (Text, List<Int>) {
-  (formula.shape, formula.inputs.map(slot => slot.number))
+  (terms.sort_key(formula.term), formula.inputs.map(slot => slot.number))
 }
 
 // Forks by a test of an expression's value. A route on which a volatile one disagrees with itself
@@ -136,7 +146,7 @@ fn Builder.length(edit self, call: Node, measured: Argument) -> Slot {
 
   subject = @recalled_if_volatile(measured.node) else measured.value
   length = @recalled(call)
-  @emit(call.line, :record(Formula { shape: graph.length_shape, inputs: [subject] }, length))
+  @emit(call.line, :record(terms.of_length(subject), length))
   if is_kept {
     @keeping(call.line, :measure(length, measured.value))
     @emit(call.line, :assume(length, Fact { test: :same(:null), holds: false }))
@@ -151,7 +161,7 @@ fn Builder.disturb(edit self, object: Node, value: Slot, change: Disturbance) {
   if object.kind == :identifier { return }
   formula = @formula_of(object) else return
   if formula.inputs.first() is some(root) {
-    @emit(object.line, :disturb(root, :part(formula.shape)))
+    @emit(object.line, :disturb(root, :part(formula.term)))
   }
 }
 
@@ -171,7 +181,7 @@ fn Builder.disturb_argument(edit self, argument: Argument) {
     and @names.variables[slot.number].sources.any(
       source => source is :assigned(value) and makes_collection(value)
     )
-  @disturb(node, argument.value, if is_collection { :contents } else { :part(graph.any_input) })
+  @disturb(node, argument.value, if is_collection { :contents } else { :part(terms.input()) })
 }
 
 // Stores to an attribute or an item.
@@ -190,7 +200,7 @@ fn Builder.store_inside(edit self, target: Node, value: Slot) {
 
   formula = @formula_of(target) else return
   if formula.inputs.first() is some(root) {
-    @emit(target.line, :disturb(root, :part(formula.shape)))
+    @emit(target.line, :disturb(root, :part(formula.term)))
   }
 
   @emit(target.line, :record(formula, value))

@@ -8,15 +8,12 @@ fn Builder.added_key(edit self, key: Node, collection: Node) -> Formula? {
 
   // A constant is known by its value, so that it's the same key under any name.
   item = if @constant_of(key) is some(constant) {
-    Formula { shape: graph.any_input, inputs: [@constant(key.line, constant)] }
+    terms.of_variable(@constant(key.line, constant))
   } else {
     try @formula_of(key)
   }
 
-  Formula {
-    shape: "{graph.added_prefix}{item.shape} to {whole.shape}",
-    inputs: item.inputs + whole.inputs,
-  }
+  terms.of_added_key(item, whole)
 }
 
 fn Builder.note_added_key(edit self, key: Node, collection: Node) {
@@ -39,7 +36,7 @@ fn Builder.note_removed_key(edit self, key: Node?, collection: Node) {
 // The expression is a collection or a key, and now has other contents or another value.
 fn Builder.forget_added_keys(edit self, changed: Node) {
   if @has_files and @formula_of(changed) is some(formula) and formula.inputs.first() is some(root) {
-    @emit(changed.line, :disturb(root, :added_keys(formula.shape)))
+    @emit(changed.line, :disturb(root, :added_keys(formula.term)))
   }
 }
 

@@ -24,7 +24,7 @@ fn Builder.make_object(edit self, line: Int, object: Slot, class: UnitId) {
   @keeping(line, :make(object, :object(class)))
   for (name, value) in copy @graph.shape(class).defaults {
     constant = @constant(line, @constant_of(value) else continue)
-    @emit(line, :record(attribute_formula(object, name), constant))
+    @emit(line, :record(terms.of_attribute(object, name), constant))
   }
 }
 

@@ -9,6 +9,7 @@ fn Builder.block(edit self, parent: Node, field: Str) {
     @raise_if_unset(node)
     @statement(node)
     @end_stretch()
+    @formulas.clear()
     @emit(node.line, drop)
   }
 }

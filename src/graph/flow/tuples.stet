@@ -14,9 +14,9 @@ fn Builder.pack(edit self, line: Int, items: [Slot]) -> Slot {
   tuple = @temporary()
   @emit(line, :pack(tuple, copy items))
   @emit(line, :assume(tuple, Fact { test: :is_true, holds: not items.is_empty() }))
-  for index, item in items { @emit(line, :record(item_formula(tuple, index), item)) }
+  for index, item in items { @emit(line, :record(terms.of_item(tuple, index), item)) }
   size = @constant(line, :number(items.size))
-  @emit(line, :record(size_formula(tuple), size))
+  @emit(line, :record(terms.of_size(tuple), size))
   tuple
 }
 
@@ -32,7 +32,7 @@ fn Builder.unpack(edit self, target: Node, value: Slot, may_fail: Bool) {
   // One of the targets may be the tuple's own variable, so every item is taken out first.
   items = List.filled_by(target.children.size, index => {
     if is_starred { return @unknown(target.line) }
-    item = @recall(target.line, item_formula(value, index))
+    item = @recall(target.line, terms.of_item(value, index))
     @emit(target.line, :take_item(item, value, index))
     item
   })
@@ -55,7 +55,7 @@ fn Builder.subscript(edit self, node: Node) -> Slot {
   if is_item { @miss_item(node, object) }
   @may_raise_unless_tuple(node.line, object, :above(index))
   @at = start
-  item = @recall(node.line, @formula_of(node) else item_formula(object, index))
+  item = @recall(node.line, @formula_of(node) else terms.of_item(object, index))
   @emit(node.line, :take_item(item, object, index))
   item
 }
@@ -68,21 +68,11 @@ fn Builder.index_of(self, subscript: Node) -> Bound? {
   }
 }
 
-fn item_formula(tuple: Slot, index: Int) -> Formula {
-  Formula { shape: item_prefix(index) + graph.any_input, inputs: [tuple] }
-}
-
-fn item_prefix(index: Int) -> Text { "item {index} of " }
-
-fn size_formula(tuple: Slot) -> Formula {
-  Formula { shape: "size of {graph.any_input}", inputs: [tuple] }
-}
-
 // `fits` is the test that the tuple's size has to pass.
 fn Builder.may_raise_unless_tuple(edit self, line: Int, value: Slot, take fits: Test) {
   start = @at
   @emit(line, :is_other_than_tuple(value))
-  size = @recall(line, size_formula(value))
+  size = @recall(line, terms.of_size(value))
   @emit(line, :assume(size, Fact { test: fits, holds: false }))
   @may_raise(line)
   @at = start

@@ -184,7 +184,7 @@ fn Keeper.forget_keys(edit self, is_changed: fn(Formula) -> Bool) {
 }
 
 fn may_change(action: Action, key: Formula) -> Bool {
-  is_variable = key.shape == graph.any_input
+  is_variable = key.is_variable()
   match action {
     :fresh(slot) | :assign(slot, _) | :increase(slot) | :disturb(slot, :anything) =>
       key.inputs.has(slot)
