@@ -11,7 +11,7 @@ A script goes through the folders of src/ in the order below. main.stet is the c
 | matching/ | matches the scripts with one another |
 | report/ | puts the findings into words |
 
-python/ is no stage. It has what the stages know of Python: its library (library.stet), its values (facts.stet) and its exceptions (thrown.stet).
+python/ is no stage. It has what the stages know of Python: its library (library.stet and library/), its values (facts.stet) and its exceptions (thrown.stet).
 
 ## Inside each stage
 - **syntax/.** parser.py flattens Python's tree, and tree.stet checks it against kinds.stet.

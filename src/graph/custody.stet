@@ -1,6 +1,5 @@
 // Works out which keepers each function may be lent, and whether all its callers are followed.
 import /src/python/library
-import /src/trace/classes
 import /src/trace/names { Names, Slot, UnitId }
 import ./copies { Copies }
 import ./graph { Action, Graph, IndirectUse, KeeperKind, Loan, Method }
@@ -43,7 +42,7 @@ pub fn mark(edit graph: Graph, names: Names) {
     parent = unit.parent else continue
     is_own_method = graph.classes.has(parent)
     is_escaped = escaped.has(parent) and not graph.is_constructor(names, id)
-    if is_escaped and library.is_among(unit.node.word(), classes.with_methods) {
+    if is_escaped and library.is_with_method(unit.node.word()) {
       graph.indirect_uses.push(IndirectUse { unit: id, line: unit.node.line })
     }
 

@@ -3,7 +3,7 @@
 //
 // Unlike the walks in trace/, it records how each value holds the one before, as in a tuple or an
 // attribute, and it can't finish until every script is known. DESIGN.md compares the four.
-import /src/python/library { Opener }
+import /src/python/library { Opener, Passing }
 import /src/syntax/tree { Node }
 import /src/trace/meanings { Meaning, Meanings }
 import /src/trace/names { Names, Slot, UnitId }
@@ -218,7 +218,7 @@ fn HoldingsBuilder.visit(edit self, node: Node) {
     :attribute | :subscript => {
       is_slice = node.optional("slice")?.kind == :slice
       @pass(node.child("value"), here, if is_slice { :regrouped } else { :out_of(layer_of(node)) })
-      if library.is_among(node.word(), "buffer raw file stdin stdout stderr") {
+      if library.is_inner_file(node.word()) or library.is_process_stream(node.word()) {
         @pass(node.child("value"), here, :wrapped)
       }
     }
@@ -291,7 +291,7 @@ fn HoldingsBuilder.visit_call(edit self, call: Node) {
         @link(:node(callee.id), here, :into(any_item))
         continue
       }
-      :external(name) => way_through(name) else continue
+      :external(name) => way_of(library.passing_by_function(name) else continue)
       _ if callee.kind == :attribute => @call_method(call, arguments) else continue
       else => Way.given
     }
@@ -334,36 +334,20 @@ fn HoldingsBuilder.call_method(edit self, call: Node, arguments: [Node]) -> Way?
     for argument in arguments { @pass(argument, :result(parent), hidden) }
   }
 
-  if library.adds_items(name) or name is "put" | "enter_context" {
+  if library.stores_arguments(name) {
     for argument in arguments { @put(@waypoint_of(argument), object, :into(any_item)) }
   }
 
-  match name {
-    "get" | "pop" | "popleft" | "setdefault" => @pass(object, here, :out_of(any_item))
-    "items" => @pass(object, here, :paired)
-    "copy" | "popitem" | "values" | "pop_all" => @pass(object, here, :regrouped)
-    "detach" | "__enter__" => @pass(object, here)
-    else => {}
-  }
-
-  if name == "enter_context" { return :same }
-  if library.method_behavior(name) is none { :given } else { none }
+  if library.passing_of_object(name) is some(passing) { @pass(object, here, way_of(passing)) }
+  library.passing_of_arguments(name).map(way_of)
 }
 
-// How the result of a built-in or an import may have its arguments.
-fn way_through(name: Str) -> Way? {
-  if library.is_among(name, "list tuple set sorted reversed iter filter sum itertools.chain") {
-    return :regrouped
-  }
-
-  match library.behavior(name) {
-    _ if name is "enumerate" | "zip" => :paired
-    _ if name == "dict" => hidden
-    _ if name is "next" | "min" | "max" => :out_of(any_item)
-    some(:opens(:file) | :wraps) => :wrapped
-    some(:manages) => :same
-    some(_) => none
-    // A class is likely to keep whatever it's given.
-    none => if library.is_class_name(name.cut_last('.').1 else name) { hidden } else { :given }
-  }
+table way_of(passing: Passing) -> Way {
+  :gives_back => :same
+  :wraps      => :wrapped
+  :regroups   => :regrouped
+  :pairs      => :paired
+  :picks      => :out_of(any_item)
+  :holds      => hidden
+  :may_hold   => :given
 }

@@ -1,4 +1,13 @@
 // What Python's built-ins and well-known libraries do with files. Nothing is assumed of the rest.
+//
+// Every list of the library's names belongs here. Other modules only name a single function or
+// method, where they follow its call step by step, as they do `len` or `addHandler`.
+part library/methods
+part library/collections
+part library/logging
+part library/managers
+part library/processes
+
 import ./facts { Bound }
 
 pub type Behavior =
@@ -57,9 +66,6 @@ pub table Opener      | is_sure: Bool | may_keep: Bool | closers: Str {
   first_of_pair       | false         | true           | "close __exit__"
   second_of_pair      | false         | true           | "close __exit__"
 }
-
-// The end of a `with` block calls this.
-pub const with_exit = "__exit__"
 
 pub fn Opener.is_closed_by(self, method: Str) -> Bool { is_among(method, @closers) }
 
@@ -252,11 +258,6 @@ const borrowing_modules = """
   toml tomllib traceback yaml
   """
 
-const computing_methods = """
-  startswith endswith lower upper strip lstrip rstrip split rsplit splitlines replace
-  isdigit find count keys values items
-  """
-
 // `name` is a full name, such as "gzip.open", or a built-in's.
 pub fn behavior(name: Str) -> Behavior? {
   plain = name.trim_prefix("builtins.")
@@ -289,59 +290,6 @@ pub fn is_known_by_call(module: Str) -> Bool {
   is_among(module, "argparse fileinput mailbox os sqlite3 subprocess")
 }
 
-// logging's own set-up calls, which are taken not to fail. The methods are those of its loggers and
-// handlers.
-pub fn is_set_up_function(name: Str) -> Bool {
-  is_among(name, "logging.getLogger logging.Formatter logging.Filter logging.StreamHandler")
-}
-
-pub fn is_set_up_method(name: Str) -> Bool { name is "setLevel" | "setFormatter" | "addFilter" }
-
-pub fn makes_logger_or_handler(name: Str) -> Bool {
-  name is "logging.getLogger" | "logging.Logger"
-    or (name.starts_with("logging.") and name.ends_with("Handler"))
-}
-
-pub fn is_log_level(name: Str) -> Bool {
-  name.strip_prefix("logging.") is some(level)
-    and is_among(level, "NOTSET DEBUG INFO WARN WARNING ERROR CRITICAL FATAL")
-}
-
-// The value of subprocess.PIPE.
-pub const pipe = -1
-
-pub table number_named(name: Str) -> Bound? {
-  "subprocess.PIPE" or "asyncio.subprocess.PIPE" => pipe
-  "subprocess.STDOUT" or "asyncio.subprocess.STDOUT" => -2
-  "subprocess.DEVNULL" or "asyncio.subprocess.DEVNULL" => -3
-  else => none
-}
-
-// What a method is taken to do when its object's class isn't known.
-pub fn method_behavior(name: Str) -> Behavior? {
-  if name == "open" { return :opens(:unsure) }
-  if is_among(name, "write writelines writerows join format read_file") { return :borrows }
-  if is_among(name, "encode decode") { return :converts }
-  if is_among(name, computing_methods) { :computes } else { none }
-}
-
-// These names are too common to go by, unless the script imports the module that they belong to.
-pub fn method_opener(name: Str, argument_count: Int, imported: Set<Text>) -> Opener? {
-  match (name, argument_count) {
-    ("accept", 0) if imported.has("socket") => :first_of_pair
-    ("dup", 0) | ("makefile", _) if imported.has("socket") => :unsure
-    ("wrap_socket", _) if imported.has("ssl") => :unsure
-    ("accept", 0) if imported.has("multiprocessing") => :unsure
-    ("Pool", _) if imported.has("multiprocessing") => :pool
-    else => none
-  }
-}
-
-// Whether a function or method of this name can be expected to give a new answer each time.
-pub fn takes_input(name: Str) -> Bool {
-  name.starts_with("read") and name != "ready" or is_among(name, "next input recv pop popleft")
-}
-
 pub fn names_first_parameter(keyword: Str) -> Bool {
   is_among(keyword, "buffer f fd file filename name raw source thing")
 }
@@ -352,39 +300,7 @@ pub table fileobj_position(opener: Str) -> Int? {
   else            => none
 }
 
-const mutators = """
-  append extend insert add update setdefault pop popitem popleft remove discard clear
-  difference_update intersection_update symmetric_difference_update __setitem__ __delitem__
-  """
-
-pub fn is_mutator(method: Str) -> Bool { is_among(method, mutators) }
-
-pub fn adds_items(method: Str) -> Bool {
-  is_among(method, "append appendleft extend insert add update setdefault __setitem__")
-}
-
-// A list's and a dict's methods that may get at its items, and leave it as it is.
-pub fn is_collection_reader(name: Str) -> Bool { is_among(name, "values items get copy") }
-
-pub fn is_collection_member(name: Str) -> Bool {
-  is_mutator(name)
-    or is_collection_reader(name)
-    or name is "sort" | "reverse"
-    or name.ends_with("__")
-}
-
-// Whether a built-in collection, a string or a file has a method of this name.
-pub fn is_common_method(name: Str) -> Bool {
-  is_collection_member(name)
-    or method_behavior(name) is not none
-    or is_among(name, "read readline readlines close flush index")
-}
-
 pub fn is_class_name(name: Str) -> Bool { name.trim_chars("_").get(0) is some('A'..='Z') }
-
-pub fn is_path_member(name: Str) -> Bool {
-  is_among(name, "parent joinpath with_name with_suffix with_stem resolve absolute expanduser")
-}
 
 pub fn is_among(word: Str, words: Str) -> Bool { words.words().has(word) }
 

@@ -4,6 +4,7 @@
 // A link that's missed here hides a change, so it matches more loosely than values.stet does, and
 // goes both ways. DESIGN.md compares it with the three other walks.
 import /src/graph/graph { Member }
+import /src/python/library
 import /src/syntax/tree { Node }
 import ./names { Names, Slot }
 
@@ -76,8 +77,8 @@ pub fn member_of(node: Node) -> Member? {
   match (node.kind, node.optional("func")?.word()) {
     (:attribute, _) => :attribute(node.word())
     (:subscript, _) => :key(try node.child("slice").string())
-    (_, some("get" | "pop" | "setdefault")) => :key(try node.optional("args")?.string())
-    (_, some("getattr" | "hasattr" | "setattr" | "delattr")) =>
+    (_, some(method)) if library.takes_key(method) => :key(try node.optional("args")?.string())
+    (_, some(function)) if library.names_attribute(function) =>
       :attribute(try node.all("args").get(1)?.string())
     else => none
   }

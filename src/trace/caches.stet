@@ -207,7 +207,7 @@ fn GuardFinder.attribute_access(self, node: Node) -> Access? {
   }
 
   function = try @meanings.external_name(@names, try node.optional("func"))
-  if function is not "getattr" | "hasattr" | "vars" { return none }
+  if not library.looks_at_attributes(function) { return none }
   owner = try node.optional("args")
   name = if node.all("args") is [_, given, ..] { given.string() } else { none }
   Access { node: owner, cache: :attribute(name), owner }
@@ -274,5 +274,5 @@ fn owner_of(node: Node) -> Node? {
 fn container_of(node: Node) -> Node? {
   if node.kind == :subscript { return node.child("value") }
   callee = try node.optional("func")
-  if callee.word() is "get" | "setdefault" { owner_of(callee) } else { none }
+  if library.looks_up_item(callee.word()) { owner_of(callee) } else { none }
 }

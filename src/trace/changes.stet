@@ -3,7 +3,6 @@ import /src/graph/graph { Member, Upset }
 import /src/python/library
 import /src/syntax/tree { Node }
 import ./aliases { Aliases, Alias, reached }
-import ./classes
 import ./fills { Filled, Lead }
 import ./meanings { Meanings }
 import ./names { Names, Slot, UnitId, is_decorated_as }
@@ -123,7 +122,7 @@ fn ChangeFinder.visit(edit self, node: Node, parent: Node, unit: UnitId) {
         @aliases.give(@names, :member(:attribute(name_of(@names, unit))), value)
       }
     }
-    :with_item => for name in classes.with_methods.words() { @note_call(node, name, unit) }
+    :with_item => for name in library.with_methods.words() { @note_call(node, name, unit) }
     :call => @visit_call(node, unit)
     :lambda => @callbacks.add(name_of(@names, @names.unit_of(node)))
     else => {}
@@ -221,7 +220,7 @@ fn ChangeFinder.visit_call(edit self, call: Node, unit: UnitId) {
     }
   }
 
-  if callee.word() is "setattr" | "delattr" and call.optional("args") is some(object) {
+  if library.sets_attribute(callee.word()) and call.optional("args") is some(object) {
     @sets.push((step, aliases.member_of(call) else :any_attribute, object))
   }
 
@@ -385,7 +384,7 @@ fn ChangeFinder.add_meanwhile(self, edit changes: Changes, by_function: Map<Text
   var callees = Map<Text, List<Text>>()
   for (step, name) in @calls { callees.get_or_insert(step.function, []).push(name) }
 
-  has_threads = @names.imported_words().has_any(Set.of(["threading", "_thread", "concurrent"]))
+  has_threads = library.has_threads(@names.imported_words())
   starts = if has_threads { @callbacks.keys() + ["run"] } else { @callbacks.keys() }
   threaded = if has_threads { reached(callees, starts) } else { Set<Text>() }
   handlers = starts.filter_map(name => (try by_function.get(name), reached(callees, [name])))

@@ -16,14 +16,11 @@ pub data Shape {
 
 // Whether looking up this name gets hold of the object, as a bound method or `__dict__` does.
 pub fn Shape.is_used_by(self, name: Str) -> Bool {
-  @active.has(name) or (is_special(name) and not library.is_among(name, "__class__ {with_methods}"))
+  @active.has(name) or (is_implicit(name) and name != "__class__")
 }
 
 // With any of these, an object or its attributes may not be what they seem.
 const hooks = "__del__ __new__ __getattr__ __getattribute__ __setattr__ __delattr__"
-
-// Besides Python's special methods, a library may call these on what it takes for a file.
-const file_methods = "read readline readlines write writelines flush seek tell"
 
 type Census {
   names: read Names,
@@ -82,7 +79,10 @@ pub fn owner_of(names: Names, attribute: Node) -> UnitId? {
   names.class_with_self(try names.variable_of(object))
 }
 
-fn is_special(name: Str) -> Bool { name.starts_with("__") and name.ends_with("__") }
+// One of Python's special methods, apart from a `with`'s, whose calls a route follows.
+fn is_implicit(name: Str) -> Bool {
+  name.starts_with("__") and name.ends_with("__") and not library.is_with_method(name)
+}
 
 fn Census.is_plain(self, class: UnitId, shape: Shape) -> Bool {
   unit = @names.units[class]
@@ -109,7 +109,7 @@ fn Census.is_active(self, member: Slot) -> Bool {
     or @names.variables[member.number].sources.any(
       source => source is :assigned(value)
         and value.optional("func") is some(callee)
-        and library.is_among(callee.word(), "property cached_property partialmethod")
+        and library.makes_property(callee.word())
     )
 }
 
@@ -121,8 +121,7 @@ fn Census.visit(edit self, node: Node, function: Node) {
       @dropped.add(child.word())
     }
 
-    if child.kind is :identifier | :attribute
-        and library.is_among(child.word(), "setattr delattr __setattr__ __dict__ vars") {
+    if child.kind is :identifier | :attribute and library.is_reflection(child.word()) {
       @has_reflection = true
     }
 
@@ -173,16 +172,12 @@ fn may_drop_files(function: Node) -> Bool {
 
 fn is_quiet(names: Names, class: UnitId, shape: Shape) -> Bool {
   shape.active.all(name => {
-    is_implicit = library.is_among(name, file_methods)
-      or (is_special(name) and not library.is_among(name, "__init__ {with_methods}"))
-    not is_implicit
+    may_be_called = library.is_file_method(name) or (is_implicit(name) and name != "__init__")
+    not may_be_called
       or (names.method(class, name) is some(unit)
         and only_borrows(names, names.units[unit].node, shape))
   })
 }
-
-// A route follows the calls that a `with` makes of these.
-pub const with_methods = "__enter__ __exit__ __aenter__ __aexit__"
 
 // Whether the code calls no method of `self`, doesn't pass it on, and only uses its files.
 fn only_borrows(names: Names, node: Node, shape: Shape) -> Bool {

@@ -42,8 +42,8 @@ fn filled_by(node: Node) -> Node? {
   match node.kind {
     :attribute if library.is_mutator(node.word()) => node.child("value")
     :call
-      if filled_by(node.child("func")) is some(class) and class.word() is "list" | "dict" | "set" =>
-        node.optional("args")
+      if filled_by(node.child("func")) is some(class)
+        and library.is_built_in_collection(class.word()) => node.optional("args")
     :subscript if node.word() != "Load" => node.child("value")
     :aug_assign if makes_collection(node.child("value")) => node.child("target")
     else => none

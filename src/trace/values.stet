@@ -102,7 +102,7 @@ fn Values.in_cells(self, cells: [Cell]) -> List<Sort> {
 fn cells_of(names: Names, node: Node) -> List<Cell> {
   match node.kind {
     :identifier => if names.slot(node, node.word()) is some(slot) { [:variable(slot)] } else { [] }
-    :attribute if node.word() is "buffer" | "raw" | "file" =>
+    :attribute if library.is_inner_file(node.word()) =>
       cells_of(names, node.child("value")) + [:attribute(node.word())]
     :attribute => [:attribute(node.word())]
     :named_expr | :await => cells_of(names, node.child("value"))
@@ -133,8 +133,7 @@ fn Solver.note_closed(edit self, node: Node) {
 
 pub fn makes_collection(node: Node) -> Bool {
   node.kind is :list | :dict | :set | :list_comp | :dict_comp | :set_comp
-    or (node.kind == :call
-      and library.is_among(node.child("func").word(), "list dict set deque defaultdict"))
+    or (node.kind == :call and library.is_collection_class(node.child("func").word()))
 }
 
 pub fn makes_dict(collection: Node) -> Bool {
@@ -212,9 +211,7 @@ fn Solver.visit_call(edit self, call: Node) {
   (object, name) = (callee.child("value"), callee.word())
   @call_method(object, name, call)
   if name == "append" and call.all("args") is [item] { @insert(object, cells_of(@names, item)) }
-  if name is "detach" | "fileno" | "__enter__" {
-    @connect(cells_of(@names, object), :node(call.id))
-  }
+  if library.gives_same_file(name) { @connect(cells_of(@names, object), :node(call.id)) }
 
   if name == "open" or library.method_opener(name, call.all("args").size, @imported) is not none {
     @add(:node(call.id), :file)

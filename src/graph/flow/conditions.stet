@@ -231,11 +231,7 @@ fn Builder.constant_of(self, node: Node) -> Constant? {
       name = try @meanings.external_name(@names, node)
       if name == "__name__" { return :text("__main__") }
       if library.number_named(name) is some(number) { return :number(number) }
-      if name.trim_suffix(".buffer") is "sys.stdin" | "sys.stdout" | "sys.stderr" {
-        :standard(name)
-      } else {
-        none
-      }
+      if library.is_standard_stream(name) { :standard(name) } else { none }
     }
     else => none
   }

@@ -119,7 +119,7 @@ fn Builder.check_mention(edit self, node: Node) {
 fn Builder.attribute(edit self, node: Node) -> Slot {
   @check_mention(node)
   object = @object_of(node)
-  is_wrapped = node.word() is "buffer" | "raw" | "file" and not @is_only_object(node.child("value"))
+  is_wrapped = library.is_inner_file(node.word()) and not @is_only_object(node.child("value"))
   if node.word() is "close" | "__exit__" {
     @emit(node.line, :escape(object, "its close method is passed on"))
   } else if not is_wrapped and not @is_kept_attribute(node) and not @is_log_level(node) {

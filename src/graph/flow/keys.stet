@@ -43,13 +43,13 @@ fn Builder.forget_added_keys(edit self, changed: Node) {
 fn Builder.note_keys_of_call(edit self, call: Node) {
   (method, collection, given) =
     (call.child("func").word(), call.child("func").child("value"), call.all("args"))
-  match (method, given) {
-    ("add" | "append" | "appendleft" | "setdefault", [key, ..]) | ("insert", [_, key]) =>
-      @note_added_key(key, collection)
-    ("update" | "extend", [more]) => @note_added_keys(more, collection)
-    _ if library.is_mutator(method) and not library.adds_items(method) =>
+  match library.key_source(method, given.size) {
+    some(:first) => @note_added_key(given[0], collection)
+    some(:second) => @note_added_key(given[1], collection)
+    some(:items_of_first) => @note_added_keys(given[0], collection)
+    none => if library.is_mutator(method) and not library.adds_items(method) {
       @note_removed_key(call.optional("args"), collection)
-    else => {}
+    }
   }
 }
 

@@ -113,9 +113,7 @@ fn Builder.check_logging(edit self, node: Node) {
   used = node.optional("func") else node
   name = @meanings.external_name(@names, used) else ""
   is_unsettling = if node.kind == :call {
-    name is "logging.shutdown" | "logging.config.dictConfig" | "logging.config.fileConfig"
-      or (name == "logging.basicConfig"
-        and node.all("keywords").any(given => given.word() is "force" | ""))
+    library.resets_handlers(name, node.all("keywords").map(given => given.word()))
   } else {
     @loggers.is_unsettling(node) and not name.ends_with("logging.handlers")
   }

@@ -118,8 +118,8 @@ fn is_swallowing_exit(method: Node) -> Bool {
 
 fn Builder.is_exit_stack(self, manager: Node) -> Bool {
   manager.kind == :call
-    and @meanings.external_name(@names, manager.child("func"))
-      is some("contextlib.ExitStack" | "contextlib.AsyncExitStack")
+    and @meanings.external_name(@names, manager.child("func")) is some(name)
+    and library.is_exit_stack(name)
 }
 
 fn is_replaced_in(statement: Node, target: Node) -> Bool {
@@ -172,8 +172,7 @@ fn Builder.enter_context(edit self, node: Node, stack: Slot) -> Slot {
 // What such a function yields is only lent to a `with` block, and is still its own to close.
 fn Builder.is_context_manager(self) -> Bool {
   @names.units[@unit].node.all("decorator_list").any(decorator => {
-    @meanings.external_name(@names, decorator)
-      is some("contextlib.contextmanager" | "contextlib.asynccontextmanager")
+    @meanings.external_name(@names, decorator) is some(name) and library.is_manager_decorator(name)
   })
 }
 

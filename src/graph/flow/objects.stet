@@ -144,7 +144,7 @@ fn Builder.dispatch(
     unit = @names.method(method.class, method.name) else panic("methods_of found it")
     is_static = names.is_decorated_as(@names.units[unit].node, "staticmethod")
     var passed = copy given[if is_static { 1 } else { 0 }..]
-    if is_with_method(name) {
+    if library.is_with_method(name) {
       // Python itself gives these, so one that goes to *args takes nothing out of sight.
       wanted = if name == method.name { passed.size } else { 1 }
       passed.truncate(min(wanted, @names.units[unit].positional_parameters().size))
@@ -158,8 +158,6 @@ fn Builder.dispatch(
   @mark_dispatched(first)
   @keeping(node.line, :use_member(object, name, copy methods))
 }
-
-fn is_with_method(name: Str) -> Bool { library.is_among(name, classes.with_methods) }
 
 fn Builder.mark_dispatched(edit self, first: Int) {
   for number in first..@graph.edges.size {

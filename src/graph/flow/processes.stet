@@ -3,7 +3,7 @@ part of flow
 // Leads the routes on which this call gives its process no pipe to `unpiped`, and goes on with the
 // rest. Returns false if there can't be any.
 fn Builder.split_by_pipes(edit self, line: Int, arguments: [Argument], unpiped: Point) -> Bool {
-  streams = [(3, "stdin"), (4, "stdout"), (5, "stderr")].filter_map(
+  streams = library.process_streams.filter_map(
     ((position, keyword)) => argument_for(arguments, position, keyword)
   )
 
@@ -60,7 +60,7 @@ fn Builder.time_out(edit self, line: Int, process: Slot, timeout: Slot?, take ra
 fn Builder.find_waits(edit self, node: Node) {
   if node.kind == :call
       and @meanings.external_name(@names, node.child("func")) is some(name)
-      and name is "asyncio.wait_for" | "asyncio.tasks.wait_for" | "wait_for"
+      and library.is_wait_for(name)
       and argument_node(node, 0, "fut") is some(awaited) {
     @waits[@written_out(awaited).id] = node
   }
@@ -117,7 +117,7 @@ fn Builder.has_loose_pipe(self, node: Node) -> Bool {
 
   takes_pipes = node.kind == :call
     and @meanings.external_name(@names, node.child("func")) is some(name)
-    and name.cut('.').0 is "subprocess" | "asyncio"
+    and library.takes_pipes(name)
   node.children.any(child => {
     value = if child.kind == :keyword { child.child("value") } else { child }
     not (takes_pipes and @is_pipe(value)) and @has_loose_pipe(value)

@@ -52,8 +52,8 @@ fn Builder.statement(edit self, node: Node) {
       @definition(node)
 
       // A decorator can call the function, and Python itself calls a method such as __enter__.
-      is_followed =
-        @graph.classes.has(@unit) and (node.word() == "__init__" or is_with_method(node.word()))
+      is_followed = @graph.classes.has(@unit)
+        and (node.word() == "__init__" or library.is_with_method(node.word()))
       if is_decorated(node) or (node.word().ends_with("__") and not is_followed) {
         @check_unfollowed(node, :function(@names.unit_of(node)))
       }

@@ -29,7 +29,7 @@ fn Builder.mark_unpacked(edit self, manager: Node, target: Node) {
 }
 
 fn Builder.is_process_pipe(self, attribute: Node) -> Bool {
-  attribute.word() is "stdin" | "stdout" | "stderr"
+  library.is_process_stream(attribute.word())
     and @values.of(@names, attribute.child("value")).has(:file)
 }
 

@@ -11,7 +11,7 @@ fn Builder.sweep_of(self, loop_node: Node) -> Sweep? {
   var items = loop_node.child("iter"), target = loop_node.child("target"), others = List<Node>()
   while items.kind == :call and items.children is [callee, inner] and inner.field == "args" {
     match @meanings.external_name(@names, callee) {
-      some("list" | "tuple" | "reversed" | "sorted") => {}
+      some(name) if library.keeps_every_item(name) => {}
       some("enumerate") => {
         [counter, rest] = pair_in(target) else return none
         others.push(counter)
