@@ -211,7 +211,9 @@ fn Solver.visit_call(edit self, call: Node) {
   (object, name) = (callee.child("value"), callee.word())
   @call_method(object, name, call)
   if name == "append" and call.all("args") is [item] { @insert(object, cells_of(@names, item)) }
-  if library.gives_same_file(name) { @connect(cells_of(@names, object), :node(call.id)) }
+  if library.role_of(name) == :gives_same_file {
+    @connect(cells_of(@names, object), :node(call.id))
+  }
 
   if name == "open" or library.method_opener(name, call.all("args").size, @imported) is not none {
     @add(:node(call.id), :file)

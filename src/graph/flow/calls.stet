@@ -2,44 +2,76 @@ part of flow
 
 data Argument { keyword: Text?, node: Node, value: Slot }
 
-fn Builder.call(edit self, node: Node) -> Slot {
-  if @helper_of(node) is some(helper) { return @helper_call(node, helper) }
-  callee = node.child("func")
+// What a call is taken to reach. Each of the first four needs a different meaning, so a callee
+// can't be two of them.
+type Callee =
+  | helper(Helper)        // one of the script's functions, which a route can go into
+  | class(UnitId)         // a class whose objects are followed
+  | library(Behavior)     // a built-in or an import whose behavior is known
+  | set_up(name: Text)    // one of logging's functions that don't fail
+  | method(List<Method>)  // any other attribute, with the followed methods that it may be
+  | unknown
+
+fn Builder.callee_of(self, call: Node, meanings: [Meaning]) -> Callee {
+  callee = call.child("func")
+  if @helper_of(call) is some(helper) { return :helper(helper) }
   if @meanings.class_named(@names, callee) is some(class) and @graph.classes.has(class) {
-    return @construct(node, class)
+    return :class(class)
   }
 
+  if shared_behavior(meanings) is some(behavior) { return :library(behavior) }
+  if meanings is [:external(name)] and library.is_set_up_function(name) { return :set_up(name) }
+  if callee.kind == :attribute { :method(@methods_called_by(call)) } else { :unknown }
+}
+
+fn Builder.call(edit self, node: Node) -> Slot {
+  callee = node.child("func")
   meanings = @meanings.of(@names, callee)
-  if shared_behavior(meanings) is some(behavior) {
-    if callee.kind == :attribute { _ = @object_of(callee) }
-    return @library_call(node, behavior)
+  match @callee_of(node, meanings) {
+    :helper(helper) => @helper_call(node, helper)
+    :class(class) => @construct(node, class)
+    :library(behavior) => {
+      if callee.kind == :attribute { _ = @object_of(callee) }
+      @library_call(node, behavior)
+    }
+    :set_up(name) => {
+      @check_callee(node, meanings)
+      @set_up_function(node, name)
+    }
+    :method(methods) => {
+      @check_callee(node, meanings, methods)
+      @method_call(node, methods)
+    }
+    :unknown => {
+      @check_callee(node, meanings)
+      @use_as_function(node)
+      arguments = @arguments(node)
+      @unknown_call(node, arguments)
+    }
   }
+}
 
-  methods = @methods_called_by(node)
+// Notes what a call that isn't followed may reach, apart from the `dispatched` methods.
+fn Builder.check_callee(edit self, call: Node, meanings: [Meaning], dispatched: [Method] = []) {
   for meaning in meanings {
     is_dispatched = meaning is :function(unit) | :method(unit)
-      and methods.any(method => @names.method(method.class, method.name) == unit)
-    if not is_dispatched { @check_unfollowed(callee, meaning) }
+      and dispatched.any(method => @names.method(method.class, method.name) == unit)
+    if not is_dispatched { @check_unfollowed(call.child("func"), meaning) }
   }
 
-  if meanings == [:external("getattr")] { @check_getattr(node) }
-  @check_logging(node)
-  if meanings is [:external(name)] and library.is_set_up_function(name) {
-    return @set_up_function(node, name)
-  }
+  if meanings is [:external("getattr")] { @check_getattr(call) }
+  @check_logging(call)
+}
 
-  if callee.kind == :attribute { return @method_call(node, callee, methods) }
-
+// The callee may be an object with a __call__.
+fn Builder.use_as_function(edit self, call: Node) {
+  callee = call.child("func")
   if callee.kind != :identifier {
     called = @value(callee)
-    @use_member(node.line, called, "__call__")
-  } else if @names.slot(callee, callee.word()) is some(called)
-      and not @classes_in(callee).is_empty() {
-    @use_member(node.line, called, "__call__")
+    @use_member(call.line, called, "__call__")
+  } else if @names.variable_of(callee) is some(called) and not @classes_in(callee).is_empty() {
+    @use_member(call.line, called, "__call__")
   }
-
-  arguments = @arguments(node)
-  @unknown_call(node, arguments)
 }
 
 // What the callee does, if it's known and the same for everything that the callee can be.
@@ -75,73 +107,6 @@ fn Builder.check_getattr(edit self, call: Node) {
   if library.is_listed_opener("{module}.{member}") {
     @gap(call.line, "{module}.{member} may be fetched by getattr(), which isn't followed")
   }
-}
-
-fn Builder.method_call(edit self, node: Node, callee: Node, methods: [Method]) -> Slot {
-  object = @object_of(callee)
-  if @logger_call(node, object) is some(value) { return value }
-  if @collection_call(node, object) is some(value) { return value }
-  if not methods.is_empty() { return @object_call(node, object, methods) }
-
-  @use_member(node.line, object, callee.word())
-  @other_method_call(node, callee, object)
-}
-
-fn Builder.other_method_call(edit self, node: Node, callee: Node, object: Slot) -> Slot {
-  match callee.word() {
-    "close" | "__exit__" => {
-      arguments = @arguments(node)
-      @pass_away(node, arguments)
-      @note_changes(node)
-      if callee.word() == "close" {
-        @close(node.line, object)
-      } else {
-        @emit(node.line, :close(object, library.with_exit))
-      }
-
-      @unknown(node.line)
-    }
-    "enter_context" => @enter_context(node, object)
-    "detach" | "fileno" | "__enter__" => @wrapped(node.line, object)
-    else => match @method_behavior(node) {
-      some(behavior) => @library_call(node, behavior, may_be_own: @names.has_member(callee.word()))
-      none => {
-        @check_cursor(callee, object)
-        @disturb(callee.child("value"), object, :contents)
-        arguments = @arguments(node)
-        @note_keys_of_call(node)
-        if callee.word() == "communicate" { @may_time_out(node, object, arguments) }
-        if library.is_closing_method(callee.word()) {
-          @emit(node.line, :close(object, callee.word()))
-        }
-
-        if callee.word() is "kill" | "terminate" { return @kill_call(node, object, arguments) }
-        if library.is_set_up_method(callee.word()) {
-          return @set_up_method(node, object, arguments)
-        }
-
-        result = @unknown_call(node, arguments, seldom_fails: callee.word() is "append" | "add")
-        @mark_by_method(callee, object, result)
-        result
-      }
-    }
-  }
-}
-
-fn Builder.method_behavior(self, call: Node) -> Behavior? {
-  name = call.child("func").word()
-  given = call.all("args").map(argument => @constant_of(argument))
-
-  // A `get` with a plain key is taken to be a dictionary's, and not a queue's or a web client's.
-  is_lookup = name == "get"
-    and given.first() is some(some(:text(key)))
-    and not key.contains("/")
-    and given.all(constant => constant is not none)
-    and call.all("keywords").is_empty()
-  if is_lookup { return :computes }
-  if name == "replace" and given.size == 1 { return none }  // It's a path's, and not a str's.
-  if library.method_opener(name, given.size, @imported) is some(opener) { return :opens(opener) }
-  library.method_behavior(name)
 }
 
 // A method that's only known by its name `may_be_own`, if one of the script's classes has it too.

@@ -126,7 +126,7 @@ fn Builder.collection_call(edit self, call: Node, collection: Slot) -> Slot? {
   match (callee.word(), call.all("args").size, call.all("keywords").size) {
     ("append", 1, 0) => @append(call, collection)
     ("get", _, _) => {
-      item = @other_method_call(call, callee, collection)
+      item = @call_by_name(call, collection)
       @keeping(call.line, :fetch(item, collection, :item(none)))
       item
     }

@@ -9,8 +9,7 @@ fn Builder.check_driver(edit self, passed_on: Node) {
 
 // Cursors aren't followed, so making one raises a doubt if the script may close what's behind it.
 fn Builder.check_cursor(edit self, callee: Node, object: Slot) {
-  if @closes_through_cursors
-      and callee.word() is "cursor" | "execute" | "executemany" | "executescript" {
+  if @closes_through_cursors {
     @emit(callee.line, :escape(object, "it gets a cursor, whose .connection may be closed"))
   }
 }

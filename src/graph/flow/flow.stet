@@ -5,6 +5,7 @@ part conditions
 part formulas
 part tuples
 part calls
+part methods
 part connections
 part streams
 part processes

@@ -14,7 +14,8 @@ fn Builder.set_up_function(edit self, call: Node, name: Str) -> Slot {
 }
 
 // It can fail unless its object is logging's own on every route, or is the handler that's followed.
-fn Builder.set_up_method(edit self, call: Node, object: Slot, arguments: [Argument]) -> Slot {
+fn Builder.set_up_method(edit self, call: Node, object: Slot) -> Slot {
+  arguments = @begin_method(call, object)
   @pass_away(call, arguments)
   if not @is_logger_or_handler(call.child("func").child("value")) {
     start = @at

@@ -119,7 +119,7 @@ fn Builder.object_call(edit self, call: Node, object: Slot, methods: [Method]) -
   @dispatch(call, callee.word(), methods, [receiver] + arguments, result, after)
 
   @worked_out[call.id] = arguments
-  other = @other_method_call(call, callee, object)
+  other = @call_by_name(call, object)
   _ = @worked_out.swap_remove(call.id)
   @emit(call.line, :assign(result, other))
   @join(after)

@@ -32,7 +32,14 @@ fn Builder.split_by_pipes(edit self, line: Int, arguments: [Argument], unpiped: 
   may_be_piped
 }
 
-// A communicate() that times out raises before it has closed the pipes.
+// A communicate() that times out raises before it has closed the pipes, so that edge comes first.
+fn Builder.communicate_call(edit self, call: Node, process: Slot) -> Slot {
+  arguments = @begin_method(call, process)
+  @may_time_out(call, process, arguments)
+  @close_by_method(call, process)
+  @unknown_call(call, arguments)
+}
+
 fn Builder.may_time_out(edit self, call: Node, process: Slot, arguments: [Argument]) {
   if @waits.get(call.id) is some(wait) {
     given = argument_node(wait, 1, "timeout")
@@ -74,7 +81,9 @@ fn argument_node(call: Node, position: Int, keyword: Str) -> Node? {
 }
 
 // Killing a process that has timed out is taken not to fail, since that's how it's cleaned up.
-fn Builder.kill_call(edit self, node: Node, process: Slot, arguments: [Argument]) -> Slot {
+fn Builder.kill_call(edit self, node: Node, process: Slot) -> Slot {
+  arguments = @begin_method(node, process)
+  @close_by_method(node, process)  // terminate() closes a pool.
   @pass_away(node, arguments)
   start = @at
   @emit(node.line, :is_other_than_overdue(process))

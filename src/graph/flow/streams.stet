@@ -6,15 +6,6 @@ fn Builder.mark_stream(edit self, line: Int, value: Slot, is_sure: Bool = true) 
   @emit(line, :mark_stream(value, if is_sure { :surely } else { :perhaps }))
 }
 
-// Call this once a method that isn't followed has returned.
-fn Builder.mark_by_method(edit self, callee: Node, object: Slot, result: Slot) {
-  match callee.word() {
-    "seek" | "tell" => @mark_stream(callee.line, object)
-    "extractfile" => @mark_stream(callee.line, result)
-    else => {}
-  }
-}
-
 // A manager that isn't known may give a stream, or a path.
 fn Builder.mark_entered(edit self, manager: Node, given: Slot) {
   if @meanings.of(@names, manager) != [:path] { @mark_stream(manager.line, given, is_sure: false) }

@@ -85,7 +85,7 @@ pub fn passing_of_arguments(method: Str) -> Passing? {
   if method_behavior(method) is none { :may_hold } else { none }
 }
 
-// How it has the object that it's called on. Unlike `gives_same_file`, this leaves out `fileno`.
+// How it has the object that it's called on. `fileno` is left out, unlike in `role_of`.
 pub table passing_of_object(method: Str) -> Passing? {
   "get" or "pop" or "popleft" or "setdefault"  => :picks
   "items"                                      => :pairs

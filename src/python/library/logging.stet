@@ -2,13 +2,10 @@ part of library
 
 // Loggers and their handlers.
 
-// logging's own set-up calls, which are taken not to fail. The methods are those of its loggers and
-// handlers.
+// logging's own set-up functions, which are taken not to fail. `role_of` has its methods.
 pub fn is_set_up_function(name: Str) -> Bool {
   is_among(name, "logging.getLogger logging.Formatter logging.Filter logging.StreamHandler")
 }
-
-pub fn is_set_up_method(name: Str) -> Bool { name is "setLevel" | "setFormatter" | "addFilter" }
 
 pub fn makes_logger_or_handler(name: Str) -> Bool {
   name is "logging.getLogger" | "logging.Logger"

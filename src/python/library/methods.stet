@@ -2,6 +2,35 @@ part of library
 
 // What a method or an attribute is taken for when only its name is known.
 
+// A method that needs steps of its own in a graph. A name has just one role, and none but `other`
+// has a `method_behavior` or a `method_opener`.
+pub type Role =
+  | closes
+  | enters_context
+  | gives_same_file  // Closing its result closes its object.
+  | makes_cursor
+  | communicates
+  | kills
+  | sets_up        // It's one of logging's, and is taken not to fail.
+  | adds_one_item  // It seldom fails.
+  | needs_stream   // If it returns, its object is a stream.
+  | gives_stream
+  | other
+
+pub table role_of(method: Str) -> Role {
+  "close" or "__exit__"                       => :closes
+  "enter_context"                             => :enters_context
+  "detach" or "fileno" or "__enter__"         => :gives_same_file
+  "cursor" or "execute" or "executemany" or "executescript" => :makes_cursor
+  "communicate"                               => :communicates
+  "kill" or "terminate"                       => :kills
+  "setLevel" or "setFormatter" or "addFilter" => :sets_up
+  "append" or "add"                           => :adds_one_item
+  "seek" or "tell"                            => :needs_stream
+  "extractfile"                               => :gives_stream
+  else                                        => :other
+}
+
 const computing_methods = """
   startswith endswith lower upper strip lstrip rstrip split rsplit splitlines replace
   isdigit find count keys values items
@@ -45,9 +74,6 @@ pub fn is_path_member(name: Str) -> Bool {
 
 // A wrapper's attribute that has the file underneath.
 pub fn is_inner_file(attribute: Str) -> Bool { attribute is "buffer" | "raw" | "file" }
-
-// A file's method whose result is the same file, so that closing one closes the other.
-pub fn gives_same_file(method: Str) -> Bool { method is "detach" | "fileno" | "__enter__" }
 
 // Besides Python's special methods, a library may call these on what it takes for a file.
 pub fn is_file_method(name: Str) -> Bool {
