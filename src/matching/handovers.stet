@@ -99,12 +99,13 @@ fn result_of(callee: Meaning) -> Waypoint? {
   }
 }
 
-table form_of(opener: Opener) -> Form {
-  :connection                            => :connection
-  :descriptor_and_path or :first_of_pair => :inside([:item(0)])
-  :second_of_pair                        => :inside([:item(1)])
-  :two_descriptors or :pair              => :inside([:item(none)])
-  else                                   => :file
+fn form_of(opener: Opener) -> Form {
+  match library.handles_of(opener) {
+    :alone => if opener == :connection { :connection } else { :file }
+    :first_of_pair => :inside([:item(0)])
+    :second_of_pair => :inside([:item(1)])
+    :both_of_pair => :inside([any_item])
+  }
 }
 
 fn HoldingsBuilder.link(edit self, from: Waypoint, to: Waypoint, way: Way = :same) {

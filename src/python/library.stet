@@ -8,7 +8,7 @@ part library/logging
 part library/managers
 part library/processes
 
-import ./facts { Bound }
+import ./facts { Bound, Constant }
 
 pub type Behavior =
   | opens(Opener)
@@ -68,6 +68,28 @@ pub table Opener      | is_sure: Bool | may_keep: Bool | closers: Str {
 }
 
 pub fn Opener.is_closed_by(self, method: Str) -> Bool { is_among(method, @closers) }
+
+// Whether it opens nothing if it's given a stream, and leaves that stream open.
+pub fn Opener.unpacks(self) -> Bool { self is :archive | :reader }
+
+// The name of its first parameter, and the value for that with which it opens nothing.
+pub fn Opener.in_memory(self) -> (Text, Constant)? {
+  match self {
+    :connection => ("database", :text(":memory:"))
+    :memory_map => ("fileno", :number(-1))
+    else => none
+  }
+}
+
+// Where the handles are in what an opener returns.
+pub type Handles = alone | first_of_pair | second_of_pair | both_of_pair
+
+pub table handles_of(opener: Opener) -> Handles {
+  :descriptor_and_path or :first_of_pair => :first_of_pair
+  :second_of_pair                        => :second_of_pair
+  :two_descriptors or :pair              => :both_of_pair
+  else                                   => :alone
+}
 
 pub fn Opener.surely_has(self, attribute: Str) -> Bool {
   match self {
@@ -288,6 +310,20 @@ pub fn is_listed_opener(name: Str) -> Bool {
 // Whether the module is still recognized when a call imports it, as `__import__("os")` does.
 pub fn is_known_by_call(module: Str) -> Bool {
   is_among(module, "argparse fileinput mailbox os sqlite3 subprocess")
+}
+
+// Whether it leaves a collection's items where they are.
+pub fn is_glance(function: Str) -> Bool { function is "len" | "print" | "str" | "repr" }
+
+pub fn tests_class(function: Str) -> Bool { function is "type" | "callable" }
+
+pub fn decodes(function: Str, argument_count: Int) -> Bool {
+  function == "str" and argument_count > 1
+}
+
+// `min(a, b)` returns one of them, where `min(a)` only reads it.
+pub fn chooses(function: Str, argument_count: Int) -> Bool {
+  function is "min" | "max" and argument_count > 1
 }
 
 pub fn names_first_parameter(keyword: Str) -> Bool {

@@ -6,6 +6,8 @@ part formulas
 part tuples
 part calls
 part methods
+part library_calls
+part opens
 part connections
 part streams
 part processes

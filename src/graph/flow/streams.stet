@@ -23,9 +23,3 @@ fn Builder.is_process_pipe(self, attribute: Node) -> Bool {
   library.is_process_stream(attribute.word())
     and @values.of(@names, attribute.child("value")).has(:file)
 }
-
-// The stream that an archive is given beside its path.
-fn Builder.fileobj_of(self, call: Node, arguments: [Argument]) -> Slot? {
-  name = @meanings.external_name(@names, call.child("func")) else ""
-  argument_for(arguments, library.fileobj_position(name) else arguments.size, "fileobj")?.value
-}
