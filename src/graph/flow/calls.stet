@@ -15,7 +15,8 @@ type Callee =
 fn Builder.callee_of(self, call: Node, meanings: [Meaning]) -> Callee {
   callee = call.child("func")
   if @helper_of(call) is some(helper) { return :helper(helper) }
-  if @meanings.class_named(@names, callee) is some(class) and @graph.classes.has(class) {
+  if @script.meanings.class_named(@script.names, callee) is some(class)
+      and @script.classes.has(class) {
     return :class(class)
   }
 
@@ -26,7 +27,7 @@ fn Builder.callee_of(self, call: Node, meanings: [Meaning]) -> Callee {
 
 fn Builder.call(edit self, node: Node) -> Slot {
   callee = node.child("func")
-  meanings = @meanings.of(@names, callee)
+  meanings = @script.meanings_of(callee)
   match @callee_of(node, meanings) {
     :helper(helper) => @helper_call(node, helper)
     :class(class) => @construct(node, class)
@@ -55,7 +56,7 @@ fn Builder.call(edit self, node: Node) -> Slot {
 fn Builder.check_callee(edit self, call: Node, meanings: [Meaning], dispatched: [Method] = []) {
   for meaning in meanings {
     is_dispatched = meaning is :function(unit) | :method(unit)
-      and dispatched.any(method => @names.method(method.class, method.name) == unit)
+      and dispatched.any(method => @script.names.method(method.class, method.name) == unit)
     if not is_dispatched { @check_unfollowed(call.child("func"), meaning) }
   }
 
@@ -69,7 +70,8 @@ fn Builder.use_as_function(edit self, call: Node) {
   if callee.kind != :identifier {
     called = @value(callee)
     @use_member(call.line, called, "__call__")
-  } else if @names.variable_of(callee) is some(called) and not @classes_in(callee).is_empty() {
+  } else if @script.names.variable_of(callee) is some(called)
+      and not @script.classes_in(callee).is_empty() {
     @use_member(call.line, called, "__call__")
   }
 }
@@ -97,13 +99,13 @@ fn Builder.check_unfollowed(edit self, node: Node, meaning: Meaning) {
     else => {}
   }
 
-  @graph.mentions.append(mentions.mentions_in(@names, node, meaning))
+  @graph.mentions.append(mentions.mentions_in(@script.names, node, meaning))
 }
 
 fn Builder.check_getattr(edit self, call: Node) {
   [object, name, ..] = call.all("args") else return
-  module = @meanings.external_name(@names, object) else return
-  member = if @constant_of(name) is some(:text(text)) { text } else { "open" }
+  module = @script.external_name(object) else return
+  member = if @script.constant_of(name) is some(:text(text)) { text } else { "open" }
   if library.is_listed_opener("{module}.{member}") {
     @gap(call.line, "{module}.{member} may be fetched by getattr(), which isn't followed")
   }
@@ -146,7 +148,7 @@ fn passed_to(call: Node) -> Text {
 }
 
 fn Builder.arguments(edit self, call: Node) -> List<Argument> {
-  if @worked_out.get(call.id) is some(arguments) { return arguments }
+  if @here.worked_out.get(call.id) is some(arguments) { return arguments }
   positional =
     call.all("args").map(node => Argument { keyword: none, node, value: @lasting_value(node) })
   positional + call.all("keywords").map(keyword => {

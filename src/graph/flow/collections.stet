@@ -1,9 +1,9 @@
 part of flow
 
 // Whether the expression may be a collection that's followed, and not an object.
-fn Builder.may_be_collection(self, node: Node) -> Bool {
+fn ScriptFacts.may_be_collection(self, node: Node) -> Bool {
   not @collections.is_empty()
-    and @values.of(@names, node).any(sort => sort is :collection(id, _) and @collections.has(id))
+    and @sorts_of(node).any(sort => sort is :collection(id, _) and @collections.has(id))
     and @classes_in(node).is_empty()
 }
 
@@ -54,7 +54,7 @@ fn Builder.store_item(edit self, target: Node, collection: Slot, value: Slot) {
   (line, why) = (target.line, "it's stored in a collection")
   is_followed = target.words.last() == "Store"
     and target.child("slice").kind != :slice
-    and @may_be_collection(target.child("value"))
+    and @script.may_be_collection(target.child("value"))
   if not is_followed {
     @use_member(
       line,
@@ -107,22 +107,24 @@ fn Builder.item(edit self, node: Node, collection: Slot) -> Slot {
 // Goes on with the routes on which the lookup can find nothing.
 fn Builder.miss_item(edit self, lookup: Node, collection: Slot) {
   key = lookup.child("slice")
-  if @may_be_dict(lookup.child("value")) { return @miss_key(key, collection) }
-  if @constant_of(key) is some(:number(0 | -1)) { @keeping(lookup.line, :is_empty(collection)) }
+  if @script.may_be_dict(lookup.child("value")) { return @miss_key(key, collection) }
+  if @script.constant_of(key) is some(:number(0 | -1)) {
+    @keeping(lookup.line, :is_empty(collection))
+  }
 }
 
 fn Builder.miss_key(edit self, key: Node, dict: Slot) {
   if @formula_of(key) is some(formula) { @keeping(key.line, :lacks_key(dict, formula)) }
 }
 
-fn Builder.may_be_dict(self, node: Node) -> Bool {
-  @values.of(@names, node).any(sort => sort is :collection(_, true))
+fn ScriptFacts.may_be_dict(self, node: Node) -> Bool {
+  @sorts_of(node).any(sort => sort is :collection(_, true))
 }
 
 // A call of a method that's followed, if this is one.
 fn Builder.collection_call(edit self, call: Node, collection: Slot) -> Slot? {
   callee = call.child("func")
-  if call.is_spread() or not @may_be_collection(callee.child("value")) { return none }
+  if call.is_spread() or not @script.may_be_collection(callee.child("value")) { return none }
   match (callee.word(), call.all("args").size, call.all("keywords").size) {
     ("append", 1, 0) => @append(call, collection)
     ("get", _, _) => {

@@ -14,14 +14,14 @@ fn Builder.branch(edit self, node: Node, yes: Point, no: Point) {
       @go(if node.word() == "And" { yes } else { no })
     }
     :compare => @comparisons(node, yes, no)
-    :attribute if @is_condition(node) => {
+    :attribute if @script.is_condition(node) => {
       object = @object_of(node)
       @use_member(node.line, object, "closed")
       @link(yes, node.line, :is_other_than_file(object))
       @go(no)
     }
-    :call if @is_type_test(node) => @type_test(node, yes, no)
-    :call if @given_to_bool(node) is some(given) => @branch(given, yes, no)
+    :call if @script.is_type_test(node) => @type_test(node, yes, no)
+    :call if @script.given_to_bool(node) is some(given) => @branch(given, yes, no)
     else => @test_value(@operand(node), :is_true, yes, no)
   }
 }
@@ -37,7 +37,7 @@ fn Builder.fork(edit self, line: Int, slot: Slot, test: Test, yes: Point, no: Po
   @at = @point()
 }
 
-fn Builder.is_condition(self, node: Node) -> Bool {
+fn ScriptFacts.is_condition(self, node: Node) -> Bool {
   match node.kind {
     :compare => true
     :unary_op => node.word() == "Not"
@@ -76,7 +76,7 @@ fn Builder.comparisons(edit self, node: Node, yes: Point, no: Point) {
       (next, no)
     }
 
-    if operator is "In" | "NotIn" and @constants_in(other) is some(constants) {
+    if operator is "In" | "NotIn" and @script.constants_in(other) is some(constants) {
       @is_one_of(left, constants, holds, fails_here)
     } else {
       right = @operand(other)
@@ -111,13 +111,13 @@ fn Builder.comparison(
 ) {
   line = left.node.line
   for (subject, other, is_mirrored) in [(left, right, false), (right, left, true)] {
-    constant = @constant_of(other.node) else continue
+    constant = @script.constant_of(other.node) else continue
     (test, holds) = test_for(operator, constant, is_mirrored) else continue
     if test is :above(_) | :below(_) { @may_raise_if_none(line, subject.value) }
     return @test_value(subject, test, if holds { yes } else { no }, if holds { no } else { yes })
   }
 
-  if operator is "In" | "NotIn" and @may_be_collection(right.node) {
+  if operator is "In" | "NotIn" and @script.may_be_collection(right.node) {
     return @membership(left, right, yes, no)
   }
 
@@ -167,18 +167,18 @@ fn test_for(operator: Str, constant: Constant, is_mirrored: Bool) -> (Test, Bool
   }
 }
 
-fn Builder.is_type_test(self, call: Node) -> Bool {
+fn ScriptFacts.is_type_test(self, call: Node) -> Bool {
   call.all("args").size == 2
-    and @meanings.external_name(@names, call.child("func")) is some("isinstance" | "hasattr")
+    and @external_name(call.child("func")) is some("isinstance" | "hasattr")
 }
 
 // A file isn't a path, and may be known to have a method. Any other such test of it raises a doubt.
 fn Builder.type_test(edit self, call: Node, yes: Point, no: Point) {
   [subject, wanted] = call.all("args") else panic("is_type_test counts them")
   value = @value(subject)
-  (if_passed, if_failed) = if @constant_of(wanted) is some(:text(name)) {
+  (if_passed, if_failed) = if @script.constant_of(wanted) is some(:text(name)) {
     (Action.has_attribute(value, name, true), Action.has_attribute(value, name, false))
-  } else if @names_path_classes(wanted) {
+  } else if @script.names_path_classes(wanted) {
     (Action.is_other_than_file(value), Action.nothing)
   } else {
     (Action.escape(value, untold_test), Action.escape(value, untold_test))
@@ -194,18 +194,18 @@ fn Builder.type_test(edit self, call: Node, yes: Point, no: Point) {
   @at = @point()
 }
 
-fn Builder.names_path_classes(self, node: Node) -> Bool {
+fn ScriptFacts.names_path_classes(self, node: Node) -> Bool {
   if node.kind is :tuple | :bin_op { return node.children.all(item => @names_path_classes(item)) }
-  @meanings.external_name(@names, node) is some(name) and library.is_path_class(name)
+  @external_name(node) is some(name) and library.is_path_class(name)
 }
 
 // The x in `bool(x)`.
-fn Builder.given_to_bool(self, call: Node) -> Node? {
+fn ScriptFacts.given_to_bool(self, call: Node) -> Node? {
   [given] = call.all("args") else return none
-  if @meanings.external_name(@names, call.child("func")) == "bool" { given } else { none }
+  if @external_name(call.child("func")) == "bool" { given } else { none }
 }
 
-fn Builder.constant_of(self, node: Node) -> Constant? {
+fn ScriptFacts.constant_of(self, node: Node) -> Constant? {
   match node.kind {
     :constant | :match_singleton => match node.words {
       ["None"] => :null
@@ -228,7 +228,7 @@ fn Builder.constant_of(self, node: Node) -> Constant? {
         if @names.variables[slot.number].sources is not [:imported(_)] { return none }
       }
 
-      name = try @meanings.external_name(@names, node)
+      name = try @external_name(node)
       if name == "__name__" { return :text("__main__") }
       if library.number_named(name) is some(number) { return :number(number) }
       if library.is_standard_stream(name) { :standard(name) } else { none }
@@ -237,7 +237,7 @@ fn Builder.constant_of(self, node: Node) -> Constant? {
   }
 }
 
-fn Builder.constants_in(self, node: Node) -> List<Constant>? {
+fn ScriptFacts.constants_in(self, node: Node) -> List<Constant>? {
   if node.kind is not :tuple | :list | :set { return none }
   constants = node.children.filter_map(item => @constant_of(item))
   if constants.size == node.children.size { constants } else { none }

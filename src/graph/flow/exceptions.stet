@@ -2,11 +2,11 @@ part of flow
 
 // Where an exception goes from here.
 fn Builder.landing(self) -> Point {
-  for frame in reverse @frames {
+  for frame in reverse @here.frames {
     if frame is :handlers(landing) | :cleanup(Cleanup { landing, .. }) { return landing }
   }
 
-  @unwind
+  @here.unwind
 }
 
 fn Builder.may_raise(edit self, line: Int) { @link(@landing(), line, :raise(:any), :may_raise) }
@@ -32,7 +32,7 @@ fn Builder.close(edit self, line: Int, file: Slot) {
 }
 
 fn Builder.setting(self) -> Setting {
-  if @finally_depth > 0 { return :in_finally }
+  if @here.finally_depth > 0 { return :in_finally }
   if @has_handlers() { :under_handler } else { :plain }
 }
 
@@ -49,7 +49,7 @@ fn Builder.may_raise_at_yield(edit self, line: Int) {
   @link(@landing(), line, :raise(:named(thrown.external_class("GeneratorExit"))), :may_raise)
 }
 
-fn Builder.has_handlers(self) -> Bool { @frames.any(frame => frame is :handlers(_)) }
+fn Builder.has_handlers(self) -> Bool { @here.frames.any(frame => frame is :handlers(_)) }
 
 fn Builder.pass_up(edit self, line: Int, held: Slot) {
   @throw(line, if @has_handlers() { :resume_raising(held) } else { :pass_up(held) }, none)
@@ -72,7 +72,7 @@ fn Builder.raise_statement(edit self, node: Node) {
   }
 
   // Making the exception is taken not to fail, or its handler could never be relied on.
-  class = @class_of(if raised.kind == :call { raised.child("func") } else { raised })
+  class = @script.class_of(if raised.kind == :call { raised.child("func") } else { raised })
   if raised.kind == :call and not class.lineage.is_empty() {
     arguments = @arguments(raised)
     @pass_away(raised, arguments)
@@ -86,7 +86,7 @@ fn Builder.raise_statement(edit self, node: Node) {
 
 // It raises the innermost exception that's waiting. A `finally` has none if a jump led into it.
 fn Builder.bare_raise(edit self, line: Int) {
-  for held in @handling.reversed() {
+  for held in @here.handling.reversed() {
     @link(@landing(), line, :reraise(held), :raises)
     has_none = @point()
     for jump in Jump.all { @link(has_none, line, :resume(held, jump)) }
@@ -98,8 +98,8 @@ fn Builder.bare_raise(edit self, line: Int) {
 
 // Where the exception waits that an enclosing handler has given this name.
 fn Builder.caught_as(self, node: Node) -> Slot? {
-  variable = try @names.variable_of(node)
-  @caught.last_where(((named, _)) => named == variable)?.1
+  variable = try @script.names.variable_of(node)
+  @here.caught.last_where(((named, _)) => named == variable)?.1
 }
 
 fn Builder.assert_statement(edit self, node: Node) {
@@ -119,11 +119,11 @@ fn Builder.try_statement(edit self, node: Node) {
   @try_except(node)
   cleanup = @end_cleanup(node.line)
   @emit(first.line, :nothing, :runs_finally)
-  @handling.push(cleanup.pending)
-  @finally_depth += 1
+  @here.handling.push(cleanup.pending)
+  @here.finally_depth += 1
   @block(node, "finalbody")
-  @finally_depth -= 1
-  _ = @handling.pop()
+  @here.finally_depth -= 1
+  _ = @here.handling.pop()
   @resume_after(cleanup, node.line)
 }
 
@@ -133,18 +133,18 @@ fn Builder.try_except(edit self, node: Node) {
 
   (landing, after, held) = (@point(), @point(), @temporary())
   drop = @later_temporaries()
-  @frames.push(:handlers(landing))
+  @here.frames.push(:handlers(landing))
   @block(node, "body")
-  _ = @frames.pop()
+  _ = @here.frames.pop()
   @block(node, "orelse")
   @go(after)
 
   @at = landing
   @emit(node.line, :hold(held))
   @emit(node.line, drop)
-  @handling.push(held)
+  @here.handling.push(held)
   for handler in handlers {
-    classes = handler.optional("type").map(given => @classes_of(given))
+    classes = handler.optional("type").map(given => @script.classes_of(given))
       else [thrown.external_class("BaseException")]
     next = @point()
     @link(next, handler.line, :matches(held, classes, false), :misses_handler)
@@ -154,34 +154,34 @@ fn Builder.try_except(edit self, node: Node) {
     @at = next
   }
 
-  _ = @handling.pop()
+  _ = @here.handling.pop()
   @pass_up(node.line, held)
   @at = after
 }
 
 fn Builder.handler_body(edit self, handler: Node, held: Slot) {
-  outer_count = @caught.size
+  outer_count = @here.caught.size
   for name in handler.words {
     variable = @variable(handler, name)
     @emit(handler.line, :fresh(variable))
     is_replaced =
       has_node(handler, node => node.kind == :identifier and node.words == [name, "Store"])
-    if not is_replaced { @caught.push((variable, held)) }
+    if not is_replaced { @here.caught.push((variable, held)) }
   }
 
   @block(handler, "body")
-  @caught.truncate(outer_count)
+  @here.caught.truncate(outer_count)
 }
 
 // A cleanup, such as a `finally` block, is built once. Each way into it records what's to happen
 // afterward, and only the matching way out can then be taken.
 fn Builder.begin_cleanup(edit self) {
   (landing, entry, pending) = (@point(), @point(), @temporary())
-  @frames.push(:cleanup(Cleanup { landing, entry, pending, drop: @later_temporaries() }))
+  @here.frames.push(:cleanup(Cleanup { landing, entry, pending, drop: @later_temporaries() }))
 }
 
 fn Builder.end_cleanup(edit self, line: Int) -> Cleanup {
-  some(:cleanup(cleanup)) = @frames.pop() else panic("frames are pushed and popped in pairs")
+  some(:cleanup(cleanup)) = @here.frames.pop() else panic("frames are pushed and popped in pairs")
   @link(cleanup.entry, line, :defer(cleanup.pending, :going_on))
   @at = cleanup.landing
   @link(cleanup.entry, line, :hold(cleanup.pending))
@@ -203,7 +203,7 @@ fn Builder.resume_after(edit self, cleanup: Cleanup, line: Int) {
 }
 
 // What a handler for this catches. Python doesn't let its tuple hold another, except by a `*`.
-fn Builder.classes_of(self, handled: Node) -> List<Class> {
+fn ScriptFacts.classes_of(self, handled: Node) -> List<Class> {
   var classes = List<Class>(), seen = Set<Int>(), waiting: List<Node> = [handled]
   while waiting.pop() is some(next) {
     node = @written_out(next)
@@ -226,7 +226,7 @@ fn Builder.classes_of(self, handled: Node) -> List<Class> {
 }
 
 // A name that the script binds just once stands for what it was given.
-fn Builder.written_out(self, expression: Node) -> Node {
+fn ScriptFacts.written_out(self, expression: Node) -> Node {
   var node = expression, seen = Set<Slot>()
   while @names.variable_of(node) is some(slot) {
     [:assigned(value) | :item(value)] = @names.variables[slot.number].sources else break
@@ -238,10 +238,10 @@ fn Builder.written_out(self, expression: Node) -> Node {
 }
 
 // The lineage is empty if this isn't known to be a class.
-fn Builder.class_of(self, node: Node) -> Class {
+fn ScriptFacts.class_of(self, node: Node) -> Class {
   var class = Class { lineage: [], is_complete: true }, waiting: List<Node> = [node]
   while waiting.pop() is some(next) {
-    match @meanings.of(@names, next) {
+    match @meanings_of(next) {
       [:external(name)] => {
         external = thrown.external_class(name)
         class.lineage.append(external.lineage)

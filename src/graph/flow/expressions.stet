@@ -3,9 +3,9 @@ part of flow
 // Adds the edges that work out an expression, and returns the slot that then holds its value.
 fn Builder.value(edit self, node: Node) -> Slot {
   @note_caches(node)
-  if @constant_of(node) is some(constant) { return @constant(node.line, constant) }
-  if @is_condition(node) { return @truth(node) }
-  if @collections.get(node.id) is some(name) { return @collection(node, copy name) }
+  if @script.constant_of(node) is some(constant) { return @constant(node.line, constant) }
+  if @script.is_condition(node) { return @truth(node) }
+  if @script.collections.get(node.id) is some(name) { return @collection(node, copy name) }
 
   match node.kind {
     :identifier => {
@@ -48,9 +48,9 @@ fn Builder.value(edit self, node: Node) -> Slot {
       @may_raise_at_yield(node.line)
     }
     :await if node.child("value").kind == :call => {
-      @awaited = node.child("value").id
+      @here.awaited = node.child("value").id
       is_followed = @helper_of(node.child("value")) is not none
-        or (@meanings.external_name(@names, node.child("value").child("func")) is some(name)
+        or (@script.external_name(node.child("value").child("func")) is some(name)
           and library.is_listed_opener(name))
       value = @value(node.child("value"))
       @wait(node.line)
@@ -85,7 +85,7 @@ fn Builder.value(edit self, node: Node) -> Slot {
 // For a value that's used after others have been worked out, one of which may replace its variable.
 fn Builder.lasting_value(edit self, node: Node) -> Slot {
   value = @value(node)
-  if @names.variables.get(value.number)?.is_assigned_in_passing != true { return value }
+  if @script.names.variables.get(value.number)?.is_assigned_in_passing != true { return value }
 
   kept = @temporary()
   @emit(node.line, :assign(kept, value))
@@ -93,8 +93,8 @@ fn Builder.lasting_value(edit self, node: Node) -> Slot {
 }
 
 fn Builder.read_variable(edit self, identifier: Node) -> Slot? {
-  slot = try @names.slot(identifier, identifier.word())
-  if @names.variables[slot.number].is_changed_elsewhere {
+  slot = try @script.names.slot(identifier, identifier.word())
+  if @script.names.variables[slot.number].is_changed_elsewhere {
     @emit(identifier.line, :disturb(slot, :anything))
   }
 
@@ -111,25 +111,28 @@ fn Builder.arithmetic(edit self, node: Node) {
 
 // Giving a function a second name loses nothing, since calls by that name are recognized.
 fn Builder.check_mention(edit self, node: Node) {
-  for meaning in @meanings.of(@names, node) {
-    if not @aliased.has(meaning) { @check_unfollowed(node, meaning) }
+  for meaning in @script.meanings_of(node) {
+    if not @here.aliased.has(meaning) { @check_unfollowed(node, meaning) }
   }
 }
 
 fn Builder.attribute(edit self, node: Node) -> Slot {
   @check_mention(node)
   object = @object_of(node)
-  is_wrapped = library.is_inner_file(node.word()) and not @is_only_object(node.child("value"))
+  is_wrapped =
+    library.is_inner_file(node.word()) and not @script.is_only_object(node.child("value"))
   if node.word() is "close" | "__exit__" {
     @emit(node.line, :escape(object, "its close method is passed on"))
-  } else if not is_wrapped and not @is_kept_attribute(node) and not @is_log_level(node) {
+  } else if not is_wrapped
+      and not @script.is_kept_attribute(node)
+      and not @script.is_log_level(node) {
     @may_raise_if_expected(node.line)
   }
 
   @use_member(node.line, object, node.word())
   value = if is_wrapped { @wrapped(node.line, object) } else { @recalled(node) }
-  if @is_process_pipe(node) { @mark_stream(node.line, value) }
-  if @is_kept_attribute(node) {
+  if @script.is_process_pipe(node) { @mark_stream(node.line, value) }
+  if @script.is_kept_attribute(node) {
     @keeping(node.line, :fetch(value, object, :attribute(node.word())))
     if not is_wrapped {
       @may_raise_if_expected_past(node.line, :is_other_than_file(value))
@@ -145,7 +148,7 @@ fn Builder.object_of(edit self, attribute: Node) -> Slot {
   object = attribute.child("value")
   @note_caches(object)
   if object.kind == :identifier and @read_variable(object) is some(slot) { return slot }
-  if @meanings.external_name(@names, object) is none { @value(object) } else { @recalled(object) }
+  if @script.external_name(object) is none { @value(object) } else { @recalled(object) }
 }
 
 fn Builder.escape(edit self, node: Node, why: Str) {
@@ -194,8 +197,8 @@ fn Builder.comprehension(edit self, node: Node, into: (Slot, Text)? = none) {
   if node.kind == :list_comp
       and node.all("generators") is [only]
       and only.optional("ifs") is none
-      and @sweep_of(only) is some(sweep)
-      and @closes_item(sweep, node.child("elt")) {
+      and @script.sweep_of(only) is some(sweep)
+      and @script.closes_item(sweep, node.child("elt")) {
     return @closing_loop(node.line, only, node.child("elt"))
   }
 
@@ -208,7 +211,13 @@ fn Builder.comprehension(edit self, node: Node, into: (Slot, Text)? = none) {
       @link(enclosing, node.line, begun.skipping())
     }
 
-    @go(if begun.sweep is not none or @has_items(generator.child("iter")) { body } else { head })
+    @go(
+      if begun.sweep is not none or @script.has_items(generator.child("iter")) {
+        body
+      } else {
+        head
+      }
+    )
     @at = head
 
     // Every loop has to drop its temporaries, or a search would never see the same state twice.

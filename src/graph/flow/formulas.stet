@@ -16,24 +16,24 @@ fn Builder.recall(edit self, line: Int, take formula: Formula, is_volatile: Bool
 // It's none if the expression can't be expected to give the same value twice. A volatile formula
 // will only probably do so, as `os.path.exists(p)` will. That's not so of a loop's test, or a read.
 fn Builder.formula_of(edit self, node: Node, is_volatile: Bool = false) -> Formula? {
-  if @names.variable_of(node) is some(slot) { return terms.of_variable(slot) }
+  if @script.names.variable_of(node) is some(slot) { return terms.of_variable(slot) }
   if is_volatile { return @new_formula(node, is_volatile) }
 
   // Each level of a deep expression asks about all that's below it, and has to share those terms.
-  if @formulas.get(node.id) is some(known) { return known }
+  if @here.formulas.get(node.id) is some(known) { return known }
   formula = @new_formula(node, is_volatile)
-  @formulas[node.id] = formula
+  @here.formulas[node.id] = formula
   formula
 }
 
 fn Builder.new_formula(edit self, node: Node, is_volatile: Bool) -> Formula? {
   match node.kind {
-    :subscript if @index_of(node) is some(index) => {
+    :subscript if @script.index_of(node) is some(index) => {
       whole = try @formula_of(node.child("value"), is_volatile)
       return Formula { ..whole, term: Frozen.of(:item(index, whole.term)) }
     }
-    :call => if not @is_computation(node) {
-      is_fresh = @is_in_loop_test or library.takes_input(node.child("func").word())
+    :call => if not @script.is_computation(node) {
+      is_fresh = @here.is_in_loop_test or library.takes_input(node.child("func").word())
       if is_fresh or not is_volatile { return none }
     }
     // Each has variables of its own, so it's known by what it goes through.
@@ -72,10 +72,9 @@ fn expression_of(node: Node, take children: List<(Text, Term)>) -> Expression {
 
 fn is_not_context(word: Text) -> Bool { word is not "Load" | "Store" | "Del" }
 
-fn Builder.is_computation(self, call: Node) -> Bool {
+fn ScriptFacts.is_computation(self, call: Node) -> Bool {
   callee = call.child("func")
-  if @meanings.external_name(@names, callee) is some(name)
-      and library.behavior(name) is some(behavior) {
+  if @external_name(callee) is some(name) and library.behavior(name) is some(behavior) {
     return behavior is :computes | :converts
   }
 
@@ -137,7 +136,7 @@ fn Builder.recalled_if_volatile(edit self, node: Node) -> Slot? {
 
 // The value of `len(x)`, a test of which may say something of x.
 fn Builder.length(edit self, call: Node, measured: Argument) -> Slot {
-  is_kept = @may_be_collection(measured.node)
+  is_kept = @script.may_be_collection(measured.node)
   if is_kept {
     @may_raise_if_expected_past(call.line, :keeping(:is_other_than_keeper(measured.value)))
   } else {
@@ -167,7 +166,7 @@ fn Builder.disturb(edit self, object: Node, value: Slot, change: Disturbance) {
 
 // Call this where a store, a call or a `with` may take effect.
 fn Builder.note_changes(edit self, node: Node) {
-  @upset(node.line, copy (@changes.at_node.get(node.id) else return))
+  @upset(node.line, copy (@script.changes.at_node.get(node.id) else return))
 }
 
 fn Builder.upset(edit self, line: Int, take upsets: List<Frozen<Upset>>) {
@@ -177,8 +176,8 @@ fn Builder.upset(edit self, line: Int, take upsets: List<Frozen<Upset>>) {
 // Any function may empty or fill an argument that was made as a collection.
 fn Builder.disturb_argument(edit self, argument: Argument) {
   node = argument.node
-  is_collection = @names.variable_of(node) is some(slot)
-    and @names.variables[slot.number].sources.any(
+  is_collection = @script.names.variable_of(node) is some(slot)
+    and @script.names.variables[slot.number].sources.any(
       source => source is :assigned(value) and makes_collection(value)
     )
   @disturb(node, argument.value, if is_collection { :contents } else { :part(terms.input()) })
@@ -207,4 +206,4 @@ fn Builder.store_inside(edit self, target: Node, value: Slot) {
 }
 
 // Any other code may run here.
-fn Builder.wait(edit self, line: Int) { @upset(line, copy @changes.while_waiting) }
+fn Builder.wait(edit self, line: Int) { @upset(line, copy @script.changes.while_waiting) }

@@ -5,20 +5,20 @@ data Helper { unit: UnitId, is_bound: Bool }
 
 // The one function that this call can reach, if its body runs when it's called.
 fn Builder.helper_of(self, call: Node) -> Helper? {
-  helper = match @meanings.of(@names, call.child("func")) {
+  helper = match @script.meanings_of(call.child("func")) {
     [:function(unit)] => Helper { unit, is_bound: false }
     [:method(unit)] => Helper { unit, is_bound: true }
     else => return none
   }
 
-  if not call.is_spread() and @runs_at_once(helper.unit, @awaited == call.id) {
+  if not call.is_spread() and @script.runs_at_once(helper.unit, @here.awaited == call.id) {
     helper
   } else {
     none
   }
 }
 
-fn Builder.runs_at_once(self, id: UnitId, is_awaited: Bool) -> Bool {
+fn ScriptFacts.runs_at_once(self, id: UnitId, is_awaited: Bool) -> Bool {
   unit = @names.units[id]
   is_started = unit.node.kind != :async_function_def or is_awaited
   is_started and not unit.is_generator and not is_decorated(unit.node)
@@ -49,9 +49,9 @@ fn Builder.helper_call(edit self, node: Node, helper: Helper) -> Slot {
 fn Builder.invoke(edit self, node: Node, callee: UnitId, given: [Argument]) -> Slot {
   for argument in given { @check_driver(argument.node) }
   bindings = @bind(node, callee, given)
-  filled = bindings.filter(pair => @filled.has(pair.parameter)).map(pair => pair.argument)
+  filled = bindings.filter(pair => @script.filled.has(pair.parameter)).map(pair => pair.argument)
   call = Call {
-    written: @loggers.written(node),
+    written: @script.loggers.written(node),
     callee,
     bindings,
     filled,
@@ -67,25 +67,32 @@ fn Builder.invoke(edit self, node: Node, callee: UnitId, given: [Argument]) -> S
   @emit(node.line, :pass_over(entering))
   for argument in given { @disturb_argument(argument) }
   @note_changes(node)
-  @graph.passed_calls.push(PassedCall { entering, call, at: @at, unit: @unit, line: node.line })
+  @graph.passed_calls.push(PassedCall {
+    entering,
+    call,
+    at: @at,
+    unit: @here.unit,
+    line: node.line,
+  })
+
   @at = call.after
   call.result
 }
 
 // Gives every parameter a value. An argument that goes to *args or **options isn't followed.
 fn Builder.bind(edit self, call: Node, unit: UnitId, given: [Argument]) -> List<Binding> {
-  signature = @names.units[unit].node.child("args")
+  signature = @script.names.units[unit].node.child("args")
   var values = Map<Int, Slot>()  // by the parameter's node
   for index, argument in given {
-    if @names.units[unit].parameter_for(index, argument.keyword) is some(found) {
+    if @script.names.units[unit].parameter_for(index, argument.keyword) is some(found) {
       values[found.id] = argument.value
     } else {
       @pass_away(call, [argument])
     }
   }
 
-  for (parameter, default) in @names.units[unit].defaults() {
-    if not values.has(parameter.id) and @constant_of(default) is some(constant) {
+  for (parameter, default) in @script.names.units[unit].defaults() {
+    if not values.has(parameter.id) and @script.constant_of(default) is some(constant) {
       values[parameter.id] = @constant(call.line, constant)
     }
   }

@@ -3,11 +3,11 @@ part of flow
 // A key that has been added to a collection is probably in it, so a route that then finds it
 // missing is only a doubt. That lasts until it may have been removed, or is another key.
 fn Builder.added_key(edit self, key: Node, collection: Node) -> Formula? {
-  if not @has_files { return none }
+  if not @script.has_files { return none }
   whole = try @formula_of(collection)
 
   // A constant is known by its value, so that it's the same key under any name.
-  item = if @constant_of(key) is some(constant) {
+  item = if @script.constant_of(key) is some(constant) {
     terms.of_variable(@constant(key.line, constant))
   } else {
     try @formula_of(key)
@@ -35,7 +35,9 @@ fn Builder.note_removed_key(edit self, key: Node?, collection: Node) {
 
 // The expression is a collection or a key, and now has other contents or another value.
 fn Builder.forget_added_keys(edit self, changed: Node) {
-  if @has_files and @formula_of(changed) is some(formula) and formula.inputs.first() is some(root) {
+  if @script.has_files
+      and @formula_of(changed) is some(formula)
+      and formula.inputs.first() is some(root) {
     @emit(changed.line, :disturb(root, :added_keys(formula.term)))
   }
 }

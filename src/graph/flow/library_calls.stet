@@ -24,7 +24,7 @@ fn Builder.library_call(
       return @unknown_call(call, arguments)
     }
     :closes => @close(line, first)
-    :closes_current_input => @close(line, @current_input)
+    :closes_current_input => @close(line, @here.current_input)
     :borrows | :converts => @may_raise_unless_trivial(call, arguments)
     :borrows_first => {
       @pass_away(call, unborrowed(call, arguments))
@@ -48,10 +48,9 @@ fn Builder.library_call(
 
 // A library may take the items out of a tuple or a collection, unless it only glances at them.
 fn Builder.lend(edit self, call: Node, arguments: [Argument]) {
-  is_glance =
-    @meanings.external_name(@names, call.child("func")) is some(name) and library.is_glance(name)
+  is_glance = @script.external_name(call.child("func")) is some(name) and library.is_glance(name)
   for argument in arguments {
-    if is_glance and @may_be_collection(argument.node) {
+    if is_glance and @script.may_be_collection(argument.node) {
       @keeping(call.line, :borrow(argument.value))
     } else {
       @spill(call.line, argument.value)
@@ -76,11 +75,11 @@ fn Builder.managing_call(edit self, line: Int, managed: Slot) -> Slot {
 // It only fails if a handler is waiting, or it decodes.
 fn Builder.safe_call(edit self, call: Node, arguments: [Argument], first: Slot) -> Slot {
   callee = call.child("func")
-  if arguments is [measured] and @meanings.external_name(@names, callee) == "len" {
+  if library.tests_class(callee.word()) { @emit(call.line, :escape(first, untold_test)) }
+  if arguments is [measured] and @script.external_name(callee) == "len" {
     return @length(call, measured)
   }
 
-  if library.tests_class(callee.word()) { @emit(call.line, :escape(first, untold_test)) }
   if library.decodes(callee.word(), arguments.size) {
     @may_raise(call.line)
   } else {
@@ -103,5 +102,5 @@ fn unborrowed(call: Node, arguments: [Argument]) -> [Argument] {
 // Neither `list()` nor `range(3)` can fail.
 fn Builder.may_raise_unless_trivial(edit self, call: Node, arguments: [Argument]) {
   makes_empty = arguments.is_empty() and makes_collection(call)
-  if not makes_empty and @range_bounds(call) is none { @may_raise(call.line) }
+  if not makes_empty and @script.range_bounds(call) is none { @may_raise(call.line) }
 }

@@ -29,25 +29,25 @@ fn Builder.set_up_method(edit self, call: Node, object: Slot) -> Slot {
 
 // Many classes may share an attribute such as `self.log`, so each is only traced once.
 fn Builder.is_logger_or_handler(edit self, node: Node) -> Bool {
-  if node.kind != :attribute or @origins.given(:attribute(node.word())).is_empty() {
-    return @comes_from_logging(node)
+  if node.kind != :attribute or @script.origins.given(:attribute(node.word())).is_empty() {
+    return @script.comes_from_logging(node)
   }
 
   if @logging_attributes.get(node.word()) is some(answer) { return answer }
-  answer = @comes_from_logging(node)
+  answer = @script.comes_from_logging(node)
   @logging_attributes[node.word()] = answer
   answer
 }
 
-fn Builder.comes_from_logging(self, node: Node) -> Bool {
+fn ScriptFacts.comes_from_logging(self, node: Node) -> Bool {
   ends = @origins.trace(@names, node).ends
   not ends.is_empty() and ends.all(end => {
-    callee = end.optional("func") else return @meanings.external_name(@names, end) == "logging.root"
+    callee = end.optional("func") else return @external_name(end) == "logging.root"
     if callee.kind == :attribute and callee.word() == "getChild" {
       return not @values.loggers_in(@names, callee.child("value")).is_empty()
     }
 
-    makers = @meanings.of(@names, callee)
+    makers = @meanings_of(callee)
     not makers.is_empty()
       and makers.all(
         meaning => meaning is :external(name) and library.makes_logger_or_handler(name)
@@ -55,15 +55,15 @@ fn Builder.comes_from_logging(self, node: Node) -> Bool {
   })
 }
 
-fn Builder.is_log_level(self, attribute: Node) -> Bool {
-  @meanings.external_name(@names, attribute) is some(name) and library.is_log_level(name)
+fn ScriptFacts.is_log_level(self, attribute: Node) -> Bool {
+  @external_name(attribute) is some(name) and library.is_log_level(name)
 }
 
 // A call of addHandler or removeHandler, if this is one. Neither fails.
 fn Builder.logger_call(edit self, call: Node, logger: Slot) -> Slot? {
   callee = call.child("func")
   if callee.word() is not "addHandler" | "removeHandler"
-      or @names.has_member(callee.word())
+      or @script.names.has_member(callee.word())
       or call.children.size != 2
       or call.is_spread() {
     return none
@@ -71,9 +71,9 @@ fn Builder.logger_call(edit self, call: Node, logger: Slot) -> Slot? {
 
   @disturb(callee.child("value"), logger, :contents)
   [handler] = @arguments(call) else panic("its arguments were counted")
-  possible = @values.loggers_in(@names, callee.child("value"))
+  possible = @script.values.loggers_in(@script.names, callee.child("value"))
   name = loggers.fixed_name(possible)
-  if @loggers.follows(callee) {
+  if @script.loggers.follows(callee) {
     @add_handler(call, handler, name)
   } else if callee.word() == "removeHandler" and not possible.is_empty() {
     @emit(call.line, :logging(:remove(handler.value, name)))
@@ -85,9 +85,9 @@ fn Builder.logger_call(edit self, call: Node, logger: Slot) -> Slot? {
 }
 
 fn Builder.add_handler(edit self, call: Node, handler: Argument, logger: Text?) {
-  mark = Slot { ..@temporary(), owner: UnitId.at(@names.units, 0) }
+  mark = Slot { ..@temporary(), owner: UnitId.at(@script.names.units, 0) }
   addition = Addition {
-    written: @loggers.written(call),
+    written: @script.loggers.written(call),
     mark,
     handler: handler.value,
     logger,
@@ -105,18 +105,20 @@ fn Builder.add_handler(edit self, call: Node, handler: Argument, logger: Text?) 
 
 // Call this for each expression that's worked out, and each target that's stored to.
 fn Builder.note_caches(edit self, node: Node) {
-  if @caches.uses.get(node.id) is some(uses) { @emit(node.line, :logging(:use_caches(copy uses))) }
+  if @script.caches.uses.get(node.id) is some(uses) {
+    @emit(node.line, :logging(:use_caches(copy uses)))
+  }
 }
 
 // Raises a doubt where a call, or a use of `.handlers`, may take away any logger's handlers.
 fn Builder.check_logging(edit self, node: Node) {
   if not @graph.has_loggers() { return }
   used = node.optional("func") else node
-  name = @meanings.external_name(@names, used) else ""
+  name = @script.external_name(used) else ""
   is_unsettling = if node.kind == :call {
     library.resets_handlers(name, node.all("keywords").map(given => given.word()))
   } else {
-    @loggers.is_unsettling(node) and not name.ends_with("logging.handlers")
+    @script.loggers.is_unsettling(node) and not name.ends_with("logging.handlers")
   }
 
   if is_unsettling {

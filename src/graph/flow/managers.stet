@@ -5,7 +5,7 @@ type Swallows = nothing | these(List<Class>) | perhaps
 
 // Each item of a `with` is like a `try` whose `finally` calls the manager's __exit__.
 fn Builder.with_statement(edit self, node: Node) {
-  stack_count = @exit_stacks.size
+  stack_count = @here.exit_stacks.size
   var entered = List<(Node, Operand, Swallows)>()
   is_async = node.kind == :async_with
   for item in node.all("items") {
@@ -13,7 +13,7 @@ fn Builder.with_statement(edit self, node: Node) {
     (value, manager) = (@value(expression), @temporary())
     @emit(expression.line, :assign(manager, value))
     operand = Operand { node: expression, value: manager }
-    from_object: Slot? = if @classes_in(expression).is_empty() {
+    from_object: Slot? = if @script.classes_in(expression).is_empty() {
       @use_member(expression.line, manager, "__exit__")
       none
     } else {
@@ -21,34 +21,34 @@ fn Builder.with_statement(edit self, node: Node) {
     }
 
     @note_changes(item)
-    swallows = @swallowed_by(expression)
-    if swallows is not :nothing { @frames.push(:handlers(@point())) }
+    swallows = @script.swallowed_by(expression)
+    if swallows is not :nothing { @here.frames.push(:handlers(@point())) }
     @begin_cleanup()
     entered.push((item, operand, swallows))
 
     target = item.optional("optional_vars") else continue
     given = from_object else @temporary()
     if from_object is none {
-      @emit(expression.line, @entering(expression, given, manager))
+      @emit(expression.line, @script.entering(expression, given, manager))
     }
 
     @mark_entered(expression, given)
     @store(target, given)
     @mark_unpacked(expression, target)
-    if @is_exit_stack(expression)
+    if @script.is_exit_stack(expression)
         and target.kind == :identifier
         and not is_replaced_in(node, target)
-        and not @may_be_emptied(node, target) {
-      @exit_stacks.push(@variable(target, target.word()))
+        and not @script.may_be_emptied(node, target) {
+      @here.exit_stacks.push(@variable(target, target.word()))
     }
   }
 
   @block(node, "body")
-  @exit_stacks.truncate(stack_count)
+  @here.exit_stacks.truncate(stack_count)
 
   for (item, manager, swallows) in reverse entered {
     cleanup = @end_cleanup(node.line)
-    if @classes_in(manager.node).is_empty() {
+    if @script.classes_in(manager.node).is_empty() {
       @emit(node.line, :close(manager.value, library.with_exit))
     } else {
       @exit_object(manager, is_async, cleanup.pending)
@@ -61,14 +61,14 @@ fn Builder.with_statement(edit self, node: Node) {
 }
 
 // What entering a manager returns. For a closing(), that's just what it was given.
-fn Builder.entering(self, manager: Node?, to: Slot, from: Slot) -> Action {
-  is_closing = manager?.optional("func") is some(callee)
-    and @meanings.external_name(@names, callee) == "contextlib.closing"
+fn ScriptFacts.entering(self, manager: Node?, to: Slot, from: Slot) -> Action {
+  is_closing =
+    manager?.optional("func") is some(callee) and @external_name(callee) == "contextlib.closing"
   if is_closing { :assign(to, from) } else { :wrap(to, from) }
 }
 
 fn Builder.swallow(edit self, line: Int, swallows: Swallows) {
-  some(:handlers(landing)) = @frames.pop() else panic("frames are pushed and popped in pairs")
+  some(:handlers(landing)) = @here.frames.pop() else panic("frames are pushed and popped in pairs")
   (after, held) = (@point(), @temporary())
   @go(after)
 
@@ -87,7 +87,7 @@ fn Builder.swallow(edit self, line: Int, swallows: Swallows) {
 }
 
 // An imported manager other than `suppress` is taken to let exceptions through.
-fn Builder.swallowed_by(self, manager: Node) -> Swallows {
+fn ScriptFacts.swallowed_by(self, manager: Node) -> Swallows {
   if @classes_in(manager).any(class => @names.units[class].node.children.any(is_swallowing_exit)) {
     return :perhaps
   }
@@ -96,7 +96,7 @@ fn Builder.swallowed_by(self, manager: Node) -> Swallows {
   callee = manager.child("func")
   if callee.word().starts_with("assertRaises") { return :perhaps }
 
-  match @meanings.of(@names, callee) {
+  match @meanings_of(callee) {
     [:external("contextlib.suppress")] =>
       :these(manager.all("args").flat_map(given => @classes_of(given)))
     [:external("pytest.raises")] => :perhaps
@@ -116,9 +116,9 @@ fn is_swallowing_exit(method: Node) -> Bool {
     )
 }
 
-fn Builder.is_exit_stack(self, manager: Node) -> Bool {
+fn ScriptFacts.is_exit_stack(self, manager: Node) -> Bool {
   manager.kind == :call
-    and @meanings.external_name(@names, manager.child("func")) is some(name)
+    and @external_name(manager.child("func")) is some(name)
     and library.is_exit_stack(name)
 }
 
@@ -130,7 +130,7 @@ fn is_replaced_in(statement: Node, target: Node) -> Bool {
 }
 
 // A stack can be emptied in its own `with`, or by a function of the script that it's passed to.
-fn Builder.may_be_emptied(self, statement: Node, stack: Node) -> Bool {
+fn ScriptFacts.may_be_emptied(self, statement: Node, stack: Node) -> Bool {
   is_passed_on = has_node(
     statement,
     node => node.kind is :call | :keyword
@@ -154,7 +154,7 @@ fn Builder.enter_context(edit self, node: Node, stack: Slot) -> Slot {
   @emit(line, :outlasts_with(manager, false))
 
   // An enclosing `with` is sure to close what its stack is given, so that counts as closing it.
-  if @exit_stacks.has(stack) {
+  if @here.exit_stacks.has(stack) {
     @emit(line, :close(manager, library.with_exit))
   } else {
     @disturb(node.child("func").child("value"), stack, :contents)
@@ -162,8 +162,8 @@ fn Builder.enter_context(edit self, node: Node, stack: Slot) -> Slot {
   }
 
   @may_raise(line)
-  entering = @entering(arguments.first()?.node, result, manager)
-  @emit(line, if @exit_stacks.has(stack) { entering } else { :fresh(result) })
+  entering = @script.entering(arguments.first()?.node, result, manager)
+  @emit(line, if @here.exit_stacks.has(stack) { entering } else { :fresh(result) })
   if arguments.first() is some(given) { @mark_entered(given.node, result) }
   @join(after)
   result
@@ -171,8 +171,8 @@ fn Builder.enter_context(edit self, node: Node, stack: Slot) -> Slot {
 
 // What such a function yields is only lent to a `with` block, and is still its own to close.
 fn Builder.is_context_manager(self) -> Bool {
-  @names.units[@unit].node.all("decorator_list").any(decorator => {
-    @meanings.external_name(@names, decorator) is some(name) and library.is_manager_decorator(name)
+  @script.names.units[@here.unit].node.all("decorator_list").any(decorator => {
+    @script.external_name(decorator) is some(name) and library.is_manager_decorator(name)
   })
 }
 

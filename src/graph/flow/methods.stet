@@ -37,14 +37,15 @@ fn Builder.call_by_name(edit self, call: Node, object: Slot) -> Slot {
       @mark_stream(callee.line, result)
       result
     }
-    :other => match @method_behavior(call) {
-      some(behavior) => @library_call(call, behavior, may_be_own: @names.has_member(callee.word()))
+    :other => match @script.method_behavior(call) {
+      some(behavior) =>
+        @library_call(call, behavior, may_be_own: @script.names.has_member(callee.word()))
       none => @unknown_method_call(call, object)
     }
   }
 }
 
-fn Builder.method_behavior(self, call: Node) -> Behavior? {
+fn ScriptFacts.method_behavior(self, call: Node) -> Behavior? {
   name = call.child("func").word()
   given = call.all("args").map(argument => @constant_of(argument))
 

@@ -2,7 +2,7 @@ part of flow
 
 // A call of a followed class is one of its __init__, which makes `self` and returns it.
 fn Builder.construct(edit self, call: Node, class: UnitId) -> Slot {
-  if @names.method(class, "__init__") is some(unit) {
+  if @script.names.method(class, "__init__") is some(unit) {
     return @helper_call(call, Helper { unit, is_bound: true })
   }
 
@@ -14,16 +14,16 @@ fn Builder.construct(edit self, call: Node, class: UnitId) -> Slot {
 
 // The `self` of a followed class's __init__, and that class.
 fn Builder.made_by(self, unit: UnitId) -> (Slot, UnitId)? {
-  if not @graph.is_constructor(@names, unit) { return none }
-  first = try @names.units[unit].parameter_for(0, none)
-  (try @names.slot(first, first.word()), try @names.units[unit].parent)
+  if not @graph.is_constructor(@script.names, unit) { return none }
+  first = try @script.names.units[unit].parameter_for(0, none)
+  (try @script.names.slot(first, first.word()), try @script.names.units[unit].parent)
 }
 
 // It starts with its class's constants, such as `is_closed = False`.
 fn Builder.make_object(edit self, line: Int, object: Slot, class: UnitId) {
   @keeping(line, :make(object, :object(class)))
   for (name, value) in copy @graph.shape(class).defaults {
-    constant = @constant(line, @constant_of(value) else continue)
+    constant = @constant(line, @script.constant_of(value) else continue)
     @emit(line, :record(terms.of_attribute(object, name), constant))
   }
 }
@@ -31,32 +31,31 @@ fn Builder.make_object(edit self, line: Int, object: Slot, class: UnitId) {
 fn Builder.keeping(edit self, line: Int, take keeping: Keeping) { @emit(line, :keeping(keeping)) }
 
 // The followed classes that the expression may be an object of.
-fn Builder.classes_in(self, node: Node) -> List<UnitId> {
-  if @graph.classes.is_empty() { return [] }
-  @values.of(@names, node)
-    .filter_map(sort => if sort is :object(class) and @graph.classes.has(class) {
-      class
-    } else {
-      none
-    })
+fn ScriptFacts.classes_in(self, node: Node) -> List<UnitId> {
+  if @classes.is_empty() { return [] }
+  @sorts_of(node)
+    .filter_map(sort => if sort is :object(class) and @classes.has(class) { class } else { none })
 }
 
 // Such a value's `.file` or `.closed` is an attribute like any other, and not a file's.
-fn Builder.is_only_object(self, node: Node) -> Bool {
-  not @classes_in(node).is_empty() and not @values.of(@names, node).has(:file)
+fn ScriptFacts.is_only_object(self, node: Node) -> Bool {
+  not @classes_in(node).is_empty() and not @sorts_of(node).has(:file)
 }
 
-fn Builder.is_kept_attribute(self, attribute: Node) -> Bool { @kept_names.has(attribute.word()) }
+fn ScriptFacts.is_kept_attribute(self, attribute: Node) -> Bool {
+  @kept_names.has(attribute.word())
+}
 
 // Call this for each lookup or call of an attribute that isn't followed.
 fn Builder.use_member(edit self, line: Int, object: Slot, name: Str) {
-  is_used = (not @graph.classes.is_empty() and (@names.has_member(name) or name.ends_with("__")))
-    or (not @collections.is_empty() and library.is_collection_member(name))
+  is_used = (not @script.classes.is_empty()
+      and (@script.names.has_member(name) or name.ends_with("__")))
+    or (not @script.collections.is_empty() and library.is_collection_member(name))
   if is_used { @keeping(line, :use_member(object, name, [])) }
 }
 
 fn Builder.expose(edit self, line: Int, value: Slot, why: Str) {
-  if not @graph.classes.is_empty() or not @collections.is_empty() {
+  if not @script.classes.is_empty() or not @script.collections.is_empty() {
     @keeping(line, :expose(value, why))
   }
 }
@@ -64,14 +63,14 @@ fn Builder.expose(edit self, line: Int, value: Slot, why: Str) {
 fn Builder.store_attribute(edit self, target: Node, object: Slot, value: Slot) {
   (line, why) = (target.line, "it's stored in the attribute .{target.word()}")
   @use_member(line, object, target.word())
-  if not @is_kept_attribute(target) {
+  if not @script.is_kept_attribute(target) {
     @emit(line, :escape(value, why))
     return @may_raise_if_expected(line)
   }
 
   @keeping(line, :replace(object, :attribute(target.word()), spelling(target)))
-  is_own = classes.owner_of(@names, target) is some(class)
-    and @graph.classes.get(class)?.kept.has(target.word()) == true
+  is_own = classes.owner_of(@script.names, target) is some(class)
+    and @script.classes.get(class)?.kept.has(target.word()) == true
   if is_own {
     @keep(line, Store {
       keeper: object,
@@ -96,7 +95,7 @@ fn Builder.keep(edit self, line: Int, store: Store) {
 }
 
 // The followed methods that this name may stand for on the expression's value.
-fn Builder.methods_of(self, object: Node, name: Str, is_awaited: Bool) -> List<Method> {
+fn ScriptFacts.methods_of(self, object: Node, name: Str, is_awaited: Bool) -> List<Method> {
   @classes_in(object).filter_map(class => {
     unit = try @names.method(class, name)
     is_plain =
@@ -108,7 +107,7 @@ fn Builder.methods_of(self, object: Node, name: Str, is_awaited: Bool) -> List<M
 fn Builder.methods_called_by(self, call: Node) -> List<Method> {
   callee = call.child("func")
   if callee.kind != :attribute or call.is_spread() { return [] }
-  @methods_of(callee.child("value"), callee.word(), @awaited == call.id)
+  @script.methods_of(callee.child("value"), callee.word(), @here.awaited == call.id)
 }
 
 // A call whose receiver's class is only known on a route.
@@ -118,9 +117,9 @@ fn Builder.object_call(edit self, call: Node, object: Slot, methods: [Method]) -
   receiver = Argument { keyword: none, node: callee.child("value"), value: object }
   @dispatch(call, callee.word(), methods, [receiver] + arguments, result, after)
 
-  @worked_out[call.id] = arguments
+  @here.worked_out[call.id] = arguments
   other = @call_by_name(call, object)
-  _ = @worked_out.swap_remove(call.id)
+  _ = @here.worked_out.swap_remove(call.id)
   @emit(call.line, :assign(result, other))
   @join(after)
   @mark_dispatched(first)
@@ -141,13 +140,13 @@ fn Builder.dispatch(
   for method in methods {
     @keeping(node.line, :dispatch(object, name, method))
     @emit(node.line, :assume(object, Fact { test: :is_stream, holds: false }))
-    unit = @names.method(method.class, method.name) else panic("methods_of found it")
-    is_static = names.is_decorated_as(@names.units[unit].node, "staticmethod")
+    unit = @script.names.method(method.class, method.name) else panic("methods_of found it")
+    is_static = names.is_decorated_as(@script.names.units[unit].node, "staticmethod")
     var passed = copy given[if is_static { 1 } else { 0 }..]
     if library.is_with_method(name) {
       // Python itself gives these, so one that goes to *args takes nothing out of sight.
       wanted = if name == method.name { passed.size } else { 1 }
-      passed.truncate(min(wanted, @names.units[unit].positional_parameters().size))
+      passed.truncate(min(wanted, @script.names.units[unit].positional_parameters().size))
     }
 
     value = @invoke(node, unit, passed)
@@ -171,7 +170,14 @@ fn Builder.mark_dispatched(edit self, first: Int) {
 fn Builder.enter_object(edit self, manager: Operand, is_async: Bool) -> Slot {
   (name, given, after) = (if is_async { "__aenter__" } else { "__enter__" }, @temporary(), @point())
   receiver = Argument { keyword: none, node: manager.node, value: manager.value }
-  @dispatch(manager.node, name, @methods_of(manager.node, name, is_async), [receiver], given, after)
+  @dispatch(
+    manager.node,
+    name,
+    @script.methods_of(manager.node, name, is_async),
+    [receiver],
+    given,
+    after,
+  )
   @emit(manager.node.line, :wrap(given, manager.value))
   @join(after)
   given
@@ -179,13 +185,13 @@ fn Builder.enter_object(edit self, manager: Operand, is_async: Bool) -> Slot {
 
 fn Builder.exit_object(edit self, manager: Operand, is_async: Bool, pending: Slot) {
   (node, name) = (manager.node, if is_async { "__aexit__" } else { library.with_exit })
-  methods = @methods_of(node, name, is_async) + @methods_of(node, "close", false)
+  methods = @script.methods_of(node, name, is_async) + @script.methods_of(node, "close", false)
   receiver = Argument { keyword: none, node, value: manager.value }
   detail = Argument { ..receiver, value: @exception_detail(node.line, pending) }
   (result, after) = (@temporary(), @point())
-  @finally_depth += 1
+  @here.finally_depth += 1
   @dispatch(node, name, methods, [receiver, detail, detail, detail], result, after)
-  @finally_depth -= 1
+  @here.finally_depth -= 1
   @emit(node.line, :close(manager.value, library.with_exit))
   @join(after)
 }

@@ -12,11 +12,11 @@ fn Builder.open_call(
 ) -> Slot {
   line = call.line
   if opener.may_keep { @pass_away(call, arguments) }
-  fileobj = @fileobj_of(call, arguments)
+  fileobj = @script.fileobj_of(call, arguments)
   is_unpacked = opener.unpacks() and @constants.get(first) is some(:stream | :standard(_))
   if is_unpacked
       or is_given_open_file(opener, arguments, fileobj is not none)
-      or @is_in_memory(opener, arguments) {
+      or @script.is_in_memory(opener, arguments) {
     @may_raise(line)
     return @constant(line, :stream)
   }
@@ -35,7 +35,7 @@ fn Builder.open_call(
 
   opened = @open_all(call, opener)
   @doubt_if_given_stream(line, opener, first, fileobj, opened)
-  if opener == :current_input { @emit(line, :assign(@current_input, opened)) }
+  if opener == :current_input { @emit(line, :assign(@here.current_input, opened)) }
   @emit(line, :assign(ending.result, opened))
   @join(ending.after)
   ending.result
@@ -115,7 +115,7 @@ fn is_given_open_file(opener: Opener, arguments: [Argument], has_fileobj: Bool) 
     or (opener == :file and first is some(given) and is_descriptor(given))
 }
 
-fn Builder.is_in_memory(self, opener: Opener, arguments: [Argument]) -> Bool {
+fn ScriptFacts.is_in_memory(self, opener: Opener, arguments: [Argument]) -> Bool {
   (keyword, memory) = opener.in_memory() else return false
   argument_for(arguments, 0, keyword) is some(given) and @constant_of(given.node) == memory
 }
@@ -126,7 +126,7 @@ fn is_descriptor(node: Node) -> Bool {
 }
 
 // The stream that an archive is given beside its path.
-fn Builder.fileobj_of(self, call: Node, arguments: [Argument]) -> Slot? {
-  name = @meanings.external_name(@names, call.child("func")) else ""
+fn ScriptFacts.fileobj_of(self, call: Node, arguments: [Argument]) -> Slot? {
+  name = @external_name(call.child("func")) else ""
   argument_for(arguments, library.fileobj_position(name) else arguments.size, "fileobj")?.value
 }

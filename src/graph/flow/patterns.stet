@@ -25,7 +25,7 @@ fn Builder.match_statement(edit self, node: Node) {
 }
 
 fn Builder.pattern(edit self, node: Node, subject: Operand, yes: Point, no: Point) {
-  if @constant_of(if node.kind == :match_value { node.child("value") } else { node })
+  if @script.constant_of(if node.kind == :match_value { node.child("value") } else { node })
       is some(constant) {
     test = if node.kind == :match_value { Test.equals(constant) } else { Test.same(constant) }
     return @test_value(subject, test, yes, no)

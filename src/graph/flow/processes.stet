@@ -11,7 +11,7 @@ fn Builder.split_by_pipes(edit self, line: Int, arguments: [Argument], unpiped: 
   others = arguments.filter(
     argument => argument.keyword == ""
       or argument.node.kind == :starred
-      or (argument.keyword is none and @is_pipe(argument.node))
+      or (argument.keyword is none and @script.is_pipe(argument.node))
   )
 
   piped = @point()
@@ -41,7 +41,7 @@ fn Builder.communicate_call(edit self, call: Node, process: Slot) -> Slot {
 }
 
 fn Builder.may_time_out(edit self, call: Node, process: Slot, arguments: [Argument]) {
-  if @waits.get(call.id) is some(wait) {
+  if @script.waits.get(call.id) is some(wait) {
     given = argument_node(wait, 1, "timeout")
     is_plain = given is some(node) and node.kind is :identifier | :constant
     seconds: Slot? = if is_plain and given is some(node) { @value(node) } else { none }
@@ -64,9 +64,9 @@ fn Builder.time_out(edit self, line: Int, process: Slot, timeout: Slot?, take ra
   @at = start
 }
 
-fn Builder.find_waits(edit self, node: Node) {
+fn ScriptFacts.find_waits(edit self, node: Node) {
   if node.kind == :call
-      and @meanings.external_name(@names, node.child("func")) is some(name)
+      and @external_name(node.child("func")) is some(name)
       and library.is_wait_for(name)
       and argument_node(node, 0, "fut") is some(awaited) {
     @waits[@written_out(awaited).id] = node
@@ -93,24 +93,24 @@ fn Builder.kill_call(edit self, node: Node, process: Slot) -> Slot {
 }
 
 fn Builder.may_be_pipe(edit self, node: Node) -> Bool {
-  if @constant_of(node) is some(constant) { return constant == :number(library.pipe) }
-  if @is_pipe(node) or @graph.has_loose_pipe { return true }
+  if @script.constant_of(node) is some(constant) { return constant == :number(library.pipe) }
+  if @script.is_pipe(node) or @graph.has_loose_pipe { return true }
 
   @graph.needs_no_loose_pipe = true
   false
 }
 
 // Anything that's called PIPE counts, since a module may pass on subprocess's.
-fn Builder.is_pipe(self, node: Node) -> Bool {
+fn ScriptFacts.is_pipe(self, node: Node) -> Bool {
   match node.kind {
     :attribute => node.word() == "PIPE"
-    :identifier | :if_exp => @meanings.of(@names, node)
+    :identifier | :if_exp => @meanings_of(node)
       .any(meaning => meaning is :external(name) and name.split('.').last() == "PIPE")
     else => false
   }
 }
 
-fn Builder.has_loose_pipe(self, node: Node) -> Bool {
+fn ScriptFacts.has_loose_pipe(self, node: Node) -> Bool {
   if @is_pipe(node) { return true }
 
   // A function's own name for PIPE is recognized wherever it's used.
@@ -125,7 +125,7 @@ fn Builder.has_loose_pipe(self, node: Node) -> Bool {
   }
 
   takes_pipes = node.kind == :call
-    and @meanings.external_name(@names, node.child("func")) is some(name)
+    and @external_name(node.child("func")) is some(name)
     and library.takes_pipes(name)
   node.children.any(child => {
     value = if child.kind == :keyword { child.child("value") } else { child }

@@ -5,11 +5,11 @@ fn Builder.block(edit self, parent: Node, field: Str) {
     if node.field != field { continue }
     drop = @later_temporaries()
     @begin_stretch(node)
-    @upset(node.line, copy (@changes.meanwhile.get(@unit) else []))
+    @upset(node.line, copy (@script.changes.meanwhile.get(@here.unit) else []))
     @raise_if_unset(node)
     @statement(node)
     @end_stretch()
-    @formulas.clear()
+    @here.formulas.clear()
     @emit(node.line, drop)
   }
 }
@@ -52,10 +52,10 @@ fn Builder.statement(edit self, node: Node) {
       @definition(node)
 
       // A decorator can call the function, and Python itself calls a method such as __enter__.
-      is_followed = @graph.classes.has(@unit)
+      is_followed = @script.classes.has(@here.unit)
         and (node.word() == "__init__" or library.is_with_method(node.word()))
       if is_decorated(node) or (node.word().ends_with("__") and not is_followed) {
-        @check_unfollowed(node, :function(@names.unit_of(node)))
+        @check_unfollowed(node, :function(@script.names.unit_of(node)))
       }
 
       @emit(node.line, :fresh(@variable(node, node.word())))
@@ -77,13 +77,13 @@ fn Builder.assignment(edit self, node: Node) {
   // A class's variables are reached as attributes, and those calls aren't recognized.
   if targets is [only]
       and only.kind == :identifier
-      and @names.units[@unit].node.kind != :class_def {
-    @aliased = @meanings.of(@names, only)
+      and @script.names.units[@here.unit].node.kind != :class_def {
+    @here.aliased = @script.meanings_of(only)
   }
 
-  if not @aliased.has(:external("sqlite3")) { @check_driver(source) }
+  if not @here.aliased.has(:external("sqlite3")) { @check_driver(source) }
   value = @value(source)
-  @aliased = []
+  @here.aliased = []
   for target in targets {
     if target.kind == :tuple and source.kind == :tuple {
       @unpack(target, value, may_fail: false)
@@ -95,8 +95,9 @@ fn Builder.assignment(edit self, node: Node) {
 
 fn Builder.update(edit self, node: Node) {
   target = node.child("target")
-  is_growing =
-    node.word() == "Add" and @constant_of(node.child("value")) is some(:number(step)) and step > 0
+  is_growing = node.word() == "Add"
+    and @script.constant_of(node.child("value")) is some(:number(step))
+    and step > 0
   if is_growing and target.kind == :identifier {
     @emit(node.line, :increase(@variable(target, target.word())))
   } else {
@@ -138,7 +139,7 @@ fn Builder.if_statement(edit self, node: Node) {
   @branch(node.child("test"), yes, no)
 
   @at = yes
-  if @graph.has_loggers() and @loggers.guard_at(node) is some(guard) {
+  if @graph.has_loggers() and @script.loggers.guard_at(node) is some(guard) {
     @emit(node.line, :logging(:pass_guard(guard)))
   }
 
@@ -159,9 +160,9 @@ fn Builder.while_loop(edit self, node: Node) {
   for is_first in [true, false] {
     if not is_first { @look_ahead(node.line) }
     (yes, no) = (@point(), @point())
-    @is_in_loop_test = true
+    @here.is_in_loop_test = true
     @branch(node.child("test"), yes, no)
-    @is_in_loop_test = false
+    @here.is_in_loop_test = false
     @at = yes
     @link(body, node.line, drop, if is_first { :enters_loop } else { :repeats_loop })
     @at = no
@@ -174,10 +175,10 @@ fn Builder.while_loop(edit self, node: Node) {
 }
 
 fn Builder.for_loop(edit self, node: Node) {
-  if @sweep_of(node) is some(sweep)
+  if @script.sweep_of(node) is some(sweep)
       and node.all("body") is [only]
       and only.kind == :expression
-      and @closes_item(sweep, only.child("value")) {
+      and @script.closes_item(sweep, only.child("value")) {
     @closing_loop(node.line, node, only)
     return @block(node, "orelse")
   }
@@ -185,8 +186,8 @@ fn Builder.for_loop(edit self, node: Node) {
   (body, again, done) = (@point(), @point(), @point())
   (items, target) = (node.child("iter"), node.child("target"))
   begun = @begin_loop(node)
-  (counter, count) = (@counter_of(items, target), @temporary())
-  last = @range_bounds(items).map(((_, end)) => end - 1)
+  (counter, count) = (@script.counter_of(items, target), @temporary())
+  last = @script.range_bounds(items).map(((_, end)) => end - 1)
   drop = @later_temporaries()
   for is_first in [true, false] {
     if not is_first { @look_ahead(node.line) }
@@ -198,7 +199,7 @@ fn Builder.for_loop(edit self, node: Node) {
         and Bound.of(number) is some(bound) {
       @fork(node.line, count, :below(bound), more, no_more)
     } else {
-      if not is_first or not @has_items(items) {
+      if not is_first or not @script.has_items(items) {
         @link(no_more, node.line, if is_first { begun.skipping() } else { :nothing })
       }
 
@@ -225,10 +226,10 @@ fn Builder.for_loop(edit self, node: Node) {
 }
 
 // The variable that counts the rounds of a loop over `range` or `enumerate`, and its first value.
-fn Builder.counter_of(self, items: Node, target: Node) -> (Slot, Bound)? {
+fn ScriptFacts.counter_of(self, items: Node, target: Node) -> (Slot, Bound)? {
   if items.kind != :call { return none }
   given = items.all("args") + items.all("keywords").map(keyword => keyword.child("value"))
-  (counter, start) = match (@meanings.external_name(@names, items.child("func")), given) {
+  (counter, start) = match (@external_name(items.child("func")), given) {
     (some("range"), [_]) => (target, Constant.number(0))
     (some("range"), [first, _]) => (target, try @constant_of(first))
     (some("enumerate"), [_]) => (try target.optional("elts"), Constant.number(0))
@@ -240,7 +241,7 @@ fn Builder.counter_of(self, items: Node, target: Node) -> (Slot, Bound)? {
   if counter.kind == :identifier { (try @names.slot(counter, counter.word()), first) } else { none }
 }
 
-fn Builder.has_items(self, items: Node) -> Bool {
+fn ScriptFacts.has_items(self, items: Node) -> Bool {
   if items.kind is :list | :tuple | :set {
     return items.children.any(item => item.kind != :starred)
   }
@@ -248,7 +249,7 @@ fn Builder.has_items(self, items: Node) -> Bool {
   @range_bounds(items) is some((start, end)) and start < end
 }
 
-fn Builder.range_bounds(self, items: Node) -> (Int, Int)? {
+fn ScriptFacts.range_bounds(self, items: Node) -> (Int, Int)? {
   if not @is_range(items) { return none }
   match items.all("args").map(bound => @constant_of(bound)) {
     [some(:number(end))] => (0, end)
@@ -257,15 +258,15 @@ fn Builder.range_bounds(self, items: Node) -> (Int, Int)? {
   }
 }
 
-fn Builder.is_range(self, items: Node) -> Bool {
-  items.kind == :call and @meanings.external_name(@names, items.child("func")) == "range"
+fn ScriptFacts.is_range(self, items: Node) -> Bool {
+  items.kind == :call and @external_name(items.child("func")) == "range"
 }
 
 fn Builder.loop_body(edit self, node: Node, again: Point, done: Point) {
   after = @point()
-  @frames.push(:loop_body(again, after))
+  @here.frames.push(:loop_body(again, after))
   @block(node, "body")
-  _ = @frames.pop()
+  _ = @here.frames.pop()
   @go(again)
 
   @at = done
@@ -275,7 +276,7 @@ fn Builder.loop_body(edit self, node: Node, again: Point, done: Point) {
 
 fn Builder.loop_jump(edit self, node: Node, jump: Jump, event: Event) {
   // The ast module accepts this, though Python's compiler doesn't.
-  if not @frames.any(frame => frame is :loop_body(_, _)) {
+  if not @here.frames.any(frame => frame is :loop_body(_, _)) {
     return @gap(node.line, "this {node.kind.class.lower_ascii()} is outside any loop")
   }
 
@@ -290,8 +291,8 @@ fn Builder.return_statement(edit self, node: Node) {
     @constant(node.line, :null)
   }
 
-  is_last = node.last_line == @names.units[@unit].node.last_line
-  result = @graph.body(@unit).result
+  is_last = node.last_line == @script.names.units[@here.unit].node.last_line
+  result = @graph.body(@here.unit).result
   @emit(node.line, :assign(result, value), if is_last { :returns } else { :returns_early })
   @jump(:returning)
 }

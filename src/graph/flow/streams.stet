@@ -8,7 +8,7 @@ fn Builder.mark_stream(edit self, line: Int, value: Slot, is_sure: Bool = true) 
 
 // A manager that isn't known may give a stream, or a path.
 fn Builder.mark_entered(edit self, manager: Node, given: Slot) {
-  if @meanings.of(@names, manager) != [:path] { @mark_stream(manager.line, given, is_sure: false) }
+  if @script.meanings_of(manager) != [:path] { @mark_stream(manager.line, given, is_sure: false) }
 }
 
 // The same goes for each name in `with manager as (a, b)`.
@@ -19,7 +19,6 @@ fn Builder.mark_unpacked(edit self, manager: Node, target: Node) {
   }
 }
 
-fn Builder.is_process_pipe(self, attribute: Node) -> Bool {
-  library.is_process_stream(attribute.word())
-    and @values.of(@names, attribute.child("value")).has(:file)
+fn ScriptFacts.is_process_pipe(self, attribute: Node) -> Bool {
+  library.is_process_stream(attribute.word()) and @sorts_of(attribute.child("value")).has(:file)
 }

@@ -6,11 +6,11 @@ data Sweep { collection: Node, kind: KeeperKind, file: Node?, others: List<Node>
 // A `for` that has begun. If it's a sweep, the slot holds its collection.
 data Loop { node: Node, sweep: (Sweep, Slot)? }
 
-fn Builder.sweep_of(self, loop_node: Node) -> Sweep? {
+fn ScriptFacts.sweep_of(self, loop_node: Node) -> Sweep? {
   if @collections.is_empty() or loop_node.kind == :async_for { return none }
   var items = loop_node.child("iter"), target = loop_node.child("target"), others = List<Node>()
   while items.kind == :call and items.children is [callee, inner] and inner.field == "args" {
-    match @meanings.external_name(@names, callee) {
+    match @external_name(callee) {
       some(name) if library.keeps_every_item(name) => {}
       some("enumerate") => {
         [counter, rest] = pair_in(target) else return none
@@ -65,7 +65,7 @@ fn pair_in(target: Node) -> List<Node> {
 
 // Works out what a loop goes over. It holds on to a collection for as long as it lasts.
 fn Builder.begin_loop(edit self, node: Node) -> Loop {
-  sweep = @sweep_of(node) else {
+  sweep = @script.sweep_of(node) else {
     @use(node.child("iter"))
     return Loop { node, sweep: none }
   }
@@ -80,7 +80,7 @@ fn Builder.begin_loop(edit self, node: Node) -> Loop {
 fn Builder.next_item(edit self, begun: Loop) {
   (items, start) = (begun.node.child("iter"), @at)
   if begun.sweep is some((_, held)) { @keeping(items.line, :is_other_than_keeper(held)) }
-  if not @is_range(items) and items.kind is not :list | :tuple | :set | :constant {
+  if not @script.is_range(items) and items.kind is not :list | :tuple | :set | :constant {
     @may_raise(items.line)
   }
 
@@ -101,11 +101,11 @@ fn Builder.bind_item(edit self, line: Int, begun: Loop) {
 }
 
 // Whether this is a close of the sweep's file, and nothing more.
-fn Builder.closes_item(self, sweep: Sweep, node: Node) -> Bool {
+fn ScriptFacts.closes_item(self, sweep: Sweep, node: Node) -> Bool {
   if node.kind != :call { return false }
   closed = match node.children {
     [callee] if callee.kind == :attribute and callee.word() == "close" => callee.child("value")
-    [callee, given] if @meanings.external_name(@names, callee) == "os.close" => given
+    [callee, given] if @external_name(callee) == "os.close" => given
     else => return false
   }
 
@@ -134,26 +134,26 @@ fn Builder.closing_loop(edit self, line: Int, node: Node, closing: Node) {
 
 // Whether a statement raids a collection is only known once the graph is finished.
 fn Builder.begin_stretch(edit self, statement: Node) {
-  if @collections.is_empty() { return }
+  if @script.collections.is_empty() { return }
   first = @graph.edges.size
-  if @stretch is some(outer) and @graph.stretches[outer].head_end is none {
+  if @here.stretch is some(outer) and @graph.stretches[outer].head_end is none {
     @graph.stretches[outer].head_end = first
   }
 
   is_loop = statement.kind.is_loop()
-  @graph.stretches.push(Stretch { first, is_loop, parent: @stretch })
-  @stretch = @graph.stretches.size - 1
+  @graph.stretches.push(Stretch { first, is_loop, parent: @here.stretch })
+  @here.stretch = @graph.stretches.size - 1
   @look_ahead(statement.line)
 }
 
 fn Builder.look_ahead(edit self, line: Int) {
-  current = @stretch else return
+  current = @here.stretch else return
   @keeping(line, :look_ahead)
   @graph.stretches[current].lookouts.push(EdgeId.at(@graph.edges, @graph.edges.size - 1))
 }
 
 fn Builder.end_stretch(edit self) {
-  current = @stretch else return
+  current = @here.stretch else return
   @graph.stretches[current].end = @graph.edges.size
-  @stretch = @graph.stretches[current].parent
+  @here.stretch = @graph.stretches[current].parent
 }

@@ -21,7 +21,7 @@ fn Builder.pack(edit self, line: Int, items: [Slot]) -> Slot {
 }
 
 fn Builder.unpack(edit self, target: Node, value: Slot, may_fail: Bool) {
-  if not @collections.is_empty() { @keeping(target.line, :unpack(value)) }
+  if not @script.collections.is_empty() { @keeping(target.line, :unpack(value)) }
   if may_fail {
     @may_raise_unless_tuple(target.line, value, :equals(:number(target.children.size)))
   }
@@ -42,8 +42,8 @@ fn Builder.unpack(edit self, target: Node, value: Slot, may_fail: Bool) {
 
 fn Builder.subscript(edit self, node: Node) -> Slot {
   object = @value(node.child("value"))
-  is_item = node.child("slice").kind != :slice and @may_be_collection(node.child("value"))
-  index = @index_of(node) else {
+  is_item = node.child("slice").kind != :slice and @script.may_be_collection(node.child("value"))
+  index = @script.index_of(node) else {
     if is_item { return @item(node, object) }
     @spill(node.line, object)
     @use(node.child("slice"))
@@ -60,7 +60,7 @@ fn Builder.subscript(edit self, node: Node) -> Slot {
   item
 }
 
-fn Builder.index_of(self, subscript: Node) -> Bound? {
+fn ScriptFacts.index_of(self, subscript: Node) -> Bound? {
   if @constant_of(subscript.child("slice")) is some(:number(index)) and index >= 0 {
     index
   } else {

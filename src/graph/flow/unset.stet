@@ -26,11 +26,11 @@ fn Builder.closed_in_finally(self, statement: Node) -> Slot? {
   object = try callee.optional("value")
   if callee.word() != "close" or object.kind != :identifier { return none }
 
-  slot = try @names.slot(object, object.word())
-  variable = @names.variables[slot.number]
+  slot = try @script.names.slot(object, object.word())
+  variable = @script.names.variables[slot.number]
   is_read = statement.kind != :if_stmt or tests_first(statement.child("test"), variable.name)
   is_watched = is_read
-    and slot.owner == @unit
+    and slot.owner == @here.unit
     and not variable.is_changed_elsewhere
     and variable.sources.all(source => source is :assigned(_))
   if is_watched { slot } else { none }
@@ -52,10 +52,10 @@ fn Builder.raise_if_unset(edit self, statement: Node) {
 
   // Each way to raise may give a search another slot to remember, so those that can't be are left
   // out.
-  may_be_unbound = not @names.is_surely_bound(statement, variable)
+  may_be_unbound = not @script.names.is_surely_bound(statement, variable)
   may_be_none = statement.kind != :if_stmt
-    and @names.variables[variable.number].sources.any(
-      source => source is :assigned(value) and @constant_of(value) == :null
+    and @script.names.variables[variable.number].sources.any(
+      source => source is :assigned(value) and @script.constant_of(value) == :null
     )
   for (class, is_possible) in [(if_unbound, may_be_unbound), (if_none, may_be_none)] {
     if not is_possible { continue }
