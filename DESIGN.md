@@ -17,8 +17,8 @@ python/ is no stage. It has what the stages know of Python: its library (library
 - **syntax/.** parser.py flattens Python's tree, and tree.stet checks it against kinds.stet.
 - **trace/.** names.stet and meanings.stet say what each name is. values.stet, classes.stet and loggers.stet choose the objects, collections and loggers to follow. origins.stet traces a value back to where it came from, and deciders.stet and caches.stet find the home-made guards around a handler. changes.stet and aliases.stet find what each step may change under another name, and fills.stet which parameters a function may fill.
 - **graph/.** graph.stet says what a graph is, and flow/ builds one. Its `ScriptFacts` has what trace/ found, and its `Position` says where it's building. terms.stet has the formulas by which an expression that's written twice is known to be the same. sharing.stet then marks the outer variables that each function can reach, custody.stet the objects and collections that it may be lent, and raids.stet where a collection may lose some items.
-- **search/.** route.stet and route/ say what one edge does to one file and to what keeps it. holders.stet has the variables that hold it, and knowledge.stet what the route's conditions have shown. search.stet proposes a route that loses the file, refine.stet replays that, and sites.stet has it done for every open. summaries.stet works out how each helper can end, and unchecked.stet finds where a route depends on a call that wasn't checked.
-- **matching/.** imports.stet finds which scripts use which, and families.stet which classes inherit from which. borders.stet matches what one script offers with what another mentions (mentions.stet), if it can reach it (doors.stet). handovers.stet and closings.stet trace what each call may give, into the steps of holdings.stet.
+- **search/.** route.stet and route/ say what one edge does to one file and to what keeps it. holders.stet has the variables that hold it, and knowledge.stet what the route's conditions have shown. search.stet proposes a route that loses the file, refine.stet replays that, and sites.stet has it done for every open. repeats.stet drops what two verdicts both say. summaries.stet works out how each helper can end, and unchecked.stet finds where a route depends on a call that wasn't checked.
+- **matching/.** imports.stet finds which scripts use which, and families.stet which classes inherit from which. borders.stet sums up what a script offers and what it mentions (mentions.stet), and exchange.stet matches those between the scripts that can reach one another (doors.stet). handovers.stet and closings.stet trace what each call may give, into the steps of holdings.stet.
 - **report/.** explain.stet words one finding, and report.stet orders them all.
 
 ## Four walks that ask where a value may go

@@ -1,6 +1,9 @@
 // Sets the matching beside a plain version, which offers every name to every script in turn.
 import /src/syntax/tree
+import /src/trace/names { Names, UnitId }
+import ./borders { Relay }
 import ./imports { Modules }
+import ./mentions { Mention }
 
 table Place | path: Str {
   top       | "__init__.py"
