@@ -1,5 +1,5 @@
 # How the code is laid out
-A script goes through the folders of src/ in the order below. main.stet is the command, and analysis.stet takes a script through the stages.
+A script goes through the folders of src/ in the order below. main.stet is the command, analysis.stet takes one script through the stages, and survey.stet joins the scripts and says when one is analyzed again.
 
 | Folder | Its job |
 |-|-|

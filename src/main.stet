@@ -3,10 +3,10 @@
 // Reads the Python scripts at the paths, and prints each route by which a file is left open.
 import cli
 import io
-import ./analysis { Survey }
 import ./files/exclusions
 import ./files/scripts { Parts, parts_of }
 import ./report/report { Finding }
+import ./survey { Survey }
 
 // Shows how files get opened and never closed in Python scripts, without running them.
 // Exits with 0 if all is well, 1 for a leak, and 3 for no leak but something unexamined.

@@ -1,5 +1,5 @@
 // What a call into another script may give. A finding there is left out, as --exclude leaves it.
-import /src/analysis { Survey }
+import /src/survey { Survey }
 
 const base = """
   import sqlite3

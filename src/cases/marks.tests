@@ -1,8 +1,8 @@
 // A case is a script whose comments say what has to be found. A line with a finding ends with
 // `# likely`, `# needs_exception` or `# unexamined`, or with several, and no other line may have
 // one.
-import /src/analysis { Survey }
 import /src/report/report { Finding, Rank }
+import /src/survey { Survey }
 import ./shortcuts { check_shortcuts }
 
 pub fn findings_in(source: Str, limit: Int = 200_000) -> List<Finding> {

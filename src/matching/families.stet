@@ -63,7 +63,7 @@ pub data ClassId { script: Int, unit: UnitId }
 // Only those that cross from one script to another are kept.
 pub type Families { lineages: List<List<ClassId>> = [], by_class: Map<ClassId, List<Int>> = Map() }
 
-pub fn Families.new(outlines: [Outline], modules: Modules) -> Families {
+pub fn Families.new(outlines: [Frozen<Outline>], modules: Modules) -> Families {
   var bases = Map<ClassId, List<ClassId>>()
   exported = Set.of(outlines.flat_map(outline => outline.globals.keys()))
   for script, outline in outlines {
@@ -94,7 +94,7 @@ pub fn Families.new(outlines: [Outline], modules: Modules) -> Families {
 
 // The classes that a base may be, through any imports and other names.
 fn classes_meant(
-  outlines: [Outline],
+  outlines: [Frozen<Outline>],
   modules: Modules,
   exported: Set<Text>,
   user: Int,
@@ -143,7 +143,7 @@ fn lineage_of(start: ClassId, bases: Map<ClassId, List<ClassId>>) -> List<ClassI
 }
 
 // For each script, what the classes that it shares a lineage with mean for its own.
-pub fn Families.kin(self, outlines: [Outline]) -> List<Kin> {
+pub fn Families.kin(self, outlines: [Frozen<Outline>]) -> List<Kin> {
   var kin = List.filled(outlines.size, Kin {})
   for lineage in @lineages {
     var first_owners = Map<Text, ClassId>()
@@ -164,7 +164,7 @@ pub fn Families.kin(self, outlines: [Outline]) -> List<Kin> {
   kin
 }
 
-fn class_at(outlines: [Outline], id: ClassId) -> read Class {
+fn class_at(outlines: [Frozen<Outline>], id: ClassId) -> read Class {
   outlines[id.script].classes.get(id.unit) else panic("every class is listed")
 }
 

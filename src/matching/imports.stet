@@ -54,13 +54,13 @@ fn object_and_name(node: Node) -> (Node, Text)? {
 
 // The scripts, by the names that they can be imported under.
 pub type Modules {
-  importers: [Importer],
+  importers: [Frozen<Importer>],
   by_name: Map<Text, List<Int>> = Map(),
   by_parts: Map<Parts, List<Int>> = Map(),
   starred: List<List<Int>> = [],
 }
 
-pub fn Modules.new(importers: [Importer]) -> Modules {
+pub fn Modules.new(importers: [Frozen<Importer>]) -> Modules {
   var modules = Modules { importers }
   for index, importer in importers {
     module = importer.module() else continue
