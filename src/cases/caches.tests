@@ -68,7 +68,7 @@ test "a cache may be an object's" {
     """))
 }
 
-test "other tests don't excuse a handler" {
+test "a test doesn't excuse a handler unless it looks at a cache that's added to" {
   body = each(
     "if count < limit: ADD; count += 1",
     "if name != last: ADD; last = name",

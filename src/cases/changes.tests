@@ -68,7 +68,7 @@ test "a condition that's changed under another name is a doubt" {
   check_between(start, condition, step, "# unexamined")
 }
 
-test "one that nothing between the tests can change is trusted" {
+test "a condition that nothing between the tests can change is trusted" {
   (start, condition, step) = each(
     ("pass", "job.dry", "run_all(jobs)"),
     ("pass", "job.done", "jobs[0].validate()"),
@@ -123,7 +123,7 @@ test "a signal handler or a thread may change a condition at any time" {
     """)
 }
 
-test "so may whatever runs while a generator or a coroutine waits" {
+test "whatever runs while a generator or a coroutine waits may change a condition" {
   (keyword, wait) = each(("def", "yield"), ("async def", "await pause()"))
   check("""
     def stop(job): job.done = True
@@ -193,7 +193,7 @@ test "a key that varies, or doesn't stay, is still a leak" {
   check_guarded(key, step, "# likely")
 }
 
-test "a helper may test the key, or add it" {
+test "a helper may test a key, or add it" {
   (condition, step) = each(("is_first('x')", "pass"), ("'x' not in seen", "note('x')"))
   check("""
     seen = set()

@@ -112,7 +112,7 @@ test "a collection that may have lost items is unexamined, though the rest are c
     """)
 }
 
-test "so is one whose closing loop may be cut short, for a handler that's waiting" {
+test "a collection is unexamined if a waiting handler may cut its closing loop short" {
   check("""
     def job(p):
         files = [open(p)]  # unexamined
@@ -250,7 +250,7 @@ test "a route can't show a leak by slipping past a close of some items" {
     """)
 }
 
-test "a leak that comes before that, or is of another collection, is still shown" {
+test "a leak is shown if it comes before a close of some items, or is of another collection" {
   check("""
     def early(p, skip):
         files = [open(p)]  # likely unexamined
@@ -267,7 +267,7 @@ test "a leak that comes before that, or is of another collection, is still shown
     """)
 }
 
-test "the closing loop of a list that never gets a file doesn't fail either" {
+test "the closing loop of a list that never gets a file doesn't fail" {
   check("""
     def job(p):
         spare, files = [], [open(p)]

@@ -347,7 +347,7 @@ test "a test that's written twice isn't taken both ways, whatever is in it" {
     """)
 }
 
-test "nor is a pattern" {
+test "a pattern that's written twice isn't taken both ways" {
   check("""
     from settings import Mode
     def by_value(p, mode):

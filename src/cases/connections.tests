@@ -111,7 +111,7 @@ test "a connection that may be closed through its cursor isn't called a leak" {
     """)
 }
 
-test "otherwise a cursor hides no leak" {
+test "a cursor hides no leak if the script never closes a connection through one" {
   check("""
     import sqlite3
     class Job:

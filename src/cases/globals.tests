@@ -39,7 +39,7 @@ test "a file that's opened when it's first needed is reported once" {
     """)
 }
 
-test "and as a likely leak, if it's one from any of the calls" {
+test "a file that's opened when first needed is a likely leak if it's one from any call" {
   check("""
     log = None
     def write(text):

@@ -81,7 +81,7 @@ test "an object has what its __init__ or a base's stores" {
   expect listed(class) == [2]
 }
 
-test "one that closes its file first holds none" {
+test "an object holds no file if its __init__ closes it, or only keeps what was read" {
   body = each(
     "with open(p) as f: self.text = f.read()",
     "self.f = open(p); self.text = self.f.read(); self.f.close()",
@@ -97,7 +97,7 @@ test "a file that a later method opens only counts if the script may call that" 
   expect listed("{lazy}\ndef get(p):\n log = Lazy()\n log.start()\n return log") == [2]
 }
 
-test "a method may pass a file on too" {
+test "a method may pass a file on" {
   store = "class Store:\n def writer(self, p): return base.raw(p)\n def size(self): return 0"
   expect listed(store, "store = Store()\nstore.size()\nstore.writer('a')") == [4]
 }

@@ -211,7 +211,7 @@ test "a file that's returned to a caller that isn't followed is unexamined" {
     """)
 }
 
-test "so is one that's returned by a method whose caller isn't known" {
+test "a file that's returned by a method whose caller isn't known is unexamined" {
   check("""
     class Store:
         def fetch(self): return open(self.p)
@@ -268,7 +268,7 @@ test "a helper isn't said to raise if it can't with these arguments" {
     """)
 }
 
-test "nor to return, or to give an answer, that it can't" {
+test "a helper isn't said to return, or to give an answer, if it can't with these arguments" {
   check("""
     def is_dash(p): return p == "-"
     def complain(fatal):

@@ -99,7 +99,7 @@ test "a handler is unexamined if its function is never called, or is called out 
   ]
 }
 
-test "but not if it's shown to leak" {
+test "a handler that's shown to leak is a leak, though it's also added out of sight" {
   check(setup + "pool.map(setup, paths)\nfor p in paths: setup(p)  # likely")
 }
 
@@ -131,7 +131,7 @@ test "a guard has a handler added once, if its logger's name is fixed" {
   check(guarded(each("name", "'job.' + name"), guard, "# unexamined"))
 }
 
-test "any other use of a logger's handlers leaves it unexamined" {
+test "a use of a logger's handlers that isn't a guard leaves its handler unexamined" {
   (guard, before) = each(
     ("len(log.handlers) == 0", "pass"),
     ("name", "if log.hasHandlers(): return log"),

@@ -128,7 +128,7 @@ test "an object that goes out of sight is unexamined, unless it's closed anyway"
   )
 }
 
-test "that's not enough if the script may let go of its file out of sight" {
+test "closing an object isn't enough if the script may let go of its file out of sight" {
   check(
     report + """
       def forget(*reports): reports[0].file = None
@@ -248,7 +248,7 @@ test "a file that a later method opens is for the object's maker to close, under
   )
 }
 
-test "so is one that __enter__ opens" {
+test "a file that __enter__ opens is for the object's maker to close" {
   check("""
     class Out:
         def __enter__(self):

@@ -26,7 +26,7 @@ test "a subclass is found however it names its base" {
   ])
 }
 
-test "the base needn't define the method" {
+test "a base needn't define the method that its subclass supplies" {
   check_together([
     ("base.py", "class Job:\n def run(self): self.source().read()  # unexamined"),
     ("daily.py", "from base import Job\nclass Daily(Job):\n{opening}"),

@@ -15,7 +15,7 @@ test "a plain class that's made is followed" {
   expect shape_of(each("class R:", "class R(object):"), rest)?.kept == Set.of(["out"])
 }
 
-test "one that may be made, changed or closed out of sight isn't" {
+test "a class isn't followed if it may be made, changed or closed out of sight" {
   (header, rest) = each(
     ("class R:", ""),
     ("class R(Base):", "R(p)"),
