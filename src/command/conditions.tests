@@ -1,4 +1,4 @@
-// Conditions that are tested twice.
+// Branches, and conditions that are tested twice.
 import /src/main { run }
 
 with main
@@ -109,6 +109,64 @@ test "a condition that's changed through another name is a doubt" {
     UNEXAMINED
     changed.py:16: can't tell whether this is closed: on line 17, it's not known whether the route can go this way, given an earlier test
     changed.py:24: can't tell whether this is closed: on line 25, it's not known whether the route can go this way, given an earlier test
+
+    Read 1 script: 0 likely leaks, 0 that need an exception, 2 unexamined.
+
+    """
+}
+
+test "a trail goes through the cases of a match" {
+  source = """
+    def switch(first, second, mode):
+        f = open(first)
+        match mode:
+            case "keep":
+                f.close()
+            case _:
+                f = second
+    """
+  files = [("modes.py", source)]
+  expect run("modes.py", files) == 1
+  expect Stdout.out == """
+    LIKELY LEAKS
+
+    modes.py:2: this file is still open when f is replaced on line 7
+          2  opens the file              | f = open(first)
+          4  skips this branch           | case "keep":
+          6  takes this branch           | case _:
+          7  f lets go of the open file  | f = second
+        Fix: close f before line 7, or open it in a `with` statement.
+
+    Read 1 script: 1 likely leak, 0 that need an exception, 0 unexamined.
+
+    """
+}
+
+test "a second helper that fills an argument is a doubt, and so is an unknown stream" {
+  source = """
+    import gzip, store
+    def fill(rows):
+        rows.append(1)
+    def relay(rows):
+        fill(rows)
+    def export(rows, path):
+        if rows:
+            return
+        relay(rows)
+        f = open(path, "w")
+        if rows:
+            return
+        f.close()
+    def unpack(key):
+        with store.fetch(key) as thing:
+            return gzip.open(thing).read()
+    """
+  files = [("doubts.py", source)]
+  expect run("doubts.py", files) == 3
+  expect Stdout.out == """
+    UNEXAMINED
+    doubts.py:10: can't tell whether this is closed: on line 11, it's not known whether the route can go this way, given an earlier test
+    doubts.py:16: can't tell whether this is closed: on line 16, it only opens a file if it's given a path, and not a stream
 
     Read 1 script: 0 likely leaks, 0 that need an exception, 2 unexamined.
 

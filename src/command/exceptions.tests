@@ -63,3 +63,37 @@ test "a handler may name its classes by a constant" {
 
     """
 }
+
+test "a sys.exit() and a failure before a return each need an exception" {
+  source = """
+    import sys
+    def check(path, bad):
+        f = open(path)
+        if bad:
+            sys.exit(1)
+        f.close()
+    def start(path):
+        f = open(path)
+        f.readline()
+        return f
+    """
+  files = [("stops.py", source)]
+  expect run("stops.py", files) == 1
+  expect Stdout.out == """
+    LEAKS THAT NEED AN EXCEPTION
+
+    stops.py:3: this file is still open when an exception leaves check()
+          3  opens the file     | f = open(path)
+          4  takes this branch  | if bad:
+          5  exits              | sys.exit(1)
+        Fix: open it in a `with` statement, which closes it on every route.
+
+    stops.py:8: this file is still open when an exception leaves start()
+          8  opens the file           | f = open(path)
+          9  fails with an exception  | f.readline()
+        Fix: close it in an `except` that raises again, since the caller never gets it.
+
+    Read 1 script: 0 likely leaks, 2 that need an exception, 0 unexamined.
+
+    """
+}

@@ -293,3 +293,54 @@ test "excluding takes the excluded scripts' findings out of the report, and chan
   has_leak = expected.any(((_, rank)) => rank != :unexamined)
   expect code == if has_leak { 1 } else if expected.is_empty() { 0 } else { 3 }
 }
+
+test "making an excluded script's object that holds a file is listed, even in a with" {
+  logs = """
+    class Log:
+        def __init__(self, path):
+            self.f = open(path, "a")
+        def __enter__(self):
+            return self
+        def __exit__(self, *details):
+            self.f.close()
+    """
+  mine = """
+    from vendor.logs import Log
+    with Log("a.txt"):
+        pass
+    with Log("b.txt"):
+        pass
+    """
+  files = [("jobs/vendor/logs.py", logs), ("jobs/run.py", mine)]
+  expect run("--exclude vendor jobs", files) == 3
+  expect Stdout.out == """
+    UNEXAMINED
+    jobs/run.py:2: this may be Log() of jobs/vendor/logs.py, which can return an open file, but the call isn't followed (also on 4)
+
+    Read 1 script: 0 likely leaks, 0 that need an exception, 1 unexamined.
+
+    """
+}
+
+test "an excluded class whose later method opens a file only counts where that's named" {
+  store = """
+    class Store:
+        def start(self):
+            self.f = open("store.txt")
+        def size(self):
+            return 0
+    """
+  files = [
+    ("jobs/vendor/store.py", store),
+    ("jobs/idle.py", "from vendor.store import Store\nstore = Store()\nstore.size()\n"),
+    ("jobs/busy.py", "from vendor.store import Store\nstore = Store()\nstore.start()\n"),
+  ]
+  expect run("--exclude vendor jobs", files) == 3
+  expect Stdout.out == """
+    UNEXAMINED
+    jobs/busy.py:2: this may be Store() of jobs/vendor/store.py, which can return an open file, but the call isn't followed
+
+    Read 2 scripts: 0 likely leaks, 0 that need an exception, 1 unexamined.
+
+    """
+}

@@ -1,4 +1,4 @@
-// Connections, processes and the library's other handles.
+// Descriptors, connections, processes and the library's other handles and managers.
 import /src/main { run }
 
 with main
@@ -174,6 +174,67 @@ test "scandir, fileinput and mbox are unexamined, unless they're closed" {
     others.py:12: can't tell whether this is closed: on line 12, it isn't known whether what's opened is a file
 
     Read 1 script: 0 likely leaks, 0 that need an exception, 3 unexamined.
+
+    """
+}
+
+test "mkstemp's descriptor is a leak unless a file takes it over" {
+  source = """
+    import os, tempfile
+    def scratch():
+        fd, path = tempfile.mkstemp()
+        return path
+    def save(text):
+        fd, path = tempfile.mkstemp()
+        with os.fdopen(fd, "w") as f:
+            f.write(text)
+        return path
+    """
+  files = [("temp.py", source)]
+  expect run("temp.py", files) == 1
+  expect Stdout.out == """
+    LIKELY LEAKS
+
+    temp.py:3: this file is still open when scratch() ends
+          3  opens the file  | fd, path = tempfile.mkstemp()
+          4  returns         | return path
+        Fix: call os.close in a `finally`, or hand the descriptor to `with os.fdopen(...)`.
+
+    Read 1 script: 1 likely leak, 0 that need an exception, 0 unexamined.
+
+    """
+}
+
+test "an ExitStack, a guarded close, a context manager and os._exit() get the all-clear" {
+  source = """
+    import os, sys
+    from contextlib import ExitStack, contextmanager
+    def merge(paths):
+        with ExitStack() as stack:
+            for path in paths:
+                print(stack.enter_context(open(path)).read())
+    def show(path):
+        out = open(path, "w") if path else sys.stdout
+        try:
+            out.write("done")
+        finally:
+            if out is not sys.stdout:
+                out.close()
+    @contextmanager
+    def reading(path):
+        f = open(path)
+        try:
+            yield f
+        finally:
+            f.close()
+    def halt(path):
+        f = open(path)
+        os._exit(1)
+    """
+  files = [("careful.py", source)]
+  expect run("careful.py", files) == 0
+  expect Stdout.out == """
+    Read 1 script: 0 likely leaks, 0 that need an exception, 0 unexamined.
 
     """
 }

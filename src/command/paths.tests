@@ -69,3 +69,28 @@ test "naming a path again, in any such spelling, changes nothing" (
   expect run("{spelled(path, first)} {spelled(repeated, again)}", files) == code
   expect Stdout.out == once + once
 }
+
+test "a script is known by its #! line, and is reported beside what can't be read" {
+  files = [
+    ("jobs/nightly", "#!/usr/bin/env python3\ntext = open(\"in.txt\").read()\n"),
+    ("jobs/backup", "#!/bin/sh\nopen in.txt\n"),
+    ("jobs/.git/hook.py", "open(\"in.txt\")\n"),
+    ("jobs/old.py", "x = 1\ny = = 2\n"),
+  ]
+  expect run("jobs gone.py", files) == 1
+  expect Stdout.out == """
+    LIKELY LEAKS
+
+    jobs/nightly:2: this file is dropped without being closed
+          2  opens the file       | text = open("in.txt").read()
+          2  drops the open file  | text = open("in.txt").read()
+        Fix: give it a name in a `with` statement, and use it inside that block.
+
+    UNEXAMINED
+    gone.py: it can't be read: no such file or folder
+    jobs/old.py:2: Python 3 can't parse it: invalid syntax
+
+    Read 2 scripts: 1 likely leak, 0 that need an exception, 2 unexamined.
+
+    """
+}
