@@ -10,10 +10,9 @@ import io
 import itertools
 import multiprocessing
 import os
-import re
-import subprocess
 import sys
 
+import program
 from made_up import runs
 from made_up.keepers import Collections, Objects
 
@@ -109,15 +108,11 @@ def truth_about(source):
 
 
 def findings_in(folder):
-    output = subprocess.run([os.environ["PROGRAM"], folder], capture_output=True, text=True)
-    assert output.returncode == 1, output.stderr
-    ranks = {"LIKELY LEAKS": "likely", "LEAKS THAT NEED AN EXCEPTION": "exception", "UNEXAMINED": "unexamined"}
+    """Maps each script to the (line, rank) of each of its findings."""
     findings = collections.defaultdict(set)
-    for line in output.stdout.splitlines():
-        if line in ranks:
-            rank = ranks[line]
-        elif (found := re.match(r"(\S+\.py):(\d+): ", line)) and "no route to this line" not in line:
-            findings[found[1]].add((int(found[2]), rank))
+    for finding in program.run(folder, exit_codes=[1]).findings:
+        if finding.line and not program.is_unreached(finding):
+            findings[finding.path].add((finding.line, finding.rank))
     return findings
 
 

@@ -11,10 +11,9 @@ import functools
 import itertools
 import multiprocessing
 import os
-import re
-import subprocess
 import sys
 
+import program
 from made_up.runs import truth_about
 from made_up.writers import Comparisons, Descriptors, Escapes, Globals, Handlers, Stacks, Tuples, Writer, with_connections
 
@@ -34,19 +33,12 @@ KINDS = {
 
 def findings_in(folder):
     """Maps each script to its findings, and each of those to the lines of its trail that are executed."""
-    output = subprocess.run([os.environ["PROGRAM"], folder], capture_output=True, text=True)
-    assert output.returncode == 1, output.stderr
-    ranks = {"LIKELY LEAKS": "likely", "LEAKS THAT NEED AN EXCEPTION": "exception", "UNEXAMINED": "unexamined"}
     leaks = {}
-    for line in output.stdout.splitlines():
-        if line in ranks:
-            rank = ranks[line]
-        elif found := re.match(r"(\S+\.py):(\d+): ", line):
-            trail = []
-            if rank != "unexamined" or "no route to this line" not in line:
-                leaks.setdefault(found[1], {})[int(found[2]), rank] = trail
-        elif (step := re.match(r" +(\d+)  (?!reaches the end|drops)", line)) and trail[-1:] != [int(step[1])]:
-            trail.append(int(step[1]))
+    for finding in program.run(folder, exit_codes=[1]).findings:
+        if finding.line and not program.is_unreached(finding):
+            executed = [line for line, event in finding.trail if not event.startswith(("reaches the end", "drops"))]
+            trail = [line for line, _ in itertools.groupby(executed)]
+            leaks.setdefault(finding.path, {})[finding.line, finding.rank] = trail
     return leaks
 
 

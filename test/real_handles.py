@@ -13,9 +13,10 @@ import itertools
 import os
 import pkgutil
 import re
-import subprocess
 import sys
 import warnings
+
+import program
 
 # A call, and the method that really closes its result.
 CALLS = [
@@ -161,10 +162,8 @@ def main():
         with open(f"made/{number}.py", "w") as file:
             file.write(source)
 
-    output = subprocess.run([os.environ["PROGRAM"], "made"], capture_output=True, text=True)
-    assert output.returncode == 1, output.stderr
-    flagged = set(map(int, re.findall(r"^made/(\d+)\.py", output.stdout, re.MULTILINE)))
-    wrong = [case for number, case in enumerate(cases) if (number in flagged) != case[1]]
+    flagged = {finding.path for finding in program.run("made", exit_codes=[1]).findings}
+    wrong = [case for number, case in enumerate(cases) if (f"made/{number}.py" in flagged) != case[1]]
     for source, is_open in wrong:
         print("A false all-clear:" if is_open else "A false alarm:", source, sep="\n")
 

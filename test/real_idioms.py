@@ -12,11 +12,10 @@ import dbm
 import importlib
 import os
 import pathlib
-import re
-import subprocess
 import sys
 import types
 
+import program
 from made_up.idioms import KINDS
 
 PRELUDE = "from inputs import x\n"
@@ -69,11 +68,12 @@ def leaks(folder, x, may_stay_open):
 
 def verdicts_in(folder):
     """Maps the folder of each script that has a finding to the worst of them."""
-    output = subprocess.run([os.environ["PROGRAM"], "--exclude", "vendor", folder], capture_output=True, text=True)
-    assert output.returncode in (0, 1, 3) and "can't parse" not in output.stdout, output
-    reported, _, unexamined = output.stdout.partition("UNEXAMINED\n")
-    sections = [("unexamined", unexamined), ("leak", reported)]
-    return {place: verdict for verdict, text in sections for place in re.findall(r"^(\S+)/\w+\.py", text, re.MULTILINE)}
+    verdicts = {}
+    for finding in program.run("--exclude", "vendor", folder).findings:
+        assert "can't parse" not in finding.message, finding
+        # Leaks come first.
+        verdicts.setdefault(os.path.dirname(finding.path), "unexamined" if finding.rank == "unexamined" else "leak")
+    return verdicts
 
 
 def is_right_about(kind):

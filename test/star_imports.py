@@ -3,11 +3,11 @@
 
 Each folder doubles until it's that large, so a run that needs too much memory is met while it's small.
 """
-import os
 import pathlib
 import resource
-import subprocess
 import sys
+
+import program
 
 MAX_MEGABYTES = 500
 MAX_SECONDS = 30  # of the processor's time, which is many times what's needed
@@ -64,11 +64,11 @@ for shape in SHAPES:
             (jobs / f"j{i}.py").write_text(text)
 
         before = resource.getrusage(resource.RUSAGE_CHILDREN)
-        run = subprocess.run([os.environ["PROGRAM"], "jobs"], cwd=jobs.parent, capture_output=True, text=True)
+        report = program.run("jobs", cwd=jobs.parent)
         after = resource.getrusage(resource.RUSAGE_CHILDREN)
         megabytes, seconds = after.ru_maxrss // 1024, after.ru_utime - before.ru_utime
         print(f"{jobs.parent}: {seconds:.1f} s, and at most {megabytes} MB")
 
-        expected = f": 0 likely leaks, 0 that need an exception, {sum(found for _, found in scripts)} unexamined.\n"
-        if not run.stdout.endswith(expected) or megabytes > MAX_MEGABYTES or seconds > MAX_SECONDS:
-            sys.exit(f"{jobs.parent} is wrong or costs too much: {run.stdout[-200:]}{run.stderr}")
+        expected = f": 0 likely leaks, 0 that need an exception, {sum(found for _, found in scripts)} unexamined."
+        if not report.last_line.endswith(expected) or megabytes > MAX_MEGABYTES or seconds > MAX_SECONDS:
+            sys.exit(f"{jobs.parent} is wrong or costs too much: {report.last_line}")
