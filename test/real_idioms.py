@@ -1,5 +1,5 @@
 #!/usr/bin/env python3
-"""Checks the built program, $PROGRAM, against real runs of the scripts in made_up/idioms.py.
+"""Checks the built program, $PROGRAM, against real runs of the scripts in made_up/idioms/.
 
 Each is run with each of its inputs, and the system is asked whether a descriptor was left open. If
 one ever was, the program mustn't give the all-clear. If none was, it mustn't report a leak.
