@@ -36,3 +36,25 @@ Which one to extend depends on what went wrong:
 - For a logger's set-up call that's said to fail, or a home-made guard that's missed, extend origins.stet.
 - For a condition that's trusted though something changed it, extend changes.stet, or aliases.stet if it had another name.
 - For a call into another script that's silent or listed when it shouldn't be, extend handovers.stet.
+
+## Where the tests are
+README.md says what they show.
+
+| Place | What goes there |
+|-|-|
+| x.tests, beside x.stet | tests of that one module |
+| src/cases/ | scripts whose comments mark the lines that must have a finding, by subject. marks.tests checks those marks |
+| src/command/ | runs of the whole command, with the report's exact words, by subject. main.tests has their `run` |
+| test/ | scripts that run the built program. The Python ones all do that through program.py |
+| test/made_up/ | what writes the scripts for those, and runs them in Python |
+
+- made_up/writers.py writes the scripts for against_python.py. They have branches, loops, helpers, connections, nested handlers, comparisons, `match`, returned tuples, descriptors, `ExitStack`, globals, and files that are stored, passed on or opened indirectly. made_up/keepers.py writes those for against_keepers.py.
+- made_up/idioms/ has the parts for real_idioms.py, in a file for each subject:
+  - closing.py rebinds `open`, closes a file by a roundabout way, makes 40 calls of a helper, and hides an object or a collection.
+  - conditions.py tests the handle, repeats a test, tests a length, fills an argument, changes a condition under another name, and guards an open by a key.
+  - exceptions.py raises and fails in various ways, lets a `close()` fail, and names a handler's classes.
+  - loggers.py adds a logger's handler, sets one up, and caches its logger.
+  - other_scripts.py passes openers between scripts, shares a global, splits a class and its override between scripts, and passes a file up through excluded scripts.
+  - streams.py lets a process time out, and unpacks each kind of stream.
+
+The spec functions, the plain search in shortcuts.tests, the plain matching in exchange.tests and the runs in Python are written apart from the code that they check. Keep them apart, however alike they look, or one slip would change both.
