@@ -293,6 +293,9 @@ pub fn Knowledge.keep(edit self, is_kept: fn(Slot) -> Bool) {
       symbol = renumbered.get_or_insert_by(answer.symbol, () => kept.add(@symbols[answer.symbol]))
       kept.answers[applied] = Answer { ..answer, symbol }
     }
+
+    // Another round would find nothing, and would hash every term again to see that.
+    if askable.is_empty() or kept.answers.size == @answers.size { break }
   }
 
   kept.renumber_families()
